@@ -1,6 +1,7 @@
 // Who may do what. All staff work for one organization and may read its records, but the jobs are
 // kept apart, so that whoever registers a household can't also hand out its food.
 import error
+import json { Json }
 import server/http { SignedIn }
 import server/verbs
 
@@ -11,6 +12,10 @@ pub table Role | number: Int {
   manager      | 3
   admin        | 4
 }
+
+pub Role is Json
+
+pub fn Role.of_number(number: Int) -> Role? { Role.all.first_where(role => role.number == number) }
 
 // An admin may do any job, since they could make themselves an account for it anyway.
 fn require_role(caller: SignedIn<Text>, role: Role) {
