@@ -1,0 +1,26 @@
+// Calendar days. They are stored and compared as numbers, and sent as dates.
+import time { Date }
+
+pub type Day = time.DayNumber
+
+// The end of a period that has no end yet. It's 9999-12-31.
+pub const last_day: Day = 2_932_896
+
+pub fn date(day: Day) -> Date { Date.from_day_number(day) }
+
+// A run of days, which includes both ends.
+pub data Period { first: Day, last: Day } where first <= last
+
+pub spec fn Period.has(self, day: Int) -> Bool { @first <= day <= @last }
+
+// The days from `first` to `last` that are also in this period.
+pub fn Period.within(self, first: Int, last: Int) -> Period? {
+  claim every day: Int {
+    (result is some(part) and part.has(day)) == (@has(day) and first <= day <= last)
+  }
+
+  (from, to) = (max(@first, first), min(@last, last))
+  if from <= to { Period { first: from, last: to } } else { none }
+}
+
+expect "{date(last_day)}" == "9999-12-31"

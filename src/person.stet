@@ -1,0 +1,105 @@
+// One person's record. The days that have been covered are kept here and not with a household,
+// which is why no move can repeat a day or lose one.
+import server/store
+import ./days { Day, Period, last_day }
+
+// On this day, a registrar moved the person out of this household.
+pub data Move { on: Day, from: Text }
+
+pub type Person {
+  pub readonly born: Day,
+  pub readonly household: Text,
+  pub readonly moves: List<Move> = [],
+  // When they were here. The last stay ends on `last_day` unless they have left.
+  pub readonly stays: List<Period>,
+  // The last day that a parcel has covered. Days are covered in order, so this stands for them all.
+  pub readonly covered_through: Day? = none,
+}
+  claim @stays.size >= 1 and @born <= @stays[0].first
+  // allow(slow-guard): a person has only a few stays
+  claim every j in 0..@stays.size {
+    every i in 0..j { @stays[i].last < @stays[j].first }
+  }
+
+pub Person is store.Row
+
+pub type Refusal = before_birth | before_arrival | still_here
+
+pub spec fn Person.is_here(self, day: Int) -> Bool { @stays.any(stay => stay.has(day)) }
+
+pub spec fn Person.is_covered(self, day: Int) -> Bool {
+  @covered_through is some(through) and day <= through
+}
+
+pub spec fn Person.is_owed(self, day: Int) -> Bool { @is_here(day) and not @is_covered(day) }
+
+// A newborn arrives on the day of their birth.
+pub fn Person.new(household: Str, born: Day, arrived: Day) -> Person {
+  claim fails == (arrived < born)
+  claim if succeeds {
+    every day: Day { result.is_owed(day) == (day >= arrived) }
+  }
+
+  if arrived < born { fail Refusal.before_birth }
+  Person { born, household, stays: [Period { first: arrived, last: last_day }] }
+}
+
+pub fn Person.move_to(edit self, household: Str, today: Day) {
+  claim @household == household
+
+  // Nothing that decides what they are owed changes.
+  claim identical(self, Person { ..old self, household: @household, moves: @moves })
+
+  if household == @household { return }
+  @moves.push(Move { on: today, from: @household })
+  @household = household
+}
+
+// Ends their latest stay, or corrects its end. They are still owed their days up to `last`.
+pub fn Person.leave(edit self, last: Day) {
+  claim @covered_through == old @covered_through
+  claim if succeeds {
+    every day: Day {
+      if day > last { not @is_here(day) }
+    }
+  }
+
+  claim every day: Day {
+    if day <= last and (old self).is_here(day) { @is_here(day) }
+  }
+
+  latest = @stays.size - 1
+  first = @stays[latest].first
+  if last < first { fail Refusal.before_arrival }
+  @stays[latest] = Period { first, last }
+}
+
+pub fn Person.come_back(edit self, arrived: Day) {
+  claim @covered_through == old @covered_through
+  claim if succeeds {
+    every day: Day { @is_here(day) == ((old self).is_here(day) or day >= arrived) }
+  }
+
+  if arrived <= @stays[@stays.size - 1].last { fail Refusal.still_here }
+  @stays.push(Period { first: arrived, last: last_day })
+}
+
+// The days of `window` on which they were here, and which no parcel has covered.
+pub fn Person.uncovered(self, window: Period) -> List<Period> {
+  claim every day: Int {
+    result.any(period => period.has(day)) == (window.has(day) and @is_owed(day))
+  }
+
+  // No day is listed twice.
+  claim every j in 0..result.size {
+    every i in 0..j { result[i].last < result[j].first }
+  }
+
+  first = if @covered_through is some(through) {
+    max(window.first, through + 1)
+  } else {
+    window.first
+  }
+
+  @stays.filter_map(stay => stay.within(first, window.last))
+}
