@@ -8,6 +8,9 @@ pub const last_day: Day = 2_932_896
 
 pub fn date(day: Day) -> Date { Date.from_day_number(day) }
 
+// Days change at midnight UTC.
+pub fn today(now: Moment) -> Day { time.date(now).day_number() }
+
 // A run of days, which includes both ends.
 pub data Period { first: Day, last: Day } where first <= last
 

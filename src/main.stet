@@ -12,11 +12,13 @@ import server/saved_state
 import ./access { Role }
 import ./accounts
 import ./households
+import ./people
 import ./state { database }
 
 fn add_routes(edit router: http.Router<Text>) {
   accounts.add_routes(edit router)
   households.add_routes(edit router)
+  people.add_routes(edit router)
   router.health("/healthz", () => true)
 }
 

@@ -3,7 +3,7 @@
 import json
 import server/access_test { Customer }
 import server/request_search
-import server/scenarios { TestClient, anonymous, as_user, kill, start }
+import server/scenarios { Reply, TestClient, anonymous, as_user, kill, start }
 
 with scenarios
 
@@ -58,6 +58,60 @@ test "a household is registered once, and survives a crash" {
   })
 }
 
+fn add_household(client: TestClient, id: Str, priority: Int) {
+  body = json.object().put("id", id).put("priority", priority).finish()
+  expect client.post("/households", body).status() == 201
+}
+
+data Newcomer is json.Json { id: Text, born: Text }
+
+// `people` has each one's id and date of birth.
+fn arrive(client: TestClient, household: Str, on: Str, people: [(Str, Str)]) -> Reply {
+  newcomers = people.map(((id, born)) => Newcomer { id, born })
+  body = json.object().put("household", household).put("on", on).put("people", newcomers)
+  client.post("/arrivals", body.finish())
+}
+
+test "a registrar records arrivals, births, moves, departures and returns" {
+  with_server(() => {
+    rita = hire(log_in("admin"), "rita", "registrar")
+    for id in ["h-1", "h-2"] { add_household(rita, id, 1) }
+    expect arrive(rita, "h-1", "2027-02-01", [("ann", "1990-01-01")]).status() == 201
+    expect rita.post("/births", `{"id":"bo","household":"h-1","born":"2027-02-10"}`).status() == 201
+    expect rita.post("/moves", `{"people":["ann","bo"],"to":"h-2"}`).status() == 200
+    expect rita.post("/departures", `{"people":["bo"],"last_day":"2027-02-15"}`).status() == 200
+    back = `{"people":["bo"],"household":"h-1","on":"2027-02-20"}`
+    expect rita.post("/returns", back).status() == 200
+
+    bo = rita.get("/people/bo")
+    expect bo.text_at("household") == "h-1"
+    expect bo.json_at("stays")
+      == `[{"arrived":"2027-02-10","last_day":"2027-02-15"},{"arrived":"2027-02-20"}]`
+    expect bo.json_at("moves")
+      == `[{"on":"2027-03-01","from":"h-1"},{"on":"2027-03-01","from":"h-2"}]`
+  })
+}
+
+test "a record with one mistake saves nothing" {
+  with_server(() => {
+    admin = log_in("admin")
+    for id in ["h-1", "h-2"] { add_household(admin, id, 1) }
+    ann = ("ann", "1990-01-01")
+    bo = ("bo", "2027-02-02")
+    expect arrive(admin, "h-1", "2027-02-01", [ann, bo]).text_at("error") == "before_birth"
+    expect arrive(admin, "h-1", "2027-02-01", [ann, ann]).text_at("error") == "id_taken"
+    expect arrive(admin, "h-9", "2027-02-01", [ann]).text_at("error") == "no_such_household"
+    expect arrive(admin, "h-1", "2027-03-03", [ann]).text_at("error") == "in_the_future"
+    expect admin.get("/people/ann").status() == 404
+
+    expect arrive(admin, "h-1", "2027-03-02", [ann]).status() == 201
+    expect arrive(admin, "h-2", "2027-03-02", [ann]).text_at("error") == "id_taken"
+    refused = admin.post("/moves", `{"people":["ann","bo"],"to":"h-2"}`)
+    expect refused.text_at("error") == "no_such_person" and refused.text_at("field") == "people[1]"
+    expect admin.get("/people/ann").text_at("household") == "h-1"
+  })
+}
+
 // Hires one person for each job, and sends each route a request that works. The next two tests
 // find the routes by themselves.
 fn set_up_team(name: Str) -> Customer {
@@ -69,9 +123,24 @@ fn set_up_team(name: Str) -> Customer {
   leaver = log_in("{name}-leaver")
   expect admin.delete("/staff/{leaver_id}").status() == 204
 
-  expect registrar.post("/households", `{"id":"h-NAME","priority":1}`.replace("NAME", name))
-      .status()
-    == 201
+  for (client, method, path, body) in [
+    (registrar, "POST", "/households", `{"id":"h-NAME","priority":1}`),
+    (registrar, "POST", "/households", `{"id":"g-NAME","priority":2}`),
+    (
+      registrar,
+      "POST",
+      "/arrivals",
+      `{"household":"h-NAME","on":"2027-02-20","people":[{"id":"p-NAME","born":"1990-05-01"},{"id":"q-NAME","born":"2020-05-01"}]}`,
+    ),
+    (registrar, "POST", "/births", `{"id":"b-NAME","household":"h-NAME","born":"2027-02-25"}`),
+    (registrar, "POST", "/departures", `{"people":["q-NAME"],"last_day":"2027-02-22"}`),
+    (registrar, "POST", "/returns", `{"people":["q-NAME"],"household":"h-NAME","on":"2027-02-27"}`),
+    (registrar, "POST", "/moves", `{"people":["q-NAME"],"to":"g-NAME"}`),
+    (distributor, "GET", "/people/p-NAME", ""),
+  ] {
+    reply = client.call(method, path.replace("NAME", name), body.replace("NAME", name))
+    expect reply.status() < 300
+  }
 
   change = json.object().put("old_password", "{name}-spare password")
   _ = hire(admin, "{name}-spare", "distributor")

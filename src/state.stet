@@ -1,19 +1,43 @@
 // The stored data. Each change is synced to disk before its response is sent.
 import server/saved_state
 import server/store
+import ./person { Person }
 
 // In a shortage, group 1 is served first.
 pub type Priority = Int where 1 <= it <= 99
 
 pub data Household { priority: Priority }
 
-pub type State { pub households: store.Table<Text, Household> = store.Table() }
+pub data PersonIndexes { household: store.Index<Text> }
+
+PersonIndexes is store.Indexes<Text, Person> {
+  fn add_keys(edit self, _id: Text, person: Person) { @household.add(person.household) }
+}
+
+pub type State {
+  pub households: store.Table<Text, Household> = store.Table(),
+  pub people: store.Table<Text, Person, store.InMemory, PersonIndexes> = store.Table(),
+}
+
 pub State is store.Tables
 
 pub const database = saved_state.Database<State>.new()
 
+// This includes those who have left, since they may still be owed days.
+pub fn State.members(self, household: Str) -> List<(Text, Person)> {
+  @people.all_with_key(it => it.household, household).to_list()
+}
+
 pub State is saved_state.Stored {
   keeps_members = true
 
-  fn rules(_before: State, _after: State, edit _tx: saved_state.Tx) {}
+  // These run after every change, whichever route made it. If one is broken, nothing is saved.
+  fn rules(before: State, after: State, edit tx: saved_state.Tx) {
+    State { households, people } = after
+
+    is_housed = people.all_new_values(before.people, row => row.household, id => households.has(id))
+      and households.all_changes(before.households, (id, _, _) => households.has(id))
+
+    tx.guard_rule("everyone is in a household that exists", is_housed)
+  }
 }

@@ -1,0 +1,168 @@
+// The routes with which registrars record what happens to people. Each takes a whole family at
+// once, and saves all of it or nothing.
+import error
+import json { Json }
+import time { Date }
+import server/http { Created, Reply, Request, Response, SignedIn }
+import server/verbs { Verbs }
+import ./access { Registrar }
+import ./days { Day }
+import ./ids { HouseholdId, PersonId }
+import ./person { Person, Refusal }
+import ./state { database, State }
+
+pub fn add_routes(edit router: http.Router<Text>) {
+  router.read("GET /people/:id", show)
+  router.write("POST /arrivals", record_arrival)
+  router.write("POST /births", record_birth)
+  router.write("POST /moves", record_move)
+  router.write("POST /departures", record_departure)
+  router.write("POST /returns", record_return)
+}
+
+data StayView is Json { arrived: Date, last_day: Date? }
+data MoveView is Json { on: Date, from: Text }
+
+pub data PersonView is Json {
+  id: Text,
+  household: Text,
+  born: Date,
+  stays: List<StayView>,
+  moves: List<MoveView>,
+  covered_through: Date?,
+}
+
+data PeopleView is Json { people: List<PersonView> }
+
+pub fn view(id: Str, person: Person) -> PersonView {
+  PersonView {
+    id,
+    household: person.household,
+    born: days.date(person.born),
+    stays: person.stays.map(stay => StayView {
+      arrived: days.date(stay.first),
+      last_day: if stay.last == days.last_day { none } else { days.date(stay.last) },
+    }),
+    moves: person.moves.map(move => MoveView { on: days.date(move.on), from: move.from }),
+    covered_through: person.covered_through.map(day => days.date(day)),
+  }
+}
+
+fn show(_: SignedIn<Text>, id: Str) -> PersonView {
+  view(id, error.found(database.state().people.get(id)))
+}
+
+data Newcomer is Json { id: PersonId, born: Date }
+type Newcomers = List<Newcomer> where it.size >= 1, "can't be empty"
+data Arrival is Json { household: HouseholdId, on: Date, people: Newcomers }
+
+fn record_arrival(by: Registrar, request: Request, arrival: Arrival) -> Response {
+  database.write(request, by.caller, (state, tx) => {
+    require_household(state, arrival.household)
+    arrived = past_day(arrival.on, tx.now)
+    var people = List<PersonView>()
+    for at, newcomer in arrival.people {
+      added = add_person(edit state, newcomer, arrival.household, arrived) catch e {
+        fail error.with_field(e, "people[{at}]")
+      }
+
+      people.push(added)
+    }
+
+    Created(PeopleView { people }).respond()
+  })
+}
+
+data Birth is Json { id: PersonId, household: HouseholdId, born: Date }
+
+fn record_birth(by: Registrar, request: Request, birth: Birth) -> Response {
+  database.write(request, by.caller, (state, tx) => {
+    require_household(state, birth.household)
+    baby = Newcomer { id: birth.id, born: birth.born }
+    Created(add_person(edit state, baby, birth.household, past_day(birth.born, tx.now))).respond()
+  })
+}
+
+fn add_person(edit state: State, newcomer: Newcomer, household: Str, arrived: Day) -> PersonView {
+  if state.people.has(newcomer.id) {
+    fail error.conflict("a person already has that id", code: "id_taken")
+  }
+
+  person = Person(household, newcomer.born.day_number(), arrived) catch e { fail to_error(e) }
+  state.people.insert(newcomer.id, person)
+  view(newcomer.id, person)
+}
+
+type PersonIds = List<PersonId> where it.size >= 1, "can't be empty"
+data Move is Json { people: PersonIds, to: HouseholdId }
+
+fn record_move(by: Registrar, request: Request, move: Move) -> Response {
+  database.write(request, by.caller, (state, tx) => {
+    require_household(state, move.to)
+    change_each(edit state, move.people, person => person.move_to(move.to, days.today(tx.now)))
+  })
+}
+
+data Departure is Json { people: PersonIds, last_day: Date }
+
+fn record_departure(by: Registrar, request: Request, departure: Departure) -> Response {
+  database.write(request, by.caller, (state, _) => {
+    change_each(
+      edit state,
+      departure.people,
+      person => person.leave(departure.last_day.day_number()),
+    )
+  })
+}
+
+data Return is Json { people: PersonIds, household: HouseholdId, on: Date }
+
+fn record_return(by: Registrar, request: Request, back: Return) -> Response {
+  database.write(request, by.caller, (state, tx) => {
+    require_household(state, back.household)
+    arrived = past_day(back.on, tx.now)
+    change_each(edit state, back.people, person => {
+      person.come_back(arrived)
+      person.move_to(back.household, days.today(tx.now))
+    })
+  })
+}
+
+fn change_each(
+  edit state: State,
+  ids: [PersonId],
+  change: fn(edit Person) fails Refusal,
+) -> Response {
+  var people = List<PersonView>()
+  for at, id in ids {
+    var person = state.people.get(id) else {
+      unknown = error.bad_request("nobody has that id", code: "no_such_person")
+      fail error.with_field(unknown, "people[{at}]")
+    }
+
+    change(edit person) catch e { fail error.with_field(to_error(e), "people[{at}]") }
+    people.push(view(id, person))
+    state.people.put(id, person)
+  }
+
+  http.json_of(200, PeopleView { people })
+}
+
+fn require_household(state: State, id: Str) {
+  error.check(state.households.has(id), "no household has that id", code: "no_such_household")
+}
+
+// Tomorrow is allowed, since it may already be tomorrow where the registrar is.
+fn past_day(date: Date, now: Moment) -> Day {
+  day = date.day_number()
+  error.check(day <= days.today(now) + 1, "that date is still to come", code: "in_the_future")
+  day
+}
+
+fn to_error(refusal: Refusal) -> error.Error {
+  match refusal {
+    :before_birth => error.bad_request("nobody arrives before they are born", code: "before_birth")
+    :before_arrival => error.conflict("that is before they arrived", code: "before_arrival")
+    :still_here => error.conflict("they hadn't left by that date", code: "still_here")
+  }
+}
