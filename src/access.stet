@@ -35,3 +35,13 @@ pub Registrar is verbs.Caller<Text> {
     Registrar { caller: by }
   }
 }
+
+pub check Manager { pub caller: SignedIn<Text> }
+
+pub Manager is verbs.Caller<Text> {
+  checks = ["manager"]
+  fn admit(take by: SignedIn<Text>, _given: (), edit _tx: verbs.NoDatabase) -> Manager {
+    require_role(by, :manager)
+    Manager { caller: by }
+  }
+}

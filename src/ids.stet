@@ -10,5 +10,7 @@ fn is_id(text: Str) -> Bool {
 pub type HouseholdId = Text where is_id(it), "must be 1 to 40 small letters, digits or hyphens"
 pub type PersonId = Text where is_id(it), "must be 1 to 40 small letters, digits or hyphens"
 
+pub type FoodId = Text where is_id(it), "must be 1 to 40 small letters, digits or hyphens"
+
 expect is_id("h-0042")
 expect not is_id(each("", "H-1", "h 1", "h/1", "é", "h".repeat(41)))

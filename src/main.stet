@@ -11,6 +11,7 @@ import server/members
 import server/saved_state
 import ./access { Role }
 import ./accounts
+import ./foods
 import ./households
 import ./people
 import ./state { database }
@@ -19,6 +20,7 @@ fn add_routes(edit router: http.Router<Text>) {
   accounts.add_routes(edit router)
   households.add_routes(edit router)
   people.add_routes(edit router)
+  foods.add_routes(edit router)
   router.health("/healthz", () => true)
 }
 

@@ -112,6 +112,34 @@ test "a record with one mistake saves nothing" {
   })
 }
 
+fn add_food(client: TestClient, id: Str, package_grams: Int, packages: Int) {
+  body = json.object().put("package_grams", package_grams).finish()
+  expect client.put("/foods/{id}", body).status() == 200
+  expect adjust_stock(client, id, packages).status() == 200
+}
+
+fn adjust_stock(client: TestClient, id: Str, packages: Int) -> Reply {
+  client.post("/foods/{id}/stock", json.object().put("packages", packages).finish())
+}
+
+test "stock follows deliveries and losses, and keeps its package size" {
+  with_server(() => {
+    mo = hire(log_in("admin"), "mo", "manager")
+    add_food(mo, "rice", 1000, 5)
+    for _ in 0..2 {
+      expect adjust_stock(mo.with_header("idempotency-key", "k"), "rice", 3).int_at("in_stock") == 8
+    }
+
+    expect adjust_stock(mo, "rice", -9).text_at("error") == "not_enough_stock"
+    expect adjust_stock(mo, "rice", 1_000_000_000).text_at("error") == "too_much_stock"
+    expect adjust_stock(mo, "oil", 1).status() == 404
+    expect mo.put("/foods/rice", `{"package_grams":500}`).text_at("error") == "still_in_stock"
+    expect adjust_stock(mo, "rice", -8).int_at("in_stock") == 0
+    expect mo.put("/foods/rice", `{"package_grams":500}`).status() == 200
+    expect mo.get("/foods").int_at("foods.0.package_grams") == 500
+  })
+}
+
 // Hires one person for each job, and sends each route a request that works. The next two tests
 // find the routes by themselves.
 fn set_up_team(name: Str) -> Customer {
@@ -136,6 +164,8 @@ fn set_up_team(name: Str) -> Customer {
     (registrar, "POST", "/departures", `{"people":["q-NAME"],"last_day":"2027-02-22"}`),
     (registrar, "POST", "/returns", `{"people":["q-NAME"],"household":"h-NAME","on":"2027-02-27"}`),
     (registrar, "POST", "/moves", `{"people":["q-NAME"],"to":"g-NAME"}`),
+    (manager, "PUT", "/foods/rice-NAME", `{"package_grams":1000}`),
+    (manager, "POST", "/foods/rice-NAME/stock", `{"packages":8}`),
     (distributor, "GET", "/people/p-NAME", ""),
   ] {
     reply = client.call(method, path.replace("NAME", name), body.replace("NAME", name))
@@ -147,13 +177,15 @@ fn set_up_team(name: Str) -> Customer {
     .post("/password", change.put("new_password", "{name}-spare password").finish())
 
   own_account = "/login /logout /password"
+  registering = "/households/* /arrivals /births /moves /departures /returns"
   Customer {
     people: [admin, registrar, manager, distributor],
     refused: [
       (registrar, "/staff/*"),
       (manager, "/staff/*"),
       (distributor, "/staff/*"),
-      (manager, "POST PUT PATCH DELETE /* except {own_account}"),
+      (registrar, "POST PUT PATCH DELETE /* except {own_account} {registering}"),
+      (manager, "POST PUT PATCH DELETE /* except {own_account} /foods/*"),
       (distributor, "POST PUT PATCH DELETE /* except {own_account}"),
       (leaver, "/* except /login"),
     ],

@@ -1,6 +1,7 @@
 // The stored data. Each change is synced to disk before its response is sent.
 import server/saved_state
 import server/store
+import ./food { Food }
 import ./person { Person }
 
 // In a shortage, group 1 is served first.
@@ -17,6 +18,7 @@ PersonIndexes is store.Indexes<Text, Person> {
 pub type State {
   pub households: store.Table<Text, Household> = store.Table(),
   pub people: store.Table<Text, Person, store.InMemory, PersonIndexes> = store.Table(),
+  pub foods: store.Table<Text, Food> = store.Table(),
 }
 
 pub State is store.Tables
@@ -33,7 +35,7 @@ pub State is saved_state.Stored {
 
   // These run after every change, whichever route made it. If one is broken, nothing is saved.
   fn rules(before: State, after: State, edit tx: saved_state.Tx) {
-    State { households, people } = after
+    State { households, people, foods: _ } = after
 
     is_housed = people.all_new_values(before.people, row => row.household, id => households.has(id))
       and households.all_changes(before.households, (id, _, _) => households.has(id))
