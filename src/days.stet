@@ -16,6 +16,8 @@ pub data Period { first: Day, last: Day } where first <= last
 
 pub spec fn Period.has(self, day: Int) -> Bool { @first <= day <= @last }
 
+pub fn Period.day_count(self) -> Int { @last - @first + 1 }
+
 // The days from `first` to `last` that are also in this period.
 pub fn Period.within(self, first: Int, last: Int) -> Period? {
   claim every day: Int {

@@ -14,6 +14,7 @@ import ./accounts
 import ./foods
 import ./households
 import ./people
+import ./rations
 import ./state { database }
 
 fn add_routes(edit router: http.Router<Text>) {
@@ -21,6 +22,7 @@ fn add_routes(edit router: http.Router<Text>) {
   households.add_routes(edit router)
   people.add_routes(edit router)
   foods.add_routes(edit router)
+  rations.add_routes(edit router)
   router.health("/healthz", () => true)
 }
 

@@ -140,6 +140,24 @@ test "stock follows deliveries and losses, and keeps its package size" {
   })
 }
 
+test "a manager sets and removes rations, of known foods and for every age" {
+  with_server(() => {
+    mo = hire(log_in("admin"), "mo", "manager")
+    rice = `{"bands":[{"from_months":0,"grams":{"rice":400}}]}`
+    expect mo.put("/rations/2027-03-01", rice).text_at("error") == "no_such_food"
+    add_food(mo, "rice", 1000, 0)
+    expect mo.put("/rations/2027-03-01", rice.replace(":0", ":6")).status() == 400
+    for from in ["2027-04-01", "2027-03-01"] {
+      expect mo.put("/rations/{from}", rice).status() == 200
+    }
+
+    expect mo.get("/rations").text_at("rations.0.from") == "2027-03-01"
+    expect mo.delete("/rations/2027-04-01").status() == 204
+    expect mo.delete("/rations/2027-04-01").status() == 404
+    expect mo.get("/rations").int_at("rations.size") == 1
+  })
+}
+
 // Hires one person for each job, and sends each route a request that works. The next two tests
 // find the routes by themselves.
 fn set_up_team(name: Str) -> Customer {
@@ -161,11 +179,31 @@ fn set_up_team(name: Str) -> Customer {
       `{"household":"h-NAME","on":"2027-02-20","people":[{"id":"p-NAME","born":"1990-05-01"},{"id":"q-NAME","born":"2020-05-01"}]}`,
     ),
     (registrar, "POST", "/births", `{"id":"b-NAME","household":"h-NAME","born":"2027-02-25"}`),
-    (registrar, "POST", "/departures", `{"people":["q-NAME"],"last_day":"2027-02-22"}`),
-    (registrar, "POST", "/returns", `{"people":["q-NAME"],"household":"h-NAME","on":"2027-02-27"}`),
+    (registrar, "POST", "/departures", `{"people":["p-NAME","q-NAME"],"last_day":"2027-02-22"}`),
+    (
+      registrar,
+      "POST",
+      "/returns",
+      `{"people":["p-NAME","q-NAME"],"household":"h-NAME","on":"2027-02-27"}`,
+    ),
     (registrar, "POST", "/moves", `{"people":["q-NAME"],"to":"g-NAME"}`),
+    (manager, "PUT", "/foods/maize-NAME", `{"package_grams":500}`),
     (manager, "PUT", "/foods/rice-NAME", `{"package_grams":1000}`),
     (manager, "POST", "/foods/rice-NAME/stock", `{"packages":8}`),
+    (
+      manager,
+      "PUT",
+      "/rations/2027-02-01",
+      `{"bands":[{"from_months":0,"grams":{"rice-NAME":400,"maize-NAME":100}}]}`,
+    ),
+    (
+      manager,
+      "PUT",
+      "/rations/2027-03-02",
+      `{"bands":[{"from_months":0,"grams":{"rice-NAME":300}}]}`,
+    ),
+    (manager, "PUT", "/rations/2027-03-03", `{"bands":[{"from_months":0,"grams":{}}]}`),
+    (manager, "DELETE", "/rations/2027-03-03", ""),
     (distributor, "GET", "/people/p-NAME", ""),
   ] {
     reply = client.call(method, path.replace("NAME", name), body.replace("NAME", name))
@@ -185,7 +223,7 @@ fn set_up_team(name: Str) -> Customer {
       (manager, "/staff/*"),
       (distributor, "/staff/*"),
       (registrar, "POST PUT PATCH DELETE /* except {own_account} {registering}"),
-      (manager, "POST PUT PATCH DELETE /* except {own_account} /foods/*"),
+      (manager, "POST PUT PATCH DELETE /* except {own_account} /foods/* /rations/*"),
       (distributor, "POST PUT PATCH DELETE /* except {own_account}"),
       (leaver, "/* except /login"),
     ],

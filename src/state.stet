@@ -1,8 +1,10 @@
 // The stored data. Each change is synced to disk before its response is sent.
 import server/saved_state
 import server/store
+import ./days { Day }
 import ./food { Food }
 import ./person { Person }
+import ./scale { Scale }
 
 // In a shortage, group 1 is served first.
 pub type Priority = Int where 1 <= it <= 99
@@ -19,6 +21,7 @@ pub type State {
   pub households: store.Table<Text, Household> = store.Table(),
   pub people: store.Table<Text, Person, store.InMemory, PersonIndexes> = store.Table(),
   pub foods: store.Table<Text, Food> = store.Table(),
+  pub scales: store.Table<Day, Scale> = store.Table(),  // by their first day
 }
 
 pub State is store.Tables
@@ -30,12 +33,14 @@ pub fn State.members(self, household: Str) -> List<(Text, Person)> {
   @people.all_with_key(it => it.household, household).to_list()
 }
 
+pub fn State.schedule(self) -> List<(Day, Scale)> { @scales.all().to_list() }
+
 pub State is saved_state.Stored {
   keeps_members = true
 
   // These run after every change, whichever route made it. If one is broken, nothing is saved.
   fn rules(before: State, after: State, edit tx: saved_state.Tx) {
-    State { households, people, foods: _ } = after
+    State { households, people, foods: _, scales: _ } = after
 
     is_housed = people.all_new_values(before.people, row => row.household, id => households.has(id))
       and households.all_changes(before.households, (id, _, _) => households.has(id))
