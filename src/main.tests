@@ -158,6 +158,53 @@ test "a manager sets and removes rations, of known foods and for every age" {
   })
 }
 
+// Rations start on 2027-03-01, with 200 g of rice a day below the age of five, and then 400 g. Rice
+// comes in packages of 1 kg. Ann and Bo are in h-1, and Cy is in h-2. Bo turns five on 2027-03-04.
+fn set_up_camp(rice_packages: Int) -> TestClient {
+  admin = log_in("admin")
+  add_food(admin, "rice", 1000, rice_packages)
+  bands =
+    `{"bands":[{"from_months":0,"grams":{"rice":200}},{"from_months":60,"grams":{"rice":400}}]}`
+  expect admin.put("/rations/2027-03-01", bands).status() == 200
+  for id in ["h-1", "h-2"] { add_household(admin, id, 1) }
+  expect arrive(admin, "h-1", "2026-01-01", [("ann", "1990-01-01"), ("bo", "2022-03-04")]).status()
+    == 201
+  expect arrive(admin, "h-2", "2027-03-02", [("cy", "1980-01-01")]).status() == 201
+  admin
+}
+
+fn move(client: TestClient, person: Text, to: Str) {
+  people: List<Text> = [person]
+  expect client.post("/moves", json.object().put("people", people).put("to", to).finish()).status()
+    == 200
+}
+
+test "a household's uncovered days are its members', and go with them when they move" {
+  with_server(() => {
+    admin = set_up_camp(0)
+    expect admin.get("/households/h-1").int_at("ration_grams.rice") == 600
+    expect admin.get("/households/h-1?through=2027-02-28").int_at("uncovered.size") == 0
+    expect admin.get("/households/h-1?through=2027-03-05").int_at("ration_grams.rice") == 3400
+
+    move(admin, "bo", "h-2")
+    expect admin.get("/households/h-1?through=2027-03-05").int_at("ration_grams.rice") == 2000
+    reunited = admin.get("/households/h-2?through=2027-03-05")
+    expect reunited.int_at("ration_grams.rice") == 3000
+    expect reunited.json_at("uncovered.0")
+      == `{"person":"bo","days":5,"dates":[{"first":"2027-03-01","last":"2027-03-05"}]}`
+    expect reunited.text_at("uncovered.1.dates.0.first") == "2027-03-02"
+  })
+}
+
+test "households are listed a page at a time, with their latest priority" {
+  with_server(() => {
+    admin = set_up_camp(0)
+    expect admin.patch("/households/h-2", `{"priority":3}`).status() == 200
+    next = admin.get("/households?limit=1").text_at("next")
+    expect admin.get("/households?from={next}").body == `{"households":[{"id":"h-2","priority":3}]}`
+  })
+}
+
 // Hires one person for each job, and sends each route a request that works. The next two tests
 // find the routes by themselves.
 fn set_up_team(name: Str) -> Customer {
