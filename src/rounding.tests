@@ -1,0 +1,24 @@
+expect to_packages([499, 500, 1499, 2500, 0, -700], 1000, 99) == [0, 1, 1, 3, 0, 0]
+expect to_packages([], 1000, 0) == []
+
+test "when rounding up needs more than the stock, those nearest to rounding down give way" {
+  expect to_packages([1600, 1900, 1500], 1000, 5) == [2, 2, 1]
+  expect to_packages([1500, 1500], 1000, 3) == [2, 1]
+  expect to_packages([3000, 3000, 0], 1000, 2) == [1, 1, 0]
+}
+
+type Owed = Int where -10 <= it <= 60
+
+test "nobody is over a package shorter than a household that gets one" (
+  owed: List<Owed>,
+  in_stock: u8,
+) {
+  packages = to_packages(owed, 10, in_stock % 20)
+  short = List.filled_by(owed.size, i => owed[i] - packages[i] * 10)
+  for i, count in packages {
+    if count > 0 { expect short.all(other => other <= short[i] + 10) }
+  }
+}
+
+expect split_evenly(500, 3) == [167, 167, 166]
+expect split_evenly(-500, 3) == [-166, -167, -167]
