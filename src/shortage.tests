@@ -1,0 +1,28 @@
+fn rice(grams: Int) -> Amounts { Map.of_pairs([("rice", grams)]) }
+
+// Returns what a group gets of its rice, and what is left for the next.
+fn supply_rice(ration: Int, carry: Int, in_stock: Int) -> (Int, Int) {
+  var stock = rice(in_stock)
+  supplies = supply_group(rice(ration), rice(carry), edit stock)
+  (supplies[0].supplied_grams, stock["rice"])
+}
+
+test "a group gets its rations, or all that there is" {
+  expect supply_rice(ration: 600, carry: 0, in_stock: 1000) == (600, 400)
+  expect supply_rice(ration: 1600, carry: 0, in_stock: 1000) == (1000, 0)
+}
+
+test "grams that rounding owes aren't shared out a second time" {
+  expect supply_rice(ration: 600, carry: 300, in_stock: 1000) == (600, 100)
+  expect supply_rice(ration: 900, carry: 300, in_stock: 1000) == (700, 0)
+  expect supply_rice(ration: 900, carry: 300, in_stock: 0) == (0, 0)
+}
+
+test "an advance counts toward a group's own rations, and nobody else's" {
+  expect supply_rice(ration: 1500, carry: -500, in_stock: 1000) == (1500, 0)
+  expect supply_rice(ration: 100, carry: -500, in_stock: 1000) == (100, 1000)
+}
+
+expect in_proportion([1000, 3000, 0], 3000) == [750, 2250, 0]
+expect in_proportion([1, 1, 1], 2) == [0, 0, 0]
+expect in_proportion([1 << 50, 1 << 50], 1 << 50) == [1 << 49, 1 << 49]
