@@ -8,7 +8,11 @@ import ./state { State }
 // One person's part in a household's rations.
 pub data Share { person: Text, periods: List<Period> }
 
-pub data Entitlement { shares: List<Share> = [], rations: Amounts = Amounts() }
+pub data Entitlement {
+  shares: List<Share> = [],
+  rations: Amounts = Amounts(),
+  carry: Amounts = Amounts(),
+}
 
 // Covers the days up to `through`, from the first on which there was a ration.
 pub fn of_household(state: State, schedule: Schedule, household: Str, through: Day) -> Entitlement {

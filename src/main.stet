@@ -11,6 +11,7 @@ import server/members
 import server/saved_state
 import ./access { Role }
 import ./accounts
+import ./distributions
 import ./foods
 import ./households
 import ./people
@@ -23,6 +24,7 @@ fn add_routes(edit router: http.Router<Text>) {
   people.add_routes(edit router)
   foods.add_routes(edit router)
   rations.add_routes(edit router)
+  distributions.add_routes(edit router)
   router.health("/healthz", () => true)
 }
 

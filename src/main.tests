@@ -205,6 +205,18 @@ test "households are listed a page at a time, with their latest priority" {
   })
 }
 
+test "a preview shows the shortage, and refuses a slip in the year" {
+  with_server(() => {
+    admin = set_up_camp(4)
+    preview = admin.get("/distributions/preview?through=2027-03-05")
+    expect preview.json_at("groups.0.supplies.0")
+      == `{"food":"rice","ration_grams":5000,"supplied_grams":4000}`
+    expect preview.int_at("parcels") == 2 and preview.int_at("packages.rice") == 4
+    expect admin.get("/distributions/preview?through=2028-03-05").text_at("error")
+      == "too_far_ahead"
+  })
+}
+
 // Hires one person for each job, and sends each route a request that works. The next two tests
 // find the routes by themselves.
 fn set_up_team(name: Str) -> Customer {
@@ -251,6 +263,7 @@ fn set_up_team(name: Str) -> Customer {
     ),
     (manager, "PUT", "/rations/2027-03-03", `{"bands":[{"from_months":0,"grams":{}}]}`),
     (manager, "DELETE", "/rations/2027-03-03", ""),
+    (manager, "GET", "/distributions/preview?through=2027-03-02", ""),
     (distributor, "GET", "/people/p-NAME", ""),
   ] {
     reply = client.call(method, path.replace("NAME", name), body.replace("NAME", name))

@@ -5,6 +5,12 @@ import ./days { Day, Period, last_day }
 // Grams of each food.
 pub type Amounts = Map<Text, Int>
 
+pub fn grams_of(amounts: Amounts, food: Str) -> Int { amounts.get(food) else 0 }
+
+pub fn add(edit total: Amounts, more: Amounts) {
+  for food, grams in more { total.get_or_insert(food, 0) += grams }
+}
+
 pub type Months = Int where 0 <= it <= 1_800
 pub type DailyGrams = Int where 1 <= it <= 100_000
 
