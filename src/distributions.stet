@@ -1,15 +1,56 @@
 // The routes with which managers plan distributions.
 import error
+import json { Json }
 import time { Date }
-import server/http { Request, SignedIn }
+import server/http { Created, Reply, Request, Response, SignedIn }
 import server/verbs { Verbs }
+import ./access { Manager }
 import ./days { Day }
+import ./distribution
+import ./paging { Paging }
 import ./plan { Summary }
-import ./state { database }
+import ./state { database, State }
 
 pub fn add_routes(edit router: http.Router<Text>) {
+  router.read("GET /distributions", list)
+  router.read("GET /distributions/:number", show)
+  router.write("POST /distributions/:number/close", close)
+
+  // These go through every household.
   router.with(http.Options { cpu: 30s, memory: 2 << 30 }, group => {
     group.read("GET /distributions/preview", preview)
+    group.write("POST /distributions", open)
+  })
+}
+
+data DistributionView is Json {
+  number: Int,
+  through: Date,
+  opened_at: Moment,
+  is_open: Bool,
+  plan: Summary,
+}
+
+fn view(state: State, number: Int) -> DistributionView {
+  found = error.found(state.distributions.get(number))
+  DistributionView {
+    number,
+    through: days.date(found.through),
+    opened_at: found.opened_at,
+    is_open: found.is_open,
+    plan: found.summary,
+  }
+}
+
+fn show(_: SignedIn<Text>, number: Int) -> DistributionView { view(database.state(), number) }
+
+data DistributionsView is Json { distributions: List<DistributionView>, next: Text? }
+
+fn list(_: SignedIn<Text>, request: Request, paging: Paging) -> DistributionsView {
+  database.read(request, state => {
+    latest_first = state.distributions.all().reversed()
+    page = latest_first.page(paging.from, paging.limit, (number, _) => view(state, number))
+    DistributionsView { distributions: page.items, next: page.next }
   })
 }
 
@@ -18,6 +59,25 @@ data Horizon is http.Query { through: Date }
 fn preview(_: SignedIn<Text>, request: Request, horizon: Horizon) -> Summary {
   through = last_day_to_cover(horizon.through, Clock.now())
   database.read(request, state => plan.make(state, through).summary)
+}
+
+data NewDistribution is Json { through: Date }
+
+// The plan is made before the write, so that other writers don't wait for it.
+fn open(by: Manager, request: Request, new: NewDistribution) -> Response {
+  through = last_day_to_cover(new.through, Clock.now())
+  planned = database.read(request, state => plan.make(state, through))
+  database.write(request, by.caller, (state, tx) => {
+    number = distribution.open(edit state, planned, tx.now)
+    Created(view(state, number)).respond()
+  })
+}
+
+fn close(by: Manager, request: Request, number: Int) -> Response {
+  database.write(request, by.caller, (state, _) => {
+    distribution.close(edit state, number)
+    http.json_of(200, view(state, number))
+  })
 }
 
 // A slip in the year would otherwise spread today's stock over an extra year, and call it covered.

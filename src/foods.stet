@@ -14,11 +14,16 @@ pub fn add_routes(edit router: http.Router<Text>) {
   router.write("POST /foods/:id/stock", adjust_stock)
 }
 
-data FoodView is Json { id: Text, package_grams: Int, in_stock: Int }
+data FoodView is Json { id: Text, package_grams: Int, in_stock: Int, reserved: Int }
 data FoodsView is Json { foods: List<FoodView> }
 
 fn view(id: Str, food: Food) -> FoodView {
-  FoodView { id, package_grams: food.package_grams, in_stock: food.in_stock }
+  FoodView {
+    id,
+    package_grams: food.package_grams,
+    in_stock: food.in_stock,
+    reserved: food.reserved,
+  }
 }
 
 fn list(_: SignedIn<Text>, request: Request) -> FoodsView {
@@ -52,6 +57,10 @@ fn adjust_stock(by: Manager, request: Request, id: Str, adjustment: Adjustment) 
     total = food.in_stock + adjustment.packages
     if total < 0 {
       fail error.conflict("only {food.in_stock} packages are in stock", code: "not_enough_stock")
+    }
+
+    if total < food.reserved {
+      fail error.conflict("the open distribution needs those, so close it first", code: "reserved")
     }
 
     food.in_stock = Packages.of(total)

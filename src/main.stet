@@ -14,6 +14,7 @@ import ./accounts
 import ./distributions
 import ./foods
 import ./households
+import ./parcels
 import ./people
 import ./rations
 import ./state { database }
@@ -25,6 +26,7 @@ fn add_routes(edit router: http.Router<Text>) {
   foods.add_routes(edit router)
   rations.add_routes(edit router)
   distributions.add_routes(edit router)
+  parcels.add_routes(edit router)
   router.health("/healthz", () => true)
 }
 

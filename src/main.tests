@@ -1,6 +1,7 @@
 // These tests run the real server on a simulated network, disk and clock, which starts on
 // 2027-03-01.
 import json
+import tasks
 import server/access_test { Customer }
 import server/request_search
 import server/scenarios { Reply, TestClient, anonymous, as_user, kill, start }
@@ -217,6 +218,66 @@ test "a preview shows the shortage, and refuses a slip in the year" {
   })
 }
 
+fn open_through(client: TestClient, through: Str) -> Reply {
+  client.post("/distributions", json.object().put("through", through).finish())
+}
+
+test "a distribution sets its picking list's stock aside until it's closed" {
+  with_server(() => {
+    admin = set_up_camp(0)
+    expect open_through(admin, "2027-03-05").text_at("error") == "nothing_to_distribute"
+    _ = adjust_stock(admin, "rice", 6)
+    expect open_through(admin, "2027-03-05").int_at("number") == 1
+    expect open_through(admin, "2027-03-09").text_at("error") == "already_open"
+
+    list = admin.get("/distributions/1/picking-list")
+    expect list.json_at("total_packages") == `{"rice":5}` and list.int_at("parcels.size") == 2
+    expect list.json_at("parcels.0.items") == `[{"food":"rice","package_grams":1000,"packages":3}]`
+    expect adjust_stock(admin, "rice", -2).text_at("error") == "reserved"
+
+    for _ in 0..2 {
+      expect admin.post("/distributions/1/close", "").status() == 200
+    }
+
+    expect admin.get("/distributions/1/picking-list").text_at("parcels.0.status") == "lapsed"
+    expect adjust_stock(admin, "rice", -2).int_at("in_stock") == 4
+    expect open_through(admin, "2027-03-05").int_at("plan.packages.rice") == 4
+    expect admin.get("/distributions").int_at("distributions.0.number") == 2
+  })
+}
+
+test "of two managers who open a distribution at once, one succeeds" {
+  with_server(() => {
+    admin = set_up_camp(20)
+    statuses =
+      simulate(only: [], () => tasks.map_index(2, _ => open_through(admin, "2027-03-05").status()))
+    expect statuses.sorted() == [201, 409]
+    expect admin.get("/foods").int_at("foods.0.reserved") == 5
+  })
+}
+
+test "a loss of stock while a distribution is planned never leaves it short" {
+  with_server(() => {
+    admin = set_up_camp(5)
+    (opened, lost) = simulate(
+      only: [],
+      () => tasks.all(
+        () => open_through(admin, "2027-03-05"),
+        () => adjust_stock(admin, "rice", -1),
+      ),
+    )
+
+    rice = admin.get("/foods")
+    stock = (rice.int_at("foods.0.in_stock"), rice.int_at("foods.0.reserved"))
+    match (opened.status(), lost.status()) {
+      (201, 409) => expect stock == (5, 5)
+      (201, 200) => expect stock == (4, 4)
+      (409, 200) => expect stock == (4, 0) and opened.text_at("error") == "try_again"
+      else => expect false
+    }
+  })
+}
+
 // Hires one person for each job, and sends each route a request that works. The next two tests
 // find the routes by themselves.
 fn set_up_team(name: Str) -> Customer {
@@ -228,6 +289,7 @@ fn set_up_team(name: Str) -> Customer {
   leaver = log_in("{name}-leaver")
   expect admin.delete("/staff/{leaver_id}").status() == 204
 
+  var number = ""
   for (client, method, path, body) in [
     (registrar, "POST", "/households", `{"id":"h-NAME","priority":1}`),
     (registrar, "POST", "/households", `{"id":"g-NAME","priority":2}`),
@@ -264,10 +326,15 @@ fn set_up_team(name: Str) -> Customer {
     (manager, "PUT", "/rations/2027-03-03", `{"bands":[{"from_months":0,"grams":{}}]}`),
     (manager, "DELETE", "/rations/2027-03-03", ""),
     (manager, "GET", "/distributions/preview?through=2027-03-02", ""),
+    (manager, "POST", "/distributions", `{"through":"2027-03-02"}`),
+    (distributor, "GET", "/distributions/NUMBER/picking-list", ""),
+    (manager, "POST", "/distributions/NUMBER/close", ""),
     (distributor, "GET", "/people/p-NAME", ""),
   ] {
-    reply = client.call(method, path.replace("NAME", name), body.replace("NAME", name))
+    filled_path = path.replace("NAME", name).replace("NUMBER", number)
+    reply = client.call(method, filled_path, body.replace("NAME", name))
     expect reply.status() < 300
+    if path == "/distributions" { number = "{reply.int_at("number")}" }
   }
 
   change = json.object().put("old_password", "{name}-spare password")
@@ -276,6 +343,7 @@ fn set_up_team(name: Str) -> Customer {
 
   own_account = "/login /logout /password"
   registering = "/households/* /arrivals /births /moves /departures /returns"
+  planning = "/distributions /distributions/:number/close"
   Customer {
     people: [admin, registrar, manager, distributor],
     refused: [
@@ -283,7 +351,7 @@ fn set_up_team(name: Str) -> Customer {
       (manager, "/staff/*"),
       (distributor, "/staff/*"),
       (registrar, "POST PUT PATCH DELETE /* except {own_account} {registering}"),
-      (manager, "POST PUT PATCH DELETE /* except {own_account} /foods/* /rations/*"),
+      (manager, "POST PUT PATCH DELETE /* except {own_account} /foods/* /rations/* {planning}"),
       (distributor, "POST PUT PATCH DELETE /* except {own_account}"),
       (leaver, "/* except /login"),
     ],

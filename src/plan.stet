@@ -5,7 +5,7 @@ import ./entitlement { Entitlement }
 import ./food { Food }
 import ./parcel { Line, Parcel }
 import ./rounding
-import ./scale { Amounts }
+import ./scale { Amounts, Scale }
 import ./shortage { Supply }
 import ./state { State }
 
@@ -19,7 +19,34 @@ pub data Summary is Json {
   packages: Map<Text, Int>,
 }
 
-pub data Plan { summary: Summary, parcels: List<(Text, Parcel)> }
+// What must not change between making a plan and saving it. Registrars can keep working meanwhile,
+// since what they record counts as coming just after the distribution opened.
+data Basis {
+  foods: List<(Text, Food)>,
+  schedule: List<(Day, Scale)>,
+  distributions: Int,
+  open: Int?,
+}
+
+fn basis_of(state: State) -> Basis {
+  Basis {
+    foods: state.foods.all().to_list(),
+    schedule: state.schedule(),
+    distributions: state.distributions.size(),
+    open: state.open_distribution(),
+  }
+}
+
+pub type Plan {
+  pub readonly through: Day,
+  pub readonly summary: Summary,
+  pub readonly parcels: List<(Text, Parcel)>,
+  basis: Basis,
+}
+
+pub fn Plan.is_current(self, state: State) -> Bool { @basis == basis_of(state) }
+
+data Allocation { summary: Summary, parcels: List<(Text, Parcel)> }
 
 // A household that has uncovered days.
 data Recipient {
@@ -31,18 +58,19 @@ data Recipient {
 }
 
 pub fn make(state: State, through: Day) -> Plan {
-  schedule = state.schedule()
+  basis = basis_of(state)
   var recipients = List<Recipient>()
   for (id, household) in state.households.all().to_list() {
-    owed = entitlement.of_household(state, schedule, id, through)
+    owed = entitlement.of_household(state, basis.schedule, id, through)
     if owed.shares.is_empty() { continue }
     recipients.push(Recipient { household: id, priority: household.priority, owed })
   }
 
-  allocate(recipients, Map.of_pairs(state.foods.all().to_list()))
+  Allocation { summary, parcels } = allocate(recipients, Map.of_pairs(basis.foods))
+  Plan { through, summary, parcels, basis }
 }
 
-fn allocate(take recipients: List<Recipient>, foods: Map<Text, Food>) -> Plan {
+fn allocate(take recipients: List<Recipient>, foods: Map<Text, Food>) -> Allocation {
   recipients.sort_by_int(recipient => recipient.priority)
   var stock = Map.of_pairs(foods.map((id, food) => (id, food.in_stock * food.package_grams)))
   var groups = List<Group>(), first = 0
@@ -70,7 +98,7 @@ fn allocate(take recipients: List<Recipient>, foods: Map<Text, Food>) -> Plan {
     }
   }
 
-  Plan {
+  Allocation {
     summary: Summary { groups, parcels: parcels.size, deferred_households, packages },
     parcels,
   }

@@ -12,7 +12,7 @@ fn rice_in_kilos(in_stock: Int) -> Map<Text, Food> {
 }
 
 // Each line of each parcel, as "household food due packages carried-out".
-fn lines_of(plan: Plan) -> List<Text> {
+fn lines_of(plan: Allocation) -> List<Text> {
   plan.parcels.flat_map(((household, parcel)) => parcel.lines.map(line => {
     "{household} {line.food} {line.due_grams} {line.packages} {line.carried_out()}"
   }))

@@ -2,7 +2,9 @@
 import server/saved_state
 import server/store
 import ./days { Day }
+import ./distribution { Distribution }
 import ./food { Food }
+import ./parcel { Parcel }
 import ./person { Person }
 import ./scale { Scale }
 
@@ -22,6 +24,8 @@ pub type State {
   pub people: store.Table<Text, Person, store.InMemory, PersonIndexes> = store.Table(),
   pub foods: store.Table<Text, Food> = store.Table(),
   pub scales: store.Table<Day, Scale> = store.Table(),  // by their first day
+  pub distributions: store.Table<Int, Distribution> = store.Table(),  // numbered from 1
+  pub parcels: store.Table<(Int, Text), Parcel> = store.Table(),  // by distribution and household
 }
 
 pub State is store.Tables
@@ -35,16 +39,31 @@ pub fn State.members(self, household: Str) -> List<(Text, Person)> {
 
 pub fn State.schedule(self) -> List<(Day, Scale)> { @scales.all().to_list() }
 
+pub fn State.open_distribution(self) -> Int? {
+  latest = @distributions.size()
+  if (try @distributions.get(latest)).is_open { latest } else { none }
+}
+
+pub fn State.change_food(edit self, id: Str, change: fn(edit Food)) {
+  if not @foods.update(id, food => change(edit food)) { panic("a food is never removed") }
+}
+
 pub State is saved_state.Stored {
   keeps_members = true
 
   // These run after every change, whichever route made it. If one is broken, nothing is saved.
   fn rules(before: State, after: State, edit tx: saved_state.Tx) {
-    State { households, people, foods: _, scales: _ } = after
+    State { households, people, foods: _, scales: _, distributions, parcels: _ } = after
 
     is_housed = people.all_new_values(before.people, row => row.household, id => households.has(id))
       and households.all_changes(before.households, (id, _, _) => households.has(id))
 
     tx.guard_rule("everyone is in a household that exists", is_housed)
+
+    only_latest_is_open = distributions.all_changes(before.distributions, (number, _, _) => {
+      number == (before.open_distribution() else before.distributions.size() + 1)
+    })
+
+    tx.guard_rule("one distribution is open at a time", only_latest_is_open)
   }
 }

@@ -1,0 +1,47 @@
+// The routes that distribution staff use.
+import error
+import json { Json }
+import server/http { Request, SignedIn }
+import server/verbs { Verbs }
+import ./distribution { Distribution }
+import ./paging { Paging }
+import ./parcel { Parcel }
+import ./state { database }
+
+pub fn add_routes(edit router: http.Router<Text>) {
+  router.read("GET /distributions/:number/picking-list", picking_list)
+}
+
+type Status = waiting | lapsed
+data Item is Json { food: Text, package_grams: Int, packages: Int }
+data Pick is Json { household: Text, priority: Int, status: Status, items: List<Item> }
+
+// `total_packages` is for the whole distribution, and not just this page.
+data PickingList is Json { total_packages: Map<Text, Int>, parcels: List<Pick>, next: Text? }
+
+fn picking_list(_: SignedIn<Text>, request: Request, number: Int, paging: Paging) -> PickingList {
+  database.read(request, state => {
+    distribution = error.found(state.distributions.get(number))
+    rows = state.parcels.all().under(number)
+    page = rows.page(paging.from, paging.limit, ((_, household), parcel) => {
+      pick(distribution, household, parcel)
+    })
+
+    PickingList {
+      total_packages: distribution.summary.packages,
+      parcels: page.items,
+      next: page.next,
+    }
+  })
+}
+
+fn pick(distribution: Distribution, household: Str, parcel: Parcel) -> Pick {
+  items = parcel.lines.filter(line => line.packages > 0).map(line => Item {
+    food: line.food,
+    package_grams: line.package_grams,
+    packages: line.packages,
+  })
+
+  status: Status = if distribution.is_open { :waiting } else { :lapsed }
+  Pick { household, priority: parcel.priority, status, items }
+}
