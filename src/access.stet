@@ -45,3 +45,13 @@ pub Manager is verbs.Caller<Text> {
     Manager { caller: by }
   }
 }
+
+pub check Distributor { pub caller: SignedIn<Text> }
+
+pub Distributor is verbs.Caller<Text> {
+  checks = ["distributor"]
+  fn admit(take by: SignedIn<Text>, _given: (), edit _tx: verbs.NoDatabase) -> Distributor {
+    require_role(by, :distributor)
+    Distributor { caller: by }
+  }
+}

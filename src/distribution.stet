@@ -3,6 +3,7 @@
 // counting the same day.
 import error
 import ./days { Day }
+import ./parcel { HandOver, Parcel }
 import ./plan { Plan, Summary }
 import ./state { State }
 
@@ -31,6 +32,36 @@ pub fn open(edit state: State, plan: Plan, now: Moment) -> Int {
   }
 
   number
+}
+
+// Covers the parcel's days, carries its rounding forward and takes its packages out of stock. It
+// finds people by id, so it doesn't matter if they have moved since the parcel was picked.
+pub fn hand_over(edit state: State, number: Int, household: Str, record: HandOver) -> Parcel {
+  var parcel = error.found(state.parcels.get((number, household)))
+  if parcel.hand_over is some(earlier) {
+    fail error.conflict("it was handed over at {earlier.at}", code: "already_handed_over")
+  }
+
+  if state.open_distribution() != number {
+    fail error.conflict("that distribution is closed", code: "closed")
+  }
+
+  for at, carry in parcel.carries() {
+    share = parcel.shares[at]
+    state.change_person(share.person, person => person.receive(share.periods, carry))
+  }
+
+  for id in parcel.leavers { state.change_person(id, person => person.clear_carry()) }
+  for line in parcel.lines {
+    state.change_food(line.food, food => {
+      food.reserved -= line.packages
+      food.in_stock -= line.packages
+    })
+  }
+
+  parcel.hand_over = record
+  state.parcels.put((number, household), parcel)
+  parcel
 }
 
 // Parcels that weren't handed over lapse, and their packages are free again.

@@ -28,6 +28,7 @@ data DistributionView is Json {
   through: Date,
   opened_at: Moment,
   is_open: Bool,
+  handed_over: Int,
   plan: Summary,
 }
 
@@ -38,11 +39,14 @@ fn view(state: State, number: Int) -> DistributionView {
     through: days.date(found.through),
     opened_at: found.opened_at,
     is_open: found.is_open,
+    handed_over: state.parcels.count_by(it => it.distribution, number),
     plan: found.summary,
   }
 }
 
-fn show(_: SignedIn<Text>, number: Int) -> DistributionView { view(database.state(), number) }
+fn show(_: SignedIn<Text>, request: Request, number: Int) -> DistributionView {
+  database.read(request, state => view(state, number))
+}
 
 data DistributionsView is Json { distributions: List<DistributionView>, next: Text? }
 

@@ -10,8 +10,10 @@ pub data Share { person: Text, periods: List<Period> }
 
 pub data Entitlement {
   shares: List<Share> = [],
+  // Members who have gone for good. Their carry passes to those who stay, so it isn't stranded.
+  leavers: List<Text> = [],
   rations: Amounts = Amounts(),
-  carry: Amounts = Amounts(),
+  carry: Amounts = Amounts(),  // that of everyone in `shares` and `leavers`
 }
 
 // Covers the days up to `through`, from the first on which there was a ration.
@@ -26,7 +28,13 @@ pub fn of_household(state: State, schedule: Schedule, household: Str, through: D
       scale.add_rations(edit owed.rations, schedule, person.born, period)
     }
 
-    if not periods.is_empty() { owed.shares.push(Share { person: id, periods }) }
+    if not periods.is_empty() {
+      owed.shares.push(Share { person: id, periods })
+      scale.add(edit owed.carry, person.carry)
+    } else if person.is_gone() and not person.carry.is_empty() {
+      owed.leavers.push(id)
+      scale.add(edit owed.carry, person.carry)
+    }
   }
 
   owed

@@ -278,6 +278,70 @@ test "a loss of stock while a distribution is planned never leaves it short" {
   })
 }
 
+fn hand_over(client: TestClient, number: Int, household: Str) -> Reply {
+  client.post(
+    "/distributions/{number}/hand-overs",
+    json.object().put("household", household).finish(),
+  )
+}
+
+fn close(client: TestClient, number: Int) {
+  expect client.post("/distributions/{number}/close", "").status() == 200
+}
+
+test "someone who moves keeps their covered days, their uncovered days and their carry" {
+  with_server(() => {
+    admin = set_up_camp(20)
+    _ = open_through(admin, "2027-03-05")
+    first = hand_over(admin, 1, "h-1")
+    expect first.int_at("foods.0.packages") == 3
+      and first.int_at("foods.0.carried_forward_grams") == 400
+    expect hand_over(admin, 1, "h-1").text_at("error") == "already_handed_over"
+    expect admin.get("/foods").json_at("foods.0").contains(`"in_stock":17,"reserved":2`)
+
+    // Cy's household never comes, and then Bo joins it.
+    close(admin, 1)
+    expect hand_over(admin, 1, "h-2").text_at("error") == "closed"
+    expect admin.get("/distributions/1").int_at("handed_over") == 1
+    move(admin, "bo", "h-2")
+
+    _ = open_through(admin, "2027-03-07")
+    second = hand_over(admin, 2, "h-2")
+    expect second.json_at("covered.0.dates") == `[{"first":"2027-03-06","last":"2027-03-07"}]`
+    expect second.json_at("covered.1.dates") == `[{"first":"2027-03-02","last":"2027-03-07"}]`
+    expect second.int_at("foods.0.due_grams") == 3200
+      and second.int_at("foods.0.carried_in_grams") == 200
+    expect hand_over(admin, 2, "h-1").int_at("foods.0.carried_in_grams") == 200
+  })
+}
+
+test "someone who moves after the picking is covered by the parcel that was picked for them" {
+  with_server(() => {
+    admin = set_up_camp(20)
+    _ = open_through(admin, "2027-03-05")
+    move(admin, "bo", "h-2")
+    expect hand_over(admin, 1, "h-2").int_at("covered.size") == 1
+    expect not admin.get("/people/bo").contains("covered_through")
+    expect hand_over(admin, 1, "h-1").text_at("covered.1.person") == "bo"
+    expect admin.get("/households/h-2?through=2027-03-05").int_at("uncovered.size") == 0
+  })
+}
+
+test "the carry of someone who has gone passes to their household" {
+  with_server(() => {
+    admin = set_up_camp(20)
+    _ = open_through(admin, "2027-03-05")
+    _ = hand_over(admin, 1, "h-1")
+    close(admin, 1)
+    _ = admin.post("/departures", `{"people":["bo"],"last_day":"2027-03-03"}`)
+
+    _ = open_through(admin, "2027-03-07")
+    expect hand_over(admin, 2, "h-1").int_at("foods.0.carried_in_grams") == 400
+    expect admin.get("/people/bo").json_at("carry_grams") == "\{}"
+    expect admin.get("/people/ann").int_at("carry_grams.rice") == 200
+  })
+}
+
 // Hires one person for each job, and sends each route a request that works. The next two tests
 // find the routes by themselves.
 fn set_up_team(name: Str) -> Customer {
@@ -328,6 +392,7 @@ fn set_up_team(name: Str) -> Customer {
     (manager, "GET", "/distributions/preview?through=2027-03-02", ""),
     (manager, "POST", "/distributions", `{"through":"2027-03-02"}`),
     (distributor, "GET", "/distributions/NUMBER/picking-list", ""),
+    (distributor, "POST", "/distributions/NUMBER/hand-overs", `{"household":"h-NAME"}`),
     (manager, "POST", "/distributions/NUMBER/close", ""),
     (distributor, "GET", "/people/p-NAME", ""),
   ] {
@@ -352,7 +417,10 @@ fn set_up_team(name: Str) -> Customer {
       (distributor, "/staff/*"),
       (registrar, "POST PUT PATCH DELETE /* except {own_account} {registering}"),
       (manager, "POST PUT PATCH DELETE /* except {own_account} /foods/* /rations/* {planning}"),
-      (distributor, "POST PUT PATCH DELETE /* except {own_account}"),
+      (
+        distributor,
+        "POST PUT PATCH DELETE /* except {own_account} /distributions/:number/hand-overs",
+      ),
       (leaver, "/* except /login"),
     ],
   }

@@ -1,6 +1,8 @@
 // What one household gets at one distribution.
 import ./entitlement { Share }
 import ./food { PackageGrams }
+import ./rounding
+import ./scale { Amounts }
 
 pub data Line {
   food: Text,
@@ -15,4 +17,25 @@ pub fn Line.given_grams(self) -> Int { @packages * @package_grams }
 
 pub fn Line.carried_out(self) -> Int { @carried_in + @due_grams - @given_grams() }
 
-pub data Parcel { priority: Int, shares: List<Share>, lines: List<Line> }
+// `by` is the id of a staff account.
+pub data HandOver { at: Moment, by: Text }
+
+pub data Parcel {
+  priority: Int,
+  shares: List<Share>,
+  leavers: List<Text>,  // members with no days in it, whose carry it takes over
+  lines: List<Line>,
+  hand_over: HandOver? = none,
+}
+
+// What each person in `shares` carries forward once this is handed over.
+pub fn Parcel.carries(self) -> List<Amounts> {
+  var carries = List.filled(@shares.size, Amounts())
+  for line in @lines {
+    for at, grams in rounding.split_evenly(line.carried_out(), @shares.size) {
+      if grams != 0 { carries[at][line.food] = grams }
+    }
+  }
+
+  carries
+}

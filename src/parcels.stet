@@ -1,18 +1,22 @@
 // The routes that distribution staff use.
 import error
 import json { Json }
-import server/http { Request, SignedIn }
+import server/http { Created, Reply, Request, Response, SignedIn }
 import server/verbs { Verbs }
+import ./access { Distributor }
 import ./distribution { Distribution }
+import ./ids { HouseholdId }
 import ./paging { Paging }
-import ./parcel { Parcel }
+import ./parcel { HandOver, Parcel }
+import ./receipt
 import ./state { database }
 
 pub fn add_routes(edit router: http.Router<Text>) {
   router.read("GET /distributions/:number/picking-list", picking_list)
+  router.write("POST /distributions/:number/hand-overs", hand_over)
 }
 
-type Status = waiting | lapsed
+type Status = waiting | handed_over | lapsed
 data Item is Json { food: Text, package_grams: Int, packages: Int }
 data Pick is Json { household: Text, priority: Int, status: Status, items: List<Item> }
 
@@ -42,6 +46,25 @@ fn pick(distribution: Distribution, household: Str, parcel: Parcel) -> Pick {
     packages: line.packages,
   })
 
-  status: Status = if distribution.is_open { :waiting } else { :lapsed }
+  status: Status = if parcel.hand_over is not none {
+    :handed_over
+  } else if distribution.is_open {
+    :waiting
+  } else {
+    :lapsed
+  }
+
   Pick { household, priority: parcel.priority, status, items }
+}
+
+data Collection is Json { household: HouseholdId }
+
+fn hand_over(by: Distributor, request: Request, number: Int, collection: Collection) -> Response {
+  database.write(request, by.caller, (state, tx) => {
+    record = HandOver { at: tx.now, by: tx.user_id }
+    parcel = distribution.hand_over(edit state, number, collection.household, record)
+    given =
+      receipt.of_parcel(number, collection.household, parcel) else panic("it was just handed over")
+    Created(given).respond()
+  })
 }

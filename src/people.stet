@@ -9,6 +9,7 @@ import ./access { Registrar }
 import ./days { Day }
 import ./ids { HouseholdId, PersonId }
 import ./person { Person, Refusal }
+import ./scale { Amounts }
 import ./state { database, State }
 
 pub fn add_routes(edit router: http.Router<Text>) {
@@ -30,6 +31,7 @@ pub data PersonView is Json {
   stays: List<StayView>,
   moves: List<MoveView>,
   covered_through: Date?,
+  carry_grams: Amounts,
 }
 
 data PeopleView is Json { people: List<PersonView> }
@@ -45,6 +47,7 @@ pub fn view(id: Str, person: Person) -> PersonView {
     }),
     moves: person.moves.map(move => MoveView { on: days.date(move.on), from: move.from }),
     covered_through: person.covered_through.map(day => days.date(day)),
+    carry_grams: person.carry,
   }
 }
 

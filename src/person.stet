@@ -1,7 +1,8 @@
-// One person's record. The days that have been covered are kept here and not with a household,
-// which is why no move can repeat a day or lose one.
+// One person's record. Covered days and carried grams are kept here and not with a household,
+// which is why no move can repeat or lose any.
 import server/store
 import ./days { Day, Period, last_day }
+import ./scale { Amounts }
 
 // On this day, a registrar moved the person out of this household.
 pub data Move { on: Day, from: Text }
@@ -14,6 +15,8 @@ pub type Person {
   pub readonly stays: List<Period>,
   // The last day that a parcel has covered. Days are covered in order, so this stands for them all.
   pub readonly covered_through: Day? = none,
+  // Their part of what rounding owes their household, or if negative, has given it in advance.
+  pub readonly carry: Amounts = Amounts(),
 }
   claim @stays.size >= 1 and @born <= @stays[0].first
   // allow(slow-guard): a person has only a few stays
@@ -103,3 +106,21 @@ pub fn Person.uncovered(self, window: Period) -> List<Period> {
 
   @stays.filter_map(stay => stay.within(first, window.last))
 }
+
+// Records that a parcel with these of their uncovered days was handed over.
+pub fn Person.receive(edit self, periods: [Period], take carry: Amounts) {
+  require periods.size >= 1
+  require if @covered_through is some(through) { through < periods[0].first }
+  claim @covered_through == periods[periods.size - 1].last and identical(@carry, old carry)
+  claim @stays == old @stays
+
+  @covered_through = periods[periods.size - 1].last
+  @carry = carry
+}
+
+// Whether they have left, and have had the ration for their last day.
+pub fn Person.is_gone(self) -> Bool {
+  @covered_through is some(through) and @stays[@stays.size - 1].last <= through
+}
+
+pub fn Person.clear_carry(edit self) { @carry.clear() }

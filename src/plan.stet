@@ -92,7 +92,8 @@ fn allocate(take recipients: List<Recipient>, foods: Map<Text, Food>) -> Allocat
   for recipient in take recipients {
     Recipient { household, priority, owed, lines, .. } = take recipient
     if lines.any(line => line.packages > 0) {
-      parcels.push((household, Parcel { priority, shares: take owed.shares, lines }))
+      Entitlement { shares, leavers, .. } = take owed
+      parcels.push((household, Parcel { priority, shares, leavers, lines }))
     } else {
       deferred_households += 1
     }

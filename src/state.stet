@@ -19,13 +19,25 @@ PersonIndexes is store.Indexes<Text, Person> {
   fn add_keys(edit self, _id: Text, person: Person) { @household.add(person.household) }
 }
 
+// Only parcels that were handed over are in these.
+pub data ReceiptIndexes { household: store.Index<Text>, distribution: store.Index<Int> }
+
+ReceiptIndexes is store.Indexes<(Int, Text), Parcel> {
+  fn add_keys(edit self, key: (Int, Text), parcel: Parcel) {
+    if parcel.hand_over is none { return }
+    @distribution.add(key.0)
+    @household.add(key.1)
+  }
+}
+
 pub type State {
   pub households: store.Table<Text, Household> = store.Table(),
   pub people: store.Table<Text, Person, store.InMemory, PersonIndexes> = store.Table(),
   pub foods: store.Table<Text, Food> = store.Table(),
-  pub scales: store.Table<Day, Scale> = store.Table(),  // by their first day
+  pub scales: store.Table<Day, Scale> = store.Table(),                // by their first day
   pub distributions: store.Table<Int, Distribution> = store.Table(),  // numbered from 1
-  pub parcels: store.Table<(Int, Text), Parcel> = store.Table(),  // by distribution and household
+  // by distribution and household
+  pub parcels: store.Table<(Int, Text), Parcel, store.InMemory, ReceiptIndexes> = store.Table(),
 }
 
 pub State is store.Tables
@@ -42,6 +54,12 @@ pub fn State.schedule(self) -> List<(Day, Scale)> { @scales.all().to_list() }
 pub fn State.open_distribution(self) -> Int? {
   latest = @distributions.size()
   if (try @distributions.get(latest)).is_open { latest } else { none }
+}
+
+pub fn State.change_person(edit self, id: Str, change: fn(edit Person)) {
+  if not @people.update(id, person => change(edit person)) {
+    panic("someone who is in a parcel is never removed")
+  }
 }
 
 pub fn State.change_food(edit self, id: Str, change: fn(edit Food)) {

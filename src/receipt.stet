@@ -1,0 +1,44 @@
+// What a household is given to show for a parcel.
+import json { Json }
+import ./entitlement { ShareView }
+import ./parcel { Parcel }
+
+pub data ReceiptLine is Json {
+  food: Text,
+  ration_grams: Int,
+  due_grams: Int,
+  carried_in_grams: Int,
+  packages: Int,
+  package_grams: Int,
+  carried_forward_grams: Int,
+}
+
+pub data Receipt is Json {
+  distribution: Int,
+  household: Text,
+  handed_over_at: Moment,
+  handed_over_by: Text,
+  covered: List<ShareView>,
+  foods: List<ReceiptLine>,
+}
+
+// There is none until the parcel is handed over.
+pub fn of_parcel(distribution: Int, household: Str, parcel: Parcel) -> Receipt? {
+  hand_over = try parcel.hand_over
+  Receipt {
+    distribution,
+    household,
+    handed_over_at: hand_over.at,
+    handed_over_by: hand_over.by,
+    covered: parcel.shares.map(share => share.view()),
+    foods: parcel.lines.map(line => ReceiptLine {
+      food: line.food,
+      ration_grams: line.ration_grams,
+      due_grams: line.due_grams,
+      carried_in_grams: line.carried_in,
+      packages: line.packages,
+      package_grams: line.package_grams,
+      carried_forward_grams: line.carried_out(),
+    }),
+  }
+}
