@@ -342,6 +342,37 @@ test "the carry of someone who has gone passes to their household" {
   })
 }
 
+test "a receipt shows the dates covered, once its parcel is handed over" {
+  with_server(() => {
+    admin = set_up_camp(4)
+    _ = admin.post("/departures", `{"people":["ann"],"last_day":"2027-02-28"}`)
+    _ = admin.post("/returns", `{"people":["ann"],"household":"h-1","on":"2027-03-02"}`)
+    _ = open_through(admin, "2027-03-05")
+    expect admin.get("/distributions/1/receipts/h-1").status() == 404
+    expect admin.get("/households/h-1/receipts").int_at("receipts.size") == 0
+
+    given = hand_over(admin, 1, "h-1")
+    move(admin, "bo", "h-2")
+    expect admin.get("/distributions/1/receipts/h-1").body == given.body
+    expect admin.get("/households/h-1/receipts").json_at("receipts.0") == given.body
+    expect admin.get("/distributions/1/receipts/h-1/print").body == """
+      Receipt for household h-1
+      Distribution 1, handed over on 2027-03-01
+
+      Person  From        Through
+      ann     2027-03-02  2027-03-05
+      bo      2027-03-01  2027-03-05
+
+      Food  Ration     Due  Carried in    Received  Carried on
+      rice  3000 g  2608 g         0 g  3 x 1000 g      -392 g
+
+      "Due" is what the stock allowed. Grams that are carried on are added to
+      your next parcel, or taken from it if they have a minus sign.
+
+      """
+  })
+}
+
 // Hires one person for each job, and sends each route a request that works. The next two tests
 // find the routes by themselves.
 fn set_up_team(name: Str) -> Customer {
@@ -393,6 +424,8 @@ fn set_up_team(name: Str) -> Customer {
     (manager, "POST", "/distributions", `{"through":"2027-03-02"}`),
     (distributor, "GET", "/distributions/NUMBER/picking-list", ""),
     (distributor, "POST", "/distributions/NUMBER/hand-overs", `{"household":"h-NAME"}`),
+    (distributor, "GET", "/distributions/NUMBER/receipts/h-NAME", ""),
+    (distributor, "GET", "/distributions/NUMBER/receipts/h-NAME/print", ""),
     (manager, "POST", "/distributions/NUMBER/close", ""),
     (distributor, "GET", "/people/p-NAME", ""),
   ] {

@@ -8,12 +8,15 @@ import ./distribution { Distribution }
 import ./ids { HouseholdId }
 import ./paging { Paging }
 import ./parcel { HandOver, Parcel }
-import ./receipt
+import ./receipt { Receipt }
 import ./state { database }
 
 pub fn add_routes(edit router: http.Router<Text>) {
   router.read("GET /distributions/:number/picking-list", picking_list)
   router.write("POST /distributions/:number/hand-overs", hand_over)
+  router.read("GET /distributions/:number/receipts/:household", find_receipt)
+  router.read("GET /distributions/:number/receipts/:household/print", print_receipt)
+  router.read("GET /households/:id/receipts", list_receipts)
 }
 
 type Status = waiting | handed_over | lapsed
@@ -66,5 +69,35 @@ fn hand_over(by: Distributor, request: Request, number: Int, collection: Collect
     given =
       receipt.of_parcel(number, collection.household, parcel) else panic("it was just handed over")
     Created(given).respond()
+  })
+}
+
+fn find_receipt(_: SignedIn<Text>, request: Request, number: Int, household: Str) -> Receipt {
+  database.read(request, state => {
+    parcel = error.found(state.parcels.get((number, household)))
+    error.found(receipt.of_parcel(number, household, parcel))
+  })
+}
+
+fn print_receipt(
+  caller: SignedIn<Text>,
+  request: Request,
+  number: Int,
+  household: Str,
+) -> Response {
+  http.text(200, find_receipt(caller, request, number, household).printed())
+}
+
+data Receipts is Json { receipts: List<Receipt>, next: Text? }
+
+fn list_receipts(_: SignedIn<Text>, request: Request, id: Str, paging: Paging) -> Receipts {
+  database.read(request, state => {
+    if not state.households.has(id) { fail error.not_found() }
+    latest_first = state.parcels.all_with_key(it => it.household, id).reversed()
+    page = latest_first.page(paging.from, paging.limit, ((number, _), parcel) => {
+      receipt.of_parcel(number, id, parcel)
+    })
+
+    Receipts { receipts: page.items, next: page.next }
   })
 }

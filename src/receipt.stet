@@ -1,5 +1,7 @@
 // What a household is given to show for a parcel.
 import json { Json }
+import time
+import unicode
 import ./entitlement { ShareView }
 import ./parcel { Parcel }
 
@@ -41,4 +43,39 @@ pub fn of_parcel(distribution: Int, household: Str, parcel: Parcel) -> Receipt? 
       carried_forward_grams: line.carried_out(),
     }),
   }
+}
+
+// The receipt as plain text, for the household to keep.
+pub fn Receipt.printed(self) -> Text {
+  var dates: List<List<Text>> = [["Person", "From", "Through"]]
+  for share in @covered {
+    for period in share.dates {
+      dates.push([share.person, "{period.first}", "{period.last}"])
+    }
+  }
+
+  var foods: List<List<Text>> = [["Food", "Ration", "Due", "Carried in", "Received", "Carried on"]]
+  for line in @foods {
+    foods.push([
+      line.food,
+      "{line.ration_grams} g",
+      "{line.due_grams} g",
+      "{line.carried_in_grams} g",
+      "{line.packages} x {line.package_grams} g",
+      "{line.carried_forward_grams} g",
+    ])
+  }
+
+  dates_table = unicode.format_table(dates, [])
+  foods_table = unicode.format_table(foods, [:left, :right, :right, :right, :right, :right])
+  """
+    Receipt for household {@household}
+    Distribution {@distribution}, handed over on {time.date(@handed_over_at)}
+
+    {dates_table}
+    {foods_table}
+    "Due" is what the stock allowed. Grams that are carried on are added to
+    your next parcel, or taken from it if they have a minus sign.
+
+    """
 }
