@@ -1,11 +1,18 @@
 // A food, and how much of it the warehouse has.
+import json { Json }
 
 // These limits are far above any real need, and keep sums of grams from overflowing.
 pub type PackageGrams = Int where 1 <= it <= 1_000_000
 pub type Packages = Int where 0 <= it <= 1_000_000_000
 
+pub type GramsPerKilo = Int where 1 <= it <= 100_000
+
+// So many grams of `food` stand in for each missing kilogram of another.
+pub data Substitute is Json { food: Text, grams_per_kg: GramsPerKilo }
+
 pub data Food {
   package_grams: PackageGrams,
   in_stock: Packages = 0,
   reserved: Packages = 0,  // those of `in_stock` that are in parcels waiting to be handed over
+  substitutes: List<Substitute> = [],  // in order of preference
 } where reserved <= in_stock

@@ -4,7 +4,7 @@ import json { Json }
 import server/http { Request, Response, SignedIn }
 import server/verbs { Verbs }
 import ./access { Manager }
-import ./food { Food, PackageGrams, Packages }
+import ./food { Food, PackageGrams, Packages, Substitute }
 import ./ids { FoodId }
 import ./state { database }
 
@@ -14,7 +14,14 @@ pub fn add_routes(edit router: http.Router<Text>) {
   router.write("POST /foods/:id/stock", adjust_stock)
 }
 
-data FoodView is Json { id: Text, package_grams: Int, in_stock: Int, reserved: Int }
+data FoodView is Json {
+  id: Text,
+  package_grams: Int,
+  in_stock: Int,
+  reserved: Int,
+  substitutes: List<Substitute>,
+}
+
 data FoodsView is Json { foods: List<FoodView> }
 
 fn view(id: Str, food: Food) -> FoodView {
@@ -23,6 +30,7 @@ fn view(id: Str, food: Food) -> FoodView {
     package_grams: food.package_grams,
     in_stock: food.in_stock,
     reserved: food.reserved,
+    substitutes: food.substitutes,
   }
 }
 
@@ -32,7 +40,7 @@ fn list(_: SignedIn<Text>, request: Request) -> FoodsView {
   })
 }
 
-data Definition is Json { package_grams: PackageGrams }
+data Definition is Json { package_grams: PackageGrams, substitutes: List<Substitute> = [] }
 
 fn define(by: Manager, request: Request, id: FoodId, new: Definition) -> Response {
   database.write(request, by.caller, (state, _) => {
@@ -41,6 +49,13 @@ fn define(by: Manager, request: Request, id: FoodId, new: Definition) -> Respons
       fail error.conflict("packages of the old size are still in stock", code: "still_in_stock")
     }
 
+    for at, substitute in new.substitutes {
+      if substitute.food != id and state.foods.has(substitute.food) { continue }
+      unknown = error.bad_request("no other food has that id", code: "no_such_food")
+      fail error.with_field(unknown, "substitutes[{at}].food")
+    }
+
+    food.substitutes = new.substitutes
     food.package_grams = new.package_grams
     state.foods.put(id, food)
     http.json_of(200, view(id, food))

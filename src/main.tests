@@ -373,6 +373,23 @@ test "a receipt shows the dates covered, once its parcel is handed over" {
   })
 }
 
+test "a manager's substitute goes into the parcels" {
+  with_server(() => {
+    admin = set_up_camp(0)
+    rice = `{"package_grams":1000,"substitutes":[{"food":"maize","grams_per_kg":1250}]}`
+    expect admin.put("/foods/rice", rice).text_at("error") == "no_such_food"
+    expect admin.put("/foods/rice", rice.replace("maize", "rice")).text_at("error")
+      == "no_such_food"
+    add_food(admin, "maize", 500, 20)
+    expect admin.put("/foods/rice", rice).status() == 200
+
+    expect open_through(admin, "2027-03-05").text_at("plan.groups.0.supplies.1.in_place_of")
+      == "rice"
+    expect admin.get("/distributions/1/picking-list").json_at("parcels.1.items")
+      == `[{"food":"maize","package_grams":500,"packages":4}]`
+  })
+}
+
 // Hires one person for each job, and sends each route a request that works. The next two tests
 // find the routes by themselves.
 fn set_up_team(name: Str) -> Customer {
@@ -404,7 +421,13 @@ fn set_up_team(name: Str) -> Customer {
     ),
     (registrar, "POST", "/moves", `{"people":["q-NAME"],"to":"g-NAME"}`),
     (manager, "PUT", "/foods/maize-NAME", `{"package_grams":500}`),
-    (manager, "PUT", "/foods/rice-NAME", `{"package_grams":1000}`),
+    (
+      manager,
+      "PUT",
+      "/foods/rice-NAME",
+      `{"package_grams":1000,"substitutes":[{"food":"maize-NAME","grams_per_kg":1100}]}`,
+    ),
+    (manager, "POST", "/foods/maize-NAME/stock", `{"packages":6}`),
     (manager, "POST", "/foods/rice-NAME/stock", `{"packages":8}`),
     (
       manager,

@@ -7,7 +7,7 @@ import ./scale { Amounts }
 pub data Line {
   food: Text,
   ration_grams: Int,  // the full ration for the days that the parcel covers
-  due_grams: Int,  // the same, after any cut
+  due_grams: Int,  // the same, after any cut, and with what stands in for other foods
   carried_in: Int,  // what earlier rounding owes the household, or if negative, gave it in advance
   package_grams: PackageGrams,
   packages: Int,

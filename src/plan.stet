@@ -77,7 +77,7 @@ fn allocate(take recipients: List<Recipient>, foods: Map<Text, Food>) -> Allocat
   while first < recipients.size {
     priority = recipients[first].priority
     end = recipients.partition_point(recipient => recipient.priority <= priority)
-    supplies = serve_group(edit recipients[first..end], edit stock)
+    supplies = serve_group(edit recipients[first..end], foods, edit stock)
     groups.push(Group { priority, households: end - first, supplies })
     first = end
   }
@@ -106,16 +106,21 @@ fn allocate(take recipients: List<Recipient>, foods: Map<Text, Food>) -> Allocat
 }
 
 // Sets what each household of one priority group is due.
-fn serve_group(edit group: [Recipient], edit stock: Amounts) -> List<Supply> {
+fn serve_group(
+  edit group: [Recipient],
+  foods: Map<Text, Food>,
+  edit stock: Amounts,
+) -> List<Supply> {
   var rations = Amounts(), carry = Amounts()
   for recipient in group {
     scale.add(edit rations, recipient.owed.rations)
     scale.add(edit carry, recipient.owed.carry)
   }
 
-  supplies = shortage.supply_group(rations, carry, edit stock)
+  supplies = shortage.supply_group(foods, rations, carry, edit stock)
   for supply in supplies {
-    each_ration = group.map(recipient => scale.grams_of(recipient.owed.rations, supply.food))
+    ration_food = supply.in_place_of else supply.food
+    each_ration = group.map(recipient => scale.grams_of(recipient.owed.rations, ration_food))
     for at, grams in shortage.in_proportion(each_ration, supply.supplied_grams) {
       group[at].due.get_or_insert(supply.food, 0) += grams
     }

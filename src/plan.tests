@@ -1,3 +1,5 @@
+import ./food { Substitute }
+
 fn needing_rice(household: Str, priority: Int, grams: Int, carry: Int = 0) -> Recipient {
   owed = Entitlement {
     rations: Map.of_pairs([("rice", grams)]),
@@ -40,4 +42,44 @@ test "a household gets no parcel, rather than an empty one that uses up its days
 test "one group's advance doesn't promise another group food that isn't there" {
   recipients = [needing_rice("a", 1, 400), needing_rice("b", 2, 400, carry: -400)]
   expect allocate(recipients, rice_in_kilos(0)).summary.groups[0].supplies[0].supplied_grams == 0
+}
+
+// Maize stands in for rice at 1,200 g to the kilogram, and then wheat does at 1,000 g.
+fn cereals(rice: Int, maize: Int, wheat: Int) -> Map<Text, Food> {
+  substitutes: List<Substitute> = [
+    Substitute { food: "maize", grams_per_kg: 1200 },
+    Substitute { food: "wheat", grams_per_kg: 1000 },
+  ]
+
+  Map.of_pairs([
+    ("maize", Food { package_grams: 100, in_stock: maize }),
+    ("rice", Food { package_grams: 100, in_stock: rice, substitutes }),
+    ("wheat", Food { package_grams: 100, in_stock: wheat }),
+  ])
+}
+
+test "substitutes make up what is missing, in order, and in proportion" {
+  recipients = [needing_rice("a", 1, 1000), needing_rice("b", 1, 3000)]
+  expect lines_of(allocate(recipients, cereals(rice: 40, maize: 99, wheat: 99)))
+    == ["a rice 1000 10 0", "b rice 3000 30 0"]
+  expect lines_of(allocate(recipients, cereals(rice: 0, maize: 24, wheat: 99))) == [
+    "a maize 600 6 0",
+    "a rice 0 0 0",
+    "a wheat 500 5 0",
+    "b maize 1800 18 0",
+    "b rice 0 0 0",
+    "b wheat 1500 15 0",
+  ]
+}
+
+test "a substitute comes after its own ration in the group, and before that of a later group" {
+  var eats_maize = needing_rice("b", 1, 1)
+  eats_maize.owed.rations = Map.of_pairs([("maize", 1000)])
+  foods = cereals(rice: 0, maize: 16, wheat: 0)
+  expect lines_of(allocate([needing_rice("a", 1, 1000), eats_maize], foods))
+    == ["a maize 600 6 0", "a rice 0 0 0", "b maize 1000 10 0"]
+
+  eats_maize.priority = 2
+  expect lines_of(allocate([needing_rice("a", 1, 1000), eats_maize], foods))
+    == ["a maize 1200 12 0", "a rice 0 0 0", "b maize 400 4 0"]
 }

@@ -1,30 +1,72 @@
 // Sharing out the stock, in grams, before anything is rounded to packages.
 import json { Json }
+import ./food { Food, GramsPerKilo }
 import ./scale { Amounts }
 
-// What a priority group gets of a food, beside what its rations add up to. Their ratio is the
-// proportion that each of its households gets.
-pub data Supply is Json { food: Text, ration_grams: Int, supplied_grams: Int }
+// What a priority group gets of `food`, toward a ration that adds up to `ration_grams`. The ratio
+// of the two is the same for each of its households.
+pub data Supply is Json {
+  food: Text,
+  in_place_of: Text? = none,  // the ration's food, if this is a substitute
+  ration_grams: Int,
+  supplied_grams: Int,
+}
 
 // Serves one priority group, and leaves in `stock` what the later groups may have. `rations` and
 // `carry` are the totals of its households.
-pub fn supply_group(rations: Amounts, carry: Amounts, edit stock: Amounts) -> List<Supply> {
-  var supplies = List<Supply>()
-  for food in stock.keys() {
-    // What rounding owes the group is set aside first, and what it has had in advance counts
-    // toward its rations. So rounding alone never causes a cut.
-    var available = max(stock[food] - (carry.get(food) else 0), 0)
-    if rations.get(food) is some(ration_grams) {
-      supplied_grams = min(ration_grams, available)
-      available -= supplied_grams
-      supplies.push(Supply { food, ration_grams, supplied_grams })
-    }
+pub fn supply_group(
+  foods: Map<Text, Food>,
+  rations: Amounts,
+  carry: Amounts,
+  edit stock: Amounts,
+) -> List<Supply> {
+  // What rounding owes the group is set aside first, and what it has had in advance counts toward
+  // its rations. So rounding alone never causes a cut.
+  var available = Amounts()
+  for id, grams in stock { available[id] = max(grams - scale.grams_of(carry, id), 0) }
 
-    // One group's advance isn't in the warehouse, so it's no use to the next.
-    stock[food] = min(stock[food], available)
+  var supplies = List<Supply>()
+  for id, _ in foods {
+    ration_grams = rations.get(id) else continue
+    supplied_grams = min(ration_grams, available[id])
+    available[id] -= supplied_grams
+    supplies.push(Supply { food: id, ration_grams, supplied_grams })
   }
 
+  // Substitutes come second, so that they never take from a food's own ration in this group.
+  for own in copy supplies {
+    var missing = own.ration_grams - own.supplied_grams
+    for substitute in foods[own.food].substitutes {
+      (replaced, grams) = make_up(missing, substitute.grams_per_kg, available[substitute.food])
+      if grams == 0 { continue }
+      missing -= replaced
+      available[substitute.food] -= grams
+      supplies.push(Supply {
+        food: substitute.food,
+        in_place_of: own.food,
+        ration_grams: own.ration_grams,
+        supplied_grams: grams,
+      })
+    }
+  }
+
+  // One group's advance isn't in the warehouse, so it's no use to the next.
+  for id, grams in available { stock[id] = min(stock[id], grams) }
+
   supplies
+}
+
+// Returns how many of the `missing` grams a substitute replaces, and how many grams of it that
+// takes.
+fn make_up(missing: Size, grams_per_kg: GramsPerKilo, available: Size) -> (Int, Int) {
+  claim 0 <= result.0 <= missing and 0 <= result.1 <= available
+  claim (result.1 - 1) * 1000 < result.0 * grams_per_kg <= result.1 * 1000
+
+  // It replaces all that it can.
+  claim result.0 == missing or (result.0 + 1) * grams_per_kg > available * 1000
+
+  replaced = min(missing, available * 1000 / grams_per_kg)
+  (replaced, (replaced * grams_per_kg).ceil_div(1000))
 }
 
 // Shares `supplied` grams among the households of one group, in proportion to their `rations`.

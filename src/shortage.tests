@@ -3,7 +3,12 @@ fn rice(grams: Int) -> Amounts { Map.of_pairs([("rice", grams)]) }
 // Returns what a group gets of its rice, and what is left for the next.
 fn supply_rice(ration: Int, carry: Int, in_stock: Int) -> (Int, Int) {
   var stock = rice(in_stock)
-  supplies = supply_group(rice(ration), rice(carry), edit stock)
+  supplies = supply_group(
+    Map.of_pairs([("rice", Food { package_grams: 1 })]),
+    rice(ration),
+    rice(carry),
+    edit stock,
+  )
   (supplies[0].supplied_grams, stock["rice"])
 }
 
