@@ -28,6 +28,8 @@ pub data Parcel {
   hand_over: HandOver? = none,
 }
 
+pub fn Parcel.people(self) -> List<Text> { @shares.map(share => share.person) + @leavers }
+
 // What each person in `shares` carries forward once this is handed over.
 pub fn Parcel.carries(self) -> List<Amounts> {
   var carries = List.filled(@shares.size, Amounts())

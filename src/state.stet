@@ -6,6 +6,7 @@ import ./distribution { Distribution }
 import ./food { Food }
 import ./parcel { Parcel }
 import ./person { Person }
+import ./safeguards
 import ./scale { Scale }
 
 // In a shortage, group 1 is served first.
@@ -51,9 +52,16 @@ pub fn State.members(self, household: Str) -> List<(Text, Person)> {
 
 pub fn State.schedule(self) -> List<(Day, Scale)> { @scales.all().to_list() }
 
+pub fn State.first_ration_day(self) -> Day? { @scales.all().limit(1).keys().first() }
+
 pub fn State.open_distribution(self) -> Int? {
   latest = @distributions.size()
   if (try @distributions.get(latest)).is_open { latest } else { none }
+}
+
+// Whether any parcel has been handed over, or still may be.
+pub fn State.has_issued_days(self) -> Bool {
+  @open_distribution() is not none or @parcels.all_by(it => it.distribution).limit(1).count() > 0
 }
 
 pub fn State.change_person(edit self, id: Str, change: fn(edit Person)) {
@@ -69,19 +77,7 @@ pub fn State.change_food(edit self, id: Str, change: fn(edit Food)) {
 pub State is saved_state.Stored {
   keeps_members = true
 
-  // These run after every change, whichever route made it. If one is broken, nothing is saved.
   fn rules(before: State, after: State, edit tx: saved_state.Tx) {
-    State { households, people, foods: _, scales: _, distributions, parcels: _ } = after
-
-    is_housed = people.all_new_values(before.people, row => row.household, id => households.has(id))
-      and households.all_changes(before.households, (id, _, _) => households.has(id))
-
-    tx.guard_rule("everyone is in a household that exists", is_housed)
-
-    only_latest_is_open = distributions.all_changes(before.distributions, (number, _, _) => {
-      number == (before.open_distribution() else before.distributions.size() + 1)
-    })
-
-    tx.guard_rule("one distribution is open at a time", only_latest_is_open)
+    safeguards.check_change(before, after, edit tx)
   }
 }

@@ -1,0 +1,90 @@
+// The checks that run after every change, whichever route made it. They compare the data before and
+// after, and don't share the arithmetic of the code that they check.
+import server/saved_state { Tx }
+import ./parcel { Parcel }
+import ./person { Person }
+import ./state { State }
+
+pub fn check_change(before: State, after: State, edit tx: Tx) {
+  // A new table won't compile until it's listed here.
+  State { households, people, foods: _, scales: _, distributions, parcels } = after
+
+  is_housed = people.all_new_values(before.people, row => row.household, id => households.has(id))
+    and households.all_changes(before.households, (id, _, _) => households.has(id))
+
+  tx.guard_rule("everyone is in a household that exists", is_housed)
+
+  only_latest_is_open = distributions.all_changes(before.distributions, (number, _, _) => {
+    number == (before.open_distribution() else before.distributions.size() + 1)
+  })
+
+  tx.guard_rule("one distribution is open at a time", only_latest_is_open)
+
+  var handed_over = List<Parcel>()
+  changes_once = parcels.all_changes(before.parcels, ((number, _), was, now) => match (was, now) {
+    (none, some(picked)) => picked.hand_over is none
+    (some(picked), some(given)) => {
+      handed_over.push(given)
+      before.open_distribution() == number and picked == Parcel { ..given, hand_over: none }
+    }
+    (_, none) => false
+  })
+
+  tx.guard_rule("a parcel is handed over once, and then never changes", changes_once)
+
+  covers_its_days = handed_over.all(parcel => covers_new_days(parcel, before, after))
+  tx.guard_rule("a hand-over covers its days, which weren't covered before", covers_its_days)
+
+  adds_up = handed_over.all(parcel => accounts_for_every_gram(parcel, before, after))
+  tx.guard_rule("what is due either leaves the warehouse or is carried forward", adds_up)
+
+  served = Set.of(handed_over.flat_map(parcel => parcel.people()))
+  only_by_parcel = people.all_changes(before.people, (id, was, now) => {
+    served.has(id) or has_same_balance(was, now)
+  })
+
+  tx.guard_rule("only a hand-over changes covered days or carry", only_by_parcel)
+
+  // A person's `covered_through` stands for every day since rations began. An earlier start would
+  // add days that count as covered, and a later one would drop days that are owed.
+  keeps_start =
+    after.first_ration_day() == before.first_ration_day() or not before.has_issued_days()
+  tx.guard_rule(
+    "rations keep their first day",
+    keeps_start,
+    message: "The day on which rations began can't change once food is being handed out.",
+  )
+}
+
+fn covers_new_days(parcel: Parcel, before: State, after: State) -> Bool {
+  parcel.shares.all(share => {
+    was_through = before.people.get(share.person)?.covered_through
+    share.periods.all(period => if was_through is some(day) { day < period.first } else { true })
+      and after.people.get(share.person)?.covered_through == share.periods.last()?.last
+  })
+}
+
+fn accounts_for_every_gram(parcel: Parcel, before: State, after: State) -> Bool {
+  ids = parcel.people()
+  parcel.lines.all(line => {
+    (was, now) =
+      (before.foods.get(line.food) else return false, after.foods.get(line.food) else return false)
+    taken_out = (was.in_stock - now.in_stock) * now.package_grams
+    carried = total_carry(after, ids, line.food) - total_carry(before, ids, line.food)
+    line.due_grams == taken_out + carried
+  })
+}
+
+fn total_carry(state: State, ids: [Text], food: Str) -> Int {
+  ids.filter_map(id => (try state.people.get(id)).carry.get(food)).sum()
+}
+
+// Someone who is added or removed has to have no covered days and no carry.
+fn has_same_balance(was: Person?, now: Person?) -> Bool {
+  match (was, now) {
+    (some(a), some(b)) => a.covered_through == b.covered_through and a.carry == b.carry
+    (some(only), none) | (none, some(only)) =>
+      only.covered_through is none and only.carry.is_empty()
+    (none, none) => true
+  }
+}

@@ -1,0 +1,123 @@
+// These tests break each safeguard on purpose. The routes never do, so nothing else would notice
+// if one were weakened.
+import ./days { Period }
+import ./distribution
+import ./food { Food }
+import ./parcel { HandOver }
+import ./plan
+import ./scale { Amounts, Band, Scale }
+import ./state { Household }
+
+const at_the_desk = HandOver { at: Moment.epoch(), by: "di" }
+
+// Ann's parcel is waiting. It has 2 kg of rice for days 1 to 4, when she is due 1,600 g.
+fn camp() -> State {
+  var state = State {}
+  state.households.put("h", Household { priority: 1 })
+  state.people.put("ann", Person("h", born: 0, arrived: 0) catch _ { panic("that's in order") })
+  state.foods.put("rice", Food { package_grams: 1000, in_stock: 9 })
+  state.scales.put(1, Scale {
+    bands: [Band { from_months: 0, grams: Map.of_pairs([("rice", 400)]) }],
+  })
+
+  _ = distribution.open(edit state, plan.make(state, 4), Moment.epoch()) catch _ {
+    panic("none is open")
+  }
+
+  state
+}
+
+fn give(edit state: State) {
+  _ = distribution.hand_over(edit state, 1, "h", at_the_desk) catch _ { panic("it's waiting") }
+}
+
+fn close(edit state: State) {
+  distribution.close(edit state, 1) catch _ { panic("it exists") }
+}
+
+fn receive(edit state: State, first: Int, last: Int) {
+  state.change_person("ann", ann => ann.receive([Period { first, last }], ann.carry))
+}
+
+// Returns the first rule that the edit breaks, or "" if there is none.
+fn broken_by(before: State, make_edit: fn(edit State)) -> Text {
+  var after = copy before, tx = saved_state.fake_tx("di", Moment.epoch())
+  make_edit(edit after)
+  saved_state.run_rules(before, after, edit tx)
+  if tx.broken_rule is some(rule) { "{rule}" } else { "" }
+}
+
+test "a true hand-over breaks no rule" { expect broken_by(camp(), give) == "" }
+
+test "everyone is in a household that exists" {
+  expect broken_by(camp(), state => state.households.remove("h")).contains("household")
+  expect broken_by(camp(), state => state.change_person("ann", ann => ann.move_to("x", 1)))
+    .contains("household")
+}
+
+test "one distribution is open at a time" {
+  first = camp().distributions.get(1) else panic("it was opened")
+  expect broken_by(camp(), state => state.distributions.put(2, first)).contains("at a time")
+}
+
+test "a receipt is never changed or removed" {
+  var given = camp()
+  give(edit given)
+  expect broken_by(given, state => state.parcels.remove((1, "h"))).contains("never changes")
+  expect broken_by(given, state => {
+    _ = state.parcels.update((1, "h"), parcel => {
+      parcel.hand_over = HandOver { ..at_the_desk, by: "x" }
+    })
+  }).contains("never changes")
+}
+
+test "a hand-over covers no day twice, and no extra day" {
+  expect broken_by(camp(), state => {
+    give(edit state)
+    receive(edit state, 5, 5)
+  }).contains("covers its days")
+
+  var covered = camp(), given = camp()
+  receive(edit covered, 1, 1)
+  give(edit given)
+  expect broken_by(covered, state => {
+    state.people.put("ann", given.people.get("ann") else panic("she's there"))
+    state.parcels.put((1, "h"), given.parcels.get((1, "h")) else panic("it's there"))
+  }).contains("covers its days")
+}
+
+test "a hand-over loses no gram" {
+  loses_carry = each(true, false)
+  expect broken_by(camp(), state => {
+    give(edit state)
+    if loses_carry {
+      state.change_person("ann", ann => ann.clear_carry())
+    } else {
+      state.change_food("rice", rice => { rice.in_stock -= 1 })
+    }
+  }).contains("carried forward")
+}
+
+test "only a hand-over changes covered days or carry" {
+  expect broken_by(camp(), state => receive(edit state, 1, 4)).contains("only a hand-over")
+
+  var given = camp()
+  give(edit given)
+  expect broken_by(given, state => state.change_person("ann", ann => ann.clear_carry()))
+    .contains("only a hand-over")
+  expect broken_by(given, state => state.people.remove("ann")).contains("only a hand-over")
+}
+
+test "the first day of rations can be corrected until food is being handed out" {
+  var lapsed = camp(), given = camp()
+  close(edit lapsed)
+  give(edit given)
+  close(edit given)
+  expect broken_by(lapsed, state => state.scales.remove(1)) == ""
+  for before in [camp(), given] {
+    scale = before.scales.get(1) else panic("it was set")
+    expect broken_by(before, state => state.scales.remove(1)).contains("began")
+    expect broken_by(before, state => state.scales.put(0, scale)).contains("began")
+    expect broken_by(before, state => state.scales.put(2, scale)) == ""
+  }
+}
