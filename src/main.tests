@@ -390,6 +390,57 @@ test "a manager's substitute goes into the parcels" {
   })
 }
 
+test "a corrected date of birth changes the ration" {
+  with_server(() => {
+    admin = set_up_camp(0)
+    expect admin.patch("/people/bo", `{"born":"2026-01-02"}`).text_at("error") == "before_birth"
+    expect admin.patch("/people/bo", `{"born":"2021-03-04"}`).status() == 200
+    expect admin.get("/households/h-1").int_at("ration_grams.rice") == 800
+  })
+}
+
+test "only someone who is in no parcel can be removed" {
+  with_server(() => {
+    admin = set_up_camp(20)
+    _ = open_through(admin, "2027-03-05")
+    move(admin, "cy", "h-1")
+    expect admin.delete("/people/cy").text_at("error") == "in_a_parcel"
+    _ = hand_over(admin, 1, "h-1")
+    close(admin, 1)
+    expect admin.delete("/people/ann").text_at("error") == "in_a_parcel"
+    expect admin.delete("/people/cy").status() == 204
+    expect admin.get("/households/h-1").int_at("members.size") == 2
+  })
+}
+
+test "someone who is removed while a distribution is planned is in none of its parcels" {
+  with_server(() => {
+    admin = set_up_camp(20)
+    (opened, removed) = simulate(
+      only: [],
+      () => tasks.all(() => open_through(admin, "2027-03-05"), () => admin.delete("/people/bo")),
+    )
+
+    if opened.status() != 201 {
+      expect opened.text_at("error") == "try_again"
+      _ = open_through(admin, "2027-03-05")
+    }
+
+    expect hand_over(admin, 1, "h-1").int_at("covered.size")
+      == if removed.status() == 204 { 1 } else { 2 }
+  })
+}
+
+test "rations can't be backdated once food is being handed out" {
+  with_server(() => {
+    admin = set_up_camp(20)
+    _ = open_through(admin, "2027-03-05")
+    expect admin.put("/rations/2027-02-01", `{"bands":[{"from_months":0,"grams":{}}]}`).status()
+      == 409
+    expect admin.delete("/rations/2027-03-01").status() == 409
+  })
+}
+
 // Hires one person for each job, and sends each route a request that works. The next two tests
 // find the routes by themselves.
 fn set_up_team(name: Str) -> Customer {
@@ -420,6 +471,9 @@ fn set_up_team(name: Str) -> Customer {
       `{"people":["p-NAME","q-NAME"],"household":"h-NAME","on":"2027-02-27"}`,
     ),
     (registrar, "POST", "/moves", `{"people":["q-NAME"],"to":"g-NAME"}`),
+    (registrar, "POST", "/births", `{"id":"c-NAME","household":"h-NAME","born":"2027-02-25"}`),
+    (registrar, "PATCH", "/people/c-NAME", `{"born":"2027-02-24"}`),
+    (registrar, "DELETE", "/people/c-NAME", ""),
     (manager, "PUT", "/foods/maize-NAME", `{"package_grams":500}`),
     (
       manager,
@@ -463,7 +517,7 @@ fn set_up_team(name: Str) -> Customer {
     .post("/password", change.put("new_password", "{name}-spare password").finish())
 
   own_account = "/login /logout /password"
-  registering = "/households/* /arrivals /births /moves /departures /returns"
+  registering = "/households/* /people/* /arrivals /births /moves /departures /returns"
   planning = "/distributions /distributions/:number/close"
   Customer {
     people: [admin, registrar, manager, distributor],

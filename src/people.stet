@@ -14,6 +14,8 @@ import ./state { database, State }
 
 pub fn add_routes(edit router: http.Router<Text>) {
   router.read("GET /people/:id", show)
+  router.write("PATCH /people/:id", correct_birth)
+  router.write("DELETE /people/:id", remove)
   router.write("POST /arrivals", record_arrival)
   router.write("POST /births", record_birth)
   router.write("POST /moves", record_move)
@@ -53,6 +55,36 @@ pub fn view(id: Str, person: Person) -> PersonView {
 
 fn show(_: SignedIn<Text>, id: Str) -> PersonView {
   view(id, error.found(database.state().people.get(id)))
+}
+
+data Correction is Json { born: Date }
+
+// This changes the rations of days that aren't in a parcel yet.
+fn correct_birth(by: Registrar, request: Request, id: Str, correction: Correction) -> Response {
+  database.write(request, by.caller, (state, _) => {
+    var person = error.found(state.people.get(id))
+    person.correct_birth(correction.born.day_number()) catch e { fail to_error(e) }
+    state.people.put(id, person)
+    http.json_of(200, view(id, person))
+  })
+}
+
+// This is for a record that was made by mistake. Once someone has had a ration their record stays,
+// or registering them again would give them those days twice.
+fn remove(by: Registrar, request: Request, id: Str) -> Response {
+  database.write(request, by.caller, (state, _) => {
+    person = error.found(state.people.get(id))
+    if person.covered_through is not none or state.is_in_open_distribution(id, person) {
+      fail error.conflict(
+        "they are in a parcel, so record a departure instead",
+        code: "in_a_parcel",
+      )
+    }
+
+    state.people.remove(id)
+    state.people_removed += 1
+    http.empty(204)
+  })
 }
 
 data Newcomer is Json { id: PersonId, born: Date }

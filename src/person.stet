@@ -47,6 +47,13 @@ pub fn Person.new(household: Str, born: Day, arrived: Day) -> Person {
   Person { born, household, stays: [Period { first: arrived, last: last_day }] }
 }
 
+pub fn Person.correct_birth(edit self, born: Day) {
+  claim identical(self, Person { ..old self, born: @born })
+
+  if @stays[0].first < born { fail Refusal.before_birth }
+  @born = born
+}
+
 pub fn Person.move_to(edit self, household: Str, today: Day) {
   claim @household == household
 

@@ -26,6 +26,7 @@ data Basis {
   schedule: List<(Day, Scale)>,
   distributions: Int,
   open: Int?,
+  people_removed: Int,
 }
 
 fn basis_of(state: State) -> Basis {
@@ -34,6 +35,7 @@ fn basis_of(state: State) -> Basis {
     schedule: state.schedule(),
     distributions: state.distributions.size(),
     open: state.open_distribution(),
+    people_removed: state.people_removed,
   }
 }
 

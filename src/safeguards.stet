@@ -7,7 +7,8 @@ import ./state { State }
 
 pub fn check_change(before: State, after: State, edit tx: Tx) {
   // A new table won't compile until it's listed here.
-  State { households, people, foods: _, scales: _, distributions, parcels } = after
+  State { households, people, foods: _, scales: _, distributions, parcels, people_removed: _ } =
+    after
 
   is_housed = people.all_new_values(before.people, row => row.household, id => households.has(id))
     and households.all_changes(before.households, (id, _, _) => households.has(id))

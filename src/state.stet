@@ -39,6 +39,8 @@ pub type State {
   pub distributions: store.Table<Int, Distribution> = store.Table(),  // numbered from 1
   // by distribution and household
   pub parcels: store.Table<(Int, Text), Parcel, store.InMemory, ReceiptIndexes> = store.Table(),
+  // so that a plan can tell if it names someone who is no longer there
+  pub people_removed: Int = 0,
 }
 
 pub State is store.Tables
@@ -62,6 +64,15 @@ pub fn State.open_distribution(self) -> Int? {
 // Whether any parcel has been handed over, or still may be.
 pub fn State.has_issued_days(self) -> Bool {
   @open_distribution() is not none or @parcels.all_by(it => it.distribution).limit(1).count() > 0
+}
+
+// The parcel may be that of a household which they have since moved out of.
+pub fn State.is_in_open_distribution(self, id: Str, person: Person) -> Bool {
+  number = @open_distribution() else return false
+  households = person.moves.map(move => move.from) + [person.household]
+  households.any(
+    household => @parcels.get((number, household)) is some(parcel) and parcel.people().has(id)
+  )
 }
 
 pub fn State.change_person(edit self, id: Str, change: fn(edit Person)) {
