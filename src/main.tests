@@ -441,6 +441,56 @@ test "rations can't be backdated once food is being handed out" {
   })
 }
 
+test "two desks, a registrar and a closing manager at once hand a parcel over at most once" {
+  with_server(() => {
+    admin = set_up_camp(20)
+    _ = open_through(admin, "2027-03-05")
+    (first, second, _, _) = simulate(
+      only: [],
+      () => tasks.all(
+        () => hand_over(admin, 1, "h-1").status(),
+        () => hand_over(admin, 1, "h-1").status(),
+        () => move(admin, "bo", "h-2"),
+        () => close(admin, 1),
+      ),
+    )
+
+    is_given = first == 201 or second == 201
+    expect [first, second].sorted() == if is_given { [201, 409] } else { [409, 409] }
+    expect admin.get("/foods").int_at("foods.0.in_stock") == if is_given { 17 } else { 20 }
+
+    // Bo's days are either covered, or are now owed to Cy's household.
+    owed = admin.get("/households/h-2?through=2027-03-05").int_at("ration_grams.rice")
+    expect owed == if is_given { 1600 } else { 3000 }
+  })
+}
+
+fn distribute(client: TestClient) -> List<Reply> {
+  opened = open_through(client.with_header("idempotency-key", "open"), "2027-03-05")
+  [opened] + tasks.map_index(2, i => {
+    hand_over(client.with_header("idempotency-key", "desk-{i}"), 1, "h-{i + 1}")
+  })
+}
+
+// This runs many times, with a crash, a power loss, a full disk or a failed sync at each point.
+test "whatever fails, a receipt is kept and a retry hands nothing out twice" {
+  set_time_limit(120s)
+  with_server(() => {
+    admin = set_up_camp(20)
+    replies = simulate(() => distribute(admin))
+    for i in 1..=2 {
+      if replies[i].end is :status(201) {
+        expect admin.get("/distributions/1/receipts/h-{i}").body == replies[i].body
+      }
+    }
+
+    expect distribute(admin).all(reply => reply.status() == 201)
+    expect admin.get("/foods").json_at("foods.0").contains(`"in_stock":15,"reserved":0`)
+    expect admin.get("/people/cy").text_at("covered_through") == "2027-03-05"
+    expect admin.get("/people/cy").int_at("carry_grams.rice") == -400
+  })
+}
+
 // Hires one person for each job, and sends each route a request that works. The next two tests
 // find the routes by themselves.
 fn set_up_team(name: Str) -> Customer {
