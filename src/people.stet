@@ -10,7 +10,7 @@ import ./days { Day }
 import ./ids { HouseholdId, PersonId }
 import ./person { Person, Refusal }
 import ./scale { Amounts }
-import ./state { database, State }
+import ./state { database, max_members, State }
 
 pub fn add_routes(edit router: http.Router<Text>) {
   router.read("GET /people/:id", show)
@@ -88,7 +88,7 @@ fn remove(by: Registrar, request: Request, id: Str) -> Response {
 }
 
 data Newcomer is Json { id: PersonId, born: Date }
-type Newcomers = List<Newcomer> where it.size >= 1, "can't be empty"
+type Newcomers = List<Newcomer> where 1 <= it.size <= max_members, "must have 1 to 10,000 people"
 data Arrival is Json { household: HouseholdId, on: Date, people: Newcomers }
 
 fn record_arrival(by: Registrar, request: Request, arrival: Arrival) -> Response {
@@ -128,7 +128,7 @@ fn add_person(edit state: State, newcomer: Newcomer, household: Str, arrived: Da
   view(newcomer.id, person)
 }
 
-type PersonIds = List<PersonId> where it.size >= 1, "can't be empty"
+type PersonIds = List<PersonId> where 1 <= it.size <= max_members, "must have 1 to 10,000 people"
 data Move is Json { people: PersonIds, to: HouseholdId }
 
 fn record_move(by: Registrar, request: Request, move: Move) -> Response {

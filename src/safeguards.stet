@@ -3,7 +3,7 @@
 import server/saved_state { Tx }
 import ./parcel { Parcel }
 import ./person { Person }
-import ./state { State }
+import ./state { max_members, State }
 
 pub fn check_change(before: State, after: State, edit tx: Tx) {
   // A new table won't compile until it's listed here.
@@ -14,6 +14,18 @@ pub fn check_change(before: State, after: State, edit tx: Tx) {
     and households.all_changes(before.households, (id, _, _) => households.has(id))
 
   tx.guard_rule("everyone is in a household that exists", is_housed)
+
+  has_room = people.all_new_values(
+    before.people,
+    row => row.household,
+    id => { people.count_by(it => it.household, id) <= max_members },
+  )
+
+  tx.guard_rule(
+    "a household has room",
+    has_room,
+    message: "A household can't have over 10,000 members.",
+  )
 
   only_latest_is_open = distributions.all_changes(before.distributions, (number, _, _) => {
     number == (before.open_distribution() else before.distributions.size() + 1)

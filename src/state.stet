@@ -12,6 +12,9 @@ import ./scale { Scale }
 // In a shortage, group 1 is served first.
 pub type Priority = Int where 1 <= it <= 99
 
+// A hand-over edits every member in one change, which other writers have to wait for.
+pub const max_members = 10_000
+
 pub data Household { priority: Priority }
 
 pub data PersonIndexes { household: store.Index<Text> }

@@ -1,19 +1,30 @@
-// Runs the built server on real sockets and files. It starts in an empty folder, with the
-// program's path in PROGRAM, a free port in PORT, and its address in URL.
+// Takes a large camp through one distribution on the built server, and kills it along the way. This
+// starts in an empty folder, with the program's path in PROGRAM, a free port in PORT, and its
+// address in URL.
 import exec
 import json { Json }
 import settings
+import tasks
+import time { Date }
 import web
 
+const households = 10_000
+const household_size = 5
+const largest_household = 10_000
+
 data Session is Json { token: Text }
-data Household is Json { id: Text }
+data Newcomer is Json { id: Text, born: Text }
+data Line is Json { packages: Int, carried_forward_grams: Int }
+data Receipt is Json { foods: List<Line> }
+data Food is Json { in_stock: Int, reserved: Int }
+data Foods is Json { foods: List<Food> }
 
 // Starts the server, and waits until it says that it's ready.
 fn start() -> exec.Child {
   program = settings.program("PROGRAM") else panic("PROGRAM isn't set")
   options = exec.Start {
     output: :pipe,
-    error: :inherit,
+    error: :discard,
     env: [
       exec.Variable { name: "ADMIN_NAME", value: "admin" },
       exec.Variable { name: "ADMIN_PASSWORD", value: "a long password" },
@@ -26,12 +37,62 @@ fn start() -> exec.Child {
   server
 }
 
+fn send(api: web.Client, method: Str, path: Url, body: Str) {
+  _ = api.request(path, web.Request { method, body: :bytes("application/json", body) })
+}
+
+fn register(api: web.Client, number: Int, size: Int, today: Date) {
+  id = "h{number}"
+  send(api, "POST", "/households", json.object().put("id", id).put("priority", 1).finish())
+  people = List.filled_by(size, i => Newcomer { id: "{number}-{i}", born: "1990-01-01" })
+  arrival = json.object().put("household", id).put("on", "{today}").put("people", people)
+  send(api, "POST", "/arrivals", arrival.finish())
+}
+
 fn main() {
   url = settings.url("URL") else panic("URL isn't set")
-  var api = web.Client { site: web.site(url) }
-  server = start()
+  var api = web.Client { site: web.site(url) }, server = start()
   session = api.post_json<Session>("/login", `{"name":"admin","password":"a long password"}`)
   api.auth = web.bearer_from_secret(copy session.token, url)
-  _ = api.post_json<Household>("/households", `{"id":"h-1","priority":1}`)
+
+  today = time.date(Clock.now())
+  send(api, "PUT", "/foods/rice", `{"package_grams":1000}`)
+  send(api, "POST", "/foods/rice/stock", `{"packages":500000}`)
+  send(api, "PUT", "/rations/{today.text()}", `{"bands":[{"from_months":0,"grams":{"rice":415}}]}`)
+  _ = tasks.map_index(households, 32, number => {
+    register(api, number, if number == 0 { largest_household } else { household_size }, today)
+  })
+
+  one_too_many = api.send("/moves", web.Request {
+    method: "POST",
+    body: :bytes("application/json", `{"people":["1-0"],"to":"h0"}`),
+  })
+
+  if one_too_many is not :response(web.Response { status: 409, .. }) {
+    panic("a full household grew")
+  }
+
+  // Thirty days need more than the stock, so every gram of it is due to someone.
+  through = today.plus_days(29) else panic("that's a date")
+  send(api, "POST", "/distributions", json.object().put("through", "{through}").finish())
+  lines = tasks.map_index(households, 32, number => {
+    collection = json.object().put("household", "h{number}").finish()
+    api.post_json<Receipt>("/distributions/1/hand-overs", collection).foods[0]
+  })
+
+  _ = exec.stop(server, :kill, 0s)
+  server = start()
+
+  given = lines.sum(line => line.packages)
+  due = given * 1000 + lines.sum(line => line.carried_forward_grams)
+  if not (500_000_000 - households < due <= 500_000_000) { panic("{due} g were due") }
+  if api.get_json<Foods>("/foods").foods != [Food { in_stock: 500_000 - given, reserved: 0 }] {
+    panic("the stock doesn't match the receipts")
+  }
+
+  if api.get_json<Receipt>("/distributions/1/receipts/h0").foods != [lines[0]] {
+    panic("a receipt changed")
+  }
+
   if exec.stop(server, :term, 10s) is not :exited(0) { panic("the server didn't stop cleanly") }
 }
