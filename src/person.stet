@@ -121,6 +121,17 @@ pub fn Person.receive(edit self, periods: [Period], take carry: Amounts) {
   claim @covered_through == periods[periods.size - 1].last and identical(@carry, old carry)
   claim @stays == old @stays
 
+  // The days that `uncovered` listed stop being owed, and no others do.
+  claim every window: Period {
+    if periods == (old self).uncovered(window) {
+      every day: Int {
+        if day >= window.first {
+          @is_owed(day) == ((old self).is_owed(day) and not periods.any(period => period.has(day)))
+        }
+      }
+    }
+  }
+
   @covered_through = periods[periods.size - 1].last
   @carry = carry
 }
@@ -130,4 +141,8 @@ pub fn Person.is_gone(self) -> Bool {
   @covered_through is some(through) and @stays[@stays.size - 1].last <= through
 }
 
-pub fn Person.clear_carry(edit self) { @carry.clear() }
+pub fn Person.clear_carry(edit self) {
+  claim identical(self, Person { ..old self, carry: @carry })
+
+  @carry.clear()
+}
