@@ -50,6 +50,12 @@ fn Ledger.owed_days(self, household: Str, through: Int) -> List<(Text, Int)> {
   owed.sorted()
 }
 
+fn Ledger.has_anyone_here(self, household: Str, today: Int) -> Bool {
+  @residents.any(
+    (_, each) => each.household == household and each.days_here.any(day => day >= today)
+  )
+}
+
 fn days_in(parcel: Parcel) -> List<(Text, Int)> {
   var listed = List<(Text, Int)>()
   for share in parcel.shares {
@@ -66,8 +72,10 @@ fn grams(parcel: Parcel, food: Str) -> (Int, Int) {
   (line.ration_grams, line.due_grams)
 }
 
-fn Ledger.check_plan(self, planned: Plan) {
-  owing = households.count(id => not @owed_days(id, planned.through).is_empty())
+fn Ledger.check_plan(self, planned: Plan, today: Int) {
+  owing = households.count(
+    id => @has_anyone_here(id, today) and not @owed_days(id, planned.through).is_empty()
+  )
   expect owing == planned.parcels.size + planned.summary.deferred_households
 
   for (household, parcel) in planned.parcels {
@@ -158,13 +166,13 @@ fn World.change_someone(edit self) {
   @state.people.put(id, person)
 }
 
-fn World.reopen(edit self, through: Int) {
+fn World.reopen(edit self, through: Int, today: Int) {
   if @state.open_distribution() is some(number) {
     @saving(world => close(edit world.state, number))
   }
 
-  planned = plan.make(@state, through)
-  @ledger.check_plan(planned)
+  planned = plan.make(@state, through, today)
+  @ledger.check_plan(planned, today)
   if planned.parcels.is_empty() { return }
   @saving(world => { _ = open(edit world.state, planned, Moment.epoch()) })
 }
@@ -235,7 +243,7 @@ test "through any history, each day is covered once and no gram is lost" (seed: 
       1 => world.set_scale(max(world.any_day(), first_day))
       2 | 3 => world.deliver(world.pick(["maize", "rice"]), world.rng.below(25))
       4 => world.deliver("oil", world.rng.below(9000))
-      5..=7 => world.reopen(first_day + step / 2 + world.rng.below(8))
+      5..=7 => world.reopen(first_day + step / 2 + world.rng.below(8), today: first_day + step / 2)
       8..=13 => world.change_someone()
       else => world.collect(world.pick(households))
     }
@@ -244,9 +252,9 @@ test "through any history, each day is covered once and no gram is lost" (seed: 
   }
 
   // With plenty of everything, all that is still owed is handed out. Oil comes by the gram, so no
-  // parcel is empty.
+  // parcel is empty, and it's dated the first day, so that those who left since can collect too.
   for food in foods { world.deliver(food, 1_000_000) }
-  world.reopen(final_day)
+  world.reopen(final_day, today: first_day)
   for id in households {
     if world.state.parcels.get((world.state.open_distribution() else 0, id)) is some(parcel) {
       for line in parcel.lines {

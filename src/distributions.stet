@@ -5,10 +5,10 @@ import time { Date }
 import server/http { Created, Reply, Request, Response, SignedIn }
 import server/verbs { Verbs }
 import ./access { Manager }
-import ./days { Day }
+import ./days
 import ./distribution
 import ./paging { Paging }
-import ./plan { Summary }
+import ./plan { Plan, Summary }
 import ./state { database, State }
 
 pub fn add_routes(edit router: http.Router<Text>) {
@@ -61,16 +61,14 @@ fn list(_: SignedIn<Text>, request: Request, paging: Paging) -> DistributionsVie
 data Horizon is http.Query { through: Date }
 
 fn preview(_: SignedIn<Text>, request: Request, horizon: Horizon) -> Summary {
-  through = last_day_to_cover(horizon.through, Clock.now())
-  database.read(request, state => plan.make(state, through).summary)
+  make_plan(request, horizon.through).summary
 }
 
 data NewDistribution is Json { through: Date }
 
 // The plan is made before the write, so that other writers don't wait for it.
 fn open(by: Manager, request: Request, new: NewDistribution) -> Response {
-  through = last_day_to_cover(new.through, Clock.now())
-  planned = database.read(request, state => plan.make(state, through))
+  planned = make_plan(request, new.through)
   database.write(request, by.caller, (state, tx) => {
     number = distribution.open(edit state, planned, tx.now)
     Created(view(state, number)).respond()
@@ -84,9 +82,11 @@ fn close(by: Manager, request: Request, number: Int) -> Response {
   })
 }
 
-// A slip in the year would otherwise spread today's stock over an extra year, and call it covered.
-fn last_day_to_cover(through: Date, now: Moment) -> Day {
-  is_near = through.day_number() - days.today(now) < 365
+fn make_plan(request: Request, through: Date) -> Plan {
+  today = days.today(Clock.now())
+
+  // A slip in the year would spread today's stock over an extra year, and call it covered.
+  is_near = through.day_number() - today < 365
   error.check(is_near, "a distribution must end less than a year from today", code: "too_far_ahead")
-  through.day_number()
+  database.read(request, state => plan.make(state, through.day_number(), today))
 }

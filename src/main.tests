@@ -4,7 +4,7 @@ import json
 import tasks
 import server/access_test { Customer }
 import server/request_search
-import server/scenarios { Reply, TestClient, anonymous, as_user, kill, start }
+import server/scenarios { Reply, TestClient, anonymous, as_user, kill, start, wait }
 
 with scenarios
 
@@ -339,6 +339,22 @@ test "the carry of someone who has gone passes to their household" {
     expect hand_over(admin, 2, "h-1").int_at("foods.0.carried_in_grams") == 400
     expect admin.get("/people/bo").json_at("carry_grams") == "\{}"
     expect admin.get("/people/ann").int_at("carry_grams.rice") == 200
+  })
+}
+
+test "a household that has left takes no stock, and is still owed its days if it returns" {
+  with_server(() => {
+    admin = set_up_camp(20)
+    _ = admin.post("/departures", `{"people":["ann","bo"],"last_day":"2027-03-02"}`)
+    wait(24h)
+    expect admin.get("/distributions/preview?through=2027-03-05").int_at("parcels") == 2
+    wait(24h)
+    expect admin.get("/distributions/preview?through=2027-03-05").int_at("parcels") == 1
+
+    _ = admin.post("/returns", `{"people":["ann"],"household":"h-1","on":"2027-03-04"}`)
+    _ = open_through(admin, "2027-03-05")
+    given = hand_over(admin, 1, "h-1")
+    expect given.int_at("covered.0.days") == 4 and given.int_at("covered.1.days") == 2
   })
 }
 

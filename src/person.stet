@@ -90,7 +90,7 @@ pub fn Person.come_back(edit self, arrived: Day) {
     every day: Day { @is_here(day) == ((old self).is_here(day) or day >= arrived) }
   }
 
-  if arrived <= @stays[@stays.size - 1].last { fail Refusal.still_here }
+  if arrived <= @last_day_here() { fail Refusal.still_here }
   @stays.push(Period { first: arrived, last: last_day })
 }
 
@@ -136,9 +136,11 @@ pub fn Person.receive(edit self, periods: [Period], take carry: Amounts) {
   @carry = carry
 }
 
+pub fn Person.last_day_here(self) -> Day { @stays[@stays.size - 1].last }
+
 // Whether they have left, and have had the ration for their last day.
 pub fn Person.is_gone(self) -> Bool {
-  @covered_through is some(through) and @stays[@stays.size - 1].last <= through
+  @covered_through is some(through) and @last_day_here() <= through
 }
 
 pub fn Person.clear_carry(edit self) {

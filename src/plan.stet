@@ -59,10 +59,13 @@ data Recipient {
   lines: List<Line> = [],
 }
 
-pub fn make(state: State, through: Day) -> Plan {
+pub fn make(state: State, through: Day, today: Day) -> Plan {
   basis = basis_of(state)
   var recipients = List<Recipient>()
   for (id, household) in state.households.all().to_list() {
+    // A parcel that nobody can collect would take stock from the others, at every distribution.
+    if not state.has_anyone_here(id, today) { continue }
+
     owed = entitlement.of_household(state, basis.schedule, id, through)
     if owed.shares.is_empty() { continue }
     recipients.push(Recipient { household: id, priority: household.priority, owed })

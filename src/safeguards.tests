@@ -20,7 +20,11 @@ fn camp() -> State {
     bands: [Band { from_months: 0, grams: Map.of_pairs([("rice", 400)]) }],
   })
 
-  _ = distribution.open(edit state, plan.make(state, 4), Moment.epoch()) catch _ {
+  _ = distribution.open(
+    edit state,
+    plan.make(state, through: 4, today: 1),
+    Moment.epoch(),
+  ) catch _ {
     panic("none is open")
   }
 

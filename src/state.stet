@@ -55,6 +55,14 @@ pub fn State.members(self, household: Str) -> List<(Text, Person)> {
   @people.all_with_key(it => it.household, household).to_list()
 }
 
+pub fn State.has_anyone_here(self, household: Str, today: Day) -> Bool {
+  for row in @people.all_with_key(it => it.household, household) {
+    if row.value().last_day_here() >= today { return true }
+  }
+
+  false
+}
+
 pub fn State.schedule(self) -> List<(Day, Scale)> { @scales.all().to_list() }
 
 pub fn State.first_ration_day(self) -> Day? { @scales.all().limit(1).keys().first() }
