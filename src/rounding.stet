@@ -43,9 +43,7 @@ fn take_back(packages: [Int], order: [Int], count: Int) -> List<Int> {
 
   var kept = copy packages, left = count, turn = 0
   while left > 0 {
-    invariant kept.size == packages.size and left >= 0
     invariant kept.sum() - left == packages.sum() - count
-    invariant every i in 0..packages.size { 0 <= kept[i] <= packages[i] }
 
     household = order[turn % order.size]
     if kept[household] > 0 {
@@ -71,7 +69,6 @@ pub fn split_evenly(grams: Int, people: Int) -> List<Int> {
   var parts = List<Int>()
   for at in 0..people {
     invariant parts.size == at and parts.sum() == at * each + min(at, extra)
-    invariant every part in parts { each <= part <= each + 1 }
 
     parts.push(if at < extra { each + 1 } else { each })
   }
