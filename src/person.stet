@@ -36,6 +36,8 @@ pub spec fn Person.is_covered(self, day: Int) -> Bool {
 
 pub spec fn Person.is_owed(self, day: Int) -> Bool { @is_here(day) and not @is_covered(day) }
 
+pub spec fn Person.latest_arrival(self) -> Int { @stays[@stays.size - 1].first }
+
 // A newborn arrives on the day of their birth.
 pub fn Person.new(household: Str, born: Day, arrived: Day) -> Person {
   claim fails == (arrived < born)
@@ -67,7 +69,17 @@ pub fn Person.move_to(edit self, household: Str, today: Day) {
 
 // Ends their latest stay, or corrects its end. They are still owed their days up to `last`.
 pub fn Person.leave(edit self, last: Day) {
-  claim @covered_through == old @covered_through
+  spec arrived = (old self).latest_arrival()
+  claim fails == (last < arrived)
+  claim identical(self, Person { ..old self, stays: @stays })
+  claim if fails { @stays == old @stays }
+  claim if succeeds {
+    every day: Int {
+      @is_here(day) == if day < arrived { (old self).is_here(day) } else { day <= last }
+    }
+  }
+
+  // They earn no ration after they have gone, and lose none from before.
   claim if succeeds {
     every day: Day {
       if day > last { not @is_here(day) }
@@ -85,7 +97,9 @@ pub fn Person.leave(edit self, last: Day) {
 }
 
 pub fn Person.come_back(edit self, arrived: Day) {
-  claim @covered_through == old @covered_through
+  claim fails == (old @stays).any(stay => stay.last >= arrived)
+  claim identical(self, Person { ..old self, stays: @stays })
+  claim if fails { @stays == old @stays }
   claim if succeeds {
     every day: Day { @is_here(day) == ((old self).is_here(day) or day >= arrived) }
   }

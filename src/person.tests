@@ -18,6 +18,16 @@ test "the days of an absence aren't owed" {
   expect person.uncovered(days(0, 20)) == [days(0, 4), days(8, 20)]
 }
 
+test "a later departure adds no day before the arrival, or in an absence" {
+  var person = Person("a", born: 0, arrived: 2)
+  person.leave(4)
+  person.come_back(8)
+  person.leave(9)
+  person.leave(12)  // a correction
+  expect person.leave(6) fails :before_arrival
+  expect person.uncovered(days(0, 20)) == [days(2, 4), days(8, 12)]
+}
+
 test "dates that are out of order are refused" {
   expect Person("a", born: 11, arrived: 10) fails :before_birth
 
