@@ -10,6 +10,11 @@ fn nearest_packages(grams: Int, package_grams: PackageGrams) -> Int {
   if grams <= 0 { 0 } else { (2 * grams + package_grams) / (2 * package_grams) }
 }
 
+// How far `packages` is below the nearest number.
+spec fn given_back(grams: Int, package_grams: PackageGrams, packages: Int) -> Int {
+  (2 * max(grams, 0) + package_grams) / (2 * package_grams) - packages
+}
+
 // Returns how many packages each household gets, for the grams of one food that it's owed. That is
 // the nearest number, unless those add up to more than the stock. Then households give back one
 // each, starting with those that rounding favored most, and on a tie with the last.
@@ -27,31 +32,94 @@ pub fn to_packages(owed: [Int], package_grams: PackageGrams, in_stock: Size) -> 
   claim result.sum() == in_stock
     or every i in 0..owed.size { 2 * (owed[i] - result[i] * package_grams) < package_grams }
 
+  // What has to be given back is shared. While a household still has a package, no other gives back
+  // two more than it does, or is left over a package shorter than it is.
+  claim every i in 0..owed.size {
+    every j in 0..owed.size {
+      if result[i] > 0 {
+        given_back(owed[j], package_grams, result[j])
+          <= given_back(owed[i], package_grams, result[i]) + 1
+      }
+    }
+  }
+
+  claim every i in 0..owed.size {
+    every j in 0..owed.size {
+      if result[i] > 0 {
+        owed[j] - result[j] * package_grams <= owed[i] - result[i] * package_grams + package_grams
+      }
+    }
+  }
+
   nearest = owed.map(grams => nearest_packages(grams, package_grams))
   if nearest.sum() <= in_stock { return nearest }
 
   var order = List.filled_by(owed.size, i => i)
   order.sort_by(i => (owed[i] - nearest[i] * package_grams, -i))
-  take_back(nearest, order, nearest.sum() - in_stock)
+  kept = take_back(nearest, order, nearest.sum() - in_stock)
+  prove every a, i in order {
+    every b, j in order {
+      if kept[i] > 0 {
+        owed[j] - kept[j] * package_grams <= owed[i] - kept[i] * package_grams + package_grams
+      }
+    }
+  } by {
+    spec extra = if b < a { 1 } else { 0 }
+    weighs_no_more(nearest[j] - kept[j], nearest[i] - kept[i] + extra, package_grams)
+    prove owed[j] - nearest[j] * package_grams
+      <= owed[i] - nearest[i] * package_grams + if b < a { 0 } else { package_grams }
+  }
+
+  kept
+}
+
+proof fn weighs_no_more(fewer: Int, more: Int, package_grams: PackageGrams) {
+  require fewer <= more
+  claim fewer * package_grams <= more * package_grams
 }
 
 // Takes `count` packages away, one from each household that has any, going round in `order`.
 fn take_back(packages: [Int], order: [Int], count: Int) -> List<Int> {
   proved require count >= 0 and every each in packages { each >= 0 }
+  proved require every household in order { 0 <= household < packages.size }
+  proved require every b in 0..order.size {
+    every a in 0..b { order[a] != order[b] }
+  }
+
   claim result.size == packages.size and result.sum() == packages.sum() - count
   claim every i in 0..packages.size { 0 <= result[i] <= packages[i] }
 
+  // A household that has any left has given as many as each one after it, and at most one fewer
+  // than each one before it.
+  claim every a, keeper in order {
+    every b, other in order {
+      if result[keeper] > 0 {
+        packages[other] - result[other]
+          <= packages[keeper] - result[keeper] + if b < a { 1 } else { 0 }
+      }
+    }
+  }
+
   var kept = copy packages, left = count, turn = 0
+  spec var rounds = 0
   while left > 0 {
     invariant kept.sum() - left == packages.sum() - count
+    invariant rounds >= 0 and turn >= 0
+    invariant every at, each in order {
+      kept[each] == max(packages[each] - rounds - if at < turn { 1 } else { 0 }, 0)
+    }
 
-    household = order[turn % order.size]
+    household = order[turn]
     if kept[household] > 0 {
       kept[household] -= 1
       left -= 1
     }
 
     turn += 1
+    if turn == order.size {
+      turn = 0
+      spec rounds += 1
+    }
   }
 
   kept

@@ -7,6 +7,11 @@ test "when rounding up needs more than the stock, those nearest to rounding down
   expect to_packages([3000, 3000, 0], 1000, 2) == [1, 1, 0]
 }
 
+test "a deep shortfall goes round every household, and passes over those that have run out" {
+  expect to_packages([5000, 5000, 5000], 1000, 9) == [3, 3, 3]
+  expect to_packages([1000, 6000, 9000], 1000, 8) == [0, 3, 5]
+}
+
 type Owed = Int where -10 <= it <= 60
 
 test "nobody is over a package shorter than a household that gets one" (
