@@ -327,6 +327,27 @@ test "someone who moves after the picking is covered by the parcel that was pick
   })
 }
 
+test "someone who leaves and returns while their parcel waits loses no day" {
+  with_server(() => {
+    admin = set_up_camp(20)
+    expect admin.post("/departures", `{"people":["bo"],"last_day":"2027-03-02"}`).status() == 200
+    _ = open_through(admin, "2027-03-06")
+
+    wait(72h)
+    departure = `{"people":["ann","bo"],"last_day":"2027-03-03"}`
+    expect admin.post("/departures", departure).status() == 200
+    back = `{"people":["ann","bo"],"household":"h-1","on":"2027-03-05"}`
+    expect admin.post("/returns", back).status() == 200
+
+    given = hand_over(admin, 1, "h-1")
+    expect given.int_at("covered.0.days") == 6 and given.int_at("covered.1.days") == 2
+    owed = admin.get("/households/h-1?through=2027-03-06")
+    expect owed.int_at("uncovered.size") == 1
+    expect owed.json_at("uncovered.0.dates")
+      == `[{"first":"2027-03-03","last":"2027-03-03"},{"first":"2027-03-05","last":"2027-03-06"}]`
+  })
+}
+
 test "the carry of someone who has gone passes to their household" {
   with_server(() => {
     admin = set_up_camp(20)

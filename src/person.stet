@@ -23,6 +23,8 @@ pub type Person {
   claim every j in 0..@stays.size {
     every i in 0..j { @stays[i].last < @stays[j].first }
   }
+  // A day that was added behind a parcel's last would count as covered, though nobody fed it.
+  claim every method { @has_no_new_days(old self) }
 
 pub Person is store.Row
 
@@ -37,6 +39,23 @@ pub spec fn Person.is_covered(self, day: Int) -> Bool {
 pub spec fn Person.is_owed(self, day: Int) -> Bool { @is_here(day) and not @is_covered(day) }
 
 pub spec fn Person.latest_arrival(self) -> Int { @stays[@stays.size - 1].first }
+
+// They are owed this day, or would be after a return or a corrected departure.
+pub spec fn Person.may_be_owed(self, day: Int) -> Bool {
+  (@is_here(day) or day >= @latest_arrival()) and not @is_covered(day)
+}
+
+pub spec fn Person.has_no_new_days(self, earlier: Person) -> Bool {
+  every day: Int {
+    if @may_be_owed(day) { earlier.may_be_owed(day) }
+  }
+}
+
+// So what each change keeps true, any number of them do.
+pub proof fn no_new_days_over_time(first: Person, second: Person, third: Person) {
+  require second.has_no_new_days(first) and third.has_no_new_days(second)
+  claim third.has_no_new_days(first)
+}
 
 // A newborn arrives on the day of their birth.
 pub fn Person.new(household: Str, born: Day, arrived: Day) -> Person {
@@ -131,16 +150,20 @@ pub fn Person.uncovered(self, window: Period) -> List<Period> {
 // Records that a parcel with these of their uncovered days was handed over.
 pub fn Person.receive(edit self, periods: [Period], take carry: Amounts) {
   require periods.size >= 1
-  require if @covered_through is some(through) { through < periods[0].first }
+  require if @covered_through is some(through) { periods.all(period => through < period.first) }
   claim @covered_through == periods[periods.size - 1].last and identical(@carry, old carry)
   claim @stays == old @stays
 
-  // The days that `uncovered` listed stop being owed, and no others do.
-  claim every window: Period {
-    if periods == (old self).uncovered(window) {
-      every day: Int {
-        if day >= window.first {
-          @is_owed(day) == ((old self).is_owed(day) and not periods.any(period => period.has(day)))
+  // The days that `uncovered` listed at the picking stop being owed, and no others do, whatever was
+  // recorded about them while the parcel waited.
+  claim every picked: Person {
+    every window: Period {
+      if periods == picked.uncovered(window) and (old self).has_no_new_days(picked) {
+        every day: Int {
+          if day >= window.first {
+            @is_owed(day)
+              == ((old self).is_owed(day) and not periods.any(period => period.has(day)))
+          }
         }
       }
     }
