@@ -1,6 +1,7 @@
 // The checks that run after every change, whichever route made it. They compare the data before and
 // after, and don't share the arithmetic of the code that they check.
 import server/saved_state { Tx }
+import ./entitlement { Share }
 import ./parcel { Parcel }
 import ./person { Person }
 import ./state { max_members, State }
@@ -45,13 +46,20 @@ pub fn check_change(before: State, after: State, edit tx: Tx) {
 
   tx.guard_rule("a parcel is handed over once, and then never changes", changes_once)
 
-  covers_its_days = handed_over.all(parcel => covers_new_days(parcel, before, after))
+  shares = handed_over.flat_map(parcel => parcel.shares)
+  listed = handed_over.flat_map(parcel => parcel.people())
+  served = Set.of(listed)
+  covers_its_days =
+    served.size == listed.size and shares.all(share => covers_new_days(share, before, after))
   tx.guard_rule("a hand-over covers its days, which weren't covered before", covers_its_days)
+  tx.guard_rule(
+    "a hand-over skips no owed day",
+    shares.all(share => skips_no_day(share, before, after)),
+  )
 
   adds_up = handed_over.all(parcel => accounts_for_every_gram(parcel, before, after))
   tx.guard_rule("what is due either leaves the warehouse or is carried forward", adds_up)
 
-  served = Set.of(handed_over.flat_map(parcel => parcel.people()))
   only_by_parcel = people.all_changes(before.people, (id, was, now) => {
     served.has(id) or has_same_balance(was, now)
   })
@@ -69,11 +77,31 @@ pub fn check_change(before: State, after: State, edit tx: Tx) {
   )
 }
 
-fn covers_new_days(parcel: Parcel, before: State, after: State) -> Bool {
-  parcel.shares.all(share => {
-    was_through = before.people.get(share.person)?.covered_through
-    share.periods.all(period => if was_through is some(day) { day < period.first } else { true })
-      and after.people.get(share.person)?.covered_through == share.periods.last()?.last
+fn covers_new_days(share: Share, before: State, after: State) -> Bool {
+  var through = before.people.get(share.person)?.covered_through
+  for period in share.periods {
+    if through is some(day) and period.first <= day { return false }
+    through = period.last
+  }
+
+  not share.periods.is_empty() and after.people.get(share.person)?.covered_through == through
+}
+
+// Every day up to a person's `covered_through` counts as covered. So each day here that it moved
+// past has to be in the parcel.
+fn skips_no_day(share: Share, before: State, after: State) -> Bool {
+  was = before.people.get(share.person) else return false
+  now = after.people.get(share.person) else return false
+  began = before.first_ration_day() else return false
+  from = if was.covered_through is some(day) { max(began, day + 1) } else { began }
+  through = now.covered_through else return false
+  now.stays.all(stay => {
+    var unfed: Int = max(stay.first, from)
+    for period in share.periods {
+      if period.first <= unfed <= period.last { unfed = period.last + 1 }
+    }
+
+    unfed > min(stay.last, through)
   })
 }
 

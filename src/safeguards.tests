@@ -90,6 +90,46 @@ test "a hand-over covers no day twice, and no extra day" {
   }).contains("covers its days")
 }
 
+// Hands over a parcel that a faulty plan picked, and returns the rule that this breaks.
+fn broken_by_giving(before: State, spoil: fn(edit Parcel)) -> Text {
+  var state = copy before
+  expect state.parcels.update((1, "h"), parcel => spoil(edit parcel))
+  broken_by(state, give)
+}
+
+fn broken_by_days(state: State, runs: [(Int, Int)]) -> Text {
+  periods = runs.map(((first, last)) => Period { first, last })
+  broken_by_giving(state, parcel => { parcel.shares[0].periods = periods })
+}
+
+test "a parcel lists no day twice, and nobody twice" {
+  expect broken_by_days(camp(), [(1, 2), (2, 4)]).contains("covers its days")
+  expect broken_by_days(camp(), [(3, 4), (1, 2)]).contains("covers its days")
+  expect broken_by_giving(camp(), parcel => parcel.leavers.push("ann")).contains("covers its days")
+}
+
+test "a hand-over skips no day that is owed" {
+  expect broken_by_days(camp(), [(2, 4)]).contains("skips")
+  expect broken_by_days(camp(), [(1, 1), (3, 4)]).contains("skips")
+  expect broken_by_days(camp(), [(1, 2), (3, 4)]) == ""
+
+  var covered = camp()
+  receive(edit covered, 1, 1)
+  expect broken_by_days(covered, [(2, 4)]) == ""
+  expect broken_by_days(covered, [(3, 4)]).contains("skips")
+}
+
+test "a hand-over may skip an absence, and no day on either side of it" {
+  var absent = camp(), ann = Person("h", born: 0, arrived: 0)
+  ann.leave(2)
+  ann.come_back(4)
+  absent.people.put("ann", ann)
+  expect broken_by_days(absent, [(1, 2), (4, 5)]) == ""
+  expect broken_by_days(absent, [(1, 1), (4, 5)]).contains("skips")
+  expect broken_by_days(absent, [(1, 2), (5, 5)]).contains("skips")
+  expect broken_by_days(absent, [(4, 5)]).contains("skips")
+}
+
 test "a hand-over loses no gram" {
   loses_carry = each(true, false)
   expect broken_by(camp(), state => {
