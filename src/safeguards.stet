@@ -2,9 +2,19 @@
 // after, and don't share the arithmetic of the code that they check.
 import server/saved_state { Tx }
 import ./entitlement { Share }
+import ./food { Food }
 import ./parcel { Parcel }
 import ./person { Person }
 import ./state { max_members, State }
+
+// A number for each food. It keeps no zeros, so two are equal if they agree on every food.
+type Tally { by_food: Map<Text, Int> = Map() }
+
+fn Tally.add(edit self, food: Str, amount: Int) {
+  edit total = @by_food.get_or_insert(food, 0)
+  total += amount
+  if total == 0 { _ = @by_food.swap_remove(food) }
+}
 
 pub fn check_change(before: State, after: State, edit tx: Tx) {
   // A new table won't compile until it's listed here.
@@ -57,7 +67,8 @@ pub fn check_change(before: State, after: State, edit tx: Tx) {
     shares.all(share => skips_no_day(share, before, after)),
   )
 
-  adds_up = handed_over.all(parcel => accounts_for_every_gram(parcel, before, after))
+  adds_up = handed_over.all(parcel => carries_what_it_shows(parcel, before, after))
+    and (handed_over.is_empty() or takes_out_what_is_given(handed_over, before, after))
   tx.guard_rule("what is due either leaves the warehouse or is carried forward", adds_up)
 
   only_by_parcel = people.all_changes(before.people, (id, was, now) => {
@@ -105,19 +116,48 @@ fn skips_no_day(share: Share, before: State, after: State) -> Bool {
   })
 }
 
-fn accounts_for_every_gram(parcel: Parcel, before: State, after: State) -> Bool {
+// A hand-over replaces each person's whole carry, so this also covers the foods that have no line.
+fn carries_what_it_shows(parcel: Parcel, before: State, after: State) -> Bool {
+  var carried_in = Tally {}, carried_out = Tally {}
+  for line in parcel.lines {
+    carried_in.add(line.food, line.carried_in)
+    given = line.packages * line.package_grams
+    carried_out.add(line.food, line.carried_in + line.due_grams - given)
+  }
+
   ids = parcel.people()
-  parcel.lines.all(line => {
-    (was, now) =
-      (before.foods.get(line.food) else return false, after.foods.get(line.food) else return false)
-    taken_out = (was.in_stock - now.in_stock) * now.package_grams
-    carried = total_carry(after, ids, line.food) - total_carry(before, ids, line.food)
-    line.due_grams == taken_out + carried
-  })
+  Set.of(parcel.lines.map(line => line.food)).size == parcel.lines.size
+    and total_carry(before, ids) == carried_in
+    and total_carry(after, ids) == carried_out
 }
 
-fn total_carry(state: State, ids: [Text], food: Str) -> Int {
-  ids.filter_map(id => (try state.people.get(id)).carry.get(food)).sum()
+fn total_carry(state: State, ids: [Text]) -> Tally {
+  var total = Tally {}
+  for (_, person) in state.people.get_all(ids) {
+    for food, grams in person.carry { total.add(food, grams) }
+  }
+
+  total
+}
+
+fn takes_out_what_is_given(parcels: [Parcel], before: State, after: State) -> Bool {
+  var change = Tally {}
+  for parcel in parcels {
+    for line in parcel.lines { change.add(line.food, -line.packages * line.package_grams) }
+  }
+
+  change_in_foods(before, after, food => food.in_stock * food.package_grams) == change
+}
+
+fn change_in_foods(before: State, after: State, amount: fn(Food) -> Int) -> Tally {
+  var change = Tally {}
+  _ = after.foods.all_changes(before.foods, (id, was, now) => {
+    if was is some(food) { change.add(id, -amount(food)) }
+    if now is some(food) { change.add(id, amount(food)) }
+    true
+  })
+
+  change
 }
 
 // Someone who is added or removed has to have no covered days and no carry.

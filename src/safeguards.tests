@@ -3,7 +3,7 @@
 import ./days { Period }
 import ./distribution
 import ./food { Food }
-import ./parcel { HandOver }
+import ./parcel { HandOver, Line }
 import ./plan
 import ./scale { Amounts, Band, Scale }
 import ./state { Household }
@@ -139,6 +139,46 @@ test "a hand-over loses no gram" {
     } else {
       state.change_food("rice", rice => { rice.in_stock -= 1 })
     }
+  }).contains("carried forward")
+}
+
+test "a hand-over loses no gram of a food that isn't in the parcel" {
+  oil: Amounts = Map.of_pairs([("oil", 30)])
+  var state = camp()
+  state.foods.put("oil", Food { package_grams: 500, in_stock: 9 })
+  expect broken_by(state, give) == ""
+  expect broken_by(state, after => {
+    give(edit after)
+    after.change_food("oil", food => { food.in_stock -= 1 })
+  }).contains("carried forward")
+
+  // The parcel has no line for the oil that Ann is owed.
+  state.change_person("ann", ann => ann.receive([Period { first: 0, last: 0 }], oil))
+  expect broken_by(state, give).contains("carried forward")
+}
+
+test "a hand-over makes up no carry" {
+  oil_grams = each(0, 30)
+  var ann = Person("h", born: 0, arrived: 0)
+  ann.receive([Period { first: 1, last: 4 }], Map.of_pairs([("oil", oil_grams), ("rice", -400)]))
+  broken = broken_by(camp(), state => {
+    give(edit state)
+    state.people.put("ann", ann)
+  })
+
+  expect if oil_grams == 0 { broken == "" } else { broken.contains("carried forward") }
+}
+
+test "a receipt shows the real carry, the real package size, and each food once" {
+  expect broken_by_giving(camp(), parcel => {
+    parcel.lines[0].carried_in += 100
+    parcel.lines[0].due_grams -= 100
+  }).contains("carried forward")
+
+  expect broken_by_giving(camp(), parcel => { parcel.lines[0].package_grams = 900 })
+    .contains("carried forward")
+  expect broken_by_giving(camp(), parcel => {
+    parcel.lines.push(Line { ..parcel.lines[0], due_grams: 0, packages: 0 })
   }).contains("carried forward")
 }
 
