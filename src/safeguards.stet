@@ -1,6 +1,7 @@
 // The checks that run after every change, whichever route made it. They compare the data before and
 // after, and don't share the arithmetic of the code that they check.
 import server/saved_state { Tx }
+import ./distribution { Distribution }
 import ./entitlement { Share }
 import ./food { Food }
 import ./parcel { Parcel }
@@ -38,18 +39,30 @@ pub fn check_change(before: State, after: State, edit tx: Tx) {
     message: "A household can't have over 10,000 members.",
   )
 
-  only_latest_is_open = distributions.all_changes(before.distributions, (number, _, _) => {
-    number == (before.open_distribution() else before.distributions.size() + 1)
-  })
+  was_open = before.open_distribution()
+  only_latest_is_open = distributions.all_changes(
+    before.distributions,
+    (number, was, now) => match (was, now) {
+      (none, some(opened)) =>
+        was_open is none and number == before.distributions.size() + 1 and opened.is_open
+      (some(opened), some(closed)) => was_open == number
+        and closed == Distribution { ..opened, is_open: false }
+      (_, none) => false
+    },
+  )
 
   tx.guard_rule("one distribution is open at a time", only_latest_is_open)
 
-  var handed_over = List<Parcel>()
+  just_opened = if was_open is none { after.open_distribution() } else { none }
+  var handed_over = List<Parcel>(), packages_picked = Tally {}
   changes_once = parcels.all_changes(before.parcels, ((number, _), was, now) => match (was, now) {
-    (none, some(picked)) => picked.hand_over is none
+    (none, some(picked)) => {
+      for line in picked.lines { packages_picked.add(line.food, line.packages) }
+      just_opened == number and picked.hand_over is none
+    }
     (some(picked), some(given)) => {
       handed_over.push(given)
-      before.open_distribution() == number and picked == Parcel { ..given, hand_over: none }
+      was_open == number and picked == Parcel { ..given, hand_over: none }
     }
     (_, none) => false
   })
@@ -70,6 +83,17 @@ pub fn check_change(before: State, after: State, edit tx: Tx) {
   adds_up = handed_over.all(parcel => carries_what_it_shows(parcel, before, after))
     and (handed_over.is_empty() or takes_out_what_is_given(handed_over, before, after))
   tx.guard_rule("what is due either leaves the warehouse or is carried forward", adds_up)
+
+  tx.guard_rule(
+    "the stock that is set aside is what the waiting parcels hold",
+    reserves_what_is_waiting(packages_picked, handed_over, before, after),
+  )
+
+  has_true_totals = distributions.all_changes(before.distributions, (_, was, now) => {
+    was is not none or now?.summary.packages == packages_picked.by_food
+  })
+
+  tx.guard_rule("a picking list's totals are those of its parcels", has_true_totals)
 
   only_by_parcel = people.all_changes(before.people, (id, was, now) => {
     served.has(id) or has_same_balance(was, now)
@@ -147,6 +171,26 @@ fn takes_out_what_is_given(parcels: [Parcel], before: State, after: State) -> Bo
   }
 
   change_in_foods(before, after, food => food.in_stock * food.package_grams) == change
+}
+
+// A food can't have more set aside than it has in stock, so this keeps every waiting parcel filled.
+// It compares how far each side moved, so that a hand-over needn't read the other parcels.
+fn reserves_what_is_waiting(
+  picked: Tally,
+  handed_over: [Parcel],
+  before: State,
+  after: State,
+) -> Bool {
+  if before.open_distribution() is not none and after.open_distribution() is none {
+    return after.foods.all().values().all(food => food.reserved == 0)
+  }
+
+  var change = copy picked
+  for parcel in handed_over {
+    for line in parcel.lines { change.add(line.food, -line.packages) }
+  }
+
+  change_in_foods(before, after, food => food.reserved) == change
 }
 
 fn change_in_foods(before: State, after: State, amount: fn(Food) -> Int) -> Tally {

@@ -10,8 +10,7 @@ import ./state { Household }
 
 const at_the_desk = HandOver { at: Moment.epoch(), by: "di" }
 
-// Ann's parcel is waiting. It has 2 kg of rice for days 1 to 4, when she is due 1,600 g.
-fn camp() -> State {
+fn new_camp() -> State {
   var state = State {}
   state.households.put("h", Household { priority: 1 })
   state.people.put("ann", Person("h", born: 0, arrived: 0) catch _ { panic("that's in order") })
@@ -20,15 +19,19 @@ fn camp() -> State {
     bands: [Band { from_months: 0, grams: Map.of_pairs([("rice", 400)]) }],
   })
 
-  _ = distribution.open(
-    edit state,
-    plan.make(state, through: 4, today: 1),
-    Moment.epoch(),
-  ) catch _ {
-    panic("none is open")
-  }
-
   state
+}
+
+// Ann's parcel is waiting. It has 2 kg of rice for days 1 to 4, when she is due 1,600 g.
+fn camp() -> State {
+  var state = new_camp()
+  open(edit state)
+  state
+}
+
+fn open(edit state: State) {
+  planned = plan.make(state, through: 4, today: 1)
+  _ = distribution.open(edit state, planned, Moment.epoch()) catch _ { panic("none is open") }
 }
 
 fn give(edit state: State) {
@@ -62,6 +65,59 @@ test "everyone is in a household that exists" {
 test "one distribution is open at a time" {
   first = camp().distributions.get(1) else panic("it was opened")
   expect broken_by(camp(), state => state.distributions.put(2, first)).contains("at a time")
+}
+
+test "a distribution is only ever closed, and not altered, removed or opened again" {
+  first = camp().distributions.get(1) else panic("it was opened")
+  altered = Distribution { ..first, through: 9, is_open: each(true, false) }
+  expect broken_by(camp(), state => state.distributions.put(1, altered)).contains("at a time")
+  expect broken_by(camp(), state => state.distributions.remove(1)).contains("at a time")
+
+  var lapsed = camp()
+  close(edit lapsed)
+  expect broken_by(lapsed, state => state.distributions.put(1, first)).contains("at a time")
+}
+
+test "parcels are picked only as their distribution opens" {
+  picked = camp().parcels.get((1, "h")) else panic("it was picked")
+  expect broken_by(camp(), state => {
+    state.parcels.put((1, "g"), picked)
+    state.change_food("rice", rice => { rice.reserved += 2 })
+  }).contains("never changes")
+}
+
+type Step = opening | giving | closing
+
+test "opening, handing over and closing each leave just the waiting packages set aside" {
+  (step, slip) = (each(Step.all), each(0, 1))
+  broken = broken_by(if step is :opening { new_camp() } else { camp() }, state => {
+    match step {
+      :opening => open(edit state)
+      :giving => give(edit state)
+      :closing => close(edit state)
+    }
+
+    state.change_food("rice", rice => { rice.reserved += slip })
+  })
+
+  expect if slip == 0 { broken == "" } else { broken.contains("set aside") }
+}
+
+test "a waiting parcel's packages can't be freed, or left out of what is set aside" {
+  expect broken_by(camp(), state => state.change_food("rice", rice => { rice.reserved -= 1 }))
+    .contains("set aside")
+  expect broken_by(camp(), state => state.foods.remove("rice")).contains("set aside")
+  expect broken_by(new_camp(), state => {
+    open(edit state)
+    _ = state.parcels.update((1, "h"), parcel => { parcel.lines[0].packages = 10 })
+  }).contains("set aside")
+}
+
+test "a picking list's totals are those of its parcels" {
+  expect broken_by(new_camp(), state => {
+    open(edit state)
+    _ = state.distributions.update(1, opened => { opened.summary.packages["rice"] = 10 })
+  }).contains("totals")
 }
 
 test "a receipt is never changed or removed" {
