@@ -13,7 +13,15 @@ const first_day = 20_850
 const final_day = 20_909
 
 const households: List<Text> = ["a", "b", "c", "d", "e"]
-const foods: List<Text> = ["maize", "oil", "rice"]
+const foods: List<Text> = ["maize", "oil", "rice", "wheat"]
+const package_sizes = [2500, 1, 1000, 400]
+
+// Each food, a substitute for it and that one's grams per kilogram, in the order that they're used.
+const substitutes: List<(Text, Text, Int)> = [
+  ("maize", "wheat", 900),
+  ("rice", "maize", 1150),
+  ("rice", "wheat", 1333),
+]
 
 data Resident { born: Date, household: Text, latest_arrival: Int, days_here: Set<Int> }
 
@@ -23,6 +31,8 @@ type Ledger {
   covered: Set<(Text, Int)> = Set(),
   due_less_given: Map<Text, Int> = Map(),
   stock: Map<Text, Int> = Map(),
+  priorities: Map<Text, Int> = Map(),
+  carry: Map<(Text, Text), Int> = Map(),  // by person and food
 }
 
 fn age_in_months(born: Date, on: Date) -> Int {
@@ -56,6 +66,72 @@ fn Ledger.has_anyone_here(self, household: Str, today: Int) -> Bool {
   )
 }
 
+// What one household is owed of each food, and what it's due after any cut.
+data Need { household: Text, ration: Map<Text, Int>, carry: Map<Text, Int>, due: Map<Text, Int> }
+
+fn by_food(amount: fn(Text) -> Int) -> Map<Text, Int> {
+  Map.of(foods, food => (food, amount(food)))
+}
+
+fn Ledger.need(self, household: Str, through: Int) -> Need {
+  owed = @owed_days(household, through)
+  carriers = @residents.keys().filter(id => {
+    last_here = @residents[id].days_here.keys().max() else panic("they arrived")
+    is_gone = @covered.any(((person, day)) => person == id and day >= last_here)
+    @residents[id].household == household and (is_gone or owed.any(((person, _)) => person == id))
+  })
+
+  Need {
+    household,
+    ration: by_food(food => owed.sum(((id, day)) => @daily_grams(id, day, food))),
+    carry: by_food(food => carriers.sum(id => @carry.get((id, food)) else 0)),
+    due: by_food(_ => 0),
+  }
+}
+
+fn share_out(edit group: [Need], food: Str, supplied: Int, toward: Str) {
+  total = group.sum(need => need.ration[toward])
+  for edit need in group {
+    if supplied > 0 { need.due[food] += need.ration[toward] * supplied / total }
+  }
+}
+
+// Shares the stock as NOTES.md says, among all the households that are owed days.
+fn Ledger.needs(self, through: Int, today: Int) -> List<Need> {
+  owing = households.filter(id => @has_anyone_here(id, today) and @owed_days(id, through) != [])
+  var needs = List<Need>(), left = Map<Text, Int>()
+  for at, food in foods { left[food] = @stock[food] * package_sizes[at] }
+
+  for priority in 1..=2 {
+    var group = owing.filter(id => @priorities[id] == priority).map(id => @need(id, through))
+    var free = by_food(food => max(left[food] - group.sum(need => need.carry[food]), 0))
+    var missing = by_food(food => group.sum(need => need.ration[food]))
+    for food in foods {
+      supplied = min(missing[food], free[food])
+      share_out(edit group, food, supplied, toward: food)
+      missing[food] -= supplied
+      free[food] -= supplied
+    }
+
+    for (food, substitute, grams_per_kg) in substitutes {
+      var replaced = 0
+      while replaced < missing[food] and (replaced + 1) * grams_per_kg <= free[substitute] * 1000 {
+        replaced += 1
+      }
+
+      supplied = (replaced * grams_per_kg + 999) / 1000
+      share_out(edit group, substitute, supplied, toward: food)
+      missing[food] -= replaced
+      free[substitute] -= supplied
+    }
+
+    left = by_food(food => min(left[food], free[food]))
+    needs.append(group)
+  }
+
+  needs
+}
+
 fn days_in(parcel: Parcel) -> List<(Text, Int)> {
   var listed = List<(Text, Int)>()
   for share in parcel.shares {
@@ -78,7 +154,11 @@ fn Ledger.check_plan(self, planned: Plan, today: Int) {
   )
   expect owing == planned.parcels.size + planned.summary.deferred_households
 
+  needs = @needs(planned.through, today)
   for (household, parcel) in planned.parcels {
+    need = needs.first_where(each => each.household == household) else panic("it's owed days")
+    expect by_food(food => grams(parcel, food).1) == need.due
+
     owed = @owed_days(household, planned.through)
     expect days_in(parcel) == owed
     for food in foods {
@@ -86,10 +166,22 @@ fn Ledger.check_plan(self, planned: Plan, today: Int) {
     }
   }
 
+  // A household goes without a parcel only if each food rounds to nothing, or has run out.
+  for need in needs {
+    if planned.parcels.any(((household, _)) => household == need.household) { continue }
+    for at, food in foods {
+      expect 2 * (need.due[food] + need.carry[food]) < package_sizes[at]
+        or (planned.summary.packages.get(food) else 0) == @stock[food]
+    }
+  }
+
   for food in foods {
     lines =
       planned.parcels.flat_map(((_, parcel)) => parcel.lines.filter(line => line.food == food))
     expect lines.sum(line => line.packages) <= @stock[food]
+    for line in lines.filter(each => each.packages > 0) {
+      expect lines.all(other => other.carried_out() <= line.carried_out() + line.package_grams)
+    }
   }
 
   // These two foods stand in for no other, so what is due is just the ration after its cut.
@@ -122,19 +214,20 @@ fn World.set_scale(edit self, from: Int) {
     bands.push(band)
   }
 
-  @state.scales.put(from, Scale { bands })
+  @saving(world => world.state.scales.put(from, Scale { bands }))
   @ledger.scales[from] = bands
 }
 
 fn World.deliver(edit self, food: Str, packages: Int) {
-  @state.change_food(food, found => { found.in_stock += packages })
+  @saving(world => world.state.change_food(food, found => { found.in_stock += packages }))
   @ledger.stock[food] += packages
 }
 
 fn World.register(edit self) {
   (id, household, arrived) = ("p{@ledger.residents.size}", @pick(households), @any_day())
   born = arrived - [0, 20, 170, 720][@rng.below(4)] - @rng.below(10)
-  @state.people.insert(id, Person(household, born, arrived))
+  person = Person(household, born, arrived)
+  @saving(world => world.state.people.insert(id, person))
   days_here = Set.of(List.filled_by(final_day - arrived + 1, i => arrived + i))
   @ledger.residents[id] = Resident {
     born: days.date(born),
@@ -163,7 +256,7 @@ fn World.change_someone(edit self) {
     resident.household = to
   }
 
-  @state.people.put(id, person)
+  @saving(world => world.state.people.put(id, person))
 }
 
 fn World.reopen(edit self, through: Int, today: Int) {
@@ -191,7 +284,14 @@ fn World.collect(edit self, household: Str) {
 
   for line in parcel.lines {
     @ledger.stock[line.food] -= line.packages
-    @ledger.due_less_given[line.food] += line.due_grams - line.packages * line.package_grams
+    short = line.due_grams - line.packages * line.package_grams
+    @ledger.due_less_given[line.food] += short
+
+    var left = short
+    for id in parcel.people() { left += @ledger.carry.swap_remove((id, line.food)) else 0 }
+    for at, share in parcel.shares {
+      @ledger.carry[(share.person, line.food)] = (left - at).ceil_div(parcel.shares.size)
+    }
   }
 }
 
@@ -205,7 +305,17 @@ fn World.saving(edit self, change: fn(edit World) fails error.Error) {
 }
 
 fn World.check_balances(self) {
+  for (id, person) in @state.people.all().to_list() {
+    expect by_food(food => person.carry.get(food) else 0)
+      == by_food(food => @ledger.carry.get((id, food)) else 0)
+  }
+
+  picked = @state.parcels.all().under(@state.open_distribution() else 0).values()
+  waiting = picked.filter(parcel => parcel.hand_over is none).flat_map(parcel => parcel.lines)
   for food in foods {
+    expect @state.foods.get(food)?.reserved
+      == waiting.filter(line => line.food == food).sum(line => line.packages)
+
     carried = @state.people.all().values().sum(person => person.carry.get(food) else 0)
     expect carried == @ledger.due_less_given[food]
     expect @state.foods.get(food)?.in_stock == @ledger.stock[food]
@@ -215,19 +325,20 @@ fn World.check_balances(self) {
 fn new_world(seed: u32) -> World {
   var world = World { rng: random.new(seed) }
   for id in households {
-    world.state.households.put(id, Household { priority: 1 + world.rng.below(2) })
+    priority = 1 + world.rng.below(2)
+    world.state.households.put(id, Household { priority })
+    world.ledger.priorities[id] = priority
   }
 
-  for (id, package_grams) in [("maize", 2500), ("oil", 1), ("rice", 1000)] {
-    world.state.foods.put(id, Food { package_grams })
+  for at, id in foods {
+    world.state.foods.put(id, Food { package_grams: package_sizes[at] })
     world.ledger.stock[id] = 0
     world.ledger.due_less_given[id] = 0
   }
 
-  world.state.change_food("rice", rice => rice.substitutes.push(Substitute {
-    food: "maize",
-    grams_per_kg: 1150,
-  }))
+  for (id, food, grams_per_kg) in substitutes {
+    world.state.change_food(id, found => found.substitutes.push(Substitute { food, grams_per_kg }))
+  }
 
   world.set_scale(first_day)
   for _ in 0..6 { world.register() }
@@ -241,7 +352,7 @@ test "through any history, each day is covered once and no gram is lost" (seed: 
     match world.rng.below(20) {
       0 => world.register()
       1 => world.set_scale(max(world.any_day(), first_day))
-      2 | 3 => world.deliver(world.pick(["maize", "rice"]), world.rng.below(25))
+      2 | 3 => world.deliver(world.pick(["maize", "rice", "wheat"]), world.rng.below(25))
       4 => world.deliver("oil", world.rng.below(9000))
       5..=7 => world.reopen(first_day + step / 2 + world.rng.below(8), today: first_day + step / 2)
       8..=13 => world.change_someone()
