@@ -8,6 +8,10 @@ pub type Amounts = Map<Text, Int>
 pub fn grams_of(amounts: Amounts, food: Str) -> Int { amounts.get(food) else 0 }
 
 pub fn add(edit total: Amounts, more: Amounts) {
+  claim every food: Text {
+    grams_of(total, food) == grams_of(old total, food) + grams_of(more, food)
+  }
+
   for food, grams in more { total.get_or_insert(food, 0) += grams }
 }
 

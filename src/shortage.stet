@@ -12,6 +12,47 @@ pub data Supply is Json {
   supplied_grams: Int,
 }
 
+// The food whose ration this goes toward.
+pub spec fn Supply.ration_food(self) -> Text { @in_place_of else @food }
+
+// What a group can draw on, once its carry is settled.
+spec fn free_grams(stock: Amounts, carry: Amounts, food: Str) -> Int {
+  if stock.get(food) is some(grams) { max(grams - scale.grams_of(carry, food), 0) } else { 0 }
+}
+
+// The grams of `food` that are supplied for its own ration.
+spec fn own_grams(supplies: [Supply], food: Str) -> Int {
+  supplies.sum(each => if each.food == food and each.in_place_of is none {
+    each.supplied_grams
+  } else {
+    0
+  })
+}
+
+// The same, with those that stand in for other foods.
+spec fn used_grams(supplies: [Supply], food: Str) -> Int {
+  supplies.sum(each => if each.food == food { each.supplied_grams } else { 0 })
+}
+
+spec fn are_for_rations(supplies: [Supply], foods: Map<Text, Food>, rations: Amounts) -> Bool {
+  every supply in supplies {
+    foods.has(supply.ration_food()) and rations.get(supply.ration_food()) == supply.ration_grams
+  }
+}
+
+spec fn is_what_remains(
+  available: Amounts,
+  stock: Amounts,
+  carry: Amounts,
+  supplies: [Supply],
+) -> Bool {
+  every id: Text {
+    available.has(id) == stock.has(id)
+      and scale.grams_of(available, id) >= 0
+      and scale.grams_of(available, id) == free_grams(stock, carry, id) - used_grams(supplies, id)
+  }
+}
+
 // Serves one priority group, and leaves in `stock` what the later groups may have. `rations` and
 // `carry` are the totals of its households.
 pub fn supply_group(
@@ -20,6 +61,20 @@ pub fn supply_group(
   carry: Amounts,
   edit stock: Amounts,
 ) -> List<Supply> {
+  claim are_for_rations(result, foods, rations)
+
+  // A ration is cut no deeper than the stock calls for.
+  claim every id, _ in foods {
+    own_grams(result, id) == min(scale.grams_of(rations, id), free_grams(old stock, carry, id))
+  }
+
+  // No gram is promised twice, and all that isn't used goes on to the next group.
+  claim every id: Text { stock.has(id) == (old stock).has(id) }
+  claim every id, grams in old stock {
+    used_grams(result, id) <= free_grams(old stock, carry, id)
+      and stock.get(id) == min(grams, free_grams(old stock, carry, id) - used_grams(result, id))
+  }
+
   // What rounding owes the group is set aside first, and what it has had in advance counts toward
   // its rations. So rounding alone never causes a cut.
   var available = Amounts()
@@ -27,6 +82,19 @@ pub fn supply_group(
 
   var supplies = List<Supply>()
   for id, _ in foods {
+    invariant is_what_remains(available, stock, carry, supplies)
+    invariant are_for_rations(supplies, foods, rations)
+    invariant supplies.all(supply => supply.in_place_of is none)
+    invariant every each: Text { used_grams(supplies, each) == own_grams(supplies, each) }
+    invariant every each: Text {
+      own_grams(supplies, each)
+        == if foods.has(each) and not _rest.has(each) {
+          min(scale.grams_of(rations, each), free_grams(stock, carry, each))
+        } else {
+          0
+        }
+    }
+
     ration_grams = rations.get(id) else continue
     supplied_grams = min(ration_grams, available[id])
     available[id] -= supplied_grams
@@ -34,9 +102,19 @@ pub fn supply_group(
   }
 
   // Substitutes come second, so that they never take from a food's own ration in this group.
+  spec own_supplies = supplies
   for own in copy supplies {
+    invariant is_what_remains(available, stock, carry, supplies)
+    invariant are_for_rations(supplies, foods, rations)
+    invariant every each: Text { own_grams(supplies, each) == own_grams(own_supplies, each) }
+
+    prove own.ration_food() == own.food and rations.get(own.food) == own.ration_grams
     var missing = own.ration_grams - own.supplied_grams
     for substitute in foods[own.food].substitutes {
+      invariant is_what_remains(available, stock, carry, supplies)
+      invariant are_for_rations(supplies, foods, rations)
+      invariant every each: Text { own_grams(supplies, each) == own_grams(own_supplies, each) }
+
       (replaced, grams) = make_up(missing, substitute.grams_per_kg, available[substitute.food])
       if grams == 0 { continue }
       missing -= replaced
@@ -51,7 +129,18 @@ pub fn supply_group(
   }
 
   // One group's advance isn't in the warehouse, so it's no use to the next.
-  for id, grams in available { stock[id] = min(stock[id], grams) }
+  for id, grams in available {
+    invariant every each: Text {
+      stock.get(each)
+        == if available.has(each) and not _rest.has(each) {
+          some(min(scale.grams_of(old stock, each), available[each]))
+        } else {
+          (old stock).get(each)
+        }
+    }
+
+    stock[id] = min(stock[id], grams)
+  }
 
   supplies
 }
