@@ -17,6 +17,19 @@ pub fn Line.given_grams(self) -> Int { @packages * @package_grams }
 
 pub fn Line.carried_out(self) -> Int { @carried_in + @due_grams - @given_grams() }
 
+// What some lines say of one food, which is 0 if it has none.
+pub spec fn ration_in(lines: [Line], food: Str) -> Int {
+  lines.sum(line => if line.food == food { line.ration_grams } else { 0 })
+}
+
+pub spec fn due_in(lines: [Line], food: Str) -> Int {
+  lines.sum(line => if line.food == food { line.due_grams } else { 0 })
+}
+
+pub spec fn packages_in(lines: [Line], food: Str) -> Int {
+  lines.sum(line => if line.food == food { line.packages } else { 0 })
+}
+
 // `by` is the id of a staff account.
 pub data HandOver { at: Moment, by: Text }
 

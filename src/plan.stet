@@ -3,7 +3,7 @@ import json { Json }
 import ./days { Day }
 import ./entitlement { Entitlement }
 import ./food { Food }
-import ./parcel { Line, Parcel }
+import ./parcel { due_in, Line, packages_in, Parcel, ration_in }
 import ./rounding
 import ./scale { Amounts, Scale }
 import ./shortage { Supply }
@@ -110,36 +110,127 @@ fn allocate(take recipients: List<Recipient>, foods: Map<Text, Food>) -> Allocat
   }
 }
 
+// The grams of `food` that `supplies` give a household with these rations.
+spec fn due_from(supplies: [Supply], rations: Amounts, food: Str) -> Int {
+  supplies.sum(supply => if supply.food == food {
+    supply.part_for(scale.grams_of(rations, supply.ration_food()))
+  } else {
+    0
+  })
+}
+
 // Sets what each household of one priority group is due.
 fn serve_group(
   edit group: [Recipient],
   foods: Map<Text, Food>,
   edit stock: Amounts,
 ) -> List<Supply> {
+  claim every i in 0..group.size {
+    identical(group[i], Recipient { ..(old group)[i], due: group[i].due })
+  }
+
+  claim every supply in result {
+    foods.has(supply.ration_food())
+      and supply.ration_grams
+        == (old group).sum(each => scale.grams_of(each.owed.rations, supply.ration_food()))
+  }
+
+  claim every i in 0..group.size {
+    every id: Text {
+      scale.grams_of(group[i].due, id)
+        == scale.grams_of((old group)[i].due, id)
+          + due_from(result, (old group)[i].owed.rations, id)
+    }
+  }
+
   var rations = Amounts(), carry = Amounts()
-  for recipient in group {
+  for at, recipient in group {
+    invariant every id: Text {
+      scale.grams_of(rations, id) == group[..at].sum(each => scale.grams_of(each.owed.rations, id))
+    }
+
     scale.add(edit rations, recipient.owed.rations)
     scale.add(edit carry, recipient.owed.carry)
   }
 
   supplies = shortage.supply_group(foods, rations, carry, edit stock)
-  for supply in supplies {
-    ration_food = supply.in_place_of else supply.food
-    each_ration = group.map(recipient => scale.grams_of(recipient.owed.rations, ration_food))
-    for at, grams in shortage.in_proportion(each_ration, supply.supplied_grams) {
-      group[at].due.get_or_insert(supply.food, 0) += grams
+  for at, supply in supplies {
+    invariant every i in 0..group.size {
+      identical(group[i], Recipient { ..(old group)[i], due: group[i].due })
     }
+
+    invariant every i in 0..group.size {
+      every id: Text {
+        scale.grams_of(group[i].due, id)
+          == scale.grams_of((old group)[i].due, id)
+            + due_from(supplies[..at], (old group)[i].owed.rations, id)
+      }
+    }
+
+    share_out(edit group, supply)
   }
 
   supplies
 }
 
+fn share_out(edit group: [Recipient], supply: Supply) {
+  proved require supply.ration_grams
+    == group.sum(each => scale.grams_of(each.owed.rations, supply.ration_food()))
+  claim every i in 0..group.size { has_part_added((old group)[i], group[i], supply) }
+
+  ration_food = supply.in_place_of else supply.food
+  each_ration = group.map(recipient => scale.grams_of(recipient.owed.rations, ration_food))
+  parts = shortage.in_proportion(each_ration, supply.supplied_grams)
+  prove each_ration.sum() == supply.ration_grams
+  prove every i in 0..group.size { parts[i] == supply.part_for(each_ration[i]) }
+  for at, grams in parts {
+    invariant every i in 0..at { has_part_added((old group)[i], group[i], supply) }
+    invariant every i in at..group.size { identical((old group)[i], group[i]) }
+
+    group[at].due.get_or_insert(supply.food, 0) += grams
+  }
+}
+
+spec fn has_part_added(was: Recipient, now: Recipient, supply: Supply) -> Bool {
+  part = supply.part_for(scale.grams_of(was.owed.rations, supply.ration_food()))
+  identical(now, Recipient { ..was, due: now.due }) and every id: Text {
+    scale.grams_of(now.due, id)
+      == scale.grams_of(was.due, id) + if id == supply.food { part } else { 0 }
+  }
+}
+
+spec fn has_line_added(was: Recipient, now: Recipient, id: Str) -> Bool {
+  identical(now, Recipient { ..was, lines: now.lines })
+    and ration_in(now.lines, id) == ration_in(was.lines, id) + scale.grams_of(was.owed.rations, id)
+    and due_in(now.lines, id) == due_in(was.lines, id) + scale.grams_of(was.due, id)
+    and (was.lines.any(line => line.packages < 0) or now.lines.all(line => line.packages >= 0))
+    and every other: Text {
+      if other != id {
+        ration_in(now.lines, other) == ration_in(was.lines, other)
+          and due_in(now.lines, other) == due_in(was.lines, other)
+          and packages_in(now.lines, other) == packages_in(was.lines, other)
+      }
+    }
+}
+
 // Rounds one food for all groups together, so that no group bears the others' rounding. Returns the
 // number of packages.
 fn add_lines(edit recipients: [Recipient], id: Str, food: Food) -> Int {
+  claim 0 <= result <= food.in_stock
+  claim every i in 0..recipients.size { has_line_added((old recipients)[i], recipients[i], id) }
+  claim recipients.sum(each => packages_in(each.lines, id))
+    == (old recipients).sum(each => packages_in(each.lines, id)) + result
+
   owed = recipients.map(each => scale.grams_of(each.due, id) + scale.grams_of(each.owed.carry, id))
   packages = rounding.to_packages(owed, food.package_grams, food.in_stock)
   for at, edit recipient in recipients {
+    invariant every i in 0..at { has_line_added((old recipients)[i], recipients[i], id) }
+    invariant every i in at..recipients.size { identical((old recipients)[i], recipients[i]) }
+    invariant every i in 0..at {
+      packages_in(recipients[i].lines, id)
+        == packages_in((old recipients)[i].lines, id) + packages[i]
+    }
+
     line = Line {
       food: id,
       ration_grams: scale.grams_of(recipient.owed.rations, id),

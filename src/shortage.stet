@@ -15,6 +15,11 @@ pub data Supply is Json {
 // The food whose ration this goes toward.
 pub spec fn Supply.ration_food(self) -> Text { @in_place_of else @food }
 
+// The part of this that goes to a household whose ration is `grams`.
+pub spec fn Supply.part_for(self, grams: Int) -> Int {
+  if @ration_grams > 0 { (grams * @supplied_grams).floor_div(@ration_grams) } else { 0 }
+}
+
 // What a group can draw on, once its carry is settled.
 spec fn free_grams(stock: Amounts, carry: Amounts, food: Str) -> Int {
   if stock.get(food) is some(grams) { max(grams - scale.grams_of(carry, food), 0) } else { 0 }
