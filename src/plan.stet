@@ -45,6 +45,44 @@ pub type Plan {
   pub readonly parcels: List<(Text, Parcel)>,
   basis: Basis,
 }
+  claim is_cut_by_group(@parcels, @summary.groups)
+  claim adds_up(@parcels, @summary.packages)
+
+// Each priority has one group, whose fractions apply to every parcel of that priority.
+spec fn is_cut_by_group(parcels: [(Text, Parcel)], groups: [Group]) -> Bool {
+  (every j in 0..groups.size {
+    every i in 0..j { groups[i].priority < groups[j].priority }
+  })
+    and every (_, parcel) in parcels {
+      is_cut_with_its_group(parcel.priority, parcel.lines, groups)
+    }
+}
+
+spec fn is_cut_with_its_group(priority: Int, lines: [Line], groups: [Group]) -> Bool {
+  any group in groups {
+    group.priority == priority and is_cut_as(lines, group.supplies)
+  }
+}
+
+// What is due of each food is the household's part of each supply of it, whether that is for the
+// food's own ration or stands in for another's.
+spec fn is_cut_as(lines: [Line], supplies: [Supply]) -> Bool {
+  every id: Text {
+    due_in(lines, id) == supplies.sum(supply => if supply.food == id {
+      supply.part_for(ration_in(lines, supply.ration_food()))
+    } else {
+      0
+    })
+  }
+}
+
+spec fn total_packages(parcels: [(Text, Parcel)], food: Str) -> Int {
+  parcels.sum(each => packages_in(each.1.lines, food))
+}
+
+spec fn adds_up(parcels: [(Text, Parcel)], totals: Map<Text, Int>) -> Bool {
+  every id: Text { total_packages(parcels, id) == (totals.get(id) else 0) }
+}
 
 pub fn Plan.is_current(self, state: State) -> Bool { @basis == basis_of(state) }
 
@@ -60,6 +98,11 @@ data Recipient {
 }
 
 pub fn make(state: State, through: Day, today: Day) -> Plan {
+  // The parcels hold no more than the warehouse has.
+  claim every id: Text {
+    total_packages(result.parcels, id) <= (state.foods.row(id)?.in_stock else 0)
+  }
+
   basis = basis_of(state)
   var recipients = List<Recipient>()
   for (id, household) in state.households.all().to_list() {
@@ -76,38 +119,199 @@ pub fn make(state: State, through: Day, today: Day) -> Plan {
 }
 
 fn allocate(take recipients: List<Recipient>, foods: Map<Text, Food>) -> Allocation {
+  proved require recipients.all(each => each.due.is_empty() and each.lines.is_empty())
+  claim is_cut_by_group(result.parcels, result.summary.groups)
+  claim adds_up(result.parcels, result.summary.packages)
+  claim every id: Text {
+    total_packages(result.parcels, id) <= (foods.get(id)?.in_stock else 0)
+  }
+
   recipients.sort_by_int(recipient => recipient.priority)
-  var stock = Map.of_pairs(foods.map((id, food) => (id, food.in_stock * food.package_grams)))
-  var groups = List<Group>(), first = 0
-  while first < recipients.size {
-    priority = recipients[first].priority
-    end = recipients.partition_point(recipient => recipient.priority <= priority)
-    supplies = serve_group(edit recipients[first..end], foods, edit stock)
-    groups.push(Group { priority, households: end - first, supplies })
-    first = end
+  groups = serve_groups(edit recipients, foods)
+  spec served = recipients
+  packages = add_all_lines(edit recipients, foods)
+  prove every i, each in recipients {
+    is_cut_with_its_group(each.priority, each.lines, groups)
+  } by {
+    lines_show_the_cut(served[i], each.lines, groups, foods)
   }
 
-  var packages = Map<Text, Int>()
-  for id, food in foods {
-    total = add_lines(edit recipients, id, food)
-    if total > 0 { packages[id] = total }
-  }
-
-  var parcels = List<(Text, Parcel)>(), deferred_households = 0
-  for recipient in take recipients {
-    Recipient { household, priority, owed, lines, .. } = take recipient
-    if lines.any(line => line.packages > 0) {
-      Entitlement { shares, leavers, .. } = take owed
-      parcels.push((household, Parcel { priority, shares, leavers, lines }))
-    } else {
-      deferred_households += 1
-    }
-  }
-
+  households = recipients.size
+  parcels = pack(recipients)
+  deferred_households = households - parcels.size
   Allocation {
     summary: Summary { groups, parcels: parcels.size, deferred_households, packages },
     parcels,
   }
+}
+
+spec fn Recipient.is_served_by(self, group: Group, foods: Map<Text, Food>) -> Bool {
+  group.priority == @priority
+    and group.supplies.all(supply => foods.has(supply.food) and foods.has(supply.ration_food()))
+    and every id: Text {
+      scale.grams_of(@due, id) == due_from(group.supplies, @owed.rations, id)
+    }
+}
+
+spec fn Recipient.is_shown_by(self, lines: [Line], foods: Map<Text, Food>) -> Bool {
+  every id: Text {
+    ration_in(lines, id) == (if foods.has(id) { scale.grams_of(@owed.rations, id) } else { 0 })
+      and due_in(lines, id) == (if foods.has(id) { scale.grams_of(@due, id) } else { 0 })
+  }
+}
+
+proof fn lines_show_the_cut(
+  recipient: Recipient,
+  lines: [Line],
+  groups: [Group],
+  foods: Map<Text, Food>,
+) {
+  require groups.any(group => recipient.is_served_by(group, foods))
+  require recipient.is_shown_by(lines, foods)
+  claim is_cut_with_its_group(recipient.priority, lines, groups)
+
+  if groups.first_where(group => recipient.is_served_by(group, foods)) is some(group) {
+    prove is_cut_as(lines, group.supplies)
+  }
+}
+
+// Serves each priority group in turn, from what the earlier ones left.
+fn serve_groups(edit recipients: [Recipient], foods: Map<Text, Food>) -> List<Group> {
+  proved require recipients.all(each => each.due.is_empty())
+  proved require every j in 0..recipients.size {
+    every i in 0..j { recipients[i].priority <= recipients[j].priority }
+  }
+
+  claim every j in 0..result.size {
+    every i in 0..j { result[i].priority < result[j].priority }
+  }
+
+  claim every i in 0..recipients.size {
+    identical(recipients[i], Recipient { ..(old recipients)[i], due: recipients[i].due })
+  }
+
+  claim every each in recipients { result.any(group => each.is_served_by(group, foods)) }
+
+  var stock = Map.of_pairs(foods.map((id, food) => (id, food.in_stock * food.package_grams)))
+  var groups = List<Group>(), first = 0
+  while first < recipients.size {
+    invariant every id: Text {
+      if stock.has(id) { foods.has(id) }
+    }
+
+    invariant every j in 0..groups.size {
+      every i in 0..j { groups[i].priority < groups[j].priority }
+    }
+
+    invariant every i in 0..recipients.size {
+      identical(recipients[i], Recipient { ..(old recipients)[i], due: recipients[i].due })
+    }
+
+    invariant every i in 0..first {
+      groups.any(group => recipients[i].is_served_by(group, foods))
+    }
+
+    invariant every i in first..recipients.size {
+      recipients[i].due.is_empty() and groups.all(group => group.priority < recipients[i].priority)
+    }
+
+    priority = recipients[first].priority
+    end = recipients.partition_point(recipient => recipient.priority <= priority)
+    prove every i in first..end { recipients[i].priority == priority }
+    prove every i in end..recipients.size { recipients[i].priority > priority }
+    supplies = serve_group(edit recipients[first..end], foods, edit stock)
+    groups.push(Group { priority, households: end - first, supplies })
+    prove every i in first..end { recipients[i].is_served_by(groups[groups.size - 1], foods) }
+    first = end
+  }
+
+  groups
+}
+
+// Returns the number of packages of each food that has any.
+fn add_all_lines(edit recipients: [Recipient], foods: Map<Text, Food>) -> Map<Text, Int> {
+  proved require recipients.all(each => each.lines.is_empty())
+  claim every i in 0..recipients.size {
+    identical(recipients[i], Recipient { ..(old recipients)[i], lines: recipients[i].lines })
+      and recipients[i].lines.all(line => line.packages >= 0)
+  }
+
+  claim every i in 0..recipients.size {
+    (old recipients)[i].is_shown_by(recipients[i].lines, foods)
+  }
+
+  claim every id: Text {
+    recipients.sum(each => packages_in(each.lines, id)) == (result.get(id) else 0)
+  }
+
+  claim every id: Text { (result.get(id) else 0) <= (foods.get(id)?.in_stock else 0) }
+
+  var packages = Map<Text, Int>()
+  for id, food in foods {
+    invariant every i in 0..recipients.size {
+      identical(recipients[i], Recipient { ..(old recipients)[i], lines: recipients[i].lines })
+        and recipients[i].lines.all(line => line.packages >= 0)
+    }
+
+    invariant every i in 0..recipients.size {
+      every done: Text {
+        ration_in(recipients[i].lines, done)
+            == (if foods.has(done) and not _rest.has(done) {
+              scale.grams_of((old recipients)[i].owed.rations, done)
+            } else {
+              0
+            })
+          and due_in(recipients[i].lines, done)
+            == (if foods.has(done) and not _rest.has(done) {
+              scale.grams_of((old recipients)[i].due, done)
+            } else {
+              0
+            })
+      }
+    }
+
+    invariant every done: Text {
+      recipients.sum(each => packages_in(each.lines, done)) == (packages.get(done) else 0)
+    }
+
+    invariant every done, count in packages {
+      not _rest.has(done) and count <= (foods.get(done)?.in_stock else 0)
+    }
+
+    total = add_lines(edit recipients, id, food)
+    if total > 0 { packages[id] = total }
+  }
+
+  packages
+}
+
+// Makes a parcel for each household that gets a package.
+fn pack(take recipients: List<Recipient>) -> List<(Text, Parcel)> {
+  proved require recipients.all(each => each.lines.all(line => line.packages >= 0))
+  claim every id: Text {
+    total_packages(result, id) == (old recipients).sum(each => packages_in(each.lines, id))
+  }
+
+  claim every (id, parcel) in result {
+    any each in old recipients {
+      each.household == id and each.priority == parcel.priority and each.lines == parcel.lines
+    }
+  }
+
+  var parcels = List<(Text, Parcel)>()
+  for at, recipient in take recipients {
+    invariant every id: Text {
+      total_packages(parcels, id) == (old recipients)[..at].sum(each => packages_in(each.lines, id))
+    }
+
+    Recipient { household, priority, owed, lines, .. } = take recipient
+    if lines.any(line => line.packages > 0) {
+      Entitlement { shares, leavers, .. } = take owed
+      parcels.push((household, Parcel { priority, shares, leavers, lines }))
+    }
+  }
+
+  parcels
 }
 
 // The grams of `food` that `supplies` give a household with these rations.
@@ -129,8 +333,10 @@ fn serve_group(
     identical(group[i], Recipient { ..(old group)[i], due: group[i].due })
   }
 
+  claim every id: Text { stock.has(id) == (old stock).has(id) }
   claim every supply in result {
     foods.has(supply.ration_food())
+      and stock.has(supply.food)
       and supply.ration_grams
         == (old group).sum(each => scale.grams_of(each.owed.rations, supply.ration_food()))
   }

@@ -39,9 +39,16 @@ spec fn used_grams(supplies: [Supply], food: Str) -> Int {
   supplies.sum(each => if each.food == food { each.supplied_grams } else { 0 })
 }
 
-spec fn are_for_rations(supplies: [Supply], foods: Map<Text, Food>, rations: Amounts) -> Bool {
+spec fn are_for_rations(
+  supplies: [Supply],
+  foods: Map<Text, Food>,
+  rations: Amounts,
+  stock: Amounts,
+) -> Bool {
   every supply in supplies {
-    foods.has(supply.ration_food()) and rations.get(supply.ration_food()) == supply.ration_grams
+    stock.has(supply.food)
+      and foods.has(supply.ration_food())
+      and rations.get(supply.ration_food()) == supply.ration_grams
   }
 }
 
@@ -66,7 +73,7 @@ pub fn supply_group(
   carry: Amounts,
   edit stock: Amounts,
 ) -> List<Supply> {
-  claim are_for_rations(result, foods, rations)
+  claim are_for_rations(result, foods, rations, old stock)
 
   // A ration is cut no deeper than the stock calls for.
   claim every id, _ in foods {
@@ -88,7 +95,7 @@ pub fn supply_group(
   var supplies = List<Supply>()
   for id, _ in foods {
     invariant is_what_remains(available, stock, carry, supplies)
-    invariant are_for_rations(supplies, foods, rations)
+    invariant are_for_rations(supplies, foods, rations, stock)
     invariant supplies.all(supply => supply.in_place_of is none)
     invariant every each: Text { used_grams(supplies, each) == own_grams(supplies, each) }
     invariant every each: Text {
@@ -110,14 +117,14 @@ pub fn supply_group(
   spec own_supplies = supplies
   for own in copy supplies {
     invariant is_what_remains(available, stock, carry, supplies)
-    invariant are_for_rations(supplies, foods, rations)
+    invariant are_for_rations(supplies, foods, rations, stock)
     invariant every each: Text { own_grams(supplies, each) == own_grams(own_supplies, each) }
 
     prove own.ration_food() == own.food and rations.get(own.food) == own.ration_grams
     var missing = own.ration_grams - own.supplied_grams
     for substitute in foods[own.food].substitutes {
       invariant is_what_remains(available, stock, carry, supplies)
-      invariant are_for_rations(supplies, foods, rations)
+      invariant are_for_rations(supplies, foods, rations, stock)
       invariant every each: Text { own_grams(supplies, each) == own_grams(own_supplies, each) }
 
       (replaced, grams) = make_up(missing, substitute.grams_per_kg, available[substitute.food])
