@@ -67,7 +67,7 @@ spec fn is_cut_with_its_group(priority: Int, lines: [Line], groups: [Group]) -> 
 // What is due of each food is the household's part of each supply of it, whether that is for the
 // food's own ration or stands in for another's.
 spec fn is_cut_as(lines: [Line], supplies: [Supply]) -> Bool {
-  every id: Text {
+  supplies.all(supply => supply.supplied_grams >= 0) and every id: Text {
     due_in(lines, id) == supplies.sum(supply => if supply.food == id {
       supply.part_for(ration_in(lines, supply.ration_food()))
     } else {
@@ -84,6 +84,32 @@ spec fn adds_up(parcels: [(Text, Parcel)], totals: Map<Text, Int>) -> Bool {
   every id: Text { total_packages(parcels, id) == (totals.get(id) else 0) }
 }
 
+// No household is due less of a food than one in its group that needs no more of anything.
+pub proof fn greater_need_is_due_no_less(
+  plan: Plan,
+  a: (Text, Parcel),
+  b: (Text, Parcel),
+  id: Text,
+) {
+  require plan.parcels.has(a) and plan.parcels.has(b) and a.1.priority == b.1.priority
+  require every each: Text { ration_in(a.1.lines, each) <= ration_in(b.1.lines, each) }
+  claim due_in(a.1.lines, id) <= due_in(b.1.lines, id)
+
+  if plan.summary.groups.first_where(group => group.priority == a.1.priority) is some(group) {
+    prove is_cut_as(a.1.lines, group.supplies) and is_cut_as(b.1.lines, group.supplies)
+    prove every supply in group.supplies {
+      supply.part_for(ration_in(a.1.lines, supply.ration_food()))
+        <= supply.part_for(ration_in(b.1.lines, supply.ration_food()))
+    } by {
+      shortage.parts_are_in_proportion(
+        supply,
+        ration_in(a.1.lines, supply.ration_food()),
+        ration_in(b.1.lines, supply.ration_food()),
+      )
+    }
+  }
+}
+
 pub fn Plan.is_current(self, state: State) -> Bool { @basis == basis_of(state) }
 
 data Allocation { summary: Summary, parcels: List<(Text, Parcel)> }
@@ -98,6 +124,10 @@ data Recipient {
 }
 
 pub fn make(state: State, through: Day, today: Day) -> Plan {
+  claim every (id, parcel) in result.parcels {
+    state.households.row(id)?.priority == parcel.priority
+  }
+
   // The parcels hold no more than the warehouse has.
   claim every id: Text {
     total_packages(result.parcels, id) <= (state.foods.row(id)?.in_stock else 0)
@@ -120,6 +150,10 @@ pub fn make(state: State, through: Day, today: Day) -> Plan {
 
 fn allocate(take recipients: List<Recipient>, foods: Map<Text, Food>) -> Allocation {
   proved require recipients.all(each => each.due.is_empty() and each.lines.is_empty())
+  claim every (id, parcel) in result.parcels {
+    any each in old recipients { each.household == id and each.priority == parcel.priority }
+  }
+
   claim is_cut_by_group(result.parcels, result.summary.groups)
   claim adds_up(result.parcels, result.summary.packages)
   claim every id: Text {
@@ -147,7 +181,11 @@ fn allocate(take recipients: List<Recipient>, foods: Map<Text, Food>) -> Allocat
 
 spec fn Recipient.is_served_by(self, group: Group, foods: Map<Text, Food>) -> Bool {
   group.priority == @priority
-    and group.supplies.all(supply => foods.has(supply.food) and foods.has(supply.ration_food()))
+    and group.supplies.all(
+      supply => supply.supplied_grams >= 0
+        and foods.has(supply.food)
+        and foods.has(supply.ration_food())
+    )
     and every id: Text {
       scale.grams_of(@due, id) == due_from(group.supplies, @owed.rations, id)
     }
@@ -334,6 +372,7 @@ fn serve_group(
   }
 
   claim every id: Text { stock.has(id) == (old stock).has(id) }
+  claim result.all(supply => supply.supplied_grams >= 0)
   claim every supply in result {
     foods.has(supply.ration_food())
       and stock.has(supply.food)
@@ -382,6 +421,7 @@ fn serve_group(
 fn share_out(edit group: [Recipient], supply: Supply) {
   proved require supply.ration_grams
     == group.sum(each => scale.grams_of(each.owed.rations, supply.ration_food()))
+  claim supply.supplied_grams >= 0
   claim every i in 0..group.size { has_part_added((old group)[i], group[i], supply) }
 
   ration_food = supply.in_place_of else supply.food

@@ -20,6 +20,21 @@ pub spec fn Supply.part_for(self, grams: Int) -> Int {
   if @ration_grams > 0 { (grams * @supplied_grams).floor_div(@ration_grams) } else { 0 }
 }
 
+// Two households' parts are the same fraction of their rations, to the gram.
+pub proof fn parts_are_in_proportion(supply: Supply, a: Int, b: Int) {
+  require supply.supplied_grams >= 0
+  claim if a >= 0 and b >= 0 { supply.part_for(a) * b <= (supply.part_for(b) + 1) * a }
+  claim if a <= b { supply.part_for(a) <= supply.part_for(b) }
+
+  (total, supplied) = (supply.ration_grams, supply.supplied_grams)
+  if total > 0 and a >= 0 and b >= 0 {
+    prove supply.part_for(a) * total <= a * supplied
+    prove b * supplied <= (supply.part_for(b) + 1) * total
+    prove supply.part_for(a) * total * b <= a * supplied * b
+    prove b * supplied * a <= (supply.part_for(b) + 1) * total * a
+  }
+}
+
 // What a group can draw on, once its carry is settled.
 spec fn free_grams(stock: Amounts, carry: Amounts, food: Str) -> Int {
   if stock.get(food) is some(grams) { max(grams - scale.grams_of(carry, food), 0) } else { 0 }
