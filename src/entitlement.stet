@@ -18,11 +18,48 @@ pub data Entitlement {
 
 // Covers the days up to `through`, from the first on which there was a ration.
 pub fn of_household(state: State, schedule: Schedule, household: Str, through: Day) -> Entitlement {
+  // It lists each member who has uncovered days, with just those days, and nobody else.
+  claim if schedule.first() is some((first, _)) and first <= through {
+    every share in result.shares {
+      state.people.row(share.person) is some(person)
+        and person.household == household
+        and share.periods == person.uncovered(Period { first, last: through })
+    }
+  } else {
+    result.shares.is_empty()
+  }
+
+  claim if schedule.first() is some((first, _)) {
+    every id: Text {
+      every day in first..=through {
+        if state.people.row(id) is some(person)
+            and person.household == household
+            and person.is_owed(day) {
+          result.shares.any(share => share.person == id)
+        }
+      }
+    }
+  }
+
+  claim result.shares.all_distinct(share => share.person)
+
   var owed = Entitlement {}
   (first, _) = schedule.first() else return owed
   if through < first { return owed }
 
-  for (id, person) in state.members(household) {
+  members = state.members(household)
+  for at, (id, person) in members {
+    invariant every share in owed.shares {
+      any i in 0..at { members[i].0 == share.person }
+    }
+
+    invariant owed.shares.all_distinct(share => share.person)
+    invariant every i in 0..at {
+      every day in first..=through {
+        if members[i].1.is_owed(day) { owed.shares.any(share => share.person == members[i].0) }
+      }
+    }
+
     periods = person.uncovered(Period { first, last: through })
     for period in periods {
       scale.add_rations(edit owed.rations, schedule, person.born, period)

@@ -30,6 +30,14 @@ pub spec fn packages_in(lines: [Line], food: Str) -> Int {
   lines.sum(line => if line.food == food { line.packages } else { 0 })
 }
 
+spec fn left_over_in(lines: [Line], food: Str) -> Int {
+  lines.sum(line => if line.food == food {
+    line.carried_in + line.due_grams - line.packages * line.package_grams
+  } else {
+    0
+  })
+}
+
 // `by` is the id of a staff account.
 pub data HandOver { at: Moment, by: Text }
 
@@ -45,9 +53,50 @@ pub fn Parcel.people(self) -> List<Text> { @shares.map(share => share.person) + 
 
 // What each person in `shares` carries forward once this is handed over.
 pub fn Parcel.carries(self) -> List<Amounts> {
+  claim result.size == @shares.size
+
+  // Between them, they carry just what the lines leave over.
+  claim if @lines.all_distinct(line => line.food) {
+    every id: Text {
+      result.sum(carry => scale.grams_of(carry, id)) == left_over_in(@lines, id)
+    }
+  }
+
   var carries = List.filled(@shares.size, Amounts())
-  for line in @lines {
-    for at, grams in rounding.split_evenly(line.carried_out(), @shares.size) {
+  spec is_distinct = @lines.all_distinct(line => line.food)
+  for done, line in @lines {
+    invariant every carry in carries {
+      every id, _ in carry {
+        any i in 0..done { @lines[i].food == id }
+      }
+    }
+
+    invariant if is_distinct {
+      every id: Text {
+        carries.sum(carry => scale.grams_of(carry, id)) == left_over_in(@lines[..done], id)
+      }
+    }
+
+    parts = rounding.split_evenly(line.carried_out(), @shares.size)
+    for at, grams in parts {
+      invariant every carry in carries {
+        every id, _ in carry {
+          any i in 0..=done { @lines[i].food == id }
+        }
+      }
+
+      invariant if is_distinct {
+        every i in at..carries.size { not carries[i].has(line.food) }
+      }
+
+      invariant if is_distinct {
+        every id: Text {
+          carries.sum(carry => scale.grams_of(carry, id))
+            == left_over_in(@lines[..done], id)
+              + if id == line.food { parts[..at].sum() } else { 0 }
+        }
+      }
+
       if grams != 0 { carries[at][line.food] = grams }
     }
   }

@@ -52,6 +52,17 @@ pub const database = saved_state.Database<State>.new()
 
 // This includes those who have left, since they may still be owed days.
 pub fn State.members(self, household: Str) -> List<(Text, Person)> {
+  claim result.all_distinct(member => member.0)
+  claim every (id, person) in result {
+    identical(@people.row(id), some(person)) and person.household == household
+  }
+
+  claim every id: Text {
+    if @people.row(id) is some(person) and person.household == household {
+      result.any(member => member.0 == id)
+    }
+  }
+
   @people.all_with_key(it => it.household, household).to_list()
 }
 
