@@ -11,6 +11,12 @@ pub data Distribution { through: Day, opened_at: Moment, summary: Summary, is_op
 
 // Returns the new distribution's number.
 pub fn open(edit state: State, plan: Plan, now: Moment) -> Int {
+  claim if succeeds {
+    (old state).open_distribution() is none
+      and state.open_distribution() == result
+      and only_picks(old state, state, result)
+  }
+
   if state.open_distribution() is some(number) {
     fail error.conflict("distribution {number} has to be closed first", code: "already_open")
   }
@@ -26,12 +32,27 @@ pub fn open(edit state: State, plan: Plan, now: Moment) -> Int {
   number = state.distributions.size() + 1
   distribution = Distribution { through: plan.through, opened_at: now, summary: plan.summary }
   state.distributions.insert(number, distribution)
-  for (household, parcel) in plan.parcels { state.parcels.insert((number, household), parcel) }
+  prove state.distributions.size() == number
+  for (household, parcel) in plan.parcels {
+    invariant only_picks((old state), state, number)
+
+    state.parcels.insert((number, household), parcel)
+  }
+
   for id, packages in plan.summary.packages {
     state.change_food(id, food => { food.reserved = packages })
   }
 
   number
+}
+
+spec fn only_picks(before: State, after: State, number: Int) -> Bool {
+  every key: (Int, Text) {
+    identical(after.parcels.row(key), before.parcels.row(key))
+      or (key.0 == number
+        and before.parcels.row(key) is none
+        and after.parcels.row(key)?.hand_over is none)
+  }
 }
 
 // Covers the parcel's days, carries its rounding forward and takes its packages out of stock. It
@@ -47,11 +68,18 @@ pub fn hand_over(edit state: State, number: Int, household: Str, record: HandOve
   }
 
   for at, carry in parcel.carries() {
+    invariant only_covers_more(old state, state)
+
     share = parcel.shares[at]
     state.change_person(share.person, person => person.receive(share.periods, carry))
   }
 
-  for id in parcel.leavers { state.change_person(id, person => person.clear_carry()) }
+  for id in parcel.leavers {
+    invariant only_covers_more(old state, state)
+
+    state.change_person(id, person => person.clear_carry())
+  }
+
   for line in parcel.lines {
     state.change_food(line.food, food => {
       food.reserved -= line.packages
@@ -62,6 +90,15 @@ pub fn hand_over(edit state: State, number: Int, household: Str, record: HandOve
   parcel.hand_over = record
   state.parcels.put((number, household), parcel)
   parcel
+}
+
+spec fn only_covers_more(before: State, after: State) -> Bool {
+  every id: Text {
+    after.people.row(id)?.household == before.people.row(id)?.household
+      and if before.people.row(id)?.covered_through is some(through) {
+        after.people.row(id)?.covered_through is some(day) and day >= through
+      }
+  }
 }
 
 // Parcels that weren't handed over lapse, and their packages are free again.

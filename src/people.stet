@@ -96,7 +96,13 @@ fn record_arrival(by: Registrar, request: Request, arrival: Arrival) -> Response
     require_household(state, arrival.household)
     arrived = past_day(arrival.on, tx.now)
     var people = List<PersonView>()
+    spec earlier = state.people
     for at, newcomer in arrival.people {
+      invariant every id: Text {
+        identical(state.people.row(id), earlier.row(id))
+          or (earlier.row(id) is none and state.people.row(id)?.household == arrival.household)
+      }
+
       added = add_person(edit state, newcomer, arrival.household, arrived) catch e {
         fail error.with_field(e, "people[{at}]")
       }

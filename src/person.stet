@@ -152,7 +152,7 @@ pub fn Person.receive(edit self, periods: [Period], take carry: Amounts) {
   require periods.size >= 1
   require if @covered_through is some(through) { periods.all(period => through < period.first) }
   claim @covered_through == periods[periods.size - 1].last and identical(@carry, old carry)
-  claim @stays == old @stays
+  claim identical(self, Person { ..old self, covered_through: @covered_through, carry: @carry })
 
   // The days that `uncovered` listed at the picking stop being owed, and no others do, whatever was
   // recorded about them while the parcel waited.

@@ -45,6 +45,7 @@ pub type Plan {
   pub readonly parcels: List<(Text, Parcel)>,
   basis: Basis,
 }
+  claim every (_, parcel) in @parcels { parcel.hand_over is none }
   claim is_cut_by_group(@parcels, @summary.groups)
   claim adds_up(@parcels, @summary.packages)
 
@@ -154,6 +155,7 @@ fn allocate(take recipients: List<Recipient>, foods: Map<Text, Food>) -> Allocat
     any each in old recipients { each.household == id and each.priority == parcel.priority }
   }
 
+  claim every (_, parcel) in result.parcels { parcel.hand_over is none }
   claim is_cut_by_group(result.parcels, result.summary.groups)
   claim adds_up(result.parcels, result.summary.packages)
   claim every id: Text {
@@ -330,6 +332,7 @@ fn pack(take recipients: List<Recipient>) -> List<(Text, Parcel)> {
     total_packages(result, id) == (old recipients).sum(each => packages_in(each.lines, id))
   }
 
+  claim every (_, parcel) in result { parcel.hand_over is none }
   claim every (id, parcel) in result {
     any each in old recipients {
       each.household == id and each.priority == parcel.priority and each.lines == parcel.lines

@@ -8,6 +8,41 @@ import ./parcel { Parcel }
 import ./person { Person }
 import ./state { max_members, State }
 
+pub fn is_everyone_housed(before: State, after: State) -> Bool {
+  after.people.all_new_values(before.people, row => row.household, id => after.households.has(id))
+    and after.households.all_changes(before.households, (id, _, _) => after.households.has(id))
+}
+
+// A distribution opens when none is open, and then the only change to it is that it closes.
+pub fn opens_one_at_a_time(before: State, after: State) -> Bool {
+  was_open = before.open_distribution()
+  next = before.distributions.size() + 1
+  after.distributions.all_changes(before.distributions, (number, was, now) => match (was, now) {
+    (none, some(opened)) => was_open is none and number == next and opened.is_open
+    (some(opened), some(closed)) => closed == Distribution { ..opened, is_open: false }
+    (_, none) => false
+  })
+}
+
+// A parcel is picked as its distribution opens, and then the only change to it is its hand-over.
+pub fn changes_parcels_once(before: State, after: State) -> Bool {
+  (was_open, now_open) = (before.open_distribution(), after.open_distribution())
+  after.parcels.all_changes(before.parcels, ((number, _), was, now) => match (was, now) {
+    (none, some(picked)) => was_open is none and now_open == number and picked.hand_over is none
+    (some(picked), some(given)) => was_open == number
+      and picked == Parcel { ..given, hand_over: none }
+    (_, none) => false
+  })
+}
+
+// A day that became uncovered again would be given a second ration.
+pub fn keeps_days_covered(before: State, after: State) -> Bool {
+  after.people.all_changes(before.people, (_, was, now) => {
+    through = was?.covered_through else return true
+    now?.covered_through is some(day) and day >= through
+  })
+}
+
 // A number for each food. It keeps no zeros, so two are equal if they agree on every food.
 type Tally { by_food: Map<Text, Int> = Map() }
 
@@ -17,15 +52,11 @@ fn Tally.add(edit self, food: Str, amount: Int) {
   if total == 0 { _ = @by_food.swap_remove(food) }
 }
 
+// Checks the rules that aren't proved. `State.rules` also checks those above.
 pub fn check_change(before: State, after: State, edit tx: Tx) {
   // A new table won't compile until it's listed here.
-  State { households, people, foods: _, scales: _, distributions, parcels, people_removed: _ } =
+  State { households: _, people, foods: _, scales: _, distributions, parcels, people_removed: _ } =
     after
-
-  is_housed = people.all_new_values(before.people, row => row.household, id => households.has(id))
-    and households.all_changes(before.households, (id, _, _) => households.has(id))
-
-  tx.guard_rule("everyone is in a household that exists", is_housed)
 
   has_room = people.all_new_values(
     before.people,
@@ -39,35 +70,17 @@ pub fn check_change(before: State, after: State, edit tx: Tx) {
     message: "A household can't have over 10,000 members.",
   )
 
-  was_open = before.open_distribution()
-  only_latest_is_open = distributions.all_changes(
-    before.distributions,
-    (number, was, now) => match (was, now) {
-      (none, some(opened)) =>
-        was_open is none and number == before.distributions.size() + 1 and opened.is_open
-      (some(opened), some(closed)) => was_open == number
-        and closed == Distribution { ..opened, is_open: false }
-      (_, none) => false
-    },
-  )
-
-  tx.guard_rule("one distribution is open at a time", only_latest_is_open)
-
-  just_opened = if was_open is none { after.open_distribution() } else { none }
   var handed_over = List<Parcel>(), packages_picked = Tally {}
-  changes_once = parcels.all_changes(before.parcels, ((number, _), was, now) => match (was, now) {
-    (none, some(picked)) => {
-      for line in picked.lines { packages_picked.add(line.food, line.packages) }
-      just_opened == number and picked.hand_over is none
+  _ = parcels.all_changes(before.parcels, (_, _, now) => {
+    parcel = now else return true
+    if parcel.hand_over is none {
+      for line in parcel.lines { packages_picked.add(line.food, line.packages) }
+    } else {
+      handed_over.push(parcel)
     }
-    (some(picked), some(given)) => {
-      handed_over.push(given)
-      was_open == number and picked == Parcel { ..given, hand_over: none }
-    }
-    (_, none) => false
-  })
 
-  tx.guard_rule("a parcel is handed over once, and then never changes", changes_once)
+    true
+  })
 
   shares = handed_over.flat_map(parcel => parcel.shares)
   listed = handed_over.flat_map(parcel => parcel.people())

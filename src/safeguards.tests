@@ -248,6 +248,23 @@ test "only a hand-over changes covered days or carry" {
   expect broken_by(given, state => state.people.remove("ann")).contains("only a hand-over")
 }
 
+test "a covered day stays covered" {
+  var less = camp(), more = camp(), removed = camp()
+  receive(edit less, 1, 3)
+  receive(edit more, 1, 4)
+  removed.people.remove("ann")
+  expect keeps_days_covered(camp(), less) and keeps_days_covered(less, more)
+  for after in [camp(), less, removed] { expect not keeps_days_covered(more, after) }
+}
+
+test "a parcel isn't handed over once its distribution is closed" {
+  var lapsed = camp()
+  close(edit lapsed)
+  expect broken_by(lapsed, state => {
+    _ = state.parcels.update((1, "h"), parcel => { parcel.hand_over = at_the_desk })
+  }).contains("handed over once")
+}
+
 test "the first day of rations can be corrected until food is being handed out" {
   var lapsed = camp(), given = camp()
   close(edit lapsed)

@@ -111,6 +111,28 @@ pub State is saved_state.Stored {
   keeps_members = true
 
   fn rules(before: State, after: State, edit tx: saved_state.Tx) {
+    is_housed = tx.keeps_rule(
+      "everyone is in a household that exists",
+      safeguards.is_everyone_housed(before, after),
+    )
+    proved require is_housed
+
+    is_one_open = tx.keeps_rule(
+      "one distribution is open at a time",
+      safeguards.opens_one_at_a_time(before, after),
+    )
+    proved require is_one_open
+
+    is_given_once = tx.keeps_rule(
+      "a parcel is handed over once, and then never changes",
+      safeguards.changes_parcels_once(before, after),
+    )
+    proved require is_given_once
+
     safeguards.check_change(before, after, edit tx)
+
+    stays_covered =
+      tx.keeps_rule("a covered day stays covered", safeguards.keeps_days_covered(before, after))
+    proved require stays_covered
   }
 }
