@@ -20,6 +20,13 @@ import ./rations
 import ./state { database }
 
 fn add_routes(edit router: http.Router<Text>) {
+  // A stranger can only try to log in, or ask whether the service is up.
+  claim before http.Router.adds(_, route, _) {
+    route.entry is :login | :credential | :staff
+      or route.text == "POST /login"
+      or route.text == "GET /healthz"
+  }
+
   accounts.add_routes(edit router)
   households.add_routes(edit router)
   people.add_routes(edit router)

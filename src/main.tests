@@ -5,6 +5,7 @@ import tasks
 import server/access_test { Customer }
 import server/request_search
 import server/scenarios { Reply, TestClient, anonymous, as_user, kill, start, wait }
+import server/two_worlds
 
 with scenarios
 
@@ -626,6 +627,29 @@ fn set_up_team(name: Str) -> Customer {
 test "staff can do only their own job, and strangers can see nothing" {
   set_time_limit(5m)
   access_test.run(with_server, set_up_team, [:shared("/*")])
+}
+
+test "no reply to a stranger or to former staff depends on who is registered or fed" {
+  set_time_limit(5m)
+  two_worlds.run(with_server, worlds => {
+    admin = set_up_camp(20)
+    id = add_account(admin, "lee", "manager")
+    former = log_in("lee")
+    expect admin.delete("/staff/{id}").status() == 204
+    _ = worlds.secretly(owner: admin, outsiders: [anonymous(), former], () => {
+      add_household(admin, "h-3", 1)
+      expect arrive(admin, "h-3", "2027-03-01", [("dee", "1985-01-01")]).status() == 201
+      expect open_through(admin, "2027-03-05").status() == 201
+      hand_over(admin, 1, "h-3")
+    })
+
+    for outsider in [anonymous(), former] {
+      back = `{"people":["dee"],"household":"h-3","on":"2027-03-02"}`
+      expect outsider.post("/returns", back).status() == 401
+      expect outsider.post("/moves", `{"people":["dee"],"to":"h-3"}`).status() == 401
+      expect outsider.delete("/rations/2027-03-01").status() == 401
+    }
+  })
 }
 
 test "no sequence of requests breaks a rule or panics" (seed: request_search.Seed) {
