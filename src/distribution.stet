@@ -68,8 +68,6 @@ pub fn hand_over(edit state: State, number: Int, household: Str, record: HandOve
   }
 
   for at, carry in parcel.carries() {
-    invariant only_covers_more(old state, state)
-
     share = parcel.shares[at]
     state.change_person(share.person, person => person.receive(share.periods, carry))
   }

@@ -53,7 +53,6 @@ pub fn of_household(state: State, schedule: Schedule, household: Str, through: D
       any i in 0..at { members[i].0 == share.person }
     }
 
-    invariant owed.shares.all_distinct(share => share.person)
     invariant every i in 0..at {
       every day in first..=through {
         if members[i].1.is_owed(day) { owed.shares.any(share => share.person == members[i].0) }

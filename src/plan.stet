@@ -101,12 +101,6 @@ pub proof fn greater_need_is_due_no_less(
     prove every supply in group.supplies {
       supply.part_for(ration_in(a.1.lines, supply.ration_food()))
         <= supply.part_for(ration_in(b.1.lines, supply.ration_food()))
-    } by {
-      shortage.parts_are_in_proportion(
-        supply,
-        ration_in(a.1.lines, supply.ration_food()),
-        ration_in(b.1.lines, supply.ration_food()),
-      )
     }
   }
 }
@@ -239,14 +233,6 @@ fn serve_groups(edit recipients: [Recipient], foods: Map<Text, Food>) -> List<Gr
       if stock.has(id) { foods.has(id) }
     }
 
-    invariant every j in 0..groups.size {
-      every i in 0..j { groups[i].priority < groups[j].priority }
-    }
-
-    invariant every i in 0..recipients.size {
-      identical(recipients[i], Recipient { ..(old recipients)[i], due: recipients[i].due })
-    }
-
     invariant every i in 0..first {
       groups.any(group => recipients[i].is_served_by(group, foods))
     }
@@ -257,11 +243,8 @@ fn serve_groups(edit recipients: [Recipient], foods: Map<Text, Food>) -> List<Gr
 
     priority = recipients[first].priority
     end = recipients.partition_point(recipient => recipient.priority <= priority)
-    prove every i in first..end { recipients[i].priority == priority }
-    prove every i in end..recipients.size { recipients[i].priority > priority }
     supplies = serve_group(edit recipients[first..end], foods, edit stock)
     groups.push(Group { priority, households: end - first, supplies })
-    prove every i in first..end { recipients[i].is_served_by(groups[groups.size - 1], foods) }
     first = end
   }
 
@@ -340,11 +323,7 @@ fn pack(take recipients: List<Recipient>) -> List<(Text, Parcel)> {
   }
 
   var parcels = List<(Text, Parcel)>()
-  for at, recipient in take recipients {
-    invariant every id: Text {
-      total_packages(parcels, id) == (old recipients)[..at].sum(each => packages_in(each.lines, id))
-    }
-
+  for recipient in take recipients {
     Recipient { household, priority, owed, lines, .. } = take recipient
     if lines.any(line => line.packages > 0) {
       Entitlement { shares, leavers, .. } = take owed

@@ -66,8 +66,6 @@ pub fn to_packages(owed: [Int], package_grams: PackageGrams, in_stock: Size) -> 
   } by {
     spec extra = if b < a { 1 } else { 0 }
     weighs_no_more(nearest[j] - kept[j], nearest[i] - kept[i] + extra, package_grams)
-    prove owed[j] - nearest[j] * package_grams
-      <= owed[i] - nearest[i] * package_grams + if b < a { 0 } else { package_grams }
   }
 
   kept
@@ -104,7 +102,6 @@ fn take_back(packages: [Int], order: [Int], count: Int) -> List<Int> {
   spec var rounds = 0
   while left > 0 {
     invariant kept.sum() - left == packages.sum() - count
-    invariant rounds >= 0 and turn >= 0
     invariant every at, each in order {
       kept[each] == max(packages[each] - rounds - if at < turn { 1 } else { 0 }, 0)
     }

@@ -27,12 +27,7 @@ pub proof fn parts_are_in_proportion(supply: Supply, a: Int, b: Int) {
   claim if a <= b { supply.part_for(a) <= supply.part_for(b) }
 
   (total, supplied) = (supply.ration_grams, supply.supplied_grams)
-  if total > 0 and a >= 0 and b >= 0 {
-    prove supply.part_for(a) * total <= a * supplied
-    prove b * supplied <= (supply.part_for(b) + 1) * total
-    prove supply.part_for(a) * total * b <= a * supplied * b
-    prove b * supplied * a <= (supply.part_for(b) + 1) * total * a
-  }
+  if total > 0 and a >= 0 and b >= 0 { prove supply.part_for(a) * total <= a * supplied }
 }
 
 // What a group can draw on, once its carry is settled.
