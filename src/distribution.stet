@@ -69,6 +69,8 @@ pub fn hand_over(edit state: State, number: Int, household: Str, record: HandOve
 
   for at, carry in parcel.carries() {
     share = parcel.shares[at]
+
+    // allow(slow-guard): a share has only a few periods
     state.change_person(share.person, person => person.receive(share.periods, carry))
   }
 

@@ -26,8 +26,9 @@ pub proof fn parts_are_in_proportion(supply: Supply, a: Int, b: Int) {
   claim if a >= 0 and b >= 0 { supply.part_for(a) * b <= (supply.part_for(b) + 1) * a }
   claim if a <= b { supply.part_for(a) <= supply.part_for(b) }
 
-  (total, supplied) = (supply.ration_grams, supply.supplied_grams)
-  if total > 0 and a >= 0 and b >= 0 { prove supply.part_for(a) * total <= a * supplied }
+  if supply.ration_grams > 0 and a >= 0 and b >= 0 {
+    prove supply.part_for(a) * supply.ration_grams <= a * supply.supplied_grams
+  }
 }
 
 // What a group can draw on, once its carry is settled.

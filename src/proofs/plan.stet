@@ -1,0 +1,67 @@
+// The terms in which each stage of a plan tells the next what it has done.
+part of plan
+
+spec fn Recipient.is_served_by(self, group: Group, foods: Map<Text, Food>) -> Bool {
+  group.priority == @priority
+    and group.supplies.all(
+      supply => supply.supplied_grams >= 0
+        and foods.has(supply.food)
+        and foods.has(supply.ration_food())
+    )
+    and every id: Text {
+      scale.grams_of(@due, id) == due_from(group.supplies, @owed.rations, id)
+    }
+}
+
+spec fn Recipient.is_shown_by(self, lines: [Line], foods: Map<Text, Food>) -> Bool {
+  every id: Text {
+    ration_in(lines, id) == (if foods.has(id) { scale.grams_of(@owed.rations, id) } else { 0 })
+      and due_in(lines, id) == (if foods.has(id) { scale.grams_of(@due, id) } else { 0 })
+  }
+}
+
+proof fn lines_show_the_cut(
+  recipient: Recipient,
+  lines: [Line],
+  groups: [Group],
+  foods: Map<Text, Food>,
+) {
+  require groups.any(group => recipient.is_served_by(group, foods))
+  require recipient.is_shown_by(lines, foods)
+  claim is_cut_with_its_group(recipient.priority, lines, groups)
+
+  if groups.first_where(group => recipient.is_served_by(group, foods)) is some(group) {
+    prove is_cut_as(lines, group.supplies)
+  }
+}
+
+// The grams of `food` that `supplies` give a household with these rations.
+spec fn due_from(supplies: [Supply], rations: Amounts, food: Str) -> Int {
+  supplies.sum(supply => if supply.food == food {
+    supply.part_for(scale.grams_of(rations, supply.ration_food()))
+  } else {
+    0
+  })
+}
+
+spec fn has_part_added(was: Recipient, now: Recipient, supply: Supply) -> Bool {
+  part = supply.part_for(scale.grams_of(was.owed.rations, supply.ration_food()))
+  identical(now, Recipient { ..was, due: now.due }) and every id: Text {
+    scale.grams_of(now.due, id)
+      == scale.grams_of(was.due, id) + if id == supply.food { part } else { 0 }
+  }
+}
+
+spec fn has_line_added(was: Recipient, now: Recipient, id: Str) -> Bool {
+  identical(now, Recipient { ..was, lines: now.lines })
+    and ration_in(now.lines, id) == ration_in(was.lines, id) + scale.grams_of(was.owed.rations, id)
+    and due_in(now.lines, id) == due_in(was.lines, id) + scale.grams_of(was.due, id)
+    and (was.lines.any(line => line.packages < 0) or now.lines.all(line => line.packages >= 0))
+    and every other: Text {
+      if other != id {
+        ration_in(now.lines, other) == ration_in(was.lines, other)
+          and due_in(now.lines, other) == due_in(was.lines, other)
+          and packages_in(now.lines, other) == packages_in(was.lines, other)
+      }
+    }
+}
