@@ -15,6 +15,9 @@ The spec leaves these open. Each says what the service does until the owner deci
 5. **Do missed days expire?** No. A household that misses a distribution is owed those days at
    the next one, where they count toward its share of any shortage.
 6. **Is there more than one site?** No. There is one warehouse, and a distribution is for everyone.
+7. **Does old carry come before priority?** It can. When nothing is left for a later group, one of
+   its households that rounding owes a package or more may still get one. An earlier group then
+   carries that package forward, and the later household's days count as covered with nothing due.
 
 ## Rules that must always hold
 

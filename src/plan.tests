@@ -44,6 +44,12 @@ test "one group's advance doesn't promise another group food that isn't there" {
   expect allocate(recipients, rice_in_kilos(0)).summary.groups[0].supplies[0].supplied_grams == 0
 }
 
+test "a later group's carry can take a package from an earlier group, and make a parcel alone" {
+  recipients = [needing_rice("a", 1, 2000), needing_rice("b", 2, 2000, carry: 1400)]
+  expect lines_of(allocate(recipients, rice_in_kilos(2)))
+    == ["a rice 2000 1 1000", "b rice 0 1 400"]
+}
+
 // Maize stands in for rice at 1,200 g to the kilogram, and then wheat does at 1,000 g.
 fn cereals(rice: Int, maize: Int, wheat: Int) -> Map<Text, Food> {
   substitutes: List<Substitute> = [
