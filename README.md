@@ -76,23 +76,63 @@ tried is 500,000 people in 100,000 households, which took 4 seconds and under 1 
 
 ## What is proved, checked and tested
 
-**Proved,** for one person or one food at a time:
-- A person's uncovered days are exactly those on which they were here and that come after their
-  last covered day, each listed once. Recording a parcel of those days settles them and no others.
-  A move changes neither their days nor their carry.
-- Sharing a supply within a group gives each household the same fraction of its ration, to the gram.
-- Rounding never uses more packages than the stock, never gives over half a package extra, and never
-  leaves a household half a package short while one is left.
-- Splitting a remainder among people loses no gram.
-- A substitute replaces as much as it can, at its rate and within what is available.
+The numbers are those of the rules in [NOTES.md](NOTES.md). What is *checked* is tested at every
+change, which is refused if it fails. The proofs are about calls that return, and trust the store.
 
-**Checked at every change,** which is refused if it fails:
-- A hand-over covers no day that was covered before, and nothing else changes covered days or carry.
-- What a parcel is due equals what leaves the warehouse plus the change in its people's carry.
-- A parcel is handed over once and then never changes, one distribution is open at a time, and no
-  more stock is set aside than there is.
+**1. No day gets two rations.**
+- Proved: no route makes a covered day uncovered again, or opens a distribution while one is open.
+  A person's uncovered days are exactly those on which they were here and that come after their
+  last covered day, each listed once. A move changes neither their days nor their carry.
+- Checked: a hand-over lists nobody twice, no day twice and no day that was covered before. Nothing
+  else changes covered days.
 
-**Only tested:** rations by age and date; finding a household's members, and how the proved steps
-are put together into a plan; the order of priority groups and substitutes; picking lists and the
-wording of receipts; who may use each route; and races, crashes and disk faults. Long random
-histories are compared with a ledger that has an entry for each person and day.
+**2. No day is lost.**
+- Proved: a household's entitlement lists each member who has uncovered days, with just those days.
+  A departure changes only the end of the latest stay, and a return adds only the days from its
+  date. Recording the days that were picked for a person settles those and no others, even after
+  departures, returns and corrections. No route leaves anyone in a household that doesn't exist.
+- Checked: a hand-over skips no day that is owed, and the day that rations began stays fixed once
+  food is being handed out.
+- Only tested: which households get a parcel, and that it has their entitlement's days.
+
+**3. Rounding carries forward to the gram.**
+- Proved: the carries that are worked out for a parcel's people add up to what its lines leave over,
+  if it has one line for each food.
+- Proved, for the amounts of one food: rounding never gives over half a package extra, and never
+  leaves a household half a package short while one is left. While a household keeps a package, no
+  other gives back two more than it does, or is left over a package shorter.
+- Checked, for every food, even one that isn't in the parcel: a receipt lists it at most once, shows
+  the carry that its people had before and have after, and shows what left the warehouse. Nothing
+  but a hand-over changes carry.
+- Only tested: that a plan rounds the right amounts, and whose carry a parcel takes in.
+
+**4. A group is cut evenly.**
+- Proved, for every plan: all parcels of one priority are due the same fraction of each ration,
+  rounded down to the gram, and the same goes for each substitute. So no household is due less than
+  one in its group that needs no more of anything.
+- Proved, for the stock and carry that a group is given: a food's own ration is cut no deeper than
+  they call for, no gram is supplied twice, and what is left goes on to the next group. One
+  substitute replaces as much as it can, at its rate and within what is available.
+- Only tested: that each group is given the right stock and carry, the order of substitutes and how
+  much each is asked to replace, and rations by age and date.
+
+**5. No package is promised that isn't there.**
+- Proved: a plan's parcels add up to its totals, and to no more than the stock that it was made from.
+- Checked: the stock that is set aside moves by just the packages that are picked or handed over, is
+  nothing once the distribution closes, and is never more than there is. A picking list's stored
+  totals are those of its parcels.
+
+**6. A parcel is handed over once.**
+- Proved for every route: a parcel is stored as its distribution opens, and is never removed. The
+  only change to it is one hand-over, while that distribution is open.
+- Only tested: how stored parcels are shown, as picking lists and receipts.
+
+**7. Staff do only their own job.**
+- Proved: every route but `/login` and `/healthz` needs a sign-in. The test of a role passes just
+  that role and admins.
+- Only tested: which role each route asks for, and that replies to strangers and former staff don't
+  depend on who is registered or fed.
+
+Races, crashes and disk faults are only tested, and so is that valid requests are accepted. Long
+random histories are compared with a plain ledger that has an entry for each person and day, and
+works out each cut, substitute and carry for itself.
