@@ -89,8 +89,9 @@ change, which is refused if it fails. The proofs are about calls that return, an
 **2. No day is lost.**
 - Proved: a household's entitlement lists each member who has uncovered days, with just those days.
   A departure changes only the end of the latest stay, and a return adds only the days from its
-  date. Recording the days that were picked for a person settles those and no others, even after
-  departures, returns and corrections. No route leaves anyone in a household that doesn't exist.
+  date. Recording the days that were picked for a person settles those and no others since rations
+  began, even after departures, returns and corrections. No route leaves anyone in a household that
+  doesn't exist.
 - Checked: a hand-over skips no day that is owed, and the day that rations began stays fixed once
   food is being handed out.
 - Only tested: which households get a parcel, and that it has their entitlement's days.

@@ -79,6 +79,11 @@ pub fn State.schedule(self) -> List<(Day, Scale)> { @scales.all().to_list() }
 pub fn State.first_ration_day(self) -> Day? { @scales.all().limit(1).keys().first() }
 
 pub fn State.open_distribution(self) -> Int? {
+  claim every number: Int {
+    (result == number)
+      == (number == @distributions.size() and @distributions.row(number)?.is_open == true)
+  }
+
   latest = @distributions.size()
   if (try @distributions.get(latest)).is_open { latest } else { none }
 }
