@@ -364,6 +364,47 @@ test "the carry of someone who has gone passes to their household" {
   })
 }
 
+// The household has the same id as its one member.
+fn arrive_alone(client: TestClient, id: Str, priority: Int, on: Str) {
+  add_household(client, id, priority)
+  expect arrive(client, id, on, [(id, "1990-01-01")]).status() == 201
+}
+
+test "people who reunite keep their days when nothing is left for their group" {
+  neighbors = each(0, 4)
+  with_server(() => {
+    admin = log_in("admin")
+    add_food(admin, "rice", 1000, 10 + 2 * neighbors)
+    _ = admin.put("/rations/2027-02-01", `{"bands":[{"from_months":0,"grams":{"rice":400}}]}`)
+    arrive_alone(admin, "ann", 1, "2027-02-25")
+
+    // Everyone gets 2 kg. That leaves each of the family 400 g short, and each neighbor 400 g up.
+    family: List<Text> = ["bo", "cy", "di"]
+    others = List.filled_by(neighbors, i => "n-{i}")
+    for id in family { arrive_alone(admin, id, 2, "2027-02-24") }
+    for id in others { arrive_alone(admin, id, 2, "2027-02-26") }
+    _ = open_through(admin, "2027-03-01")
+    for id in family + others + ["ann"] {
+      expect hand_over(admin, 1, id).int_at("foods.0.packages") == 2
+    }
+
+    close(admin, 1)
+    for id in family { move(admin, id, "bo") }
+
+    // Ann's group needs all of the 2 kg that are left.
+    _ = open_through(admin, "2027-03-31")
+    expect hand_over(admin, 2, "bo").status() == 404
+    expect hand_over(admin, 2, "ann").int_at("foods.0.packages") == 2
+    close(admin, 2)
+
+    _ = adjust_stock(admin, "rice", 100)
+    _ = open_through(admin, "2027-03-31")
+    given = hand_over(admin, 3, "bo")
+    expect given.int_at("foods.0.due_grams") == 36_000
+    expect given.int_at("foods.0.carried_in_grams") == 1200
+  })
+}
+
 test "a household that has left takes no stock, and is still owed its days if it returns" {
   with_server(() => {
     admin = set_up_camp(20)
