@@ -50,6 +50,13 @@ pub type Plan {
   claim every (_, parcel) in @parcels { parcel.hand_over is none }
   claim is_cut_by_group(@parcels, @summary.groups)
   claim adds_up(@parcels, @summary.packages)
+  claim every (_, parcel) in @parcels { gives_something_for_its_days(parcel.lines) }
+
+// A parcel uses up its days, so if they have any ration, something has to be due for them. Carry
+// doesn't count, since it's owed for earlier days.
+spec fn gives_something_for_its_days(lines: [Line]) -> Bool {
+  lines.any(line => line.due_grams > 0) or every id: Text { ration_in(lines, id) == 0 }
+}
 
 // Each priority has one group, whose fractions apply to every parcel of that priority.
 spec fn is_cut_by_group(parcels: [(Text, Parcel)], groups: [Group]) -> Bool {

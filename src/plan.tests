@@ -50,6 +50,20 @@ test "a later group's carry can take a package from an earlier group, and make a
     == ["a rice 2000 1 1000", "b rice 0 1 400"]
 }
 
+type Grams = Int where 1 <= it <= 5000
+type Carry = Int where -3000 <= it <= 3000
+
+test "whatever it carries, a group that nothing is left for keeps its days and takes no package" (
+  later: List<(Grams, Carry)>,
+  in_stock: u8,
+) {
+  first = needing_rice("first", 1, 1000 * Int(in_stock) + 1)
+  others = List.filled_by(later.size, i => needing_rice("h{i}", 2, later[i].0, later[i].1))
+  plan = allocate(others + [first], rice_in_kilos(in_stock))
+  expect plan.parcels == allocate([first], rice_in_kilos(in_stock)).parcels
+  expect plan.parcels.size + plan.summary.deferred_households == later.size + 1
+}
+
 // Maize stands in for rice at 1,200 g to the kilogram, and then wheat does at 1,000 g.
 fn cereals(rice: Int, maize: Int, wheat: Int) -> Map<Text, Food> {
   substitutes: List<Substitute> = [
