@@ -15,9 +15,9 @@ The spec leaves these open. Each says what the service does until the owner deci
 5. **Do missed days expire?** No. A household that misses a distribution is owed those days at
    the next one, where they count toward its share of any shortage.
 6. **Is there more than one site?** No. There is one warehouse, and a distribution is for everyone.
-7. **Does old carry come before priority?** It can. When nothing is left for a later group, one of
-   its households that rounding owes a package or more may still get one. An earlier group then
-   carries that package forward, and the later household's days count as covered with nothing due.
+7. **Does old carry come before priority?** It can. When none of one food is left for a later group,
+   a household of it that gets a parcel of other foods may also get a package that rounding owes
+   it. An earlier group then carries that package forward. The alternative is to make it wait.
 
 ## Rules that must always hold
 
@@ -60,5 +60,5 @@ Distributions
   households give back one each, starting with those that rounding favored most.
 - A household's remainder is split evenly among the people on its receipt, and moves with them.
   The carry of someone who has left for good passes to their household.
-- A household gets no parcel if it would be empty, or if all its members have left. Its days stay
-  uncovered.
+- A household gets no parcel if it would be empty, if nothing is left toward any of its rations, or
+  if all its members have left. Its days stay uncovered, and its carry waits for its next parcel.

@@ -91,10 +91,11 @@ change, which is refused if it fails. The proofs are about calls that return, an
   A departure changes only the end of the latest stay, and a return adds only the days from its
   date. Recording the days that were picked for a person settles those and no others since rations
   began, even after departures, returns and corrections. No route leaves anyone in a household that
-  doesn't exist.
+  doesn't exist. If a planned parcel shows any ration, at least a gram of something is due in it.
 - Checked: a hand-over skips no day that is owed, and the day that rations began stays fixed once
   food is being handed out.
-- Only tested: which households get a parcel, and that it has their entitlement's days.
+- Only tested: which households get a parcel, that a group for which nothing is left gets none, and
+  that a parcel has its household's days.
 
 **3. Rounding carries forward to the gram.**
 - Proved: the carries that are worked out for a parcel's people add up to what its lines leave over,

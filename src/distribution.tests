@@ -67,7 +67,13 @@ fn Ledger.has_anyone_here(self, household: Str, today: Int) -> Bool {
 }
 
 // What one household is owed of each food, and what it's due after any cut.
-data Need { household: Text, ration: Map<Text, Int>, carry: Map<Text, Int>, due: Map<Text, Int> }
+data Need {
+  household: Text,
+  ration: Map<Text, Int>,
+  carry: Map<Text, Int>,
+  due: Map<Text, Int>,
+  is_supplied: Bool = false,  // with some food that earlier groups didn't use up
+}
 
 fn by_food(amount: fn(Text) -> Int) -> Map<Text, Int> {
   Map.of(foods, food => (food, amount(food)))
@@ -125,6 +131,10 @@ fn Ledger.needs(self, through: Int, today: Int) -> List<Need> {
       free[substitute] -= supplied
     }
 
+    for edit need in group {
+      need.is_supplied = foods.any(food => min(need.due[food], left[food]) > 0)
+    }
+
     left = by_food(food => min(left[food], free[food]))
     needs.append(group)
   }
@@ -157,7 +167,7 @@ fn Ledger.check_plan(self, planned: Plan, today: Int) {
   needs = @needs(planned.through, today)
   for (household, parcel) in planned.parcels {
     need = needs.first_where(each => each.household == household) else panic("it's owed days")
-    expect by_food(food => grams(parcel, food).1) == need.due
+    expect by_food(food => grams(parcel, food).1) == need.due and need.is_supplied
 
     owed = @owed_days(household, planned.through)
     expect days_in(parcel) == owed
@@ -166,8 +176,8 @@ fn Ledger.check_plan(self, planned: Plan, today: Int) {
     }
   }
 
-  // A household goes without a parcel only if each food rounds to nothing, or has run out.
-  for need in needs {
+  // A household that is supplied has no parcel only if each food rounds to nothing, or has run out.
+  for need in needs.filter(each => each.is_supplied) {
     if planned.parcels.any(((household, _)) => household == need.household) { continue }
     for at, food in foods {
       expect 2 * (need.due[food] + need.carry[food]) < package_sizes[at]

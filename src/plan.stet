@@ -16,7 +16,8 @@ pub data Group is Json { priority: Int, households: Int, supplies: List<Supply> 
 pub data Summary is Json {
   groups: List<Group>,
   parcels: Int,
-  // Households whose parcel would be empty. They get none, so their days stay uncovered.
+  // Households that nothing is left for, or whose parcel would be empty. They get none, so their
+  // days stay uncovered.
   deferred_households: Int,
   packages: Map<Text, Int>,
 }
@@ -124,6 +125,7 @@ data Recipient {
   priority: Int,
   owed: Entitlement,
   due: Amounts = Amounts(),
+  has_nothing_left: Bool = false,  // it has a ration, and the stock has nothing toward it
   lines: List<Line> = [],
 }
 
@@ -161,21 +163,28 @@ fn allocate(take recipients: List<Recipient>, foods: Map<Text, Food>) -> Allocat
   claim every (_, parcel) in result.parcels { parcel.hand_over is none }
   claim is_cut_by_group(result.parcels, result.summary.groups)
   claim adds_up(result.parcels, result.summary.packages)
+  claim every (_, parcel) in result.parcels { gives_something_for_its_days(parcel.lines) }
   claim every id: Text {
     total_packages(result.parcels, id) <= (foods.get(id)?.in_stock else 0)
   }
 
   recipients.sort_by_int(recipient => recipient.priority)
   groups = serve_groups(edit recipients, foods)
+
+  // A parcel of carry alone would use up a household's days.
+  households = recipients.size
+  recipients.retain(recipient => not recipient.has_nothing_left)
+
   spec served = recipients
   packages = add_all_lines(edit recipients, foods)
   prove every i, each in recipients {
     is_cut_with_its_group(each.priority, each.lines, groups)
+      and gives_something_for_its_days(each.lines)
   } by {
     lines_show_the_cut(served[i], each.lines, groups, foods)
+    lines_show_something_due(served[i], each.lines, foods)
   }
 
-  households = recipients.size
   parcels = pack(recipients)
   deferred_households = households - parcels.size
   Allocation {
@@ -196,9 +205,14 @@ fn serve_groups(edit recipients: [Recipient], foods: Map<Text, Food>) -> List<Gr
   }
 
   claim every i in 0..recipients.size {
-    identical(recipients[i], Recipient { ..(old recipients)[i], due: recipients[i].due })
+    identical(recipients[i], Recipient {
+      ..(old recipients)[i],
+      due: recipients[i].due,
+      has_nothing_left: recipients[i].has_nothing_left,
+    })
   }
 
+  claim every each in recipients { each.has_nothing_left or each.is_due_something(foods) }
   claim every each in recipients { result.any(group => each.is_served_by(group, foods)) }
 
   var stock = Map.of_pairs(foods.map((id, food) => (id, food.in_stock * food.package_grams)))
@@ -210,6 +224,7 @@ fn serve_groups(edit recipients: [Recipient], foods: Map<Text, Food>) -> List<Gr
 
     invariant every i in 0..first {
       groups.any(group => recipients[i].is_served_by(group, foods))
+        and (recipients[i].has_nothing_left or recipients[i].is_due_something(foods))
     }
 
     invariant every i in first..recipients.size {
@@ -218,12 +233,33 @@ fn serve_groups(edit recipients: [Recipient], foods: Map<Text, Food>) -> List<Gr
 
     priority = recipients[first].priority
     end = recipients.partition_point(recipient => recipient.priority <= priority)
+    left = copy stock
     supplies = serve_group(edit recipients[first..end], foods, edit stock)
+    mark_those_with_nothing_left(edit recipients[first..end], left)
     groups.push(Group { priority, households: end - first, supplies })
     first = end
   }
 
   groups
+}
+
+// `left` is the stock that the group was served from. Being due a food isn't enough, since the
+// group's advances can make a little due of one that has run out.
+fn mark_those_with_nothing_left(edit group: [Recipient], left: Amounts) {
+  claim every i in 0..group.size {
+    identical(group[i], Recipient { ..(old group)[i], has_nothing_left: group[i].has_nothing_left })
+  }
+
+  claim every each in group {
+    each.has_nothing_left
+      or each.owed.rations.is_empty()
+      or each.due.any((id, grams) => grams > 0 and left.has(id))
+  }
+
+  for edit recipient in group {
+    is_supplied = recipient.due.any((id, grams) => grams > 0 and scale.grams_of(left, id) > 0)
+    recipient.has_nothing_left = not is_supplied and not recipient.owed.rations.is_empty()
+  }
 }
 
 // Returns the number of packages of each food that has any.

@@ -35,6 +35,16 @@ proof fn lines_show_the_cut(
   }
 }
 
+// Or else its days have no ration.
+spec fn Recipient.is_due_something(self, foods: Map<Text, Food>) -> Bool {
+  @owed.rations.is_empty() or @due.any((id, grams) => grams > 0 and foods.has(id))
+}
+
+proof fn lines_show_something_due(recipient: Recipient, lines: [Line], foods: Map<Text, Food>) {
+  require recipient.is_due_something(foods) and recipient.is_shown_by(lines, foods)
+  claim gives_something_for_its_days(lines)
+}
+
 // The grams of `food` that `supplies` give a household with these rations.
 spec fn due_from(supplies: [Supply], rations: Amounts, food: Str) -> Int {
   supplies.sum(supply => if supply.food == food {
