@@ -1,5 +1,5 @@
-// Takes a large camp through one distribution on the built server, and kills it along the way. This
-// starts in an empty folder, with the program's path in PROGRAM, a free port in PORT, and its
+// Takes a large camp through two distributions on the built server, and kills it along the way.
+// This starts in an empty folder, with the program's path in PROGRAM, a free port in PORT, and its
 // address in URL.
 import exec
 import json { Json }
@@ -12,12 +12,16 @@ const households = 10_000
 const household_size = 5
 const largest_household = 10_000
 
+// With this many, the parcels take about 80 MB, as those of a million people with six foods do.
+const many_foods = 150
+
 data Session is Json { token: Text }
 data Newcomer is Json { id: Text, born: Text }
 data Line is Json { packages: Int, carried_forward_grams: Int }
 data Receipt is Json { foods: List<Line> }
 data Food is Json { in_stock: Int, reserved: Int }
 data Foods is Json { foods: List<Food> }
+data Band is Json { from_months: Int, grams: Map<Text, Int> }
 
 // Starts the server, and waits until it says that it's ready.
 fn start() -> exec.Child {
@@ -47,6 +51,17 @@ fn register(api: web.Client, number: Int, size: Int, today: Date) {
   people = List.filled_by(size, i => Newcomer { id: "{number}-{i}", born: "1990-01-01" })
   arrival = json.object().put("household", id).put("on", "{today}").put("people", people)
   send(api, "POST", "/arrivals", arrival.finish())
+}
+
+fn set_rations_of_many_foods(api: web.Client, from: Date) {
+  ids = List.filled_by(many_foods, i => i.zero_pad(40))
+  for id in ids {
+    send(api, "PUT", "/foods/{id}", `{"package_grams":100}`)
+    send(api, "POST", "/foods/{id}/stock", `{"packages":100000}`)
+  }
+
+  bands: List<Band> = [Band { from_months: 0, grams: Map.of(ids, id => (id, 100)) }]
+  send(api, "PUT", "/rations/{from.text()}", json.object().put("bands", bands).finish())
 }
 
 fn main() {
@@ -92,6 +107,20 @@ fn main() {
 
   if api.get_json<Receipt>("/distributions/1/receipts/h0").foods != [lines[0]] {
     panic("a receipt changed")
+  }
+
+  // A distribution is saved in one change, however large it is.
+  next_day = through.plus_days(1) else panic("that's a date")
+  send(api, "POST", "/distributions/1/close", "")
+  set_rations_of_many_foods(api, next_day)
+  send(api, "POST", "/distributions", json.object().put("through", "{next_day}").finish())
+
+  _ = exec.stop(server, :kill, 0s)
+  server = start()
+
+  receipt = api.post_json<Receipt>("/distributions/2/hand-overs", `{"household":"h9999"}`)
+  if receipt.foods[..many_foods].any(line => line.packages != household_size) {
+    panic("a parcel of a large distribution was lost in part")
   }
 
   if exec.stop(server, :term, 10s) is not :exited(0) { panic("the server didn't stop cleanly") }
