@@ -71,8 +71,9 @@ A refusal looks like `{"error":"already_handed_over","message":"…"}`, and save
 is repeated with the same `idempotency-key` header is done once.
 
 The data is held in memory and synced to disk before each reply. With six foods, a distribution for
-100,000 people opens in about a second, and its receipts add about 10 MB. The most that has been
-tried is 500,000 people in 100,000 households, which took 4 seconds and under 1 GB.
+100,000 people opens in about a second, and its parcels add about 10 MB, collected or not. The most
+that has been tried is a million people in 200,000 households, which took 5 seconds and 1.6 GB.
+Opening one may use up to 2 GB and 30 seconds.
 
 ## What is proved, checked and tested
 

@@ -50,9 +50,12 @@ fn main() {
 
   http_config = http.Config { staff_role: Role.admin.number, logged_params: ["id"] }
 
+  // A distribution's parcels are saved in one change, which only its request's memory limits.
+  store_options = saved_state.Options { max_change_bytes: system.no_limit }
+
   // Check the settings first, since opening the data may upgrade it, and that can't be undone.
   http_config.validate(host)
-  with saved_state.Store = database.open() {
+  with saved_state.Store = database.open(store_options) {
     members.add_admin_from_env("ADMIN_NAME", "ADMIN_PASSWORD", database, Role.admin.number)
     cores.each(config.core_count(port), _ => {
       http.serve(
