@@ -12,6 +12,11 @@ test "a deep shortfall goes round every household, and passes over those that ha
   expect to_packages([1000, 6000, 9000], 1000, 8) == [0, 3, 5]
 }
 
+test "a carry from a pallet doesn't stall a large camp once the food comes by the gram" {
+  owed = List.filled(100_000, 0) + [490_000]
+  expect to_packages(owed, 1, 7) == List.filled(100_000, 0) + [7]
+}
+
 type Owed = Int where -10 <= it <= 60
 
 test "nobody is over a package shorter than a household that gets one" (
