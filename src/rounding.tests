@@ -30,5 +30,34 @@ test "nobody is over a package shorter than a household that gets one" (
   }
 }
 
+// The rule as NOTES.md gives it, a package of 10 g at a time.
+fn give_back_one_by_one(owed: [Int], in_stock: Int) -> List<Int> {
+  var packages = owed.map(grams => (max(grams, 0) + 5) / 10)
+  last_first = List.filled_by(owed.size, i => owed.size - 1 - i)
+  favored_first = last_first.sorted_by(i => owed[i] - packages[i] * 10)
+  while packages.sum() > in_stock {
+    for i in favored_first {
+      if packages[i] > 0 and packages.sum() > in_stock { packages[i] -= 1 }
+    }
+  }
+
+  packages
+}
+
+test "packages are given back in turn" (owed: List<Owed>, in_stock: u8) {
+  expect to_packages(owed, 10, in_stock % 20) == give_back_one_by_one(owed, in_stock % 20)
+}
+
+test "a shortfall of any depth is settled in time, and as a shallow one is" (
+  owed: List<Owed>,
+  in_stock: u8,
+  depth: u32,
+) {
+  // Each is owed more than the stock, so owing them all more only adds whole rounds.
+  shallow = owed.map(grams => grams + 300)
+  deep = shallow.map(grams => grams + 10_000 * Int(depth))
+  expect to_packages(deep, 10, in_stock % 20) == give_back_one_by_one(shallow, in_stock % 20)
+}
+
 expect split_evenly(500, 3) == [167, 167, 166]
 expect split_evenly(-500, 3) == [-166, -167, -167]
