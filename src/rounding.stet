@@ -98,8 +98,9 @@ fn take_back(packages: [Int], order: [Int], count: Int) -> List<Int> {
     }
   }
 
-  var kept = copy packages, left = count, turn = 0
-  spec var rounds = 0
+  rounds = whole_rounds(packages, count)
+  var kept = packages.map(each => each - min(each, rounds))
+  var left = count - packages.sum(each => min(each, rounds)), turn = 0
   while left > 0 {
     invariant kept.sum() - left == packages.sum() - count
     invariant every at, each in order {
@@ -113,13 +114,24 @@ fn take_back(packages: [Int], order: [Int], count: Int) -> List<Int> {
     }
 
     turn += 1
-    if turn == order.size {
-      turn = 0
-      spec rounds += 1
-    }
   }
 
   kept
+}
+
+// How many rounds can be finished without taking over `count` packages. It's found by bisection,
+// since a carry can be worth very many once a food's packages get smaller.
+fn whole_rounds(packages: [Int], count: Int) -> Int {
+  proved require count >= 0
+  claim result >= 0 and packages.sum(each => min(each, result)) <= count
+
+  var low = 0, high = count
+  while low < high {
+    middle = high - (high - low) / 2
+    if packages.sum(each => min(each, middle)) <= count { low = middle } else { high = middle - 1 }
+  }
+
+  low
 }
 
 // Splits `grams`, which may be negative, among `people`, as evenly as whole grams allow.
