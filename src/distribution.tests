@@ -389,3 +389,30 @@ test "through any history, each day is covered once and no gram is lost" (seed: 
 
   world.check_balances()
 }
+
+type Meanwhile = arrival | delivery | new_rations | hand_overs
+
+test "a plan can be opened after an arrival, but not once its stock, rations or days have changed" {
+  var world = new_world(1)
+  world.deliver("oil", 9000)
+  planned = plan.make(world.state, final_day, today: first_day)
+
+  meanwhile = each(Meanwhile.all)
+  match meanwhile {
+    :arrival => world.register()
+    :delivery => world.deliver("rice", 1)
+    :new_rations => world.set_scale(first_day)
+    :hand_overs => {
+      world.reopen(final_day, today: first_day)
+      for id in households { world.collect(id) }
+      close(edit world.state, 1)
+      world.deliver("oil", 9000 - world.ledger.stock["oil"])  // so the stock is as it was
+    }
+  }
+
+  if meanwhile is :arrival {
+    expect open(edit world.state, planned, Moment.epoch()) == 1
+  } else {
+    expect open(edit world.state, planned, Moment.epoch()) fails error.Error { status: 409, .. }
+  }
+}

@@ -83,6 +83,7 @@ test "a registrar records arrivals, births, moves, departures and returns" {
     expect rita.post("/moves", `{"people":["ann","bo"],"to":"h-2"}`).status() == 200
     expect rita.post("/departures", `{"people":["bo"],"last_day":"2027-02-15"}`).status() == 200
     back = `{"people":["bo"],"household":"h-1","on":"2027-02-20"}`
+    expect rita.post("/returns", back.replace("02-20", "03-03")).text_at("error") == "in_the_future"
     expect rita.post("/returns", back).status() == 200
 
     bo = rita.get("/people/bo")
@@ -449,6 +450,27 @@ test "a receipt shows the dates covered, once its parcel is handed over" {
       your next parcel, or taken from it if they have a minus sign.
 
       """
+  })
+}
+
+test "each picking list shows its own hand-overs, and receipts say who made them, latest first" {
+  with_server(() => {
+    admin = set_up_camp(20)
+    id = add_account(admin, "di", "distributor")
+    _ = open_through(admin, "2027-03-05")
+    for household in ["h-1", "h-2"] { _ = hand_over(admin, 1, household) }
+    close(admin, 1)
+    _ = open_through(admin, "2027-03-09")
+    _ = hand_over(log_in("di"), 2, "h-2")
+
+    list = admin.get("/distributions/2/picking-list")
+    expect list.int_at("parcels.size") == 2
+    expect list.text_at("parcels.0.status") == "waiting"
+    expect list.text_at("parcels.1.status") == "handed_over"
+
+    receipts = admin.get("/households/h-2/receipts")
+    expect receipts.int_at("receipts.size") == 2 and receipts.int_at("receipts.0.distribution") == 2
+    expect receipts.text_at("receipts.0.handed_over_by") == id
   })
 }
 
