@@ -5,12 +5,13 @@
 The spec leaves these open. Each says what the service does until the owner decides otherwise.
 
 1. **Who collects for the days before a move?** The household that the person is in when a
-   distribution opens. The food follows the person, so a household that empties strands nothing.
+   distribution opens. The food follows the person. If a family moves on without a member who has
+   left, that member's days and carry wait in the old household until they are moved too.
 2. **What if someone moves after their parcel is picked?** The parcel stays as picked, and they
    are expected to take their share along. Its days are not issued to them again.
 3. **How do priority groups share short stock?** Group 1 is served in full, then group 2, and so
    on. So a later group can get none of a food, and its days still count as covered if its parcel
-   has anything else in it.
+   has anything else in it. So do a baby's days, when only its parents' foods are in stock.
 4. **Is a shortage cut made up later?** No. Only rounding carries forward.
 5. **Do missed days expire?** No. A household that misses a distribution is owed those days at
    the next one, where they count toward its share of any shortage.
@@ -18,6 +19,22 @@ The spec leaves these open. Each says what the service does until the owner deci
 7. **Does old carry come before priority?** It can. When none of one food is left for a later group,
    a household of it that gets a parcel of other foods may also get a package that rounding owes
    it. An earlier group then carries that package forward. The alternative is to make it wait.
+8. **What if all that a household is due rounds to no package?** It gets no parcel, carries nothing
+   and keeps its days, which take the cut of a later distribution. So at a sixth of rations, a family
+   of five can have its days covered by a sixth, while a single person in its group later gets all
+   of theirs. And four 25 kg sacks stay on the shelf if ten households are each due 10 kg. The
+   alternatives are an empty parcel that covers the days and carries the grams, or a least fraction
+   below which no days count as covered.
+9. **Can a wrong day of arrival, birth or return be put right?** Only by removing the person and
+   registering them again, before their first ration. Correcting a newborn's birth to ten days
+   earlier doesn't add those days, and a later date is refused. The alternative is to owe days from
+   before a person's last covered one, which needs a change to how covered days are stored.
+10. **Who removes an admin who has left?** Nobody can, not even an admin added at startup, so they
+    keep full access. The alternative is to let admins remove each other, or to rank one highest.
+11. **How long are parcels kept?** For good, and in memory, even those that lapsed. Reopening daily
+    for 100,000 people adds about 3.6 GB a year. The alternative is to drop lapsed ones.
+12. **Is carry in one food ever settled in another?** No. Grams of a food that is never stocked
+    again stay on record. The alternative is to convert them at its substitute's rate.
 
 ## Rules that must always hold
 
@@ -38,7 +55,7 @@ People
 - A move takes effect when it's recorded. A household has at most 10,000 members, counting those who left.
 - A person can be removed only if they have had no ration and aren't in the open distribution.
 - Food that was given in advance to someone who then leaves isn't taken back.
-- Any member of staff can read all records but the staff list. An admin can't remove an admin.
+- Any member of staff can read all records but the staff list.
 
 Rations and stock
 - Age is in whole months. In a month that lacks their day of birth, people get older on its last day.

@@ -107,7 +107,8 @@ change, which is refused if it fails. The proofs are about calls that return, an
 - Checked, for every food, even one that isn't in the parcel: a receipt lists it at most once, shows
   the carry that its people had before and have after, and shows what left the warehouse. Nothing
   but a hand-over changes carry.
-- Only tested: that a plan rounds the right amounts, and whose carry a parcel takes in.
+- Only tested: that a plan rounds the right amounts, who gives a package back on a tie, and whose
+  carry a parcel takes in.
 
 **4. A group is cut evenly.**
 - Proved, for every plan: all parcels of one priority are due the same fraction of each ration,
@@ -117,7 +118,9 @@ change, which is refused if it fails. The proofs are about calls that return, an
   they call for, no gram is supplied twice, and what is left goes on to the next group. One
   substitute replaces as much as it can, at its rate and within what is available.
 - Only tested: that each group is given the right stock and carry, the order of substitutes and how
-  much each is asked to replace, and rations by age and date.
+  much each is asked to replace, rations by age and date, and that a stale plan isn't opened.
+- This rule and the one before cover the households that get a parcel. For the others, see question
+  8 in NOTES.md.
 
 **5. No package is promised that isn't there.**
 - Proved: a plan's parcels add up to its totals, and to no more than the stock that it was made from.

@@ -500,6 +500,16 @@ test "a corrected date of birth changes the ration" {
   })
 }
 
+test "a corrected date of birth doesn't move a newborn's first day" {
+  with_server(() => {
+    admin = set_up_camp(0)
+    _ = admin.post("/births", `{"id":"di","household":"h-1","born":"2027-02-20"}`)
+    expect admin.patch("/people/di", `{"born":"2027-02-21"}`).text_at("error") == "before_birth"
+    earlier = admin.patch("/people/di", `{"born":"2027-02-10"}`)
+    expect earlier.text_at("stays.0.arrived") == "2027-02-20"
+  })
+}
+
 test "only someone who is in no parcel can be removed" {
   with_server(() => {
     admin = set_up_camp(20)

@@ -39,6 +39,15 @@ test "a household gets no parcel, rather than an empty one that uses up its days
   expect lines_of(plan) == ["a rice 2000 2 0"] and plan.summary.deferred_households == 1
 }
 
+test "a deep cut defers just the households that round to nothing, which may be all of them" {
+  recipients = [needing_rice("a", 1, 2000), needing_rice("b", 1, 10_000)]
+  expect lines_of(allocate(recipients, rice_in_kilos(2))) == ["b rice 1666 2 -334"]
+
+  sacks: Map<Text, Food> = Map.of_pairs([("rice", Food { package_grams: 25_000, in_stock: 4 })])
+  ten = List.filled_by(10, i => needing_rice("h{i}", 1, 12_000))
+  expect allocate(ten, sacks).summary.deferred_households == 10
+}
+
 test "one group's advance doesn't promise another group food that isn't there" {
   recipients = [needing_rice("a", 1, 400), needing_rice("b", 2, 400, carry: -400)]
   expect allocate(recipients, rice_in_kilos(0)).summary.groups[0].supplies[0].supplied_grams == 0
