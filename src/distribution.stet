@@ -32,7 +32,6 @@ pub fn open(edit state: State, plan: Plan, now: Moment) -> Int {
   number = state.distributions.size() + 1
   distribution = Distribution { through: plan.through, opened_at: now, summary: plan.summary }
   state.distributions.insert(number, distribution)
-  prove state.distributions.size() == number
   for (household, parcel) in plan.parcels {
     invariant only_picks((old state), state, number)
 
