@@ -292,15 +292,17 @@ fn World.collect(edit self, household: Str) {
     @ledger.covered.add(entry)
   }
 
-  for line in parcel.lines {
-    @ledger.stock[line.food] -= line.packages
-    short = line.due_grams - line.packages * line.package_grams
-    @ledger.due_less_given[line.food] += short
+  // A food may have no line because its people's carries cancel out, and those are pooled too.
+  for food in foods {
+    lines = parcel.lines.filter(line => line.food == food)
+    @ledger.stock[food] -= lines.sum(line => line.packages)
+    short = lines.sum(line => line.due_grams - line.packages * line.package_grams)
+    @ledger.due_less_given[food] += short
 
     var left = short
-    for id in parcel.people() { left += @ledger.carry.swap_remove((id, line.food)) else 0 }
+    for id in parcel.people() { left += @ledger.carry.swap_remove((id, food)) else 0 }
     for at, share in parcel.shares {
-      @ledger.carry[(share.person, line.food)] = (left - at).ceil_div(parcel.shares.size)
+      @ledger.carry[(share.person, food)] = (left - at).ceil_div(parcel.shares.size)
     }
   }
 }
@@ -357,6 +359,12 @@ fn new_world(seed: u32) -> World {
 
 test "through any history, each day is covered once and no gram is lost" (seed: u32) {
   set_time_limit(120s)
+  run_history(seed)
+}
+
+test "a history in which two people's carries of wheat cancel out" { run_history(2_156_415_202) }
+
+fn run_history(seed: u32) {
   var world = new_world(seed)
   for step in 0..100 {
     match world.rng.below(20) {
