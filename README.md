@@ -75,6 +75,16 @@ The data is held in memory and synced to disk before each reply. With six foods,
 that has been tried is a million people in 200,000 households, which took 5 seconds and 1.6 GB.
 Opening one may use up to 2 GB and 30 seconds.
 
+## Limits
+
+- A wrong first day is put right only by removing the person and registering them again, before
+  their first ration.
+- Lapsed parcels are kept for good, and in memory. Reopening daily for 100,000 people adds about
+  3.6 GB a year.
+- Carry stays in its own food. Grams of one that is never stocked again stay on record, unpaid.
+- Packages that are too large for every household of a group can stay on the shelf. Four 25 kg sacks
+  do if ten households are each due 10 kg.
+
 ## What is proved, checked and tested
 
 The numbers are those of the rules in [NOTES.md](NOTES.md). What is *checked* is tested at every
@@ -119,8 +129,7 @@ change, which is refused if it fails. The proofs are about calls that return, an
   substitute replaces as much as it can, at its rate and within what is available.
 - Only tested: that each group is given the right stock and carry, the order of substitutes and how
   much each is asked to replace, rations by age and date, and that a stale plan isn't opened.
-- This rule and the one before cover the households that get a parcel. For the others, see question
-  8 in NOTES.md.
+- This rule and the one before cover the households that get a parcel.
 
 **5. No package is promised that isn't there.**
 - Proved: a plan's parcels add up to its totals, and to no more than the stock that it was made from.
