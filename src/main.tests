@@ -6,6 +6,7 @@ import server/access_test { Customer }
 import server/request_search
 import server/scenarios { Reply, TestClient, anonymous, as_user, kill, start, wait }
 import server/two_worlds
+import ./days
 
 with scenarios
 
@@ -419,6 +420,137 @@ test "a household that has left takes no stock, and is still owed its days if it
     _ = open_through(admin, "2027-03-05")
     given = hand_over(admin, 1, "h-1")
     expect given.int_at("covered.0.days") == 4 and given.int_at("covered.1.days") == 2
+  })
+}
+
+// The date so many days from today.
+fn day(offset: Int) -> Text { "{days.date(days.today(Clock.now()) + offset)}" }
+
+// For the last 90 days, everyone's ration has been 400 g of rice a day.
+fn set_up_rice(package_grams: Int, packages: Int) -> TestClient {
+  admin = log_in("admin")
+  add_food(admin, "rice", package_grams, packages)
+  bands = `{"bands":[{"from_months":0,"grams":{"rice":400}}]}`
+  expect admin.put("/rations/{day(-90)}", bands).status() == 200
+  admin
+}
+
+// A household "a" of priority 1 gets the adults "a-0", "a-1" and so on.
+fn add_family(client: TestClient, id: Str, size: Int, arrived: Int = 0) {
+  add_household(client, id, 1)
+  adults = List.filled_by(size, i => Newcomer { id: "{id}-{i}", born: "1990-01-01" })
+  body = json.object().put("household", id).put("on", day(arrived)).put("people", adults)
+  expect client.post("/arrivals", body.finish()).status() == 201
+}
+
+// A receipt's ration, due, carried in, packages and carried forward, for its first food.
+fn amounts(receipt: Reply) -> List<Int> {
+  ["ration_grams", "due_grams", "carried_in_grams", "packages", "carried_forward_grams"].map(
+    field => receipt.int_at("foods.0.{field}")
+  )
+}
+
+// The parcels, deferred households and packages of rice in a distribution that was just opened.
+fn totals(opened: Reply) -> List<Int> {
+  ["parcels", "deferred_households", "packages.rice"].map(field => opened.int_at("plan.{field}"))
+}
+
+fn set_up_big_and_one(packages: Int) -> TestClient {
+  admin = set_up_rice(5000, packages)
+  add_family(admin, "big", 9)
+  add_family(admin, "one", 1)
+  admin
+}
+
+test "a household too small for a package takes its group's cut, in an empty parcel" {
+  with_server(() => {
+    admin = set_up_big_and_one(4)
+    expect totals(open_through(admin, day(29))) == [2, 0, 4]
+    expect admin.get("/distributions/1/picking-list").json_at("parcels.1")
+      == `{"household":"one","priority":1,"status":"waiting","items":[]}`
+    expect amounts(hand_over(admin, 1, "big")) == [108_000, 18_000, 0, 4, -2000]
+    empty = hand_over(admin, 1, "one")
+    expect empty.int_at("covered.0.days") == 30 and amounts(empty) == [12_000, 2000, 0, 0, 2000]
+    expect hand_over(admin, 1, "one").text_at("error") == "already_handed_over"
+    close(admin, 1)
+
+    _ = adjust_stock(admin, "rice", 100)
+    _ = open_through(admin, day(59))
+    expect amounts(hand_over(admin, 2, "one")) == [12_000, 12_000, 2000, 3, -1000]
+    expect amounts(hand_over(admin, 2, "big")) == [108_000, 108_000, -2000, 21, 1000]
+  })
+}
+
+test "an empty parcel that isn't handed over lapses, and leaves its days owed" {
+  with_server(() => {
+    admin = set_up_big_and_one(4)
+    _ = open_through(admin, day(29))
+    _ = hand_over(admin, 1, "big")
+    close(admin, 1)
+    expect admin.get("/distributions/1/picking-list").text_at("parcels.1.status") == "lapsed"
+    person = admin.get("/people/one-0")
+    expect not person.contains("covered_through") and person.json_at("carry_grams") == "\{}"
+
+    _ = adjust_stock(admin, "rice", 100)
+    _ = open_through(admin, day(59))
+    given = hand_over(admin, 2, "one")
+    expect given.int_at("covered.0.days") == 60 and amounts(given) == [24_000, 24_000, 0, 5, -1000]
+  })
+}
+
+test "a household that gives its only package back gets an empty parcel" {
+  with_server(() => {
+    admin = set_up_rice(5000, 2)
+    for id in ["a", "b", "c"] { add_family(admin, id, 1) }
+    expect totals(open_through(admin, day(29))) == [3, 0, 2]
+    for id in ["a", "b"] {
+      expect amounts(hand_over(admin, 1, id)) == [12_000, 3333, 0, 1, -1667]
+    }
+
+    expect amounts(hand_over(admin, 1, "c")) == [12_000, 3333, 0, 0, 3333]
+  })
+}
+
+fn expect_to_keep_days(client: TestClient, household: Str) {
+  expect hand_over(client, 1, household).status() == 404
+  expect client.get("/households/{household}?through={day(29)}").int_at("uncovered.0.days") == 30
+}
+
+test "a group that gets no package keeps its days, though an earlier group gets some" {
+  with_server(() => {
+    admin = set_up_big_and_one(22)
+    _ = admin.patch("/households/one", `{"priority":2}`)
+    opened = open_through(admin, day(29))
+    expect totals(opened) == [1, 1, 22]
+    expect opened.int_at("plan.groups.1.supplies.0.supplied_grams") == 2000
+    expect_to_keep_days(admin, "one")
+  })
+}
+
+test "sacks that are too large for every household stay on the shelf" {
+  with_server(() => {
+    admin = set_up_rice(25_000, 4)
+    for i in 0..10 { add_family(admin, "h{i}", 1) }
+    refused = open_through(admin, day(29))
+    expect refused.status() == 409 and refused.text_at("error") == "nothing_to_distribute"
+    expect_to_keep_days(admin, "h0")
+  })
+}
+
+test "a household with none of its foods in stock keeps its days, though its group gets packages" {
+  with_server(() => {
+    admin = set_up_rice(5000, 4)
+    add_food(admin, "blend", 1000, 0)
+    bands =
+      `{"bands":[{"from_months":0,"grams":{"blend":100}},{"from_months":60,"grams":{"rice":400}}]}`
+    expect admin.put("/rations/{day(-90)}", bands).status() == 200
+    add_family(admin, "big", 9)
+    add_household(admin, "one", 1)
+    expect arrive(admin, "one", day(0), [("one-0", day(0))]).status() == 201
+
+    expect totals(open_through(admin, day(29))) == [1, 1, 4]
+    expect amounts(hand_over(admin, 1, "big")) == [108_000, 20_000, 0, 4, 0]
+    expect_to_keep_days(admin, "one")
   })
 }
 
