@@ -176,9 +176,14 @@ fn Ledger.check_plan(self, planned: Plan, today: Int) {
     }
   }
 
-  // A household that is supplied has no parcel only if each food rounds to nothing, or has run out.
+  with_packages = planned.parcels.filter(each => each.1.lines.any(line => line.packages > 0))
   for need in needs.filter(each => each.is_supplied) {
-    if planned.parcels.any(((household, _)) => household == need.household) { continue }
+    // The supplied households of a group all get parcels if one gets a package, and else none do.
+    expect planned.parcels.any(((household, _)) => household == need.household)
+      == with_packages.any(((other, _)) => @priorities[other] == @priorities[need.household])
+
+    // One has no package only if each food rounds to nothing, or has run out.
+    if with_packages.any(((household, _)) => household == need.household) { continue }
     for at, food in foods {
       expect 2 * (need.due[food] + need.carry[food]) < package_sizes[at]
         or (planned.summary.packages.get(food) else 0) == @stock[food]

@@ -52,6 +52,13 @@ pub type Plan {
   claim is_cut_by_group(@parcels, @summary.groups)
   claim adds_up(@parcels, @summary.packages)
   claim every (_, parcel) in @parcels { gives_something_for_its_days(parcel.lines) }
+  claim every (_, parcel) in @parcels { group_gets_a_package(@parcels, parcel.priority) }
+
+spec fn group_gets_a_package(parcels: [(Text, Parcel)], priority: Int) -> Bool {
+  any (_, parcel) in parcels {
+    parcel.priority == priority and parcel.lines.any(line => line.packages > 0)
+  }
+}
 
 // A parcel uses up its days, so if they have any ration, something has to be due for them. Carry
 // doesn't count, since it's owed for earlier days.
@@ -164,6 +171,10 @@ fn allocate(take recipients: List<Recipient>, foods: Map<Text, Food>) -> Allocat
   claim is_cut_by_group(result.parcels, result.summary.groups)
   claim adds_up(result.parcels, result.summary.packages)
   claim every (_, parcel) in result.parcels { gives_something_for_its_days(parcel.lines) }
+  claim every (_, parcel) in result.parcels {
+    group_gets_a_package(result.parcels, parcel.priority)
+  }
+
   claim every id: Text {
     total_packages(result.parcels, id) <= (foods.get(id)?.in_stock else 0)
   }
@@ -330,6 +341,16 @@ fn pack(take recipients: List<Recipient>) -> List<(Text, Parcel)> {
   claim every (id, parcel) in result {
     any each in old recipients {
       each.household == id and each.priority == parcel.priority and each.lines == parcel.lines
+    }
+  }
+
+  // No group uses up its days without getting any food.
+  claim every (_, parcel) in result { group_gets_a_package(result, parcel.priority) }
+
+  // No household that is due something escapes the cut that its group's parcels take.
+  claim every each in old recipients {
+    if each.lines.any(line => line.due_grams > 0) and group_gets_a_package(result, each.priority) {
+      any (id, parcel) in result { id == each.household and parcel.lines == each.lines }
     }
   }
 

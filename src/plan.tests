@@ -86,6 +86,25 @@ test "whatever it carries, a group that nothing is left for keeps its days and t
   expect plan.parcels.size + plan.summary.deferred_households == later.size + 1
 }
 
+test "however small a household is, its days take the same cut as the rest of its group's" (
+  needs: List<(Grams, Carry)>,
+  in_stock: u8,
+) {
+  group = List.filled_by(needs.size, i => needing_rice("h{i}", 1, needs[i].0, needs[i].1))
+  plan = allocate(group, rice_in_kilos(in_stock))
+  if plan.summary.packages.is_empty() {
+    expect plan.parcels == []
+    return
+  }
+
+  supply = plan.summary.groups[0].supplies[0]
+  for i, (grams, _) in needs {
+    parcel = plan.parcels.first_where(((household, _)) => household == "h{i}")
+    due = grams * supply.supplied_grams / supply.ration_grams
+    expect parcel.map(each => each.1.lines[0].due_grams) == if due > 0 { some(due) } else { none }
+  }
+}
+
 // Maize stands in for rice at 1,200 g to the kilogram, and then wheat does at 1,000 g.
 fn cereals(rice: Int, maize: Int, wheat: Int) -> Map<Text, Food> {
   substitutes: List<Substitute> = [
