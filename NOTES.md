@@ -10,6 +10,8 @@ None.
 2. Nobody loses a day: it stays uncovered until a parcel that counts it is handed over.
 3. What rounding takes or adds is carried forward to the gram, even when a family splits.
 4. In a shortage, households in one priority group are cut by the same proportion before rounding.
+   When a group gets any package, each of its households that is due something from the stock takes
+   that cut, however small the household.
 5. A picking list never promises more packages than the warehouse has.
 6. A parcel is handed over once, and its receipt never changes.
 7. Staff can do only their own job, and strangers can see nothing.
@@ -62,6 +64,10 @@ Distributions
   households give back one each, starting with those that rounding favored most.
 - A household's remainder is split evenly among the people on its receipt, and moves with them.
   The carry of someone who has left for good passes to their household.
-- A household gets no parcel if it would be empty, if nothing is left toward any of its rations, or
-  if all its members have left. Its days stay uncovered, and its carry waits for its next parcel.
+- A household that is due something from the stock, but ends with no package, gets an empty parcel
+  if another of its group gets a package, with or without a shortage. It counts in `parcels`, and is
+  handed over or lapses like any other. Days that have no ration make no empty parcel.
+- A household gets no parcel if its whole group gets no package, if nothing is left toward any of its
+  rations, or if the last days of all its members are past. Its days stay uncovered, and its carry
+  waits for its next parcel.
 - Parcels are kept for good, even those that lapsed.

@@ -61,7 +61,7 @@ In another shell, this takes a household from its arrival to its receipt. An adm
 | all staff | `GET /households`*, `/people/:id`, `/foods`, `/rations` | |
 | all staff | `GET /distributions/preview?through=DATE` | Each group's cuts and the packages, without opening anything |
 | all staff | `GET /distributions`*, `/distributions/:number` | |
-| all staff | `GET /distributions/:number/picking-list`* | Total packages, and each household's |
+| all staff | `GET /distributions/:number/picking-list`* | Total packages, and each household's. A parcel with no `items` is handed over too, which covers its days and carries its grams forward |
 | all staff | `GET /distributions/:number/receipts/:household` | Add `/print` for plain text |
 | all staff | `GET /households/:id/receipts`* | |
 
@@ -103,10 +103,11 @@ change, which is refused if it fails. The proofs are about calls that return, an
   date. Recording the days that were picked for a person settles those and no others since rations
   began, even after departures, returns and corrections. No route leaves anyone in a household that
   doesn't exist. If a planned parcel shows any ration, at least a gram of something is due in it.
+  A group that gets no package gets no parcel.
 - Checked: a hand-over skips no day that is owed, and the day that rations began stays fixed once
   food is being handed out.
-- Only tested: which households get a parcel, that a group for which nothing is left gets none, and
-  that a parcel has its household's days.
+- Only tested: that a household for which nothing is left gets no parcel, and that a parcel has its
+  household's days.
 
 **3. Rounding carries forward to the gram.**
 - Proved: the carries that are worked out for a parcel's people add up to what its lines leave over,
@@ -127,9 +128,12 @@ change, which is refused if it fails. The proofs are about calls that return, an
 - Proved, for the stock and carry that a group is given: a food's own ration is cut no deeper than
   they call for, no gram is supplied twice, and what is left goes on to the next group. One
   substitute replaces as much as it can, at its rate and within what is available.
-- Only tested: that each group is given the right stock and carry, the order of substitutes and how
-  much each is asked to replace, rations by age and date, and that a stale plan isn't opened.
-- This rule and the one before cover the households that get a parcel.
+- Proved, for the households that are still in a plan when it's packed: if a group gets any package,
+  each of them that is due something has a parcel, even an empty one.
+- Only tested: that a plan leaves out beforehand just those that are owed no days, have all left or
+  have nothing left for them. Also that each group is given the right stock and carry, the order of
+  substitutes and how much each is asked to replace, rations by age and date, and that a stale plan
+  isn't opened.
 
 **5. No package is promised that isn't there.**
 - Proved: a plan's parcels add up to its totals, and to no more than the stock that it was made from.

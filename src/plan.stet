@@ -16,8 +16,8 @@ pub data Group is Json { priority: Int, households: Int, supplies: List<Supply> 
 pub data Summary is Json {
   groups: List<Group>,
   parcels: Int,
-  // Households that nothing is left for, or whose parcel would be empty. They get none, so their
-  // days stay uncovered.
+  // Households that get no parcel, so their days stay uncovered. Nothing is due to them from the
+  // stock, or their whole group gets no package.
   deferred_households: Int,
   packages: Map<Text, Int>,
 }
@@ -330,7 +330,8 @@ fn add_all_lines(edit recipients: [Recipient], foods: Map<Text, Food>) -> Map<Te
   packages
 }
 
-// Makes a parcel for each household that gets a package.
+// Makes a parcel for each household that gets a package. The others in its group that are due
+// something get an empty one, so that their days take the same cut.
 fn pack(take recipients: List<Recipient>) -> List<(Text, Parcel)> {
   proved require recipients.all(each => each.lines.all(line => line.packages >= 0))
   claim every id: Text {
@@ -354,16 +355,49 @@ fn pack(take recipients: List<Recipient>) -> List<(Text, Parcel)> {
     }
   }
 
+  fed_groups = groups_with_packages(recipients)
   var parcels = List<(Text, Parcel)>()
-  for recipient in take recipients {
+  for at, recipient in take recipients {
+    invariant every id: Text {
+      total_packages(parcels, id) == (old recipients)[..at].sum(each => packages_in(each.lines, id))
+    }
+
+    invariant every (_, parcel) in parcels { fed_groups.has(parcel.priority) }
+    invariant every i in 0..at {
+      each = (old recipients)[i]
+      if fed_groups.has(each.priority)
+          and each.lines.any(line => line.packages > 0 or line.due_grams > 0) {
+        any (id, parcel) in parcels {
+          id == each.household and parcel.priority == each.priority and parcel.lines == each.lines
+        }
+      }
+    }
+
     Recipient { household, priority, owed, lines, .. } = take recipient
-    if lines.any(line => line.packages > 0) {
+    if lines.any(line => line.packages > 0)
+        or (fed_groups.has(priority) and lines.any(line => line.due_grams > 0)) {
       Entitlement { shares, leavers, .. } = take owed
       parcels.push((household, Parcel { priority, shares, leavers, lines }))
     }
   }
 
   parcels
+}
+
+// Returns their priorities.
+fn groups_with_packages(recipients: [Recipient]) -> Set<Int> {
+  claim every priority: Int {
+    result.has(priority) == recipients.any(
+      each => each.priority == priority and each.lines.any(line => line.packages > 0)
+    )
+  }
+
+  var priorities = Set<Int>()
+  for recipient in recipients {
+    if recipient.lines.any(line => line.packages > 0) { priorities.add(recipient.priority) }
+  }
+
+  priorities
 }
 
 // Sets what each household of one priority group is due.

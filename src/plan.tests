@@ -33,19 +33,44 @@ test "carry is added after the cut, and is never cut itself" {
     == ["a rice 2000 2 400", "b rice 2000 2 -400"]
 }
 
-test "a household gets no parcel, rather than an empty one that uses up its days" {
+test "a household that nothing is left for gets no parcel, so it keeps its days" {
   recipients = [needing_rice("a", 1, 2000), needing_rice("b", 2, 2000)]
   plan = allocate(recipients, rice_in_kilos(2))
   expect lines_of(plan) == ["a rice 2000 2 0"] and plan.summary.deferred_households == 1
 }
 
-test "a deep cut defers just the households that round to nothing, which may be all of them" {
+test "a deep cut defers a group only if all of its households round to nothing" {
   recipients = [needing_rice("a", 1, 2000), needing_rice("b", 1, 10_000)]
-  expect lines_of(allocate(recipients, rice_in_kilos(2))) == ["b rice 1666 2 -334"]
+  expect lines_of(allocate(recipients, rice_in_kilos(2)))
+    == ["a rice 333 0 333", "b rice 1666 2 -334"]
 
   sacks: Map<Text, Food> = Map.of_pairs([("rice", Food { package_grams: 25_000, in_stock: 4 })])
   ten = List.filled_by(10, i => needing_rice("h{i}", 1, 12_000))
   expect allocate(ten, sacks).summary.deferred_households == 10
+}
+
+test "without a shortage, a household that is due too little for a package gets an empty parcel" {
+  recipients = [
+    needing_rice("a", 1, 400),
+    needing_rice("b", 1, 2000),
+    needing_rice("c", 1, 800, carry: -900),
+  ]
+  expect lines_of(allocate(recipients, rice_in_kilos(99)))
+    == ["a rice 400 0 400", "b rice 2000 2 0", "c rice 800 0 -100"]
+}
+
+test "a household that is due nothing from the stock gets no empty parcel" {
+  var unrationed = needing_rice("b", 1, 1, carry: 300)
+  unrationed.owed.rations.clear()
+  expect lines_of(allocate([needing_rice("a", 1, 2000), unrationed], rice_in_kilos(9)))
+    == ["a rice 2000 2 0"]
+
+  // The only rice that "b" could be due is the advance that "a" has had.
+  var recipients = [needing_rice("a", 1, 400, carry: -400), needing_rice("b", 1, 400)]
+  var foods = rice_in_kilos(0)
+  recipients[0].owed.rations["salt"] = 50
+  foods["salt"] = Food { package_grams: 50, in_stock: 1 }
+  expect lines_of(allocate(recipients, foods)) == ["a rice 200 0 -200", "a salt 50 1 0"]
 }
 
 test "one group's advance doesn't promise another group food that isn't there" {
