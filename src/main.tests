@@ -554,6 +554,72 @@ test "a household with none of its foods in stock keeps its days, though its gro
   })
 }
 
+fn depart(client: TestClient, person: Text, last_day: Int) {
+  people: List<Text> = [person]
+  body = json.object().put("people", people).put("last_day", day(last_day))
+  expect client.post("/departures", body.finish()).status() == 200
+}
+
+data MovedPerson is json.Json { id: Text, household: Text }
+data Moved is json.Json { people: List<MovedPerson> }
+
+// Returns the ids in the reply, all of whom have to be in `to`.
+fn move_all(client: TestClient, people: List<Text>, to: Str) -> List<Text> {
+  reply = client.post("/moves", json.object().put("people", people).put("to", to).finish())
+  expect reply.status() == 200
+  moved = json.decode<Moved>(reply.body) catch _ { panic("the reply lists people") }
+  expect moved.people.all(person => person.household == to)
+  moved.people.map(person => person.id)
+}
+
+test "a family that moves collects the days and the carry of a member who has left" {
+  with_server(() => {
+    admin = set_up_rice(25_000, 99)
+    add_family(admin, "a", 2, arrived: -60)
+    add_household(admin, "b", 1)
+    _ = open_through(admin, day(-16))
+    expect amounts(hand_over(admin, 1, "a")) == [36_000, 36_000, 0, 1, 11_000]
+    close(admin, 1)
+    depart(admin, "a-0", -6)
+
+    expect move_all(admin, ["a-1"], "b") == ["a-1", "a-0"]
+    for id in ["a-0", "a-1"] {
+      person = admin.get("/people/{id}")
+      expect person.json_at("moves") == `[{"on":"2027-03-01","from":"a"}]`
+      expect person.text_at("household") == "b" and person.int_at("carry_grams.rice") == 5500
+    }
+
+    _ = open_through(admin, day(29))
+    given = hand_over(admin, 2, "b")
+    expect given.text_at("covered.0.person") == "a-0" and given.int_at("covered.0.days") == 10
+    expect given.text_at("covered.1.person") == "a-1" and given.int_at("covered.1.days") == 45
+    expect amounts(given) == [22_000, 22_000, 11_000, 1, 8000]
+  })
+}
+
+test "those who have left go along only with the last who haven't" {
+  last_day = each(0, 1)
+  with_server(() => {
+    admin = set_up_rice(1000, 0)
+    add_family(admin, "a", 4, arrived: -60)
+    for id in ["b", "c"] { add_household(admin, id, 1) }
+    depart(admin, "a-0", -6)
+    depart(admin, "a-1", last_day)
+    expect move_all(admin, ["a-2"], "b") == ["a-2"]
+
+    before = admin.get("/households/a").body
+    expect move_all(admin, ["a-3"], "a") == ["a-3"] and admin.get("/households/a").body == before
+    if last_day == 1 {
+      expect move_all(admin, ["a-3"], "c") == ["a-3"]
+      return
+    }
+
+    expect move_all(admin, ["a-3"], "c") == ["a-3", "a-0", "a-1"]
+    expect move_all(admin, ["a-0"], "a") == ["a-0"]
+    expect admin.get("/households/c").int_at("members.size") == 2
+  })
+}
+
 test "a receipt shows the dates covered, once its parcel is handed over" {
   with_server(() => {
     admin = set_up_camp(4)
