@@ -620,6 +620,68 @@ test "those who have left go along only with the last who haven't" {
   })
 }
 
+type NearToday = Int where -2 <= it <= 1
+data Relative { is_in_b: Bool, last_day: NearToday?, is_named: Bool }
+
+fn Relative.household(self) -> Text {
+  if @is_in_b { "b" } else { "a" }
+}
+
+fn Relative.has_left(self) -> Bool { @last_day is some(last) and last <= 0 }
+
+// A household's uncovered days, their rations and its members' carry.
+fn owed_to(client: TestClient, household: Str) -> List<Text> {
+  shown = client.get("/households/{household}?through={day(29)}")
+  [shown.json_at("uncovered"), shown.json_at("ration_grams")]
+    + List.filled_by(shown.int_at("members.size"), i => shown.json_at("members.{i}.carry_grams"))
+}
+
+test "whoever has left, a family that moves as a whole is owed what it was, and nobody else moves" (
+  relatives: [Relative; 5],
+  joins_b: Bool,
+) {
+  set_time_limit(120s)
+  with_server(() => {
+    admin = set_up_rice(25_000, 99)
+    for id in ["a", "b", "empty"] { add_household(admin, id, 1) }
+    for i, relative in relatives {
+      expect arrive(admin, relative.household(), day(-60), [("p{i}", "1990-01-01")]).status() == 201
+    }
+
+    _ = open_through(admin, day(-16))
+    for id in Set.of(relatives.map(relative => relative.household())) {
+      expect hand_over(admin, 1, id).status() == 201
+    }
+
+    close(admin, 1)
+    var named = List<Text>()
+    for i, relative in reverse relatives {
+      if relative.last_day is some(last) { depart(admin, "p{i}", last) }
+      if relative.is_named { named.push("p{i}") }
+    }
+
+    if named.is_empty() { return }
+    to = if joins_b { "b" } else { "empty" }
+    owed_before = owed_to(admin, "a")
+    listed = move_all(admin, named, to)
+
+    var along = List<Text>()
+    for i, relative in relatives {
+      from = relative.household()
+      here = relatives.filter(other => other.household() == from and not other.has_left())
+      is_whole = from != to and not here.is_empty() and here.all(other => other.is_named)
+      if is_whole and not relative.is_named { along.push("p{i}") }
+      expect admin.get("/people/p{i}").text_at("household")
+        == if is_whole or relative.is_named { to } else { from }
+
+      is_alone = not joins_b and not relatives.any(other => other.is_in_b and other.is_named)
+      if is_whole and is_alone { expect owed_to(admin, to) == owed_before }
+    }
+
+    expect listed == named + along
+  })
+}
+
 test "a receipt shows the dates covered, once its parcel is handed over" {
   with_server(() => {
     admin = set_up_camp(4)
