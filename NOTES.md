@@ -15,6 +15,8 @@ None.
 5. A picking list never promises more packages than the warehouse has.
 6. A parcel is handed over once, and its receipt never changes.
 7. Staff can do only their own job, and strangers can see nothing.
+8. A family that moves as a whole to an empty household of the same priority is owed just what it was
+   owed before.
 
 ## Other rules
 
@@ -25,6 +27,9 @@ People
 - A move takes effect when it's recorded. A household has at most 10,000 members, counting those who left.
 - Food follows the person. The household that they are in when a distribution opens collects for all
   their uncovered days, even those from before a move.
+- When a move takes out of a household the last of its people who haven't left, those who have left go
+  along, or the whole move is refused if there isn't room for all. Here someone has left if the last
+  day of their latest stay is today or earlier. Nothing else takes anyone along.
 - A parcel stays as picked if someone in it moves. They take their share along, and its days aren't
   issued to them again.
 - A person can be removed only if they have had no ration and aren't in the open distribution.

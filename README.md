@@ -67,6 +67,11 @@ In another shell, this takes a household from its arrival to its receipt. An adm
 
 \* These come in pages. Pass a reply's `next` as `?from=`, and `limit` for up to 1,000 at a time.
 
+When a move takes the last of a household's people who haven't left, those who have left go along, so
+that the family can collect their share. The reply lists them after the people named, in order of id.
+Nothing else takes anyone along, so **if a departure is recorded only after the family has moved, a
+registrar has to move that person too.**
+
 A refusal looks like `{"error":"already_handed_over","message":"…"}`, and saves nothing. A write that
 is repeated with the same `idempotency-key` header is done once.
 
@@ -151,6 +156,13 @@ change, which is refused if it fails. The proofs are about calls that return, an
   that role and admins.
 - Only tested: which role each route asks for, and that replies to strangers and former staff don't
   depend on who is registered or fed.
+
+**8. A family that moves is owed what it was.**
+- Proved: those who are chosen to go along with a move are exactly the other members of each
+  household that loses the last of its people who haven't left, and all of them have left. Moving a
+  person changes only their household and their list of moves.
+- Only tested: that the route moves those who are chosen, their order in the reply, when there is room
+  for them, and that the family is then owed the same days, rations and carry.
 
 Races, crashes and disk faults are only tested, and so is that valid requests are accepted. Long
 random histories are compared with a plain ledger that has an entry for each person and day, and

@@ -4,6 +4,7 @@ import time { Date }
 import server/saved_state
 import ./days
 import ./food { Food, Substitute }
+import ./moves
 import ./person { Person }
 import ./scale { Band, Scale }
 import ./state { Household }
@@ -64,6 +65,14 @@ fn Ledger.has_anyone_here(self, household: Str, today: Int) -> Bool {
   @residents.any(
     (_, each) => each.household == household and each.days_here.any(day => day >= today)
   )
+}
+
+// The rest of a household goes along with the last of its people who haven't left.
+fn Ledger.taken_along(self, id: Text, to: Str, today: Int) -> List<Text> {
+  from = @residents[id].household
+  members = @residents.keys().filter(each => @residents[each].household == from)
+  here = members.filter(each => @residents[each].days_here.any(day => day > today))
+  if from != to and here == [id] { members.filter(each => each != id).sorted() } else { [] }
 }
 
 // What one household is owed of each food, and what it's due after any cut.
@@ -267,11 +276,19 @@ fn World.change_someone(edit self) {
     resident.latest_arrival = day
     for here in day..=final_day { resident.days_here.add(here) }
   } else {
-    person.move_to(to, day)
-    resident.household = to
+    return @move(id, to, today: day)
   }
 
   @saving(world => world.state.people.put(id, person))
+}
+
+fn World.move(edit self, id: Text, to: Str, today: Int) {
+  along = moves.taken_along(@state, [id], to, today)
+  expect along == @ledger.taken_along(id, to, today)
+  for each in along + [id] {
+    @saving(world => world.state.change_person(each, person => person.move_to(to, today)))
+    @ledger.residents[each].household = to
+  }
 }
 
 fn World.reopen(edit self, through: Int, today: Int) {
@@ -367,7 +384,28 @@ test "through any history, each day is covered once and no gram is lost" (seed: 
   run_history(seed)
 }
 
-test "a history in which two people's carries of wheat cancel out" { run_history(2_156_415_202) }
+test "a history that a long random run once failed on" { run_history(2_156_415_202) }
+
+test "two people's carries of wheat cancel out, in a parcel that has no line for it" {
+  var world = new_world(1)
+  bands: List<Band> = [Band { from_months: 0, grams: Map.of_pairs([("oil", 10)]) }]
+  world.state.scales.put(first_day, Scale { bands })
+  world.ledger.scales[first_day] = bands
+  for (id, wheat) in [("p0", 93), ("p1", -93)] {
+    world.move(id, "a", today: first_day)
+    arrived = world.ledger.residents[id].latest_arrival
+    fed = days.Period { first: arrived, last: arrived }
+    world.state.change_person(id, person => person.receive([fed], Map.of_pairs([("wheat", wheat)])))
+    world.ledger.covered.add((id, arrived))
+    world.ledger.carry[(id, "wheat")] = wheat
+  }
+
+  world.deliver("oil", 9000)
+  world.reopen(final_day, today: first_day)
+  world.collect("a")
+  world.check_balances()
+  expect world.state.people.get("p0")?.carry == Map<Text, Int>()
+}
 
 fn run_history(seed: u32) {
   var world = new_world(seed)

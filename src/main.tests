@@ -620,6 +620,42 @@ test "those who have left go along only with the last who haven't" {
   })
 }
 
+test "a departure or a return takes nobody along, so a registrar moves them" {
+  with_server(() => {
+    admin = set_up_rice(1000, 99)
+    add_family(admin, "a", 3, arrived: -60)
+    add_household(admin, "b", 1)
+    expect move_all(admin, ["a-2"], "b") == ["a-2"]
+    for id in ["a-0", "a-1"] { depart(admin, id, -6) }
+    back = `{"people":["a-1"],"household":"b","on":"2027-03-01"}`
+    expect admin.post("/returns", back).int_at("people.size") == 1
+    expect admin.get("/people/a-0").text_at("household") == "a"
+
+    expect move_all(admin, ["a-0"], "b") == ["a-0"]
+    _ = open_through(admin, day(0))
+    expect hand_over(admin, 1, "b").int_at("covered.0.days") == 55
+  })
+}
+
+test "two registrars who each move one of a couple at once strand nobody" {
+  with_server(() => {
+    admin = set_up_rice(1000, 0)
+    add_family(admin, "a", 3, arrived: -60)
+    for id in ["b", "c"] { add_household(admin, id, 1) }
+    depart(admin, "a-0", -6)
+    listed = simulate(
+      only: [],
+      () => tasks.all(() => move_all(admin, ["a-1"], "b"), () => move_all(admin, ["a-2"], "c")),
+    )
+
+    match admin.get("/people/a-0").text_at("household") {
+      "b" => expect listed.0 == ["a-1", "a-0"] and listed.1 == ["a-2"]
+      "c" => expect listed.0 == ["a-1"] and listed.1 == ["a-2", "a-0"]
+      else => expect false
+    }
+  })
+}
+
 type NearToday = Int where -2 <= it <= 1
 data Relative { is_in_b: Bool, last_day: NearToday?, is_named: Bool }
 

@@ -8,6 +8,7 @@ import server/verbs { Verbs }
 import ./access { Registrar }
 import ./days { Day }
 import ./ids { HouseholdId, PersonId }
+import ./moves
 import ./person { Person, Refusal }
 import ./scale { Amounts }
 import ./state { database, max_members, State }
@@ -140,7 +141,9 @@ data Move is Json { people: PersonIds, to: HouseholdId }
 fn record_move(by: Registrar, request: Request, move: Move) -> Response {
   database.write(request, by.caller, (state, tx) => {
     require_household(state, move.to)
-    change_each(edit state, move.people, person => person.move_to(move.to, days.today(tx.now)))
+    today = days.today(tx.now)
+    along = moves.taken_along(state, move.people, move.to, today)
+    change_each(edit state, move.people + along, person => person.move_to(move.to, today))
   })
 }
 
@@ -169,11 +172,7 @@ fn record_return(by: Registrar, request: Request, back: Return) -> Response {
   })
 }
 
-fn change_each(
-  edit state: State,
-  ids: [PersonId],
-  change: fn(edit Person) fails Refusal,
-) -> Response {
+fn change_each(edit state: State, ids: [Text], change: fn(edit Person) fails Refusal) -> Response {
   var people = List<PersonView>()
   for at, id in ids {
     var person = state.people.get(id) else {

@@ -175,6 +175,13 @@ pub fn Person.receive(edit self, periods: [Period], take carry: Amounts) {
 
 pub fn Person.last_day_here(self) -> Day { @stays[@stays.size - 1].last }
 
+// For a move, someone has left from their last day on, though that day still earns a ration.
+pub fn Person.has_left(self, today: Day) -> Bool {
+  claim result == @stays.all(stay => stay.last <= today)
+
+  @last_day_here() <= today
+}
+
 // Whether they have left, and have had the ration for their last day.
 pub fn Person.is_gone(self) -> Bool {
   @covered_through is some(through) and @last_day_here() <= through

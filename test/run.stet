@@ -53,6 +53,45 @@ fn register(api: web.Client, number: Int, size: Int, today: Date) {
   send(api, "POST", "/arrivals", arrival.finish())
 }
 
+data Member is Json { household: Text }
+data Members is Json { people: List<Member> }
+
+fn move_body(people: List<Text>, to: Str) -> Text {
+  json.object().put("people", people).put("to", to).finish()
+}
+
+fn refuse_move(api: web.Client, people: List<Text>, to: Str) {
+  request = web.Request {
+    method: "POST",
+    body: :bytes("application/json", move_body(people, to).bytes),
+  }
+
+  :response(reply) = api.send("/moves", request) else panic("a move got no reply")
+  no_room = `{"error":"conflict","message":"A household can't have over 10,000 members."}`
+  if reply.status != 409 or reply.body != no_room.bytes { panic("an overfull move wasn't refused") }
+}
+
+// All but one of each of these full households have left. That one takes them along if there's
+// room.
+fn move_full_households(api: web.Client, today: Date) {
+  numbers = [households, households + 1]
+  for number in numbers {
+    register(api, number, largest_household, today)
+    leavers = List.filled_by(largest_household - 1, i => "{number}-{i + 1}")
+    departure = json.object().put("people", leavers).put("last_day", "{today}")
+    send(api, "POST", "/departures", departure.finish())
+  }
+
+  send(api, "POST", "/households", `{"id":"empty","priority":1}`)
+  last_here = numbers.map(number => "{number}-0")
+  refuse_move(api, last_here, "empty")
+  refuse_move(api, [last_here[0], "1-0"], "empty")
+  moved = api.post_json<Members>("/moves", move_body([last_here[0]], "empty")).people
+  if moved.count(member => member.household == "empty") != largest_household {
+    panic("a move left someone behind")
+  }
+}
+
 fn set_rations_of_many_foods(api: web.Client, from: Date) {
   ids = List.filled_by(many_foods, i => i.zero_pad(40))
   for id in ids {
@@ -78,14 +117,7 @@ fn main() {
     register(api, number, if number == 0 { largest_household } else { household_size }, today)
   })
 
-  one_too_many = api.send("/moves", web.Request {
-    method: "POST",
-    body: :bytes("application/json", `{"people":["1-0"],"to":"h0"}`),
-  })
-
-  if one_too_many is not :response(web.Response { status: 409, .. }) {
-    panic("a full household grew")
-  }
+  refuse_move(api, ["1-0"], "h0")
 
   // Thirty days need more than the stock, so every gram of it is due to someone.
   through = today.plus_days(29) else panic("that's a date")
@@ -123,5 +155,6 @@ fn main() {
     panic("a parcel of a large distribution was lost in part")
   }
 
+  move_full_households(api, today)
   if exec.stop(server, :term, 10s) is not :exited(0) { panic("the server didn't stop cleanly") }
 }
