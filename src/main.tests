@@ -47,6 +47,54 @@ test "an admin adds and removes staff, who can change their own passwords" {
   })
 }
 
+fn can_log_in(name: Str) -> Bool {
+  anonymous().post("/login", "name={name}&password={name}+password", :form).status() == 200
+}
+
+data Account is json.Json { id: Text, name: Text }
+data Accounts is json.Json { staff: List<Account> }
+
+fn staff(admin: TestClient) -> List<Account> {
+  (json.decode<Accounts>(admin.get("/staff").body) catch _ {
+    panic("an admin may list the staff")
+  }).staff
+}
+
+test "an admin removes the one made at startup for good, but nobody removes themselves" {
+  with_server(() => {
+    first = log_in("admin")
+    (second, manager) = (hire(first, "second", "admin"), hire(first, "manager", "manager"))
+    ids = staff(first).map(account => account.id)
+    for id in ids[..2] { expect manager.delete("/staff/{id}").status() == 403 }
+    own = second.delete("/staff/{ids[1]}")
+    expect own.status() == 409 and own.text_at("error") == "own_account"
+    expect second.delete("/staff/{ids[0]}").status() == 204
+    expect second.delete("/staff/{ids[0]}").status() == 404
+    expect first.get("/staff").status() == 401 and not can_log_in("admin")
+
+    kill()
+    start([])
+    expect first.get("/staff").status() == 401 and not can_log_in("admin")
+    expect staff(second).map(account => account.name) == ["second", "manager"]
+  })
+}
+
+test "of the only two admins who remove each other at once, one is left" {
+  with_server(() => {
+    first = log_in("admin")
+    admins = [first, hire(first, "second", "admin")]
+    accounts = staff(first)
+    statuses = simulate(
+      only: [],
+      () => tasks.map_index(2, i => admins[i].delete("/staff/{accounts[1 - i].id}").status()),
+    )
+
+    expect statuses.count(status => status == 204) == 1
+    left = accounts[statuses.find(204) else panic("one succeeded")]
+    expect staff(log_in(left.name)) == [left]
+  })
+}
+
 test "a household is registered once, and survives a crash" {
   with_server(() => {
     admin = log_in("admin")
