@@ -95,6 +95,66 @@ test "of the only two admins who remove each other at once, one is left" {
   })
 }
 
+type Colleague = Int where 0 <= it <= 3
+data Removal { by: Colleague, of: Colleague }
+
+// Colleague 0 is the admin made at startup, and the others have these roles.
+fn hire_colleagues(roles: [Role]) -> List<TestClient> {
+  first = log_in("admin")
+  [first] + List.filled_by(roles.size, i => hire(first, "colleague{i}", roles[i].name))
+}
+
+test "an admin can remove anyone else, who then has no way in" (
+  roles: [Role; 3],
+  removals: [Removal; 4],
+) {
+  set_time_limit(120s)
+  with_server(() => {
+    clients = hire_colleagues(roles)
+    accounts = staff(clients[0])
+    var removed = Set<Int>()
+    for removal in removals {
+      expected = if removed.has(removal.by) {
+        401
+      } else if removal.by > 0 and roles[removal.by - 1] != :admin {
+        403
+      } else if removal.by == removal.of {
+        409
+      } else if removed.has(removal.of) {
+        404
+      } else {
+        204
+      }
+
+      expect clients[removal.by].delete("/staff/{accounts[removal.of].id}").status() == expected
+      if expected == 204 { removed.add(removal.of) }
+    }
+
+    start([])
+    for i, account in accounts {
+      expect clients[i].get("/foods").status() == if removed.has(i) { 401 } else { 200 }
+      expect can_log_in(account.name) == not removed.has(i)
+    }
+  })
+}
+
+test "whoever removes whom at the same time, an admin can still sign in" (removals: [Removal; 4]) {
+  set_time_limit(120s)
+  with_server(() => {
+    admins = hire_colleagues([:admin, :admin, :admin])
+    accounts = staff(admins[0])
+    statuses = simulate(only: [], () => tasks.map_index(4, i => {
+      admins[removals[i].by].delete("/staff/{accounts[removals[i].of].id}").status()
+    }))
+
+    removed = [0, 1, 2, 3].filter(i => statuses[i] == 204).map(i => accounts[removals[i].of])
+    expect removed.is_empty() == removals.all(removal => removal.by == removal.of)
+    left = accounts.filter(account => not removed.has(account))
+    expect not left.is_empty()
+    for account in left { expect staff(log_in(account.name)) == left }
+  })
+}
+
 test "a household is registered once, and survives a crash" {
   with_server(() => {
     admin = log_in("admin")
@@ -946,6 +1006,14 @@ test "whatever fails, a receipt is kept and a retry hands nothing out twice" {
   })
 }
 
+// The client still has the token that it was given.
+fn hire_and_remove(admin: TestClient, name: Str, role: Str) -> TestClient {
+  id = add_account(admin, name, role)
+  former = log_in(name)
+  expect admin.delete("/staff/{id}").status() == 204
+  former
+}
+
 // Hires one person for each job, and sends each route a request that works. The next two tests
 // find the routes by themselves.
 fn set_up_team(name: Str) -> Customer {
@@ -953,9 +1021,8 @@ fn set_up_team(name: Str) -> Customer {
   registrar = hire(admin, "{name}-registrar", "registrar")
   manager = hire(admin, "{name}-manager", "manager")
   distributor = hire(admin, "{name}-distributor", "distributor")
-  leaver_id = add_account(admin, "{name}-leaver", "manager")
-  leaver = log_in("{name}-leaver")
-  expect admin.delete("/staff/{leaver_id}").status() == 204
+  leaver = hire_and_remove(admin, "{name}-leaver", "manager")
+  former_admin = hire_and_remove(admin, "{name}-former", "admin")
 
   var number = ""
   for (client, method, path, body) in [
@@ -1037,6 +1104,7 @@ fn set_up_team(name: Str) -> Customer {
         "POST PUT PATCH DELETE /* except {own_account} /distributions/:number/hand-overs",
       ),
       (leaver, "/* except /login"),
+      (former_admin, "/* except /login"),
     ],
   }
 }
