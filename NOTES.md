@@ -17,6 +17,7 @@ None.
 7. Staff can do only their own job, and strangers can see nothing.
 8. A family that moves as a whole to an empty household of the same priority is owed just what it was
    owed before.
+9. There is always an admin who can sign in, even if two remove each other at the same moment.
 
 ## Other rules
 
@@ -37,7 +38,11 @@ People
   their first ration. Correcting a newborn's birth to an earlier day adds no days, and a later one
   is refused.
 - Food that was given in advance to someone who then leaves isn't taken back.
+
+Staff
 - Any member of staff can read all records but the staff list.
+- Any admin may remove any other, even the one made at startup. Their tokens and password stop working
+  at once, and a restart with the same settings doesn't bring them back.
 
 Rations and stock
 - There is one warehouse, and a distribution is for everyone.

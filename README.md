@@ -42,7 +42,7 @@ In another shell, this takes a household from its arrival to its receipt. An adm
 | anyone | `GET /healthz` | Whether it's up |
 | all staff | `POST /logout`, `POST /password` | For the second, `old_password`, `new_password` |
 | admin | `POST /staff` | `name`, `password`, `role`: registrar, manager, distributor or admin |
-| admin | `GET /staff`, `DELETE /staff/:id` | |
+| admin | `GET /staff`, `DELETE /staff/:id` | Removes anyone else, even an admin. Your own id gets 409 `own_account` |
 | registrar | `POST /households` | `id`, `priority` from 1, which is served first, to 99 |
 | registrar | `PATCH /households/:id` | `priority` |
 | registrar | `POST /arrivals` | `household`, `on`, `people`: each an `id` and `born` |
@@ -163,6 +163,10 @@ change, which is refused if it fails. The proofs are about calls that return, an
   person changes only their household and their list of moves.
 - Only tested: that the route moves those who are chosen, their order in the reply, when there is room
   for them, and that the family is then owed the same days, rations and carry.
+
+**9. There is always an admin.**
+- Only tested: that an admin can remove anyone but themselves, that whoever is removed has no way in
+  even after a restart, and that one is left when admins remove each other at once.
 
 Races, crashes and disk faults are only tested, and so is that valid requests are accepted. Long
 random histories are compared with a plain ledger that has an entry for each person and day, and

@@ -1,4 +1,5 @@
 // Staff accounts. Nobody signs themselves up: an admin, who is the library's `Staff`, adds them.
+import error
 import json { Json }
 import server/account { Password }
 import server/http { Anyone, Created, NoLimit, Reply, Request, Response, SignedIn, Staff }
@@ -65,9 +66,16 @@ fn list(_: Staff<Text>) -> Accounts {
   Accounts { staff }
 }
 
+// An admin is always left, namely the caller. If they have just been removed themselves, the store
+// refuses their write.
 fn remove(admin: Staff<Text>, request: Request, id: Str) -> Response {
   database.write(request, admin, (_, tx) => {
-    members.remove_account(edit tx, id, members.as_staff(admin), database)
+    if id == tx.user_id {
+      fail error.conflict("another admin has to remove your account", code: "own_account")
+    }
+
+    // `as_staff` wouldn't cover another admin.
+    members.remove_account(edit tx, id, members.allowed_by_app(), database)
     http.empty(204)
   })
 }
