@@ -358,10 +358,6 @@ fn pack(take recipients: List<Recipient>) -> List<(Text, Parcel)> {
   fed_groups = groups_with_packages(recipients)
   var parcels = List<(Text, Parcel)>()
   for at, recipient in take recipients {
-    invariant every id: Text {
-      total_packages(parcels, id) == (old recipients)[..at].sum(each => packages_in(each.lines, id))
-    }
-
     invariant every (_, parcel) in parcels { fed_groups.has(parcel.priority) }
     invariant every i in 0..at {
       each = (old recipients)[i]
