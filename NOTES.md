@@ -11,13 +11,17 @@ None.
 3. What rounding takes or adds is carried forward to the gram, even when a family splits.
 4. In a shortage, households in one priority group are cut by the same proportion before rounding.
    When a group gets any package, each of its households that is due something from the stock takes
-   that cut, however small the household.
+   that cut, however small the household. In a top-up, they get the same proportion of their shortfalls.
 5. A picking list never promises more packages than the warehouse has.
 6. A parcel is handed over once, and its receipt never changes.
 7. Staff can do only their own job, and strangers can see nothing.
 8. A family that moves as a whole to an empty household of the same priority is owed just what it was
    owed before.
 9. There is always an admin who can sign in, even if two remove each other at the same moment.
+10. For each person, food and distribution, what it and its top-ups have met, plus the remaining
+    shortfall, is exactly the ration that was picked. No gram is made up twice or lost, however
+    people move.
+11. A top-up never changes which days are covered, or any earlier receipt.
 
 ## Other rules
 
@@ -61,7 +65,7 @@ Distributions
 - Groups are served in order: group 1 in full, then group 2, and so on. So a later group can get none
   of a food, and its parcels still cover their days. A baby's days are covered too when only its
   parents' foods are in stock.
-- A shortage cut isn't made up later. Only rounding carries forward.
+- A shortage cut is made up only by a top-up, and never by an ordinary distribution.
 - Within a group, each food goes to its own ration first. Substitutes then make up what is missing,
   in the order listed, and foods that compete for one go in order of id. A substitute's own
   substitutes aren't used.
@@ -81,3 +85,28 @@ Distributions
   rations, or if the last days of all its members are past. Its days stay uncovered, and its carry
   waits for its next parcel.
 - Parcels are kept for good, even those that lapsed.
+
+Shortfalls
+- A parcel's shortfall of a food is its ration times the fraction of its group's ration that went
+  unmet, rounded up to the gram. Substitutes count for the grams that they replace. Rounding to
+  packages is only carry.
+- At hand-over, it's split among the receipt's people in proportion to their own rations of that food,
+  as picked, rounded down. Spare grams go one each, in order of id, to those with such a ration.
+- Each person's shortfalls are kept by distribution. They follow the person, and don't expire. A
+  lapsed parcel leaves none.
+- Shortfalls are shown oldest first, without zeros or settled entries. Of the replies that show a
+  person, only `GET /people/:id` has them. Every reply that shows a distribution has its total.
+
+Top-ups
+- A top-up names an ordinary distribution, which can be topped up repeatedly. It takes the next
+  number, shows the original's `through` and covers no days.
+- A household's ration in it is the remaining shortfall, from that distribution, of those who are its
+  members now. Members who have left count in full.
+- Those whose shortfall it counts are the people on its receipt, and share its carry. The other members
+  keep their own carry, unless they have left for good.
+- Otherwise it works like any distribution, with today's priorities, stock and substitutes.
+- Handing over replaces those shortfalls with the top-up parcel's own, still under the original's
+  number. A lapsed or deferred household keeps its shortfalls.
+- Refusals come in this order: 400 for both or neither of `through` and `top_up_of`, 404 for no such
+  distribution, and 409 for `is_top_up`, `already_open` and `nothing_to_distribute`. The first three
+  also apply to a preview.
