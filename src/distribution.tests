@@ -81,6 +81,7 @@ data Need {
   ration: Map<Text, Int>,
   carry: Map<Text, Int>,
   due: Map<Text, Int>,
+  short: Map<Text, Int> = Map(),
   is_supplied: Bool = false,  // with some food that earlier groups didn't use up
 }
 
@@ -140,7 +141,14 @@ fn Ledger.needs(self, through: Int, today: Int) -> List<Need> {
       free[substitute] -= supplied
     }
 
+    total = by_food(food => group.sum(need => need.ration[food]))
     for edit need in group {
+      need.short = by_food(food => if missing[food] == 0 {
+        0
+      } else {
+        (need.ration[food] * missing[food]).ceil_div(total[food])
+      })
+
       need.is_supplied = foods.any(food => min(need.due[food], left[food]) > 0)
     }
 
@@ -177,6 +185,7 @@ fn Ledger.check_plan(self, planned: Plan, today: Int) {
   for (household, parcel) in planned.parcels {
     need = needs.first_where(each => each.household == household) else panic("it's owed days")
     expect by_food(food => grams(parcel, food).1) == need.due and need.is_supplied
+    for line in parcel.lines { expect line.short_grams == need.short[line.food] }
 
     owed = @owed_days(household, planned.through)
     expect days_in(parcel) == owed

@@ -847,8 +847,8 @@ test "a receipt shows the dates covered, once its parcel is handed over" {
       ann     2027-03-02  2027-03-05
       bo      2027-03-01  2027-03-05
 
-      Food  Ration     Due  Carried in    Received  Carried on
-      rice  3000 g  2608 g         0 g  3 x 1000 g      -392 g
+      Food  Ration     Due  Carried in    Received  Carried on  Short
+      rice  3000 g  2608 g         0 g  3 x 1000 g      -392 g  392 g
 
       "Due" is what the stock allowed. Grams that are carried on are added to
       your next parcel, or taken from it if they have a minus sign.

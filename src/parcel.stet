@@ -11,6 +11,8 @@ pub data Line {
   carried_in: Int,  // what earlier rounding owes the household, or if negative, gave it in advance
   package_grams: PackageGrams,
   packages: Int,
+  // The part of the ration that went unmet. It's none if this was picked before those were kept.
+  short_grams: Int? = none,
 }
 
 pub fn Line.given_grams(self) -> Int { @packages * @package_grams }

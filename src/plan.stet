@@ -8,7 +8,7 @@ import ./food { Food }
 import ./parcel { due_in, Line, packages_in, Parcel, ration_in }
 import ./rounding
 import ./scale { Amounts, Scale }
-import ./shortage { Supply }
+import ./shortage { Served, Supply }
 import ./state { State }
 
 pub data Group is Json { priority: Int, households: Int, supplies: List<Supply> }
@@ -132,6 +132,7 @@ data Recipient {
   priority: Int,
   owed: Entitlement,
   due: Amounts = Amounts(),
+  short: Amounts = Amounts(),
   has_nothing_left: Bool = false,  // it has a ration, and the stock has nothing toward it
   lines: List<Line> = [],
 }
@@ -219,6 +220,7 @@ fn serve_groups(edit recipients: [Recipient], foods: Map<Text, Food>) -> List<Gr
     identical(recipients[i], Recipient {
       ..(old recipients)[i],
       due: recipients[i].due,
+      short: recipients[i].short,
       has_nothing_left: recipients[i].has_nothing_left,
     })
   }
@@ -396,14 +398,14 @@ fn groups_with_packages(recipients: [Recipient]) -> Set<Int> {
   priorities
 }
 
-// Sets what each household of one priority group is due.
+// Sets what each household of one priority group is due, and what it's left short of.
 fn serve_group(
   edit group: [Recipient],
   foods: Map<Text, Food>,
   edit stock: Amounts,
 ) -> List<Supply> {
   claim every i in 0..group.size {
-    identical(group[i], Recipient { ..(old group)[i], due: group[i].due })
+    identical(group[i], Recipient { ..(old group)[i], due: group[i].due, short: group[i].short })
   }
 
   claim every id: Text { stock.has(id) == (old stock).has(id) }
@@ -433,7 +435,7 @@ fn serve_group(
     scale.add(edit carry, recipient.owed.carry)
   }
 
-  supplies = shortage.supply_group(foods, rations, carry, edit stock)
+  Served { supplies, unmet } = shortage.supply_group(foods, rations, carry, edit stock)
   for at, supply in supplies {
     invariant every i in 0..group.size {
       identical(group[i], Recipient { ..(old group)[i], due: group[i].due })
@@ -450,7 +452,21 @@ fn serve_group(
     share_out(edit group, supply)
   }
 
+  set_shortfalls(edit group, unmet, rations)
   supplies
+}
+
+fn set_shortfalls(edit group: [Recipient], unmet: Amounts, group_rations: Amounts) {
+  claim every i in 0..group.size {
+    identical(group[i], Recipient { ..(old group)[i], short: group[i].short })
+  }
+
+  for edit recipient in group {
+    for id, grams in unmet {
+      ration = recipient.owed.rations.get(id) else continue
+      recipient.short[id] = shortage.short_grams(ration, grams, group_rations[id])
+    }
+  }
 }
 
 fn share_out(edit group: [Recipient], supply: Supply) {
@@ -497,6 +513,7 @@ fn add_lines(edit recipients: [Recipient], id: Str, food: Food) -> Int {
       carried_in: scale.grams_of(recipient.owed.carry, id),
       package_grams: food.package_grams,
       packages: packages[at],
+      short_grams: scale.grams_of(recipient.short, id),
     }
 
     if line.ration_grams != 0 or line.due_grams != 0 or line.carried_in != 0 {

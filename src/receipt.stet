@@ -13,6 +13,7 @@ pub data ReceiptLine is Json {
   packages: Int,
   package_grams: Int,
   carried_forward_grams: Int,
+  short_grams: Int?,
 }
 
 pub data Receipt is Json {
@@ -41,6 +42,7 @@ pub fn of_parcel(distribution: Int, household: Str, parcel: Parcel) -> Receipt? 
       packages: line.packages,
       package_grams: line.package_grams,
       carried_forward_grams: line.carried_out(),
+      short_grams: line.short_grams,
     }),
   }
 }
@@ -55,15 +57,19 @@ pub fn Receipt.printed(self) -> Text {
   }
 
   var foods: List<List<Text>> = [["Food", "Ration", "Due", "Carried in", "Received", "Carried on"]]
+  if @foods.any(line => line.short_grams is not none) { foods[0].push("Short") }
   for line in @foods {
-    foods.push([
+    var row: List<Text> = [
       line.food,
       "{line.ration_grams} g",
       "{line.due_grams} g",
       "{line.carried_in_grams} g",
       "{line.packages} x {line.package_grams} g",
       "{line.carried_forward_grams} g",
-    ])
+    ]
+
+    if line.short_grams is some(grams) { row.push("{grams} g") }
+    foods.push(row)
   }
 
   dates_table = unicode.format_table(dates, [])

@@ -76,6 +76,11 @@ spec fn is_what_remains(
   }
 }
 
+pub data Served {
+  supplies: List<Supply>,
+  unmet: Amounts,  // the grams of each ration that neither its food nor a substitute made up
+}
+
 // Serves one priority group, and leaves in `stock` what the later groups may have. `rations` and
 // `carry` are the totals of its households.
 pub fn supply_group(
@@ -83,19 +88,21 @@ pub fn supply_group(
   rations: Amounts,
   carry: Amounts,
   edit stock: Amounts,
-) -> List<Supply> {
-  claim are_for_rations(result, foods, rations, old stock)
+) -> Served {
+  claim are_for_rations(result.supplies, foods, rations, old stock)
 
   // A ration is cut no deeper than the stock calls for.
   claim every id, _ in foods {
-    own_grams(result, id) == min(scale.grams_of(rations, id), free_grams(old stock, carry, id))
+    own_grams(result.supplies, id)
+      == min(scale.grams_of(rations, id), free_grams(old stock, carry, id))
   }
 
   // No gram is promised twice, and all that isn't used goes on to the next group.
   claim every id: Text { stock.has(id) == (old stock).has(id) }
   claim every id, grams in old stock {
-    used_grams(result, id) <= free_grams(old stock, carry, id)
-      and stock.get(id) == min(grams, free_grams(old stock, carry, id) - used_grams(result, id))
+    used_grams(result.supplies, id) <= free_grams(old stock, carry, id)
+      and stock.get(id)
+        == min(grams, free_grams(old stock, carry, id) - used_grams(result.supplies, id))
   }
 
   // What rounding owes the group is set aside first, and what it has had in advance counts toward
@@ -126,6 +133,7 @@ pub fn supply_group(
 
   // Substitutes come second, so that they never take from a food's own ration in this group.
   spec own_supplies = supplies
+  var unmet = Amounts()
   for own in copy supplies {
     invariant is_what_remains(available, stock, carry, supplies)
     invariant are_for_rations(supplies, foods, rations, stock)
@@ -149,6 +157,8 @@ pub fn supply_group(
         supplied_grams: grams,
       })
     }
+
+    if missing > 0 { unmet[own.food] = missing }
   }
 
   // One group's advance isn't in the warehouse, so it's no use to the next.
@@ -165,7 +175,18 @@ pub fn supply_group(
     stock[id] = min(stock[id], grams)
   }
 
-  supplies
+  Served { supplies, unmet }
+}
+
+// A household's shortfall, when `unmet` grams of its group's ration are missing.
+pub fn short_grams(ration: Int, unmet: Int, group_ration: Int) -> Int {
+  require ration >= 0 and 0 < unmet <= group_ration
+  claim (result - 1) * group_ration < ration * unmet <= result * group_ration
+
+  // With its part of what was met, it's the whole ration.
+  claim (ration * (group_ration - unmet)).floor_div(group_ration) + result == ration
+
+  ration.mul_div(unmet, group_ration, :ceiling) else panic("a shortfall is at most the ration")
 }
 
 // Returns how many of the `missing` grams a substitute replaces, and how many grams of it that

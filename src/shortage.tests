@@ -8,7 +8,7 @@ fn supply_rice(ration: Int, carry: Int, in_stock: Int) -> (Int, Int) {
     rice(ration),
     rice(carry),
     edit stock,
-  )
+  ).supplies
   (supplies[0].supplied_grams, stock["rice"])
 }
 
@@ -27,6 +27,21 @@ test "an advance counts toward a group's own rations, and nobody else's" {
   expect supply_rice(ration: 1500, carry: -500, in_stock: 1000) == (1500, 0)
   expect supply_rice(ration: 100, carry: -500, in_stock: 1000) == (100, 1000)
 }
+
+test "a substitute meets the grams that it replaces, however much of it that takes" {
+  (grams_per_kg, maize, unmet) = each((1250, 500, 301), (1250, 999, 0), (3, 2, 35), (3, 3, 0))
+  substitutes: List<food.Substitute> = [food.Substitute { food: "maize", grams_per_kg }]
+  foods: Map<Text, Food> = Map.of_pairs([
+    ("maize", Food { package_grams: 1 }),
+    ("rice", Food { package_grams: 1, substitutes }),
+  ])
+
+  var stock: Amounts = Map.of_pairs([("maize", maize), ("rice", 300)])
+  expect scale.grams_of(supply_group(foods, rice(1001), rice(0), edit stock).unmet, "rice") == unmet
+}
+
+expect [1000, 1, 0].map(ration => short_grams(ration, 1, 3000)) == [1, 1, 0]
+expect short_grams(1 << 50, 1 << 50, 1 << 51) == 1 << 49
 
 expect in_proportion([1000, 3000, 0], 3000) == [750, 2250, 0]
 expect in_proportion([1, 1, 1], 2) == [0, 0, 0]
