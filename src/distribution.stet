@@ -5,7 +5,8 @@ import error
 import ./days { Day }
 import ./parcel { HandOver, Parcel }
 import ./plan { Plan, Summary }
-import ./state { State }
+import ./shortfall
+import ./state { PickedScales, State }
 
 pub data Distribution { through: Day, opened_at: Moment, summary: Summary, is_open: Bool = true }
 
@@ -32,6 +33,7 @@ pub fn open(edit state: State, plan: Plan, now: Moment) -> Int {
   number = state.distributions.size() + 1
   distribution = Distribution { through: plan.through, opened_at: now, summary: plan.summary }
   state.distributions.insert(number, distribution)
+  state.picked_scales.insert(number, PickedScales { schedule: state.schedule() })
   for (household, parcel) in plan.parcels {
     invariant only_picks((old state), state, number)
 
@@ -54,8 +56,9 @@ spec fn only_picks(before: State, after: State, number: Int) -> Bool {
   }
 }
 
-// Covers the parcel's days, carries its rounding forward and takes its packages out of stock. It
-// finds people by id, so it doesn't matter if they have moved since the parcel was picked.
+// Covers the parcel's days, records its rounding and its shortfalls, and takes its packages out of
+// stock. It finds people by id, so it doesn't matter if they have moved since the parcel was
+// picked.
 pub fn hand_over(edit state: State, number: Int, household: Str, record: HandOver) -> Parcel {
   var parcel = error.found(state.parcels.get((number, household)))
   if parcel.hand_over is some(earlier) {
@@ -86,6 +89,7 @@ pub fn hand_over(edit state: State, number: Int, household: Str, record: HandOve
     })
   }
 
+  shortfall.record(edit state, number, parcel)
   parcel.hand_over = record
   state.parcels.put((number, household), parcel)
   parcel

@@ -33,7 +33,9 @@ type Ledger {
   due_less_given: Map<Text, Int> = Map(),
   stock: Map<Text, Int> = Map(),
   priorities: Map<Text, Int> = Map(),
-  carry: Map<(Text, Text), Int> = Map(),  // by person and food
+  carry: Map<(Text, Text), Int> = Map(),       // by person and food
+  picked: Map<(Text, Text), Int> = Map(),      // the same, with the open distribution's rations
+  short: Map<(Text, Int, Text), Int> = Map(),  // by person, distribution and food
 }
 
 fn age_in_months(born: Date, on: Date) -> Int {
@@ -175,6 +177,21 @@ fn grams(parcel: Parcel, food: Str) -> (Int, Int) {
   (line.ration_grams, line.due_grams)
 }
 
+fn Ledger.split_shortfalls(edit self, number: Int, parcel: Parcel) {
+  ids = parcel.shares.map(share => share.person).sorted()
+  for line in parcel.lines.filter(each => each.ration_grams > 0) {
+    short = line.short_grams else panic("it's a new parcel")
+    own = ids.map(id => @picked[(id, line.food)])
+    var spare = short - own.sum(ration => short * ration / line.ration_grams)
+    for at, ration in own {
+      extra = if ration > 0 { min(spare, 1) } else { 0 }
+      spare -= extra
+      part = short * ration / line.ration_grams + extra
+      if part > 0 { @short[(ids[at], number, line.food)] = part }
+    }
+  }
+}
+
 fn Ledger.check_plan(self, planned: Plan, today: Int) {
   owing = households.count(
     id => @has_anyone_here(id, today) and not @owed_days(id, planned.through).is_empty()
@@ -309,6 +326,14 @@ fn World.reopen(edit self, through: Int, today: Int) {
   @ledger.check_plan(planned, today)
   if planned.parcels.is_empty() { return }
   @saving(world => { _ = open(edit world.state, planned, Moment.epoch()) })
+
+  @ledger.picked.clear()
+  for (id, day) in households.flat_map(household => @ledger.owed_days(household, through)) {
+    for food in foods {
+      daily = @ledger.daily_grams(id, day, food)
+      @ledger.picked.get_or_insert((id, food), 0) += daily
+    }
+  }
 }
 
 fn World.collect(edit self, household: Str) {
@@ -322,6 +347,8 @@ fn World.collect(edit self, household: Str) {
     expect not @ledger.covered.has(entry)
     @ledger.covered.add(entry)
   }
+
+  @ledger.split_shortfalls(number, parcel)
 
   // A food may have no line because its people's carries cancel out, and those are pooled too.
   for food in foods {
@@ -347,7 +374,22 @@ fn World.saving(edit self, change: fn(edit World) fails error.Error) {
   expect tx.broken_rule is none
 }
 
+fn World.check_shortfalls(self) {
+  var stored = Map<(Text, Int, Text), Int>(), totals = Map<(Int, Text), Int>()
+  for ((id, number), each) in @state.shortfalls.all().to_list() {
+    expect not each.grams.is_empty()
+    for food, short in each.grams {
+      stored[(id, number, food)] = short
+      totals.get_or_insert((number, food), 0) += short
+    }
+  }
+
+  expect stored == @ledger.short
+  expect Map.of_pairs(@state.short_totals.all().to_list()) == totals
+}
+
 fn World.check_balances(self) {
+  @check_shortfalls()
   for (id, person) in @state.people.all().to_list() {
     expect by_food(food => person.carry.get(food) else 0)
       == by_food(food => @ledger.carry.get((id, food)) else 0)

@@ -9,6 +9,8 @@ import ./days
 import ./distribution
 import ./paging { Paging }
 import ./plan { Plan, Summary }
+import ./scale { Amounts }
+import ./shortfall
 import ./state { database, State }
 
 pub fn add_routes(edit router: http.Router<Text>) {
@@ -29,6 +31,7 @@ data DistributionView is Json {
   opened_at: Moment,
   is_open: Bool,
   handed_over: Int,
+  short_grams: Amounts,
   plan: Summary,
 }
 
@@ -40,6 +43,7 @@ fn view(state: State, number: Int) -> DistributionView {
     opened_at: found.opened_at,
     is_open: found.is_open,
     handed_over: state.parcels.count_by(it => it.distribution, number),
+    short_grams: shortfall.total(state, number),
     plan: found.summary,
   }
 }

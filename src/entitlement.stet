@@ -6,7 +6,19 @@ import ./scale { Amounts, Schedule }
 import ./state { State }
 
 // One person's part in a household's rations.
-pub data Share { person: Text, periods: List<Period> }
+pub data Share {
+  person: Text,
+  periods: List<Period>,
+  // As picked, since it can be corrected. It's none if this was picked before shortfalls were kept.
+  born: Day? = none,
+}
+
+pub fn Share.rations(self, schedule: Schedule) -> Amounts {
+  born = @born else panic("a parcel that can be short has its people's dates of birth")
+  var rations = Amounts()
+  for period in @periods { scale.add_rations(edit rations, schedule, born, period) }
+  rations
+}
 
 pub data Entitlement {
   shares: List<Share> = [],
@@ -65,7 +77,7 @@ pub fn of_household(state: State, schedule: Schedule, household: Str, through: D
     }
 
     if not periods.is_empty() {
-      owed.shares.push(Share { person: id, periods })
+      owed.shares.push(Share { person: id, periods, born: person.born })
       scale.add(edit owed.carry, person.carry)
     } else if person.is_gone() and not person.carry.is_empty() {
       owed.leavers.push(id)

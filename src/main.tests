@@ -1006,6 +1006,84 @@ test "whatever fails, a receipt is kept and a retry hands nothing out twice" {
   })
 }
 
+// Hands over each of these households' parcels, and closes the distribution. Returns the receipts.
+fn collect(client: TestClient, opened: Reply, households: [Str]) -> List<Reply> {
+  number = opened.int_at("number")
+  receipts = households.map(id => hand_over(client, number, id))
+  expect receipts.all(receipt => receipt.status() == 201)
+  close(client, number)
+  receipts
+}
+
+fn shortfalls(client: TestClient, person: Str) -> Text {
+  client.get("/people/{person}").json_at("shortfalls")
+}
+
+// The shortfalls of someone who lacks only rice, from distribution 1.
+fn rice_short(grams: Int) -> Text {
+  `[{"distribution":1,"grams":{"rice":N}}]`.replace("N", "{grams}")
+}
+
+fn short_total(client: TestClient, number: Int) -> Text {
+  client.get("/distributions/{number}").json_at("short_grams")
+}
+
+test "salt covers a family's month, and the rice comes late" {
+  with_server(() => {
+    admin = set_up_rice(1000, 60)
+    add_food(admin, "salt", 250, 99)
+    bands = `{"bands":[{"from_months":0,"grams":{"rice":400,"salt":5}}]}`
+    expect admin.put("/rations/{day(-90)}", bands).status() == 200
+    for id in ["a", "b"] { add_family(admin, id, 5) }
+    _ = admin.patch("/households/b", `{"priority":2}`)
+
+    first = collect(admin, open_through(admin, day(29)), ["a", "b"])
+    expect amounts(first[1]) == [60_000, 0, 0, 0, 0] and first[1].int_at("foods.1.packages") == 3
+    expect [0, 1].map(i => first[1].int_at("foods.{i}.short_grams")) == [60_000, 0]
+    expect shortfalls(admin, "b-0") == rice_short(12_000) and shortfalls(admin, "a-0") == "[]"
+    expect short_total(admin, 1) == `{"rice":60000}`
+  })
+}
+
+test "a shortfall is split by the rations that were picked, and follows each person" {
+  changes_rations = each(false, true)
+  with_server(() => {
+    admin = set_up_rice(1000, 20)
+    bands =
+      `{"bands":[{"from_months":0,"grams":{"rice":250}},{"from_months":60,"grams":{"rice":400}}]}`
+    expect admin.put("/rations/{day(-90)}", bands).status() == 200
+    add_family(admin, "a", 2)
+    add_household(admin, "b", 1)
+    expect arrive(admin, "a", day(0), [("a-2", day(-731))]).status() == 201
+
+    opened = open_through(admin, day(29))
+    expect admin.patch("/people/a-2", `{"born":"1990-01-01"}`).status() == 200
+    if changes_rations {
+      expect admin.put("/rations/{day(-90)}", bands.replace("250", "9")).status() == 200
+    }
+
+    first = collect(admin, opened, ["a"])[0]
+    expect amounts(first)[0] == 31_500 and first.int_at("foods.0.short_grams") == 11_500
+    _ = move_all(admin, ["a-1", "a-2"], "b")
+    for i, grams in [4381, 4381, 2738] { expect shortfalls(admin, "a-{i}") == rice_short(grams) }
+  })
+}
+
+test "a substitute counts against a shortfall for the grams that it replaces" {
+  with_server(() => {
+    admin = set_up_rice(1000, 3)
+    add_food(admin, "maize", 500, 10)
+    rice = `{"package_grams":1000,"substitutes":[{"food":"maize","grams_per_kg":1250}]}`
+    expect admin.put("/foods/rice", rice).status() == 200
+    add_family(admin, "a", 1)
+
+    first = collect(admin, open_through(admin, day(29)), ["a"])[0]
+    expect [0, 1].map(i => first.int_at("foods.{i}.packages")) == [10, 3]
+    expect [0, 1].map(i => first.int_at("foods.{i}.short_grams")) == [0, 5000]
+    expect shortfalls(admin, "a-0") == rice_short(5000)
+  })
+}
+
 // The client still has the token that it was given.
 fn hire_and_remove(admin: TestClient, name: Str, role: Str) -> TestClient {
   id = add_account(admin, name, role)

@@ -105,3 +105,20 @@ pub fn Parcel.carries(self) -> List<Amounts> {
 
   carries
 }
+
+// What each person in `shares` is short of once this is handed over, given their own `rations`.
+pub fn Parcel.shortfalls(self, rations: [Amounts]) -> List<Amounts> {
+  claim result.size == rations.size
+
+  var shortfalls = List.filled(rations.size, Amounts())
+  for line in @lines {
+    short = line.short_grams else continue
+    if short == 0 { continue }
+    parts = rounding.split_by_ration(short, rations.map(own => scale.grams_of(own, line.food)))
+    for at, grams in parts {
+      if grams != 0 { shortfalls[at][line.food] = grams }
+    }
+  }
+
+  shortfalls
+}

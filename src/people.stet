@@ -1,6 +1,7 @@
 // The routes with which registrars record what happens to people. Each takes a whole family at
 // once, and saves all of it or nothing.
 import error
+import format { Flat }
 import json { Json }
 import time { Date }
 import server/http { Created, Reply, Request, Response, SignedIn }
@@ -54,8 +55,18 @@ pub fn view(id: Str, person: Person) -> PersonView {
   }
 }
 
-fn show(_: SignedIn<Text>, id: Str) -> PersonView {
-  view(id, error.found(database.state().people.get(id)))
+data ShortfallView is Json { distribution: Int, grams: Amounts }
+
+// Shortfalls don't expire, so they are left out of the replies that can list 10,000 people.
+data PersonDetails is Json { person: Flat<PersonView>, shortfalls: List<ShortfallView> }
+
+fn show(_: SignedIn<Text>, request: Request, id: Str) -> PersonDetails {
+  database.read(request, state => PersonDetails {
+    person: Flat(view(id, error.found(state.people.get(id)))),
+    shortfalls: state.shortfalls.all().under(id).to_list().map((((_, distribution), shortfall)) => {
+      ShortfallView { distribution, grams: shortfall.grams }
+    }),
+  })
 }
 
 data Correction is Json { born: Date }

@@ -1,5 +1,6 @@
 // Rounding to whole packages, and sharing out what that leaves over.
 import ./food { PackageGrams }
+import ./shortage
 
 // Half a package rounds up. Nobody is asked to bring a package back.
 fn nearest_packages(grams: Int, package_grams: PackageGrams) -> Int {
@@ -148,6 +149,27 @@ pub fn split_evenly(grams: Int, people: Int) -> List<Int> {
     invariant parts.size == at and parts.sum() == at * each + min(at, extra)
 
     parts.push(if at < extra { each + 1 } else { each })
+  }
+
+  parts
+}
+
+// Splits a shortfall among people in proportion to their `rations`, rounded down. The spare grams
+// go one each to the first of those who have a ration.
+pub fn split_by_ration(grams: Size, rations: [Int]) -> List<Int> {
+  require rations.all(ration => ration >= 0) and 1 <= grams <= rations.sum()
+  claim result.size == rations.size and result.sum() == grams
+
+  // Nobody is short of more than their own ration.
+  claim every i in 0..rations.size { 0 <= result[i] <= rations[i] }
+
+  var parts = shortage.in_proportion(rations, grams)
+  var spare = grams - parts.sum()
+  for at, ration in rations {
+    if spare > 0 and ration > 0 {
+      parts[at] += 1
+      spare -= 1
+    }
   }
 
   parts

@@ -61,3 +61,7 @@ test "a shortfall of any depth is settled in time, and as a shallow one is" (
 
 expect split_evenly(500, 3) == [167, 167, 166]
 expect split_evenly(-500, 3) == [-166, -167, -167]
+
+expect split_by_ration(11_500, [12_000, 12_000, 7500]) == [4381, 4381, 2738]
+expect split_by_ration(2, [0, 5, 0, 5, 5]) == [0, 1, 0, 1, 0]
+expect split_by_ration(7, [1, 0, 6]) == [1, 0, 6]

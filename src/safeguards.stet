@@ -55,8 +55,18 @@ fn Tally.add(edit self, food: Str, amount: Int) {
 // Checks the rules that aren't proved. `State.rules` also checks those above.
 pub fn check_change(before: State, after: State, edit tx: Tx) {
   // A new table won't compile until it's listed here.
-  State { households: _, people, foods: _, scales: _, distributions, parcels, people_removed: _ } =
-    after
+  State {
+    households: _,
+    people,
+    foods: _,
+    scales: _,
+    distributions,
+    parcels,
+    picked_scales: _,
+    shortfalls: _,
+    short_totals: _,
+    people_removed: _,
+  } = after
 
   has_room = people.all_new_values(
     before.people,

@@ -8,6 +8,7 @@ import ./parcel { Parcel }
 import ./person { Person }
 import ./safeguards
 import ./scale { Scale }
+import ./shortfall { Shortfall }
 
 // In a shortage, group 1 is served first.
 pub type Priority = Int where 1 <= it <= 99
@@ -16,6 +17,9 @@ pub type Priority = Int where 1 <= it <= 99
 pub const max_members = 10_000
 
 pub data Household { priority: Priority }
+
+// The rations that a distribution was picked by, since managers can change them while it's open.
+pub data PickedScales { schedule: List<(Day, Scale)> }
 
 pub data PersonIndexes { household: store.Index<Text> }
 
@@ -42,6 +46,10 @@ pub type State {
   pub distributions: store.Table<Int, Distribution> = store.Table(),  // numbered from 1
   // by distribution and household
   pub parcels: store.Table<(Int, Text), Parcel, store.InMemory, ReceiptIndexes> = store.Table(),
+  pub picked_scales: store.Table<Int, PickedScales> = store.Table(),  // by distribution
+  // by person and distribution
+  pub shortfalls: store.Table<(Text, Int), Shortfall> = store.Table(),
+  pub short_totals: store.Table<(Int, Text), Int> = store.Table(),  // by distribution and food
   // so that a plan can tell if it names someone who is no longer there
   pub people_removed: Int = 0,
 }
