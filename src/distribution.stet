@@ -1,6 +1,6 @@
 // A distribution is opened from a plan, and later closed. Opening one only sets stock aside, so a
 // parcel that isn't collected needs no undoing. One is open at a time, which keeps two parcels from
-// counting the same day.
+// counting the same day, or the same shortfall.
 import error
 import ./days { Day }
 import ./parcel { HandOver, Parcel }
@@ -8,7 +8,13 @@ import ./plan { Plan, Summary }
 import ./shortfall
 import ./state { PickedScales, State }
 
-pub data Distribution { through: Day, opened_at: Moment, summary: Summary, is_open: Bool = true }
+pub data Distribution {
+  through: Day,
+  opened_at: Moment,
+  summary: Summary,
+  is_open: Bool = true,
+  top_up_of: Int? = none,
+}
 
 // Returns the new distribution's number.
 pub fn open(edit state: State, plan: Plan, now: Moment) -> Int {
@@ -31,7 +37,13 @@ pub fn open(edit state: State, plan: Plan, now: Moment) -> Int {
   }
 
   number = state.distributions.size() + 1
-  distribution = Distribution { through: plan.through, opened_at: now, summary: plan.summary }
+  distribution = Distribution {
+    through: plan.through,
+    opened_at: now,
+    summary: plan.summary,
+    top_up_of: plan.top_up_of,
+  }
+
   state.distributions.insert(number, distribution)
   state.picked_scales.insert(number, PickedScales { schedule: state.schedule() })
   for (household, parcel) in plan.parcels {
@@ -56,9 +68,9 @@ spec fn only_picks(before: State, after: State, number: Int) -> Bool {
   }
 }
 
-// Covers the parcel's days, records its rounding and its shortfalls, and takes its packages out of
-// stock. It finds people by id, so it doesn't matter if they have moved since the parcel was
-// picked.
+// Covers the parcel's days unless it's a top-up, records its rounding and its shortfalls, and takes
+// its packages out of stock. It finds people by id, so it doesn't matter if they have moved since
+// the parcel was picked.
 pub fn hand_over(edit state: State, number: Int, household: Str, record: HandOver) -> Parcel {
   var parcel = error.found(state.parcels.get((number, household)))
   if parcel.hand_over is some(earlier) {
@@ -69,11 +81,15 @@ pub fn hand_over(edit state: State, number: Int, household: Str, record: HandOve
     fail error.conflict("that distribution is closed", code: "closed")
   }
 
+  is_top_up = state.top_up_of(number) is not none
   for at, carry in parcel.carries() {
     share = parcel.shares[at]
-
-    // allow(slow-guard): a share has only a few periods
-    state.change_person(share.person, person => person.receive(share.periods, carry))
+    if is_top_up {
+      state.change_person(share.person, person => person.receive_top_up(carry))
+    } else {
+      // allow(slow-guard): a share has only a few periods
+      state.change_person(share.person, person => person.receive(share.periods, carry))
+    }
   }
 
   for id in parcel.leavers {

@@ -5,7 +5,7 @@ import time { Date }
 import server/http { Created, Reply, Request, Response, SignedIn }
 import server/verbs { Verbs }
 import ./access { Manager }
-import ./days
+import ./days { Day }
 import ./distribution
 import ./paging { Paging }
 import ./plan { Plan, Summary }
@@ -27,6 +27,7 @@ pub fn add_routes(edit router: http.Router<Text>) {
 
 data DistributionView is Json {
   number: Int,
+  top_up_of: Int?,
   through: Date,
   opened_at: Moment,
   is_open: Bool,
@@ -39,6 +40,7 @@ fn view(state: State, number: Int) -> DistributionView {
   found = error.found(state.distributions.get(number))
   DistributionView {
     number,
+    top_up_of: found.top_up_of,
     through: days.date(found.through),
     opened_at: found.opened_at,
     is_open: found.is_open,
@@ -62,17 +64,17 @@ fn list(_: SignedIn<Text>, request: Request, paging: Paging) -> DistributionsVie
   })
 }
 
-data Horizon is http.Query { through: Date }
+data Horizon is http.Query { through: Date?, top_up_of: Int? }
 
 fn preview(_: SignedIn<Text>, request: Request, horizon: Horizon) -> Summary {
-  make_plan(request, horizon.through).summary
+  make_plan(request, horizon.through, horizon.top_up_of).summary
 }
 
-data NewDistribution is Json { through: Date }
+data NewDistribution is Json { through: Date?, top_up_of: Int? }
 
 // The plan is made before the write, so that other writers don't wait for it.
 fn open(by: Manager, request: Request, new: NewDistribution) -> Response {
-  planned = make_plan(request, new.through)
+  planned = make_plan(request, new.through, new.top_up_of)
   database.write(request, by.caller, (state, tx) => {
     number = distribution.open(edit state, planned, tx.now)
     Created(view(state, number)).respond()
@@ -86,11 +88,30 @@ fn close(by: Manager, request: Request, number: Int) -> Response {
   })
 }
 
-fn make_plan(request: Request, through: Date) -> Plan {
+fn make_plan(request: Request, through: Date?, top_up_of: Int?) -> Plan {
   today = days.today(Clock.now())
+  match (through, top_up_of) {
+    (some(last), none) => plan_days(request, last, today)
+    (none, some(number)) => plan_top_up(request, number, today)
+    else =>
+      fail error.with_field(error.bad_request("give just one of this and top_up_of"), "through")
+  }
+}
 
+fn plan_days(request: Request, through: Date, today: Day) -> Plan {
   // A slip in the year would spread today's stock over an extra year, and call it covered.
   is_near = through.day_number() - today < 365
   error.check(is_near, "a distribution must end less than a year from today", code: "too_far_ahead")
   database.read(request, state => plan.make(state, through.day_number(), today))
+}
+
+fn plan_top_up(request: Request, number: Int, today: Day) -> Plan {
+  database.read(request, state => {
+    original = error.found(state.distributions.get(number))
+    if original.top_up_of is some(earlier) {
+      fail error.conflict("that is a top-up, so name distribution {earlier}", code: "is_top_up")
+    }
+
+    plan.make(state, original.through, today, top_up_of: number)
+  })
 }

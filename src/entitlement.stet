@@ -4,17 +4,18 @@ import time { Date }
 import ./days { Day, Period }
 import ./scale { Amounts, Schedule }
 import ./state { State }
+import ./person { Person }
 
 // One person's part in a household's rations.
 pub data Share {
   person: Text,
-  periods: List<Period>,
-  // As picked, since it can be corrected. It's none if this was picked before shortfalls were kept.
+  periods: List<Period>,  // in a top-up, those of the original
+  // As picked, since it can be corrected. It's none in a top-up, and before shortfalls were kept.
   born: Day? = none,
 }
 
 pub fn Share.rations(self, schedule: Schedule) -> Amounts {
-  born = @born else panic("a parcel that can be short has its people's dates of birth")
+  born = @born else panic("an ordinary parcel that is short has its dates of birth")
   var rations = Amounts()
   for period in @periods { scale.add_rations(edit rations, schedule, born, period) }
   rations
@@ -79,13 +80,36 @@ pub fn of_household(state: State, schedule: Schedule, household: Str, through: D
     if not periods.is_empty() {
       owed.shares.push(Share { person: id, periods, born: person.born })
       scale.add(edit owed.carry, person.carry)
-    } else if person.is_gone() and not person.carry.is_empty() {
-      owed.leavers.push(id)
-      scale.add(edit owed.carry, person.carry)
+    } else {
+      owed.take_carry_if_gone(id, person)
     }
   }
 
   owed
+}
+
+// In a top-up, the ration is what the members are still short of from the `original` distribution.
+pub fn of_shortfalls(state: State, household: Str, original: Int) -> Entitlement {
+  var owed = Entitlement {}
+  members = state.members(household)
+  for (id, person) in members {
+    if state.shortfalls.get((id, original)) is some(shortfall) {
+      owed.shares.push(Share { person: id, periods: shortfall.periods })
+      scale.add(edit owed.rations, shortfall.grams)
+      scale.add(edit owed.carry, person.carry)
+    } else {
+      owed.take_carry_if_gone(id, person)
+    }
+  }
+
+  owed
+}
+
+fn Entitlement.take_carry_if_gone(edit self, id: Str, person: Person) {
+  if person.is_gone() and not person.carry.is_empty() {
+    @leavers.push(id)
+    scale.add(edit @carry, person.carry)
+  }
 }
 
 pub data PeriodView is Json { first: Date, last: Date }

@@ -1028,6 +1028,10 @@ fn short_total(client: TestClient, number: Int) -> Text {
   client.get("/distributions/{number}").json_at("short_grams")
 }
 
+fn top_up(client: TestClient, number: Int) -> Reply {
+  client.post("/distributions", json.object().put("top_up_of", number).finish())
+}
+
 test "salt covers a family's month, and the rice comes late" {
   with_server(() => {
     admin = set_up_rice(1000, 60)
@@ -1042,6 +1046,52 @@ test "salt covers a family's month, and the rice comes late" {
     expect [0, 1].map(i => first[1].int_at("foods.{i}.short_grams")) == [60_000, 0]
     expect shortfalls(admin, "b-0") == rice_short(12_000) and shortfalls(admin, "a-0") == "[]"
     expect short_total(admin, 1) == `{"rice":60000}`
+
+    _ = adjust_stock(admin, "rice", 200)
+    preview = admin.get("/distributions/preview?top_up_of=1")
+    expect admin.get("/foods").int_at("foods.0.reserved") == 0
+    opened = top_up(admin, 1)
+    expect opened.json_at("plan") == preview.body and totals(opened) == [1, 0, 60]
+    expect opened.int_at("number") == 2 and opened.int_at("top_up_of") == 1
+    expect opened.text_at("through") == day(29)
+    expect admin.get("/foods").int_at("foods.0.reserved") == 60
+
+    given = collect(admin, opened, ["b"])[0]
+    expect given.int_at("top_up_of") == 1 and given.json_at("covered") == "[]"
+    expect given.json_at("topped_up") == first[1].json_at("covered")
+    expect given.int_at("foods.size") == 1 and amounts(given) == [60_000, 60_000, 0, 60, 0]
+    expect admin.get("/households/b/receipts").json_at("receipts.0") == given.body
+    expect admin.get("/distributions/2/receipts/b/print").body == """
+      Receipt for household b
+      Distribution 2, handed over on 2027-03-01
+      Top-up of distribution 1
+
+      Person  From        Through
+      b-0     2027-03-01  2027-03-30
+      b-1     2027-03-01  2027-03-30
+      b-2     2027-03-01  2027-03-30
+      b-3     2027-03-01  2027-03-30
+      b-4     2027-03-01  2027-03-30
+
+      Food   Ration      Due  Carried in     Received  Carried on  Short
+      rice  60000 g  60000 g         0 g  60 x 1000 g         0 g    0 g
+
+      "Due" is what the stock allowed. Grams that are carried on are added to
+      your next parcel, or taken from it if they have a minus sign.
+
+      """
+
+    expect short_total(admin, 1) == `{}`
+    for i, id in ["a", "b"] {
+      expect admin.get("/distributions/1/receipts/{id}").body == first[i].body
+    }
+
+    expect not first[1].contains("top_up_of") and not first[1].contains("topped_up")
+    expect top_up(admin, 1).text_at("error") == "nothing_to_distribute"
+    for next in collect(admin, open_through(admin, day(59)), ["a", "b"]) {
+      expect next.int_at("foods.0.packages") == 60
+      expect next.json_at("covered.0.dates") == `[{"first":"2027-03-31","last":"2027-04-29"}]`
+    }
   })
 }
 
@@ -1066,6 +1116,18 @@ test "a shortfall is split by the rations that were picked, and follows each per
     expect amounts(first)[0] == 31_500 and first.int_at("foods.0.short_grams") == 11_500
     _ = move_all(admin, ["a-1", "a-2"], "b")
     for i, grams in [4381, 4381, 2738] { expect shortfalls(admin, "a-{i}") == rice_short(grams) }
+
+    expect arrive(admin, "a", day(0), [("a-3", "1990-01-01")]).status() == 201
+    _ = adjust_stock(admin, "rice", 100)
+    given = collect(admin, top_up(admin, 1), ["a", "b"])
+    expect amounts(given[0]) == [4381, 4381, 0, 4, 381] and given[0].int_at("topped_up.size") == 1
+    expect amounts(given[1]) == [7119, 7119, 0, 7, 119]
+    for i, grams in [381, 60, 59] {
+      expect admin.get("/people/a-{i}").int_at("carry_grams.rice") == grams
+    }
+
+    newcomer = admin.get("/people/a-3")
+    expect newcomer.json_at("carry_grams") == `{}` and not newcomer.contains("covered_through")
   })
 }
 
@@ -1081,6 +1143,14 @@ test "a substitute counts against a shortfall for the grams that it replaces" {
     expect [0, 1].map(i => first.int_at("foods.{i}.packages")) == [10, 3]
     expect [0, 1].map(i => first.int_at("foods.{i}.short_grams")) == [0, 5000]
     expect shortfalls(admin, "a-0") == rice_short(5000)
+
+    _ = adjust_stock(admin, "maize", 20)
+    given = collect(admin, top_up(admin, 1), ["a"])[0]
+    expect amounts(given) == [0, 6250, 0, 13, -250]
+    expect ["ration", "due", "short"].map(field => given.int_at("foods.1.{field}_grams"))
+      == [5000, 0, 0]
+    _ = adjust_stock(admin, "rice", 9)
+    expect top_up(admin, 1).text_at("error") == "nothing_to_distribute"
   })
 }
 

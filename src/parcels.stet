@@ -66,8 +66,8 @@ fn hand_over(by: Distributor, request: Request, number: Int, collection: Collect
   database.write(request, by.caller, (state, tx) => {
     record = HandOver { at: tx.now, by: tx.user_id }
     parcel = distribution.hand_over(edit state, number, collection.household, record)
-    given =
-      receipt.of_parcel(number, collection.household, parcel) else panic("it was just handed over")
+    given = receipt.of_parcel(state, number, collection.household, parcel)
+      else panic("it was just handed over")
     Created(given).respond()
   })
 }
@@ -75,7 +75,7 @@ fn hand_over(by: Distributor, request: Request, number: Int, collection: Collect
 fn find_receipt(_: SignedIn<Text>, request: Request, number: Int, household: Str) -> Receipt {
   database.read(request, state => {
     parcel = error.found(state.parcels.get((number, household)))
-    error.found(receipt.of_parcel(number, household, parcel))
+    error.found(receipt.of_parcel(state, number, household, parcel))
   })
 }
 
@@ -95,7 +95,7 @@ fn list_receipts(_: SignedIn<Text>, request: Request, id: Str, paging: Paging) -
     if not state.households.has(id) { fail error.not_found() }
     latest_first = state.parcels.all_with_key(it => it.household, id).reversed()
     page = latest_first.page(paging.from, paging.limit, ((number, _), parcel) => {
-      receipt.of_parcel(number, id, parcel)
+      receipt.of_parcel(state, number, id, parcel)
     })
 
     Receipts { receipts: page.items, next: page.next }

@@ -187,6 +187,13 @@ pub fn Person.is_gone(self) -> Bool {
   @covered_through is some(through) and @last_day_here() <= through
 }
 
+// A top-up changes their carry, and covers no days.
+pub fn Person.receive_top_up(edit self, take carry: Amounts) {
+  claim identical(self, Person { ..old self, carry: old carry })
+
+  @carry = carry
+}
+
 pub fn Person.clear_carry(edit self) {
   claim identical(self, Person { ..old self, carry: @carry })
 

@@ -44,6 +44,7 @@ fn basis_of(state: State) -> Basis {
 
 pub type Plan {
   pub readonly through: Day,
+  pub readonly top_up_of: Int?,
   pub readonly summary: Summary,
   pub readonly parcels: List<(Text, Parcel)>,
   basis: Basis,
@@ -126,7 +127,7 @@ pub fn Plan.is_current(self, state: State) -> Bool { @basis == basis_of(state) }
 
 data Allocation { summary: Summary, parcels: List<(Text, Parcel)> }
 
-// A household that has uncovered days.
+// A household that has uncovered days, or in a top-up, shortfalls.
 data Recipient {
   household: Text,
   priority: Int,
@@ -137,7 +138,8 @@ data Recipient {
   lines: List<Line> = [],
 }
 
-pub fn make(state: State, through: Day, today: Day) -> Plan {
+// For a top-up, `through` is that of the original.
+pub fn make(state: State, through: Day, today: Day, top_up_of: Int? = none) -> Plan {
   claim every (id, parcel) in result.parcels {
     state.households.row(id)?.priority == parcel.priority
   }
@@ -153,13 +155,17 @@ pub fn make(state: State, through: Day, today: Day) -> Plan {
     // A parcel that nobody can collect would take stock from the others, at every distribution.
     if not state.has_anyone_here(id, today) { continue }
 
-    owed = entitlement.of_household(state, basis.schedule, id, through)
+    owed = match top_up_of {
+      none => entitlement.of_household(state, basis.schedule, id, through)
+      some(original) => entitlement.of_shortfalls(state, id, original)
+    }
+
     if owed.shares.is_empty() { continue }
     recipients.push(Recipient { household: id, priority: household.priority, owed })
   }
 
   Allocation { summary, parcels } = allocate(recipients, Map.of_pairs(basis.foods))
-  Plan { through, summary, parcels, basis }
+  Plan { through, top_up_of, summary, parcels, basis }
 }
 
 fn allocate(take recipients: List<Recipient>, foods: Map<Text, Food>) -> Allocation {

@@ -4,6 +4,7 @@ import time
 import unicode
 import ./entitlement { ShareView }
 import ./parcel { Parcel }
+import ./state { State }
 
 pub data ReceiptLine is Json {
   food: Text,
@@ -18,22 +19,28 @@ pub data ReceiptLine is Json {
 
 pub data Receipt is Json {
   distribution: Int,
+  top_up_of: Int?,
   household: Text,
   handed_over_at: Moment,
   handed_over_by: Text,
   covered: List<ShareView>,
+  topped_up: List<ShareView>?,
   foods: List<ReceiptLine>,
 }
 
 // There is none until the parcel is handed over.
-pub fn of_parcel(distribution: Int, household: Str, parcel: Parcel) -> Receipt? {
+pub fn of_parcel(state: State, distribution: Int, household: Str, parcel: Parcel) -> Receipt? {
   hand_over = try parcel.hand_over
+  top_up_of = state.top_up_of(distribution)
+  people = parcel.shares.map(share => share.view())
   Receipt {
     distribution,
+    top_up_of,
     household,
     handed_over_at: hand_over.at,
     handed_over_by: hand_over.by,
-    covered: parcel.shares.map(share => share.view()),
+    covered: if top_up_of is none { people } else { [] },
+    topped_up: if top_up_of is none { none } else { people },
     foods: parcel.lines.map(line => ReceiptLine {
       food: line.food,
       ration_grams: line.ration_grams,
@@ -50,7 +57,7 @@ pub fn of_parcel(distribution: Int, household: Str, parcel: Parcel) -> Receipt? 
 // The receipt as plain text, for the household to keep.
 pub fn Receipt.printed(self) -> Text {
   var dates: List<List<Text>> = [["Person", "From", "Through"]]
-  for share in @covered {
+  for share in (@topped_up else @covered) {
     for period in share.dates {
       dates.push([share.person, "{period.first}", "{period.last}"])
     }
@@ -72,12 +79,18 @@ pub fn Receipt.printed(self) -> Text {
     foods.push(row)
   }
 
+  top_up_line = if @top_up_of is some(original) {
+    "Top-up of distribution {original}\n"
+  } else {
+    ""
+  }
+
   dates_table = unicode.format_table(dates, [])
-  foods_table = unicode.format_table(foods, [:left, :right, :right, :right, :right, :right])
+  foods_table = unicode.format_table(foods, [:left, :right, :right, :right, :right, :right, :right])
   """
     Receipt for household {@household}
     Distribution {@distribution}, handed over on {time.date(@handed_over_at)}
-
+    {top_up_line}
     {dates_table}
     {foods_table}
     "Due" is what the stock allowed. Grams that are carried on are added to

@@ -95,12 +95,24 @@ pub fn check_change(before: State, after: State, edit tx: Tx) {
   shares = handed_over.flat_map(parcel => parcel.shares)
   listed = handed_over.flat_map(parcel => parcel.people())
   served = Set.of(listed)
-  covers_its_days =
-    served.size == listed.size and shares.all(share => covers_new_days(share, before, after))
+
+  // Only the open distribution's parcels can be handed over.
+  is_top_up = before.open_distribution() is some(number) and before.top_up_of(number) is not none
+  covers_its_days = served.size == listed.size
+    and (is_top_up or shares.all(share => covers_new_days(share, before, after)))
   tx.guard_rule("a hand-over covers its days, which weren't covered before", covers_its_days)
   tx.guard_rule(
     "a hand-over skips no owed day",
-    shares.all(share => skips_no_day(share, before, after)),
+    is_top_up or shares.all(share => skips_no_day(share, before, after)),
+  )
+
+  tx.guard_rule(
+    "a top-up covers no days",
+    not is_top_up
+      or people.all_changes(
+        before.people,
+        (_, was, now) => was?.covered_through == now?.covered_through,
+      ),
   )
 
   adds_up = handed_over.all(parcel => carries_what_it_shows(parcel, before, after))

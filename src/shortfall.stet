@@ -1,6 +1,7 @@
 // What people are still short of after a cut. It's kept by person, so it follows them when they
 // move, but not in their row, which every distribution reads.
 import ./days { Period }
+import ./entitlement { Share }
 import ./parcel { Parcel }
 import ./scale { Amounts }
 import ./state { State }
@@ -11,28 +12,55 @@ pub data Shortfall {
   grams: Amounts,         // with no zeros
 }
 
-// Records what a parcel leaves its people short of, as it's handed over.
+// Records what a parcel leaves its people short of, as it's handed over. A top-up's shortfalls take
+// the place of those that it counted, which nothing else can change while it's open.
 pub fn record(edit state: State, number: Int, parcel: Parcel) {
-  if not parcel.lines.any(line => line.short_grams is some(grams) and grams > 0) { return }
-
-  picked = state.picked_scales.get(number) else panic("a distribution keeps its scales")
-  rations = parcel.shares.map(share => share.rations(picked.schedule))
-  set(edit state, number, parcel, parcel.shortfalls(rations))
+  if state.top_up_of(number) is some(original) {
+    counted = remove(edit state, original, parcel.shares)
+    add(edit state, original, parcel.shares, parcel.shortfalls(counted))
+  } else if parcel.lines.any(line => line.short_grams is some(grams) and grams > 0) {
+    picked = state.picked_scales.get(number) else panic("a distribution keeps its scales")
+    rations = parcel.shares.map(share => share.rations(picked.schedule))
+    add(edit state, number, parcel.shares, parcel.shortfalls(rations))
+  }
 }
 
-// Gives each of the parcel's people their `shortfalls` from distribution `number`.
-fn set(edit state: State, number: Int, parcel: Parcel, take shortfalls: List<Amounts>) {
-  var change = Amounts()
-  for at, grams in take shortfalls {
-    share = parcel.shares[at]
+fn add(edit state: State, number: Int, shares: [Share], shortfalls: [Amounts]) {
+  for at, share in shares {
+    grams = shortfalls[at]
     if grams.is_empty() { continue }
-    scale.add(edit change, grams)
-    state.shortfalls.put((share.person, number), Shortfall { periods: share.periods, grams })
+    state.shortfalls.insert((share.person, number), Shortfall { periods: share.periods, grams })
   }
 
+  change_totals(edit state, number, shortfalls, sign: 1)
+}
+
+// Returns what each of them was short of.
+fn remove(edit state: State, number: Int, shares: [Share]) -> List<Amounts> {
+  var removed = List<Amounts>()
+  for share in shares {
+    key = (share.person, number)
+    shortfall = state.shortfalls.get(key) else panic("a top-up lists only people who are short")
+    removed.push(shortfall.grams)
+    state.shortfalls.remove(key)
+  }
+
+  change_totals(edit state, number, removed, sign: -1)
+  removed
+}
+
+fn change_totals(edit state: State, number: Int, shortfalls: [Amounts], sign: Int) {
+  var change = Amounts()
+  for grams in shortfalls { scale.add(edit change, grams) }
+
   for food, grams in change {
-    total = (state.short_totals.get((number, food)) else 0) + grams
-    state.short_totals.put((number, food), total)
+    key = (number, food)
+    remaining = (state.short_totals.get(key) else 0) + sign * grams
+    if remaining == 0 {
+      state.short_totals.remove(key)
+    } else {
+      state.short_totals.put(key, remaining)
+    }
   }
 }
 

@@ -96,6 +96,9 @@ pub fn State.open_distribution(self) -> Int? {
   if (try @distributions.get(latest)).is_open { latest } else { none }
 }
 
+// The distribution that this one tops up, if it's a top-up.
+pub fn State.top_up_of(self, number: Int) -> Int? { @distributions.get(number)?.top_up_of }
+
 // Whether any parcel has been handed over, or still may be.
 pub fn State.has_issued_days(self) -> Bool {
   @open_distribution() is not none or @parcels.all_by(it => it.distribution).limit(1).count() > 0
