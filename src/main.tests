@@ -1154,6 +1154,182 @@ test "a substitute counts against a shortfall for the grams that it replaces" {
   })
 }
 
+// Distribution 1 has left each of the three people of "a", and the one of "b", short by half.
+fn set_up_half_rations() -> TestClient {
+  admin = set_up_rice(1000, 24)
+  add_family(admin, "a", 3)
+  add_family(admin, "b", 1)
+  expect short_of_rice(collect(admin, open_through(admin, day(29)), ["a", "b"])) == [18_000, 6000]
+  admin
+}
+
+fn short_of_rice(receipts: [Reply]) -> List<Int> {
+  receipts.map(receipt => receipt.int_at("foods.0.short_grams"))
+}
+
+fn packages_of_rice(receipts: [Reply]) -> List<Int> {
+  receipts.map(receipt => receipt.int_at("foods.0.packages"))
+}
+
+test "two deliveries make up a cut between them, across a restart" {
+  with_server(() => {
+    admin = set_up_half_rations()
+    _ = adjust_stock(admin, "rice", 10)
+    given = collect(admin, top_up(admin, 1), ["a", "b"])
+    expect amounts(given[0]) == [18_000, 7500, 0, 8, -500]
+    expect amounts(given[1]) == [6000, 2500, 0, 2, 500]
+    expect short_of_rice(given) == [10_500, 3500]
+
+    kill()
+    start([])
+    expect short_total(admin, 1) == `{"rice":14000}` and short_total(admin, 2) == `{}`
+    _ = adjust_stock(admin, "rice", 100)
+    expect packages_of_rice(collect(admin, top_up(admin, 1), ["a", "b"])) == [10, 4]
+    for id in ["a-0", "a-1", "a-2", "b-0"] {
+      expect shortfalls(admin, id) == "[]"
+      expect admin.get("/people/{id}").json_at("carry_grams") == `{}`
+    }
+  })
+}
+
+test "a lapsed parcel changes no shortfall, and a top-up pays only its own distribution's" {
+  with_server(() => {
+    admin = set_up_rice(1000, 18)
+    for id in ["a", "b", "c"] { add_family(admin, id, 1) }
+    _ = collect(admin, open_through(admin, day(29)), ["a", "b"])
+    expect short_total(admin, 1) == `{"rice":12000}` and shortfalls(admin, "c-0") == "[]"
+
+    _ = admin.patch("/households/a", `{"priority":2}`)
+    expect adjust_stock(admin, "rice", 2).int_at("in_stock") == 8
+    opened = top_up(admin, 1)
+    expect totals(opened) == [2, 0, 8] and packages_of_rice(collect(admin, opened, ["a"])) == [2]
+    expect shortfalls(admin, "a-0") == rice_short(4000)
+    expect shortfalls(admin, "b-0") == rice_short(6000)
+
+    expect adjust_stock(admin, "rice", 12).int_at("in_stock") == 18
+    next_month = open_through(admin, day(59))
+    expect totals(next_month) == [2, 1, 18]
+    given = collect(admin, next_month, ["b", "c"])
+    expect amounts(given[0]) == [12_000, 6000, 0, 6, 0]
+    expect amounts(given[1]) == [24_000, 12_000, 0, 12, 0]
+    expect shortfalls(admin, "b-0")
+      == `[{"distribution":1,"grams":{"rice":6000}},{"distribution":3,"grams":{"rice":6000}}]`
+
+    _ = adjust_stock(admin, "rice", 100)
+    expect packages_of_rice(collect(admin, top_up(admin, 1), ["a", "b"])) == [4, 6]
+    expect hand_over(admin, 4, "c").status() == 404
+    expect admin.get("/people/a-0").text_at("covered_through") == day(29)
+    expect short_total(admin, 3) == `{"rice":18000}`
+  })
+}
+
+test "a top-up counts members who have left, and has empty parcels like any distribution" {
+  with_server(() => {
+    admin = set_up_rice(1000, 66)
+    for (id, size) in [("a", 9), ("b", 1), ("c", 1)] { add_family(admin, id, size, arrived: -10) }
+    _ = collect(admin, open_through(admin, day(19)), ["a", "b", "c"])
+    for id in ["a-0", "c-0"] { depart(admin, id, -1) }
+
+    _ = adjust_stock(admin, "rice", 4)
+    given = collect(admin, top_up(admin, 1), ["a", "b"])
+    expect amounts(given[0]) == [54_000, 3600, 0, 4, -400]
+    expect amounts(given[1]) == [6000, 400, 0, 0, 400]
+    for id in List.filled_by(9, i => "a-{i}") + ["b-0"] {
+      expect shortfalls(admin, id) == rice_short(5600)
+    }
+
+    expect hand_over(admin, 2, "c").status() == 404 and shortfalls(admin, "c-0") == rice_short(6000)
+  })
+}
+
+fn conflict(reply: Reply) -> Text {
+  expect reply.status() == 409
+  reply.text_at("error")
+}
+
+// Distribution 2 has to be a top-up.
+fn expect_wrong_top_ups_refused(admin: TestClient) {
+  preview = "/distributions/preview"
+  for body in [`{}`, `{"through":"2027-03-30","top_up_of":9}`] {
+    expect admin.post("/distributions", body).status() == 400
+  }
+
+  for query in ["", "?through=2027-03-30&top_up_of=9"] {
+    expect admin.get("{preview}{query}").status() == 400
+  }
+
+  for number in [9, 0, -1] {
+    expect top_up(admin, number).status() == 404
+    expect admin.get("{preview}?top_up_of={number}").status() == 404
+  }
+
+  expect conflict(top_up(admin, 2)) == "is_top_up"
+  expect conflict(admin.get("{preview}?top_up_of=2")) == "is_top_up"
+}
+
+test "a top-up's refusals come in order, and only a manager opens one" {
+  with_server(() => {
+    admin = set_up_half_rations()
+    for packages in [10, 100] {
+      _ = adjust_stock(admin, "rice", packages)
+      opened = top_up(admin, 1)
+      expect conflict(open_through(admin, day(59))) == "already_open"
+      _ = collect(admin, opened, ["a", "b"])
+    }
+
+    expect_wrong_top_ups_refused(admin)
+    expect conflict(top_up(hire(admin, "mo", "manager"), 1)) == "nothing_to_distribute"
+    for role in ["registrar", "distributor"] {
+      client = hire(admin, role, role)
+      expect client.get("/distributions/preview?top_up_of=1").int_at("parcels") == 0
+      expect top_up(client, 1).status() == 403
+    }
+
+    expect open_through(admin, day(59)).int_at("number") == 4
+    expect_wrong_top_ups_refused(admin)
+    for number in [1, 4] { expect conflict(top_up(admin, number)) == "already_open" }
+  })
+}
+
+test "two desks, a registrar and two managers at once make up no gram twice" {
+  set_time_limit(120s)
+  with_server(() => {
+    admin = set_up_half_rations()
+    _ = adjust_stock(admin, "rice", 100)
+    _ = top_up(admin, 1)
+    _ = simulate(only: [], () => tasks.map_index(5, i => match i {
+      0 | 1 => { _ = hand_over(admin, 2, "a") }
+      2 => move(admin, "a-0", "b")
+      3 => close(admin, 2)
+      else => { _ = top_up(admin, 1) }
+    }))
+
+    _ = top_up(admin, 1)  // in case the other manager's was refused
+    for id in ["a", "b"] { _ = hand_over(admin, 3, id) }
+    expect short_total(admin, 1) == `{}`
+    expect admin.get("/foods").json_at("foods.0").contains(`"in_stock":76,"reserved":0`)
+  })
+}
+
+fn top_up_a(client: TestClient) -> Reply {
+  _ = top_up(client.with_header("idempotency-key", "open"), 1)
+  hand_over(client.with_header("idempotency-key", "desk"), 2, "a")
+}
+
+test "whatever fails, a retry of a top-up makes up no gram twice" {
+  set_time_limit(120s)
+  with_server(() => {
+    admin = set_up_half_rations()
+    _ = adjust_stock(admin, "rice", 10)
+    _ = simulate(() => top_up_a(admin))
+
+    expect amounts(top_up_a(admin)) == [18_000, 7500, 0, 8, -500]
+    expect shortfalls(admin, "a-0") == rice_short(3500)
+      and short_total(admin, 1) == `{"rice":16500}`
+    expect admin.get("/foods").json_at("foods.0").contains(`"in_stock":2,"reserved":2`)
+  })
+}
+
 // The client still has the token that it was given.
 fn hire_and_remove(admin: TestClient, name: Str, role: Str) -> TestClient {
   id = add_account(admin, name, role)
@@ -1225,9 +1401,17 @@ fn set_up_team(name: Str) -> Customer {
     (distributor, "GET", "/distributions/NUMBER/receipts/h-NAME/print", ""),
     (manager, "POST", "/distributions/NUMBER/close", ""),
     (distributor, "GET", "/people/p-NAME", ""),
+    (manager, "POST", "/distributions", `{"through":"2027-03-31"}`),
+    (distributor, "POST", "/distributions/NUMBER/hand-overs", `{"household":"h-NAME"}`),
+    (manager, "POST", "/distributions/NUMBER/close", ""),
+    (manager, "POST", "/foods/rice-NAME/stock", `{"packages":3}`),
+    (manager, "GET", "/distributions/preview?top_up_of=NUMBER", ""),
+    (manager, "POST", "/distributions", `{"top_up_of":NUMBER}`),
+    (distributor, "POST", "/distributions/NUMBER/hand-overs", `{"household":"h-NAME"}`),
+    (manager, "POST", "/distributions/NUMBER/close", ""),
   ] {
     filled_path = path.replace("NAME", name).replace("NUMBER", number)
-    reply = client.call(method, filled_path, body.replace("NAME", name))
+    reply = client.call(method, filled_path, body.replace("NAME", name).replace("NUMBER", number))
     expect reply.status() < 300
     if path == "/distributions" { number = "{reply.int_at("number")}" }
   }
