@@ -6,6 +6,7 @@ import ./entitlement { Share }
 import ./food { Food }
 import ./parcel { Parcel }
 import ./person { Person }
+import ./shortfall { Shortfall }
 import ./state { max_members, State }
 
 pub fn is_everyone_housed(before: State, after: State) -> Bool {
@@ -135,6 +136,7 @@ pub fn check_change(before: State, after: State, edit tx: Tx) {
   })
 
   tx.guard_rule("only a hand-over changes covered days or carry", only_by_parcel)
+  check_shortfalls(handed_over, before, after, edit tx)
 
   // A person's `covered_through` stands for every day since rations began. An earlier start would
   // add days that count as covered, and a later one would drop days that are owed.
@@ -145,6 +147,73 @@ pub fn check_change(before: State, after: State, edit tx: Tx) {
     keeps_start,
     message: "The day on which rations began can't change once food is being handed out.",
   )
+}
+
+fn check_shortfalls(handed_over: [Parcel], before: State, after: State, edit tx: Tx) {
+  keeps_scales = after.picked_scales.all_changes(before.picked_scales, (_, was, now) => {
+    was is none and now?.schedule == after.schedule()
+  })
+
+  tx.guard_rule("a distribution keeps the rations that it was picked by", keeps_scales)
+
+  var listed = Set<(Text, Int)>()
+  for parcel in handed_over {
+    number = after.distributions.size()  // Only the latest can be open.
+    original = after.top_up_of(number) else number
+    keys = parcel.shares.map(share => (share.person, original))
+    listed.extend(keys)
+
+    var counted = Tally {}, left_short = Tally {}
+    for line in parcel.lines {
+      if original != number { counted.add(line.food, line.ration_grams) }
+      if line.short_grams is some(grams) { left_short.add(line.food, grams) }
+    }
+
+    tx.guard_rule(
+      "a receipt shows the shortfalls that its people had before and have after",
+      total_short(before, keys) == counted and total_short(after, keys) == left_short,
+    )
+  }
+
+  var unmatched = Map<(Int, Text), Int>()
+  only_by_parcel = after.shortfalls.all_changes(before.shortfalls, (key, was, now) => {
+    for food, grams in (was?.grams else Map()) {
+      unmatched.get_or_insert((key.1, food), 0) -= grams
+    }
+
+    for food, grams in (now?.grams else Map()) {
+      unmatched.get_or_insert((key.1, food), 0) += grams
+    }
+
+    listed.has(key) and never_grows(was, now)
+  })
+
+  tx.guard_rule("only a hand-over changes a shortfall, which never grows", only_by_parcel)
+
+  _ = after.short_totals.all_changes(before.short_totals, (key, was, now) => {
+    unmatched.get_or_insert(key, 0) -= (now else 0) - (was else 0)
+    true
+  })
+
+  tx.guard_rule(
+    "a distribution's total shortfall is its people's",
+    unmatched.all((_, grams) => grams == 0),
+  )
+}
+
+fn total_short(state: State, keys: [(Text, Int)]) -> Tally {
+  var total = Tally {}
+  for (_, shortfall) in state.shortfalls.get_all(keys) {
+    for food, grams in shortfall.grams { total.add(food, grams) }
+  }
+
+  total
+}
+
+fn never_grows(was: Shortfall?, now: Shortfall?) -> Bool {
+  (some(earlier), some(later)) = (was, now) else return true
+  later.periods == earlier.periods
+    and later.grams.all((food, grams) => grams <= (earlier.grams.get(food) else 0))
 }
 
 fn covers_new_days(share: Share, before: State, after: State) -> Bool {

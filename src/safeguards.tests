@@ -278,3 +278,71 @@ test "the first day of rations can be corrected until food is being handed out" 
     expect broken_by(before, state => state.scales.put(2, scale)) == ""
   }
 }
+
+// Ann and Bo's parcel is waiting. It has 1 kg of rice, and leaves each of them 1,100 g short.
+fn short_camp() -> State {
+  var state = new_camp()
+  state.people.put("bo", state.people.get("ann") else panic("she's there"))
+  state.change_food("rice", rice => { rice.in_stock = 1 })
+  open(edit state)
+  state
+}
+
+// Their top-up is waiting. It has another 1 kg, and leaves each of them 600 g short.
+fn topping_up() -> State {
+  var state = short_camp()
+  give(edit state)
+  close(edit state)
+  state.change_food("rice", rice => { rice.in_stock = 1 })
+  planned = plan.make(state, through: 4, today: 1, top_up_of: 1)
+  _ = distribution.open(edit state, planned, Moment.epoch()) catch _ { panic("none is open") }
+  state
+}
+
+fn give_latest(edit state: State) {
+  number = state.distributions.size()
+  _ = distribution.hand_over(edit state, number, "h", at_the_desk) catch _ { panic("it's waiting") }
+}
+
+// Keeps the distribution's total in step.
+fn add_shortfall(edit state: State, id: Str, grams: Int) {
+  expect state.shortfalls.update((id, 1), shortfall => { shortfall.grams["rice"] += grams })
+  expect state.short_totals.update((1, "rice"), total => { total += grams })
+}
+
+test "a hand-over leaves just the shortfall that its receipt shows" {
+  slip = each(-1, 0, 1)
+  broken = broken_by(each(short_camp(), topping_up()), state => {
+    give_latest(edit state)
+    add_shortfall(edit state, "ann", slip)
+  })
+
+  expect if slip == 0 { broken == "" } else { broken.contains("shows the shortfalls") }
+}
+
+test "a top-up counts just what its people were short of, and leaves none of them shorter" {
+  var stale = topping_up()
+  add_shortfall(edit stale, "ann", each(-1, 1))
+  expect broken_by(stale, give_latest).contains("shows the shortfalls")
+  expect broken_by(topping_up(), state => {
+    give_latest(edit state)
+    add_shortfall(edit state, "ann", 501)
+    add_shortfall(edit state, "bo", -501)
+  }).contains("never grows")
+}
+
+test "a top-up covers no days" {
+  expect broken_by(topping_up(), state => {
+    give_latest(edit state)
+    receive(edit state, 5, 5)
+  }).contains("covers no days")
+}
+
+test "shortfalls, their totals and the rations that they're split by can't be altered" {
+  before = topping_up()
+  expect broken_by(before, state => add_shortfall(edit state, "ann", -1))
+    .contains("only a hand-over")
+  expect broken_by(before, state => state.short_totals.remove((1, "rice")))
+    .contains("total shortfall")
+  expect broken_by(before, state => state.picked_scales.remove(1)).contains("picked by")
+}
