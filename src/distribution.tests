@@ -30,6 +30,7 @@ type Ledger {
   residents: Map<Text, Resident> = Map(),
   scales: Map<Int, List<Band>> = Map(),
   covered: Set<(Text, Int)> = Set(),
+  covered_by: Map<Int, List<(Text, Int)>> = Map(),  // the same entries, by distribution
   due_less_given: Map<Text, Int> = Map(),
   stock: Map<Text, Int> = Map(),
   priorities: Map<Text, Int> = Map(),
@@ -63,6 +64,32 @@ fn Ledger.owed_days(self, household: Str, through: Int) -> List<(Text, Int)> {
   owed.sorted()
 }
 
+// The days that a household's parcel in this plan would list.
+fn Ledger.listed_days(self, household: Str, planned: Plan) -> List<(Text, Int)> {
+  original = planned.top_up_of else return @owed_days(household, planned.through)
+  listed = (@covered_by.get(original) else return []).filter(((id, _)) => {
+    @residents[id].household == household and foods.any(food => @short.has((id, original, food)))
+  })
+
+  listed.sorted()
+}
+
+// The ration in this plan of each of a household's people, by person and food.
+fn Ledger.own_rations(self, household: Str, planned: Plan) -> Map<(Text, Text), Int> {
+  var rations = Map<(Text, Text), Int>()
+  for (id, day) in @listed_days(household, planned) {
+    for food in foods {
+      if planned.top_up_of is some(original) {
+        rations[(id, food)] = @short.get((id, original, food)) else 0
+      } else {
+        rations.get_or_insert((id, food), 0) += @daily_grams(id, day, food)
+      }
+    }
+  }
+
+  rations
+}
+
 fn Ledger.has_anyone_here(self, household: Str, today: Int) -> Bool {
   @residents.any(
     (_, each) => each.household == household and each.days_here.any(day => day >= today)
@@ -91,17 +118,18 @@ fn by_food(amount: fn(Text) -> Int) -> Map<Text, Int> {
   Map.of(foods, food => (food, amount(food)))
 }
 
-fn Ledger.need(self, household: Str, through: Int) -> Need {
-  owed = @owed_days(household, through)
+fn Ledger.need(self, household: Str, planned: Plan) -> Need {
+  (owed, own) = (@listed_days(household, planned), @own_rations(household, planned).entry_list())
   carriers = @residents.keys().filter(id => {
     last_here = @residents[id].days_here.keys().max() else panic("they arrived")
-    is_gone = @covered.any(((person, day)) => person == id and day >= last_here)
+    is_gone =
+      last_here < final_day and @covered.any(((person, day)) => person == id and day >= last_here)
     @residents[id].household == household and (is_gone or owed.any(((person, _)) => person == id))
   })
 
   Need {
     household,
-    ration: by_food(food => owed.sum(((id, day)) => @daily_grams(id, day, food))),
+    ration: by_food(food => own.filter(each => each.key.1 == food).sum(each => each.value)),
     carry: by_food(food => carriers.sum(id => @carry.get((id, food)) else 0)),
     due: by_food(_ => 0),
   }
@@ -114,14 +142,14 @@ fn share_out(edit group: [Need], food: Str, supplied: Int, toward: Str) {
   }
 }
 
-// Shares the stock as NOTES.md says, among all the households that are owed days.
-fn Ledger.needs(self, through: Int, today: Int) -> List<Need> {
-  owing = households.filter(id => @has_anyone_here(id, today) and @owed_days(id, through) != [])
+// Shares the stock as NOTES.md says, among all the households that are owed days or a top-up.
+fn Ledger.needs(self, planned: Plan, today: Int) -> List<Need> {
+  owing = households.filter(id => @has_anyone_here(id, today) and @listed_days(id, planned) != [])
   var needs = List<Need>(), left = Map<Text, Int>()
   for at, food in foods { left[food] = @stock[food] * package_sizes[at] }
 
   for priority in 1..=2 {
-    var group = owing.filter(id => @priorities[id] == priority).map(id => @need(id, through))
+    var group = owing.filter(id => @priorities[id] == priority).map(id => @need(id, planned))
     var free = by_food(food => max(left[food] - group.sum(need => need.carry[food]), 0))
     var missing = by_food(food => group.sum(need => need.ration[food]))
     for food in foods {
@@ -187,28 +215,27 @@ fn Ledger.split_shortfalls(edit self, number: Int, parcel: Parcel) {
       extra = if ration > 0 { min(spare, 1) } else { 0 }
       spare -= extra
       part = short * ration / line.ration_grams + extra
-      if part > 0 { @short[(ids[at], number, line.food)] = part }
+      expect part <= ration
+      @short[(ids[at], number, line.food)] = part
     }
   }
+
+  @short.retain((_, part) => part > 0)
 }
 
 fn Ledger.check_plan(self, planned: Plan, today: Int) {
-  owing = households.count(
-    id => @has_anyone_here(id, today) and not @owed_days(id, planned.through).is_empty()
-  )
+  owing =
+    households.count(id => @has_anyone_here(id, today) and not @listed_days(id, planned).is_empty())
   expect owing == planned.parcels.size + planned.summary.deferred_households
 
-  needs = @needs(planned.through, today)
+  needs = @needs(planned, today)
   for (household, parcel) in planned.parcels {
     need = needs.first_where(each => each.household == household) else panic("it's owed days")
     expect by_food(food => grams(parcel, food).1) == need.due and need.is_supplied
     for line in parcel.lines { expect line.short_grams == need.short[line.food] }
 
-    owed = @owed_days(household, planned.through)
-    expect days_in(parcel) == owed
-    for food in foods {
-      expect grams(parcel, food).0 == owed.sum(((id, day)) => @daily_grams(id, day, food))
-    }
+    expect days_in(parcel) == @listed_days(household, planned)
+    expect by_food(food => grams(parcel, food).0) == need.ration
   }
 
   with_packages = planned.parcels.filter(each => each.1.lines.any(line => line.packages > 0))
@@ -317,23 +344,26 @@ fn World.move(edit self, id: Text, to: Str, today: Int) {
   }
 }
 
-fn World.reopen(edit self, through: Int, today: Int) {
+fn World.reopen(edit self, through: Int, today: Int, top_up_of: Int? = none) {
   if @state.open_distribution() is some(number) {
     @saving(world => close(edit world.state, number))
   }
 
-  planned = plan.make(@state, through, today)
+  planned = plan.make(@state, through, today, top_up_of)
   @ledger.check_plan(planned, today)
   if planned.parcels.is_empty() { return }
   @saving(world => { _ = open(edit world.state, planned, Moment.epoch()) })
 
   @ledger.picked.clear()
-  for (id, day) in households.flat_map(household => @ledger.owed_days(household, through)) {
-    for food in foods {
-      daily = @ledger.daily_grams(id, day, food)
-      @ledger.picked.get_or_insert((id, food), 0) += daily
-    }
+  for household in households {
+    own = @ledger.own_rations(household, planned)
+    for key, ration in own { @ledger.picked[key] = ration }
   }
+}
+
+fn World.top_up(edit self, number: Int, today: Int) {
+  original = @state.distributions.get(number) else panic("it was opened")
+  @reopen(original.through, today, top_up_of: number)
 }
 
 fn World.collect(edit self, household: Str) {
@@ -343,12 +373,16 @@ fn World.collect(edit self, household: Str) {
   record = HandOver { at: Moment.epoch(), by: "di" }
   @saving(world => { _ = hand_over(edit world.state, number, household, record) })
 
-  for entry in days_in(parcel) {
-    expect not @ledger.covered.has(entry)
-    @ledger.covered.add(entry)
+  original = @state.top_up_of(number) else number
+  if original == number {
+    for entry in days_in(parcel) {
+      expect not @ledger.covered.has(entry)
+      @ledger.covered.add(entry)
+      @ledger.covered_by.get_or_insert(number, []).push(entry)
+    }
   }
 
-  @ledger.split_shortfalls(number, parcel)
+  @ledger.split_shortfalls(original, parcel)
 
   // A food may have no line because its people's carries cancel out, and those are pooled too.
   for food in foods {
@@ -435,7 +469,16 @@ test "through any history, each day is covered once and no gram is lost" (seed: 
   run_history(seed)
 }
 
+test "through any history with top-ups, no gram is made up twice or lost" (seed: u32) {
+  set_time_limit(120s)
+  run_history(seed, has_top_ups: true)
+}
+
 test "a history that a long random run once failed on" { run_history(2_156_415_202) }
+
+test "a history in which a top-up leaves alone the carry of a member who isn't short" {
+  run_history(170, has_top_ups: true)
+}
 
 test "two people's carries of wheat cancel out, in a parcel that has no line for it" {
   var world = new_world(1)
@@ -458,7 +501,7 @@ test "two people's carries of wheat cancel out, in a parcel that has no line for
   expect world.state.people.get("p0")?.carry == Map<Text, Int>()
 }
 
-fn run_history(seed: u32) {
+fn run_history(seed: u32, has_top_ups: Bool = false) {
   var world = new_world(seed)
   for step in 0..100 {
     match world.rng.below(20) {
@@ -466,6 +509,10 @@ fn run_history(seed: u32) {
       1 => world.set_scale(max(world.any_day(), first_day))
       2 | 3 => world.deliver(world.pick(["maize", "rice", "wheat"]), world.rng.below(25))
       4 => world.deliver("oil", world.rng.below(9000))
+      6 | 7 if has_top_ups and not world.ledger.short.is_empty() => {
+        (_, number, _) = world.ledger.short.keys()[world.rng.below(world.ledger.short.size)]
+        world.top_up(number, today: first_day + step / 2)
+      }
       5..=7 => world.reopen(first_day + step / 2 + world.rng.below(8), today: first_day + step / 2)
       8..=13 => world.change_someone()
       else => world.collect(world.pick(households))
@@ -490,6 +537,34 @@ fn run_history(seed: u32) {
   }
 
   world.check_balances()
+  if has_top_ups { world.top_up_everything() }
+}
+
+// Oil comes by the gram and has no substitute. So once every cut is made up, the oil that has left
+// the warehouse is just the rations of the days that were covered.
+fn World.top_up_everything(edit self) {
+  for number in @ledger.covered_by.keys() {
+    @top_up(number, today: first_day)
+    for id in households { @collect(id) }
+    @check_balances()
+  }
+
+  var rations = 0, given = 0
+  for ((number, _), parcel) in @state.parcels.all().to_list() {
+    if parcel.hand_over is none { continue }
+    for line in parcel.lines.filter(each => each.food == "oil") {
+      if @state.top_up_of(number) is none { rations += line.ration_grams }
+      given += line.packages
+    }
+  }
+
+  // A household whose people all left before the first day can't collect.
+  uncollected = @ledger.short.entry_list().filter(each => {
+    each.key.2 == "oil"
+      and not @ledger.has_anyone_here(@ledger.residents[each.key.0].household, first_day)
+  })
+
+  expect given + uncollected.sum(each => each.value) == rations
 }
 
 type Meanwhile = arrival | delivery | new_rations | hand_overs
