@@ -13,10 +13,14 @@ import ./state { database }
 
 pub fn add_routes(edit router: http.Router<Text>) {
   router.read("GET /distributions/:number/picking-list", picking_list)
-  router.write("POST /distributions/:number/hand-overs", hand_over)
   router.read("GET /distributions/:number/receipts/:household", find_receipt)
   router.read("GET /distributions/:number/receipts/:household/print", print_receipt)
   router.read("GET /households/:id/receipts", list_receipts)
+
+  // This can record a shortfall of every food for each of 10,000 people.
+  router.with(http.Options { cpu: 30s, memory: 2 << 30 }, group => {
+    group.write("POST /distributions/:number/hand-overs", hand_over)
+  })
 }
 
 type Status = waiting | handed_over | lapsed

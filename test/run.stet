@@ -1,6 +1,6 @@
-// Takes a large camp through two distributions on the built server, and kills it along the way.
-// This starts in an empty folder, with the program's path in PROGRAM, a free port in PORT, and its
-// address in URL.
+// Takes a large camp through distributions and top-ups on the built server, and kills it on the
+// way. This starts in an empty folder, with the program's path in PROGRAM, a free port in PORT, and
+// its address in URL.
 import exec
 import json { Json }
 import settings
@@ -17,7 +17,14 @@ const many_foods = 150
 
 data Session is Json { token: Text }
 data Newcomer is Json { id: Text, born: Text }
-data Line is Json { packages: Int, carried_forward_grams: Int }
+
+data Line is Json {
+  carried_in_grams: Int,
+  packages: Int,
+  carried_forward_grams: Int,
+  short_grams: Int,
+}
+
 data Receipt is Json { foods: List<Line> }
 data Food is Json { in_stock: Int, reserved: Int }
 data Foods is Json { foods: List<Food> }
@@ -103,6 +110,48 @@ fn set_rations_of_many_foods(api: web.Client, from: Date) {
   send(api, "PUT", "/rations/{from.text()}", json.object().put("bands", bands).finish())
 }
 
+data Distribution is Json { number: Int, short_grams: Map<Text, Int> }
+
+fn open_top_up(api: web.Client, original: Int) -> Int {
+  body = json.object().put("top_up_of", original).finish()
+  api.post_json<Distribution>("/distributions", body).number
+}
+
+// The rice that distribution 1 lacked arrives.
+fn top_up_everyone(api: web.Client, short_grams: Int) {
+  if api.get_json<Distribution>("/distributions/1").short_grams["rice"] != short_grams {
+    panic("the total shortfall doesn't match the receipts")
+  }
+
+  send(api, "POST", "/foods/rice/stock", `{"packages":500000}`)
+  number = open_top_up(api, 1)
+  lines = tasks.map_index(households, 32, household => {
+    collection = json.object().put("household", "h{household}").finish()
+    api.post_json<Receipt>("/distributions/{number}/hand-overs", collection).foods[0]
+  })
+
+  send(api, "POST", "/distributions/{number}/close", "")
+  if lines.sum(line => line.packages * 1000 + line.carried_forward_grams - line.carried_in_grams)
+        != short_grams
+      or not api.get_json<Distribution>("/distributions/1").short_grams.is_empty() {
+    panic("the top-up didn't make up just the shortfall")
+  }
+}
+
+// It's left short of each of the many foods, which is the most that a hand-over has to record.
+fn top_up_largest_household(api: web.Client, through: Date) {
+  body = json.object().put("through", "{through}").finish()
+  original = api.post_json<Distribution>("/distributions", body).number
+  send(api, "POST", "/distributions/{original}/hand-overs", `{"household":"h0"}`)
+  closed = api.post_json<Distribution>("/distributions/{original}/close", `{}`)
+  if closed.short_grams.size != many_foods { panic("a shortfall was lost") }
+
+  send(api, "POST", "/distributions/{open_top_up(api, original)}/hand-overs", `{"household":"h0"}`)
+  if not api.get_json<Distribution>("/distributions/{original}").short_grams.is_empty() {
+    panic("a shortfall wasn't made up")
+  }
+}
+
 fn main() {
   url = settings.url("URL") else panic("URL isn't set")
   var api = web.Client { site: web.site(url) }, server = start()
@@ -154,6 +203,10 @@ fn main() {
   if receipt.foods[..many_foods].any(line => line.packages != household_size) {
     panic("a parcel of a large distribution was lost in part")
   }
+
+  send(api, "POST", "/distributions/2/close", "")
+  top_up_everyone(api, lines.sum(line => line.short_grams))
+  top_up_largest_household(api, next_day.plus_days(1) else panic("that's a date"))
 
   move_full_households(api, today)
   if exec.stop(server, :term, 10s) is not :exited(0) { panic("the server didn't stop cleanly") }
