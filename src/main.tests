@@ -1330,6 +1330,63 @@ test "whatever fails, a retry of a top-up makes up no gram twice" {
   })
 }
 
+// The last build without shortfalls saved this. It opened the distribution of `set_up_half_rations`
+// on 2027-01-08, and handed over only to "a".
+const earlier_data = embed "../test/before-shortfalls/"
+
+test "parcels that were picked before shortfalls were kept leave none, and keep their receipts" {
+  paths = earlier_data.map(((name, _)) => "data/{name}")
+  files = List.filled_by(paths.size, i => (paths[i][..], earlier_data[i].1))
+
+  // Tests use a faster password hash, so the saved admin can't log in.
+  scenarios.run(
+    main,
+    settings: ["ADMIN_NAME=next", "ADMIN_PASSWORD=next password"],
+    files: files,
+    () => {
+      admin = log_in("next")
+      dates = `"days":30,"dates":[{"first":"2027-01-08","last":"2027-02-06"}]`
+      expect admin.get("/distributions/1/receipts/a").body
+        == [
+          `{"distribution":1,"household":"a","handed_over_at":"2027-01-08T07:18:52.302Z",`,
+          `"handed_over_by":"m066489c49e45e030002ac1b2f2fafceb",`,
+          `"covered":[{"person":"a-0",DATES},{"person":"a-1",DATES},{"person":"a-2",DATES}],`,
+          `"foods":[{"food":"rice","ration_grams":36000,"due_grams":18000,"carried_in_grams":0,`,
+          `"packages":18,"package_grams":1000,"carried_forward_grams":0}]}`,
+        ].join("").replace("DATES", dates)
+      expect admin.get("/distributions/1/receipts/a/print").body == """
+        Receipt for household a
+        Distribution 1, handed over on 2027-01-08
+
+        Person  From        Through
+        a-0     2027-01-08  2027-02-06
+        a-1     2027-01-08  2027-02-06
+        a-2     2027-01-08  2027-02-06
+
+        Food   Ration      Due  Carried in     Received  Carried on
+        rice  36000 g  18000 g         0 g  18 x 1000 g         0 g
+
+        "Due" is what the stock allowed. Grams that are carried on are added to
+        your next parcel, or taken from it if they have a minus sign.
+
+        """
+
+      given = hand_over(admin, 1, "b")
+      expect packages_of_rice([given]) == [6] and not given.contains("short_grams")
+      people = ["a-0", "a-1", "a-2", "b-0"]
+      for id in people { expect shortfalls(admin, id) == "[]" }
+      close(admin, 1)
+
+      _ = adjust_stock(admin, "rice", 24)
+      expect conflict(top_up(admin, 1)) == "nothing_to_distribute"
+      _ = collect(admin, open_through(admin, "2027-03-08"), ["a", "b"])
+      for id in people {
+        expect shortfalls(admin, id) == `[{"distribution":2,"grams":{"rice":6000}}]`
+      }
+    },
+  )
+}
+
 // The client still has the token that it was given.
 fn hire_and_remove(admin: TestClient, name: Str, role: Str) -> TestClient {
   id = add_account(admin, name, role)

@@ -1,0 +1,2 @@
+
+129981907 6810 16 2 4720
