@@ -72,6 +72,10 @@ spec fn only_picks(before: State, after: State, number: Int) -> Bool {
 // its packages out of stock. It finds people by id, so it doesn't matter if they have moved since
 // the parcel was picked.
 pub fn hand_over(edit state: State, number: Int, household: Str, record: HandOver) -> Parcel {
+  claim if (old state).distributions.row(number)?.top_up_of is not none {
+    covers_the_same_days(old state, state)
+  }
+
   var parcel = error.found(state.parcels.get((number, household)))
   if parcel.hand_over is some(earlier) {
     fail error.conflict("it was handed over at {earlier.at}", code: "already_handed_over")
@@ -109,6 +113,12 @@ pub fn hand_over(edit state: State, number: Int, household: Str, record: HandOve
   parcel.hand_over = record
   state.parcels.put((number, household), parcel)
   parcel
+}
+
+spec fn covers_the_same_days(before: State, after: State) -> Bool {
+  every id: Text {
+    after.people.row(id)?.covered_through == before.people.row(id)?.covered_through
+  }
 }
 
 spec fn only_covers_more(before: State, after: State) -> Bool {

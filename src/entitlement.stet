@@ -90,9 +90,38 @@ pub fn of_household(state: State, schedule: Schedule, household: Str, through: D
 
 // In a top-up, the ration is what the members are still short of from the `original` distribution.
 pub fn of_shortfalls(state: State, household: Str, original: Int) -> Entitlement {
+  // It lists each member who is short, once and with the original's dates, and nobody else.
+  claim every share in result.shares {
+    state.people.row(share.person)?.household == household
+      and state.shortfalls.row((share.person, original))?.periods == share.periods
+  }
+
+  claim every id: Text {
+    if state.people.row(id)?.household == household
+        and state.shortfalls.row((id, original)) is not none {
+      result.shares.any(share => share.person == id)
+    }
+  }
+
+  claim result.shares.all_distinct(share => share.person)
+  claim every food: Text {
+    scale.grams_of(result.rations, food)
+      == result.shares.sum(share => still_short(state, share.person, original, food))
+  }
+
   var owed = Entitlement {}
   members = state.members(household)
-  for (id, person) in members {
+  for at, (id, person) in members {
+    invariant every share in owed.shares {
+      any i in 0..at { members[i].0 == share.person }
+    }
+
+    invariant every i in 0..at {
+      if state.shortfalls.row((members[i].0, original)) is not none {
+        owed.shares.any(share => share.person == members[i].0)
+      }
+    }
+
     if state.shortfalls.get((id, original)) is some(shortfall) {
       owed.shares.push(Share { person: id, periods: shortfall.periods })
       scale.add(edit owed.rations, shortfall.grams)
@@ -103,6 +132,11 @@ pub fn of_shortfalls(state: State, household: Str, original: Int) -> Entitlement
   }
 
   owed
+}
+
+spec fn still_short(state: State, id: Text, original: Int, food: Str) -> Int {
+  shortfall = state.shortfalls.row((id, original)) else return 0
+  scale.grams_of(shortfall.grams, food)
 }
 
 fn Entitlement.take_carry_if_gone(edit self, id: Str, person: Person) {

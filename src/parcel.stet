@@ -32,6 +32,10 @@ pub spec fn packages_in(lines: [Line], food: Str) -> Int {
   lines.sum(line => if line.food == food { line.packages } else { 0 })
 }
 
+spec fn short_in(lines: [Line], food: Str) -> Int {
+  lines.sum(line => if line.food == food { line.short_grams else 0 } else { 0 })
+}
+
 spec fn left_over_in(lines: [Line], food: Str) -> Int {
   lines.sum(line => if line.food == food {
     line.carried_in + line.due_grams - line.packages * line.package_grams
@@ -110,13 +114,31 @@ pub fn Parcel.carries(self) -> List<Amounts> {
 pub fn Parcel.shortfalls(self, rations: [Amounts]) -> List<Amounts> {
   claim result.size == rations.size
 
+  // Between them, they are short of just what the lines show.
+  claim every id: Text {
+    result.sum(own => scale.grams_of(own, id)) == short_in(@lines, id)
+  }
+
+  claim every i in 0..rations.size {
+    every _, grams in result[i] { grams > 0 }
+  }
+
   var shortfalls = List.filled(rations.size, Amounts())
-  for line in @lines {
+  for done, line in @lines {
+    invariant every id: Text {
+      shortfalls.sum(own => scale.grams_of(own, id)) == short_in(@lines[..done], id)
+    }
+
     short = line.short_grams else continue
     if short == 0 { continue }
     parts = rounding.split_by_ration(short, rations.map(own => scale.grams_of(own, line.food)))
     for at, grams in parts {
-      if grams != 0 { shortfalls[at][line.food] = grams }
+      invariant every id: Text {
+        shortfalls.sum(own => scale.grams_of(own, id))
+          == short_in(@lines[..done], id) + if id == line.food { parts[..at].sum() } else { 0 }
+      }
+
+      if grams != 0 { shortfalls[at].get_or_insert(line.food, 0) += grams }
     }
   }
 

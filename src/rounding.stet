@@ -159,13 +159,23 @@ pub fn split_evenly(grams: Int, people: Int) -> List<Int> {
 pub fn split_by_ration(grams: Size, rations: [Int]) -> List<Int> {
   require rations.all(ration => ration >= 0) and 1 <= grams <= rations.sum()
   claim result.size == rations.size and result.sum() == grams
+  claim every i in 0..rations.size {
+    (result[i] - 1) * rations.sum() <= rations[i] * grams < (result[i] + 1) * rations.sum()
+  }
 
   // Nobody is short of more than their own ration.
   claim every i in 0..rations.size { 0 <= result[i] <= rations[i] }
 
   var parts = shortage.in_proportion(rations, grams)
   var spare = grams - parts.sum()
+  spec rounded = parts
+  proof spare_grams_have_takers(rations, parts, grams, rations.sum())
   for at, ration in rations {
+    invariant parts.sum() + spare == grams and 0 <= spare <= rations[at..].count(each => each > 0)
+    invariant spare <= grams - rounded.sum()
+    invariant every i in at..rations.size { parts[i] == rounded[i] }
+    invariant every i in 0..at { rounded[i] <= parts[i] <= min(rounded[i] + 1, rations[i]) }
+
     if spare > 0 and ration > 0 {
       parts[at] += 1
       spare -= 1
@@ -173,4 +183,16 @@ pub fn split_by_ration(grams: Size, rations: [Int]) -> List<Int> {
   }
 
   parts
+}
+
+// Rounding down loses under a gram for each person who has a ration, and nothing for the others.
+proof fn spare_grams_have_takers(rations: [Int], parts: [Int], grams: Int, total: Int) {
+  require parts.size == rations.size and total >= 1 and rations.all(ration => ration >= 0)
+  require every i in 0..rations.size { rations[i] * grams < (parts[i] + 1) * total }
+  claim rations.sum() * grams <= (parts.sum() + rations.count(each => each > 0)) * total
+
+  if not rations.is_empty() {
+    last = rations.size - 1
+    spare_grams_have_takers(rations[..last], parts[..last], grams, total)
+  }
 }

@@ -97,6 +97,11 @@ pub fn supply_group(
       == min(scale.grams_of(rations, id), free_grams(old stock, carry, id))
   }
 
+  // What a food supplies itself is never counted as unmet.
+  claim every id, grams in result.unmet {
+    0 < grams <= scale.grams_of(rations, id) - own_grams(result.supplies, id)
+  }
+
   // No gram is promised twice, and all that isn't used goes on to the next group.
   claim every id: Text { stock.has(id) == (old stock).has(id) }
   claim every id, grams in old stock {
@@ -115,6 +120,10 @@ pub fn supply_group(
     invariant is_what_remains(available, stock, carry, supplies)
     invariant are_for_rations(supplies, foods, rations, stock)
     invariant supplies.all(supply => supply.in_place_of is none)
+    invariant every supply in supplies {
+      supply.supplied_grams == min(supply.ration_grams, free_grams(stock, carry, supply.food))
+    }
+
     invariant every each: Text { used_grams(supplies, each) == own_grams(supplies, each) }
     invariant every each: Text {
       own_grams(supplies, each)
@@ -138,13 +147,18 @@ pub fn supply_group(
     invariant is_what_remains(available, stock, carry, supplies)
     invariant are_for_rations(supplies, foods, rations, stock)
     invariant every each: Text { own_grams(supplies, each) == own_grams(own_supplies, each) }
+    invariant every each, grams in unmet {
+      0 < grams <= scale.grams_of(rations, each) - own_grams(own_supplies, each)
+    }
 
     prove own.ration_food() == own.food and rations.get(own.food) == own.ration_grams
+    prove own.supplied_grams == own_grams(own_supplies, own.food)
     var missing = own.ration_grams - own.supplied_grams
     for substitute in foods[own.food].substitutes {
       invariant is_what_remains(available, stock, carry, supplies)
       invariant are_for_rations(supplies, foods, rations, stock)
       invariant every each: Text { own_grams(supplies, each) == own_grams(own_supplies, each) }
+      invariant missing <= own.ration_grams - own.supplied_grams
 
       (replaced, grams) = make_up(missing, substitute.grams_per_kg, available[substitute.food])
       if grams == 0 { continue }
