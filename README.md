@@ -3,9 +3,10 @@
 An HTTP service that works out food rations person by person and day by day, so that families who
 split, reunite or move keep their proper share.
 
-Registrars record who is in each household. Managers keep the stock, set rations by age and open
-distributions. Distribution staff work from a picking list, and give each household a receipt. The
-choices that the spec left open are in [NOTES.md](NOTES.md).
+Registrars record who is in each household. Managers keep the stock, set rations by age, open
+distributions, and top up those that were cut when the food comes late. Distribution staff work from
+a picking list, and give each household a receipt. The choices that the spec left open are in
+[NOTES.md](NOTES.md).
 
 ## Running it
 
@@ -54,13 +55,14 @@ In another shell, this takes a household from its arrival to its receipt. An adm
 | manager | `PUT /foods/:id` | `package_grams`, `substitutes`: each a `food` and `grams_per_kg` |
 | manager | `POST /foods/:id/stock` | `packages`, which is negative for a loss |
 | manager | `PUT /rations/:from`, `DELETE /rations/:from` | `bands`: each `from_months` and daily `grams` by food |
-| manager | `POST /distributions` | `through`, the last day to cover |
+| manager | `POST /distributions` | Either `through`, the last day to cover, or `top_up_of`, the number of an ordinary distribution |
 | manager | `POST /distributions/:number/close` | Lets uncollected parcels lapse |
 | distributor | `POST /distributions/:number/hand-overs` | `household`. The reply is its receipt |
 | all staff | `GET /households/:id?through=DATE` | Members, uncovered days and their rations, by default through today |
-| all staff | `GET /households`*, `/people/:id`, `/foods`, `/rations` | |
-| all staff | `GET /distributions/preview?through=DATE` | Each group's cuts and the packages, without opening anything |
-| all staff | `GET /distributions`*, `/distributions/:number` | |
+| all staff | `GET /people/:id` | Their record, with their `shortfalls` by distribution |
+| all staff | `GET /households`*, `/foods`, `/rations` | |
+| all staff | `GET /distributions/preview?through=DATE`, or `?top_up_of=NUMBER` | Each group's cuts and the packages, without opening anything |
+| all staff | `GET /distributions`*, `/distributions/:number` | `short_grams` is what its people are still short of, by food |
 | all staff | `GET /distributions/:number/picking-list`* | Total packages, and each household's. A parcel with no `items` is handed over too, which covers its days and carries its grams forward |
 | all staff | `GET /distributions/:number/receipts/:household` | Add `/print` for plain text |
 | all staff | `GET /households/:id/receipts`* | |
@@ -72,13 +74,18 @@ that the family can collect their share. The reply lists them after the people n
 Nothing else takes anyone along, so **if a departure is recorded only after the family has moved, a
 registrar has to move that person too.**
 
+Each food on a receipt shows `short_grams`, the part of its ration that went unmet. **Only a top-up
+makes that up.** Its receipt has `top_up_of`, an empty `covered`, and `topped_up`, which lists the
+people whose shortfalls it counts, with their dates from the original.
+
 A refusal looks like `{"error":"already_handed_over","message":"…"}`, and saves nothing. A write that
 is repeated with the same `idempotency-key` header is done once.
 
 The data is held in memory and synced to disk before each reply. With six foods, a distribution for
 100,000 people opens in about a second, and its parcels add about 10 MB, collected or not. The most
 that has been tried is a million people in 200,000 households, which took 5 seconds and 1.6 GB.
-Opening one may use up to 2 GB and 30 seconds.
+A top-up opens about as fast, and with all of that million short, the service took 1.9 GB. Opening a
+distribution or handing a parcel over may use up to 2 GB and 30 seconds.
 
 ## Limits
 
@@ -86,6 +93,12 @@ Opening one may use up to 2 GB and 30 seconds.
   their first ration.
 - Lapsed parcels are kept for good, and in memory. Reopening daily for 100,000 people adds about
   3.6 GB a year.
+- Parcels that were picked before top-ups were added leave no shortfall, even if they are handed over
+  later. Their cuts can't be made up, and their receipts have no `short_grams`.
+- Shortfalls are kept in memory until they are made up. One that is too small for a package stays
+  on record unless another household of its group gets a package in the same top-up.
+- Other writes wait for a hand-over. For a household of 10,000 that is short of six foods, it takes
+  0.2 seconds, and with 150 foods, 3 seconds.
 - Carry stays in its own food. Grams of one that is never stocked again stay on record, unpaid.
 - Packages that are too large for every household of a group can stay on the shelf. Four 25 kg sacks
   do if ten households are each due 10 kg.
@@ -99,18 +112,18 @@ change, which is refused if it fails. The proofs are about calls that return, an
 - Proved: no route makes a covered day uncovered again, or opens a distribution while one is open.
   A person's uncovered days are exactly those on which they were here and that come after their
   last covered day, each listed once. A move changes neither their days nor their carry.
-- Checked: a hand-over lists nobody twice, no day twice and no day that was covered before. Nothing
-  else changes covered days.
+- Checked: a hand-over lists nobody twice, and covers no day twice and no day that was covered before.
+  Nothing else changes covered days.
 
 **2. No day is lost.**
-- Proved: a household's entitlement lists each member who has uncovered days, with just those days.
+- Proved: a household's ordinary entitlement lists each member who has uncovered days, with just those.
   A departure changes only the end of the latest stay, and a return adds only the days from its
   date. Recording the days that were picked for a person settles those and no others since rations
   began, even after departures, returns and corrections. No route leaves anyone in a household that
   doesn't exist. If a planned parcel shows any ration, at least a gram of something is due in it.
   A group that gets no package gets no parcel.
-- Checked: a hand-over skips no day that is owed, and the day that rations began stays fixed once
-  food is being handed out.
+- Checked: an ordinary hand-over skips no day that is owed, and the day that rations began stays fixed
+  once food is being handed out.
 - Only tested: that a household for which nothing is left gets no parcel, and that a parcel has its
   household's days.
 
@@ -129,7 +142,7 @@ change, which is refused if it fails. The proofs are about calls that return, an
 **4. A group is cut evenly.**
 - Proved, for every plan: all parcels of one priority are due the same fraction of each ration,
   rounded down to the gram, and the same goes for each substitute. So no household is due less than
-  one in its group that needs no more of anything.
+  one in its group that needs no more of anything. This includes top-ups, whose rations are shortfalls.
 - Proved, for the stock and carry that a group is given: a food's own ration is cut no deeper than
   they call for, no gram is supplied twice, and what is left goes on to the next group. One
   substitute replaces as much as it can, at its rate and within what is available.
@@ -168,6 +181,26 @@ change, which is refused if it fails. The proofs are about calls that return, an
 - Only tested: that an admin can remove anyone but themselves, that whoever is removed has no way in
   even after a restart, and that one is left when admins remove each other at once.
 
+**10. No gram is made up twice or lost.**
+- Proved, for the amounts of one food: what its own stock supplies is never counted as unmet. A
+  household's shortfall is its part of what is unmet, rounded up, and with its part of what was met,
+  is its whole ration. Splitting it gives each person their proportion to within a gram, and never
+  more than their own ration.
+- Proved: the shortfalls that are worked out for a parcel's people add up to what its lines show. In
+  a top-up, a household's entitlement lists just its members who are short, once each and with the
+  dates stored for them, and its ration is the sum of their shortfalls.
+- Checked: a receipt shows the total shortfall that its people have after it, and a top-up's ration is
+  the total that they had before. Nothing but a hand-over changes a shortfall, none ever grows, and a
+  distribution's total moves with its people's.
+- Only tested: exactly how much of a group's ration is unmet, that a plan puts the right shortfall on
+  each line, that the split uses the rations as picked, who gets the spare grams, and that each
+  person's part is stored for them, with the original's dates.
+
+**11. A top-up changes no covered day and no earlier receipt.**
+- Proved: handing over a top-up's parcel changes nobody's covered days. Rule 6 covers earlier parcels.
+- Checked: nobody's covered days change while a top-up is open.
+- Only tested: that data from before top-ups opens, and shows the same receipts.
+
 Races, crashes and disk faults are only tested, and so is that valid requests are accepted. Long
 random histories are compared with a plain ledger that has an entry for each person and day, and
-works out each cut, substitute and carry for itself.
+works out each cut, substitute, carry and shortfall for itself.
