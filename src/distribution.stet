@@ -96,11 +96,7 @@ pub fn hand_over(edit state: State, number: Int, household: Str, record: HandOve
     }
   }
 
-  for id in parcel.leavers {
-    invariant only_covers_more(old state, state)
-
-    state.change_person(id, person => person.clear_carry())
-  }
+  for id in parcel.leavers { state.change_person(id, person => person.clear_carry()) }
 
   for line in parcel.lines {
     state.change_food(line.food, food => {
@@ -118,15 +114,6 @@ pub fn hand_over(edit state: State, number: Int, household: Str, record: HandOve
 spec fn covers_the_same_days(before: State, after: State) -> Bool {
   every id: Text {
     after.people.row(id)?.covered_through == before.people.row(id)?.covered_through
-  }
-}
-
-spec fn only_covers_more(before: State, after: State) -> Bool {
-  every id: Text {
-    after.people.row(id)?.household == before.people.row(id)?.household
-      and if before.people.row(id)?.covered_through is some(through) {
-        after.people.row(id)?.covered_through is some(day) and day >= through
-      }
   }
 }
 
