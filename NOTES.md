@@ -2,7 +2,10 @@
 
 ## Open questions
 
-None.
+- Should a late parcel be exempt from rule 4? Its ticket works it out for the household alone, but
+  doesn't lift the spec's rule that a priority group is cut evenly, so the rule is kept. A late
+  household takes its group's cut even if more food has come, and is refused if the free stock can't
+  match its group's share of some food. With a priority that has no parcel yet, it gets what is free.
 
 ## Rules that must always hold
 
@@ -22,6 +25,8 @@ None.
     shortfall, is exactly the ration that was picked. No gram is made up twice or lost, however
     people move.
 11. A top-up never changes which days are covered, or any earlier receipt.
+12. A household has at most one parcel in a distribution, and adding one never changes another parcel
+    or any receipt.
 
 ## Other rules
 
@@ -57,8 +62,8 @@ Rations and stock
 - A food's package size can change only while none is in stock. Reserved stock can't be written off.
 
 Distributions
-- One is open at a time, and it must end less than 365 days from today. To include people who arrived
-  since it opened, close it and open another.
+- One is open at a time, and it must end less than 365 days from today. People who join a household
+  that already has a parcel in it wait for the next.
 - Opening one gets 409 `try_again` if foods, stock or rations changed, or a person was removed,
   while it was being planned.
 - Missed days don't expire. They are owed at the next distribution, and take any cut that it has.
@@ -86,6 +91,22 @@ Distributions
   waits for its next parcel.
 - Parcels are kept for good, even those that lapsed.
 
+Late parcels
+- A manager can add a parcel to an open, ordinary distribution for any household that has none in it,
+  even one that was deferred.
+- It's for the members' uncovered days up to the distribution's `through`, by the rations that it opened
+  with. It uses the stock that isn't reserved, and today's priority and substitutes. It's never empty.
+- It leaves out anyone whose days or carry are in a parcel that is still waiting (rules 1 to 3). Any
+  other days of theirs stay uncovered. Once that parcel is handed over, they count like anyone else.
+- If the distribution's parcels of the same priority have a ration of a food, the same fraction of its
+  own goes unmet, counting substitutes (rule 4). That includes collected parcels and other late ones.
+- It counts in `total_packages`, and in the plan's `parcels` and `packages`. The plan's `groups` and
+  `deferred_households` stay as at the opening.
+- Refusals come in this order: 404 for no such distribution, 400 `no_such_household`, and 409 for
+  `closed`, `is_top_up`, `already_has_parcel`, `rations_not_kept` if it was opened before top-ups
+  existed, `nothing_to_distribute` if there would be no package, and `uneven_cut` if the household
+  would be cut deeper than its group.
+
 Shortfalls
 - A parcel's shortfall of a food is its ration times the fraction of its group's ration that went
   unmet, rounded up to the gram. Substitutes count for the grams that they replace. Rounding to
@@ -93,7 +114,8 @@ Shortfalls
 - At hand-over, it's split among the receipt's people in proportion to their own rations of that food,
   as picked, rounded down. Spare grams go one each, in order of id, to those with such a ration.
 - Each person's shortfalls are kept by distribution. They follow the person, and don't expire. A
-  lapsed parcel leaves none.
+  lapsed parcel leaves none. If two parcels of one distribution leave someone short, those add up,
+  and a top-up lists the dates of both.
 - Shortfalls are shown oldest first, without zeros or settled entries. Of the replies that show a
   person, only `GET /people/:id` has them. Every reply that shows a distribution has its total.
 
