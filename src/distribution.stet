@@ -3,6 +3,7 @@
 // counting the same day, or the same shortfall.
 import error
 import ./days { Day }
+import ./entitlement
 import ./parcel { HandOver, Parcel }
 import ./plan { Plan, Summary }
 import ./shortfall
@@ -68,6 +69,48 @@ spec fn only_picks(before: State, after: State, number: Int) -> Bool {
   }
 }
 
+// Picks a parcel for a household that has none in the open distribution.
+pub fn add_parcel(edit state: State, number: Int, household: Str, today: Day) -> Parcel {
+  var distribution = error.found(state.distributions.get(number))
+  priority = state.households.get(household)?.priority
+    else fail error.bad_request("no household has that id", code: "no_such_household")
+
+  require_open(state, number)
+  if distribution.top_up_of is not none {
+    fail error.conflict("a parcel can't be added to a top-up", code: "is_top_up")
+  }
+
+  if state.parcels.has((number, household)) {
+    fail error.conflict("that household already has a parcel in it", code: "already_has_parcel")
+  }
+
+  picked = state.picked_scales.get(number)
+    else fail error.conflict("its rations weren't kept, so open another", code: "rations_not_kept")
+
+  if not state.has_anyone_here(household, today) { fail no_package() }
+  owed = entitlement.of_household(state, picked.schedule, household, distribution.through)
+  parcel = plan.late_parcel(state, household, priority, owed) else fail no_package()
+
+  distribution.summary.count_late_parcel(parcel)
+  state.distributions.put(number, distribution)
+  state.parcels.insert((number, household), parcel)
+  for line in parcel.lines {
+    state.change_food(line.food, food => { food.reserved += line.packages })
+  }
+
+  parcel
+}
+
+fn no_package() -> error.Error {
+  error.conflict("that household would get no package", code: "nothing_to_distribute")
+}
+
+fn require_open(state: State, number: Int) {
+  if state.open_distribution() != number {
+    fail error.conflict("that distribution is closed", code: "closed")
+  }
+}
+
 // Covers the parcel's days unless it's a top-up, records its rounding and its shortfalls, and takes
 // its packages out of stock. It finds people by id, so it doesn't matter if they have moved since
 // the parcel was picked.
@@ -81,9 +124,7 @@ pub fn hand_over(edit state: State, number: Int, household: Str, record: HandOve
     fail error.conflict("it was handed over at {earlier.at}", code: "already_handed_over")
   }
 
-  if state.open_distribution() != number {
-    fail error.conflict("that distribution is closed", code: "closed")
-  }
+  require_open(state, number)
 
   is_top_up = state.top_up_of(number) is not none
   for at, carry in parcel.carries() {

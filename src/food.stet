@@ -16,3 +16,7 @@ pub data Food {
   reserved: Packages = 0,  // those of `in_stock` that are in parcels waiting to be handed over
   substitutes: List<Substitute> = [],  // in order of preference
 } where reserved <= in_stock
+
+pub fn Food.unreserved(self) -> Food {
+  Food { ..self, in_stock: @in_stock - @reserved, reserved: 0 }
+}

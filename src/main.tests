@@ -1330,6 +1330,209 @@ test "whatever fails, a retry of a top-up makes up no gram twice" {
   })
 }
 
+fn add_parcel(client: TestClient, number: Int, household: Str) -> Reply {
+  client.post("/distributions/{number}/parcels", json.object().put("household", household).finish())
+}
+
+// Distribution 1 is open through day 29, with a parcel for the four people of "a".
+fn set_up_open(rice_packages: Int) -> TestClient {
+  admin = set_up_rice(1000, rice_packages)
+  add_family(admin, "a", 4)
+  expect open_through(admin, day(29)).status() == 201
+  admin
+}
+
+// The packages of the first food that are in stock, and those that are reserved.
+fn stock_of(client: TestClient) -> (Int, Int) {
+  shown = client.get("/foods")
+  (shown.int_at("foods.0.in_stock"), shown.int_at("foods.0.reserved"))
+}
+
+// Runs of days, as a receipt shows them.
+fn dates_of(runs: [(Int, Int)]) -> Text {
+  shown = runs.map(
+    ((first, last)) => json.object().put("first", day(first)).put("last", day(last)).finish()
+  )
+  "[{shown.join(",")}]"
+}
+
+fn set_priority(client: TestClient, household: Str, priority: Int) {
+  body = json.object().put("priority", priority).finish()
+  expect client.patch("/households/{household}", body).status() == 200
+}
+
+test "a late family is added to the picking list, and collects like any other" {
+  with_server(() => {
+    admin = set_up_open(100)
+    groups = admin.get("/distributions/1").json_at("plan.groups")
+    add_family(admin, "b", 3)
+    added = add_parcel(hire(admin, "mo", "manager"), 1, "b")
+    expect added.status() == 201
+    expect added.body
+      == `{"household":"b","priority":1,"status":"waiting","items":[{"food":"rice","package_grams":1000,"packages":36}]}`
+
+    kill()
+    start([])
+    list = admin.get("/distributions/1/picking-list")
+    expect list.int_at("parcels.0.items.0.packages") == 48
+      and list.json_at("parcels.1") == added.body
+    expect list.json_at("total_packages") == `{"rice":84}` and stock_of(admin) == (100, 84)
+    shown = admin.get("/distributions/1")
+    expect totals(shown) == [2, 0, 84]
+    expect shown.json_at("plan.groups") == groups and shown.int_at("plan.groups.0.households") == 1
+
+    given = collect(admin, shown, ["a", "b"])[1]
+    expect stock_of(admin) == (16, 0) and given.int_at("covered.size") == 3
+    for i in 0..3 {
+      expect given.json_at("covered.{i}.dates") == dates_of([(0, 29)])
+    }
+
+    _ = adjust_stock(admin, "rice", 100)
+    expect packages_of_rice(collect(admin, open_through(admin, day(59)), ["a", "b"])) == [48, 36]
+  })
+}
+
+test "late parcels go by the rations that their distribution opened with" {
+  with_server(() => {
+    admin = set_up_open(100)
+    first = hand_over(admin, 1, "a")
+    bands = `{"bands":[{"from_months":0,"grams":{"rice":500}}]}`
+    expect admin.put("/rations/{day(10)}", bands).status() == 200
+    for (id, arrived) in [("b", -1), ("c", 1)] {
+      add_family(admin, id, 1, arrived)
+      expect add_parcel(admin, 1, id).status() == 201
+    }
+
+    expect amounts(hand_over(admin, 1, "b")) == [12_400, 12_400, 0, 12, 400]
+    expect amounts(hand_over(admin, 1, "c")) == [11_600, 11_600, 0, 12, -400]
+    expect admin.get("/distributions/1/picking-list").int_at("total_packages.rice") == 72
+    expect admin.get("/distributions/1/receipts/a").body == first.body
+  })
+}
+
+test "a late parcel holds its people and its packages until it lapses" {
+  with_server(() => {
+    admin = set_up_open(100)
+    add_family(admin, "b", 3)
+    _ = add_parcel(admin, 1, "b")
+    expect conflict(admin.delete("/people/b-0")) == "in_a_parcel"
+    expect conflict(adjust_stock(admin, "rice", -17)) == "reserved"
+
+    _ = hand_over(admin, 1, "a")
+    close(admin, 1)
+    expect admin.get("/distributions/1/picking-list").text_at("parcels.1.status") == "lapsed"
+    expect stock_of(admin) == (52, 0)
+    _ = adjust_stock(admin, "rice", 100)
+    expect packages_of_rice(collect(admin, open_through(admin, day(59)), ["a", "b"])) == [48, 72]
+  })
+}
+
+fn let_maize_replace_rice(client: TestClient, packages: Int) {
+  add_food(client, "maize", 500, packages)
+  rice = `{"package_grams":1000,"substitutes":[{"food":"maize","grams_per_kg":1250}]}`
+  expect client.put("/foods/rice", rice).status() == 200
+}
+
+test "a late parcel has substitutes and shortfalls, and is topped up, but none joins a top-up" {
+  with_server(() => {
+    admin = set_up_rice(1000, 0)
+    let_maize_replace_rice(admin, 200)
+    add_food(admin, "oil", 900, 0)
+    bands = `{"bands":[{"from_months":0,"grams":{"rice":400,"oil":30}}]}`
+    expect admin.put("/rations/{day(-90)}", bands).status() == 200
+    add_family(admin, "a", 4)
+    opened = open_through(admin, day(29))
+    expect opened.json_at("plan.packages") == `{"maize":120}`
+
+    add_family(admin, "b", 1)
+    expect add_parcel(admin, 1, "b").json_at("items")
+      == `[{"food":"maize","package_grams":500,"packages":30}]`
+    given = collect(admin, opened, ["a", "b"])[1]
+    expect [1, 2].map(i => given.text_at("foods.{i}.food")) == ["oil", "rice"]
+    expect [1, 2].map(i => given.int_at("foods.{i}.short_grams")) == [900, 0]
+    expect short_total(admin, 1) == `{"oil":4500}`
+
+    _ = adjust_stock(admin, "oil", 5)
+    topping_up = top_up(admin, 1)
+    expect conflict(add_parcel(admin, 2, "b")) == "is_top_up"
+    expect collect(admin, topping_up, ["a", "b"]).map(oil => oil.int_at("foods.0.packages"))
+      == [4, 1]
+    expect conflict(add_parcel(admin, 2, "b")) == "closed"
+  })
+}
+
+test "a late household gets the last of the rice, and the next keeps its days" {
+  with_server(() => {
+    admin = set_up_open(60)
+    add_family(admin, "b", 2)
+    set_priority(admin, "b", 2)
+    expect add_parcel(admin, 1, "b").int_at("priority") == 2
+    expect amounts(hand_over(admin, 1, "b")) == [24_000, 12_000, 0, 12, 0]
+    for id in ["b-0", "b-1"] { expect shortfalls(admin, id) == rice_short(6000) }
+
+    add_family(admin, "c", 1)
+    set_priority(admin, "c", 3)
+    expect conflict(add_parcel(admin, 1, "c")) == "nothing_to_distribute"
+    expect_to_keep_days(admin, "c")
+  })
+}
+
+fn come_back(client: TestClient, person: Text, household: Str, on: Int) {
+  people: List<Text> = [person]
+  body = json.object().put("people", people).put("household", household).put("on", day(on))
+  expect client.post("/returns", body.finish()).status() == 200
+}
+
+test "someone who returns after the opening brings their carry to a late parcel" {
+  with_server(() => {
+    admin = set_up_rice(1000, 100)
+    add_family(admin, "a", 4)
+    add_family(admin, "b", 1, arrived: -10)
+    expect amounts(collect(admin, open_through(admin, day(-5)), ["b"])[0])
+      == [2400, 2400, 0, 2, 400]
+    depart(admin, "b-0", -5)
+    _ = open_through(admin, day(29))
+
+    come_back(admin, "b-0", "b", -1)
+    expect add_parcel(admin, 2, "b").status() == 201
+    given = hand_over(admin, 2, "b")
+    expect given.json_at("covered.0.dates") == dates_of([(-1, 29)])
+    expect amounts(given) == [12_400, 12_400, 400, 13, -200]
+  })
+}
+
+test "a late parcel's refusals come in order and save nothing, and only a manager adds one" {
+  with_server(() => {
+    admin = set_up_open(100)
+    list = admin.get("/distributions/1/picking-list").body
+    add_family(admin, "b", 1)
+    add_household(admin, "e", 1)
+    add_family(admin, "gone", 1, arrived: -10)
+    depart(admin, "gone-0", -1)
+
+    for role in ["registrar", "distributor"] {
+      expect add_parcel(hire(admin, role, role), 1, "b").status() == 403
+    }
+
+    expect add_parcel(anonymous(), 1, "b").status() == 401
+    for id in ["b", "nobody"] { expect add_parcel(admin, 9, id).status() == 404 }
+    unknown = add_parcel(admin, 1, "nobody")
+    expect unknown.status() == 400 and unknown.text_at("error") == "no_such_household"
+    for id in ["e", "gone"] {
+      expect conflict(add_parcel(admin, 1, id)) == "nothing_to_distribute"
+    }
+
+    expect conflict(add_parcel(admin, 1, "a")) == "already_has_parcel"
+    expect admin.get("/distributions/1/picking-list").body == list and stock_of(admin) == (100, 48)
+
+    _ = hand_over(admin, 1, "a")
+    expect conflict(add_parcel(admin, 1, "a")) == "already_has_parcel"
+    close(admin, 1)
+    for id in ["a", "b"] { expect conflict(add_parcel(admin, 1, id)) == "closed" }
+    expect add_parcel(admin, 1, "nobody").body == unknown.body
+  })
+}
+
 // The last build without shortfalls saved this. It opened the distribution of `set_up_half_rations`
 // on 2027-01-08, and handed over only to "a".
 const earlier_data = embed "../test/before-shortfalls/"
@@ -1452,6 +1655,10 @@ fn set_up_team(name: Str) -> Customer {
     (manager, "DELETE", "/rations/2027-03-03", ""),
     (manager, "GET", "/distributions/preview?through=2027-03-02", ""),
     (manager, "POST", "/distributions", `{"through":"2027-03-02"}`),
+    (registrar, "POST", "/households", `{"id":"late-NAME","priority":3}`),
+    (registrar, "POST", "/births", `{"id":"d-NAME","household":"late-NAME","born":"2027-02-28"}`),
+    (manager, "POST", "/foods/rice-NAME/stock", `{"packages":1}`),
+    (manager, "POST", "/distributions/NUMBER/parcels", `{"household":"late-NAME"}`),
     (distributor, "GET", "/distributions/NUMBER/picking-list", ""),
     (distributor, "POST", "/distributions/NUMBER/hand-overs", `{"household":"h-NAME"}`),
     (distributor, "GET", "/distributions/NUMBER/receipts/h-NAME", ""),
@@ -1479,7 +1686,7 @@ fn set_up_team(name: Str) -> Customer {
 
   own_account = "/login /logout /password"
   registering = "/households/* /people/* /arrivals /births /moves /departures /returns"
-  planning = "/distributions /distributions/:number/close"
+  planning = "/distributions /distributions/:number/parcels /distributions/:number/close"
   Customer {
     people: [admin, registrar, manager, distributor],
     refused: [

@@ -1,9 +1,10 @@
-// The routes that distribution staff use.
+// The routes for picking lists, hand-overs and receipts.
 import error
 import json { Json }
 import server/http { Created, Reply, Request, Response, SignedIn }
 import server/verbs { Verbs }
-import ./access { Distributor }
+import ./access { Distributor, Manager }
+import ./days
 import ./distribution { Distribution }
 import ./ids { HouseholdId }
 import ./paging { Paging }
@@ -17,8 +18,9 @@ pub fn add_routes(edit router: http.Router<Text>) {
   router.read("GET /distributions/:number/receipts/:household/print", print_receipt)
   router.read("GET /households/:id/receipts", list_receipts)
 
-  // This can record a shortfall of every food for each of 10,000 people.
+  // These can work out a ration or a shortfall of every food for each of 10,000 people.
   router.with(http.Options { cpu: 30s, memory: 2 << 30 }, group => {
+    group.write("POST /distributions/:number/parcels", add_parcel)
     group.write("POST /distributions/:number/hand-overs", hand_over)
   })
 }
@@ -62,6 +64,16 @@ fn pick(distribution: Distribution, household: Str, parcel: Parcel) -> Pick {
   }
 
   Pick { household, priority: parcel.priority, status, items }
+}
+
+data NewParcel is Json { household: HouseholdId }
+
+fn add_parcel(by: Manager, request: Request, number: Int, new: NewParcel) -> Response {
+  database.write(request, by.caller, (state, tx) => {
+    parcel = distribution.add_parcel(edit state, number, new.household, days.today(tx.now))
+    added_to = state.distributions.get(number) else panic("it just got a parcel")
+    Created(pick(added_to, new.household, parcel)).respond()
+  })
 }
 
 data Collection is Json { household: HouseholdId }

@@ -22,6 +22,16 @@ pub data Summary is Json {
   packages: Map<Text, Int>,
 }
 
+pub fn Summary.count_late_parcel(edit self, parcel: Parcel) {
+  @parcels += 1
+  for line in parcel.lines {
+    if line.packages > 0 { @packages.get_or_insert(line.food, 0) += line.packages }
+  }
+
+  // It may have a food that no other parcel does, and totals are shown in order of id.
+  @packages = Map.of(@packages.keys().sorted(), id => (id, @packages[id]))
+}
+
 // What must not change between making a plan and saving it. Registrars can keep working meanwhile,
 // since what they record counts as coming just after the distribution opened.
 data Basis {
@@ -166,6 +176,16 @@ pub fn make(state: State, through: Day, today: Day, top_up_of: Int? = none) -> P
 
   Allocation { summary, parcels } = allocate(recipients, Map.of_pairs(basis.foods))
   Plan { through, top_up_of, summary, parcels, basis }
+}
+
+// A parcel for one household, from the stock that isn't reserved. It's none if it has no package.
+pub fn late_parcel(state: State, household: Str, priority: Int, take owed: Entitlement) -> Parcel? {
+  if owed.shares.is_empty() { return none }
+
+  free = Map.of(state.foods.all().to_list(), ((id, food)) => (id, food.unreserved()))
+  allocation = allocate([Recipient { household, priority, owed }], free)
+  (_, parcel) = try allocation.parcels.first()
+  parcel
 }
 
 fn allocate(take recipients: List<Recipient>, foods: Map<Text, Food>) -> Allocation {

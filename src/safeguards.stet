@@ -6,6 +6,7 @@ import ./entitlement { Share }
 import ./food { Food }
 import ./parcel { Parcel }
 import ./person { Person }
+import ./plan { Summary }
 import ./shortfall { Shortfall }
 import ./state { max_members, State }
 
@@ -14,22 +15,32 @@ pub fn is_everyone_housed(before: State, after: State) -> Bool {
     and after.households.all_changes(before.households, (id, _, _) => after.households.has(id))
 }
 
-// A distribution opens when none is open, and then the only change to it is that it closes.
+// A distribution opens when none is open. Then its totals can change while it's open, and it
+// closes.
 pub fn opens_one_at_a_time(before: State, after: State) -> Bool {
   was_open = before.open_distribution()
   next = before.distributions.size() + 1
   after.distributions.all_changes(before.distributions, (number, was, now) => match (was, now) {
     (none, some(opened)) => was_open is none and number == next and opened.is_open
-    (some(opened), some(closed)) => closed == Distribution { ..opened, is_open: false }
+    (some(opened), some(changed)) => changed == Distribution { ..opened, is_open: false }
+      or (opened.is_open and differs_only_in_totals(opened, changed))
     (_, none) => false
   })
 }
 
-// A parcel is picked as its distribution opens, and then the only change to it is its hand-over.
+fn differs_only_in_totals(was: Distribution, now: Distribution) -> Bool {
+  summary = Summary { ..was.summary, parcels: now.summary.parcels, packages: now.summary.packages }
+  now == Distribution { ..was, summary }
+}
+
+// A parcel is picked as its distribution opens, or is added to an open one that isn't a top-up.
+// Then the only change to it is its hand-over.
 pub fn changes_parcels_once(before: State, after: State) -> Bool {
   (was_open, now_open) = (before.open_distribution(), after.open_distribution())
   after.parcels.all_changes(before.parcels, ((number, _), was, now) => match (was, now) {
-    (none, some(picked)) => was_open is none and now_open == number and picked.hand_over is none
+    (none, some(picked)) => now_open == number
+      and picked.hand_over is none
+      and (was_open is none or (was_open == number and before.top_up_of(number) is none))
     (some(picked), some(given)) => was_open == number
       and picked == Parcel { ..given, hand_over: none }
     (_, none) => false
@@ -61,7 +72,7 @@ pub fn check_change(before: State, after: State, edit tx: Tx) {
     people,
     foods: _,
     scales: _,
-    distributions,
+    distributions: _,
     parcels,
     picked_scales: _,
     shortfalls: _,
@@ -81,10 +92,11 @@ pub fn check_change(before: State, after: State, edit tx: Tx) {
     message: "A household can't have over 10,000 members.",
   )
 
-  var handed_over = List<Parcel>(), packages_picked = Tally {}
+  var handed_over = List<Parcel>(), packages_picked = Tally {}, parcels_picked = 0
   _ = parcels.all_changes(before.parcels, (_, _, now) => {
     parcel = now else return true
     if parcel.hand_over is none {
+      parcels_picked += 1
       for line in parcel.lines { packages_picked.add(line.food, line.packages) }
     } else {
       handed_over.push(parcel)
@@ -125,10 +137,7 @@ pub fn check_change(before: State, after: State, edit tx: Tx) {
     reserves_what_is_waiting(packages_picked, handed_over, before, after),
   )
 
-  has_true_totals = distributions.all_changes(before.distributions, (_, was, now) => {
-    was is not none or now?.summary.packages == packages_picked.by_food
-  })
-
+  has_true_totals = counts_what_is_picked(parcels_picked, packages_picked, before, after)
   tx.guard_rule("a picking list's totals are those of its parcels", has_true_totals)
 
   only_by_parcel = people.all_changes(before.people, (id, was, now) => {
@@ -295,6 +304,19 @@ fn reserves_what_is_waiting(
   }
 
   change_in_foods(before, after, food => food.reserved) == change
+}
+
+// Only the open distribution can get parcels, or have its totals changed.
+fn counts_what_is_picked(parcels: Int, packages: Tally, before: State, after: State) -> Bool {
+  var counted = 0
+  has_packages = after.distributions.all_changes(before.distributions, (_, was, now) => {
+    counted += (now?.summary.parcels else 0) - (was?.summary.parcels else 0)
+    var total = copy packages
+    for food, earlier in (was?.summary.packages else Map()) { total.add(food, earlier) }
+    now?.summary.packages == total.by_food
+  })
+
+  has_packages and counted == parcels
 }
 
 fn change_in_foods(before: State, after: State, amount: fn(Food) -> Int) -> Tally {

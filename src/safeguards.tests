@@ -78,12 +78,42 @@ test "a distribution is only ever closed, and not altered, removed or opened aga
   expect broken_by(lapsed, state => state.distributions.put(1, first)).contains("at a time")
 }
 
-test "parcels are picked only as their distribution opens" {
+// Gives the latest distribution another parcel, and leaves its totals alone.
+fn slip_in_parcel(edit state: State) {
   picked = camp().parcels.get((1, "h")) else panic("it was picked")
+  state.parcels.put((state.distributions.size(), "g"), picked)
+  state.change_food("rice", rice => {
+    rice.in_stock += 2
+    rice.reserved += 2
+  })
+}
+
+test "no parcel is added to a closed distribution or a top-up, or without being counted" {
+  var lapsed = camp()
+  close(edit lapsed)
+  expect broken_by(each(lapsed, topping_up()), slip_in_parcel).contains("never changes")
+  expect broken_by(camp(), slip_in_parcel).contains("totals")
+}
+
+// Adds a parcel for Cy, who has just arrived, and then alters the distribution.
+fn broken_by_adding(spoil: fn(edit Distribution)) -> Text {
+  broken_by(camp(), state => {
+    state.households.put("g", Household { priority: 1 })
+    state.people.put("cy", Person("g", born: 0, arrived: 0) catch _ { panic("that's in order") })
+    _ = distribution.add_parcel(edit state, 1, "g", today: 1) catch _ { panic("there is rice") }
+    expect state.distributions.update(1, opened => spoil(edit opened))
+  })
+}
+
+test "a late parcel moves its distribution's totals by what it holds, and nothing else there" {
+  expect broken_by_adding(_ => {}) == ""
+  expect broken_by_adding(opened => { opened.summary.parcels += 1 }).contains("totals")
+  expect broken_by_adding(opened => { opened.summary.packages["rice"] -= 1 }).contains("totals")
+  expect broken_by_adding(opened => opened.summary.groups.clear()).contains("at a time")
+  expect broken_by_adding(opened => { opened.is_open = false }).contains("at a time")
   expect broken_by(camp(), state => {
-    state.parcels.put((1, "g"), picked)
-    state.change_food("rice", rice => { rice.reserved += 2 })
-  }).contains("never changes")
+    _ = state.distributions.update(1, opened => { opened.summary.packages["rice"] += 1 })
+  }).contains("totals")
 }
 
 type Step = opening | giving | closing
