@@ -88,7 +88,11 @@ pub fn add_parcel(edit state: State, number: Int, household: Str, today: Day) ->
     else fail error.conflict("its rations weren't kept, so open another", code: "rations_not_kept")
 
   if not state.has_anyone_here(household, today) { fail no_package() }
-  owed = entitlement.of_household(state, picked.schedule, household, distribution.through)
+
+  // A waiting parcel already has its people's carry and their earliest days. It may yet lapse, and
+  // days are covered in order, so any later ones have to wait for it.
+  left_out = state.waiting_elsewhere(number, household)
+  owed = entitlement.of_household(state, picked.schedule, household, distribution.through, left_out)
   parcel = plan.late_parcel(state, household, priority, owed) else fail no_package()
 
   distribution.summary.count_late_parcel(parcel)

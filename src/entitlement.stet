@@ -30,8 +30,15 @@ pub data Entitlement {
 }
 
 // Covers the days up to `through`, from the first on which there was a ration.
-pub fn of_household(state: State, schedule: Schedule, household: Str, through: Day) -> Entitlement {
-  // It lists each member who has uncovered days, with just those days, and nobody else.
+pub fn of_household(
+  state: State,
+  schedule: Schedule,
+  household: Str,
+  through: Day,
+  left_out: Set<Text> = Set(),
+) -> Entitlement {
+  // Apart from those who are left out, it lists each member who has uncovered days, with just those
+  // days, and nobody else.
   claim if schedule.first() is some((first, _)) and first <= through {
     every share in result.shares {
       state.people.row(share.person) is some(person)
@@ -47,7 +54,8 @@ pub fn of_household(state: State, schedule: Schedule, household: Str, through: D
       every day in first..=through {
         if state.people.row(id) is some(person)
             and person.household == household
-            and person.is_owed(day) {
+            and person.is_owed(day)
+            and not left_out.has(id) {
           result.shares.any(share => share.person == id)
         }
       }
@@ -55,6 +63,8 @@ pub fn of_household(state: State, schedule: Schedule, household: Str, through: D
   }
 
   claim result.shares.all_distinct(share => share.person)
+  claim every share in result.shares { not left_out.has(share.person) }
+  claim every id in result.leavers { not left_out.has(id) }
 
   var owed = Entitlement {}
   (first, _) = schedule.first() else return owed
@@ -68,10 +78,13 @@ pub fn of_household(state: State, schedule: Schedule, household: Str, through: D
 
     invariant every i in 0..at {
       every day in first..=through {
-        if members[i].1.is_owed(day) { owed.shares.any(share => share.person == members[i].0) }
+        if members[i].1.is_owed(day) and not left_out.has(members[i].0) {
+          owed.shares.any(share => share.person == members[i].0)
+        }
       }
     }
 
+    if left_out.has(id) { continue }
     periods = person.uncovered(Period { first, last: through })
     for period in periods {
       scale.add_rations(edit owed.rations, schedule, person.born, period)

@@ -1533,6 +1533,65 @@ test "a late parcel's refusals come in order and save nothing, and only a manage
   })
 }
 
+test "someone who moves to a late household isn't given their days twice, and loses none" {
+  order = each("", "a", "b", "a b", "b a").words().list()
+  with_server(() => {
+    admin = set_up_open(100)
+    add_family(admin, "b", 1)
+    add_household(admin, "e", 1)
+    move(admin, "a-0", "e")
+    expect conflict(add_parcel(admin, 1, "e")) == "nothing_to_distribute"
+    move(admin, "a-0", "b")
+    expect add_parcel(admin, 1, "b").int_at("items.0.packages") == 12
+
+    // The same goes for someone who moves out of a late parcel.
+    move(admin, "b-0", "e")
+    expect conflict(add_parcel(admin, 1, "e")) == "nothing_to_distribute"
+
+    _ = collect(admin, admin.get("/distributions/1"), order)
+    for (now_in, picked_in) in [("b", "a"), ("e", "b")] {
+      expect admin.get("/households/{now_in}?through={day(29)}").json_at("ration_grams")
+        == if order.has(picked_in) { `{}` } else { `{"rice":12000}` }
+    }
+  })
+}
+
+test "days that follow those of a waiting parcel can be added once it's handed over" {
+  with_server(() => {
+    admin = set_up_rice(1000, 100)
+    add_family(admin, "a", 2, arrived: -10)
+    depart(admin, "a-0", -6)
+    _ = open_through(admin, day(29))
+    add_household(admin, "b", 1)
+    come_back(admin, "a-0", "b", 0)
+    expect conflict(add_parcel(admin, 1, "b")) == "nothing_to_distribute"
+
+    expect hand_over(admin, 1, "a").json_at("covered.0.dates") == dates_of([(-10, -6)])
+    expect add_parcel(admin, 1, "b").status() == 201
+    expect hand_over(admin, 1, "b").json_at("covered.0.dates") == dates_of([(0, 29)])
+  })
+}
+
+test "carry that a waiting parcel took over from someone who left isn't counted again" {
+  (has_returned, order) = (each(false, true), each("a b", "b a").words().list())
+  with_server(() => {
+    admin = set_up_rice(1000, 100)
+    add_family(admin, "a", 2, arrived: -10)
+    expect amounts(collect(admin, open_through(admin, day(-8)), ["a"])[0])
+      == [2400, 2400, 0, 2, 400]
+    depart(admin, "a-0", -8)
+    opened = open_through(admin, day(29))
+
+    add_family(admin, "b", 1)
+    if has_returned { come_back(admin, "a-0", "b", 0) } else { move(admin, "a-0", "b") }
+    expect add_parcel(admin, 2, "b").status() == 201
+    _ = collect(admin, opened, order)
+    expect amounts(admin.get("/distributions/2/receipts/a")) == [14_800, 14_800, 400, 15, 200]
+    expect amounts(admin.get("/distributions/2/receipts/b")) == [12_000, 12_000, 0, 12, 0]
+    expect admin.get("/people/a-0").text_at("covered_through") == day(-8)
+  })
+}
+
 // The last build without shortfalls saved this. It opened the distribution of `set_up_half_rations`
 // on 2027-01-08, and handed over only to "a".
 const earlier_data = embed "../test/before-shortfalls/"

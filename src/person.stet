@@ -86,6 +86,9 @@ pub fn Person.move_to(edit self, household: Str, today: Day) {
   @household = household
 }
 
+// Every household that they have been in.
+pub fn Person.households(self) -> List<Text> { @moves.map(move => move.from) + [@household] }
+
 // Ends their latest stay, or corrects its end. They are still owed their days up to `last`.
 pub fn Person.leave(edit self, last: Day) {
   spec arrived = (old self).latest_arrival()

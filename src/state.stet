@@ -107,10 +107,20 @@ pub fn State.has_issued_days(self) -> Bool {
 // The parcel may be that of a household which they have since moved out of.
 pub fn State.is_in_open_distribution(self, id: Str, person: Person) -> Bool {
   number = @open_distribution() else return false
-  households = person.moves.map(move => move.from) + [person.household]
-  households.any(
-    household => @parcels.get((number, household)) is some(parcel) and parcel.people().has(id)
-  )
+  person.households()
+    .any(household => @parcels.get((number, household)) is some(parcel) and parcel.people().has(id))
+}
+
+// The people in this distribution's waiting parcels, of those that could list a household's
+// members.
+pub fn State.waiting_elsewhere(self, number: Int, household: Str) -> Set<Text> {
+  var waiting = Set<Text>()
+  for other in Set.of(@members(household).flat_map(((_, person)) => person.households())) {
+    parcel = @parcels.get((number, other)) else continue
+    if parcel.hand_over is none { waiting.extend(parcel.people()) }
+  }
+
+  waiting
 }
 
 pub fn State.change_person(edit self, id: Str, change: fn(edit Person)) {
