@@ -1592,6 +1592,30 @@ test "carry that a waiting parcel took over from someone who left isn't counted 
   })
 }
 
+test "someone whom two parcels of one distribution leave short is topped up for both" {
+  with_server(() => {
+    admin = set_up_rice(1000, 9)
+    add_family(admin, "a", 2, arrived: -10)
+    depart(admin, "a-0", -6)
+    opened = open_through(admin, day(29))
+    _ = hand_over(admin, 1, "a")
+    expect shortfalls(admin, "a-0") == rice_short(1000)
+
+    add_household(admin, "b", 1)
+    come_back(admin, "a-0", "b", 0)
+    _ = adjust_stock(admin, "rice", 6)
+    expect add_parcel(admin, 1, "b").status() == 201
+    expect short_of_rice(collect(admin, opened, ["b"])) == [6000]
+    expect shortfalls(admin, "a-0") == rice_short(7000)
+      and short_total(admin, 1) == `{"rice":15000}`
+
+    _ = adjust_stock(admin, "rice", 100)
+    given = collect(admin, top_up(admin, 1), ["a", "b"])
+    expect packages_of_rice(given) == [8, 7] and short_total(admin, 1) == `{}`
+    expect given[1].json_at("topped_up.0.dates") == dates_of([(-10, -6), (0, 29)])
+  })
+}
+
 // The last build without shortfalls saved this. It opened the distribution of `set_up_half_rations`
 // on 2027-01-08, and handed over only to "a".
 const earlier_data = embed "../test/before-shortfalls/"

@@ -166,21 +166,23 @@ fn check_shortfalls(handed_over: [Parcel], before: State, after: State, edit tx:
   tx.guard_rule("a distribution keeps the rations that it was picked by", keeps_scales)
 
   var listed = Set<(Text, Int)>()
+  number = after.distributions.size()  // Only the latest can be open.
   for parcel in handed_over {
-    number = after.distributions.size()  // Only the latest can be open.
     original = after.top_up_of(number) else number
     keys = parcel.shares.map(share => (share.person, original))
     listed.extend(keys)
 
-    var counted = Tally {}, left_short = Tally {}
+    // An ordinary parcel adds to what its people were short of, and a top-up replaces it.
+    had = total_short(before, keys)
+    var ration = Tally {}, left_short = if original == number { copy had } else { Tally {} }
     for line in parcel.lines {
-      if original != number { counted.add(line.food, line.ration_grams) }
+      ration.add(line.food, line.ration_grams)
       if line.short_grams is some(grams) { left_short.add(line.food, grams) }
     }
 
     tx.guard_rule(
       "a receipt shows the shortfalls that its people had before and have after",
-      total_short(before, keys) == counted and total_short(after, keys) == left_short,
+      (original == number or had == ration) and total_short(after, keys) == left_short,
     )
   }
 
@@ -194,10 +196,14 @@ fn check_shortfalls(handed_over: [Parcel], before: State, after: State, edit tx:
       unmatched.get_or_insert((key.1, food), 0) += grams
     }
 
-    listed.has(key) and never_grows(was, now)
+    listed.has(key)
+      and if key.1 == number { only_adds_days(was, now) } else { never_grows(was, now) }
   })
 
-  tx.guard_rule("only a hand-over changes a shortfall, which never grows", only_by_parcel)
+  tx.guard_rule(
+    "only a hand-over changes a shortfall, which never grows for the same days",
+    only_by_parcel,
+  )
 
   _ = after.short_totals.all_changes(before.short_totals, (key, was, now) => {
     unmatched.get_or_insert(key, 0) -= (now else 0) - (was else 0)
@@ -223,6 +229,14 @@ fn never_grows(was: Shortfall?, now: Shortfall?) -> Bool {
   (some(earlier), some(later)) = (was, now) else return true
   later.periods == earlier.periods
     and later.grams.all((food, grams) => grams <= (earlier.grams.get(food) else 0))
+}
+
+fn only_adds_days(was: Shortfall?, now: Shortfall?) -> Bool {
+  earlier = was else return true
+  later = now else return false
+  later.periods.size > earlier.periods.size
+    and later.periods.first_items(earlier.periods.size) == earlier.periods
+    and earlier.grams.all((food, grams) => grams <= (later.grams.get(food) else 0))
 }
 
 fn covers_new_days(share: Share, before: State, after: State) -> Bool {

@@ -361,6 +361,38 @@ test "a top-up counts just what its people were short of, and leaves none of the
   }).contains("never grows")
 }
 
+// Ann is 600 g short for days 1 to 4. Her late parcel leaves her as short again, for days 6 to 9.
+fn short_twice() -> State {
+  var state = new_camp(), ann = Person("h", born: 0, arrived: 0)
+  ann.leave(4)
+  state.people.put("ann", ann)
+  state.change_food("rice", rice => { rice.in_stock = 1 })
+  _ = distribution.open(edit state, plan.make(state, through: 9, today: 1), Moment.epoch())
+  give(edit state)
+
+  ann.come_back(6)
+  ann.move_to("g", 6)
+  state.people.put("ann", ann)
+  state.households.put("g", Household { priority: 1 })
+  state.change_food("rice", rice => { rice.in_stock = 1 })
+  _ = distribution.add_parcel(edit state, 1, "g", today: 6)
+  state
+}
+
+test "a second parcel in one distribution keeps the grams and the days of the first's shortfall" {
+  (slip, drops_days, rule) =
+    each((0, false, ""), (-600, false, "shows the shortfalls"), (0, true, "same days"))
+  broken = broken_by(short_twice(), state => {
+    _ = distribution.hand_over(edit state, 1, "g", at_the_desk) catch _ { panic("it's waiting") }
+    add_shortfall(edit state, "ann", slip)
+    if drops_days {
+      expect state.shortfalls.update(("ann", 1), short => short.periods.truncate(1))
+    }
+  })
+
+  expect if rule == "" { broken == "" } else { broken.contains(rule) }
+}
+
 test "a top-up covers no days" {
   expect broken_by(topping_up(), state => {
     give_latest(edit state)

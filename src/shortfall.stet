@@ -29,7 +29,16 @@ fn add(edit state: State, number: Int, shares: [Share], shortfalls: [Amounts]) {
   for at, share in shares {
     grams = shortfalls[at]
     if grams.is_empty() { continue }
-    state.shortfalls.insert((share.person, number), Shortfall { periods: share.periods, grams })
+
+    // With a late parcel, they may already be short for earlier days of this distribution.
+    key = (share.person, number)
+    var shortfall = Shortfall { periods: share.periods, grams }
+    if state.shortfalls.get(key) is some(earlier) {
+      shortfall.periods = earlier.periods + share.periods
+      scale.add(edit shortfall.grams, earlier.grams)
+    }
+
+    state.shortfalls.put(key, shortfall)
   }
 
   change_totals(edit state, number, shortfalls, sign: 1)
