@@ -2,6 +2,7 @@
 // parcel that isn't collected needs no undoing. One is open at a time, which keeps two parcels from
 // counting the same day, or the same shortfall.
 import error
+import ./cut
 import ./days { Day }
 import ./entitlement
 import ./parcel { HandOver, Parcel }
@@ -93,7 +94,11 @@ pub fn add_parcel(edit state: State, number: Int, household: Str, today: Day) ->
   // days are covered in order, so any later ones have to wait for it.
   left_out = state.waiting_elsewhere(number, household)
   owed = entitlement.of_household(state, picked.schedule, household, distribution.through, left_out)
-  parcel = plan.late_parcel(state, household, priority, owed) else fail no_package()
+  cuts = cut.of_group(state, number, priority)
+  parcel = plan.late_parcel(state, household, priority, owed, cuts) else fail no_package()
+  if not parcel.lines.all(line => cut.fits(cuts, line)) {
+    fail error.conflict("too little stock is free to match its group's share", code: "uneven_cut")
+  }
 
   distribution.summary.count_late_parcel(parcel)
   state.distributions.put(number, distribution)

@@ -1616,6 +1616,54 @@ test "someone whom two parcels of one distribution leave short is topped up for 
   })
 }
 
+test "a late household takes its group's cut though more food has come, and is topped up with it" {
+  with_server(() => {
+    admin = set_up_open(24)
+    _ = adjust_stock(admin, "rice", 100)
+    add_family(admin, "b", 2)
+    expect add_parcel(admin, 1, "b").status() == 201
+    given = collect(admin, admin.get("/distributions/1"), ["a", "b"])
+    expect amounts(given[1]) == [24_000, 12_000, 0, 12, 0]
+    expect short_of_rice(given) == [24_000, 12_000]
+    expect packages_of_rice(collect(admin, top_up(admin, 1), ["a", "b"])) == [24, 12]
+  })
+}
+
+test "a late household isn't cut deeper than its group, but a new substitute can fill its share" {
+  with_server(() => {
+    admin = set_up_open(60)
+    add_family(admin, "b", 2)
+    expect conflict(add_parcel(admin, 1, "b")) == "uneven_cut"
+    expect_to_keep_days(admin, "b")
+
+    let_maize_replace_rice(admin, 40)
+    expect add_parcel(admin, 1, "b").status() == 201
+    expect admin.get("/distributions/1/picking-list").json_at("total_packages")
+      == `{"maize":30,"rice":60}`
+    expect stock_of(admin) == (40, 30)
+    close(admin, 1)
+    expect stock_of(admin) == (40, 0)
+  })
+}
+
+test "the first of a deferred group to be added sets the cut for the next" {
+  with_server(() => {
+    admin = set_up_rice(1000, 12)
+    for id in ["a", "b", "c"] { add_family(admin, id, 1) }
+    for id in ["b", "c"] { set_priority(admin, id, 2) }
+    opened = open_through(admin, day(29))
+    expect totals(opened) == [1, 2, 12]
+
+    for (id, packages) in [("b", 9), ("c", 100)] {
+      _ = adjust_stock(admin, "rice", packages)
+      expect add_parcel(admin, 1, id).status() == 201
+    }
+
+    expect totals(admin.get("/distributions/1")) == [3, 2, 30]
+    expect short_of_rice(collect(admin, opened, ["a", "b", "c"])) == [0, 3000, 3000]
+  })
+}
+
 // The last build without shortfalls saved this. It opened the distribution of `set_up_half_rations`
 // on 2027-01-08, and handed over only to "a".
 const earlier_data = embed "../test/before-shortfalls/"

@@ -2,6 +2,7 @@
 part proofs/plan
 
 import json { Json }
+import ./cut { Cuts }
 import ./days { Day }
 import ./entitlement { Entitlement }
 import ./food { Food }
@@ -178,14 +179,43 @@ pub fn make(state: State, through: Day, today: Day, top_up_of: Int? = none) -> P
   Plan { through, top_up_of, summary, parcels, basis }
 }
 
-// A parcel for one household, from the stock that isn't reserved. It's none if it has no package.
-pub fn late_parcel(state: State, household: Str, priority: Int, take owed: Entitlement) -> Parcel? {
+// A parcel for one household, from the stock that isn't reserved. It's cut at least as deep as
+// `cuts`, and is none if it has no package.
+pub fn late_parcel(
+  state: State,
+  household: Str,
+  priority: Int,
+  take owed: Entitlement,
+  cuts: Cuts,
+) -> Parcel? {
   if owed.shares.is_empty() { return none }
 
   free = Map.of(state.foods.all().to_list(), ((id, food)) => (id, food.unreserved()))
-  allocation = allocate([Recipient { household, priority, owed }], free)
-  (_, parcel) = try allocation.parcels.first()
-  parcel
+  var alone: List<Recipient> = [Recipient { household, priority, owed }]
+  alone[0].serve_after_cuts(cuts, free)
+  mark_those_with_nothing_left(edit alone, grams_in_stock(free))
+  if alone[0].has_nothing_left { return none }
+
+  _ = add_all_lines(edit alone, free)
+  pack(alone).pop().map(((_, parcel)) => parcel)
+}
+
+// Sets what it's due and what it's left short of, drawing on the stock only for what `cuts` leave.
+fn Recipient.serve_after_cuts(edit self, cuts: Cuts, foods: Map<Text, Food>) {
+  var wanted = Amounts()
+  for id, ration in @owed.rations {
+    @short[id] = if cuts.get(id) is some(cut) { cut.short_of(ration) } else { 0 }
+    wanted[id] = ration - @short[id]
+  }
+
+  var stock = grams_in_stock(foods)
+  Served { supplies, unmet } = shortage.supply_group(foods, wanted, @owed.carry, edit stock)
+  for supply in supplies { @due.get_or_insert(supply.food, 0) += supply.supplied_grams }
+  scale.add(edit @short, unmet)
+}
+
+fn grams_in_stock(foods: Map<Text, Food>) -> Amounts {
+  Map.of_pairs(foods.map((id, food) => (id, food.in_stock * food.package_grams)))
 }
 
 fn allocate(take recipients: List<Recipient>, foods: Map<Text, Food>) -> Allocation {
@@ -254,7 +284,7 @@ fn serve_groups(edit recipients: [Recipient], foods: Map<Text, Food>) -> List<Gr
   claim every each in recipients { each.has_nothing_left or each.is_due_something(foods) }
   claim every each in recipients { result.any(group => each.is_served_by(group, foods)) }
 
-  var stock = Map.of_pairs(foods.map((id, food) => (id, food.in_stock * food.package_grams)))
+  var stock = grams_in_stock(foods)
   var groups = List<Group>(), first = 0
   while first < recipients.size {
     invariant every id: Text {

@@ -370,6 +370,7 @@ fn short_twice() -> State {
   _ = distribution.open(edit state, plan.make(state, through: 9, today: 1), Moment.epoch())
   give(edit state)
 
+  ann = state.people.get("ann") else panic("she's there")
   ann.come_back(6)
   ann.move_to("g", 6)
   state.people.put("ann", ann)
