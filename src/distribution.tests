@@ -5,6 +5,7 @@ import server/saved_state
 import ./days
 import ./food { Food, Substitute }
 import ./moves
+import ./parcel { Line }
 import ./person { Person }
 import ./scale { Band, Scale }
 import ./state { Household }
@@ -29,6 +30,7 @@ data Resident { born: Date, household: Text, latest_arrival: Int, days_here: Set
 type Ledger {
   residents: Map<Text, Resident> = Map(),
   scales: Map<Int, List<Band>> = Map(),
+  opened_with: Map<Int, List<Band>> = Map(),  // the open distribution's scales
   covered: Set<(Text, Int)> = Set(),
   covered_by: Map<Int, List<(Text, Int)>> = Map(),  // the same entries, by distribution
   due_less_given: Map<Text, Int> = Map(),
@@ -142,6 +144,43 @@ fn share_out(edit group: [Need], food: Str, supplied: Int, toward: Str) {
   }
 }
 
+// Serves one group from the grams that are `left`.
+fn serve(edit group: [Need], edit left: Map<Text, Int>) {
+  var free = by_food(food => max(left[food] - group.sum(need => need.carry[food]), 0))
+  var missing = by_food(food => group.sum(need => need.ration[food]))
+  for food in foods {
+    supplied = min(missing[food], free[food])
+    share_out(edit group, food, supplied, toward: food)
+    missing[food] -= supplied
+    free[food] -= supplied
+  }
+
+  for (food, substitute, grams_per_kg) in substitutes {
+    var replaced = 0
+    while replaced < missing[food] and (replaced + 1) * grams_per_kg <= free[substitute] * 1000 {
+      replaced += 1
+    }
+
+    supplied = (replaced * grams_per_kg + 999) / 1000
+    share_out(edit group, substitute, supplied, toward: food)
+    missing[food] -= replaced
+    free[substitute] -= supplied
+  }
+
+  total = by_food(food => group.sum(need => need.ration[food]))
+  for edit need in group {
+    need.short = by_food(food => if missing[food] == 0 {
+      0
+    } else {
+      (need.ration[food] * missing[food]).ceil_div(total[food])
+    })
+
+    need.is_supplied = foods.any(food => min(need.due[food], left[food]) > 0)
+  }
+
+  left = by_food(food => min(left[food], free[food]))
+}
+
 // Shares the stock as NOTES.md says, among all the households that are owed days or a top-up.
 fn Ledger.needs(self, planned: Plan, today: Int) -> List<Need> {
   owing = households.filter(id => @has_anyone_here(id, today) and @listed_days(id, planned) != [])
@@ -150,39 +189,7 @@ fn Ledger.needs(self, planned: Plan, today: Int) -> List<Need> {
 
   for priority in 1..=2 {
     var group = owing.filter(id => @priorities[id] == priority).map(id => @need(id, planned))
-    var free = by_food(food => max(left[food] - group.sum(need => need.carry[food]), 0))
-    var missing = by_food(food => group.sum(need => need.ration[food]))
-    for food in foods {
-      supplied = min(missing[food], free[food])
-      share_out(edit group, food, supplied, toward: food)
-      missing[food] -= supplied
-      free[food] -= supplied
-    }
-
-    for (food, substitute, grams_per_kg) in substitutes {
-      var replaced = 0
-      while replaced < missing[food] and (replaced + 1) * grams_per_kg <= free[substitute] * 1000 {
-        replaced += 1
-      }
-
-      supplied = (replaced * grams_per_kg + 999) / 1000
-      share_out(edit group, substitute, supplied, toward: food)
-      missing[food] -= replaced
-      free[substitute] -= supplied
-    }
-
-    total = by_food(food => group.sum(need => need.ration[food]))
-    for edit need in group {
-      need.short = by_food(food => if missing[food] == 0 {
-        0
-      } else {
-        (need.ration[food] * missing[food]).ceil_div(total[food])
-      })
-
-      need.is_supplied = foods.any(food => min(need.due[food], left[food]) > 0)
-    }
-
-    left = by_food(food => min(left[food], free[food]))
+    serve(edit group, edit left)
     needs.append(group)
   }
 
@@ -205,10 +212,10 @@ fn grams(parcel: Parcel, food: Str) -> (Int, Int) {
   (line.ration_grams, line.due_grams)
 }
 
-fn Ledger.split_shortfalls(edit self, number: Int, parcel: Parcel) {
+fn Ledger.split_shortfalls(edit self, number: Int, parcel: Parcel, is_top_up: Bool) {
   ids = parcel.shares.map(share => share.person).sorted()
   for line in parcel.lines.filter(each => each.ration_grams > 0) {
-    short = line.short_grams else panic("it's a new parcel")
+    short = short_on(line)
     own = ids.map(id => @picked[(id, line.food)])
     var spare = short - own.sum(ration => short * ration / line.ration_grams)
     for at, ration in own {
@@ -216,7 +223,8 @@ fn Ledger.split_shortfalls(edit self, number: Int, parcel: Parcel) {
       spare -= extra
       part = short * ration / line.ration_grams + extra
       expect part <= ration
-      @short[(ids[at], number, line.food)] = part
+      edit total = @short.get_or_insert((ids[at], number, line.food), 0)
+      total = if is_top_up { part } else { total + part }
     }
   }
 
@@ -274,7 +282,67 @@ fn Ledger.check_plan(self, planned: Plan, today: Int) {
   }
 }
 
-type World { rng: random.Rng, state: State = State {}, ledger: Ledger = Ledger {} }
+// The lines of a household's late parcel, beside the `others` of its distribution, or its refusal.
+fn Ledger.late_lines(self, need: Need, others: [Parcel]) -> List<Line> {
+  reserved = others.filter(each => each.hand_over is none).flat_map(each => each.lines)
+  free = by_food(
+    food => @stock[food] - reserved.filter(line => line.food == food).sum(line => line.packages)
+  )
+
+  peers = others.filter(each => each.priority == @priorities[need.household])
+  rationed = peers.flat_map(each => each.lines).filter(line => line.ration_grams > 0)
+  withheld = by_food(food => {
+    lines = rationed.filter(line => line.food == food)
+    lines.map(line => (need.ration[food] * short_on(line)).ceil_div(line.ration_grams)).min() else 0
+  })
+
+  var alone = [Need { ..need, ration: by_food(food => need.ration[food] - withheld[food]) }]
+  var left = Map<Text, Int>(), lines = List<Line>()
+  for at, food in foods { left[food] = free[food] * package_sizes[at] }
+  serve(edit alone, edit left)
+  for at, food in foods {
+    (due, size) = (alone[0].due[food], package_sizes[at])
+    lines.push(Line {
+      food,
+      ration_grams: need.ration[food],
+      due_grams: due,
+      carried_in: need.carry[food],
+      package_grams: size,
+      packages: ((due + need.carry[food] + size / 2) / size).clamp(0, free[food]),
+      short_grams: withheld[food] + alone[0].short[food],
+    })
+  }
+
+  if not alone[0].is_supplied or lines.all(line => line.packages == 0) {
+    fail LateRefusal.nothing_to_distribute
+  }
+
+  if rationed.any(line => alone[0].short[line.food] > 0) { fail LateRefusal.uneven_cut }
+  lines.filter(line => (line.ration_grams, line.due_grams, line.carried_in) != (0, 0, 0))
+}
+
+type LateRefusal = nothing_to_distribute | uneven_cut
+
+fn short_on(line: Line) -> Int { line.short_grams else panic("it's a new parcel") }
+
+// No household is short by a larger fraction than another of its priority, to the gram.
+fn check_even_cuts(parcels: [Parcel]) {
+  for _, group in parcels.group_by(parcel => parcel.priority) {
+    lines = group.flat_map(parcel => parcel.lines).filter(line => line.ration_grams > 0)
+    for a in lines {
+      for b in lines.filter(line => line.food == a.food) {
+        expect (short_on(a) - 1) * b.ration_grams < short_on(b) * a.ration_grams
+      }
+    }
+  }
+}
+
+type World {
+  rng: random.Rng,
+  state: State = State {},
+  ledger: Ledger = Ledger {},
+  opened: Plan? = none,
+}
 
 fn World.pick(edit self, names: [Text]) -> Text { names[@rng.below(names.size)] }
 
@@ -354,6 +422,8 @@ fn World.reopen(edit self, through: Int, today: Int, top_up_of: Int? = none) {
   if planned.parcels.is_empty() { return }
   @saving(world => { _ = open(edit world.state, planned, Moment.epoch()) })
 
+  @opened = planned
+  @ledger.opened_with = @ledger.scales
   @ledger.picked.clear()
   for household in households {
     own = @ledger.own_rations(household, planned)
@@ -364,6 +434,45 @@ fn World.reopen(edit self, through: Int, today: Int, top_up_of: Int? = none) {
 fn World.top_up(edit self, number: Int, today: Int) {
   original = @state.distributions.get(number) else panic("it was opened")
   @reopen(original.through, today, top_up_of: number)
+}
+
+fn World.add_late(edit self, household: Str, today: Int) {
+  number = @state.open_distribution() else return
+  planned = @opened else panic("one is open")
+  if planned.top_up_of is not none { return @expect_refused(household, today, "is_top_up") }
+  if @state.parcels.has((number, household)) {
+    return @expect_refused(household, today, "already_has_parcel")
+  }
+
+  if not @ledger.has_anyone_here(household, today) {
+    return @expect_refused(household, today, "nothing_to_distribute")
+  }
+
+  // It goes by the rations of the opening, and as if those in waiting parcels had no household.
+  others = @state.parcels.all().under(number).values()
+  var seen = Ledger { ..copy @ledger, scales: @ledger.opened_with }
+  for id in others.filter(each => each.hand_over is none).flat_map(each => each.people()) {
+    seen.residents[id].household = ""
+  }
+
+  lines = seen.late_lines(seen.need(household, planned), others) catch refusal {
+    return @expect_refused(household, today, refusal.name)
+  }
+
+  @saving(world => { _ = add_parcel(edit world.state, number, household, today) })
+  added = @state.parcels.get((number, household)) else panic("it was added")
+  expect added.lines == lines and days_in(added) == seen.listed_days(household, planned)
+  check_even_cuts(others + [added])
+  for key, ration in seen.own_rations(household, planned) { @ledger.picked[key] = ration }
+}
+
+fn World.expect_refused(edit self, household: Str, today: Int, code: Str) {
+  _ = add_parcel(edit @state, @state.distributions.size(), household, today) catch e {
+    expect e.code == code
+    return
+  }
+
+  expect false
 }
 
 fn World.collect(edit self, household: Str) {
@@ -382,7 +491,7 @@ fn World.collect(edit self, household: Str) {
     }
   }
 
-  @ledger.split_shortfalls(original, parcel)
+  @ledger.split_shortfalls(original, parcel, is_top_up: original != number)
 
   // A food may have no line because its people's carries cancel out, and those are pooled too.
   for food in foods {
@@ -474,6 +583,13 @@ test "through any history with top-ups, no gram is made up twice or lost" (seed:
   run_history(seed, has_top_ups: true)
 }
 
+test "through any history with late parcels, cuts are even and nothing is counted twice" (
+  seed: u32,
+) {
+  set_time_limit(120s)
+  run_history(seed, has_top_ups: true, has_late_parcels: true)
+}
+
 test "a history that a long random run once failed on" { run_history(2_156_415_202) }
 
 test "a history in which a top-up leaves alone the carry of a member who isn't short" {
@@ -501,7 +617,7 @@ test "two people's carries of wheat cancel out, in a parcel that has no line for
   expect world.state.people.get("p0")?.carry == Map<Text, Int>()
 }
 
-fn run_history(seed: u32, has_top_ups: Bool = false) {
+fn run_history(seed: u32, has_top_ups: Bool = false, has_late_parcels: Bool = false) {
   var world = new_world(seed)
   for step in 0..100 {
     match world.rng.below(20) {
@@ -516,6 +632,10 @@ fn run_history(seed: u32, has_top_ups: Bool = false) {
       5..=7 => world.reopen(first_day + step / 2 + world.rng.below(8), today: first_day + step / 2)
       8..=13 => world.change_someone()
       else => world.collect(world.pick(households))
+    }
+
+    if has_late_parcels {
+      world.add_late(world.pick(households), today: first_day + step / 2)
     }
 
     world.check_balances()

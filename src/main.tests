@@ -1664,6 +1664,53 @@ test "the first of a deferred group to be added sets the cut for the next" {
   })
 }
 
+test "managers who add parcels at once give a household one, and promise no package twice" {
+  set_time_limit(120s)
+  with_server(() => {
+    admin = set_up_open(84)
+    for id in ["b", "c"] { add_family(admin, id, 3) }
+    statuses = simulate(only: [], () => tasks.map_index(3, i => {
+      add_parcel(admin, 1, ["b", "b", "c"][i]).status()
+    }))
+
+    expect statuses.sorted() == [201, 409, 409]
+    expect totals(admin.get("/distributions/1")) == [2, 0, 84] and stock_of(admin) == (84, 84)
+  })
+}
+
+test "a parcel that is added during a move, a removal and a hand-over feeds nobody twice" {
+  set_time_limit(120s)
+  with_server(() => {
+    admin = set_up_open(100)
+    add_family(admin, "b", 2)
+    (added, removed, _, _) = simulate(
+      only: [],
+      () => tasks.all(
+        () => add_parcel(admin, 1, "b").status(),
+        () => admin.delete("/people/b-0").status(),
+        () => move(admin, "a-0", "b"),
+        () => hand_over(admin, 1, "a"),
+      ),
+    )
+
+    expect added == 201 and hand_over(admin, 1, "b").status() == 201
+    expect stock_of(admin) == if removed == 204 { (40, 0) } else { (28, 0) }
+  })
+}
+
+test "whatever fails, a retry of a late parcel reserves nothing twice" {
+  set_time_limit(120s)
+  with_server(() => {
+    admin = set_up_open(100)
+    add_family(admin, "b", 3)
+    retrying = admin.with_header("idempotency-key", "late")
+    _ = simulate(() => add_parcel(retrying, 1, "b"))
+
+    expect add_parcel(retrying, 1, "b").status() == 201
+    expect totals(admin.get("/distributions/1")) == [2, 0, 84] and stock_of(admin) == (100, 84)
+  })
+}
+
 // The last build without shortfalls saved this. It opened the distribution of `set_up_half_rations`
 // on 2027-01-08, and handed over only to "a".
 const earlier_data = embed "../test/before-shortfalls/"
