@@ -382,10 +382,13 @@ fn World.register(edit self) {
   }
 }
 
-// Moves someone, or records that they left or came back.
 fn World.change_someone(edit self) {
   (id, to, day) = (@pick(@ledger.residents.keys()), @pick(households), @any_day())
-  kind = @rng.below(4)
+  @change(id, to, day, kind: @rng.below(4))
+}
+
+// Moves someone, or if they can, records that they left (kind 0) or came back (kind 1).
+fn World.change(edit self, id: Text, to: Str, day: Int, kind: Int) {
   var person = @state.people.get(id) else panic("they were registered")
   edit resident = @ledger.residents[id]
   if kind == 0 and day >= resident.latest_arrival {
@@ -434,6 +437,16 @@ fn World.reopen(edit self, through: Int, today: Int, top_up_of: Int? = none) {
 fn World.top_up(edit self, number: Int, today: Int) {
   original = @state.distributions.get(number) else panic("it was opened")
   @reopen(original.through, today, top_up_of: number)
+}
+
+// Someone leaves or comes back, and joins a household that is then added. It takes that to be in
+// two parcels of one distribution, which the other steps hardly ever bring about.
+fn World.join_late(edit self, today: Int) {
+  (id, to) = (@pick(@ledger.residents.keys()), @pick(households))
+  @change(id, to, today, kind: @rng.below(2))
+  @move(id, to, today)
+  @deliver("oil", @rng.below(900))
+  @add_late(to, today)
 }
 
 fn World.add_late(edit self, household: Str, today: Int) {
@@ -634,9 +647,7 @@ fn run_history(seed: u32, has_top_ups: Bool = false, has_late_parcels: Bool = fa
       else => world.collect(world.pick(households))
     }
 
-    if has_late_parcels {
-      world.add_late(world.pick(households), today: first_day + step / 2)
-    }
+    if has_late_parcels { world.join_late(today: first_day + step / 2) }
 
     world.check_balances()
   }
