@@ -1,0 +1,2 @@
+
+2375363715 7358 14 2 5249
