@@ -146,15 +146,37 @@ fn top_up_largest_household(api: web.Client, through: Date) {
   closed = api.post_json<Distribution>("/distributions/{original}/close", `{}`)
   if closed.short_grams.size != many_foods { panic("a shortfall was lost") }
 
-  send(api, "POST", "/distributions/{open_top_up(api, original)}/hand-overs", `{"household":"h0"}`)
+  number = open_top_up(api, original)
+  send(api, "POST", "/distributions/{number}/hand-overs", `{"household":"h0"}`)
+  send(api, "POST", "/distributions/{number}/close", "")
   if not api.get_json<Distribution>("/distributions/{original}").short_grams.is_empty() {
     panic("a shortfall wasn't made up")
   }
 }
 
+// The largest household arrives after a distribution of the many foods has opened.
+fn add_largest_household(api: web.Client, through: Date) {
+  for i in 0..many_foods {
+    send(api, "POST", "/foods/{i.zero_pad(40)}/stock", `{"packages":1000000}`)
+  }
+
+  body = json.object().put("through", "{through}").finish()
+  number = api.post_json<Distribution>("/distributions", body).number
+  register(api, households + 2, largest_household, time.date(Clock.now()))
+
+  late = json.object().put("household", "h{households + 2}").finish()
+  send(api, "POST", "/distributions/{number}/parcels", late)
+  receipt = api.post_json<Receipt>("/distributions/{number}/hand-overs", late)
+  if receipt.foods[..many_foods].any(line => line.packages != largest_household) {
+    panic("a late parcel lacks a day's ration")
+  }
+}
+
 fn main() {
   url = settings.url("URL") else panic("URL isn't set")
-  var api = web.Client { site: web.site(url) }, server = start()
+
+  // The server allows its largest changes this long.
+  var api = web.Client { site: web.site(url), timeout: 30s }, server = start()
   session = api.post_json<Session>("/login", `{"name":"admin","password":"a long password"}`)
   api.auth = web.bearer_from_secret(copy session.token, url)
 
@@ -207,6 +229,7 @@ fn main() {
   send(api, "POST", "/distributions/2/close", "")
   top_up_everyone(api, lines.sum(line => line.short_grams))
   top_up_largest_household(api, next_day.plus_days(1) else panic("that's a date"))
+  add_largest_household(api, next_day)
 
   move_full_households(api, today)
   if exec.stop(server, :term, 10s) is not :exited(0) { panic("the server didn't stop cleanly") }
