@@ -20,20 +20,51 @@ fn Cut.is_at_most(self, other: Cut) -> Bool {
 // Each parcel's shortfall was rounded up, so the smallest of their fractions is one that fits them
 // all. The plan's groups can't tell, since they have no late parcels, nor the substitutes' rates.
 pub fn of_group(state: State, number: Int, priority: Int) -> Cuts {
-  var cuts = Cuts()
-  for row in state.parcels.all().under(number) {
-    parcel = row.value()
-    if parcel.priority != priority { continue }
-    for line in parcel.lines {
-      if line.ration_grams == 0 { continue }
-      short = line.short_grams else panic("a distribution that kept its rations has shortfalls")
-      cut = Cut { short, ration: line.ration_grams }
-      if cuts.get(line.food) is some(least) and least.is_at_most(cut) { continue }
-      cuts[line.food] = cut
+  // No parcel of the group has a smaller fraction of any ration unmet.
+  claim every household: Text {
+    if state.parcels.row((number, household)) is some(parcel) and parcel.priority == priority {
+      parcel.lines.all(line => is_no_deeper_than(result, line))
     }
   }
 
+  var cuts = Cuts()
+  for row in state.parcels.all().under(number) {
+    invariant every household: Text {
+      if state.parcels.row((number, household)) is some(done)
+          and done.priority == priority
+          and not _rest.rows_left().has((number, household)) {
+        done.lines.all(line => is_no_deeper_than(cuts, line))
+      }
+    }
+
+    parcel = row.value()
+    if parcel.priority == priority { lower_to(edit cuts, parcel.lines) }
+  }
+
   cuts
+}
+
+spec fn is_no_deeper_than(cuts: Cuts, line: Line) -> Bool {
+  line.ration_grams == 0
+    or (line.ration_grams > 0
+      and cuts.get(line.food) is some(cut)
+      and line.short_grams is some(short)
+      and cut.short * line.ration_grams <= short * cut.ration)
+}
+
+fn lower_to(edit cuts: Cuts, lines: [Line]) {
+  claim lines.all(line => is_no_deeper_than(cuts, line))
+  claim every line: Line {
+    if is_no_deeper_than(old cuts, line) { is_no_deeper_than(cuts, line) }
+  }
+
+  for line in lines {
+    if line.ration_grams == 0 { continue }
+    short = line.short_grams else panic("a distribution that kept its rations has shortfalls")
+    cut = Cut { short, ration: line.ration_grams }
+    if cuts.get(line.food) is some(least) and least.is_at_most(cut) { continue }
+    cuts[line.food] = cut
+  }
 }
 
 // Whether a line is short of just what its group's cut of that food calls for, if there is one.

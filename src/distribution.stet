@@ -5,7 +5,7 @@ import error
 import ./cut
 import ./days { Day }
 import ./entitlement
-import ./parcel { HandOver, Parcel }
+import ./parcel { HandOver, packages_in, Parcel }
 import ./plan { Plan, Summary }
 import ./shortfall
 import ./state { PickedScales, State }
@@ -72,6 +72,26 @@ spec fn only_picks(before: State, after: State, number: Int) -> Bool {
 
 // Picks a parcel for a household that has none in the open distribution.
 pub fn add_parcel(edit state: State, number: Int, household: Str, today: Day) -> Parcel {
+  claim if succeeds {
+    (old state).parcels.row((number, household)) is none
+      and identical(state.parcels.row((number, household)), some(result))
+  }
+
+  claim state.parcels.differs_only_at((old state).parcels, (number, household))
+
+  // It takes no package that another parcel was promised.
+  claim if succeeds {
+    every id: Text {
+      packages_in(result.lines, id) <= plan.free_packages(old state, id)
+    }
+  }
+
+  // It counts nobody whom a waiting parcel already does.
+  claim if succeeds {
+    (every share in result.shares { not (old state).is_waiting(number, share.person) })
+      and every id in result.leavers { not (old state).is_waiting(number, id) }
+  }
+
   var distribution = error.found(state.distributions.get(number))
   priority = state.households.get(household)?.priority
     else fail error.bad_request("no household has that id", code: "no_such_household")

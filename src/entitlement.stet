@@ -64,7 +64,9 @@ pub fn of_household(
 
   claim result.shares.all_distinct(share => share.person)
   claim every share in result.shares { not left_out.has(share.person) }
-  claim every id in result.leavers { not left_out.has(id) }
+  claim every id in result.leavers {
+    state.people.row(id)?.household == household and not left_out.has(id)
+  }
 
   var owed = Entitlement {}
   (first, _) = schedule.first() else return owed

@@ -87,7 +87,11 @@ pub fn Person.move_to(edit self, household: Str, today: Day) {
 }
 
 // Every household that they have been in.
-pub fn Person.households(self) -> List<Text> { @moves.map(move => move.from) + [@household] }
+pub fn Person.households(self) -> List<Text> {
+  claim result.has(@household) and @moves.all(move => result.has(move.from))
+
+  @moves.map(move => move.from) + [@household]
+}
 
 // Ends their latest stay, or corrects its end. They are still owed their days up to `last`.
 pub fn Person.leave(edit self, last: Day) {

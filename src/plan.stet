@@ -188,6 +188,17 @@ pub fn late_parcel(
   take owed: Entitlement,
   cuts: Cuts,
 ) -> Parcel? {
+  claim if result is some(parcel) {
+    parcel.hand_over is none
+      and parcel.shares == (old owed).shares
+      and parcel.leavers == (old owed).leavers
+      and parcel.lines.any(line => line.packages > 0)
+  }
+
+  claim if result is some(parcel) {
+    every id: Text { packages_in(parcel.lines, id) <= free_packages(state, id) }
+  }
+
   if owed.shares.is_empty() { return none }
 
   free = Map.of(state.foods.all().to_list(), ((id, food)) => (id, food.unreserved()))
@@ -198,6 +209,11 @@ pub fn late_parcel(
 
   _ = add_all_lines(edit alone, free)
   pack(alone).pop().map(((_, parcel)) => parcel)
+}
+
+pub spec fn free_packages(state: State, id: Text) -> Int {
+  food = state.foods.row(id) else return 0
+  food.in_stock - food.reserved
 }
 
 // Sets what it's due and what it's left short of, drawing on the stock only for what `cuts` leave.
@@ -399,7 +415,11 @@ fn pack(take recipients: List<Recipient>) -> List<(Text, Parcel)> {
   claim every (_, parcel) in result { parcel.hand_over is none }
   claim every (id, parcel) in result {
     any each in old recipients {
-      each.household == id and each.priority == parcel.priority and each.lines == parcel.lines
+      each.household == id
+        and each.priority == parcel.priority
+        and each.lines == parcel.lines
+        and each.owed.shares == parcel.shares
+        and each.owed.leavers == parcel.leavers
     }
   }
 

@@ -111,12 +111,45 @@ pub fn State.is_in_open_distribution(self, id: Str, person: Person) -> Bool {
     .any(household => @parcels.get((number, household)) is some(parcel) and parcel.people().has(id))
 }
 
+// Whether they are in a waiting parcel of any household that they have been in.
+pub spec fn State.is_waiting(self, number: Int, id: Text) -> Bool {
+  person = @people.row(id) else return false
+  @waits_in(number, person.household, id)
+    or person.moves.any(move => @waits_in(number, move.from, id))
+}
+
+spec fn State.waits_in(self, number: Int, household: Text, id: Text) -> Bool {
+  parcel = @parcels.row((number, household)) else return false
+  parcel.hand_over is none
+    and (parcel.shares.any(share => share.person == id) or parcel.leavers.has(id))
+}
+
 // The people in this distribution's waiting parcels, of those that could list a household's
 // members.
 pub fn State.waiting_elsewhere(self, number: Int, household: Str) -> Set<Text> {
+  claim every id: Text {
+    if @people.row(id)?.household == household and @is_waiting(number, id) { result.has(id) }
+  }
+
+  members = @members(household)
+  var homes = Set<Text>()
+  for at, (_, person) in members {
+    invariant every i in 0..at {
+      homes.has(members[i].1.household) and members[i].1.moves.all(move => homes.has(move.from))
+    }
+
+    homes.extend(person.households())
+  }
+
   var waiting = Set<Text>()
-  for other in Set.of(@members(household).flat_map(((_, person)) => person.households())) {
-    parcel = @parcels.get((number, other)) else continue
+  for home in homes {
+    invariant every done in homes {
+      every id: Text {
+        if not _rest.has(done) and @waits_in(number, done, id) { waiting.has(id) }
+      }
+    }
+
+    parcel = @parcels.get((number, home)) else continue
     if parcel.hand_over is none { waiting.extend(parcel.people()) }
   }
 
