@@ -4,9 +4,9 @@ An HTTP service that works out food rations person by person and day by day, so 
 split, reunite or move keep their proper share.
 
 Registrars record who is in each household. Managers keep the stock, set rations by age, open
-distributions, and top up those that were cut when the food comes late. Distribution staff work from
-a picking list, and give each household a receipt. The choices that the spec left open are in
-[NOTES.md](NOTES.md).
+distributions, add households that arrive late, and top up a cut when the food comes late.
+Distribution staff work from a picking list, and give each household a receipt. The choices that the
+spec left open are in [NOTES.md](NOTES.md).
 
 ## Running it
 
@@ -56,6 +56,7 @@ In another shell, this takes a household from its arrival to its receipt. An adm
 | manager | `POST /foods/:id/stock` | `packages`, which is negative for a loss |
 | manager | `PUT /rations/:from`, `DELETE /rations/:from` | `bands`: each `from_months` and daily `grams` by food |
 | manager | `POST /distributions` | Either `through`, the last day to cover, or `top_up_of`, the number of an ordinary distribution |
+| manager | `POST /distributions/:number/parcels` | `household`, which has no parcel in it yet. The reply is its entry on the picking list |
 | manager | `POST /distributions/:number/close` | Lets uncollected parcels lapse |
 | distributor | `POST /distributions/:number/hand-overs` | `household`. The reply is its receipt |
 | all staff | `GET /households/:id?through=DATE` | Members, uncovered days and their rations, by default through today |
@@ -78,6 +79,12 @@ Each food on a receipt shows `short_grams`, the part of its ration that went unm
 makes that up.** Its receipt has `top_up_of`, an empty `covered`, and `topped_up`, which lists the
 people whose shortfalls it counts, with their dates from the original.
 
+A late parcel goes by the rations that its distribution opened with, and comes from the stock that
+isn't reserved. It leaves out anyone who is in another parcel that is still waiting. **It takes the
+same cut as the other parcels of its priority,** even if more food has come since. If the free stock
+can't match their share of some food, it gets 409 `uneven_cut`. Then add stock or a substitute, or
+have a registrar give the household a priority that has no parcel yet.
+
 A refusal looks like `{"error":"already_handed_over","message":"…"}`, and saves nothing. A write that
 is repeated with the same `idempotency-key` header is done once.
 
@@ -85,7 +92,7 @@ The data is held in memory and synced to disk before each reply. With six foods,
 100,000 people opens in about a second, and its parcels add about 10 MB, collected or not. The most
 that has been tried is a million people in 200,000 households, which took 5 seconds and 1.6 GB.
 A top-up opens about as fast, and with all of that million short, the service took 1.9 GB. Opening a
-distribution or handing a parcel over may use up to 2 GB and 30 seconds.
+distribution, adding a parcel or handing one over may use up to 2 GB and 30 seconds.
 
 ## Limits
 
@@ -95,10 +102,13 @@ distribution or handing a parcel over may use up to 2 GB and 30 seconds.
   3.6 GB a year.
 - Parcels that were picked before top-ups were added leave no shortfall, even if they are handed over
   later. Their cuts can't be made up, and their receipts have no `short_grams`.
+- A distribution that was opened before top-ups were added takes no late parcel. That gets 409
+  `rations_not_kept`.
 - Shortfalls are kept in memory until they are made up. One that is too small for a package stays
   on record unless another household of its group gets a package in the same top-up.
 - Other writes wait for a hand-over. For a household of 10,000 that is short of six foods, it takes
-  0.2 seconds, and with 150 foods, 3 seconds.
+  0.2 seconds, and with 150 foods, 3 seconds. They also wait for a late parcel, which reads all of its
+  distribution's others. That takes 0.05 seconds for 100,000 people, and 0.2 for a million.
 - Carry stays in its own food. Grams of one that is never stocked again stay on record, unpaid.
 - Packages that are too large for every household of a group can stay on the shelf. Four 25 kg sacks
   do if ten households are each due 10 kg.
@@ -111,12 +121,14 @@ change, which is refused if it fails. The proofs are about calls that return, an
 **1. No day gets two rations.**
 - Proved: no route makes a covered day uncovered again, or opens a distribution while one is open.
   A person's uncovered days are exactly those on which they were here and that come after their
-  last covered day, each listed once. A move changes neither their days nor their carry.
+  last covered day, each listed once. A move changes neither their days nor their carry. A late parcel
+  counts nobody who is in a waiting parcel of any household that they have been in.
 - Checked: a hand-over lists nobody twice, and covers no day twice and no day that was covered before.
   Nothing else changes covered days.
 
 **2. No day is lost.**
-- Proved: a household's ordinary entitlement lists each member who has uncovered days, with just those.
+- Proved: a household's ordinary entitlement lists each member who has uncovered days, with just those,
+  apart from anyone whom a late parcel leaves out.
   A departure changes only the end of the latest stay, and a return adds only the days from its
   date. Recording the days that were picked for a person settles those and no others since rations
   began, even after departures, returns and corrections. No route leaves anyone in a household that
@@ -124,8 +136,8 @@ change, which is refused if it fails. The proofs are about calls that return, an
   A group that gets no package gets no parcel.
 - Checked: an ordinary hand-over skips no day that is owed, and the day that rations began stays fixed
   once food is being handed out.
-- Only tested: that a household for which nothing is left gets no parcel, and that a parcel has its
-  household's days.
+- Only tested: that a household for which nothing is left gets no parcel, that a parcel has its
+  household's days, and that a late one leaves out only those who are in a waiting parcel.
 
 **3. Rounding carries forward to the gram.**
 - Proved: the carries that are worked out for a parcel's people add up to what its lines leave over,
@@ -140,7 +152,7 @@ change, which is refused if it fails. The proofs are about calls that return, an
   carry a parcel takes in.
 
 **4. A group is cut evenly.**
-- Proved, for every plan: all parcels of one priority are due the same fraction of each ration,
+- Proved, at every opening: all parcels of one priority are due the same fraction of each ration,
   rounded down to the gram, and the same goes for each substitute. So no household is due less than
   one in its group that needs no more of anything. This includes top-ups, whose rations are shortfalls.
 - Proved, for the stock and carry that a group is given: a food's own ration is cut no deeper than
@@ -148,6 +160,9 @@ change, which is refused if it fails. The proofs are about calls that return, an
   substitute replaces as much as it can, at its rate and within what is available.
 - Proved, for the households that are still in a plan when it's packed: if a group gets any package,
   each of them that is due something has a parcel, even an empty one.
+- For a late parcel, the cut is the fraction of each ration that is unmet after substitutes. It's proved
+  that the cut found for a group is no deeper than that of any of its parcels, and checked on every
+  call that the new parcel takes that cut. That it's no shallower than theirs is only tested.
 - Only tested: that a plan leaves out beforehand just those that are owed no days, have all left or
   have nothing left for them. Also that each group is given the right stock and carry, the order of
   substitutes and how much each is asked to replace, rations by age and date, and that a stale plan
@@ -155,13 +170,15 @@ change, which is refused if it fails. The proofs are about calls that return, an
 
 **5. No package is promised that isn't there.**
 - Proved: a plan's parcels add up to its totals, and to no more than the stock that it was made from.
+  A late parcel has no more than the stock that wasn't reserved.
 - Checked: the stock that is set aside moves by just the packages that are picked or handed over, is
   nothing once the distribution closes, and is never more than there is. A picking list's stored
   totals are those of its parcels.
 
 **6. A parcel is handed over once.**
-- Proved for every route: a parcel is stored as its distribution opens, and is never removed. The
-  only change to it is one hand-over, while that distribution is open.
+- Proved for every route: a parcel is stored as its distribution opens, or is added to an open one
+  that isn't a top-up, and is never removed. The only change to it is one hand-over, while that
+  distribution is open.
 - Only tested: how stored parcels are shown, as picking lists and receipts.
 
 **7. Staff do only their own job.**
@@ -189,8 +206,9 @@ change, which is refused if it fails. The proofs are about calls that return, an
 - Proved: the shortfalls that are worked out for a parcel's people add up to what its lines show. In
   a top-up, a household's entitlement lists just its members who are short, once each and with the
   dates stored for them, and its ration is the sum of their shortfalls.
-- Checked: a receipt shows the total shortfall that its people have after it, and a top-up's ration is
-  the total that they had before. Nothing but a hand-over changes a shortfall, none ever grows, and a
+- Checked: an ordinary receipt shows the total that it adds to its people's shortfalls. A top-up's shows
+  the total that they have after it, and its ration is the total that they had before. Nothing but a
+  hand-over changes a shortfall, one grows only when a second ordinary parcel adds days to it, and a
   distribution's total moves with its people's.
 - Only tested: exactly how much of a group's ration is unmet, that a plan puts the right shortfall on
   each line, that the split uses the rations as picked, who gets the spare grams, and that each
@@ -200,6 +218,12 @@ change, which is refused if it fails. The proofs are about calls that return, an
 - Proved: handing over a top-up's parcel changes nobody's covered days. Rule 6 covers earlier parcels.
 - Checked: nobody's covered days change while a top-up is open.
 - Only tested: that data from before top-ups opens, and shows the same receipts.
+
+**12. A household has one parcel in a distribution, and adding it changes no other.**
+- Proved: a parcel is added only for a household that has none in that distribution, and every other
+  stored parcel, collected or not, stays as it was.
+- Only tested: a late parcel's exact amounts, the order of its refusals, and that it can join a
+  distribution that the previous build opened.
 
 Races, crashes and disk faults are only tested, and so is that valid requests are accepted. Long
 random histories are compared with a plain ledger that has an entry for each person and day, and
