@@ -82,8 +82,8 @@ people whose shortfalls it counts, with their dates from the original.
 A late parcel goes by the rations that its distribution opened with, and comes from the stock that
 isn't reserved. It leaves out anyone who is in another parcel that is still waiting. **It takes the
 same cut as the other parcels of its priority,** even if more food has come since. If the free stock
-can't match their share of some food, it gets 409 `uneven_cut`. Then add stock or a substitute, or
-have a registrar give the household a priority that has no parcel yet.
+can't match their share of some food, it gets 409 `uneven_cut` and its days stay owed. It can be
+added once there is more stock or a substitute.
 
 A refusal looks like `{"error":"already_handed_over","message":"…"}`, and saves nothing. A write that
 is repeated with the same `idempotency-key` header is done once.
@@ -127,13 +127,13 @@ change, which is refused if it fails. The proofs are about calls that return, an
   Nothing else changes covered days.
 
 **2. No day is lost.**
-- Proved: a household's ordinary entitlement lists each member who has uncovered days, with just those,
-  apart from anyone whom a late parcel leaves out.
-  A departure changes only the end of the latest stay, and a return adds only the days from its
-  date. Recording the days that were picked for a person settles those and no others since rations
-  began, even after departures, returns and corrections. No route leaves anyone in a household that
-  doesn't exist. If a planned parcel shows any ration, at least a gram of something is due in it.
-  A group that gets no package gets no parcel.
+- Proved: a household's ordinary entitlement lists each member who has uncovered days, with just
+  those, apart from anyone whom a late parcel leaves out. A departure changes only the end of the
+  latest stay, and a return adds only the days from its date. Recording the days that were picked
+  for a person settles those and no others since rations began, even after departures, returns and
+  corrections. No route leaves anyone in a household that doesn't exist. If a parcel from an opening
+  shows any ration, at least a gram of something is due in it. A group that gets no package gets no
+  parcel.
 - Checked: an ordinary hand-over skips no day that is owed, and the day that rations began stays fixed
   once food is being handed out.
 - Only tested: that a household for which nothing is left gets no parcel, that a parcel has its
