@@ -115,65 +115,77 @@ distribution, adding a parcel or handing one over may use up to 2 GB and 30 seco
 
 ## What is proved, checked and tested
 
-The numbers are those of the rules in [NOTES.md](NOTES.md). What is *checked* is tested at every
-change, which is refused if it fails. The proofs are about calls that return, and trust the store.
+The numbers are those of the rules in [NOTES.md](NOTES.md). *Proved* means for every input, trusting the
+store, whenever the call returns. *Checked* means that every change is tested as it's made, and refused
+if it fails.
+
+Some gaps are shared by all the rules:
+- Unless a proof is said to cover every route, it's about one step, such as working out a distribution.
+  That the routes give each step the right records, and save and show its answer, is only tested, apart
+  from the checks below.
+- That a valid request is accepted is only tested. In particular, nothing proves that a late household
+  gets a parcel when there is food for it.
+- Races, crashes and disk faults are only tested.
 
 **1. No day gets two rations.**
 - Proved: no route makes a covered day uncovered again, or opens a distribution while one is open.
-  A person's uncovered days are exactly those on which they were here and that come after their
-  last covered day, each listed once. A move changes neither their days nor their carry. A late parcel
-  counts nobody who is in a waiting parcel of any household that they have been in.
+  A person's uncovered days are exactly the days that they were here after their last covered day,
+  each listed once. A move changes neither their days nor their carry. A late parcel counts nobody who
+  is in a waiting parcel of their household, or of one that their record says they moved from.
 - Checked: a hand-over lists nobody twice, and covers no day twice and no day that was covered before.
   Nothing else changes covered days.
+- Only tested: that each move goes on the person's record.
 
 **2. No day is lost.**
-- Proved: a household's ordinary entitlement lists each member who has uncovered days, with just
-  those, apart from anyone whom a late parcel leaves out. A departure changes only the end of the
-  latest stay, and a return adds only the days from its date. Recording the days that were picked
-  for a person settles those and no others since rations began, even after departures, returns and
-  corrections. No route leaves anyone in a household that doesn't exist. If a parcel from an opening
-  shows any ration, at least a gram of something is due in it. A group that gets no package gets no
-  parcel.
+- Proved: a household is owed just its members' uncovered days, apart from anyone whom a late parcel
+  leaves out. A departure changes only the end of the latest stay, and a return adds only the days
+  from its date. A hand-over settles the days that were picked and no others since rations began, even
+  after departures, returns and corrections. No route leaves anyone in a household that doesn't exist.
+- Proved, when a distribution opens: a parcel whose days have a ration is due at least a gram of
+  something, and a group that gets no package gets no parcel.
 - Checked: an ordinary hand-over skips no day that is owed, and the day that rations began stays fixed
   once food is being handed out.
 - Only tested: that a household for which nothing is left gets no parcel, that a parcel has its
   household's days, and that a late one leaves out only those who are in a waiting parcel.
 
 **3. Rounding carries forward to the gram.**
-- Proved: the carries that are worked out for a parcel's people add up to what its lines leave over,
-  if it has one line for each food.
-- Proved, for the amounts of one food: rounding never gives over half a package extra, and never
-  leaves a household half a package short while one is left. While a household keeps a package, no
-  other gives back two more than it does, or is left over a package shorter.
+- Proved: between them, a parcel's people carry just what it leaves over, if it lists each food once.
+- Proved, for the households that are rounded together: none gets over half a package extra, or is left
+  half a package short while one is free. If packages have to be given back, then while a household
+  keeps one, no other gives back two more than it does, or is left over a package shorter. A late parcel
+  is rounded alone.
 - Checked, for every food, even one that isn't in the parcel: a receipt lists it at most once, shows
   the carry that its people had before and have after, and shows what left the warehouse. Nothing
   but a hand-over changes carry.
-- Only tested: that a plan rounds the right amounts, who gives a package back on a tie, and whose
-  carry a parcel takes in.
+- Only tested: that the right amounts are rounded, who gives a package back on a tie, and whose carry
+  a parcel takes in.
 
-**4. A group is cut evenly.**
-- Proved, at every opening: all parcels of one priority are due the same fraction of each ration,
-  rounded down to the gram, and the same goes for each substitute. So no household is due less than
-  one in its group that needs no more of anything. This includes top-ups, whose rations are shortfalls.
+**4. A group is cut evenly.** When a distribution or a top-up opens:
+- Proved: all its parcels of one priority are due the same fraction of each ration, rounded down to the
+  gram, and the same goes for each substitute. So none of them is due less than another that needs no
+  more of anything. If a group gets any package, each of its households that is considered and is due
+  something has a parcel, even an empty one.
 - Proved, for the stock and carry that a group is given: a food's own ration is cut no deeper than
-  they call for, no gram is supplied twice, and what is left goes on to the next group. One
-  substitute replaces as much as it can, at its rate and within what is available.
-- Proved, for the households that are still in a plan when it's packed: if a group gets any package,
-  each of them that is due something has a parcel, even an empty one.
-- For a late parcel, the cut is the fraction of each ration that is unmet after substitutes. It's proved
-  that the cut found for a group is no deeper than that of any of its parcels, and checked on every
-  call that the new parcel takes that cut. That it's no shallower than theirs is only tested.
-- Only tested: that a plan leaves out beforehand just those that are owed no days, have all left or
-  have nothing left for them. Also that each group is given the right stock and carry, the order of
-  substitutes and how much each is asked to replace, rations by age and date, and that a stale plan
-  isn't opened.
+  they call for, no gram is supplied twice, and what is left goes on to the next group. A substitute
+  replaces as much as it can of what is asked of it, at its rate.
+- Only tested: that every household is considered, but for those that are owed no days, have all left
+  or have nothing left for them. Also that each group is given the right stock and carry, the order of
+  substitutes and how much is asked of each, rations by age and date, and that an opening is refused if
+  the stock or rations changed while it was worked out.
+
+Those guarantees don't extend to a late parcel, which can be cut though the warehouse is full. Its cut
+is the fraction of each ration that its group still lacks after substitutes.
+- Proved: that cut is no deeper than that of any parcel of its group.
+- Checked: the shortfalls that it shows match that cut.
+- Only tested: that the cut is no shallower than theirs, and that the food that it gets matches the
+  shortfalls that it shows.
 
 **5. No package is promised that isn't there.**
-- Proved: a plan's parcels add up to its totals, and to no more than the stock that it was made from.
-  A late parcel has no more than the stock that wasn't reserved.
-- Checked: the stock that is set aside moves by just the packages that are picked or handed over, is
-  nothing once the distribution closes, and is never more than there is. A picking list's stored
-  totals are those of its parcels.
+- Proved: when a distribution opens, its parcels add up to its totals, and to no more than the stock
+  that it was worked out from. A late parcel has no more than the stock that wasn't reserved.
+- Checked: the reserved stock moves by just the packages that are picked or handed over, is nothing
+  once the distribution closes, and is never more than there is. A picking list's stored totals are
+  those of its parcels.
 
 **6. A parcel is handed over once.**
 - Proved for every route: a parcel is stored as its distribution opens, or is added to an open one
@@ -182,16 +194,16 @@ change, which is refused if it fails. The proofs are about calls that return, an
 - Only tested: how stored parcels are shown, as picking lists and receipts.
 
 **7. Staff do only their own job.**
-- Proved: every route but `/login` and `/healthz` needs a sign-in. The test of a role passes just
+- Proved: every route but `/login` and `/healthz` needs a sign-in. Asking for a role lets in just
   that role and admins.
 - Only tested: which role each route asks for, and that replies to strangers and former staff don't
   depend on who is registered or fed.
 
 **8. A family that moves is owed what it was.**
-- Proved: those who are chosen to go along with a move are exactly the other members of each
-  household that loses the last of its people who haven't left, and all of them have left. Moving a
-  person changes only their household and their list of moves.
-- Only tested: that the route moves those who are chosen, their order in the reply, when there is room
+- Proved: when a move takes the last of a household's people who haven't left, all its other members
+  are chosen to go along. Nobody else is, and all of them have left. Moving a person changes only their
+  household and their list of moves.
+- Only tested: that those who are chosen are moved, their order in the reply, when there is room
   for them, and that the family is then owed the same days, rations and carry.
 
 **9. There is always an admin.**
@@ -199,19 +211,18 @@ change, which is refused if it fails. The proofs are about calls that return, an
   even after a restart, and that one is left when admins remove each other at once.
 
 **10. No gram is made up twice or lost.**
-- Proved, for the amounts of one food: what its own stock supplies is never counted as unmet. A
-  household's shortfall is its part of what is unmet, rounded up, and with its part of what was met,
-  is its whole ration. Splitting it gives each person their proportion to within a gram, and never
-  more than their own ration.
-- Proved: the shortfalls that are worked out for a parcel's people add up to what its lines show. In
-  a top-up, a household's entitlement lists just its members who are short, once each and with the
-  dates stored for them, and its ration is the sum of their shortfalls.
+- Proved, for one food: what its own stock supplies is never counted as unmet. A household's shortfall
+  is its part of what is unmet, rounded up. That and its part of what was met add up to its whole ration.
+  Each person gets their proportion of it to within a gram, and never more than their own ration.
+- Proved: the shortfalls of a parcel's people add up to the parcel's. A top-up counts just those of a
+  household's members who are short, once each and with the dates stored for them, and its ration is
+  the sum of their shortfalls.
 - Checked: an ordinary receipt shows the total that it adds to its people's shortfalls. A top-up's shows
   the total that they have after it, and its ration is the total that they had before. Nothing but a
   hand-over changes a shortfall, one grows only when a second ordinary parcel adds days to it, and a
   distribution's total moves with its people's.
-- Only tested: exactly how much of a group's ration is unmet, that a plan puts the right shortfall on
-  each line, that the split uses the rations as picked, who gets the spare grams, and that each
+- Only tested: exactly how much of a group's ration is unmet, that each parcel shows the right
+  shortfall, that it's split by the rations as picked, who gets the spare grams, and that each
   person's part is stored for them, with the original's dates.
 
 **11. A top-up changes no covered day and no earlier receipt.**
@@ -225,6 +236,5 @@ change, which is refused if it fails. The proofs are about calls that return, an
 - Only tested: a late parcel's exact amounts, the order of its refusals, and that it can join a
   distribution that the previous build opened.
 
-Races, crashes and disk faults are only tested, and so is that valid requests are accepted. Long
-random histories are compared with a plain ledger that has an entry for each person and day, and
-works out each cut, substitute, carry and shortfall for itself.
+The tests also compare long random histories with a plain ledger that has an entry for each person and
+day, and works out each cut, substitute, carry and shortfall for itself.
