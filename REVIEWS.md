@@ -76,3 +76,88 @@ These limits, which README.md and NOTES.md give and earlier tickets settled, als
   `over_memory`, which says to ask for less. With 20 foods it works.
 
 Not tried: a real change of day, a damaged data file or a full disk, and the million people in README.md.
+
+## 2027-01-08, second review, of commit 4b0b065
+
+One more bug was found. The code hasn't changed since the review above, so its bug is still there too.
+The cases below have the same defaults, but rice comes in 25,000 g sacks unless stated.
+
+### Bug: priority 1 loses food to priority 2, with no shortfall, when its neighbors have had an advance
+
+Input:
+1. Stock 10 sacks. `a0` to `a9` each have one person, who came on day -33. Open distribution 1 through
+   day -1, hand over to all, and close it. Each takes a sack, and carries -11,800 g.
+2. Stock 2 sacks. Register `b` with nine people, and `c` with nine at priority 2.
+3. Open distribution 2 through day 13, hand over to all, and close it.
+4. Stock 100 sacks, and top up distribution 2.
+
+Right answer: in step 3, `b` gets both sacks, and `c` keeps its days. NOTES.md says "group 1 in full, then
+group 2", and `b` alone needs 50,400 g of the 50,000 in stock. The exception for old carry is for a later
+household that rounding owes a package, and `c` has no carry. `b` does get both if `c` isn't registered,
+or if `a0` to `a9`, who get no sack either way, have priority 3.
+
+What it did: `b` and `c` get one sack each. The plan shows group 1 supplied in full, and group 2 supplied
+all 50,000 g as well. The receipt of `b` covers the 14 days, with 50,400 g due, 25,400 carried forward and
+`short_grams` 0. So in step 4, `c` gets a second sack and `b` gets nothing. No gram is lost, but `b` has
+half rations, and gets the rest only with a parcel for later days.
+
+It happens when stock is short, and some households' advances are more than their next ration. Other ways
+that it showed:
+- **Priority 2 gets everything.** In step 2, stock 1 sack and give `b` eight people. Through day 6, `c` gets
+  the sack, and all of group 1 is deferred, though the plan shows it supplied in full.
+- **In plain monthly distributions.** Rice is plentiful, in 1,000 g packages, and the ration also has 30 g
+  of oil, in 5,000 g cans, of which there are 20. Twenty single people who came on day -90 collect through
+  days -61, -31 and -1. Stock one more can, and register `b` with five people, and `c` with six at
+  priority 2. Through day 29, `c` gets the can. `b` gets no oil and is short 0, and after 50 cans come, a
+  top-up gets 409 `nothing_to_distribute`.
+- **One group isn't cut in proportion,** as SPEC.md asks. After step 1, change rice to 1,000 g packages, and
+  stock 18. `b` has ten people and `c` three, both at priority 1, so through day 6 they need 36,400 g.
+  They should get 14 and 4, and be short of the rest, as they are if `a0` to `a9` have priority 3. Instead
+  `b` gets 18, and `c` an empty parcel that covers its week and says that the stock allowed all 8,400 g.
+  Nobody has a shortfall, so a top-up gets 409 after 500 more come.
+
+NOTES.md's rules for settling a group's carry and giving packages back can be read to allow these. But
+each is a real shortage that the plan shows group 1 not to have, and the package that it loses is one that
+it needed, and not one that rounding added.
+
+### For the owner to decide
+
+These follow NOTES.md, and each was seen.
+
+1. **Carry that is too small to pack can keep 1,200 kg on the shelf.** Stock 53 sacks. A hundred single
+   people and a family of ten came on day -30, and collect through day -1. The family takes 5, and each of
+   the others carries 12,000 g. With 48 sacks left, opening through day 29 gets 409 `nothing_to_distribute`,
+   though each single person is owed 24,000 g and the family 115,000. It takes 50 sacks to open one.
+2. **Rounding alone can give priority 2 all of a food.** Stock 2 sacks. `a` has one person who came on day
+   -3, and `b` and `c` have two each, at priority 2. Through day 29, `b` and `c` get the sacks, and `a` is
+   deferred. If the ration also has salt, `a` has its 33 days covered by salt alone, with no shortfall to top up.
+3. **A group that gets no sack still keeps them from the next.** With 4 sacks, nine single people at priority
+   1 and a family of eight at priority 2, opening through day 29 gets 409 `nothing_to_distribute`.
+4. **A family's departure brings back a member who left earlier.** `a-0` came on day -80, and left on day
+   -70. Record a last day of day 5 for the whole household, `a-0` included. That counts as a correction,
+   so `a-0` is owed 75 more days, and the first date is gone from their record.
+5. **A return that is recorded by mistake can't be undone.** The departure before it can no longer be
+   corrected either, and gets 409 `before_arrival`. Removing the person works only before their first ration.
+6. **Nobody can look up who handed a parcel over once they are removed.** A receipt has only the account's
+   id, and `GET /staff` no longer lists it.
+7. **After a kill, a data file that has lost its end can still open.** With its last 600 bytes of data cut
+   off, the server starts, and two collected parcels are waiting again. Only a line in the log warns of it.
+   After a clean stop, the same cut is refused.
+
+### What else was tried, with no bug found
+
+- Each data file removed, and each that holds data cut short or given a flipped bit, after a kill and after
+  a clean stop. Apart from case 7, it either opened with every hand-over or refused to start.
+- A second server on the same folder, and a folder reached through a link. Files that are replaced or
+  removed while in use make the next hand-over get 503. If the whole folder is swapped for a copy, it's
+  accepted, but isn't in the copy, which a restart then opens.
+- A write that the disk refuses, by a limit on file size, gets 507 and saves nothing, and its retry works.
+  When memory fills, an opening gets 503, and the data still opens under the same limit.
+- Midnight with a distribution open, a restart 40 days on, and the clock set back, all by shifting the
+  built server's clock.
+- A million people with six foods, through 133,000 hand-overs, a late parcel, a kill, a top-up and a
+  second distribution. Each opening and the restart took under 5 seconds, and memory peaked at 1.8 GB.
+- Odd staff names and passwords, other spellings of an admin's own id, reusing the startup admin's name,
+  repeated or unknown JSON fields, and repeats of a request whose reply is too large to keep.
+
+Not tried: a disk that is really full, and a loss of power. README.md's section on proofs wasn't checked again.
