@@ -1711,6 +1711,26 @@ test "whatever fails, a retry of a late parcel reserves nothing twice" {
   })
 }
 
+test "priority 1 keeps the sack that rounding gives it, and priority 2 shares the other" {
+  with_server(() => {
+    admin = set_up_rice(25_000, 2)
+    add_family(admin, "a", 1, arrived: -3)
+    for id in ["b", "c"] {
+      add_family(admin, id, 2)
+      set_priority(admin, id, 2)
+    }
+
+    opened = open_through(admin, day(29))
+    expect totals(opened) == [3, 0, 2]
+    expect opened.int_at("plan.groups.1.supplies.0.supplied_grams") == 25_000
+    given = collect(admin, opened, ["a", "b", "c"])
+    expect amounts(given[0]) == [13_200, 13_200, 0, 1, -11_800]
+    expect amounts(given[1]) == [24_000, 12_500, 0, 1, -12_500]
+    expect amounts(given[2]) == [24_000, 12_500, 0, 0, 12_500]
+    expect short_of_rice(given) == [0, 11_500, 11_500]
+  })
+}
+
 // Tests use a faster password hash, so the saved admin can't log in. The admin "next" can.
 fn with_saved_data(saved: [(Str, [u8])], scene: fn()) {
   paths = saved.map(((name, _)) => "data/{name}")
