@@ -113,6 +113,7 @@ data Need {
   carry: Map<Text, Int>,
   due: Map<Text, Int>,
   short: Map<Text, Int> = Map(),
+  packages: Map<Text, Int> = by_food(_ => 0),
   is_supplied: Bool = false,  // with some food that earlier groups didn't use up
 }
 
@@ -181,15 +182,43 @@ fn serve(edit group: [Need], edit left: Map<Text, Int>) {
   left = by_food(food => min(left[food], free[food]))
 }
 
+fn Need.owed(self, food: Str) -> Int { @due[food] + @carry[food] }
+
+// Rounds one group from the packages on the `shelf`, and gives them back one at a time.
+fn round_group(edit group: [Need], edit shelf: Map<Text, Int>) {
+  for at, food in foods {
+    size = package_sizes[at]
+    for edit need in group {
+      if need.is_supplied {
+        need.packages[food] = max(need.owed(food) + size / 2, 0) / size
+      }
+    }
+
+    last_first = List.filled_by(group.size, i => group.size - 1 - i)
+    favored_first = last_first.sorted_by(i => group[i].owed(food) - group[i].packages[food] * size)
+    shelf[food] -= group.sum(need => need.packages[food])
+    while shelf[food] < 0 {
+      for i in favored_first {
+        if group[i].packages[food] == 0 or shelf[food] == 0 { continue }
+        group[i].packages[food] -= 1
+        shelf[food] += 1
+      }
+    }
+  }
+}
+
 // Shares the stock as NOTES.md says, among all the households that are owed days or a top-up.
 fn Ledger.needs(self, planned: Plan, today: Int) -> List<Need> {
   owing = households.filter(id => @has_anyone_here(id, today) and @listed_days(id, planned) != [])
-  var needs = List<Need>(), left = Map<Text, Int>()
-  for at, food in foods { left[food] = @stock[food] * package_sizes[at] }
-
+  var needs = List<Need>(), left = by_food(_ => Int.max_value()), shelf = copy @stock
   for priority in 1..=2 {
+    for at, food in foods {
+      left[food] = min(left[food], shelf[food] * package_sizes[at])
+    }
+
     var group = owing.filter(id => @priorities[id] == priority).map(id => @need(id, planned))
     serve(edit group, edit left)
+    round_group(edit group, edit shelf)
     needs.append(group)
   }
 
@@ -205,6 +234,10 @@ fn days_in(parcel: Parcel) -> List<(Text, Int)> {
   }
 
   listed
+}
+
+fn lines_for(parcel: Parcel, food: Str) -> List<Line> {
+  parcel.lines.filter(line => line.food == food)
 }
 
 fn grams(parcel: Parcel, food: Str) -> (Int, Int) {
@@ -240,7 +273,9 @@ fn Ledger.check_plan(self, planned: Plan, today: Int) {
   for (household, parcel) in planned.parcels {
     need = needs.first_where(each => each.household == household) else panic("it's owed days")
     expect by_food(food => grams(parcel, food).1) == need.due and need.is_supplied
-    for line in parcel.lines { expect line.short_grams == need.short[line.food] }
+    for line in parcel.lines {
+      expect line.short_grams == need.short[line.food] and line.packages == need.packages[line.food]
+    }
 
     expect days_in(parcel) == @listed_days(household, planned)
     expect by_food(food => grams(parcel, food).0) == need.ration
@@ -261,11 +296,15 @@ fn Ledger.check_plan(self, planned: Plan, today: Int) {
   }
 
   for food in foods {
-    lines =
-      planned.parcels.flat_map(((_, parcel)) => parcel.lines.filter(line => line.food == food))
-    expect lines.sum(line => line.packages) <= @stock[food]
-    for line in lines.filter(each => each.packages > 0) {
-      expect lines.all(other => other.carried_out() <= line.carried_out() + line.package_grams)
+    expect (planned.summary.packages.get(food) else 0) == needs.sum(need => need.packages[food])
+    expect planned.parcels.sum(each => lines_for(each.1, food).sum(line => line.packages))
+      <= @stock[food]
+
+    for _, group in planned.parcels.group_by(each => each.1.priority) {
+      lines = group.flat_map(each => lines_for(each.1, food))
+      for line in lines.filter(each => each.packages > 0) {
+        expect lines.all(other => other.carried_out() <= line.carried_out() + line.package_grams)
+      }
     }
   }
 

@@ -130,6 +130,32 @@ test "however small a household is, its days take the same cut as the rest of it
   }
 }
 
+type Rank = Int where 1 <= it <= 3
+data Family { priority: Rank, grams: Grams, carry: Carry, needs_salt: Bool }
+
+// There is plenty of salt, so a household that needs it has a parcel even when the rice has run
+// out.
+fn allocate_to(families: [Family], rice: Int) -> Allocation {
+  var recipients = List<Recipient>(), foods = rice_in_kilos(rice)
+  foods["salt"] = Food { package_grams: 50, in_stock: families.size }
+  for i, family in families {
+    recipients.push(needing_rice("h{i}", family.priority, family.grams, family.carry))
+    if family.needs_salt { recipients[i].owed.rations["salt"] = 50 }
+  }
+
+  allocate(recipients, foods)
+}
+
+test "a group's parcels are the same as if no group came after it" (
+  drawn: List<Family>,
+  in_stock: u8,
+) {
+  (families, last) = (drawn.sorted_by(family => family.priority), each(1, 2))
+  alone = allocate_to(families.filter(family => family.priority <= last), in_stock % 16)
+  expect allocate_to(families, in_stock % 16).parcels.filter(each => each.1.priority <= last)
+    == alone.parcels
+}
+
 // Maize stands in for rice at 1,200 g to the kilogram, and then wheat does at 1,000 g.
 fn cereals(rice: Int, maize: Int, wheat: Int) -> Map<Text, Food> {
   substitutes: List<Substitute> = [
