@@ -75,12 +75,12 @@ Distributions
   in the order listed, and foods that compete for one go in order of id. A substitute's own
   substitutes aren't used.
 - A group's carry is settled from the stock before its rations are cut, and is never cut itself.
-- Old carry can come before priority. When none of one food is left for a later group, a household
-  of it that gets a parcel of other foods may also get a package that rounding owes it. An earlier
-  group then carries that package forward.
+- Each group is cut and rounded before the next. The next one's stock is the grams left after its
+  draw, or the weight of the packages left if that is less.
 - Carry stays in its own food, even one that is never stocked again.
-- Packages are rounded to the nearest, and a half goes up. If that needs more than the stock,
-  households give back one each, starting with those that rounding favored most.
+- Packages are rounded to the nearest, and a half goes up. If a group would then need more than are
+  left, its own households give back one each, starting with those that rounding favored most. So old
+  carry never comes before priority.
 - A household's remainder is split evenly among the people on its receipt, and moves with them.
   The carry of someone who has left for good passes to their household.
 - A household that is due something from the stock, but ends with no package, gets an empty parcel

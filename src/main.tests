@@ -625,12 +625,14 @@ fn expect_to_keep_days(client: TestClient, household: Str) {
 }
 
 test "a group that gets no package keeps its days, though an earlier group gets some" {
+  (packages, left) = each((22, 0), (23, 5000))
   with_server(() => {
-    admin = set_up_big_and_one(22)
-    _ = admin.patch("/households/one", `{"priority":2}`)
+    admin = set_up_big_and_one(packages)
+    for id in ["two", "three"] { add_family(admin, id, 1) }
+    for id in ["one", "two", "three"] { set_priority(admin, id, 2) }
     opened = open_through(admin, day(29))
-    expect totals(opened) == [1, 1, 22]
-    expect opened.int_at("plan.groups.1.supplies.0.supplied_grams") == 2000
+    expect totals(opened) == [1, 3, 22]
+    expect opened.int_at("plan.groups.1.supplies.0.supplied_grams") == left
     expect_to_keep_days(admin, "one")
   })
 }

@@ -5,7 +5,7 @@ import json { Json }
 import ./cut { Cuts }
 import ./days { Day }
 import ./entitlement { Entitlement }
-import ./food { Food }
+import ./food { Food, PackageGrams }
 import ./parcel { due_in, Line, packages_in, Parcel, ration_in }
 import ./rounding
 import ./scale { Amounts, Scale }
@@ -207,7 +207,8 @@ pub fn late_parcel(
   mark_those_with_nothing_left(edit alone, grams_in_stock(free))
   if alone[0].has_nothing_left { return none }
 
-  _ = add_all_lines(edit alone, free)
+  var shelf = packages_in_stock(free)
+  add_all_lines(edit alone, free, edit shelf)
   pack(alone).pop().map(((_, parcel)) => parcel)
 }
 
@@ -234,6 +235,10 @@ fn grams_in_stock(foods: Map<Text, Food>) -> Amounts {
   Map.of_pairs(foods.map((id, food) => (id, food.in_stock * food.package_grams)))
 }
 
+fn packages_in_stock(foods: Map<Text, Food>) -> Map<Text, Int> {
+  Map.of_pairs(foods.map((id, food) => (id, Int(food.in_stock))))
+}
+
 fn allocate(take recipients: List<Recipient>, foods: Map<Text, Food>) -> Allocation {
   proved require recipients.all(each => each.due.is_empty() and each.lines.is_empty())
   claim every (id, parcel) in result.parcels {
@@ -252,24 +257,25 @@ fn allocate(take recipients: List<Recipient>, foods: Map<Text, Food>) -> Allocat
     total_packages(result.parcels, id) <= (foods.get(id)?.in_stock else 0)
   }
 
-  recipients.sort_by_int(recipient => recipient.priority)
-  groups = serve_groups(edit recipients, foods)
-
-  // A parcel of carry alone would use up a household's days.
+  // The group to serve next is at the end, where taking it off moves no other.
+  recipients.sort_by_int(recipient => -recipient.priority)
   households = recipients.size
-  recipients.retain(recipient => not recipient.has_nothing_left)
-
-  spec served = recipients
-  packages = add_all_lines(edit recipients, foods)
-  prove every i, each in recipients {
-    is_cut_with_its_group(each.priority, each.lines, groups)
-      and gives_something_for_its_days(each.lines)
-  } by {
-    lines_show_the_cut(served[i], each.lines, groups, foods)
-    lines_show_something_due(served[i], each.lines, foods)
+  var stock = grams_in_stock(foods), shelf = packages_in_stock(foods)
+  var groups = List<Group>(), parcels = List<(Text, Parcel)>()
+  while not recipients.is_empty() {
+    priority = recipients[recipients.size - 1].priority
+    group = recipients.split_off(recipients.partition_point(each => each.priority > priority))
+    size = group.size
+    (supplies, picked) = allocate_group(group, foods, edit stock, edit shelf)
+    groups.push(Group { priority, households: size, supplies })
+    parcels.append(picked)
   }
 
-  parcels = pack(recipients)
+  var packages = Map<Text, Int>()
+  for id, food in foods {
+    if shelf[id] < food.in_stock { packages[id] = food.in_stock - shelf[id] }
+  }
+
   deferred_households = households - parcels.size
   Allocation {
     summary: Summary { groups, parcels: parcels.size, deferred_households, packages },
@@ -277,55 +283,57 @@ fn allocate(take recipients: List<Recipient>, foods: Map<Text, Food>) -> Allocat
   }
 }
 
-// Serves each priority group in turn, from what the earlier ones left.
-fn serve_groups(edit recipients: [Recipient], foods: Map<Text, Food>) -> List<Group> {
-  proved require recipients.all(each => each.due.is_empty())
-  proved require every j in 0..recipients.size {
-    every i in 0..j { recipients[i].priority <= recipients[j].priority }
+// Cuts and rounds one priority group. It leaves in `stock` the grams that the later groups may
+// have, and on the `shelf`, the packages.
+fn allocate_group(
+  take group: List<Recipient>,
+  foods: Map<Text, Food>,
+  edit stock: Amounts,
+  edit shelf: Map<Text, Int>,
+) -> (List<Supply>, List<(Text, Parcel)>) {
+  proved require group.all(each => each.due.is_empty() and each.lines.is_empty())
+  proved require every id: Text {
+    stock.has(id) == foods.has(id) and shelf.has(id) == foods.has(id)
   }
 
-  claim every j in 0..result.size {
-    every i in 0..j { result[i].priority < result[j].priority }
+  claim every id: Text {
+    stock.has(id) == foods.has(id) and shelf.has(id) == foods.has(id)
   }
 
-  claim every i in 0..recipients.size {
-    identical(recipients[i], Recipient {
-      ..(old recipients)[i],
-      due: recipients[i].due,
-      short: recipients[i].short,
-      has_nothing_left: recipients[i].has_nothing_left,
-    })
+  claim every (id, parcel) in result.1 {
+    parcel.hand_over is none
+      and is_cut_as(parcel.lines, result.0)
+      and gives_something_for_its_days(parcel.lines)
+      and any each in old group { each.household == id and each.priority == parcel.priority }
   }
 
-  claim every each in recipients { each.has_nothing_left or each.is_due_something(foods) }
-  claim every each in recipients { result.any(group => each.is_served_by(group, foods)) }
+  claim result.1.is_empty()
+    or any (_, parcel) in result.1 { parcel.lines.any(line => line.packages > 0) }
 
-  var stock = grams_in_stock(foods)
-  var groups = List<Group>(), first = 0
-  while first < recipients.size {
-    invariant every id: Text {
-      if stock.has(id) { foods.has(id) }
-    }
-
-    invariant every i in 0..first {
-      groups.any(group => recipients[i].is_served_by(group, foods))
-        and (recipients[i].has_nothing_left or recipients[i].is_due_something(foods))
-    }
-
-    invariant every i in first..recipients.size {
-      recipients[i].due.is_empty() and groups.all(group => group.priority < recipients[i].priority)
-    }
-
-    priority = recipients[first].priority
-    end = recipients.partition_point(recipient => recipient.priority <= priority)
-    left = copy stock
-    supplies = serve_group(edit recipients[first..end], foods, edit stock)
-    mark_those_with_nothing_left(edit recipients[first..end], left)
-    groups.push(Group { priority, households: end - first, supplies })
-    first = end
+  claim every id: Text {
+    total_packages(result.1, id) == ((old shelf).get(id) else 0) - (shelf.get(id) else 0)
+      and 0 <= (shelf.get(id) else 0) <= ((old shelf).get(id) else 0)
   }
 
-  groups
+  left = copy stock
+  supplies = serve_group(edit group, foods, edit stock)
+
+  // A parcel of carry alone would use up a household's days.
+  mark_those_with_nothing_left(edit group, left)
+  group.retain(recipient => not recipient.has_nothing_left)
+  spec served = group
+  add_all_lines(edit group, foods, edit shelf)
+  prove every i, each in group {
+    is_cut_as(each.lines, supplies) and gives_something_for_its_days(each.lines)
+  } by {
+    lines_show_the_cut(served[i], each.lines, supplies, foods)
+    lines_show_something_due(served[i], each.lines, foods)
+  }
+
+  // Rounding up takes more than was drawn.
+  for id, food in foods { stock[id] = min(stock[id], shelf[id] * food.package_grams) }
+
+  (supplies, pack(group))
 }
 
 // `left` is the stock that the group was served from. Being due a food isn't enough, since the
@@ -347,8 +355,8 @@ fn mark_those_with_nothing_left(edit group: [Recipient], left: Amounts) {
   }
 }
 
-// Returns the number of packages of each food that has any.
-fn add_all_lines(edit recipients: [Recipient], foods: Map<Text, Food>) -> Map<Text, Int> {
+// Takes their packages off the `shelf`.
+fn add_all_lines(edit recipients: [Recipient], foods: Map<Text, Food>, edit shelf: Map<Text, Int>) {
   proved require recipients.all(each => each.lines.is_empty())
   claim every i in 0..recipients.size {
     identical(recipients[i], Recipient { ..(old recipients)[i], lines: recipients[i].lines })
@@ -360,12 +368,13 @@ fn add_all_lines(edit recipients: [Recipient], foods: Map<Text, Food>) -> Map<Te
   }
 
   claim every id: Text {
-    recipients.sum(each => packages_in(each.lines, id)) == (result.get(id) else 0)
+    recipients.sum(each => packages_in(each.lines, id))
+      == ((old shelf).get(id) else 0) - (shelf.get(id) else 0)
   }
 
-  claim every id: Text { (result.get(id) else 0) <= (foods.get(id)?.in_stock else 0) }
+  claim every id: Text { shelf.has(id) == (old shelf).has(id) }
+  claim every id, _ in foods { 0 <= (shelf.get(id) else 0) <= ((old shelf).get(id) else 0) }
 
-  var packages = Map<Text, Int>()
   for id, food in foods {
     invariant every i in 0..recipients.size {
       identical(recipients[i], Recipient { ..(old recipients)[i], lines: recipients[i].lines })
@@ -390,31 +399,26 @@ fn add_all_lines(edit recipients: [Recipient], foods: Map<Text, Food>) -> Map<Te
     }
 
     invariant every done: Text {
-      recipients.sum(each => packages_in(each.lines, done)) == (packages.get(done) else 0)
+      recipients.sum(each => packages_in(each.lines, done))
+        == ((old shelf).get(done) else 0) - (shelf.get(done) else 0)
     }
 
-    invariant every done, count in packages {
-      not _rest.has(done) and count <= (foods.get(done)?.in_stock else 0)
-    }
-
-    total = add_lines(edit recipients, id, food)
-    if total > 0 { packages[id] = total }
+    packages = add_lines(edit recipients, id, food.package_grams, shelf[id])
+    shelf[id] -= packages
   }
-
-  packages
 }
 
-// Makes a parcel for each household that gets a package. The others in its group that are due
-// something get an empty one, so that their days take the same cut.
-fn pack(take recipients: List<Recipient>) -> List<(Text, Parcel)> {
-  proved require recipients.all(each => each.lines.all(line => line.packages >= 0))
+// Makes a parcel for each household of a group that gets a package. If any does, the others that
+// are due something get an empty one, so that their days take the same cut.
+fn pack(take group: List<Recipient>) -> List<(Text, Parcel)> {
+  proved require group.all(each => each.lines.all(line => line.packages >= 0))
   claim every id: Text {
-    total_packages(result, id) == (old recipients).sum(each => packages_in(each.lines, id))
+    total_packages(result, id) == (old group).sum(each => packages_in(each.lines, id))
   }
 
   claim every (_, parcel) in result { parcel.hand_over is none }
   claim every (id, parcel) in result {
-    any each in old recipients {
+    any each in old group {
       each.household == id
         and each.priority == parcel.priority
         and each.lines == parcel.lines
@@ -423,55 +427,36 @@ fn pack(take recipients: List<Recipient>) -> List<(Text, Parcel)> {
     }
   }
 
-  // No group uses up its days without getting any food.
-  claim every (_, parcel) in result { group_gets_a_package(result, parcel.priority) }
+  // The group doesn't use up its days without getting any food.
+  claim result.is_empty()
+    or any (_, parcel) in result { parcel.lines.any(line => line.packages > 0) }
 
   // No household that is due something escapes the cut that its group's parcels take.
-  claim every each in old recipients {
-    if each.lines.any(line => line.due_grams > 0) and group_gets_a_package(result, each.priority) {
+  claim every each in old group {
+    if each.lines.any(line => line.due_grams > 0) and not result.is_empty() {
       any (id, parcel) in result { id == each.household and parcel.lines == each.lines }
     }
   }
 
-  fed_groups = groups_with_packages(recipients)
+  if not group.any(each => each.lines.any(line => line.packages > 0)) { return [] }
+
   var parcels = List<(Text, Parcel)>()
-  for at, recipient in take recipients {
-    invariant every (_, parcel) in parcels { fed_groups.has(parcel.priority) }
+  for at, recipient in take group {
     invariant every i in 0..at {
-      each = (old recipients)[i]
-      if fed_groups.has(each.priority)
-          and each.lines.any(line => line.packages > 0 or line.due_grams > 0) {
-        any (id, parcel) in parcels {
-          id == each.household and parcel.priority == each.priority and parcel.lines == each.lines
-        }
+      each = (old group)[i]
+      if each.lines.any(line => line.packages > 0 or line.due_grams > 0) {
+        any (id, parcel) in parcels { id == each.household and parcel.lines == each.lines }
       }
     }
 
     Recipient { household, priority, owed, lines, .. } = take recipient
-    if lines.any(line => line.packages > 0)
-        or (fed_groups.has(priority) and lines.any(line => line.due_grams > 0)) {
+    if lines.any(line => line.packages > 0 or line.due_grams > 0) {
       Entitlement { shares, leavers, .. } = take owed
       parcels.push((household, Parcel { priority, shares, leavers, lines }))
     }
   }
 
   parcels
-}
-
-// Returns their priorities.
-fn groups_with_packages(recipients: [Recipient]) -> Set<Int> {
-  claim every priority: Int {
-    result.has(priority) == recipients.any(
-      each => each.priority == priority and each.lines.any(line => line.packages > 0)
-    )
-  }
-
-  var priorities = Set<Int>()
-  for recipient in recipients {
-    if recipient.lines.any(line => line.packages > 0) { priorities.add(recipient.priority) }
-  }
-
-  priorities
 }
 
 // Sets what each household of one priority group is due, and what it's left short of.
@@ -564,16 +549,20 @@ fn share_out(edit group: [Recipient], supply: Supply) {
   }
 }
 
-// Rounds one food for all groups together, so that no group bears the others' rounding. Returns the
-// number of packages.
-fn add_lines(edit recipients: [Recipient], id: Str, food: Food) -> Int {
-  claim 0 <= result <= food.in_stock
+// Rounds one food for one group. Returns the number of packages.
+fn add_lines(
+  edit recipients: [Recipient],
+  id: Str,
+  package_grams: PackageGrams,
+  in_stock: Size,
+) -> Int {
+  claim 0 <= result <= in_stock
   claim every i in 0..recipients.size { has_line_added((old recipients)[i], recipients[i], id) }
   claim recipients.sum(each => packages_in(each.lines, id))
     == (old recipients).sum(each => packages_in(each.lines, id)) + result
 
   owed = recipients.map(each => scale.grams_of(each.due, id) + scale.grams_of(each.owed.carry, id))
-  packages = rounding.to_packages(owed, food.package_grams, food.in_stock)
+  packages = rounding.to_packages(owed, package_grams, in_stock)
   for at, edit recipient in recipients {
     invariant every i in 0..at { has_line_added((old recipients)[i], recipients[i], id) }
     invariant every i in at..recipients.size { identical((old recipients)[i], recipients[i]) }
@@ -587,7 +576,7 @@ fn add_lines(edit recipients: [Recipient], id: Str, food: Food) -> Int {
       ration_grams: scale.grams_of(recipient.owed.rations, id),
       due_grams: scale.grams_of(recipient.due, id),
       carried_in: scale.grams_of(recipient.owed.carry, id),
-      package_grams: food.package_grams,
+      package_grams,
       packages: packages[at],
       short_grams: scale.grams_of(recipient.short, id),
     }

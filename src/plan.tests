@@ -86,7 +86,7 @@ test "carry alone makes a parcel only for days that have no ration" {
   expect lines_of(allocate([household], rice_in_kilos(1))) == ["a rice 0 1 400"]
 }
 
-test "a later group's carry takes a package from an earlier group only if it gets another food" {
+test "a later group's carry takes no package from an earlier group, even if it gets another food" {
   var recipients = [needing_rice("a", 1, 2000), needing_rice("b", 2, 2000, carry: 1400)]
   var foods = rice_in_kilos(2)
   expect lines_of(allocate(recipients, foods)) == ["a rice 2000 2 0"]
@@ -94,7 +94,7 @@ test "a later group's carry takes a package from an earlier group only if it get
   recipients[1].owed.rations["salt"] = 50
   foods["salt"] = Food { package_grams: 50, in_stock: 1 }
   expect lines_of(allocate(recipients, foods))
-    == ["a rice 2000 1 1000", "b rice 0 1 400", "b salt 50 1 0"]
+    == ["a rice 2000 2 0", "b rice 0 0 1400", "b salt 50 1 0"]
 }
 
 type Grams = Int where 1 <= it <= 5000

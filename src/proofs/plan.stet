@@ -1,15 +1,14 @@
 // The terms in which each stage of a plan tells the next what it has done.
 part of plan
 
-spec fn Recipient.is_served_by(self, group: Group, foods: Map<Text, Food>) -> Bool {
-  group.priority == @priority
-    and group.supplies.all(
-      supply => supply.supplied_grams >= 0
-        and foods.has(supply.food)
-        and foods.has(supply.ration_food())
-    )
+spec fn Recipient.is_served_by(self, supplies: [Supply], foods: Map<Text, Food>) -> Bool {
+  supplies.all(
+    supply => supply.supplied_grams >= 0
+      and foods.has(supply.food)
+      and foods.has(supply.ration_food())
+  )
     and every id: Text {
-      scale.grams_of(@due, id) == due_from(group.supplies, @owed.rations, id)
+      scale.grams_of(@due, id) == due_from(supplies, @owed.rations, id)
     }
 }
 
@@ -23,16 +22,11 @@ spec fn Recipient.is_shown_by(self, lines: [Line], foods: Map<Text, Food>) -> Bo
 proof fn lines_show_the_cut(
   recipient: Recipient,
   lines: [Line],
-  groups: [Group],
+  supplies: [Supply],
   foods: Map<Text, Food>,
 ) {
-  require groups.any(group => recipient.is_served_by(group, foods))
-  require recipient.is_shown_by(lines, foods)
-  claim is_cut_with_its_group(recipient.priority, lines, groups)
-
-  if groups.first_where(group => recipient.is_served_by(group, foods)) is some(group) {
-    prove is_cut_as(lines, group.supplies)
-  }
+  require recipient.is_served_by(supplies, foods) and recipient.is_shown_by(lines, foods)
+  claim is_cut_as(lines, supplies)
 }
 
 // Or else its days have no ration.
