@@ -1733,6 +1733,134 @@ test "priority 1 keeps the sack that rounding gives it, and priority 2 shares th
   })
 }
 
+// Hands every parcel over, and closes the distribution. Returns the receipts, by household.
+fn collect_all(client: TestClient, opened: Reply) -> Map<Text, Reply> {
+  list = client.get("/distributions/{opened.int_at("number")}/picking-list")
+  ids = List.filled_by(list.int_at("parcels.size"), i => list.text_at("parcels.{i}.household"))
+  receipts = collect(client, opened, ids.map(id => id[..]))
+  Map.of(receipts, receipt => (receipt.text_at("household"), receipt))
+}
+
+// Each of "a0" to "a9" has one person, who has had a sack for 33 days and so carries -11,800 g.
+fn set_up_advances() -> TestClient {
+  admin = set_up_rice(25_000, 10)
+  for i in 0..10 { add_family(admin, "a{i}", 1, arrived: -33) }
+  given = collect_all(admin, open_through(admin, day(-1)))
+  for i in 0..10 {
+    expect amounts(given["a{i}"]) == [13_200, 13_200, 0, 1, -11_800]
+  }
+
+  admin
+}
+
+// After those advances, there are 26 kg of rice for them and for families of ten and three.
+fn set_up_shortage_after_advances() -> TestClient {
+  admin = set_up_advances()
+  add_food(admin, "rice", 1000, 26)
+  add_family(admin, "b", 10)
+  add_family(admin, "c", 3)
+  admin
+}
+
+test "neighbors' advances hide no shortage, so families are cut evenly and topped up" {
+  with_server(() => {
+    admin = set_up_shortage_after_advances()
+    given = collect_all(admin, open_through(admin, day(9)))
+    expect amounts(given["b"]) == [40_000, 20_000, 0, 20, 0]
+    expect amounts(given["c"]) == [12_000, 6000, 0, 6, 0]
+    expect short_of_rice([given["b"], given["c"]]) == [20_000, 6000]
+    for i in 0..10 {
+      expect amounts(given["a{i}"]) == [4000, 2000, -11_800, 0, -9800]
+      expect short_of_rice([given["a{i}"]]) == [2000]
+    }
+
+    _ = adjust_stock(admin, "rice", 500)
+    more = collect_all(admin, top_up(admin, 2))
+    expect packages_of_rice([more["b"], more["c"]]) == [20, 6]
+    for i in 0..10 {
+      expect amounts(more["a{i}"]) == [2000, 2000, -9800, 0, -7800]
+    }
+  })
+}
+
+test "neighbors' advances hide no shortage of a substitute, or in a top-up" {
+  with_server(() => {
+    admin = set_up_shortage_after_advances()
+    maize = `{"package_grams":1000,"substitutes":[{"food":"rice","grams_per_kg":1000}]}`
+    expect admin.put("/foods/maize", maize).status() == 200
+    bands = `{"bands":[{"from_months":0,"grams":{"maize":400}}]}`
+    expect admin.put("/rations/{day(0)}", bands).status() == 200
+
+    given = collect_all(admin, open_through(admin, day(9)))
+    expect ["b", "c", "a0"].map(id => given[id].int_at("foods.1.packages")) == [20, 6, 0]
+    expect ["b", "c", "a0"].map(id => given[id].int_at("foods.0.short_grams"))
+      == [20_000, 6000, 2000]
+
+    _ = adjust_stock(admin, "rice", 13)
+    more = collect_all(admin, top_up(admin, 2))
+    expect ["b", "c", "a0"].map(id => more[id].int_at("foods.1.packages")) == [10, 3, 0]
+    expect ["b", "c", "a0"].map(id => more[id].int_at("foods.0.short_grams"))
+      == [10_000, 3000, 1000]
+  })
+}
+
+test "neighbors' advances give priority 2 no sack that priority 1 needs" {
+  (sacks, people, through, expected, short) =
+    each((2, 9, 13, [50_400, 50_000, 0, 2, 0], 400), (1, 8, 6, [22_400, 22_400, 0, 1, -2600], 0))
+
+  with_server(() => {
+    admin = set_up_advances()
+    _ = adjust_stock(admin, "rice", sacks)
+    add_family(admin, "b", people)
+    add_family(admin, "c", 9)
+    set_priority(admin, "c", 2)
+
+    opened = open_through(admin, day(through))
+    given = collect_all(admin, opened)
+    expect amounts(given["b"]) == expected and short_of_rice([given["b"]]) == [short]
+    expect totals(opened) == [11, 1, sacks] and not given.has("c")
+  })
+}
+
+// Everyone's ration has also had `daily` grams of a second food.
+fn add_to_ration(client: TestClient, food: Str, daily: Int, package_grams: Int, packages: Int) {
+  add_food(client, food, package_grams, packages)
+  bands = `{"bands":[{"from_months":0,"grams":{"rice":400,"FOOD":N}}]}`
+  body = bands.replace("FOOD", food).replace("N", "{daily}")
+  expect client.put("/rations/{day(-90)}", body).status() == 200
+}
+
+// A receipt's ration, due, packages, carried forward and shortfall, for one of its foods.
+fn line_of(receipt: Reply, food: Str) -> List<Int> {
+  names = List.filled_by(receipt.int_at("foods.size"), i => receipt.text_at("foods.{i}.food"))
+  at = names.find(food) else panic("the receipt lists that food")
+  ["ration_grams", "due_grams", "packages", "carried_forward_grams", "short_grams"].map(
+    field => receipt.int_at("foods.{at}.{field}")
+  )
+}
+
+test "after months of oil in large cans, the last goes to priority 1, and priority 2 is topped up" {
+  with_server(() => {
+    admin = set_up_rice(1000, 5000)
+    add_to_ration(admin, "oil", 30, package_grams: 5000, packages: 20)
+    for i in 0..20 { add_family(admin, "a{i}", 1, arrived: -90) }
+    for through in [-61, -31, -1] { _ = collect_all(admin, open_through(admin, day(through))) }
+
+    _ = adjust_stock(admin, "oil", 1)
+    add_family(admin, "b", 5)
+    add_family(admin, "c", 6)
+    set_priority(admin, "c", 2)
+    given = collect_all(admin, open_through(admin, day(29)))
+    expect line_of(given["b"], "oil") == [4500, 4500, 1, -500, 0]
+    expect line_of(given["c"], "oil") == [5400, 0, 0, 0, 5400]
+    expect line_of(given["c"], "rice") == [72_000, 72_000, 72, 0, 0]
+
+    _ = adjust_stock(admin, "oil", 50)
+    more = collect_all(admin, top_up(admin, 4))
+    expect more.keys() == ["c"] and line_of(more["c"], "oil") == [5400, 5400, 1, 400, 0]
+  })
+}
+
 // Tests use a faster password hash, so the saved admin can't log in. The admin "next" can.
 fn with_saved_data(saved: [(Str, [u8])], scene: fn()) {
   paths = saved.map(((name, _)) => "data/{name}")
