@@ -145,27 +145,36 @@ fn share_out(edit group: [Need], food: Str, supplied: Int, toward: Str) {
   }
 }
 
+fn Need.owed(self, food: Str) -> Int { @due[food] + @carry[food] }
+
+// What a group draws on a food, once `supplied` grams of it have been shared out. Those that didn't
+// divide evenly count with the amounts that are under half a package.
+fn draw(group: [Need], food: Str, supplied: Int) -> Int {
+  size = package_sizes[foods.find(food) else panic("it's a food")]
+  owed = group.map(need => need.owed(food))
+  unshared = supplied - group.sum(need => need.due[food])
+  owed.filter(each => 2 * each >= size).sum()
+    + max(owed.filter(each => 2 * each < size).sum() + unshared, 0)
+}
+
 // Serves one group from the grams that are `left`.
 fn serve(edit group: [Need], edit left: Map<Text, Int>) {
-  var free = by_food(food => max(left[food] - group.sum(need => need.carry[food]), 0))
-  var missing = by_food(food => group.sum(need => need.ration[food]))
-  for food in foods {
-    supplied = min(missing[food], free[food])
-    share_out(edit group, food, supplied, toward: food)
-    missing[food] -= supplied
-    free[food] -= supplied
-  }
-
-  for (food, substitute, grams_per_kg) in substitutes {
+  var missing = by_food(food => group.sum(need => need.ration[food])), used = by_food(_ => 0)
+  for (food, given, grams_per_kg) in foods.map(own => (copy own, copy own, 1000)) + substitutes {
     var replaced = 0
-    while replaced < missing[food] and (replaced + 1) * grams_per_kg <= free[substitute] * 1000 {
-      replaced += 1
+    for bit in reverse 0..30 {
+      more = replaced + (1 << bit)
+      if more > missing[food] { continue }
+      supplied = (more * grams_per_kg + 999) / 1000
+      var tried = copy group
+      share_out(edit tried, given, supplied, toward: food)
+      if draw(tried, given, used[given] + supplied) <= left[given] { replaced = more }
     }
 
     supplied = (replaced * grams_per_kg + 999) / 1000
-    share_out(edit group, substitute, supplied, toward: food)
+    share_out(edit group, given, supplied, toward: food)
     missing[food] -= replaced
-    free[substitute] -= supplied
+    used[given] += supplied
   }
 
   total = by_food(food => group.sum(need => need.ration[food]))
@@ -179,10 +188,8 @@ fn serve(edit group: [Need], edit left: Map<Text, Int>) {
     need.is_supplied = foods.any(food => min(need.due[food], left[food]) > 0)
   }
 
-  left = by_food(food => min(left[food], free[food]))
+  left = by_food(food => max(left[food] - draw(group, food, used[food]), 0))
 }
-
-fn Need.owed(self, food: Str) -> Int { @due[food] + @carry[food] }
 
 // Rounds one group from the packages on the `shelf`, and gives them back one at a time.
 fn round_group(edit group: [Need], edit shelf: Map<Text, Int>) {

@@ -156,6 +156,22 @@ test "a group's parcels are the same as if no group came after it" (
     == alone.parcels
 }
 
+test "a group gives back only packages that rounding added, unless its carry alone is too much" (
+  families: List<Family>,
+  in_stock: u8,
+) {
+  var left = Int(in_stock % 16)
+  for priority, parcels in allocate_to(families, left).parcels.group_by(each => each.1.priority) {
+    rice = parcels.flat_map(each => each.1.lines.filter(line => line.food == "rice"))
+    carry = families.filter(each => each.priority == priority and each.carry >= 500)
+    if carry.sum(each => each.carry) <= left * 1000 {
+      expect rice.all(line => line.carried_out() < 1000)
+    }
+
+    left -= rice.sum(line => line.packages)
+  }
+}
+
 // Maize stands in for rice at 1,200 g to the kilogram, and then wheat does at 1,000 g.
 fn cereals(rice: Int, maize: Int, wheat: Int) -> Map<Text, Food> {
   substitutes: List<Substitute> = [
