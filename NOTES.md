@@ -27,6 +27,8 @@
 11. A top-up never changes which days are covered, or any earlier receipt.
 12. A household has at most one parcel in a distribution, and adding one never changes another parcel
     or any receipt.
+13. At an opening, a group gives back only packages that rounding added, unless its carry alone
+    overdraws its stock, and never for a later group.
 
 ## Other rules
 
@@ -74,7 +76,11 @@ Distributions
 - Within a group, each food goes to its own ration first. Substitutes then make up what is missing,
   in the order listed, and foods that compete for one go in order of id. A substitute's own
   substitutes aren't used.
-- A group's carry is settled from the stock before its rations are cut, and is never cut itself.
+- A group's draw on a food is the sum of its households' due and carry. Those for which that is under
+  half a package are added together first, and count as zero if their sum is negative. The few grams
+  of a share that don't divide evenly among the households are added with them.
+- A group gets the largest even share of its rations whose draw fits its stock, or none if none fits.
+  The same goes for each substitute. Carry is never cut itself.
 - Each group is cut and rounded before the next. The next one's stock is the grams left after its
   draw, or the weight of the packages left if that is less.
 - Carry stays in its own food, even one that is never stocked again.

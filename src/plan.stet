@@ -9,7 +9,7 @@ import ./food { Food, PackageGrams }
 import ./parcel { due_in, Line, packages_in, Parcel, ration_in }
 import ./rounding
 import ./scale { Amounts, Scale }
-import ./shortage { Served, Supply }
+import ./shortage { due_from, Need, Served, Supply }
 import ./state { State }
 
 pub data Group is Json { priority: Int, households: Int, supplies: List<Supply> }
@@ -226,7 +226,8 @@ fn Recipient.serve_after_cuts(edit self, cuts: Cuts, foods: Map<Text, Food>) {
   }
 
   var stock = grams_in_stock(foods)
-  Served { supplies, unmet } = shortage.supply_group(foods, wanted, @owed.carry, edit stock)
+  need = Need { rations: wanted, carry: @owed.carry }
+  Served { supplies, unmet } = shortage.supply_group(foods, [need], edit stock)
   for supply in supplies { @due.get_or_insert(supply.food, 0) += supply.supplied_grams }
   scale.add(edit @short, unmet)
 }
@@ -486,17 +487,8 @@ fn serve_group(
     }
   }
 
-  var rations = Amounts(), carry = Amounts()
-  for at, recipient in group {
-    invariant every id: Text {
-      scale.grams_of(rations, id) == group[..at].sum(each => scale.grams_of(each.owed.rations, id))
-    }
-
-    scale.add(edit rations, recipient.owed.rations)
-    scale.add(edit carry, recipient.owed.carry)
-  }
-
-  Served { supplies, unmet } = shortage.supply_group(foods, rations, carry, edit stock)
+  needs = group.map(each => Need { rations: each.owed.rations, carry: each.owed.carry })
+  Served { supplies, unmet } = shortage.supply_group(foods, needs, edit stock)
   for at, supply in supplies {
     invariant every i in 0..group.size {
       identical(group[i], Recipient { ..(old group)[i], due: group[i].due })
@@ -513,6 +505,7 @@ fn serve_group(
     share_out(edit group, supply)
   }
 
+  rations = Map.of(supplies, supply => (supply.in_place_of else supply.food, supply.ration_grams))
   set_shortfalls(edit group, unmet, rations)
   supplies
 }

@@ -16,6 +16,11 @@ spec fn given_back(grams: Int, package_grams: PackageGrams, packages: Int) -> In
   (2 * max(grams, 0) + package_grams) / (2 * package_grams) - packages
 }
 
+// What is owed to the households that round to a package or more.
+pub spec fn packed_in(owed: [Int], package_grams: PackageGrams) -> Int {
+  owed.sum(grams => if 2 * grams >= package_grams { grams } else { 0 })
+}
+
 // Returns how many packages each household gets, for the grams of one food that it's owed. That is
 // the nearest number, unless those add up to more than the stock. Then households give back one
 // each, starting with those that rounding favored most, and on a tie with the last.

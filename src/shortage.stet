@@ -1,5 +1,6 @@
 // Sharing out the stock, in grams, before anything is rounded to packages.
 import json { Json }
+import ./draw { Draw, draw_of, with_parts }
 import ./food { Food, GramsPerKilo }
 import ./scale { Amounts }
 
@@ -17,7 +18,11 @@ pub spec fn Supply.ration_food(self) -> Text { @in_place_of else @food }
 
 // The part of this that goes to a household whose ration is `grams`.
 pub spec fn Supply.part_for(self, grams: Int) -> Int {
-  if @ration_grams > 0 { (grams * @supplied_grams).floor_div(@ration_grams) } else { 0 }
+  part_of(grams, @supplied_grams, @ration_grams)
+}
+
+pub spec fn part_of(grams: Int, supplied: Int, group_grams: Int) -> Int {
+  if group_grams > 0 { (grams * supplied).floor_div(group_grams) } else { 0 }
 }
 
 // Two households' parts are the same fraction of their rations, to the gram.
@@ -29,11 +34,6 @@ pub proof fn parts_are_in_proportion(supply: Supply, a: Int, b: Int) {
   if supply.ration_grams > 0 and a >= 0 and b >= 0 {
     prove supply.part_for(a) * supply.ration_grams <= a * supply.supplied_grams
   }
-}
-
-// What a group can draw on, once its carry is settled.
-spec fn free_grams(stock: Amounts, carry: Amounts, food: Str) -> Int {
-  if stock.get(food) is some(grams) { max(grams - scale.grams_of(carry, food), 0) } else { 0 }
 }
 
 // The grams of `food` that are supplied for its own ration.
@@ -50,29 +50,90 @@ spec fn used_grams(supplies: [Supply], food: Str) -> Int {
   supplies.sum(each => if each.food == food { each.supplied_grams } else { 0 })
 }
 
-spec fn are_for_rations(
-  supplies: [Supply],
-  foods: Map<Text, Food>,
-  rations: Amounts,
-  stock: Amounts,
-) -> Bool {
-  every supply in supplies {
-    stock.has(supply.food)
-      and foods.has(supply.ration_food())
-      and rations.get(supply.ration_food()) == supply.ration_grams
+// The grams of `food` that `supplies` give a household with these rations.
+pub spec fn due_from(supplies: [Supply], rations: Amounts, food: Str) -> Int {
+  supplies.sum(supply => if supply.food == food {
+    supply.part_for(scale.grams_of(rations, supply.ration_food()))
+  } else {
+    0
+  })
+}
+
+// What one household of a group is owed, before any cut.
+pub data Need { rations: read Amounts, carry: read Amounts }
+
+fn rations_of(group: [Need], food: Str) -> List<Int> {
+  claim result == each_ration(group, food)
+
+  group.map(need => scale.grams_of(need.rations, food))
+}
+
+spec fn each_ration(group: [Need], food: Str) -> [Int] {
+  group.map(need => scale.grams_of(need.rations, food))
+}
+
+spec fn total_carry(group: [Need], food: Str) -> Int {
+  group.sum(need => scale.grams_of(need.carry, food))
+}
+
+// Each household's carry of a food, and what these supplies make it due.
+pub spec fn each_owed(group: [Need], supplies: [Supply], food: Str) -> [Int] {
+  group.map(need => scale.grams_of(need.carry, food) + due_from(supplies, need.rations, food))
+}
+
+// What a group draws on a food, if it gets these supplies.
+pub spec fn drawn_by(group: [Need], supplies: [Supply], id: Str, food: Food) -> Int {
+  total = total_carry(group, id) + used_grams(supplies, id)
+  draw_of(each_owed(group, supplies, id), total, food.package_grams)
+}
+
+// Whether the group's carry and `supplied` grams for the food's own ration fit the stock.
+spec fn own_share_fits(group: [Need], id: Str, food: Food, supplied: Int, stock: Int) -> Bool {
+  owed = with_parts(each_owed(group, [], id), each_ration(group, id), supplied)
+  draw_of(owed, total_carry(group, id) + supplied, food.package_grams) <= stock
+}
+
+spec fn is_largest_share(group: [Need], id: Str, food: Food, supplied: Int, stock: Int) -> Bool {
+  ration = each_ration(group, id).sum()
+  0 <= supplied <= max(ration, 0) and every grams in 1..=ration {
+    own_share_fits(group, id, food, grams, stock) == (grams <= supplied)
   }
 }
 
-spec fn is_what_remains(
-  available: Amounts,
-  stock: Amounts,
-  carry: Amounts,
+spec fn are_for_rations(supplies: [Supply], foods: Map<Text, Food>, group: [Need]) -> Bool {
+  every supply in supplies {
+    foods.has(supply.food)
+      and foods.has(supply.ration_food())
+      and supply.supplied_grams >= 0
+      and supply.ration_grams == each_ration(group, supply.ration_food()).sum()
+  }
+}
+
+// Whether this is the group's draw on a food so far, which fits the stock unless it's just carry.
+spec fn is_draw(
+  drawn: Draw,
+  group: [Need],
   supplies: [Supply],
+  id: Str,
+  food: Food,
+  stock: Int,
 ) -> Bool {
-  every id: Text {
-    available.has(id) == stock.has(id)
-      and scale.grams_of(available, id) >= 0
-      and scale.grams_of(available, id) == free_grams(stock, carry, id) - used_grams(supplies, id)
+  drawn.package_grams == food.package_grams
+    and drawn.owed == each_owed(group, supplies, id)
+    and drawn.total == total_carry(group, id) + used_grams(supplies, id)
+    and (used_grams(supplies, id) == 0 or drawn_by(group, supplies, id, food) <= stock)
+}
+
+spec fn are_draws(
+  draws: Map<Text, Draw>,
+  group: [Need],
+  supplies: [Supply],
+  foods: Map<Text, Food>,
+  stock: Amounts,
+) -> Bool {
+  (every id: Text { draws.has(id) == foods.has(id) }) and every id, food in foods {
+    draws.get(id) is some(drawn)
+      and is_draw(drawn, group, supplies, id, food, scale.grams_of(stock, id))
   }
 }
 
@@ -81,89 +142,85 @@ pub data Served {
   unmet: Amounts,  // the grams of each ration that neither its food nor a substitute made up
 }
 
-// Serves one priority group, and leaves in `stock` what the later groups may have. `rations` and
-// `carry` are the totals of its households.
-pub fn supply_group(
-  foods: Map<Text, Food>,
-  rations: Amounts,
-  carry: Amounts,
-  edit stock: Amounts,
-) -> Served {
-  claim are_for_rations(result.supplies, foods, rations, old stock)
+// Serves one priority group, and leaves in `stock` what remains after its draw.
+pub fn supply_group(foods: Map<Text, Food>, group: [Need], edit stock: Amounts) -> Served {
+  claim are_for_rations(result.supplies, foods, group)
 
-  // A ration is cut no deeper than the stock calls for.
-  claim every id, _ in foods {
-    own_grams(result.supplies, id)
-      == min(scale.grams_of(rations, id), free_grams(old stock, carry, id))
+  // A food's own ration gets the largest share whose draw fits the stock.
+  claim every id, food in foods {
+    is_largest_share(group, id, food, own_grams(result.supplies, id), scale.grams_of(old stock, id))
   }
 
   // What a food supplies itself is never counted as unmet.
   claim every id, grams in result.unmet {
-    0 < grams <= scale.grams_of(rations, id) - own_grams(result.supplies, id)
+    0 < grams <= each_ration(group, id).sum() - own_grams(result.supplies, id)
   }
 
-  // No gram is promised twice, and all that isn't used goes on to the next group.
+  // No gram is promised that isn't there, and all that isn't drawn goes on to the next group.
   claim every id: Text { stock.has(id) == (old stock).has(id) }
-  claim every id, grams in old stock {
-    used_grams(result.supplies, id) <= free_grams(old stock, carry, id)
-      and stock.get(id)
-        == min(grams, free_grams(old stock, carry, id) - used_grams(result.supplies, id))
+  claim every id, food in foods {
+    left = scale.grams_of(old stock, id) - drawn_by(group, result.supplies, id, food)
+    (left >= 0 or used_grams(result.supplies, id) == 0) and stock.get(id) == max(left, 0)
   }
 
-  // What rounding owes the group is set aside first, and what it has had in advance counts toward
-  // its rations. So rounding alone never causes a cut.
-  var available = Amounts()
-  for id, grams in stock { available[id] = max(grams - scale.grams_of(carry, id), 0) }
-
-  var supplies = List<Supply>()
-  for id, _ in foods {
-    invariant is_what_remains(available, stock, carry, supplies)
-    invariant are_for_rations(supplies, foods, rations, stock)
-    invariant supplies.all(supply => supply.in_place_of is none)
+  // The group's carry is drawn first, so rounding alone never causes a cut.
+  var draws = Map<Text, Draw>(), supplies = List<Supply>()
+  for id, food in foods {
+    invariant are_for_rations(supplies, foods, group)
+    invariant every each: Text { draws.has(each) == (foods.has(each) and not _rest.has(each)) }
     invariant every supply in supplies {
-      supply.supplied_grams == min(supply.ration_grams, free_grams(stock, carry, supply.food))
+      supply.in_place_of is none
+        and draws.has(supply.food)
+        and supply.supplied_grams == own_grams(supplies, supply.food)
     }
 
-    invariant every each: Text { used_grams(supplies, each) == own_grams(supplies, each) }
-    invariant every each: Text {
-      own_grams(supplies, each)
-        == if foods.has(each) and not _rest.has(each) {
-          min(scale.grams_of(rations, each), free_grams(stock, carry, each))
-        } else {
-          0
-        }
+    invariant every each, its in foods {
+      if draws.get(each) is some(drawn) {
+        in_stock = scale.grams_of(stock, each)
+        is_draw(drawn, group, supplies, each, its, in_stock)
+          and is_largest_share(group, each, its, own_grams(supplies, each), in_stock)
+      }
     }
 
-    ration_grams = rations.get(id) else continue
-    supplied_grams = min(ration_grams, available[id])
-    available[id] -= supplied_grams
-    supplies.push(Supply { food: id, ration_grams, supplied_grams })
+    var drawn = Draw(food.package_grams, group.map(need => scale.grams_of(need.carry, id)))
+    rations = rations_of(group, id)
+    ration_grams = rations.sum()
+    if ration_grams > 0 {
+      supplied_grams = drawn.room(rations, ration_grams, stock[id])
+      drawn = drawn.plus(rations, supplied_grams)
+      supplies.push(Supply { food: id, ration_grams, supplied_grams })
+    }
+
+    draws[id] = drawn
   }
 
   // Substitutes come second, so that they never take from a food's own ration in this group.
   spec own_supplies = supplies
   var unmet = Amounts()
   for own in copy supplies {
-    invariant is_what_remains(available, stock, carry, supplies)
-    invariant are_for_rations(supplies, foods, rations, stock)
+    invariant are_for_rations(supplies, foods, group)
+    invariant are_draws(draws, group, supplies, foods, stock)
     invariant every each: Text { own_grams(supplies, each) == own_grams(own_supplies, each) }
     invariant every each, grams in unmet {
-      0 < grams <= scale.grams_of(rations, each) - own_grams(own_supplies, each)
+      0 < grams <= each_ration(group, each).sum() - own_grams(own_supplies, each)
     }
 
-    prove own.ration_food() == own.food and rations.get(own.food) == own.ration_grams
-    prove own.supplied_grams == own_grams(own_supplies, own.food)
     var missing = own.ration_grams - own.supplied_grams
+    if missing == 0 { continue }
+    rations = rations_of(group, own.food)
     for substitute in foods[own.food].substitutes {
-      invariant is_what_remains(available, stock, carry, supplies)
-      invariant are_for_rations(supplies, foods, rations, stock)
+      invariant are_for_rations(supplies, foods, group)
+      invariant are_draws(draws, group, supplies, foods, stock)
       invariant every each: Text { own_grams(supplies, each) == own_grams(own_supplies, each) }
       invariant missing <= own.ration_grams - own.supplied_grams
 
-      (replaced, grams) = make_up(missing, substitute.grams_per_kg, available[substitute.food])
+      edit drawn = draws[substitute.food]
+      wanted = missing.mul_div(substitute.grams_per_kg, 1000, :ceiling) else panic("it fits an Int")
+      room = drawn.room(rations, wanted, stock[substitute.food])
+      (replaced, grams) = make_up(missing, substitute.grams_per_kg, room)
       if grams == 0 { continue }
       missing -= replaced
-      available[substitute.food] -= grams
+      drawn = drawn.plus(rations, grams)
       supplies.push(Supply {
         food: substitute.food,
         in_place_of: own.food,
@@ -175,18 +232,24 @@ pub fn supply_group(
     if missing > 0 { unmet[own.food] = missing }
   }
 
-  // One group's advance isn't in the warehouse, so it's no use to the next.
-  for id, grams in available {
+  for id, drawn in draws {
     invariant every each: Text {
       stock.get(each)
-        == if available.has(each) and not _rest.has(each) {
-          some(min(scale.grams_of(old stock, each), available[each]))
+        == if draws.get(each) is some(done) and not _rest.has(each) {
+          some(
+            max(
+              scale.grams_of(old stock, each) - draw_of(done.owed, done.total, done.package_grams),
+              0,
+            )
+          )
         } else {
           (old stock).get(each)
         }
     }
 
-    stock[id] = min(stock[id], grams)
+    invariant every each: Text { stock.has(each) == (old stock).has(each) }
+
+    stock[id] = max(stock[id] - drawn.grams(), 0)
   }
 
   Served { supplies, unmet }

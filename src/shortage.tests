@@ -3,12 +3,9 @@ fn rice(grams: Int) -> Amounts { Map.of_pairs([("rice", grams)]) }
 // Returns what a group gets of its rice, and what is left for the next.
 fn supply_rice(ration: Int, carry: Int, in_stock: Int) -> (Int, Int) {
   var stock = rice(in_stock)
-  supplies = supply_group(
-    Map.of_pairs([("rice", Food { package_grams: 1 })]),
-    rice(ration),
-    rice(carry),
-    edit stock,
-  ).supplies
+  foods: Map<Text, Food> = Map.of_pairs([("rice", Food { package_grams: 1 })])
+  (rations, carried) = (rice(ration), rice(carry))
+  supplies = supply_group(foods, [Need { rations, carry: carried }], edit stock).supplies
   (supplies[0].supplied_grams, stock["rice"])
 }
 
@@ -37,7 +34,9 @@ test "a substitute meets the grams that it replaces, however much of it that tak
   ])
 
   var stock: Amounts = Map.of_pairs([("maize", maize), ("rice", 300)])
-  expect scale.grams_of(supply_group(foods, rice(1001), rice(0), edit stock).unmet, "rice") == unmet
+  (rations, carry) = (rice(1001), rice(0))
+  served = supply_group(foods, [Need { rations, carry }], edit stock)
+  expect scale.grams_of(served.unmet, "rice") == unmet
 }
 
 expect [1000, 1, 0].map(ration => short_grams(ration, 1, 3000)) == [1, 1, 0]

@@ -39,15 +39,6 @@ proof fn lines_show_something_due(recipient: Recipient, lines: [Line], foods: Ma
   claim gives_something_for_its_days(lines)
 }
 
-// The grams of `food` that `supplies` give a household with these rations.
-spec fn due_from(supplies: [Supply], rations: Amounts, food: Str) -> Int {
-  supplies.sum(supply => if supply.food == food {
-    supply.part_for(scale.grams_of(rations, supply.ration_food()))
-  } else {
-    0
-  })
-}
-
 spec fn has_part_added(was: Recipient, now: Recipient, supply: Supply) -> Bool {
   part = supply.part_for(scale.grams_of(was.owed.rations, supply.ration_food()))
   identical(now, Recipient { ..was, due: now.due }) and every id: Text {

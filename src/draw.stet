@@ -1,0 +1,89 @@
+// What a priority group draws on one food. A household's advance counts toward its own rations, but
+// it isn't in the warehouse, so it can't fill a neighbor's package.
+import ./food { PackageGrams }
+import ./rounding { packed_in }
+import ./shortage { part_of }
+
+pub type Draw {
+  pub readonly package_grams: PackageGrams,
+  pub readonly owed: List<Int>,  // each household's carry, and what it's due so far
+  pub readonly total: Int,       // their sum, with the grams that didn't divide evenly among them
+}
+
+pub fn Draw.new(package_grams: PackageGrams, take carry: List<Int>) -> Draw {
+  Draw { package_grams, total: carry.sum(), owed: carry }
+}
+
+// The draw is the total, but never less than what is owed to those who round to a package.
+pub spec fn draw_of(owed: [Int], total: Int, package_grams: PackageGrams) -> Int {
+  max(total, packed_in(owed, package_grams))
+}
+
+// Each household's amount, with its part of `supplied`.
+pub spec fn with_parts(owed: [Int], rations: [Int], supplied: Int) -> [Int] {
+  range_list(0, owed.size)
+    .map(i => owed[i] + part_of(rations.get(i) else 0, supplied, rations.sum()))
+}
+
+pub spec fn Draw.fits(self, rations: [Int], supplied: Int, stock: Int) -> Bool {
+  draw_of(with_parts(@owed, rations, supplied), @total + supplied, @package_grams) <= stock
+}
+
+// The amounts that are under half a package are added together, and count only if that is positive.
+pub fn Draw.grams(self) -> Int {
+  claim result == draw_of(@owed, @total, @package_grams)
+
+  packed = @owed.sum(grams => if 2 * grams >= @package_grams { grams } else { 0 })
+  packed + max(@total - packed, 0)
+}
+
+// The draw once `supplied` more grams are shared in proportion to the households' `rations`.
+pub fn Draw.plus(self, rations: [Int], supplied: Size) -> Draw {
+  require rations.size == @owed.size
+  claim result.owed == with_parts(@owed, rations, supplied)
+  claim result.total == @total + supplied and result.package_grams == @package_grams
+
+  parts = shortage.in_proportion(rations, supplied)
+  owed = List.filled_by(@owed.size, i => @owed[i] + parts[i])
+  Draw { package_grams: @package_grams, owed, total: @total + supplied }
+}
+
+// The most of the `wanted` grams that can be shared by these `rations` without overdrawing the
+// `stock`, or 0 if any would.
+pub fn Draw.room(self, rations: [Int], wanted: Size, stock: Int) -> Int {
+  require rations.all(ration => ration >= 0)
+  claim 0 <= result <= wanted
+  claim every supplied in 1..=wanted {
+    @fits(rations, supplied, stock) == (supplied <= result)
+  } by {
+    less_fits_too(self, rations, supplied, result, stock)
+    less_fits_too(self, rations, result + 1, supplied, stock)
+  }
+
+  // Unless some advances are left over, the whole of this fits.
+  most = min(wanted, stock - @total)
+  if most <= 0 { return 0 }
+  if @plus(rations, most).grams() <= stock { return most }
+
+  var low = 0, too_much = most
+  while too_much - low > 1 {
+    invariant (low == 0 or @fits(rations, low, stock)) and not @fits(rations, too_much, stock)
+
+    middle = low + (too_much - low) / 2
+    if @plus(rations, middle).grams() <= stock { low = middle } else { too_much = middle }
+  }
+
+  low
+}
+
+// A smaller share never draws more, which is why the largest that fits can be found by bisection.
+proof fn less_fits_too(draw: Draw, rations: [Int], less: Int, more: Int, stock: Int) {
+  require rations.all(ration => ration >= 0)
+  claim if less <= more and draw.fits(rations, more, stock) { draw.fits(rations, less, stock) }
+
+  if less <= more {
+    (a, b) = (with_parts(draw.owed, rations, less), with_parts(draw.owed, rations, more))
+    prove every i in 0..a.size { a[i] <= b[i] }
+    prove packed_in(a, draw.package_grams) <= packed_in(b, draw.package_grams)
+  }
+}
