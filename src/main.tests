@@ -1861,6 +1861,98 @@ test "after months of oil in large cans, the last goes to priority 1, and priori
   })
 }
 
+// Salt is a sixth short for the four people of "a". Returns the receipt of "b", which came late.
+fn add_family_when_salt_is_short(admin: TestClient) -> Reply {
+  add_to_ration(admin, "salt", 5, package_grams: 100, packages: 5)
+  add_family(admin, "a", 4)
+  opened = open_through(admin, day(29))
+  add_family(admin, "b", 3)
+  expect add_parcel(admin, 1, "b").status() == 201
+  collect_all(admin, opened)["b"]
+}
+
+test "a late family is fed though the salt has gone, and its share of that is carried forward" {
+  with_server(() => {
+    admin = set_up_rice(1000, 500)
+    given = add_family_when_salt_is_short(admin)
+    expect line_of(given, "rice") == [36_000, 36_000, 36, 0, 0]
+    expect line_of(given, "salt") == [450, 375, 0, 375, 75]
+
+    _ = adjust_stock(admin, "salt", 50)
+    next = collect_all(admin, open_through(admin, day(59)))
+    expect line_of(next["b"], "salt") == [450, 450, 8, 25, 0]
+  })
+}
+
+test "what a late family lacked takes no package from an earlier group" {
+  with_server(() => {
+    admin = set_up_rice(1000, 500)
+    _ = add_family_when_salt_is_short(admin)
+    set_priority(admin, "b", 2)
+    _ = adjust_stock(admin, "salt", 6)
+    next = collect_all(admin, open_through(admin, day(59)))
+    expect line_of(next["a"], "salt") == [600, 600, 6, 0, 0]
+    expect line_of(next["b"], "rice") == [36_000, 36_000, 36, 0, 0]
+    expect line_of(next["b"], "salt") == [450, 0, 0, 375, 450]
+  })
+}
+
+test "a late family is fed though its group is due oil from an advance alone" {
+  with_server(() => {
+    admin = set_up_rice(1000, 500)
+    add_to_ration(admin, "oil", 30, package_grams: 900, packages: 2)
+    add_family(admin, "a", 4, arrived: -13)
+    _ = collect_all(admin, open_through(admin, day(-1)))
+    _ = open_through(admin, day(29))
+
+    add_family(admin, "b", 3)
+    expect add_parcel(admin, 2, "b").status() == 201
+    given = hand_over(admin, 2, "b")
+    expect line_of(given, "rice") == [36_000, 36_000, 36, 0, 0]
+    expect line_of(given, "oil") == [2700, 180, 0, 180, 2520]
+  })
+}
+
+test "a late household may lack up to half of what it's due" {
+  (rice, people, arrived, expected) =
+    each((66, 3, 0, [36_000, 36_000, 18, 18_000, 0]), (60, 1, -1, [12_400, 12_400, 12, 400, 0]))
+
+  with_server(() => {
+    admin = set_up_open(rice)
+    add_family(admin, "b", people, arrived)
+    expect add_parcel(admin, 1, "b").status() == 201
+    expect line_of(hand_over(admin, 1, "b"), "rice") == expected
+    expect shortfalls(admin, "b-0") == "[]"
+  })
+}
+
+test "a late household that would lack over half is refused, and told of which foods" {
+  (rice, salt, code, named) = each(
+    (65, 0, "uneven_cut", "rice"),
+    (48, 99, "uneven_cut", "rice"),
+    (65, 6, "uneven_cut", "rice salt"),
+    (48, 0, "nothing_to_distribute", ""),
+  )
+
+  with_server(() => {
+    admin = set_up_rice(1000, rice)
+    if salt > 0 {
+      add_to_ration(admin, "salt", 5, package_grams: 100, packages: salt)
+    }
+
+    add_family(admin, "a", 4)
+    _ = open_through(admin, day(29))
+    add_family(admin, "b", 3)
+
+    refused = add_parcel(admin, 1, "b")
+    expect conflict(refused) == code
+    expect ["rice", "salt"].filter(food => refused.text_at("message").contains(food)).join(" ")
+      == named
+    expect_to_keep_days(admin, "b")
+    expect stock_of(admin) == (rice, 48)
+  })
+}
+
 // Tests use a faster password hash, so the saved admin can't log in. The admin "next" can.
 fn with_saved_data(saved: [(Str, [u8])], scene: fn()) {
   paths = saved.map(((name, _)) => "data/{name}")
