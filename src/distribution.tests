@@ -346,8 +346,10 @@ fn Ledger.late_lines(self, need: Need, others: [Parcel]) -> List<Line> {
   var left = Map<Text, Int>(), lines = List<Line>()
   for at, food in foods { left[food] = free[food] * package_sizes[at] }
   serve(edit alone, edit left)
+  is_rationed = Set.of(rationed.map(line => line.food))
+  lacking = by_food(food => if is_rationed.has(food) { alone[0].short[food] } else { 0 })
   for at, food in foods {
-    (due, size) = (alone[0].due[food], package_sizes[at])
+    (due, size) = (alone[0].due[food] + lacking[food], package_sizes[at])
     lines.push(Line {
       food,
       ration_grams: need.ration[food],
@@ -355,7 +357,7 @@ fn Ledger.late_lines(self, need: Need, others: [Parcel]) -> List<Line> {
       carried_in: need.carry[food],
       package_grams: size,
       packages: ((due + need.carry[food] + size / 2) / size).clamp(0, free[food]),
-      short_grams: withheld[food] + alone[0].short[food],
+      short_grams: withheld[food] + alone[0].short[food] - lacking[food],
     })
   }
 
@@ -363,7 +365,7 @@ fn Ledger.late_lines(self, need: Need, others: [Parcel]) -> List<Line> {
     fail LateRefusal.nothing_to_distribute
   }
 
-  if rationed.any(line => alone[0].short[line.food] > 0) { fail LateRefusal.uneven_cut }
+  if 2 * lacking.values().sum() > lines.sum(line => line.due_grams) { fail LateRefusal.uneven_cut }
   lines.filter(line => (line.ration_grams, line.due_grams, line.carried_in) != (0, 0, 0))
 }
 

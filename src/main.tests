@@ -1953,6 +1953,44 @@ test "a late household that would lack over half is refused, and told of which f
   })
 }
 
+type Packs = Int where 0 <= it <= 8
+type FamilySize = Int where 1 <= it <= 4
+
+test "whatever is left of its lesser foods, a late family gets its rice and loses no gram" (
+  oil: Packs,
+  salt: Packs,
+  people: FamilySize,
+) {
+  set_time_limit(120s)
+  with_server(() => {
+    admin = set_up_rice(1000, 500)
+    add_food(admin, "oil", 900, oil)
+    add_food(admin, "salt", 100, salt)
+    bands = `{"bands":[{"from_months":0,"grams":{"rice":400,"oil":30,"salt":5}}]}`
+    expect admin.put("/rations/{day(-90)}", bands).status() == 200
+    add_family(admin, "a", 4)
+    opened = open_through(admin, day(29))
+    add_family(admin, "b", people)
+    expect add_parcel(admin, 1, "b").status() == 201
+
+    given = collect_all(admin, opened)
+    for (food, size) in [("oil", 900), ("rice", 1000), ("salt", 100)] {
+      [ration, _, packages, _, short] = line_of(given["b"], food) else panic("there are five")
+      expect short == (line_of(given["a"], food)[4] * people).ceil_div(4)
+      carried = List.filled_by(people, i => carry_of(admin, "b-{i}", food)).sum()
+      expect packages * size + carried == ration - short
+      if food == "rice" { expect packages == 12 * people }
+    }
+  })
+}
+
+data Carrier is json.Json { carry_grams: Map<Text, Int> }
+
+fn carry_of(client: TestClient, person: Str, food: Str) -> Int {
+  shown = json.decode<Carrier>(client.get("/people/{person}").body) catch _ { panic("they exist") }
+  shown.carry_grams.get(food) else 0
+}
+
 // Tests use a faster password hash, so the saved admin can't log in. The admin "next" can.
 fn with_saved_data(saved: [(Str, [u8])], scene: fn()) {
   paths = saved.map(((name, _)) => "data/{name}")
