@@ -2,10 +2,7 @@
 
 ## Open questions
 
-- Should a late parcel be exempt from rule 4? Its ticket works it out for the household alone, but
-  doesn't lift the spec's rule that a priority group is cut evenly, so the rule is kept. A late
-  household takes its group's cut even if more food has come, and is refused if the free stock can't
-  match its group's share of some food. With a priority that has no parcel yet, it gets what is free.
+None.
 
 ## Rules that must always hold
 
@@ -29,6 +26,7 @@
     or any receipt.
 13. At an opening, a group gives back only packages that rounding added, unless its carry alone
     overdraws its stock, and never for a later group.
+14. Every gram of a late household's share is in its parcel or carried forward.
 
 ## Other rules
 
@@ -106,12 +104,15 @@ Late parcels
   other days of theirs stay uncovered. Once that parcel is handed over, they count like anyone else.
 - If the distribution's parcels of the same priority have a ration of a food, the same fraction of its
   own goes unmet, counting substitutes (rule 4). That includes collected parcels and other late ones.
+  Whatever the free stock and substitutes can't supply of the rest is still due, in the ration's own
+  food. It's carried forward, and isn't a shortfall.
+- Of a food that those parcels have no ration of, it gets what is free, and the rest is a shortfall.
 - It counts in `total_packages`, and in the plan's `parcels` and `packages`. The plan's `groups` and
   `deferred_households` stay as at the opening.
 - Refusals come in this order: 404 for no such distribution, 400 `no_such_household`, and 409 for
   `closed`, `is_top_up`, `already_has_parcel`, `rations_not_kept` if it was opened before top-ups
-  existed, `nothing_to_distribute` if there would be no package, and `uneven_cut` if the household
-  would be cut deeper than its group.
+  existed, `nothing_to_distribute` if there would be no package, and `uneven_cut` if the grams that
+  are lacking are over half of all that it's due, all foods together. That names each lacking food.
 
 Shortfalls
 - A parcel's shortfall of a food is its ration times the fraction of its group's ration that went

@@ -68,7 +68,7 @@ fn lower_to(edit cuts: Cuts, lines: [Line]) {
 }
 
 // Whether a line is short of just what its group's cut of that food calls for, if there is one.
-pub fn fits(cuts: Cuts, line: Line) -> Bool {
+pub spec fn fits(cuts: Cuts, line: Line) -> Bool {
   cut = cuts.get(line.food) else return true
   line.short_grams == cut.short_of(line.ration_grams)
 }

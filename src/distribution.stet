@@ -6,7 +6,7 @@ import ./cut
 import ./days { Day }
 import ./entitlement
 import ./parcel { HandOver, packages_in, Parcel }
-import ./plan { Plan, Summary }
+import ./plan { LateParcel, Plan, Summary }
 import ./shortfall
 import ./state { PickedScales, State }
 
@@ -115,9 +115,11 @@ pub fn add_parcel(edit state: State, number: Int, household: Str, today: Day) ->
   left_out = state.waiting_elsewhere(number, household)
   owed = entitlement.of_household(state, picked.schedule, household, distribution.through, left_out)
   cuts = cut.of_group(state, number, priority)
-  parcel = plan.late_parcel(state, household, priority, owed, cuts) else fail no_package()
-  if not parcel.lines.all(line => cut.fits(cuts, line)) {
-    fail error.conflict("too little stock is free to match its group's share", code: "uneven_cut")
+  LateParcel { parcel, lacking } =
+    plan.late_parcel(state, household, priority, owed, cuts) else fail no_package()
+
+  if 2 * lacking.values().sum() > parcel.lines.sum(line => line.due_grams) {
+    fail too_little_of(lacking.keys())
   }
 
   distribution.summary.count_late_parcel(parcel)
@@ -132,6 +134,16 @@ pub fn add_parcel(edit state: State, number: Int, household: Str, today: Day) ->
 
 fn no_package() -> error.Error {
   error.conflict("that household would get no package", code: "nothing_to_distribute")
+}
+
+// A food's id has only letters, digits and hyphens, so it's safe in a reply and in the log.
+fn too_little_of(foods: [Text]) -> error.Error {
+  var message: LogLine = "over half of its share is lacking, with too little free of"
+  for at, food in foods {
+    message.add(if at == 0 { " {food}" } else { ", {food}" })
+  }
+
+  error.conflict(error.any_text(message), code: "uneven_cut")
 }
 
 fn require_open(state: State, number: Int) {

@@ -1633,7 +1633,7 @@ test "a late household takes its group's cut though more food has come, and is t
 
 test "a late household isn't cut deeper than its group, but a new substitute can fill its share" {
   with_server(() => {
-    admin = set_up_open(60)
+    admin = set_up_open(59)
     add_family(admin, "b", 2)
     expect conflict(add_parcel(admin, 1, "b")) == "uneven_cut"
     expect_to_keep_days(admin, "b")
@@ -1641,8 +1641,8 @@ test "a late household isn't cut deeper than its group, but a new substitute can
     let_maize_replace_rice(admin, 40)
     expect add_parcel(admin, 1, "b").status() == 201
     expect admin.get("/distributions/1/picking-list").json_at("total_packages")
-      == `{"maize":30,"rice":60}`
-    expect stock_of(admin) == (40, 30)
+      == `{"maize":33,"rice":59}`
+    expect stock_of(admin) == (40, 33)
     close(admin, 1)
     expect stock_of(admin) == (40, 0)
   })
@@ -1950,6 +1950,23 @@ test "a late household that would lack over half is refused, and told of which f
       == named
     expect_to_keep_days(admin, "b")
     expect stock_of(admin) == (rice, 48)
+  })
+}
+
+test "a refusal names every lacking food, however many there are" {
+  with_server(() => {
+    admin = set_up_rice(1000, 500)
+    ids = List.filled_by(150, i => i.zero_pad(40))
+    for id in ids { add_food(admin, id, 12_000, 1) }
+    grams = (ids + ["rice"]).map(id => "\"{id}\":400").join(",")
+    bands = `{"bands":[{"from_months":0,"grams":{GRAMS}}]}`.replace("GRAMS", grams)
+    expect admin.put("/rations/{day(-90)}", bands).status() == 200
+    add_family(admin, "a", 1)
+    _ = open_through(admin, day(29))
+
+    add_family(admin, "b", 1)
+    expect add_parcel(admin, 1, "b").text_at("message")
+      == "over half of its share is lacking, with too little free of {ids.join(", ")}"
   })
 }
 

@@ -179,37 +179,46 @@ pub fn make(state: State, through: Day, today: Day, top_up_of: Int? = none) -> P
   Plan { through, top_up_of, summary, parcels, basis }
 }
 
-// A parcel for one household, from the stock that isn't reserved. It's cut at least as deep as
-// `cuts`, and is none if it has no package.
+pub data LateParcel {
+  parcel: Parcel,
+  lacking: Amounts,  // the grams that it's due and the stock can't supply, which it carries forward
+}
+
+// A parcel for one household, from the stock that isn't reserved. It takes its group's `cuts`, and
+// is none if it has no package.
 pub fn late_parcel(
   state: State,
   household: Str,
   priority: Int,
   take owed: Entitlement,
   cuts: Cuts,
-) -> Parcel? {
-  claim if result is some(parcel) {
+) -> LateParcel? {
+  claim if result?.parcel is some(parcel) {
     parcel.hand_over is none
       and parcel.shares == (old owed).shares
       and parcel.leavers == (old owed).leavers
       and parcel.lines.any(line => line.packages > 0)
   }
 
-  claim if result is some(parcel) {
+  claim if result?.parcel is some(parcel) {
     every id: Text { packages_in(parcel.lines, id) <= free_packages(state, id) }
   }
+
+  claim if result?.parcel is some(parcel) { parcel.lines.all(line => cut.fits(cuts, line)) }
 
   if owed.shares.is_empty() { return none }
 
   free = Map.of(state.foods.all().to_list(), ((id, food)) => (id, food.unreserved()))
   var alone: List<Recipient> = [Recipient { household, priority, owed }]
-  alone[0].serve_after_cuts(cuts, free)
+  lacking = alone[0].serve_after_cuts(cuts, free)
   mark_those_with_nothing_left(edit alone, grams_in_stock(free))
   if alone[0].has_nothing_left { return none }
 
+  scale.add(edit alone[0].due, lacking)
   var shelf = packages_in_stock(free)
   add_all_lines(edit alone, free, edit shelf)
-  pack(alone).pop().map(((_, parcel)) => parcel)
+  (_, parcel) = try pack(alone).pop()
+  LateParcel { parcel, lacking }
 }
 
 pub spec fn free_packages(state: State, id: Text) -> Int {
@@ -217,8 +226,9 @@ pub spec fn free_packages(state: State, id: Text) -> Int {
   food.in_stock - food.reserved
 }
 
-// Sets what it's due and what it's left short of, drawing on the stock only for what `cuts` leave.
-fn Recipient.serve_after_cuts(edit self, cuts: Cuts, foods: Map<Text, Food>) {
+// Sets what it's due from the stock and what it's left short of. Returns what the stock lacks of
+// the share that `cuts` leave it.
+fn Recipient.serve_after_cuts(edit self, cuts: Cuts, foods: Map<Text, Food>) -> Amounts {
   var wanted = Amounts()
   for id, ration in @owed.rations {
     @short[id] = if cuts.get(id) is some(cut) { cut.short_of(ration) } else { 0 }
@@ -229,7 +239,14 @@ fn Recipient.serve_after_cuts(edit self, cuts: Cuts, foods: Map<Text, Food>) {
   need = Need { rations: wanted, carry: @owed.carry }
   Served { supplies, unmet } = shortage.supply_group(foods, [need], edit stock)
   for supply in supplies { @due.get_or_insert(supply.food, 0) += supply.supplied_grams }
-  scale.add(edit @short, unmet)
+
+  // With no cut to match, it gets what there is and is short of the rest.
+  var lacking = Amounts()
+  for id, grams in unmet {
+    if cuts.has(id) { lacking[id] = grams } else { @short[id] = grams }
+  }
+
+  lacking
 }
 
 fn grams_in_stock(foods: Map<Text, Food>) -> Amounts {
