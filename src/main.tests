@@ -664,10 +664,13 @@ test "a household with none of its foods in stock keeps its days, though its gro
   })
 }
 
-fn depart(client: TestClient, person: Text, last_day: Int) {
-  people: List<Text> = [person]
+fn depart_all(client: TestClient, people: List<Text>, last_day: Int) -> Reply {
   body = json.object().put("people", people).put("last_day", day(last_day))
-  expect client.post("/departures", body.finish()).status() == 200
+  client.post("/departures", body.finish())
+}
+
+fn depart(client: TestClient, person: Text, last_day: Int) {
+  expect depart_all(client, [person], last_day).status() == 200
 }
 
 data MovedPerson is json.Json { id: Text, household: Text }
@@ -2006,6 +2009,34 @@ data Carrier is json.Json { carry_grams: Map<Text, Int> }
 fn carry_of(client: TestClient, person: Str, food: Str) -> Int {
   shown = json.decode<Carrier>(client.get("/people/{person}").body) catch _ { panic("they exist") }
   shown.carry_grams.get(food) else 0
+}
+
+fn mixed_at(reply: Reply) -> Text {
+  expect conflict(reply) == "mixed_departures"
+  reply.text_at("field")
+}
+
+test "a family's departure doesn't bring back a member who left earlier" {
+  with_server(() => {
+    admin = set_up_rice(1000, 500)
+    add_family(admin, "a", 3, arrived: -80)
+    depart(admin, "a-0", -70)
+    expect packages_of_rice(collect(admin, open_through(admin, day(-1)), ["a"])) == [68]
+
+    before = admin.get("/households/a").body
+    expect mixed_at(depart_all(admin, ["a-1", "a-0", "a-2"], 5)) == "people[1]"
+    expect admin.get("/households/a").body == before
+
+    depart(admin, "a-1", 5)
+    expect depart_all(admin, ["a-1", "a-2"], 5).status() == 200
+    expect mixed_at(depart_all(admin, ["a-0", "a-1", "a-2"], 6)) == "people[0]"
+    expect depart_all(admin, ["a-1", "a-2"], 6).status() == 200
+    depart(admin, "a-0", -68)
+
+    given = collect(admin, open_through(admin, day(29)), ["a"])
+    expect [0, 1, 2].map(i => given[0].int_at("covered.{i}.days")) == [2, 7, 7]
+    expect packages_of_rice(given) == [7]
+  })
 }
 
 // Tests use a faster password hash, so the saved admin can't log in. The admin "next" can.
