@@ -2039,6 +2039,44 @@ test "a family's departure doesn't bring back a member who left earlier" {
   })
 }
 
+type Member = Int where 0 <= it <= 3
+data Leaving { named: [Member; 3], last_day: NearToday }
+
+test "whoever has left, those named together must share a last day, or else nobody's changes" (
+  has_returned: [Bool; 4],
+  departures: [Leaving; 8],
+) {
+  set_time_limit(120s)
+  with_server(() => {
+    admin = set_up_rice(1000, 0)
+    add_family(admin, "a", 4, arrived: -60)
+    for i in 0..4 {
+      if not has_returned[i] { continue }
+      depart(admin, "a-{i}", -50 - i)
+      come_back(admin, "a-{i}", "a", -40)
+    }
+
+    var last_days: List<Int?> = [none, none, none, none]
+    for Leaving { named, last_day } in departures {
+      before = admin.get("/households/a").body
+      reply = depart_all(admin, named.map(i => "a-{i}"), last_day)
+      others = named.map(i => last_days[i]).filter(last => last != last_day)
+      if others.all(last => last == others[0]) {
+        expect reply.status() == 200
+        for i in named {
+          latest = if has_returned[i] { 1 } else { 0 }
+          expect admin.get("/people/a-{i}").text_at("stays.{latest}.last_day") == day(last_day)
+          last_days[i] = last_day
+        }
+      } else {
+        earliest = others.filter_map(last => last).min()
+        at = named.find_where(i => last_days[i] == earliest) else panic("it's one of theirs")
+        expect mixed_at(reply) == "people[{at}]" and admin.get("/households/a").body == before
+      }
+    }
+  })
+}
+
 // Tests use a faster password hash, so the saved admin can't log in. The admin "next" can.
 fn with_saved_data(saved: [(Str, [u8])], scene: fn()) {
   paths = saved.map(((name, _)) => "data/{name}")

@@ -1,6 +1,7 @@
 // The checks that run after every change, whichever route made it. They compare the data before and
 // after, and don't share the arithmetic of the code that they check.
 import server/saved_state { Tx }
+import ./days
 import ./distribution { Distribution }
 import ./entitlement { Share }
 import ./food { Food }
@@ -92,6 +93,8 @@ pub fn check_change(before: State, after: State, edit tx: Tx) {
     message: "A household can't have over 10,000 members.",
   )
 
+  tx.guard_rule("a new departure replaces no last day", keeps_last_days(before, after))
+
   var handed_over = List<Parcel>(), packages_picked = Tally {}, parcels_picked = 0
   _ = parcels.all_changes(before.parcels, (_, _, now) => {
     parcel = now else return true
@@ -156,6 +159,19 @@ pub fn check_change(before: State, after: State, edit tx: Tx) {
     keeps_start,
     message: "The day on which rations began can't change once food is being handed out.",
   )
+}
+
+// A change may record new departures or correct old ones, but not both.
+fn keeps_last_days(before: State, after: State) -> Bool {
+  var has_new = false, has_replaced = false
+  after.people.all_changes(before.people, (_, was, now) => {
+    (some(a), some(b)) = (was, now) else return true
+    if a.stays.size == b.stays.size and a.last_day_here() != b.last_day_here() {
+      if a.last_day_here() == days.last_day { has_new = true } else { has_replaced = true }
+    }
+
+    not (has_new and has_replaced)
+  })
 }
 
 fn check_shortfalls(handed_over: [Parcel], before: State, after: State, edit tx: Tx) {

@@ -62,6 +62,24 @@ test "everyone is in a household that exists" {
     .contains("household")
 }
 
+fn broken_by_leaving(before: State, ids: [Str], last: Int) -> Text {
+  broken_by(
+    before,
+    state => for id in ids {
+      state.change_person(id, person => person.leave(last) catch _ { panic("they had arrived") })
+    },
+  )
+}
+
+test "a new departure replaces no last day that is on record" {
+  var state = new_camp(), bo = Person("h", born: 0, arrived: 0)
+  bo.leave(3)
+  state.people.put("bo", bo)
+  expect broken_by_leaving(state, ["ann", "bo"], 5).contains("replaces no last day")
+  expect broken_by_leaving(state, ["ann", "bo"], 3) == ""
+  expect broken_by_leaving(state, ["bo"], 5) == ""
+}
+
 test "one distribution is open at a time" {
   first = camp().distributions.get(1) else panic("it was opened")
   expect broken_by(camp(), state => state.distributions.put(2, first)).contains("at a time")
