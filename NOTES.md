@@ -27,6 +27,7 @@ None.
 13. At an opening, a group gives back only packages that rounding added, unless its carry alone
     overdraws its stock, and never for a later group.
 14. Every gram of a late household's share is in its parcel or carried forward.
+15. A family's new departure never replaces a last day already on record.
 
 ## Other rules
 
@@ -34,6 +35,10 @@ People
 - Ids of households, people and foods have 1 to 40 small letters, digits or hyphens.
 - Days change at midnight UTC. An arrival, a birth or a return can be dated tomorrow at the latest.
 - The day of arrival and the last day here both earn a ration. Recording a departure again corrects it.
+- Leaving aside anyone whose last day is already the one given, the people named in a departure must
+  all have the same last day for their latest stay, or all have none. Otherwise it gets 409
+  `mixed_departures`, after its other refusals. Its `field` is the one of them with the earliest last
+  day, or the first on a tie.
 - A move takes effect when it's recorded. A household has at most 10,000 members, counting those who left.
 - Food follows the person. The household that they are in when a distribution opens collects for all
   their uncovered days, even those from before a move.

@@ -445,8 +445,7 @@ test "someone who leaves and returns while their parcel waits loses no day" {
     _ = open_through(admin, "2027-03-06")
 
     wait(72h)
-    departure = `{"people":["ann","bo"],"last_day":"2027-03-03"}`
-    expect admin.post("/departures", departure).status() == 200
+    for id in ["ann", "bo"] { depart(admin, id, -1) }
     back = `{"people":["ann","bo"],"household":"h-1","on":"2027-03-05"}`
     expect admin.post("/returns", back).status() == 200
 
@@ -2036,6 +2035,35 @@ test "a family's departure doesn't bring back a member who left earlier" {
     given = collect(admin, open_through(admin, day(29)), ["a"])
     expect [0, 1, 2].map(i => given[0].int_at("covered.{i}.days")) == [2, 7, 7]
     expect packages_of_rice(given) == [7]
+  })
+}
+
+test "a departure's other refusals come first, and a date that means none is no last day" {
+  with_server(() => {
+    admin = set_up_rice(1000, 0)
+    add_family(admin, "a", 2, arrived: -80)
+    add_family(admin, "b", 1)
+    depart(admin, "a-0", -70)
+    for (id, code) in [("nobody", "no_such_person"), ("b-0", "before_arrival")] {
+      refused = depart_all(admin, ["a-0", "a-1", id], -5)
+      expect refused.text_at("error") == code and refused.text_at("field") == "people[2]"
+    }
+
+    never_leaving = `{"people":["a-1","a-0"],"last_day":"9999-12-31"}`
+    expect mixed_at(admin.post("/departures", never_leaving)) == "people[1]"
+  })
+}
+
+test "of two registrars at once, one's family departure never replaces the other's last day" {
+  with_server(() => {
+    admin = set_up_rice(1000, 0)
+    add_family(admin, "a", 2, arrived: -80)
+    _ = simulate(
+      only: [],
+      () => tasks.all(() => depart(admin, "a-0", -70), () => depart_all(admin, ["a-0", "a-1"], 5)),
+    )
+
+    expect admin.get("/people/a-0").text_at("stays.0.last_day") == day(-70)
   })
 }
 

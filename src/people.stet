@@ -162,12 +162,34 @@ data Departure is Json { people: PersonIds, last_day: Date }
 
 fn record_departure(by: Registrar, request: Request, departure: Departure) -> Response {
   database.write(request, by.caller, (state, _) => {
-    change_each(
-      edit state,
-      departure.people,
-      person => person.leave(departure.last_day.day_number()),
-    )
+    last = departure.last_day.day_number()
+    on_record = departure.people.map(id => state.people.get(id)?.departure())
+    reply = change_each(edit state, departure.people, person => person.leave(last))
+
+    // This comes after each person's own refusals, and undoes the change as they do.
+    if earliest_if_mixed(on_record, last) is some(at) {
+      mixed = error.conflict(
+        "their last day differs from the others', so record them separately",
+        code: "mixed_departures",
+      )
+
+      fail error.with_field(mixed, "people[{at}]")
+    }
+
+    reply
   })
+}
+
+// People can be given a `last` day together if those who don't have it yet all have the same one on
+// record, or all have none. If not, this returns the first of them with the earliest.
+fn earliest_if_mixed(on_record: [Day?], last: Day) -> Int? {
+  claim (result is none) == every a in on_record {
+    every b in on_record { a == b or a == last or b == last }
+  }
+
+  others = List.filled_by(on_record.size, i => i).filter(i => on_record[i] != last)
+  earliest = try others.min_by(i => on_record[i] else days.last_day)
+  if others.all(i => on_record[i] == on_record[earliest]) { none } else { earliest }
 }
 
 data Return is Json { people: PersonIds, household: HouseholdId, on: Date }

@@ -182,6 +182,11 @@ pub fn Person.receive(edit self, periods: [Period], take carry: Amounts) {
 
 pub fn Person.last_day_here(self) -> Day { @stays[@stays.size - 1].last }
 
+// The last day of their latest stay, if one is on record.
+pub fn Person.departure(self) -> Day? {
+  if @last_day_here() == last_day { none } else { @last_day_here() }
+}
+
 // For a move, someone has left from their last day on, though that day still earns a ration.
 pub fn Person.has_left(self, today: Day) -> Bool {
   claim result == @stays.all(stay => stay.last <= today)
