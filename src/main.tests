@@ -2105,6 +2105,54 @@ test "whoever has left, those named together must share a last day, or else nobo
   })
 }
 
+// The four people of "a" have been picked 64 kg in distribution 1.
+fn set_up_picked() -> TestClient {
+  admin = set_up_rice(1000, 500)
+  add_family(admin, "a", 4, arrived: -10)
+  expect totals(open_through(admin, day(29))) == [1, 0, 64]
+  admin
+}
+
+const four: List<Text> = ["a-0", "a-1", "a-2", "a-3"]
+
+type Sequel = closing | correction | arrival
+
+test "a parcel isn't handed over once everyone has left, and waits until that changes or it lapses" {
+  sequel = each(Sequel.all)
+  with_server(() => {
+    admin = set_up_picked()
+    expect depart_all(admin, four, -2).status() == 200
+    expect conflict(hand_over(admin, 1, "a")) == "all_left"
+    expect admin.get("/distributions/1/picking-list").text_at("parcels.0.status") == "waiting"
+    expect stock_of(admin) == (500, 64)
+      and not admin.get("/households/a").contains("covered_through")
+
+    match sequel {
+      :closing => {
+        close(admin, 1)
+        expect admin.get("/distributions/1/picking-list").text_at("parcels.0.status") == "lapsed"
+        expect conflict(hand_over(admin, 1, "a")) == "closed" and stock_of(admin) == (500, 0)
+        return
+      }
+      :correction => depart(admin, "a-0", 0)
+      :arrival => expect arrive(admin, "a", day(0), [("a-4", "1990-01-01")]).status() == 201
+    }
+
+    expect packages_of_rice([hand_over(admin, 1, "a")]) == [64]
+    wait(24h)
+    expect conflict(hand_over(admin, 1, "a")) == "already_handed_over"
+  })
+}
+
+test "a parcel is handed over when all its people have moved, and none has left" {
+  with_server(() => {
+    admin = set_up_picked()
+    add_household(admin, "b", 1)
+    _ = move_all(admin, four, "b")
+    expect packages_of_rice([hand_over(admin, 1, "a")]) == [64]
+  })
+}
+
 // Tests use a faster password hash, so the saved admin can't log in. The admin "next" can.
 fn with_saved_data(saved: [(Str, [u8])], scene: fn()) {
   paths = saved.map(((name, _)) => "data/{name}")
