@@ -160,6 +160,15 @@ pub fn hand_over(edit state: State, number: Int, household: Str, record: HandOve
     covers_the_same_days(old state, state)
   }
 
+  // Someone who is on the parcel or in its household has a last day of today or later, or none.
+  claim if succeeds {
+    any id: Text {
+      (old state).people.row(id) is some(person)
+        and person.last_day_here() >= days.today(record.at)
+        and (person.household == household or result.lists(id))
+    }
+  }
+
   var parcel = error.found(state.parcels.get((number, household)))
   if parcel.hand_over is some(earlier) {
     fail error.conflict("it was handed over at {earlier.at}", code: "already_handed_over")

@@ -536,11 +536,22 @@ fn World.expect_refused(edit self, household: Str, today: Int, code: Str) {
   expect false
 }
 
-fn World.collect(edit self, household: Str) {
+fn World.collect(edit self, household: Str, today: Int = first_day) {
   number = @state.open_distribution() else return
   parcel = @state.parcels.get((number, household)) else return
   if parcel.hand_over is not none { return }
-  record = HandOver { at: Moment.epoch(), by: "di" }
+  record = HandOver { at: Moment.epoch() + 24h * today, by: "di" }
+  is_anyone_here = @ledger.has_anyone_here(household, today)
+    or parcel.people().any(id => @ledger.residents[id].days_here.any(day => day >= today))
+  if not is_anyone_here {
+    expect hand_over(edit @state, number, household, record) fails error.Error {
+      code: "all_left",
+      ..,
+    }
+
+    return
+  }
+
   @saving(world => { _ = hand_over(edit world.state, number, household, record) })
 
   original = @state.top_up_of(number) else number
@@ -692,7 +703,7 @@ fn run_history(seed: u32, has_top_ups: Bool = false, has_late_parcels: Bool = fa
       }
       5..=7 => world.reopen(first_day + step / 2 + world.rng.below(8), today: first_day + step / 2)
       8..=13 => world.change_someone()
-      else => world.collect(world.pick(households))
+      else => world.collect(world.pick(households), today: first_day + step / 2)
     }
 
     if has_late_parcels { world.join_late(today: first_day + step / 2) }

@@ -57,6 +57,10 @@ pub data Parcel {
 
 pub fn Parcel.people(self) -> List<Text> { @shares.map(share => share.person) + @leavers }
 
+pub spec fn Parcel.lists(self, id: Text) -> Bool {
+  @shares.any(share => share.person == id) or @leavers.has(id)
+}
+
 // What each person in `shares` carries forward once this is handed over.
 pub fn Parcel.carries(self) -> List<Amounts> {
   claim result.size == @shares.size

@@ -120,8 +120,7 @@ pub spec fn State.is_waiting(self, number: Int, id: Text) -> Bool {
 
 spec fn State.waits_in(self, number: Int, household: Text, id: Text) -> Bool {
   parcel = @parcels.row((number, household)) else return false
-  parcel.hand_over is none
-    and (parcel.shares.any(share => share.person == id) or parcel.leavers.has(id))
+  parcel.hand_over is none and parcel.lists(id)
 }
 
 // The people in this distribution's waiting parcels, of those that could list a household's
