@@ -98,6 +98,9 @@ Distributions
 - A household gets no parcel if its whole group gets no package, if nothing is left toward any of its
   rations, or if the last days of all its members are past. Its days stay uncovered, and its carry
   waits for its next parcel.
+- A hand-over gets 409 `all_left`, after its other refusals, if the last days of everyone on the parcel
+  and of all its household's present members are before today. That goes for top-ups too, and anyone
+  whose carry the parcel took over counts as on it. It stays waiting and reserved.
 - Parcels are kept for good, even those that lapsed.
 
 Late parcels

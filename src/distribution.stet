@@ -160,13 +160,9 @@ pub fn hand_over(edit state: State, number: Int, household: Str, record: HandOve
     covers_the_same_days(old state, state)
   }
 
-  // Someone who is on the parcel or in its household has a last day of today or later, or none.
   claim if succeeds {
-    any id: Text {
-      (old state).people.row(id) is some(person)
-        and person.last_day_here() >= days.today(record.at)
-        and (person.household == household or result.lists(id))
-    }
+    (old state).parcels.row((number, household)) is some(picked)
+      and someone_is_here(old state, household, picked, days.today(record.at))
   }
 
   var parcel = error.found(state.parcels.get((number, household)))
@@ -175,6 +171,9 @@ pub fn hand_over(edit state: State, number: Int, household: Str, record: HandOve
   }
 
   require_open(state, number)
+  if not can_be_collected(state, household, parcel, days.today(record.at)) {
+    fail error.conflict("everyone on the parcel and in the household has left", code: "all_left")
+  }
 
   is_top_up = state.top_up_of(number) is not none
   for at, carry in parcel.carries() {
@@ -200,6 +199,23 @@ pub fn hand_over(edit state: State, number: Int, household: Str, record: HandOve
   parcel.hand_over = record
   state.parcels.put((number, household), parcel)
   parcel
+}
+
+// Someone who is on the parcel or in its household has a last day of today or later, or none.
+spec fn someone_is_here(state: State, household: Str, parcel: Parcel, today: Day) -> Bool {
+  any id: Text {
+    state.people.row(id) is some(person)
+      and person.last_day_here() >= today
+      and (person.household == household or parcel.lists(id))
+  }
+}
+
+fn can_be_collected(state: State, household: Str, parcel: Parcel, today: Day) -> Bool {
+  claim result == someone_is_here(state, household, parcel, today)
+
+  state.has_anyone_here(household, today)
+    or parcel.people()
+      .any(id => state.people.get(id) is some(each) and each.last_day_here() >= today)
 }
 
 spec fn covers_the_same_days(before: State, after: State) -> Bool {

@@ -2144,6 +2144,19 @@ test "a parcel isn't handed over once everyone has left, and waits until that ch
   })
 }
 
+test "a hand-over during a departure happens wholly before it, or is refused" {
+  with_server(() => {
+    admin = set_up_picked()
+    (given, _) = simulate(
+      only: [],
+      () => tasks.all(() => hand_over(admin, 1, "a"), () => depart_all(admin, four, -2)),
+    )
+
+    if given.status() != 201 { expect conflict(given) == "all_left" }
+    expect stock_of(admin) == if given.status() == 201 { (436, 0) } else { (500, 64) }
+  })
+}
+
 test "a parcel is handed over when all its people have moved, and none has left" {
   with_server(() => {
     admin = set_up_picked()

@@ -75,7 +75,19 @@ pub fn State.members(self, household: Str) -> List<(Text, Person)> {
 }
 
 pub fn State.has_anyone_here(self, household: Str, today: Day) -> Bool {
+  claim result == any id: Text {
+    @people.row(id) is some(person)
+      and person.household == household
+      and person.last_day_here() >= today
+  }
+
   for row in @people.all_with_key(it => it.household, household) {
+    invariant every id: Text {
+      if @people.row(id) is some(person) and person.household == household {
+        _rest.rows_left().has(id) or person.last_day_here() < today
+      }
+    }
+
     if row.value().last_day_here() >= today { return true }
   }
 
