@@ -9,7 +9,12 @@ pub data Cut { short: Int, ration: Int } where 0 <= short <= ration and ration >
 // By food.
 pub type Cuts = Map<Text, Cut>
 
+// Its fraction of a ration, rounded up to the gram.
+pub spec fn Cut.part_of(self, ration: Int) -> Int { (ration * @short).ceil_div(@ration) }
+
 pub fn Cut.short_of(self, ration: Int) -> Int {
+  claim result == @part_of(ration)
+
   if @short == 0 { 0 } else { shortage.short_grams(ration, @short, @ration) }
 }
 
@@ -70,5 +75,5 @@ fn lower_to(edit cuts: Cuts, lines: [Line]) {
 // Whether a line is short of just what its group's cut of that food calls for, if there is one.
 pub spec fn fits(cuts: Cuts, line: Line) -> Bool {
   cut = cuts.get(line.food) else return true
-  line.short_grams == cut.short_of(line.ration_grams)
+  line.short_grams == cut.part_of(line.ration_grams)
 }

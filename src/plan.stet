@@ -10,7 +10,7 @@ import ./parcel { due_in, Line, packages_in, Parcel, ration_in }
 import ./rounding
 import ./scale { Amounts, Scale }
 import ./shortage { due_from, Need, Served, Supply }
-import ./state { State }
+import ./state { Priority, State }
 
 pub data Group is Json { priority: Int, households: Int, supplies: List<Supply> }
 
@@ -141,7 +141,7 @@ data Allocation { summary: Summary, parcels: List<(Text, Parcel)> }
 // A household that has uncovered days, or in a top-up, shortfalls.
 data Recipient {
   household: Text,
-  priority: Int,
+  priority: Priority,
   owed: Entitlement,
   due: Amounts = Amounts(),
   short: Amounts = Amounts(),
@@ -189,7 +189,7 @@ pub data LateParcel {
 pub fn late_parcel(
   state: State,
   household: Str,
-  priority: Int,
+  priority: Priority,
   take owed: Entitlement,
   cuts: Cuts,
 ) -> LateParcel? {
@@ -229,8 +229,19 @@ pub spec fn free_packages(state: State, id: Text) -> Int {
 // Sets what it's due from the stock and what it's left short of. Returns what the stock lacks of
 // the share that `cuts` leave it.
 fn Recipient.serve_after_cuts(edit self, cuts: Cuts, foods: Map<Text, Food>) -> Amounts {
+  proved require @short.is_empty()
+  claim identical(self, Recipient { ..old self, due: @due, short: @short })
+  claim every id, cut in cuts {
+    scale.grams_of(@short, id) == cut.part_of(scale.grams_of(@owed.rations, id))
+  }
+
   var wanted = Amounts()
   for id, ration in @owed.rations {
+    invariant every each, cut in cuts {
+      scale.grams_of(@short, each)
+        == if _rest.has(each) { 0 } else { cut.part_of(scale.grams_of(@owed.rations, each)) }
+    }
+
     @short[id] = if cuts.get(id) is some(cut) { cut.short_of(ration) } else { 0 }
     wanted[id] = ration - @short[id]
   }
@@ -243,6 +254,10 @@ fn Recipient.serve_after_cuts(edit self, cuts: Cuts, foods: Map<Text, Food>) -> 
   // With no cut to match, it gets what there is and is short of the rest.
   var lacking = Amounts()
   for id, grams in unmet {
+    invariant every each, cut in cuts {
+      scale.grams_of(@short, each) == cut.part_of(scale.grams_of(@owed.rations, each))
+    }
+
     if cuts.has(id) { lacking[id] = grams } else { @short[id] = grams }
   }
 
@@ -280,9 +295,29 @@ fn allocate(take recipients: List<Recipient>, foods: Map<Text, Food>) -> Allocat
   households = recipients.size
   var stock = grams_in_stock(foods), shelf = packages_in_stock(foods)
   var groups = List<Group>(), parcels = List<(Text, Parcel)>()
+  spec everyone = recipients
   while not recipients.is_empty() {
+    invariant recipients.size <= everyone.size
+      and every i in 0..recipients.size { identical(recipients[i], everyone[i]) }
+    invariant every id: Text {
+      stock.has(id) == foods.has(id) and shelf.has(id) == foods.has(id)
+    }
+
+    invariant every j in 0..recipients.size {
+      every i in 0..j { recipients[i].priority >= recipients[j].priority }
+    }
+
+    invariant every each in recipients { groups.all(group => group.priority < each.priority) }
+    invariant is_cut_by_group(parcels, groups)
+    invariant every (_, parcel) in parcels { group_gets_a_package(parcels, parcel.priority) }
+    invariant every id: Text {
+      total_packages(parcels, id) == (foods.get(id)?.in_stock else 0) - (shelf.get(id) else 0)
+        and 0 <= (shelf.get(id) else 0) <= (foods.get(id)?.in_stock else 0)
+    }
+
     priority = recipients[recipients.size - 1].priority
     group = recipients.split_off(recipients.partition_point(each => each.priority > priority))
+    prove group.all(each => each.priority == priority)
     size = group.size
     (supplies, picked) = allocate_group(group, foods, edit stock, edit shelf)
     groups.push(Group { priority, households: size, supplies })
@@ -291,6 +326,10 @@ fn allocate(take recipients: List<Recipient>, foods: Map<Text, Food>) -> Allocat
 
   var packages = Map<Text, Int>()
   for id, food in foods {
+    invariant every each: Text {
+      (packages.get(each) else 0) == if _rest.has(each) { 0 } else { total_packages(parcels, each) }
+    }
+
     if shelf[id] < food.in_stock { packages[id] = food.in_stock - shelf[id] }
   }
 
@@ -378,7 +417,9 @@ fn add_all_lines(edit recipients: [Recipient], foods: Map<Text, Food>, edit shel
   proved require recipients.all(each => each.lines.is_empty())
   claim every i in 0..recipients.size {
     identical(recipients[i], Recipient { ..(old recipients)[i], lines: recipients[i].lines })
-      and recipients[i].lines.all(line => line.packages >= 0)
+      and recipients[i].lines.all(
+        line => line.packages >= 0 and (old recipients)[i].is_source_of(line)
+      )
   }
 
   claim every i in 0..recipients.size {
@@ -396,7 +437,9 @@ fn add_all_lines(edit recipients: [Recipient], foods: Map<Text, Food>, edit shel
   for id, food in foods {
     invariant every i in 0..recipients.size {
       identical(recipients[i], Recipient { ..(old recipients)[i], lines: recipients[i].lines })
-        and recipients[i].lines.all(line => line.packages >= 0)
+        and recipients[i].lines.all(
+          line => line.packages >= 0 and (old recipients)[i].is_source_of(line)
+        )
     }
 
     invariant every i in 0..recipients.size {

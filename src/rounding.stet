@@ -38,6 +38,11 @@ pub fn to_packages(owed: [Int], package_grams: PackageGrams, in_stock: Size) -> 
   claim result.sum() == in_stock
     or every i in 0..owed.size { 2 * (owed[i] - result[i] * package_grams) < package_grams }
 
+  // If the stock holds what is to be packed, only packages that rounding added are given back.
+  claim if packed_in(owed, package_grams) <= in_stock * package_grams {
+    every i in 0..owed.size { owed[i] - result[i] * package_grams < package_grams }
+  }
+
   // What has to be given back is shared. While a household still has a package, no other gives back
   // two more than it does, or is left over a package shorter than it is.
   claim every i in 0..owed.size {
@@ -74,7 +79,36 @@ pub fn to_packages(owed: [Int], package_grams: PackageGrams, in_stock: Size) -> 
     weighs_no_more(nearest[j] - kept[j], nearest[i] - kept[i] + extra, package_grams)
   }
 
+  // If anyone were a whole package short, nobody would have more than they are owed.
+  prove every j in 0..owed.size {
+    if owed[j] - kept[j] * package_grams >= package_grams {
+      packed_in(owed, package_grams) > in_stock * package_grams
+    }
+  } by {
+    packed_is_more(owed, kept, package_grams, j)
+  }
+
   kept
+}
+
+proof fn packed_is_more(owed: [Int], kept: [Int], package_grams: PackageGrams, short: Int) {
+  require kept.size == owed.size
+  require every i in 0..owed.size {
+    kept[i] == 0 or (kept[i] > 0 and kept[i] * package_grams <= owed[i])
+  }
+
+  claim packed_in(owed, package_grams)
+    >= kept.sum() * package_grams
+      + if 0 <= short < owed.size and owed[short] - kept[short] * package_grams >= package_grams {
+        1
+      } else {
+        0
+      }
+
+  if not owed.is_empty() {
+    last = owed.size - 1
+    packed_is_more(owed[..last], kept[..last], package_grams, short)
+  }
 }
 
 proof fn weighs_no_more(fewer: Int, more: Int, package_grams: PackageGrams) {

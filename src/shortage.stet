@@ -1,4 +1,6 @@
 // Sharing out the stock, in grams, before anything is rounded to packages.
+part proofs/shortage
+
 import json { Json }
 import ./draw { Draw, draw_of, with_parts }
 import ./food { Food, GramsPerKilo }
@@ -36,29 +38,6 @@ pub proof fn parts_are_in_proportion(supply: Supply, a: Int, b: Int) {
   }
 }
 
-// The grams of `food` that are supplied for its own ration.
-spec fn own_grams(supplies: [Supply], food: Str) -> Int {
-  supplies.sum(each => if each.food == food and each.in_place_of is none {
-    each.supplied_grams
-  } else {
-    0
-  })
-}
-
-// The same, with those that stand in for other foods.
-spec fn used_grams(supplies: [Supply], food: Str) -> Int {
-  supplies.sum(each => if each.food == food { each.supplied_grams } else { 0 })
-}
-
-// The grams of `food` that `supplies` give a household with these rations.
-pub spec fn due_from(supplies: [Supply], rations: Amounts, food: Str) -> Int {
-  supplies.sum(supply => if supply.food == food {
-    supply.part_for(scale.grams_of(rations, supply.ration_food()))
-  } else {
-    0
-  })
-}
-
 // What one household of a group is owed, before any cut.
 pub data Need { rations: read Amounts, carry: read Amounts }
 
@@ -66,75 +45,6 @@ fn rations_of(group: [Need], food: Str) -> List<Int> {
   claim result == each_ration(group, food)
 
   group.map(need => scale.grams_of(need.rations, food))
-}
-
-spec fn each_ration(group: [Need], food: Str) -> [Int] {
-  group.map(need => scale.grams_of(need.rations, food))
-}
-
-spec fn total_carry(group: [Need], food: Str) -> Int {
-  group.sum(need => scale.grams_of(need.carry, food))
-}
-
-// Each household's carry of a food, and what these supplies make it due.
-pub spec fn each_owed(group: [Need], supplies: [Supply], food: Str) -> [Int] {
-  group.map(need => scale.grams_of(need.carry, food) + due_from(supplies, need.rations, food))
-}
-
-// What a group draws on a food, if it gets these supplies.
-pub spec fn drawn_by(group: [Need], supplies: [Supply], id: Str, food: Food) -> Int {
-  total = total_carry(group, id) + used_grams(supplies, id)
-  draw_of(each_owed(group, supplies, id), total, food.package_grams)
-}
-
-// Whether the group's carry and `supplied` grams for the food's own ration fit the stock.
-spec fn own_share_fits(group: [Need], id: Str, food: Food, supplied: Int, stock: Int) -> Bool {
-  owed = with_parts(each_owed(group, [], id), each_ration(group, id), supplied)
-  draw_of(owed, total_carry(group, id) + supplied, food.package_grams) <= stock
-}
-
-spec fn is_largest_share(group: [Need], id: Str, food: Food, supplied: Int, stock: Int) -> Bool {
-  ration = each_ration(group, id).sum()
-  0 <= supplied <= max(ration, 0) and every grams in 1..=ration {
-    own_share_fits(group, id, food, grams, stock) == (grams <= supplied)
-  }
-}
-
-spec fn are_for_rations(supplies: [Supply], foods: Map<Text, Food>, group: [Need]) -> Bool {
-  every supply in supplies {
-    foods.has(supply.food)
-      and foods.has(supply.ration_food())
-      and supply.supplied_grams >= 0
-      and supply.ration_grams == each_ration(group, supply.ration_food()).sum()
-  }
-}
-
-// Whether this is the group's draw on a food so far, which fits the stock unless it's just carry.
-spec fn is_draw(
-  drawn: Draw,
-  group: [Need],
-  supplies: [Supply],
-  id: Str,
-  food: Food,
-  stock: Int,
-) -> Bool {
-  drawn.package_grams == food.package_grams
-    and drawn.owed == each_owed(group, supplies, id)
-    and drawn.total == total_carry(group, id) + used_grams(supplies, id)
-    and (used_grams(supplies, id) == 0 or drawn_by(group, supplies, id, food) <= stock)
-}
-
-spec fn are_draws(
-  draws: Map<Text, Draw>,
-  group: [Need],
-  supplies: [Supply],
-  foods: Map<Text, Food>,
-  stock: Amounts,
-) -> Bool {
-  (every id: Text { draws.has(id) == foods.has(id) }) and every id, food in foods {
-    draws.get(id) is some(drawn)
-      and is_draw(drawn, group, supplies, id, food, scale.grams_of(stock, id))
-  }
 }
 
 pub data Served {
@@ -183,13 +93,22 @@ pub fn supply_group(foods: Map<Text, Food>, group: [Need], edit stock: Amounts) 
     }
 
     var drawn = Draw(food.package_grams, group.map(need => scale.grams_of(need.carry, id)))
+    prove used_grams(supplies, id) == 0 and own_grams(supplies, id) == 0
+    proof unsupplied_is_just_carry(group, supplies, id)
+    prove drawn.owed == each_owed(group, [], id) and drawn.total == total_carry(group, id)
     rations = rations_of(group, id)
     ration_grams = rations.sum()
     if ration_grams > 0 {
       supplied_grams = drawn.room(rations, ration_grams, stock[id])
       drawn = drawn.plus(rations, supplied_grams)
-      supplies.push(Supply { food: id, ration_grams, supplied_grams })
+      prove is_largest_share(group, id, food, supplied_grams, scale.grams_of(stock, id))
+      supply = Supply { food: id, ration_grams, supplied_grams }
+      proof supply_is_shared(group, supplies, supply)
+      supplies.push(supply)
     }
+
+    prove is_draw(drawn, group, supplies, id, food, scale.grams_of(stock, id))
+    prove is_largest_share(group, id, food, own_grams(supplies, id), scale.grams_of(stock, id))
 
     draws[id] = drawn
   }
@@ -205,6 +124,8 @@ pub fn supply_group(foods: Map<Text, Food>, group: [Need], edit stock: Amounts) 
       0 < grams <= each_ration(group, each).sum() - own_grams(own_supplies, each)
     }
 
+    prove own.ration_food() == own.food and own.ration_grams == each_ration(group, own.food).sum()
+    prove own.supplied_grams == own_grams(own_supplies, own.food)
     var missing = own.ration_grams - own.supplied_grams
     if missing == 0 { continue }
     rations = rations_of(group, own.food)
@@ -221,12 +142,15 @@ pub fn supply_group(foods: Map<Text, Food>, group: [Need], edit stock: Amounts) 
       if grams == 0 { continue }
       missing -= replaced
       drawn = drawn.plus(rations, grams)
-      supplies.push(Supply {
+      supply = Supply {
         food: substitute.food,
         in_place_of: own.food,
         ration_grams: own.ration_grams,
         supplied_grams: grams,
-      })
+      }
+
+      proof supply_is_shared(group, supplies, supply)
+      supplies.push(supply)
     }
 
     if missing > 0 { unmet[own.food] = missing }

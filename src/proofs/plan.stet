@@ -19,6 +19,13 @@ spec fn Recipient.is_shown_by(self, lines: [Line], foods: Map<Text, Food>) -> Bo
   }
 }
 
+spec fn Recipient.is_source_of(self, line: Line) -> Bool {
+  line.ration_grams == scale.grams_of(@owed.rations, line.food)
+    and line.due_grams == scale.grams_of(@due, line.food)
+    and line.carried_in == scale.grams_of(@owed.carry, line.food)
+    and line.short_grams == scale.grams_of(@short, line.food)
+}
+
 proof fn lines_show_the_cut(
   recipient: Recipient,
   lines: [Line],
@@ -51,6 +58,7 @@ spec fn has_line_added(was: Recipient, now: Recipient, id: Str) -> Bool {
   identical(now, Recipient { ..was, lines: now.lines })
     and ration_in(now.lines, id) == ration_in(was.lines, id) + scale.grams_of(was.owed.rations, id)
     and due_in(now.lines, id) == due_in(was.lines, id) + scale.grams_of(was.due, id)
+    and now.lines.all(line => was.lines.has(line) or was.is_source_of(line))
     and (was.lines.any(line => line.packages < 0) or now.lines.all(line => line.packages >= 0))
     and every other: Text {
       if other != id {
