@@ -299,10 +299,7 @@ fn allocate(take recipients: List<Recipient>, foods: Map<Text, Food>) -> Allocat
   while not recipients.is_empty() {
     invariant recipients.size <= everyone.size
       and every i in 0..recipients.size { identical(recipients[i], everyone[i]) }
-    invariant every id: Text {
-      stock.has(id) == foods.has(id) and shelf.has(id) == foods.has(id)
-    }
-
+    invariant is_on_shelf(stock, shelf, foods)
     invariant every j in 0..recipients.size {
       every i in 0..j { recipients[i].priority >= recipients[j].priority }
     }
@@ -349,12 +346,14 @@ fn allocate_group(
   edit shelf: Map<Text, Int>,
 ) -> (List<Supply>, List<(Text, Parcel)>) {
   proved require group.all(each => each.due.is_empty() and each.lines.is_empty())
-  proved require every id: Text {
-    stock.has(id) == foods.has(id) and shelf.has(id) == foods.has(id)
-  }
+  proved require is_on_shelf(stock, shelf, foods)
+  claim is_on_shelf(stock, shelf, foods)
 
-  claim every id: Text {
-    stock.has(id) == foods.has(id) and shelf.has(id) == foods.has(id)
+  // It gives back only packages that rounding added, unless its carry alone overdraws its stock.
+  claim every (_, parcel) in result.1 {
+    every line in parcel.lines {
+      keeps_whole_packages(line, old group, scale.grams_of(old stock, line.food))
+    }
   }
 
   claim every (id, parcel) in result.1 {
@@ -376,8 +375,17 @@ fn allocate_group(
   supplies = serve_group(edit group, foods, edit stock)
 
   // A parcel of carry alone would use up a household's days.
+  spec unmarked = group
   mark_those_with_nothing_left(edit group, left)
+  prove every id, food in foods {
+    to_pack(group, id, food.package_grams) == to_pack(unmarked, id, food.package_grams)
+  }
+
   group.retain(recipient => not recipient.has_nothing_left)
+  prove every id, food in foods {
+    to_pack(group, id, food.package_grams) <= to_pack(unmarked, id, food.package_grams)
+  }
+
   spec served = group
   add_all_lines(edit group, foods, edit shelf)
   prove every i, each in group {
@@ -388,7 +396,13 @@ fn allocate_group(
   }
 
   // Rounding up takes more than was drawn.
-  for id, food in foods { stock[id] = min(stock[id], shelf[id] * food.package_grams) }
+  for id, food in foods {
+    invariant every each, its in foods {
+      _rest.has(each) or scale.grams_of(stock, each) <= (shelf.get(each) else 0) * its.package_grams
+    }
+
+    stock[id] = min(stock[id], shelf[id] * food.package_grams)
+  }
 
   (supplies, pack(group))
 }
@@ -431,6 +445,17 @@ fn add_all_lines(edit recipients: [Recipient], foods: Map<Text, Food>, edit shel
       == ((old shelf).get(id) else 0) - (shelf.get(id) else 0)
   }
 
+  claim every i in 0..recipients.size {
+    every line in recipients[i].lines {
+      foods.get(line.food)?.package_grams == line.package_grams
+        and keeps_whole_packages(
+          line,
+          old recipients,
+          ((old shelf).get(line.food) else 0) * line.package_grams,
+        )
+    }
+  }
+
   claim every id: Text { shelf.has(id) == (old shelf).has(id) }
   claim every id, _ in foods { 0 <= (shelf.get(id) else 0) <= ((old shelf).get(id) else 0) }
 
@@ -464,6 +489,23 @@ fn add_all_lines(edit recipients: [Recipient], foods: Map<Text, Food>, edit shel
         == ((old shelf).get(done) else 0) - (shelf.get(done) else 0)
     }
 
+    invariant every each: Text {
+      if _rest.has(each) { shelf.get(each) == (old shelf).get(each) }
+    }
+
+    invariant every i in 0..recipients.size {
+      every line in recipients[i].lines {
+        foods.get(line.food)?.package_grams == line.package_grams
+          and keeps_whole_packages(
+            line,
+            old recipients,
+            ((old shelf).get(line.food) else 0) * line.package_grams,
+          )
+      }
+    }
+
+    prove to_pack(recipients, id, food.package_grams)
+      == to_pack(old recipients, id, food.package_grams)
     packages = add_lines(edit recipients, id, food.package_grams, shelf[id])
     shelf[id] -= packages
   }
@@ -526,6 +568,7 @@ fn serve_group(
   foods: Map<Text, Food>,
   edit stock: Amounts,
 ) -> List<Supply> {
+  proved require group.all(each => each.due.is_empty())
   claim every i in 0..group.size {
     identical(group[i], Recipient { ..(old group)[i], due: group[i].due, short: group[i].short })
   }
@@ -547,7 +590,16 @@ fn serve_group(
     }
   }
 
+  // What is to be packed fits the stock, unless it's all carry.
+  claim every id, food in foods {
+    to_pack(group, id, food.package_grams)
+      <= max(scale.grams_of(old stock, id), to_pack(old group, id, food.package_grams))
+  }
+
   needs = group.map(each => Need { rations: each.owed.rations, carry: each.owed.carry })
+  spec unserved = group
+  spec left = stock
+  spec wanted = needs
   Served { supplies, unmet } = shortage.supply_group(foods, needs, edit stock)
   for at, supply in supplies {
     invariant every i in 0..group.size {
@@ -567,6 +619,15 @@ fn serve_group(
 
   rations = Map.of(supplies, supply => (supply.in_place_of else supply.food, supply.ration_grams))
   set_shortfalls(edit group, unmet, rations)
+  prove every id, food in foods {
+    to_pack(group, id, food.package_grams)
+      <= max(scale.grams_of(left, id), to_pack(unserved, id, food.package_grams))
+  } by {
+    shortage.unsupplied_is_just_carry(wanted, supplies, id)
+    to_pack_is_packed(unserved, shortage.each_owed(wanted, [], id), id, food.package_grams)
+    to_pack_is_packed(group, shortage.each_owed(wanted, supplies, id), id, food.package_grams)
+  }
+
   supplies
 }
 
@@ -614,9 +675,28 @@ fn add_lines(
   claim recipients.sum(each => packages_in(each.lines, id))
     == (old recipients).sum(each => packages_in(each.lines, id)) + result
 
+  claim every i in 0..recipients.size {
+    every line in recipients[i].lines {
+      (old recipients)[i].lines.has(line)
+        or (line.food == id
+          and line.package_grams == package_grams
+          and keeps_whole_packages(line, old recipients, in_stock * package_grams))
+    }
+  }
+
   owed = recipients.map(each => scale.grams_of(each.due, id) + scale.grams_of(each.owed.carry, id))
   packages = rounding.to_packages(owed, package_grams, in_stock)
+  prove rounding.packed_in(owed, package_grams) == to_pack(recipients, id, package_grams)
   for at, edit recipient in recipients {
+    invariant every i in 0..at {
+      every line in recipients[i].lines {
+        (old recipients)[i].lines.has(line)
+          or (line.food == id
+            and line.package_grams == package_grams
+            and keeps_whole_packages(line, old recipients, in_stock * package_grams))
+      }
+    }
+
     invariant every i in 0..at { has_line_added((old recipients)[i], recipients[i], id) }
     invariant every i in at..recipients.size { identical((old recipients)[i], recipients[i]) }
     invariant every i in 0..at {

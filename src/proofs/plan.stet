@@ -46,6 +46,37 @@ proof fn lines_show_something_due(recipient: Recipient, lines: [Line], foods: Ma
   claim gives_something_for_its_days(lines)
 }
 
+// What is owed of a food to those of a group who round to a package or more.
+spec fn to_pack(group: [Recipient], id: Str, package_grams: Int) -> Int {
+  group.sum(each => {
+    owed = scale.grams_of(each.due, id) + scale.grams_of(each.owed.carry, id)
+    if 2 * owed >= package_grams { owed } else { 0 }
+  })
+}
+
+proof fn to_pack_is_packed(group: [Recipient], owed: [Int], id: Str, package_grams: PackageGrams) {
+  claim if owed.size == group.size and every i in 0..group.size {
+    owed[i] == scale.grams_of(group[i].due, id) + scale.grams_of(group[i].owed.carry, id)
+  } {
+    to_pack(group, id, package_grams) == rounding.packed_in(owed, package_grams)
+  }
+}
+
+// The line is less than a whole package short, unless the group is owed more than these `grams`.
+spec fn keeps_whole_packages(line: Line, group: [Recipient], grams: Int) -> Bool {
+  line.carried_in + line.due_grams < (line.packages + 1) * line.package_grams
+    or to_pack(group, line.food, line.package_grams) > grams
+}
+
+spec fn is_on_shelf(stock: Amounts, shelf: Map<Text, Int>, foods: Map<Text, Food>) -> Bool {
+  (every id: Text {
+    stock.has(id) == foods.has(id) and shelf.has(id) == foods.has(id)
+  })
+    and every id, food in foods {
+      scale.grams_of(stock, id) <= (shelf.get(id) else 0) * food.package_grams
+    }
+}
+
 spec fn has_part_added(was: Recipient, now: Recipient, supply: Supply) -> Bool {
   part = supply.part_for(scale.grams_of(was.owed.rations, supply.ration_food()))
   identical(now, Recipient { ..was, due: now.due }) and every id: Text {

@@ -109,7 +109,7 @@ proof fn supply_is_shared(group: [Need], supplies: [Supply], supply: Supply) {
   }
 }
 
-proof fn unsupplied_is_just_carry(group: [Need], supplies: [Supply], id: Str) {
+pub proof fn unsupplied_is_just_carry(group: [Need], supplies: [Supply], id: Str) {
   require supplies.all(supply => supply.supplied_grams >= 0)
   claim if used_grams(supplies, id) == 0 {
     each_owed(group, supplies, id) == each_owed(group, [], id)
