@@ -206,6 +206,15 @@ pub fn late_parcel(
 
   claim if result?.parcel is some(parcel) { parcel.lines.all(line => cut.fits(cuts, line)) }
 
+  // Of a food with a cut and no substitute, all the rest of its ration is due.
+  claim if result?.parcel is some(parcel) {
+    every line in parcel.lines {
+      if cuts.has(line.food) and state.foods.row(line.food)?.substitutes.is_empty() == true {
+        line.due_grams + (line.short_grams else 0) >= line.ration_grams
+      }
+    }
+  }
+
   if owed.shares.is_empty() { return none }
 
   free = Map.of(state.foods.all().to_list(), ((id, food)) => (id, food.unreserved()))
@@ -229,14 +238,26 @@ pub spec fn free_packages(state: State, id: Text) -> Int {
 // Sets what it's due from the stock and what it's left short of. Returns what the stock lacks of
 // the share that `cuts` leave it.
 fn Recipient.serve_after_cuts(edit self, cuts: Cuts, foods: Map<Text, Food>) -> Amounts {
-  proved require @short.is_empty()
+  proved require @short.is_empty() and @due.is_empty()
   claim identical(self, Recipient { ..old self, due: @due, short: @short })
   claim every id, cut in cuts {
     scale.grams_of(@short, id) == cut.part_of(scale.grams_of(@owed.rations, id))
   }
 
+  claim every id, food in foods {
+    if cuts.has(id) and food.substitutes.is_empty() {
+      scale.grams_of(@due, id) + scale.grams_of(result, id) + scale.grams_of(@short, id)
+        >= scale.grams_of(@owed.rations, id)
+    }
+  }
+
   var wanted = Amounts()
   for id, ration in @owed.rations {
+    invariant every each: Text {
+      scale.grams_of(wanted, each) + scale.grams_of(@short, each)
+        == if _rest.has(each) { 0 } else { scale.grams_of(@owed.rations, each) }
+    }
+
     invariant every each, cut in cuts {
       scale.grams_of(@short, each)
         == if _rest.has(each) { 0 } else { cut.part_of(scale.grams_of(@owed.rations, each)) }
@@ -249,13 +270,23 @@ fn Recipient.serve_after_cuts(edit self, cuts: Cuts, foods: Map<Text, Food>) -> 
   var stock = grams_in_stock(foods)
   need = Need { rations: wanted, carry: @owed.carry }
   Served { supplies, unmet } = shortage.supply_group(foods, [need], edit stock)
-  for supply in supplies { @due.get_or_insert(supply.food, 0) += supply.supplied_grams }
+  for at, supply in supplies {
+    invariant every each: Text {
+      scale.grams_of(@due, each) == shortage.used_grams(supplies[..at], each)
+    }
+
+    @due.get_or_insert(supply.food, 0) += supply.supplied_grams
+  }
 
   // With no cut to match, it gets what there is and is short of the rest.
   var lacking = Amounts()
   for id, grams in unmet {
     invariant every each, cut in cuts {
       scale.grams_of(@short, each) == cut.part_of(scale.grams_of(@owed.rations, each))
+    }
+
+    invariant every each, _ in cuts {
+      scale.grams_of(lacking, each) == if _rest.has(each) { 0 } else { scale.grams_of(unmet, each) }
     }
 
     if cuts.has(id) { lacking[id] = grams } else { @short[id] = grams }

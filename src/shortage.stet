@@ -66,6 +66,14 @@ pub fn supply_group(foods: Map<Text, Food>, group: [Need], edit stock: Amounts) 
     0 < grams <= each_ration(group, id).sum() - own_grams(result.supplies, id)
   }
 
+  // With no substitute, all the rest is.
+  claim every id, food in foods {
+    if food.substitutes.is_empty() {
+      own_grams(result.supplies, id) + scale.grams_of(result.unmet, id)
+        >= each_ration(group, id).sum()
+    }
+  }
+
   // No gram is promised that isn't there, and all that isn't drawn goes on to the next group.
   claim every id: Text { stock.has(id) == (old stock).has(id) }
   claim every id, food in foods {
@@ -92,6 +100,10 @@ pub fn supply_group(foods: Map<Text, Food>, group: [Need], edit stock: Amounts) 
       }
     }
 
+    invariant every each, _ in draws {
+      each_ration(group, each).sum() <= 0 or supplies.any(supply => supply.food == each)
+    }
+
     var drawn = Draw(food.package_grams, group.map(need => scale.grams_of(need.carry, id)))
     prove used_grams(supplies, id) == 0 and own_grams(supplies, id) == 0
     proof unsupplied_is_just_carry(group, supplies, id)
@@ -116,7 +128,15 @@ pub fn supply_group(foods: Map<Text, Food>, group: [Need], edit stock: Amounts) 
   // Substitutes come second, so that they never take from a food's own ration in this group.
   spec own_supplies = supplies
   var unmet = Amounts()
-  for own in copy supplies {
+  for at, own in copy supplies {
+    invariant every i in 0..at {
+      done = own_supplies[i]
+      if foods.get(done.food)?.substitutes.is_empty() == true {
+        scale.grams_of(unmet, done.food)
+          >= each_ration(group, done.food).sum() - own_grams(own_supplies, done.food)
+      }
+    }
+
     invariant are_for_rations(supplies, foods, group)
     invariant are_draws(draws, group, supplies, foods, stock)
     invariant every each: Text { own_grams(supplies, each) == own_grams(own_supplies, each) }
@@ -126,33 +146,7 @@ pub fn supply_group(foods: Map<Text, Food>, group: [Need], edit stock: Amounts) 
 
     prove own.ration_food() == own.food and own.ration_grams == each_ration(group, own.food).sum()
     prove own.supplied_grams == own_grams(own_supplies, own.food)
-    var missing = own.ration_grams - own.supplied_grams
-    if missing == 0 { continue }
-    rations = rations_of(group, own.food)
-    for substitute in foods[own.food].substitutes {
-      invariant are_for_rations(supplies, foods, group)
-      invariant are_draws(draws, group, supplies, foods, stock)
-      invariant every each: Text { own_grams(supplies, each) == own_grams(own_supplies, each) }
-      invariant missing <= own.ration_grams - own.supplied_grams
-
-      edit drawn = draws[substitute.food]
-      wanted = missing.mul_div(substitute.grams_per_kg, 1000, :ceiling) else panic("it fits an Int")
-      room = drawn.room(rations, wanted, stock[substitute.food])
-      (replaced, grams) = make_up(missing, substitute.grams_per_kg, room)
-      if grams == 0 { continue }
-      missing -= replaced
-      drawn = drawn.plus(rations, grams)
-      supply = Supply {
-        food: substitute.food,
-        in_place_of: own.food,
-        ration_grams: own.ration_grams,
-        supplied_grams: grams,
-      }
-
-      proof supply_is_shared(group, supplies, supply)
-      supplies.push(supply)
-    }
-
+    missing = substitute_for(own, foods, group, stock, edit draws, edit supplies)
     if missing > 0 { unmet[own.food] = missing }
   }
 
@@ -177,6 +171,57 @@ pub fn supply_group(foods: Map<Text, Food>, group: [Need], edit stock: Amounts) 
   }
 
   Served { supplies, unmet }
+}
+
+// Makes up what a food's `own` supply lacks from its substitutes. Returns the grams still missing.
+fn substitute_for(
+  own: Supply,
+  foods: Map<Text, Food>,
+  group: [Need],
+  stock: Amounts,
+  edit draws: Map<Text, Draw>,
+  edit supplies: List<Supply>,
+) -> Int {
+  proved require foods.has(own.food) and own.ration_grams == each_ration(group, own.food).sum()
+  proved require are_for_rations(supplies, foods, group)
+  proved require are_draws(draws, group, supplies, foods, stock)
+  claim are_for_rations(supplies, foods, group) and are_draws(draws, group, supplies, foods, stock)
+  claim every id: Text { own_grams(supplies, id) == own_grams(old supplies, id) }
+  claim result <= own.ration_grams - own.supplied_grams
+  claim if foods.get(own.food)?.substitutes.is_empty() == true {
+    result == own.ration_grams - own.supplied_grams
+  }
+
+  var missing = own.ration_grams - own.supplied_grams
+  if missing == 0 { return 0 }
+
+  rations = rations_of(group, own.food)
+  for substitute in foods[own.food].substitutes {
+    invariant are_for_rations(supplies, foods, group)
+    invariant are_draws(draws, group, supplies, foods, stock)
+    invariant every id: Text { own_grams(supplies, id) == own_grams(old supplies, id) }
+    invariant missing <= own.ration_grams - own.supplied_grams
+
+    edit drawn = draws[substitute.food]
+    wanted = missing.mul_div(substitute.grams_per_kg, 1000, :ceiling)
+      else panic("a substitute weighs at most 100 times what is missing")
+    room = drawn.room(rations, wanted, stock[substitute.food])
+    (replaced, grams) = make_up(missing, substitute.grams_per_kg, room)
+    if grams == 0 { continue }
+    missing -= replaced
+    drawn = drawn.plus(rations, grams)
+    supply = Supply {
+      food: substitute.food,
+      in_place_of: own.food,
+      ration_grams: own.ration_grams,
+      supplied_grams: grams,
+    }
+
+    proof supply_is_shared(group, supplies, supply)
+    supplies.push(supply)
+  }
+
+  missing
 }
 
 // A household's shortfall, when `unmet` grams of its group's ration are missing.

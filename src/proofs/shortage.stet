@@ -11,7 +11,7 @@ spec fn own_grams(supplies: [Supply], food: Str) -> Int {
 }
 
 // The same, with those that stand in for other foods.
-spec fn used_grams(supplies: [Supply], food: Str) -> Int {
+pub spec fn used_grams(supplies: [Supply], food: Str) -> Int {
   supplies.sum(each => if each.food == food { each.supplied_grams } else { 0 })
 }
 
