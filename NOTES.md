@@ -83,7 +83,8 @@ Distributions
   half a package are added together first, and count as zero if their sum is negative. The few grams
   of a share that don't divide evenly among the households are added with them.
 - A group gets the largest even share of its rations whose draw fits its stock, or none if none fits.
-  The same goes for each substitute. Carry is never cut itself.
+  The same goes for each substitute. Where advances set that limit, the share is the fewest grams
+  that make everyone due as much. Carry is never cut itself.
 - Each group is cut and rounded before the next. The next one's stock is the grams left after its
   draw, or the weight of the packages left if that is less.
 - Carry stays in its own food, even one that is never stocked again.

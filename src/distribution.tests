@@ -145,6 +145,12 @@ fn share_out(edit group: [Need], food: Str, supplied: Int, toward: Str) {
   }
 }
 
+fn shared_out(group: [Need], food: Str, supplied: Int, toward: Str) -> List<Need> {
+  var tried = copy group
+  share_out(edit tried, food, supplied, toward)
+  tried
+}
+
 fn Need.owed(self, food: Str) -> Int { @due[food] + @carry[food] }
 
 // What a group draws on a food, once `supplied` grams of it have been shared out. Those that didn't
@@ -161,16 +167,23 @@ fn draw(group: [Need], food: Str, supplied: Int) -> Int {
 fn serve(edit group: [Need], edit left: Map<Text, Int>) {
   var missing = by_food(food => group.sum(need => need.ration[food])), used = by_food(_ => 0)
   for (food, given, grams_per_kg) in foods.map(own => (copy own, copy own, 1000)) + substitutes {
-    var replaced = 0
+    wanted = (missing[food] * grams_per_kg + 999) / 1000
+    var room = 0
     for bit in reverse 0..30 {
-      more = replaced + (1 << bit)
-      if more > missing[food] { continue }
-      supplied = (more * grams_per_kg + 999) / 1000
-      var tried = copy group
-      share_out(edit tried, given, supplied, toward: food)
-      if draw(tried, given, used[given] + supplied) <= left[given] { replaced = more }
+      more = room + (1 << bit)
+      if more > wanted { continue }
+      if draw(shared_out(group, given, more, food), given, used[given] + more) <= left[given] {
+        room = more
+      }
     }
 
+    // Where advances set the limit, grams that give nobody more aren't supplied.
+    if room < min(wanted, left[given] - used[given] - group.sum(need => need.carry[given])) {
+      largest = shared_out(group, given, room, food)
+      while room > 0 and shared_out(group, given, room - 1, food) == largest { room -= 1 }
+    }
+
+    replaced = min(missing[food], room * 1000 / grams_per_kg)
     supplied = (replaced * grams_per_kg + 999) / 1000
     share_out(edit group, given, supplied, toward: food)
     missing[food] -= replaced

@@ -48,22 +48,32 @@ pub fn Draw.plus(self, rations: [Int], supplied: Size) -> Draw {
   Draw { package_grams: @package_grams, owed, total: @total + supplied }
 }
 
+// No larger share of the `wanted` grams both fits the stock and gives anyone more.
+pub spec fn Draw.is_room(self, rations: [Int], wanted: Int, stock: Int, room: Int) -> Bool {
+  0 <= room <= wanted
+    and (every less in 1..=room { @fits(rations, less, stock) })
+    and every more in room..=wanted {
+      not @fits(rations, more, stock)
+        or with_parts(@owed, rations, more) == with_parts(@owed, rations, room)
+    }
+}
+
 // The most of the `wanted` grams that can be shared by these `rations` without overdrawing the
 // `stock`, or 0 if any would.
 pub fn Draw.room(self, rations: [Int], wanted: Size, stock: Int) -> Int {
   require rations.all(ration => ration >= 0)
-  claim 0 <= result <= wanted
-  claim every supplied in 1..=wanted {
-    @fits(rations, supplied, stock) == (supplied <= result)
-  } by {
-    less_fits_too(self, rations, supplied, result, stock)
-    less_fits_too(self, rations, result + 1, supplied, stock)
-  }
+  claim @is_room(rations, wanted, stock, result)
 
   // Unless some advances are left over, the whole of this fits.
   most = min(wanted, stock - @total)
   if most <= 0 { return 0 }
-  if @plus(rations, most).grams() <= stock { return most }
+  if @plus(rations, most).grams() <= stock {
+    prove every less in 1..=most { @fits(rations, less, stock) } by {
+      less_fits_too(self, rations, less, most, stock)
+    }
+
+    return most
+  }
 
   var low = 0, too_much = most
   while too_much - low > 1 {
@@ -73,7 +83,33 @@ pub fn Draw.room(self, rations: [Int], wanted: Size, stock: Int) -> Int {
     if @plus(rations, middle).grams() <= stock { low = middle } else { too_much = middle }
   }
 
-  low
+  // The last few grams may fit only because they round down to nothing for everyone. If they
+  // counted as supplied, they would be missing from the substitutes and the shortfalls.
+  least = shortage.least_for_same_parts(rations, low)
+  prove every less in 1..=least { @fits(rations, less, stock) } by {
+    less_fits_too(self, rations, less, low, stock)
+  }
+
+  prove with_parts(@owed, rations, least) == with_parts(@owed, rations, low)
+  prove every more in least..=wanted {
+    not @fits(rations, more, stock)
+      or with_parts(@owed, rations, more) == with_parts(@owed, rations, least)
+  } by {
+    less_fits_too(self, rations, too_much, more, stock)
+    less_gives_no_more(@owed, rations, least, more)
+    less_gives_no_more(@owed, rations, more, low)
+  }
+
+  least
+}
+
+proof fn less_gives_no_more(owed: [Int], rations: [Int], less: Int, more: Int) {
+  require rations.all(ration => ration >= 0)
+  claim if less <= more {
+    every i in 0..owed.size {
+      with_parts(owed, rations, less)[i] <= with_parts(owed, rations, more)[i]
+    }
+  }
 }
 
 // A smaller share never draws more, which is why the largest that fits can be found by bisection.
@@ -83,7 +119,7 @@ proof fn less_fits_too(draw: Draw, rations: [Int], less: Int, more: Int, stock: 
 
   if less <= more {
     (a, b) = (with_parts(draw.owed, rations, less), with_parts(draw.owed, rations, more))
-    prove every i in 0..a.size { a[i] <= b[i] }
+    less_gives_no_more(draw.owed, rations, less, more)
     prove packed_in(a, draw.package_grams) <= packed_in(b, draw.package_grams)
   }
 }

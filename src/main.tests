@@ -1806,6 +1806,22 @@ test "neighbors' advances hide no shortage of a substitute, or in a top-up" {
   })
 }
 
+test "after neighbors' advances, a substitute makes up just what is missing, or none of it" {
+  (maize, short) = each((99, 0), (0, 20_000))
+  with_server(() => {
+    admin = set_up_shortage_after_advances()
+    add_food(admin, "maize", 1000, maize)
+    rice = `{"package_grams":1000,"substitutes":[{"food":"maize","grams_per_kg":1000}]}`
+    expect admin.put("/foods/rice", rice).status() == 200
+
+    opened = open_through(admin, day(9))
+    expect opened.int_at("plan.groups.0.supplies.0.supplied_grams") == 46_000
+    given = collect_all(admin, opened)["b"]
+    expect line_of(given, "rice") == [40_000, 20_000, 20, 0, short]
+    if maize > 0 { expect line_of(given, "maize") == [0, 20_000, 20, 0, 0] }
+  })
+}
+
 test "neighbors' advances give priority 2 no sack that priority 1 needs" {
   (sacks, people, through, expected, short) =
     each((2, 9, 13, [50_400, 50_000, 0, 2, 0], 400), (1, 8, 6, [22_400, 22_400, 0, 1, -2600], 0))

@@ -278,3 +278,25 @@ pub fn in_proportion(rations: [Int], supplied: Size) -> List<Int> {
 
   shares
 }
+
+// The fewest grams that give each household the same part as `supplied` does.
+pub fn least_for_same_parts(rations: [Int], supplied: Size) -> Int {
+  require rations.all(ration => ration >= 0) and rations.sum() >= 1
+  claim 0 <= result <= supplied
+  claim every ration in rations {
+    part_of(ration, result, rations.sum()) == part_of(ration, supplied, rations.sum())
+  }
+
+  (total, parts) = (rations.sum(), in_proportion(rations, supplied))
+  var least = 0
+  for at, part in parts {
+    invariant 0 <= least <= supplied
+    invariant every i in 0..at { parts[i] * total <= rations[i] * least }
+
+    if part == 0 { continue }
+    enough = part.mul_div(total, rations[at], :ceiling) else panic("that is at most the supply")
+    least = max(least, enough)
+  }
+
+  least
+}

@@ -45,14 +45,20 @@ pub spec fn drawn_by(group: [Need], supplies: [Supply], id: Str, food: Food) -> 
 
 // Whether the group's carry and `supplied` grams for the food's own ration fit the stock.
 spec fn own_share_fits(group: [Need], id: Str, food: Food, supplied: Int, stock: Int) -> Bool {
-  owed = with_parts(each_owed(group, [], id), each_ration(group, id), supplied)
-  draw_of(owed, total_carry(group, id) + supplied, food.package_grams) <= stock
+  draw_of(own_share(group, id, supplied), total_carry(group, id) + supplied, food.package_grams)
+    <= stock
 }
 
+spec fn own_share(group: [Need], id: Str, supplied: Int) -> [Int] {
+  with_parts(each_owed(group, [], id), each_ration(group, id), supplied)
+}
+
+// No larger share both fits the stock and gives anyone more.
 spec fn is_largest_share(group: [Need], id: Str, food: Food, supplied: Int, stock: Int) -> Bool {
   ration = each_ration(group, id).sum()
-  0 <= supplied <= max(ration, 0) and every grams in 1..=ration {
-    own_share_fits(group, id, food, grams, stock) == (grams <= supplied)
+  0 <= supplied <= max(ration, 0) and every more in supplied..=ration {
+    not own_share_fits(group, id, food, more, stock)
+      or own_share(group, id, more) == own_share(group, id, supplied)
   }
 }
 
