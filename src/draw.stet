@@ -1,5 +1,7 @@
 // What a priority group draws on one food. A household's advance counts toward its own rations, but
 // it isn't in the warehouse, so it can't fill a neighbor's package.
+part proofs/draw
+
 import ./food { PackageGrams }
 import ./rounding { packed_in }
 import ./shortage { part_of }
@@ -12,21 +14,6 @@ pub type Draw {
 
 pub fn Draw.new(package_grams: PackageGrams, take carry: List<Int>) -> Draw {
   Draw { package_grams, total: carry.sum(), owed: carry }
-}
-
-// The draw is the total, but never less than what is owed to those who round to a package.
-pub spec fn draw_of(owed: [Int], total: Int, package_grams: PackageGrams) -> Int {
-  max(total, packed_in(owed, package_grams))
-}
-
-// Each household's amount, with its part of `supplied`.
-pub spec fn with_parts(owed: [Int], rations: [Int], supplied: Int) -> [Int] {
-  range_list(0, owed.size)
-    .map(i => owed[i] + part_of(rations.get(i) else 0, supplied, rations.sum()))
-}
-
-pub spec fn Draw.fits(self, rations: [Int], supplied: Int, stock: Int) -> Bool {
-  draw_of(with_parts(@owed, rations, supplied), @total + supplied, @package_grams) <= stock
 }
 
 // The amounts that are under half a package are added together, and count only if that is positive.
@@ -46,16 +33,6 @@ pub fn Draw.plus(self, rations: [Int], supplied: Size) -> Draw {
   parts = shortage.in_proportion(rations, supplied)
   owed = List.filled_by(@owed.size, i => @owed[i] + parts[i])
   Draw { package_grams: @package_grams, owed, total: @total + supplied }
-}
-
-// No larger share of the `wanted` grams both fits the stock and gives anyone more.
-pub spec fn Draw.is_room(self, rations: [Int], wanted: Int, stock: Int, room: Int) -> Bool {
-  0 <= room <= wanted
-    and (every less in 1..=room { @fits(rations, less, stock) })
-    and every more in room..=wanted {
-      not @fits(rations, more, stock)
-        or with_parts(@owed, rations, more) == with_parts(@owed, rations, room)
-    }
 }
 
 // The most of the `wanted` grams that can be shared by these `rations` without overdrawing the
@@ -101,25 +78,4 @@ pub fn Draw.room(self, rations: [Int], wanted: Size, stock: Int) -> Int {
   }
 
   least
-}
-
-proof fn less_gives_no_more(owed: [Int], rations: [Int], less: Int, more: Int) {
-  require rations.all(ration => ration >= 0)
-  claim if less <= more {
-    every i in 0..owed.size {
-      with_parts(owed, rations, less)[i] <= with_parts(owed, rations, more)[i]
-    }
-  }
-}
-
-// A smaller share never draws more, which is why the largest that fits can be found by bisection.
-proof fn less_fits_too(draw: Draw, rations: [Int], less: Int, more: Int, stock: Int) {
-  require rations.all(ration => ration >= 0)
-  claim if less <= more and draw.fits(rations, more, stock) { draw.fits(rations, less, stock) }
-
-  if less <= more {
-    (a, b) = (with_parts(draw.owed, rations, less), with_parts(draw.owed, rations, more))
-    less_gives_no_more(draw.owed, rations, less, more)
-    prove packed_in(a, draw.package_grams) <= packed_in(b, draw.package_grams)
-  }
 }

@@ -38,7 +38,7 @@ pub spec fn each_owed(group: [Need], supplies: [Supply], food: Str) -> [Int] {
 }
 
 // What a group draws on a food, if it gets these supplies.
-pub spec fn drawn_by(group: [Need], supplies: [Supply], id: Str, food: Food) -> Int {
+spec fn drawn_by(group: [Need], supplies: [Supply], id: Str, food: Food) -> Int {
   total = total_carry(group, id) + used_grams(supplies, id)
   draw_of(each_owed(group, supplies, id), total, food.package_grams)
 }
