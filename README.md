@@ -75,15 +75,20 @@ that the family can collect their share. The reply lists them after the people n
 Nothing else takes anyone along, so **if a departure is recorded only after the family has moved, a
 registrar has to move that person too.**
 
+A departure corrects a last day that is already on record, so **people whose last days differ can't be
+named in one.** That gets 409 `mixed_departures`, whose `field` is the one who left first. If everyone on
+a parcel and in its household has left before today, handing it over gets 409 `all_left`.
+
 Each food on a receipt shows `short_grams`, the part of its ration that went unmet. **Only a top-up
 makes that up.** Its receipt has `top_up_of`, an empty `covered`, and `topped_up`, which lists the
 people whose shortfalls it counts, with their dates from the original.
 
 A late parcel goes by the rations that its distribution opened with, and comes from the stock that
 isn't reserved. It leaves out anyone who is in another parcel that is still waiting. **It takes the
-same cut as the other parcels of its priority,** even if more food has come since. If the free stock
-can't match their share of some food, it gets 409 `uneven_cut` and its days stay owed. It can be
-added once there is more stock or a substitute.
+same cut as the other parcels of its priority,** even if more food has come since. What the free stock and
+substitutes can't supply of that share is carried forward to its next parcel, and isn't a shortfall. If
+that is over half of all that it's due, it gets 409 `uneven_cut`, which names the foods, and its days
+stay owed. It can be added once there is more stock or a substitute.
 
 A refusal looks like `{"error":"already_handed_over","message":"…"}`, and saves nothing. A write that
 is repeated with the same `idempotency-key` header is done once.
@@ -91,6 +96,7 @@ is repeated with the same `idempotency-key` header is done once.
 The data is held in memory and synced to disk before each reply. With six foods, a distribution for
 100,000 people opens in about a second, and its parcels add about 10 MB, collected or not. The most
 that has been tried is a million people in 200,000 households, which took 5 seconds and 1.6 GB.
+It takes half as long again when stock is short and households have unused advances.
 A top-up opens about as fast, and with all of that million short, the service took 1.9 GB. Opening a
 distribution, adding a parcel or handing one over may use up to 2 GB and 30 seconds.
 
@@ -150,7 +156,7 @@ Some gaps are shared by all the rules:
 
 **3. Rounding carries forward to the gram.**
 - Proved: between them, a parcel's people carry just what it leaves over, if it lists each food once.
-- Proved, for the households that are rounded together: none gets over half a package extra, or is left
+- Proved, for a group that is rounded: no household gets over half a package extra, or is left
   half a package short while one is free. If packages have to be given back, then while a household
   keeps one, no other gives back two more than it does, or is left over a package shorter. A late parcel
   is rounded alone.
@@ -165,20 +171,19 @@ Some gaps are shared by all the rules:
   gram, and the same goes for each substitute. So none of them is due less than another that needs no
   more of anything. If a group gets any package, each of its households that is considered and is due
   something has a parcel, even an empty one.
-- Proved, for the stock and carry that a group is given: a food's own ration is cut no deeper than
-  they call for, no gram is supplied twice, and what is left goes on to the next group. A substitute
-  replaces as much as it can of what is asked of it, at its rate.
+- Proved, for the stock that a group is given: no larger share of a food's own ration both fits the
+  stock and gives anyone more. Its draw on a food fits the stock, or else it's supplied none of it. A
+  substitute replaces as much as it can with the grams that it's allowed, at its rate.
 - Only tested: that every household is considered, but for those that are owed no days, have all left
-  or have nothing left for them. Also that each group is given the right stock and carry, the order of
-  substitutes and how much is asked of each, rations by age and date, and that an opening is refused if
-  the stock or rations changed while it was worked out.
+  or have nothing left for them. Also that each group is given all that the earlier ones left, the
+  order of substitutes and how much each is allowed, rations by age and date, and that an opening is
+  refused if the stock or rations changed while it was worked out.
 
 Those guarantees don't extend to a late parcel, which can be cut though the warehouse is full. Its cut
 is the fraction of each ration that its group still lacks after substitutes.
 - Proved: that cut is no deeper than that of any parcel of its group.
-- Checked: the shortfalls that it shows match that cut.
-- Only tested: that the cut is no shallower than theirs, and that the food that it gets matches the
-  shortfalls that it shows.
+- Proved: the shortfalls that it shows match that cut.
+- Only tested: that the cut is no shallower than theirs. Rule 14 covers the food that it gets.
 
 **5. No package is promised that isn't there.**
 - Proved: when a distribution opens, its parcels add up to its totals, and to no more than the stock
@@ -191,6 +196,8 @@ is the fraction of each ration that its group still lacks after substitutes.
 - Proved for every route: a parcel is stored as its distribution opens, or is added to an open one
   that isn't a top-up, and is never removed. The only change to it is one hand-over, while that
   distribution is open.
+- Proved: it's handed over only if someone on it or in its household has a last day of today or
+  later, or none.
 - Only tested: how stored parcels are shown, as picking lists and receipts.
 
 **7. Staff do only their own job.**
@@ -235,6 +242,23 @@ is the fraction of each ration that its group still lacks after substitutes.
   stored parcel, collected or not, stays as it was.
 - Only tested: a late parcel's exact amounts, the order of its refusals, and that it can join a
   distribution that the previous build opened.
+
+**13. A group gives back only what rounding added, and never for a later group.**
+- Proved: no parcel of an opening carries forward a whole package or more of a food, unless its group's
+  carry alone overdraws the stock that the group was given.
+- Only tested: that a group's parcels are the same as if no group came after it, and what happens to a
+  household that ends with no parcel.
+
+**14. A late household's share is in its parcel or carried forward.**
+- Proved, for a food that its group has a ration of and that has no substitute: it's due at least its
+  ration less its shortfall. Rule 3 covers carrying what isn't packed.
+- Only tested: that it's due no more than that, foods that have substitutes, and when it's refused for
+  lacking too much.
+
+**15. A new departure replaces no last day.**
+- Checked: no change both gives someone a last day who had none, and replaces someone's.
+- Proved: last days count as mixed just when two of them differ and neither is the one given.
+- Only tested: that the route then refuses, after its other refusals, and whom it points to.
 
 The tests also compare long random histories with a plain ledger that has an entry for each person and
 day, and works out each cut, substitute, carry and shortfall for itself.

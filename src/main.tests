@@ -1840,6 +1840,18 @@ test "neighbors' advances give priority 2 no sack that priority 1 needs" {
   })
 }
 
+// NOTES.md asks the owner about this.
+test "families that would each round up to the only sack get none, and the next group may" {
+  with_server(() => {
+    admin = set_up_advances()
+    _ = adjust_stock(admin, "rice", 1)
+    for id in ["b", "c", "d", "e"] { add_family(admin, id, 3) }
+    set_priority(admin, "e", 2)
+    given = collect_all(admin, open_through(admin, day(13)))
+    expect given.keys() == ["e"] and amounts(given["e"]) == [16_800, 16_800, 0, 1, -8200]
+  })
+}
+
 // Everyone's ration has also had `daily` grams of a second food.
 fn add_to_ration(client: TestClient, food: Str, daily: Int, package_grams: Int, packages: Int) {
   add_food(client, food, package_grams, packages)
