@@ -40,9 +40,5 @@ proof fn less_fits_too(draw: Draw, rations: [Int], less: Int, more: Int, stock: 
   require rations.all(ration => ration >= 0)
   claim if less <= more and draw.fits(rations, more, stock) { draw.fits(rations, less, stock) }
 
-  if less <= more {
-    (a, b) = (with_parts(draw.owed, rations, less), with_parts(draw.owed, rations, more))
-    less_gives_no_more(draw.owed, rations, less, more)
-    prove packed_in(a, draw.package_grams) <= packed_in(b, draw.package_grams)
-  }
+  if less <= more { less_gives_no_more(draw.owed, rations, less, more) }
 }

@@ -123,6 +123,5 @@ pub proof fn unsupplied_is_just_carry(group: [Need], supplies: [Supply], id: Str
 
   if used_grams(supplies, id) == 0 {
     prove every supply in supplies { supply.food != id or supply.supplied_grams == 0 }
-    prove every need in group { due_from(supplies, need.rations, id) == 0 }
   }
 }
