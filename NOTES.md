@@ -1,13 +1,5 @@
 # Notes
 
-## Open questions
-
-- Should a later group get a package that an earlier one needs but can't share evenly? With one sack,
-  three families of priority 1 that each need 16,800 g would overdraw it as soon as they round up. If
-  their neighbors have unused advances, the largest share that fits leaves each just under half a sack
-  and draws nothing, so they are deferred and priority 2 gets the sack. That follows the rule on draws
-  below, so it's kept.
-
 ## Rules that must always hold
 
 1. Nobody gets two rations for one day, however they move between households.

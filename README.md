@@ -118,6 +118,7 @@ distribution, adding a parcel or handing one over may use up to 2 GB and 30 seco
 - Carry stays in its own food. Grams of one that is never stocked again stay on record, unpaid.
 - Packages that are too large for every household of a group can stay on the shelf. Four 25 kg sacks
   do if ten households are each due 10 kg.
+- A later group may get a package that an earlier one needs but can't share evenly.
 
 ## What is proved, checked and tested
 

@@ -1840,7 +1840,7 @@ test "neighbors' advances give priority 2 no sack that priority 1 needs" {
   })
 }
 
-// NOTES.md asks the owner about this.
+// The owner has chosen to keep this, and README.md lists it as a limit.
 test "families that would each round up to the only sack get none, and the next group may" {
   with_server(() => {
     admin = set_up_advances()
