@@ -234,6 +234,41 @@ fn adjust_stock(client: TestClient, id: Str, packages: Int) -> Reply {
   client.post("/foods/{id}/stock", json.object().put("packages", packages).finish())
 }
 
+// The `food` comes in packages of 1 kg.
+fn put_substitute(client: TestClient, food: Str, substitute: Str, grams_per_kg: Int) -> Reply {
+  substitutes: List<Substitute> = [Substitute { food: substitute, grams_per_kg }]
+  body = json.object().put("package_grams", 1000).put("substitutes", substitutes)
+  client.put("/foods/{food}", body.finish())
+}
+
+data Substitute is json.Json { food: Text, grams_per_kg: Int }
+data Band is json.Json { from_months: Int, grams: Map<Text, Int> }
+
+// `daily` has each food and its grams.
+fn band(from_months: Int, daily: [(Str, Int)]) -> Band {
+  Band { from_months, grams: Map.of(daily, ((food, grams)) => (copy food, grams)) }
+}
+
+fn put_rations(client: TestClient, from: Str, bands: List<Band>) -> Reply {
+  client.put("/rations/{from}", json.object().put("bands", bands).finish())
+}
+
+// Sets everyone's `daily` grams of each food, apart from children who have `under_five` instead.
+fn set_rations(
+  client: TestClient,
+  daily: [(Str, Int)],
+  under_five: [(Str, Int)] = [],
+  from: Int = -90,
+) {
+  bands: List<Band> = if under_five.is_empty() {
+    [band(0, daily)]
+  } else {
+    [band(0, under_five), band(60, daily)]
+  }
+
+  expect put_rations(client, day(from), bands).status() == 200
+}
+
 test "stock follows deliveries and losses, and keeps its package size" {
   with_server(() => {
     mo = hire(log_in("admin"), "mo", "manager")
@@ -255,12 +290,12 @@ test "stock follows deliveries and losses, and keeps its package size" {
 test "a manager sets and removes rations, of known foods and for every age" {
   with_server(() => {
     mo = hire(log_in("admin"), "mo", "manager")
-    rice = `{"bands":[{"from_months":0,"grams":{"rice":400}}]}`
-    expect mo.put("/rations/2027-03-01", rice).text_at("error") == "no_such_food"
+    rice = [("rice", 400)]
+    expect put_rations(mo, "2027-03-01", [band(0, rice)]).text_at("error") == "no_such_food"
     add_food(mo, "rice", 1000, 0)
-    expect mo.put("/rations/2027-03-01", rice.replace(":0", ":6")).status() == 400
+    expect put_rations(mo, "2027-03-01", [band(6, rice)]).status() == 400
     for from in ["2027-04-01", "2027-03-01"] {
-      expect mo.put("/rations/{from}", rice).status() == 200
+      expect put_rations(mo, from, [band(0, rice)]).status() == 200
     }
 
     expect mo.get("/rations").text_at("rations.0.from") == "2027-03-01"
@@ -275,9 +310,7 @@ test "a manager sets and removes rations, of known foods and for every age" {
 fn set_up_camp(rice_packages: Int) -> TestClient {
   admin = log_in("admin")
   add_food(admin, "rice", 1000, rice_packages)
-  bands =
-    `{"bands":[{"from_months":0,"grams":{"rice":200}},{"from_months":60,"grams":{"rice":400}}]}`
-  expect admin.put("/rations/2027-03-01", bands).status() == 200
+  set_rations(admin, [("rice", 400)], under_five: [("rice", 200)], from: 0)
   for id in ["h-1", "h-2"] { add_household(admin, id, 1) }
   expect arrive(admin, "h-1", "2026-01-01", [("ann", "1990-01-01"), ("bo", "2022-03-04")]).status()
     == 201
@@ -484,7 +517,7 @@ test "people who reunite keep their days when nothing is left for their group" {
   with_server(() => {
     admin = log_in("admin")
     add_food(admin, "rice", 1000, 10 + 2 * neighbors)
-    _ = admin.put("/rations/2027-02-01", `{"bands":[{"from_months":0,"grams":{"rice":400}}]}`)
+    set_rations(admin, [("rice", 400)], from: -28)
     arrive_alone(admin, "ann", 1, "2027-02-25")
 
     // Everyone gets 2 kg. That leaves each of the family 400 g short, and each neighbor 400 g up.
@@ -537,8 +570,7 @@ fn day(offset: Int) -> Text { "{days.date(days.today(Clock.now()) + offset)}" }
 fn set_up_rice(package_grams: Int, packages: Int) -> TestClient {
   admin = log_in("admin")
   add_food(admin, "rice", package_grams, packages)
-  bands = `{"bands":[{"from_months":0,"grams":{"rice":400}}]}`
-  expect admin.put("/rations/{day(-90)}", bands).status() == 200
+  set_rations(admin, [("rice", 400)])
   admin
 }
 
@@ -650,9 +682,7 @@ test "a household with none of its foods in stock keeps its days, though its gro
   with_server(() => {
     admin = set_up_rice(5000, 4)
     add_food(admin, "blend", 1000, 0)
-    bands =
-      `{"bands":[{"from_months":0,"grams":{"blend":100}},{"from_months":60,"grams":{"rice":400}}]}`
-    expect admin.put("/rations/{day(-90)}", bands).status() == 200
+    set_rations(admin, [("rice", 400)], under_five: [("blend", 100)])
     add_family(admin, "big", 9)
     add_household(admin, "one", 1)
     expect arrive(admin, "one", day(0), [("one-0", day(0))]).status() == 201
@@ -885,12 +915,11 @@ test "each picking list shows its own hand-overs, and receipts say who made them
 test "a manager's substitute goes into the parcels" {
   with_server(() => {
     admin = set_up_camp(0)
-    rice = `{"package_grams":1000,"substitutes":[{"food":"maize","grams_per_kg":1250}]}`
-    expect admin.put("/foods/rice", rice).text_at("error") == "no_such_food"
-    expect admin.put("/foods/rice", rice.replace("maize", "rice")).text_at("error")
-      == "no_such_food"
-    add_food(admin, "maize", 500, 20)
-    expect admin.put("/foods/rice", rice).status() == 200
+    for unknown in ["maize", "rice"] {
+      expect put_substitute(admin, "rice", unknown, 1250).text_at("error") == "no_such_food"
+    }
+
+    let_maize_replace_rice(admin, 20)
 
     expect open_through(admin, "2027-03-05").text_at("plan.groups.0.supplies.1.in_place_of")
       == "rice"
@@ -954,8 +983,7 @@ test "rations can't be backdated once food is being handed out" {
   with_server(() => {
     admin = set_up_camp(20)
     _ = open_through(admin, "2027-03-05")
-    expect admin.put("/rations/2027-02-01", `{"bands":[{"from_months":0,"grams":{}}]}`).status()
-      == 409
+    expect put_rations(admin, "2027-02-01", [band(0, [])]).status() == 409
     expect admin.delete("/rations/2027-03-01").status() == 409
   })
 }
@@ -1040,10 +1068,9 @@ test "salt covers a family's month, and the rice comes late" {
   with_server(() => {
     admin = set_up_rice(1000, 60)
     add_food(admin, "salt", 250, 99)
-    bands = `{"bands":[{"from_months":0,"grams":{"rice":400,"salt":5}}]}`
-    expect admin.put("/rations/{day(-90)}", bands).status() == 200
+    set_rations(admin, [("rice", 400), ("salt", 5)])
     for id in ["a", "b"] { add_family(admin, id, 5) }
-    _ = admin.patch("/households/b", `{"priority":2}`)
+    set_priority(admin, "b", 2)
 
     first = collect(admin, open_through(admin, day(29)), ["a", "b"])
     expect amounts(first[1]) == [60_000, 0, 0, 0, 0] and first[1].int_at("foods.1.packages") == 3
@@ -1103,9 +1130,7 @@ test "a shortfall is split by the rations that were picked, and follows each per
   changes_rations = each(false, true)
   with_server(() => {
     admin = set_up_rice(1000, 20)
-    bands =
-      `{"bands":[{"from_months":0,"grams":{"rice":250}},{"from_months":60,"grams":{"rice":400}}]}`
-    expect admin.put("/rations/{day(-90)}", bands).status() == 200
+    set_rations(admin, [("rice", 400)], under_five: [("rice", 250)])
     add_family(admin, "a", 2)
     add_household(admin, "b", 1)
     expect arrive(admin, "a", day(0), [("a-2", day(-731))]).status() == 201
@@ -1113,7 +1138,7 @@ test "a shortfall is split by the rations that were picked, and follows each per
     opened = open_through(admin, day(29))
     expect admin.patch("/people/a-2", `{"born":"1990-01-01"}`).status() == 200
     if changes_rations {
-      expect admin.put("/rations/{day(-90)}", bands.replace("250", "9")).status() == 200
+      set_rations(admin, [("rice", 400)], under_five: [("rice", 9)])
     }
 
     first = collect(admin, opened, ["a"])[0]
@@ -1138,9 +1163,7 @@ test "a shortfall is split by the rations that were picked, and follows each per
 test "a substitute counts against a shortfall for the grams that it replaces" {
   with_server(() => {
     admin = set_up_rice(1000, 3)
-    add_food(admin, "maize", 500, 10)
-    rice = `{"package_grams":1000,"substitutes":[{"food":"maize","grams_per_kg":1250}]}`
-    expect admin.put("/foods/rice", rice).status() == 200
+    let_maize_replace_rice(admin, 10)
     add_family(admin, "a", 1)
 
     first = collect(admin, open_through(admin, day(29)), ["a"])[0]
@@ -1203,7 +1226,7 @@ test "a lapsed parcel changes no shortfall, and a top-up pays only its own distr
     _ = collect(admin, open_through(admin, day(29)), ["a", "b"])
     expect short_total(admin, 1) == `{"rice":12000}` and shortfalls(admin, "c-0") == "[]"
 
-    _ = admin.patch("/households/a", `{"priority":2}`)
+    set_priority(admin, "a", 2)
     expect adjust_stock(admin, "rice", 2).int_at("in_stock") == 8
     opened = top_up(admin, 1)
     expect totals(opened) == [2, 0, 8] and packages_of_rice(collect(admin, opened, ["a"])) == [2]
@@ -1400,8 +1423,7 @@ test "late parcels go by the rations that their distribution opened with" {
   with_server(() => {
     admin = set_up_open(100)
     first = hand_over(admin, 1, "a")
-    bands = `{"bands":[{"from_months":0,"grams":{"rice":500}}]}`
-    expect admin.put("/rations/{day(10)}", bands).status() == 200
+    set_rations(admin, [("rice", 500)], from: 10)
     for (id, arrived) in [("b", -1), ("c", 1)] {
       add_family(admin, id, 1, arrived)
       expect add_parcel(admin, 1, id).status() == 201
@@ -1433,8 +1455,7 @@ test "a late parcel holds its people and its packages until it lapses" {
 
 fn let_maize_replace_rice(client: TestClient, packages: Int) {
   add_food(client, "maize", 500, packages)
-  rice = `{"package_grams":1000,"substitutes":[{"food":"maize","grams_per_kg":1250}]}`
-  expect client.put("/foods/rice", rice).status() == 200
+  expect put_substitute(client, "rice", "maize", 1250).status() == 200
 }
 
 test "a late parcel has substitutes and shortfalls, and is topped up, but none joins a top-up" {
@@ -1442,8 +1463,7 @@ test "a late parcel has substitutes and shortfalls, and is topped up, but none j
     admin = set_up_rice(1000, 0)
     let_maize_replace_rice(admin, 200)
     add_food(admin, "oil", 900, 0)
-    bands = `{"bands":[{"from_months":0,"grams":{"rice":400,"oil":30}}]}`
-    expect admin.put("/rations/{day(-90)}", bands).status() == 200
+    set_rations(admin, [("rice", 400), ("oil", 30)])
     add_family(admin, "a", 4)
     opened = open_through(admin, day(29))
     expect opened.json_at("plan.packages") == `{"maize":120}`
@@ -1788,10 +1808,8 @@ test "neighbors' advances hide no shortage, so families are cut evenly and toppe
 test "neighbors' advances hide no shortage of a substitute, or in a top-up" {
   with_server(() => {
     admin = set_up_shortage_after_advances()
-    maize = `{"package_grams":1000,"substitutes":[{"food":"rice","grams_per_kg":1000}]}`
-    expect admin.put("/foods/maize", maize).status() == 200
-    bands = `{"bands":[{"from_months":0,"grams":{"maize":400}}]}`
-    expect admin.put("/rations/{day(0)}", bands).status() == 200
+    expect put_substitute(admin, "maize", "rice", 1000).status() == 200
+    set_rations(admin, [("maize", 400)], from: 0)
 
     given = collect_all(admin, open_through(admin, day(9)))
     expect ["b", "c", "a0"].map(id => given[id].int_at("foods.1.packages")) == [20, 6, 0]
@@ -1811,8 +1829,7 @@ test "after neighbors' advances, a substitute makes up just what is missing, or 
   with_server(() => {
     admin = set_up_shortage_after_advances()
     add_food(admin, "maize", 1000, maize)
-    rice = `{"package_grams":1000,"substitutes":[{"food":"maize","grams_per_kg":1000}]}`
-    expect admin.put("/foods/rice", rice).status() == 200
+    expect put_substitute(admin, "rice", "maize", 1000).status() == 200
 
     opened = open_through(admin, day(9))
     expect opened.int_at("plan.groups.0.supplies.0.supplied_grams") == 46_000
@@ -1855,9 +1872,7 @@ test "families that would each round up to the only sack get none, and the next 
 // Everyone's ration has also had `daily` grams of a second food.
 fn add_to_ration(client: TestClient, food: Str, daily: Int, package_grams: Int, packages: Int) {
   add_food(client, food, package_grams, packages)
-  bands = `{"bands":[{"from_months":0,"grams":{"rice":400,"FOOD":N}}]}`
-  body = bands.replace("FOOD", food).replace("N", "{daily}")
-  expect client.put("/rations/{day(-90)}", body).status() == 200
+  set_rations(client, [("rice", 400), (food, daily)])
 }
 
 // A receipt's ration, due, packages, carried forward and shortfall, for one of its foods.
@@ -1988,9 +2003,7 @@ test "a refusal names every lacking food, however many there are" {
     admin = set_up_rice(1000, 500)
     ids = List.filled_by(150, i => i.zero_pad(40))
     for id in ids { add_food(admin, id, 12_000, 1) }
-    grams = (ids + ["rice"]).map(id => "\"{id}\":400").join(",")
-    bands = `{"bands":[{"from_months":0,"grams":{GRAMS}}]}`.replace("GRAMS", grams)
-    expect admin.put("/rations/{day(-90)}", bands).status() == 200
+    set_rations(admin, ids.map(id => (id[..], 400)) + [("rice", 400)])
     add_family(admin, "a", 1)
     _ = open_through(admin, day(29))
 
@@ -2013,8 +2026,7 @@ test "whatever is left of its lesser foods, a late family gets its rice and lose
     admin = set_up_rice(1000, 500)
     add_food(admin, "oil", 900, oil)
     add_food(admin, "salt", 100, salt)
-    bands = `{"bands":[{"from_months":0,"grams":{"rice":400,"oil":30,"salt":5}}]}`
-    expect admin.put("/rations/{day(-90)}", bands).status() == 200
+    set_rations(admin, [("rice", 400), ("oil", 30), ("salt", 5)])
     add_family(admin, "a", 4)
     opened = open_through(admin, day(29))
     add_family(admin, "b", people)
