@@ -318,12 +318,6 @@ fn set_up_camp(rice_packages: Int) -> TestClient {
   admin
 }
 
-fn move(client: TestClient, person: Text, to: Str) {
-  people: List<Text> = [person]
-  expect client.post("/moves", json.object().put("people", people).put("to", to).finish()).status()
-    == 200
-}
-
 test "a household's uncovered days are its members', and go with them when they move" {
   with_server(() => {
     admin = set_up_camp(0)
@@ -331,7 +325,7 @@ test "a household's uncovered days are its members', and go with them when they 
     expect admin.get("/households/h-1?through=2027-02-28").int_at("uncovered.size") == 0
     expect admin.get("/households/h-1?through=2027-03-05").int_at("ration_grams.rice") == 3400
 
-    move(admin, "bo", "h-2")
+    _ = move(admin, ["bo"], "h-2")
     expect admin.get("/households/h-1?through=2027-03-05").int_at("ration_grams.rice") == 2000
     reunited = admin.get("/households/h-2?through=2027-03-05")
     expect reunited.int_at("ration_grams.rice") == 3000
@@ -447,7 +441,7 @@ test "someone who moves keeps their covered days, their uncovered days and their
     close(admin, 1)
     expect hand_over(admin, 1, "h-2").text_at("error") == "closed"
     expect admin.get("/distributions/1").int_at("handed_over") == 1
-    move(admin, "bo", "h-2")
+    _ = move(admin, ["bo"], "h-2")
 
     _ = open_through(admin, "2027-03-07")
     second = hand_over(admin, 2, "h-2")
@@ -463,7 +457,7 @@ test "someone who moves after the picking is covered by the parcel that was pick
   with_server(() => {
     admin = set_up_camp(20)
     _ = open_through(admin, "2027-03-05")
-    move(admin, "bo", "h-2")
+    _ = move(admin, ["bo"], "h-2")
     expect hand_over(admin, 1, "h-2").int_at("covered.size") == 1
     expect not admin.get("/people/bo").contains("covered_through")
     expect hand_over(admin, 1, "h-1").text_at("covered.1.person") == "bo"
@@ -531,7 +525,7 @@ test "people who reunite keep their days when nothing is left for their group" {
     }
 
     close(admin, 1)
-    for id in family { move(admin, id, "bo") }
+    for id in family { _ = move(admin, [id], "bo") }
 
     // Ann's group needs all of the 2 kg that are left.
     _ = open_through(admin, "2027-03-31")
@@ -693,20 +687,20 @@ test "a household with none of its foods in stock keeps its days, though its gro
   })
 }
 
-fn depart_all(client: TestClient, people: List<Text>, last_day: Int) -> Reply {
+fn send_departure(client: TestClient, people: List<Text>, last_day: Int) -> Reply {
   body = json.object().put("people", people).put("last_day", day(last_day))
   client.post("/departures", body.finish())
 }
 
 fn depart(client: TestClient, person: Text, last_day: Int) {
-  expect depart_all(client, [person], last_day).status() == 200
+  expect send_departure(client, [person], last_day).status() == 200
 }
 
 data MovedPerson is json.Json { id: Text, household: Text }
 data Moved is json.Json { people: List<MovedPerson> }
 
 // Returns the ids in the reply, all of whom have to be in `to`.
-fn move_all(client: TestClient, people: List<Text>, to: Str) -> List<Text> {
+fn move(client: TestClient, people: List<Text>, to: Str) -> List<Text> {
   reply = client.post("/moves", json.object().put("people", people).put("to", to).finish())
   expect reply.status() == 200
   moved = json.decode<Moved>(reply.body) catch _ { panic("the reply lists people") }
@@ -724,7 +718,7 @@ test "a family that moves collects the days and the carry of a member who has le
     close(admin, 1)
     depart(admin, "a-0", -6)
 
-    expect move_all(admin, ["a-1"], "b") == ["a-1", "a-0"]
+    expect move(admin, ["a-1"], "b") == ["a-1", "a-0"]
     for id in ["a-0", "a-1"] {
       person = admin.get("/people/{id}")
       expect person.json_at("moves") == `[{"on":"2027-03-01","from":"a"}]`
@@ -747,17 +741,17 @@ test "those who have left go along only with the last who haven't" {
     for id in ["b", "c"] { add_household(admin, id, 1) }
     depart(admin, "a-0", -6)
     depart(admin, "a-1", last_day)
-    expect move_all(admin, ["a-2"], "b") == ["a-2"]
+    expect move(admin, ["a-2"], "b") == ["a-2"]
 
     before = admin.get("/households/a").body
-    expect move_all(admin, ["a-3"], "a") == ["a-3"] and admin.get("/households/a").body == before
+    expect move(admin, ["a-3"], "a") == ["a-3"] and admin.get("/households/a").body == before
     if last_day == 1 {
-      expect move_all(admin, ["a-3"], "c") == ["a-3"]
+      expect move(admin, ["a-3"], "c") == ["a-3"]
       return
     }
 
-    expect move_all(admin, ["a-3"], "c") == ["a-3", "a-0", "a-1"]
-    expect move_all(admin, ["a-0"], "a") == ["a-0"]
+    expect move(admin, ["a-3"], "c") == ["a-3", "a-0", "a-1"]
+    expect move(admin, ["a-0"], "a") == ["a-0"]
     expect admin.get("/households/c").int_at("members.size") == 2
   })
 }
@@ -767,13 +761,13 @@ test "a departure or a return takes nobody along, so a registrar moves them" {
     admin = set_up_rice(1000, 99)
     add_family(admin, "a", 3, arrived: -60)
     add_household(admin, "b", 1)
-    expect move_all(admin, ["a-2"], "b") == ["a-2"]
+    expect move(admin, ["a-2"], "b") == ["a-2"]
     for id in ["a-0", "a-1"] { depart(admin, id, -6) }
     back = `{"people":["a-1"],"household":"b","on":"2027-03-01"}`
     expect admin.post("/returns", back).int_at("people.size") == 1
     expect admin.get("/people/a-0").text_at("household") == "a"
 
-    expect move_all(admin, ["a-0"], "b") == ["a-0"]
+    expect move(admin, ["a-0"], "b") == ["a-0"]
     _ = open_through(admin, day(0))
     expect hand_over(admin, 1, "b").int_at("covered.0.days") == 55
   })
@@ -787,7 +781,7 @@ test "two registrars who each move one of a couple at once strand nobody" {
     depart(admin, "a-0", -6)
     listed = simulate(
       only: [],
-      () => tasks.all(() => move_all(admin, ["a-1"], "b"), () => move_all(admin, ["a-2"], "c")),
+      () => tasks.all(() => move(admin, ["a-1"], "b"), () => move(admin, ["a-2"], "c")),
     )
 
     match admin.get("/people/a-0").text_at("household") {
@@ -841,7 +835,7 @@ test "whoever has left, a family that moves as a whole is owed what it was, and 
     if named.is_empty() { return }
     to = if joins_b { "b" } else { "empty" }
     owed_before = owed_to(admin, "a")
-    listed = move_all(admin, named, to)
+    listed = move(admin, named, to)
 
     var along = List<Text>()
     for i, relative in relatives {
@@ -870,7 +864,7 @@ test "a receipt shows the dates covered, once its parcel is handed over" {
     expect admin.get("/households/h-1/receipts").int_at("receipts.size") == 0
 
     given = hand_over(admin, 1, "h-1")
-    move(admin, "bo", "h-2")
+    _ = move(admin, ["bo"], "h-2")
     expect admin.get("/distributions/1/receipts/h-1").body == given.body
     expect admin.get("/households/h-1/receipts").json_at("receipts.0") == given.body
     expect admin.get("/distributions/1/receipts/h-1/print").body == """
@@ -951,7 +945,7 @@ test "only someone who is in no parcel can be removed" {
   with_server(() => {
     admin = set_up_camp(20)
     _ = open_through(admin, "2027-03-05")
-    move(admin, "cy", "h-1")
+    _ = move(admin, ["cy"], "h-1")
     expect admin.delete("/people/cy").text_at("error") == "in_a_parcel"
     _ = hand_over(admin, 1, "h-1")
     close(admin, 1)
@@ -997,7 +991,7 @@ test "two desks, a registrar and a closing manager at once hand a parcel over at
       () => tasks.all(
         () => hand_over(admin, 1, "h-1").status(),
         () => hand_over(admin, 1, "h-1").status(),
-        () => move(admin, "bo", "h-2"),
+        () => move(admin, ["bo"], "h-2"),
         () => close(admin, 1),
       ),
     )
@@ -1038,13 +1032,23 @@ test "whatever fails, a receipt is kept and a retry hands nothing out twice" {
   })
 }
 
-// Hands over each of these households' parcels, and closes the distribution. Returns the receipts.
-fn collect(client: TestClient, opened: Reply, households: [Str]) -> List<Reply> {
+// Hands over these households' parcels, or else every one on the picking list, and closes the
+// distribution. Returns the receipts by household, in the order of the hand-overs.
+fn collect(client: TestClient, opened: Reply, households: List<Text>? = none) -> Map<Text, Reply> {
   number = opened.int_at("number")
-  receipts = households.map(id => hand_over(client, number, id))
-  expect receipts.all(receipt => receipt.status() == 201)
+  var receipts = Map<Text, Reply>()
+  for id in (households else households_picked(client, number)) {
+    receipts[id] = hand_over(client, number, id)
+    expect receipts[id].status() == 201 and receipts[id].text_at("household") == id
+  }
+
   close(client, number)
   receipts
+}
+
+fn households_picked(client: TestClient, number: Int) -> List<Text> {
+  list = client.get("/distributions/{number}/picking-list")
+  List.filled_by(list.int_at("parcels.size"), i => list.text_at("parcels.{i}.household"))
 }
 
 fn shortfalls(client: TestClient, person: Str) -> Text {
@@ -1073,8 +1077,9 @@ test "salt covers a family's month, and the rice comes late" {
     set_priority(admin, "b", 2)
 
     first = collect(admin, open_through(admin, day(29)), ["a", "b"])
-    expect amounts(first[1]) == [60_000, 0, 0, 0, 0] and first[1].int_at("foods.1.packages") == 3
-    expect [0, 1].map(i => first[1].int_at("foods.{i}.short_grams")) == [60_000, 0]
+    expect amounts(first["b"]) == [60_000, 0, 0, 0, 0]
+      and first["b"].int_at("foods.1.packages") == 3
+    expect [0, 1].map(i => first["b"].int_at("foods.{i}.short_grams")) == [60_000, 0]
     expect shortfalls(admin, "b-0") == rice_short(12_000) and shortfalls(admin, "a-0") == "[]"
     expect short_total(admin, 1) == `{"rice":60000}`
 
@@ -1087,9 +1092,9 @@ test "salt covers a family's month, and the rice comes late" {
     expect opened.text_at("through") == day(29)
     expect admin.get("/foods").int_at("foods.0.reserved") == 60
 
-    given = collect(admin, opened, ["b"])[0]
+    given = collect(admin, opened, ["b"])["b"]
     expect given.int_at("top_up_of") == 1 and given.json_at("covered") == "[]"
-    expect given.json_at("topped_up") == first[1].json_at("covered")
+    expect given.json_at("topped_up") == first["b"].json_at("covered")
     expect given.int_at("foods.size") == 1 and amounts(given) == [60_000, 60_000, 0, 60, 0]
     expect admin.get("/households/b/receipts").json_at("receipts.0") == given.body
     expect admin.get("/distributions/2/receipts/b/print").body == """
@@ -1113,13 +1118,13 @@ test "salt covers a family's month, and the rice comes late" {
       """
 
     expect short_total(admin, 1) == `{}`
-    for i, id in ["a", "b"] {
-      expect admin.get("/distributions/1/receipts/{id}").body == first[i].body
+    for id in ["a", "b"] {
+      expect admin.get("/distributions/1/receipts/{id}").body == first[id].body
     }
 
-    expect not first[1].contains("top_up_of") and not first[1].contains("topped_up")
+    expect not first["b"].contains("top_up_of") and not first["b"].contains("topped_up")
     expect top_up(admin, 1).text_at("error") == "nothing_to_distribute"
-    for next in collect(admin, open_through(admin, day(59)), ["a", "b"]) {
+    for _, next in collect(admin, open_through(admin, day(59)), ["a", "b"]) {
       expect next.int_at("foods.0.packages") == 60
       expect next.json_at("covered.0.dates") == `[{"first":"2027-03-31","last":"2027-04-29"}]`
     }
@@ -1141,16 +1146,17 @@ test "a shortfall is split by the rations that were picked, and follows each per
       set_rations(admin, [("rice", 400)], under_five: [("rice", 9)])
     }
 
-    first = collect(admin, opened, ["a"])[0]
+    first = collect(admin, opened, ["a"])["a"]
     expect amounts(first)[0] == 31_500 and first.int_at("foods.0.short_grams") == 11_500
-    _ = move_all(admin, ["a-1", "a-2"], "b")
+    _ = move(admin, ["a-1", "a-2"], "b")
     for i, grams in [4381, 4381, 2738] { expect shortfalls(admin, "a-{i}") == rice_short(grams) }
 
     expect arrive(admin, "a", day(0), [("a-3", "1990-01-01")]).status() == 201
     _ = adjust_stock(admin, "rice", 100)
     given = collect(admin, top_up(admin, 1), ["a", "b"])
-    expect amounts(given[0]) == [4381, 4381, 0, 4, 381] and given[0].int_at("topped_up.size") == 1
-    expect amounts(given[1]) == [7119, 7119, 0, 7, 119]
+    expect amounts(given["a"]) == [4381, 4381, 0, 4, 381]
+      and given["a"].int_at("topped_up.size") == 1
+    expect amounts(given["b"]) == [7119, 7119, 0, 7, 119]
     for i, grams in [381, 60, 59] {
       expect admin.get("/people/a-{i}").int_at("carry_grams.rice") == grams
     }
@@ -1166,13 +1172,13 @@ test "a substitute counts against a shortfall for the grams that it replaces" {
     let_maize_replace_rice(admin, 10)
     add_family(admin, "a", 1)
 
-    first = collect(admin, open_through(admin, day(29)), ["a"])[0]
+    first = collect(admin, open_through(admin, day(29)), ["a"])["a"]
     expect [0, 1].map(i => first.int_at("foods.{i}.packages")) == [10, 3]
     expect [0, 1].map(i => first.int_at("foods.{i}.short_grams")) == [0, 5000]
     expect shortfalls(admin, "a-0") == rice_short(5000)
 
     _ = adjust_stock(admin, "maize", 20)
-    given = collect(admin, top_up(admin, 1), ["a"])[0]
+    given = collect(admin, top_up(admin, 1), ["a"])["a"]
     expect amounts(given) == [0, 6250, 0, 13, -250]
     expect ["ration", "due", "short"].map(field => given.int_at("foods.1.{field}_grams"))
       == [5000, 0, 0]
@@ -1190,12 +1196,12 @@ fn set_up_half_rations() -> TestClient {
   admin
 }
 
-fn short_of_rice(receipts: [Reply]) -> List<Int> {
-  receipts.map(receipt => receipt.int_at("foods.0.short_grams"))
+fn short_of_rice(receipts: Map<Text, Reply>) -> List<Int> {
+  receipts.map((_, receipt) => receipt.int_at("foods.0.short_grams"))
 }
 
-fn packages_of_rice(receipts: [Reply]) -> List<Int> {
-  receipts.map(receipt => receipt.int_at("foods.0.packages"))
+fn packages_of_rice(receipts: Map<Text, Reply>) -> List<Int> {
+  receipts.map((_, receipt) => receipt.int_at("foods.0.packages"))
 }
 
 test "two deliveries make up a cut between them, across a restart" {
@@ -1203,8 +1209,8 @@ test "two deliveries make up a cut between them, across a restart" {
     admin = set_up_half_rations()
     _ = adjust_stock(admin, "rice", 10)
     given = collect(admin, top_up(admin, 1), ["a", "b"])
-    expect amounts(given[0]) == [18_000, 7500, 0, 8, -500]
-    expect amounts(given[1]) == [6000, 2500, 0, 2, 500]
+    expect amounts(given["a"]) == [18_000, 7500, 0, 8, -500]
+    expect amounts(given["b"]) == [6000, 2500, 0, 2, 500]
     expect short_of_rice(given) == [10_500, 3500]
 
     kill()
@@ -1237,8 +1243,8 @@ test "a lapsed parcel changes no shortfall, and a top-up pays only its own distr
     next_month = open_through(admin, day(59))
     expect totals(next_month) == [2, 1, 18]
     given = collect(admin, next_month, ["b", "c"])
-    expect amounts(given[0]) == [12_000, 6000, 0, 6, 0]
-    expect amounts(given[1]) == [24_000, 12_000, 0, 12, 0]
+    expect amounts(given["b"]) == [12_000, 6000, 0, 6, 0]
+    expect amounts(given["c"]) == [24_000, 12_000, 0, 12, 0]
     expect shortfalls(admin, "b-0")
       == `[{"distribution":1,"grams":{"rice":6000}},{"distribution":3,"grams":{"rice":6000}}]`
 
@@ -1259,8 +1265,8 @@ test "a top-up counts members who have left, and has empty parcels like any dist
 
     _ = adjust_stock(admin, "rice", 4)
     given = collect(admin, top_up(admin, 1), ["a", "b"])
-    expect amounts(given[0]) == [54_000, 3600, 0, 4, -400]
-    expect amounts(given[1]) == [6000, 400, 0, 0, 400]
+    expect amounts(given["a"]) == [54_000, 3600, 0, 4, -400]
+    expect amounts(given["b"]) == [6000, 400, 0, 0, 400]
     for id in List.filled_by(9, i => "a-{i}") + ["b-0"] {
       expect shortfalls(admin, id) == rice_short(5600)
     }
@@ -1326,7 +1332,7 @@ test "two desks, a registrar and two managers at once make up no gram twice" {
     _ = top_up(admin, 1)
     _ = simulate(only: [], () => tasks.map_index(5, i => match i {
       0 | 1 => { _ = hand_over(admin, 2, "a") }
-      2 => move(admin, "a-0", "b")
+      2 => { _ = move(admin, ["a-0"], "b") }
       3 => close(admin, 2)
       else => { _ = top_up(admin, 1) }
     }))
@@ -1362,10 +1368,12 @@ fn add_parcel(client: TestClient, number: Int, household: Str) -> Reply {
 }
 
 // Distribution 1 is open through day 29, with a parcel for the four people of "a".
-fn set_up_open(rice_packages: Int) -> TestClient {
+fn set_up_open(rice_packages: Int, arrived: Int = 0) -> TestClient {
   admin = set_up_rice(1000, rice_packages)
-  add_family(admin, "a", 4)
-  expect open_through(admin, day(29)).status() == 201
+  add_family(admin, "a", 4, arrived)
+  picked = min(rice_packages, 4 * 400 * (30 - arrived) / 1000)
+  opened = open_through(admin, day(29))
+  expect opened.status() == 201 and totals(opened) == [1, 0, picked]
   admin
 }
 
@@ -1408,7 +1416,7 @@ test "a late family is added to the picking list, and collects like any other" {
     expect totals(shown) == [2, 0, 84]
     expect shown.json_at("plan.groups") == groups and shown.int_at("plan.groups.0.households") == 1
 
-    given = collect(admin, shown, ["a", "b"])[1]
+    given = collect(admin, shown, ["a", "b"])["b"]
     expect stock_of(admin) == (16, 0) and given.int_at("covered.size") == 3
     for i in 0..3 {
       expect given.json_at("covered.{i}.dates") == dates_of([(0, 29)])
@@ -1471,7 +1479,7 @@ test "a late parcel has substitutes and shortfalls, and is topped up, but none j
     add_family(admin, "b", 1)
     expect add_parcel(admin, 1, "b").json_at("items")
       == `[{"food":"maize","package_grams":500,"packages":30}]`
-    given = collect(admin, opened, ["a", "b"])[1]
+    given = collect(admin, opened, ["a", "b"])["b"]
     expect [1, 2].map(i => given.text_at("foods.{i}.food")) == ["oil", "rice"]
     expect [1, 2].map(i => given.int_at("foods.{i}.short_grams")) == [900, 0]
     expect short_total(admin, 1) == `{"oil":4500}`
@@ -1479,7 +1487,7 @@ test "a late parcel has substitutes and shortfalls, and is topped up, but none j
     _ = adjust_stock(admin, "oil", 5)
     topping_up = top_up(admin, 1)
     expect conflict(add_parcel(admin, 2, "b")) == "is_top_up"
-    expect collect(admin, topping_up, ["a", "b"]).map(oil => oil.int_at("foods.0.packages"))
+    expect collect(admin, topping_up, ["a", "b"]).map((_, oil) => oil.int_at("foods.0.packages"))
       == [4, 1]
     expect conflict(add_parcel(admin, 2, "b")) == "closed"
   })
@@ -1512,7 +1520,7 @@ test "someone who returns after the opening brings their carry to a late parcel"
     admin = set_up_rice(1000, 100)
     add_family(admin, "a", 4)
     add_family(admin, "b", 1, arrived: -10)
-    expect amounts(collect(admin, open_through(admin, day(-5)), ["b"])[0])
+    expect amounts(collect(admin, open_through(admin, day(-5)), ["b"])["b"])
       == [2400, 2400, 0, 2, 400]
     depart(admin, "b-0", -5)
     _ = open_through(admin, day(29))
@@ -1558,18 +1566,18 @@ test "a late parcel's refusals come in order and save nothing, and only a manage
 }
 
 test "someone who moves to a late household isn't given their days twice, and loses none" {
-  order = each("", "a", "b", "a b", "b a").words().list()
+  order = each("", "a", "b", "a b", "b a").words().map(id => copy id)
   with_server(() => {
     admin = set_up_open(100)
     add_family(admin, "b", 1)
     add_household(admin, "e", 1)
-    move(admin, "a-0", "e")
+    _ = move(admin, ["a-0"], "e")
     expect conflict(add_parcel(admin, 1, "e")) == "nothing_to_distribute"
-    move(admin, "a-0", "b")
+    _ = move(admin, ["a-0"], "b")
     expect add_parcel(admin, 1, "b").int_at("items.0.packages") == 12
 
     // The same goes for someone who moves out of a late parcel.
-    move(admin, "b-0", "e")
+    _ = move(admin, ["b-0"], "e")
     expect conflict(add_parcel(admin, 1, "e")) == "nothing_to_distribute"
 
     _ = collect(admin, admin.get("/distributions/1"), order)
@@ -1597,17 +1605,17 @@ test "days that follow those of a waiting parcel can be added once it's handed o
 }
 
 test "carry that a waiting parcel took over from someone who left isn't counted again" {
-  (has_returned, order) = (each(false, true), each("a b", "b a").words().list())
+  (has_returned, order) = (each(false, true), each("a b", "b a").words().map(id => copy id))
   with_server(() => {
     admin = set_up_rice(1000, 100)
     add_family(admin, "a", 2, arrived: -10)
-    expect amounts(collect(admin, open_through(admin, day(-8)), ["a"])[0])
+    expect amounts(collect(admin, open_through(admin, day(-8)), ["a"])["a"])
       == [2400, 2400, 0, 2, 400]
     depart(admin, "a-0", -8)
     opened = open_through(admin, day(29))
 
     add_family(admin, "b", 1)
-    if has_returned { come_back(admin, "a-0", "b", 0) } else { move(admin, "a-0", "b") }
+    if has_returned { come_back(admin, "a-0", "b", 0) } else { _ = move(admin, ["a-0"], "b") }
     expect add_parcel(admin, 2, "b").status() == 201
     _ = collect(admin, opened, order)
     expect amounts(admin.get("/distributions/2/receipts/a")) == [14_800, 14_800, 400, 15, 200]
@@ -1636,7 +1644,7 @@ test "someone whom two parcels of one distribution leave short is topped up for 
     _ = adjust_stock(admin, "rice", 100)
     given = collect(admin, top_up(admin, 1), ["a", "b"])
     expect packages_of_rice(given) == [8, 7] and short_total(admin, 1) == `{}`
-    expect given[1].json_at("topped_up.0.dates") == dates_of([(-10, -6), (0, 29)])
+    expect given["b"].json_at("topped_up.0.dates") == dates_of([(-10, -6), (0, 29)])
   })
 }
 
@@ -1647,7 +1655,7 @@ test "a late household takes its group's cut though more food has come, and is t
     add_family(admin, "b", 2)
     expect add_parcel(admin, 1, "b").status() == 201
     given = collect(admin, admin.get("/distributions/1"), ["a", "b"])
-    expect amounts(given[1]) == [24_000, 12_000, 0, 12, 0]
+    expect amounts(given["b"]) == [24_000, 12_000, 0, 12, 0]
     expect short_of_rice(given) == [24_000, 12_000]
     expect packages_of_rice(collect(admin, top_up(admin, 1), ["a", "b"])) == [24, 12]
   })
@@ -1712,7 +1720,7 @@ test "a parcel that is added during a move, a removal and a hand-over feeds nobo
       () => tasks.all(
         () => add_parcel(admin, 1, "b").status(),
         () => admin.delete("/people/b-0").status(),
-        () => move(admin, "a-0", "b"),
+        () => move(admin, ["a-0"], "b"),
         () => hand_over(admin, 1, "a"),
       ),
     )
@@ -1748,26 +1756,18 @@ test "priority 1 keeps the sack that rounding gives it, and priority 2 shares th
     expect totals(opened) == [3, 0, 2]
     expect opened.int_at("plan.groups.1.supplies.0.supplied_grams") == 25_000
     given = collect(admin, opened, ["a", "b", "c"])
-    expect amounts(given[0]) == [13_200, 13_200, 0, 1, -11_800]
-    expect amounts(given[1]) == [24_000, 12_500, 0, 1, -12_500]
-    expect amounts(given[2]) == [24_000, 12_500, 0, 0, 12_500]
+    expect amounts(given["a"]) == [13_200, 13_200, 0, 1, -11_800]
+    expect amounts(given["b"]) == [24_000, 12_500, 0, 1, -12_500]
+    expect amounts(given["c"]) == [24_000, 12_500, 0, 0, 12_500]
     expect short_of_rice(given) == [0, 11_500, 11_500]
   })
-}
-
-// Hands every parcel over, and closes the distribution. Returns the receipts, by household.
-fn collect_all(client: TestClient, opened: Reply) -> Map<Text, Reply> {
-  list = client.get("/distributions/{opened.int_at("number")}/picking-list")
-  ids = List.filled_by(list.int_at("parcels.size"), i => list.text_at("parcels.{i}.household"))
-  receipts = collect(client, opened, ids.map(id => id[..]))
-  Map.of(receipts, receipt => (receipt.text_at("household"), receipt))
 }
 
 // Each of "a0" to "a9" has one person, who has had a sack for 33 days and so carries -11,800 g.
 fn set_up_advances() -> TestClient {
   admin = set_up_rice(25_000, 10)
   for i in 0..10 { add_family(admin, "a{i}", 1, arrived: -33) }
-  given = collect_all(admin, open_through(admin, day(-1)))
+  given = collect(admin, open_through(admin, day(-1)))
   for i in 0..10 {
     expect amounts(given["a{i}"]) == [13_200, 13_200, 0, 1, -11_800]
   }
@@ -1787,18 +1787,18 @@ fn set_up_shortage_after_advances() -> TestClient {
 test "neighbors' advances hide no shortage, so families are cut evenly and topped up" {
   with_server(() => {
     admin = set_up_shortage_after_advances()
-    given = collect_all(admin, open_through(admin, day(9)))
+    given = collect(admin, open_through(admin, day(9)))
     expect amounts(given["b"]) == [40_000, 20_000, 0, 20, 0]
     expect amounts(given["c"]) == [12_000, 6000, 0, 6, 0]
-    expect short_of_rice([given["b"], given["c"]]) == [20_000, 6000]
+    expect ["b", "c"].map(id => given[id].int_at("foods.0.short_grams")) == [20_000, 6000]
     for i in 0..10 {
       expect amounts(given["a{i}"]) == [4000, 2000, -11_800, 0, -9800]
-      expect short_of_rice([given["a{i}"]]) == [2000]
+      expect given["a{i}"].int_at("foods.0.short_grams") == 2000
     }
 
     _ = adjust_stock(admin, "rice", 500)
-    more = collect_all(admin, top_up(admin, 2))
-    expect packages_of_rice([more["b"], more["c"]]) == [20, 6]
+    more = collect(admin, top_up(admin, 2))
+    expect ["b", "c"].map(id => more[id].int_at("foods.0.packages")) == [20, 6]
     for i in 0..10 {
       expect amounts(more["a{i}"]) == [2000, 2000, -9800, 0, -7800]
     }
@@ -1811,13 +1811,13 @@ test "neighbors' advances hide no shortage of a substitute, or in a top-up" {
     expect put_substitute(admin, "maize", "rice", 1000).status() == 200
     set_rations(admin, [("maize", 400)], from: 0)
 
-    given = collect_all(admin, open_through(admin, day(9)))
+    given = collect(admin, open_through(admin, day(9)))
     expect ["b", "c", "a0"].map(id => given[id].int_at("foods.1.packages")) == [20, 6, 0]
     expect ["b", "c", "a0"].map(id => given[id].int_at("foods.0.short_grams"))
       == [20_000, 6000, 2000]
 
     _ = adjust_stock(admin, "rice", 13)
-    more = collect_all(admin, top_up(admin, 2))
+    more = collect(admin, top_up(admin, 2))
     expect ["b", "c", "a0"].map(id => more[id].int_at("foods.1.packages")) == [10, 3, 0]
     expect ["b", "c", "a0"].map(id => more[id].int_at("foods.0.short_grams"))
       == [10_000, 3000, 1000]
@@ -1833,7 +1833,7 @@ test "after neighbors' advances, a substitute makes up just what is missing, or 
 
     opened = open_through(admin, day(9))
     expect opened.int_at("plan.groups.0.supplies.0.supplied_grams") == 46_000
-    given = collect_all(admin, opened)["b"]
+    given = collect(admin, opened)["b"]
     expect line_of(given, "rice") == [40_000, 20_000, 20, 0, short]
     if maize > 0 { expect line_of(given, "maize") == [0, 20_000, 20, 0, 0] }
   })
@@ -1851,8 +1851,8 @@ test "neighbors' advances give priority 2 no sack that priority 1 needs" {
     set_priority(admin, "c", 2)
 
     opened = open_through(admin, day(through))
-    given = collect_all(admin, opened)
-    expect amounts(given["b"]) == expected and short_of_rice([given["b"]]) == [short]
+    given = collect(admin, opened)
+    expect amounts(given["b"]) == expected and given["b"].int_at("foods.0.short_grams") == short
     expect totals(opened) == [11, 1, sacks] and not given.has("c")
   })
 }
@@ -1864,7 +1864,7 @@ test "families that would each round up to the only sack get none, and the next 
     _ = adjust_stock(admin, "rice", 1)
     for id in ["b", "c", "d", "e"] { add_family(admin, id, 3) }
     set_priority(admin, "e", 2)
-    given = collect_all(admin, open_through(admin, day(13)))
+    given = collect(admin, open_through(admin, day(13)))
     expect given.keys() == ["e"] and amounts(given["e"]) == [16_800, 16_800, 0, 1, -8200]
   })
 }
@@ -1889,19 +1889,19 @@ test "after months of oil in large cans, the last goes to priority 1, and priori
     admin = set_up_rice(1000, 5000)
     add_to_ration(admin, "oil", 30, package_grams: 5000, packages: 20)
     for i in 0..20 { add_family(admin, "a{i}", 1, arrived: -90) }
-    for through in [-61, -31, -1] { _ = collect_all(admin, open_through(admin, day(through))) }
+    for through in [-61, -31, -1] { _ = collect(admin, open_through(admin, day(through))) }
 
     _ = adjust_stock(admin, "oil", 1)
     add_family(admin, "b", 5)
     add_family(admin, "c", 6)
     set_priority(admin, "c", 2)
-    given = collect_all(admin, open_through(admin, day(29)))
+    given = collect(admin, open_through(admin, day(29)))
     expect line_of(given["b"], "oil") == [4500, 4500, 1, -500, 0]
     expect line_of(given["c"], "oil") == [5400, 0, 0, 0, 5400]
     expect line_of(given["c"], "rice") == [72_000, 72_000, 72, 0, 0]
 
     _ = adjust_stock(admin, "oil", 50)
-    more = collect_all(admin, top_up(admin, 4))
+    more = collect(admin, top_up(admin, 4))
     expect more.keys() == ["c"] and line_of(more["c"], "oil") == [5400, 5400, 1, 400, 0]
   })
 }
@@ -1913,7 +1913,7 @@ fn add_family_when_salt_is_short(admin: TestClient) -> Reply {
   opened = open_through(admin, day(29))
   add_family(admin, "b", 3)
   expect add_parcel(admin, 1, "b").status() == 201
-  collect_all(admin, opened)["b"]
+  collect(admin, opened)["b"]
 }
 
 test "a late family is fed though the salt has gone, and its share of that is carried forward" {
@@ -1924,7 +1924,7 @@ test "a late family is fed though the salt has gone, and its share of that is ca
     expect line_of(given, "salt") == [450, 375, 0, 375, 75]
 
     _ = adjust_stock(admin, "salt", 50)
-    next = collect_all(admin, open_through(admin, day(59)))
+    next = collect(admin, open_through(admin, day(59)))
     expect line_of(next["b"], "salt") == [450, 450, 8, 25, 0]
   })
 }
@@ -1935,7 +1935,7 @@ test "what a late family lacked takes no package from an earlier group" {
     _ = add_family_when_salt_is_short(admin)
     set_priority(admin, "b", 2)
     _ = adjust_stock(admin, "salt", 6)
-    next = collect_all(admin, open_through(admin, day(59)))
+    next = collect(admin, open_through(admin, day(59)))
     expect line_of(next["a"], "salt") == [600, 600, 6, 0, 0]
     expect line_of(next["b"], "rice") == [36_000, 36_000, 36, 0, 0]
     expect line_of(next["b"], "salt") == [450, 0, 0, 375, 450]
@@ -1947,7 +1947,7 @@ test "a late family is fed though its group is due oil from an advance alone" {
     admin = set_up_rice(1000, 500)
     add_to_ration(admin, "oil", 30, package_grams: 900, packages: 2)
     add_family(admin, "a", 4, arrived: -13)
-    _ = collect_all(admin, open_through(admin, day(-1)))
+    _ = collect(admin, open_through(admin, day(-1)))
     _ = open_through(admin, day(29))
 
     add_family(admin, "b", 3)
@@ -2032,7 +2032,7 @@ test "whatever is left of its lesser foods, a late family gets its rice and lose
     add_family(admin, "b", people)
     expect add_parcel(admin, 1, "b").status() == 201
 
-    given = collect_all(admin, opened)
+    given = collect(admin, opened)
     for (food, size) in [("oil", 900), ("rice", 1000), ("salt", 100)] {
       [ration, _, packages, _, short] = line_of(given["b"], food) else panic("there are five")
       expect short == (line_of(given["a"], food)[4] * people).ceil_div(4)
@@ -2063,17 +2063,17 @@ test "a family's departure doesn't bring back a member who left earlier" {
     expect packages_of_rice(collect(admin, open_through(admin, day(-1)), ["a"])) == [68]
 
     before = admin.get("/households/a").body
-    expect mixed_at(depart_all(admin, ["a-1", "a-0", "a-2"], 5)) == "people[1]"
+    expect mixed_at(send_departure(admin, ["a-1", "a-0", "a-2"], 5)) == "people[1]"
     expect admin.get("/households/a").body == before
 
     depart(admin, "a-1", 5)
-    expect depart_all(admin, ["a-1", "a-2"], 5).status() == 200
-    expect mixed_at(depart_all(admin, ["a-0", "a-1", "a-2"], 6)) == "people[0]"
-    expect depart_all(admin, ["a-1", "a-2"], 6).status() == 200
+    expect send_departure(admin, ["a-1", "a-2"], 5).status() == 200
+    expect mixed_at(send_departure(admin, ["a-0", "a-1", "a-2"], 6)) == "people[0]"
+    expect send_departure(admin, ["a-1", "a-2"], 6).status() == 200
     depart(admin, "a-0", -68)
 
     given = collect(admin, open_through(admin, day(29)), ["a"])
-    expect [0, 1, 2].map(i => given[0].int_at("covered.{i}.days")) == [2, 7, 7]
+    expect [0, 1, 2].map(i => given["a"].int_at("covered.{i}.days")) == [2, 7, 7]
     expect packages_of_rice(given) == [7]
   })
 }
@@ -2085,7 +2085,7 @@ test "a departure's other refusals come first, and a date that means none is no 
     add_family(admin, "b", 1)
     depart(admin, "a-0", -70)
     for (id, code) in [("nobody", "no_such_person"), ("b-0", "before_arrival")] {
-      refused = depart_all(admin, ["a-0", "a-1", id], -5)
+      refused = send_departure(admin, ["a-0", "a-1", id], -5)
       expect refused.text_at("error") == code and refused.text_at("field") == "people[2]"
     }
 
@@ -2100,7 +2100,10 @@ test "of two registrars at once, one's family departure never replaces the other
     add_family(admin, "a", 2, arrived: -80)
     _ = simulate(
       only: [],
-      () => tasks.all(() => depart(admin, "a-0", -70), () => depart_all(admin, ["a-0", "a-1"], 5)),
+      () => tasks.all(
+        () => depart(admin, "a-0", -70),
+        () => send_departure(admin, ["a-0", "a-1"], 5),
+      ),
     )
 
     expect admin.get("/people/a-0").text_at("stays.0.last_day") == day(-70)
@@ -2127,7 +2130,7 @@ test "whoever has left, those named together must share a last day, or else nobo
     var last_days: List<Int?> = [none, none, none, none]
     for Leaving { named, last_day } in departures {
       before = admin.get("/households/a").body
-      reply = depart_all(admin, named.map(i => "a-{i}"), last_day)
+      reply = send_departure(admin, named.map(i => "a-{i}"), last_day)
       others = named.map(i => last_days[i]).filter(last => last != last_day)
       if others.all(last => last == others[0]) {
         expect reply.status() == 200
@@ -2145,14 +2148,6 @@ test "whoever has left, those named together must share a last day, or else nobo
   })
 }
 
-// The four people of "a" have been picked 64 kg in distribution 1.
-fn set_up_picked() -> TestClient {
-  admin = set_up_rice(1000, 500)
-  add_family(admin, "a", 4, arrived: -10)
-  expect totals(open_through(admin, day(29))) == [1, 0, 64]
-  admin
-}
-
 const four: List<Text> = ["a-0", "a-1", "a-2", "a-3"]
 
 type Sequel = closing | correction | arrival
@@ -2160,8 +2155,8 @@ type Sequel = closing | correction | arrival
 test "a parcel isn't handed over once everyone has left, and waits until that changes or it lapses" {
   sequel = each(Sequel.all)
   with_server(() => {
-    admin = set_up_picked()
-    expect depart_all(admin, four, -2).status() == 200
+    admin = set_up_open(500, arrived: -10)
+    expect send_departure(admin, four, -2).status() == 200
     expect conflict(hand_over(admin, 1, "a")) == "all_left"
     expect admin.get("/distributions/1/picking-list").text_at("parcels.0.status") == "waiting"
     expect stock_of(admin) == (500, 64)
@@ -2178,7 +2173,7 @@ test "a parcel isn't handed over once everyone has left, and waits until that ch
       :arrival => expect arrive(admin, "a", day(0), [("a-4", "1990-01-01")]).status() == 201
     }
 
-    expect packages_of_rice([hand_over(admin, 1, "a")]) == [64]
+    expect hand_over(admin, 1, "a").int_at("foods.0.packages") == 64
     wait(24h)
     expect conflict(hand_over(admin, 1, "a")) == "already_handed_over"
   })
@@ -2186,10 +2181,10 @@ test "a parcel isn't handed over once everyone has left, and waits until that ch
 
 test "a hand-over during a departure happens wholly before it, or is refused" {
   with_server(() => {
-    admin = set_up_picked()
+    admin = set_up_open(500, arrived: -10)
     (given, _) = simulate(
       only: [],
-      () => tasks.all(() => hand_over(admin, 1, "a"), () => depart_all(admin, four, -2)),
+      () => tasks.all(() => hand_over(admin, 1, "a"), () => send_departure(admin, four, -2)),
     )
 
     if given.status() != 201 { expect conflict(given) == "all_left" }
@@ -2199,10 +2194,10 @@ test "a hand-over during a departure happens wholly before it, or is refused" {
 
 test "a parcel is handed over when all its people have moved, and none has left" {
   with_server(() => {
-    admin = set_up_picked()
+    admin = set_up_open(500, arrived: -10)
     add_household(admin, "b", 1)
-    _ = move_all(admin, four, "b")
-    expect packages_of_rice([hand_over(admin, 1, "a")]) == [64]
+    _ = move(admin, four, "b")
+    expect hand_over(admin, 1, "a").int_at("foods.0.packages") == 64
   })
 }
 
@@ -2252,7 +2247,7 @@ test "parcels that were picked before shortfalls were kept leave none, and keep 
       """
 
     given = hand_over(admin, 1, "b")
-    expect packages_of_rice([given]) == [6] and not given.contains("short_grams")
+    expect given.int_at("foods.0.packages") == 6 and not given.contains("short_grams")
     people = ["a-0", "a-1", "a-2", "b-0"]
     for id in people { expect shortfalls(admin, id) == "[]" }
     close(admin, 1)
