@@ -435,7 +435,7 @@ test "someone who moves keeps their covered days, their uncovered days and their
     expect first.int_at("foods.0.packages") == 3
       and first.int_at("foods.0.carried_forward_grams") == 400
     expect hand_over(admin, 1, "h-1").text_at("error") == "already_handed_over"
-    expect admin.get("/foods").json_at("foods.0").contains(`"in_stock":17,"reserved":2`)
+    expect stock_of(admin) == Stock { in_stock: 17, reserved: 2 }
 
     // Cy's household never comes, and then Bo joins it.
     close(admin, 1)
@@ -576,16 +576,39 @@ fn add_family(client: TestClient, id: Str, size: Int, arrived: Int = 0) {
   expect client.post("/arrivals", body.finish()).status() == 201
 }
 
-// A receipt's ration, due, carried in, packages and carried forward, for its first food.
-fn amounts(receipt: Reply) -> List<Int> {
-  ["ration_grams", "due_grams", "carried_in_grams", "packages", "carried_forward_grams"].map(
-    field => receipt.int_at("foods.0.{field}")
-  )
+// What a receipt shows of one food. All but `packages` are in grams.
+data Line {
+  ration: Int,
+  due: Int,
+  carried_in: Int = 0,
+  packages: Int,
+  carried_on: Int = 0,
+  short: Int = 0,
 }
 
-// The parcels, deferred households and packages of rice in a distribution that was just opened.
-fn totals(opened: Reply) -> List<Int> {
-  ["parcels", "deferred_households", "packages.rice"].map(field => opened.int_at("plan.{field}"))
+fn line_of(receipt: Reply, food: Str) -> Line {
+  foods = List.filled_by(receipt.int_at("foods.size"), i => receipt.text_at("foods.{i}.food"))
+  expect foods.is_sorted()
+  at = foods.find(food) else panic("the receipt lists that food")
+  Line {
+    ration: receipt.int_at("foods.{at}.ration_grams"),
+    due: receipt.int_at("foods.{at}.due_grams"),
+    carried_in: receipt.int_at("foods.{at}.carried_in_grams"),
+    packages: receipt.int_at("foods.{at}.packages"),
+    carried_on: receipt.int_at("foods.{at}.carried_forward_grams"),
+    short: receipt.int_at("foods.{at}.short_grams"),
+  }
+}
+
+// What a distribution's plan adds up to. `deferred` counts households, and `rice` packages.
+data Totals { parcels: Int, deferred: Int, rice: Int }
+
+fn totals(distribution: Reply) -> Totals {
+  Totals {
+    parcels: distribution.int_at("plan.parcels"),
+    deferred: distribution.int_at("plan.deferred_households"),
+    rice: distribution.int_at("plan.packages.rice"),
+  }
 }
 
 fn set_up_big_and_one(packages: Int) -> TestClient {
@@ -598,19 +621,24 @@ fn set_up_big_and_one(packages: Int) -> TestClient {
 test "a household too small for a package takes its group's cut, in an empty parcel" {
   with_server(() => {
     admin = set_up_big_and_one(4)
-    expect totals(open_through(admin, day(29))) == [2, 0, 4]
+    expect totals(open_through(admin, day(29))) == Totals { parcels: 2, deferred: 0, rice: 4 }
     expect admin.get("/distributions/1/picking-list").json_at("parcels.1")
       == `{"household":"one","priority":1,"status":"waiting","items":[]}`
-    expect amounts(hand_over(admin, 1, "big")) == [108_000, 18_000, 0, 4, -2000]
+    expect line_of(hand_over(admin, 1, "big"), "rice")
+      == Line { ration: 108_000, due: 18_000, packages: 4, carried_on: -2000, short: 90_000 }
     empty = hand_over(admin, 1, "one")
-    expect empty.int_at("covered.0.days") == 30 and amounts(empty) == [12_000, 2000, 0, 0, 2000]
+    expect empty.int_at("covered.0.days") == 30
+    expect line_of(empty, "rice")
+      == Line { ration: 12_000, due: 2000, packages: 0, carried_on: 2000, short: 10_000 }
     expect hand_over(admin, 1, "one").text_at("error") == "already_handed_over"
     close(admin, 1)
 
     _ = adjust_stock(admin, "rice", 100)
     _ = open_through(admin, day(59))
-    expect amounts(hand_over(admin, 2, "one")) == [12_000, 12_000, 2000, 3, -1000]
-    expect amounts(hand_over(admin, 2, "big")) == [108_000, 108_000, -2000, 21, 1000]
+    expect line_of(hand_over(admin, 2, "one"), "rice")
+      == Line { ration: 12_000, due: 12_000, carried_in: 2000, packages: 3, carried_on: -1000 }
+    expect line_of(hand_over(admin, 2, "big"), "rice")
+      == Line { ration: 108_000, due: 108_000, carried_in: -2000, packages: 21, carried_on: 1000 }
   })
 }
 
@@ -627,7 +655,9 @@ test "an empty parcel that isn't handed over lapses, and leaves its days owed" {
     _ = adjust_stock(admin, "rice", 100)
     _ = open_through(admin, day(59))
     given = hand_over(admin, 2, "one")
-    expect given.int_at("covered.0.days") == 60 and amounts(given) == [24_000, 24_000, 0, 5, -1000]
+    expect given.int_at("covered.0.days") == 60
+    expect line_of(given, "rice")
+      == Line { ration: 24_000, due: 24_000, packages: 5, carried_on: -1000 }
   })
 }
 
@@ -635,12 +665,14 @@ test "a household that gives its only package back gets an empty parcel" {
   with_server(() => {
     admin = set_up_rice(5000, 2)
     for id in ["a", "b", "c"] { add_family(admin, id, 1) }
-    expect totals(open_through(admin, day(29))) == [3, 0, 2]
+    expect totals(open_through(admin, day(29))) == Totals { parcels: 3, deferred: 0, rice: 2 }
     for id in ["a", "b"] {
-      expect amounts(hand_over(admin, 1, id)) == [12_000, 3333, 0, 1, -1667]
+      expect line_of(hand_over(admin, 1, id), "rice")
+        == Line { ration: 12_000, due: 3333, packages: 1, carried_on: -1667, short: 8667 }
     }
 
-    expect amounts(hand_over(admin, 1, "c")) == [12_000, 3333, 0, 0, 3333]
+    expect line_of(hand_over(admin, 1, "c"), "rice")
+      == Line { ration: 12_000, due: 3333, packages: 0, carried_on: 3333, short: 8667 }
   })
 }
 
@@ -656,7 +688,7 @@ test "a group that gets no package keeps its days, though an earlier group gets 
     for id in ["two", "three"] { add_family(admin, id, 1) }
     for id in ["one", "two", "three"] { set_priority(admin, id, 2) }
     opened = open_through(admin, day(29))
-    expect totals(opened) == [1, 3, 22]
+    expect totals(opened) == Totals { parcels: 1, deferred: 3, rice: 22 }
     expect opened.int_at("plan.groups.1.supplies.0.supplied_grams") == left
     expect_to_keep_days(admin, "one")
   })
@@ -681,8 +713,9 @@ test "a household with none of its foods in stock keeps its days, though its gro
     add_household(admin, "one", 1)
     expect arrive(admin, "one", day(0), [("one-0", day(0))]).status() == 201
 
-    expect totals(open_through(admin, day(29))) == [1, 1, 4]
-    expect amounts(hand_over(admin, 1, "big")) == [108_000, 20_000, 0, 4, 0]
+    expect totals(open_through(admin, day(29))) == Totals { parcels: 1, deferred: 1, rice: 4 }
+    expect line_of(hand_over(admin, 1, "big"), "rice")
+      == Line { ration: 108_000, due: 20_000, packages: 4, short: 88_000 }
     expect_to_keep_days(admin, "one")
   })
 }
@@ -714,7 +747,8 @@ test "a family that moves collects the days and the carry of a member who has le
     add_family(admin, "a", 2, arrived: -60)
     add_household(admin, "b", 1)
     _ = open_through(admin, day(-16))
-    expect amounts(hand_over(admin, 1, "a")) == [36_000, 36_000, 0, 1, 11_000]
+    expect line_of(hand_over(admin, 1, "a"), "rice")
+      == Line { ration: 36_000, due: 36_000, packages: 1, carried_on: 11_000 }
     close(admin, 1)
     depart(admin, "a-0", -6)
 
@@ -729,7 +763,8 @@ test "a family that moves collects the days and the carry of a member who has le
     given = hand_over(admin, 2, "b")
     expect given.text_at("covered.0.person") == "a-0" and given.int_at("covered.0.days") == 10
     expect given.text_at("covered.1.person") == "a-1" and given.int_at("covered.1.days") == 45
-    expect amounts(given) == [22_000, 22_000, 11_000, 1, 8000]
+    expect line_of(given, "rice")
+      == Line { ration: 22_000, due: 22_000, carried_in: 11_000, packages: 1, carried_on: 8000 }
   })
 }
 
@@ -1026,7 +1061,7 @@ test "whatever fails, a receipt is kept and a retry hands nothing out twice" {
     }
 
     expect distribute(admin).all(reply => reply.status() == 201)
-    expect admin.get("/foods").json_at("foods.0").contains(`"in_stock":15,"reserved":0`)
+    expect stock_of(admin) == Stock { in_stock: 15, reserved: 0 }
     expect admin.get("/people/cy").text_at("covered_through") == "2027-03-05"
     expect admin.get("/people/cy").int_at("carry_grams.rice") == -400
   })
@@ -1077,8 +1112,9 @@ test "salt covers a family's month, and the rice comes late" {
     set_priority(admin, "b", 2)
 
     first = collect(admin, open_through(admin, day(29)), ["a", "b"])
-    expect amounts(first["b"]) == [60_000, 0, 0, 0, 0]
-      and first["b"].int_at("foods.1.packages") == 3
+    expect line_of(first["b"], "rice")
+      == Line { ration: 60_000, due: 0, packages: 0, short: 60_000 }
+    expect first["b"].int_at("foods.1.packages") == 3
     expect [0, 1].map(i => first["b"].int_at("foods.{i}.short_grams")) == [60_000, 0]
     expect shortfalls(admin, "b-0") == rice_short(12_000) and shortfalls(admin, "a-0") == "[]"
     expect short_total(admin, 1) == `{"rice":60000}`
@@ -1087,7 +1123,8 @@ test "salt covers a family's month, and the rice comes late" {
     preview = admin.get("/distributions/preview?top_up_of=1")
     expect admin.get("/foods").int_at("foods.0.reserved") == 0
     opened = top_up(admin, 1)
-    expect opened.json_at("plan") == preview.body and totals(opened) == [1, 0, 60]
+    expect opened.json_at("plan") == preview.body
+    expect totals(opened) == Totals { parcels: 1, deferred: 0, rice: 60 }
     expect opened.int_at("number") == 2 and opened.int_at("top_up_of") == 1
     expect opened.text_at("through") == day(29)
     expect admin.get("/foods").int_at("foods.0.reserved") == 60
@@ -1095,7 +1132,8 @@ test "salt covers a family's month, and the rice comes late" {
     given = collect(admin, opened, ["b"])["b"]
     expect given.int_at("top_up_of") == 1 and given.json_at("covered") == "[]"
     expect given.json_at("topped_up") == first["b"].json_at("covered")
-    expect given.int_at("foods.size") == 1 and amounts(given) == [60_000, 60_000, 0, 60, 0]
+    expect given.int_at("foods.size") == 1
+    expect line_of(given, "rice") == Line { ration: 60_000, due: 60_000, packages: 60 }
     expect admin.get("/households/b/receipts").json_at("receipts.0") == given.body
     expect admin.get("/distributions/2/receipts/b/print").body == """
       Receipt for household b
@@ -1147,16 +1185,19 @@ test "a shortfall is split by the rations that were picked, and follows each per
     }
 
     first = collect(admin, opened, ["a"])["a"]
-    expect amounts(first)[0] == 31_500 and first.int_at("foods.0.short_grams") == 11_500
+    expect line_of(first, "rice")
+      == Line { ration: 31_500, due: 20_000, packages: 20, short: 11_500 }
     _ = move(admin, ["a-1", "a-2"], "b")
     for i, grams in [4381, 4381, 2738] { expect shortfalls(admin, "a-{i}") == rice_short(grams) }
 
     expect arrive(admin, "a", day(0), [("a-3", "1990-01-01")]).status() == 201
     _ = adjust_stock(admin, "rice", 100)
     given = collect(admin, top_up(admin, 1), ["a", "b"])
-    expect amounts(given["a"]) == [4381, 4381, 0, 4, 381]
-      and given["a"].int_at("topped_up.size") == 1
-    expect amounts(given["b"]) == [7119, 7119, 0, 7, 119]
+    expect line_of(given["a"], "rice")
+      == Line { ration: 4381, due: 4381, packages: 4, carried_on: 381 }
+    expect given["a"].int_at("topped_up.size") == 1
+    expect line_of(given["b"], "rice")
+      == Line { ration: 7119, due: 7119, packages: 7, carried_on: 119 }
     for i, grams in [381, 60, 59] {
       expect admin.get("/people/a-{i}").int_at("carry_grams.rice") == grams
     }
@@ -1179,9 +1220,8 @@ test "a substitute counts against a shortfall for the grams that it replaces" {
 
     _ = adjust_stock(admin, "maize", 20)
     given = collect(admin, top_up(admin, 1), ["a"])["a"]
-    expect amounts(given) == [0, 6250, 0, 13, -250]
-    expect ["ration", "due", "short"].map(field => given.int_at("foods.1.{field}_grams"))
-      == [5000, 0, 0]
+    expect line_of(given, "maize") == Line { ration: 0, due: 6250, packages: 13, carried_on: -250 }
+    expect line_of(given, "rice") == Line { ration: 5000, due: 0, packages: 0 }
     _ = adjust_stock(admin, "rice", 9)
     expect top_up(admin, 1).text_at("error") == "nothing_to_distribute"
   })
@@ -1209,9 +1249,10 @@ test "two deliveries make up a cut between them, across a restart" {
     admin = set_up_half_rations()
     _ = adjust_stock(admin, "rice", 10)
     given = collect(admin, top_up(admin, 1), ["a", "b"])
-    expect amounts(given["a"]) == [18_000, 7500, 0, 8, -500]
-    expect amounts(given["b"]) == [6000, 2500, 0, 2, 500]
-    expect short_of_rice(given) == [10_500, 3500]
+    expect line_of(given["a"], "rice")
+      == Line { ration: 18_000, due: 7500, packages: 8, carried_on: -500, short: 10_500 }
+    expect line_of(given["b"], "rice")
+      == Line { ration: 6000, due: 2500, packages: 2, carried_on: 500, short: 3500 }
 
     kill()
     start([])
@@ -1235,16 +1276,19 @@ test "a lapsed parcel changes no shortfall, and a top-up pays only its own distr
     set_priority(admin, "a", 2)
     expect adjust_stock(admin, "rice", 2).int_at("in_stock") == 8
     opened = top_up(admin, 1)
-    expect totals(opened) == [2, 0, 8] and packages_of_rice(collect(admin, opened, ["a"])) == [2]
+    expect totals(opened) == Totals { parcels: 2, deferred: 0, rice: 8 }
+    expect packages_of_rice(collect(admin, opened, ["a"])) == [2]
     expect shortfalls(admin, "a-0") == rice_short(4000)
     expect shortfalls(admin, "b-0") == rice_short(6000)
 
     expect adjust_stock(admin, "rice", 12).int_at("in_stock") == 18
     next_month = open_through(admin, day(59))
-    expect totals(next_month) == [2, 1, 18]
+    expect totals(next_month) == Totals { parcels: 2, deferred: 1, rice: 18 }
     given = collect(admin, next_month, ["b", "c"])
-    expect amounts(given["b"]) == [12_000, 6000, 0, 6, 0]
-    expect amounts(given["c"]) == [24_000, 12_000, 0, 12, 0]
+    expect line_of(given["b"], "rice")
+      == Line { ration: 12_000, due: 6000, packages: 6, short: 6000 }
+    expect line_of(given["c"], "rice")
+      == Line { ration: 24_000, due: 12_000, packages: 12, short: 12_000 }
     expect shortfalls(admin, "b-0")
       == `[{"distribution":1,"grams":{"rice":6000}},{"distribution":3,"grams":{"rice":6000}}]`
 
@@ -1265,8 +1309,10 @@ test "a top-up counts members who have left, and has empty parcels like any dist
 
     _ = adjust_stock(admin, "rice", 4)
     given = collect(admin, top_up(admin, 1), ["a", "b"])
-    expect amounts(given["a"]) == [54_000, 3600, 0, 4, -400]
-    expect amounts(given["b"]) == [6000, 400, 0, 0, 400]
+    expect line_of(given["a"], "rice")
+      == Line { ration: 54_000, due: 3600, packages: 4, carried_on: -400, short: 50_400 }
+    expect line_of(given["b"], "rice")
+      == Line { ration: 6000, due: 400, packages: 0, carried_on: 400, short: 5600 }
     for id in List.filled_by(9, i => "a-{i}") + ["b-0"] {
       expect shortfalls(admin, id) == rice_short(5600)
     }
@@ -1340,7 +1386,7 @@ test "two desks, a registrar and two managers at once make up no gram twice" {
     _ = top_up(admin, 1)  // in case the other manager's was refused
     for id in ["a", "b"] { _ = hand_over(admin, 3, id) }
     expect short_total(admin, 1) == `{}`
-    expect admin.get("/foods").json_at("foods.0").contains(`"in_stock":76,"reserved":0`)
+    expect stock_of(admin) == Stock { in_stock: 76, reserved: 0 }
   })
 }
 
@@ -1356,10 +1402,11 @@ test "whatever fails, a retry of a top-up makes up no gram twice" {
     _ = adjust_stock(admin, "rice", 10)
     _ = simulate(() => top_up_a(admin))
 
-    expect amounts(top_up_a(admin)) == [18_000, 7500, 0, 8, -500]
+    expect line_of(top_up_a(admin), "rice")
+      == Line { ration: 18_000, due: 7500, packages: 8, carried_on: -500, short: 10_500 }
     expect shortfalls(admin, "a-0") == rice_short(3500)
       and short_total(admin, 1) == `{"rice":16500}`
-    expect admin.get("/foods").json_at("foods.0").contains(`"in_stock":2,"reserved":2`)
+    expect stock_of(admin) == Stock { in_stock: 2, reserved: 2 }
   })
 }
 
@@ -1373,14 +1420,18 @@ fn set_up_open(rice_packages: Int, arrived: Int = 0) -> TestClient {
   add_family(admin, "a", 4, arrived)
   picked = min(rice_packages, 4 * 400 * (30 - arrived) / 1000)
   opened = open_through(admin, day(29))
-  expect opened.status() == 201 and totals(opened) == [1, 0, picked]
+  expect opened.status() == 201
+  expect totals(opened) == Totals { parcels: 1, deferred: 0, rice: picked }
   admin
 }
 
-// The packages of the first food that are in stock, and those that are reserved.
-fn stock_of(client: TestClient) -> (Int, Int) {
+// In packages.
+data Stock { in_stock: Int, reserved: Int }
+
+// That of the first food by id.
+fn stock_of(client: TestClient) -> Stock {
   shown = client.get("/foods")
-  (shown.int_at("foods.0.in_stock"), shown.int_at("foods.0.reserved"))
+  Stock { in_stock: shown.int_at("foods.0.in_stock"), reserved: shown.int_at("foods.0.reserved") }
 }
 
 // Runs of days, as a receipt shows them.
@@ -1411,13 +1462,15 @@ test "a late family is added to the picking list, and collects like any other" {
     list = admin.get("/distributions/1/picking-list")
     expect list.int_at("parcels.0.items.0.packages") == 48
       and list.json_at("parcels.1") == added.body
-    expect list.json_at("total_packages") == `{"rice":84}` and stock_of(admin) == (100, 84)
+    expect list.json_at("total_packages") == `{"rice":84}`
+    expect stock_of(admin) == Stock { in_stock: 100, reserved: 84 }
     shown = admin.get("/distributions/1")
-    expect totals(shown) == [2, 0, 84]
+    expect totals(shown) == Totals { parcels: 2, deferred: 0, rice: 84 }
     expect shown.json_at("plan.groups") == groups and shown.int_at("plan.groups.0.households") == 1
 
     given = collect(admin, shown, ["a", "b"])["b"]
-    expect stock_of(admin) == (16, 0) and given.int_at("covered.size") == 3
+    expect stock_of(admin) == Stock { in_stock: 16, reserved: 0 }
+    expect given.int_at("covered.size") == 3
     for i in 0..3 {
       expect given.json_at("covered.{i}.dates") == dates_of([(0, 29)])
     }
@@ -1437,8 +1490,10 @@ test "late parcels go by the rations that their distribution opened with" {
       expect add_parcel(admin, 1, id).status() == 201
     }
 
-    expect amounts(hand_over(admin, 1, "b")) == [12_400, 12_400, 0, 12, 400]
-    expect amounts(hand_over(admin, 1, "c")) == [11_600, 11_600, 0, 12, -400]
+    expect line_of(hand_over(admin, 1, "b"), "rice")
+      == Line { ration: 12_400, due: 12_400, packages: 12, carried_on: 400 }
+    expect line_of(hand_over(admin, 1, "c"), "rice")
+      == Line { ration: 11_600, due: 11_600, packages: 12, carried_on: -400 }
     expect admin.get("/distributions/1/picking-list").int_at("total_packages.rice") == 72
     expect admin.get("/distributions/1/receipts/a").body == first.body
   })
@@ -1455,7 +1510,7 @@ test "a late parcel holds its people and its packages until it lapses" {
     _ = hand_over(admin, 1, "a")
     close(admin, 1)
     expect admin.get("/distributions/1/picking-list").text_at("parcels.1.status") == "lapsed"
-    expect stock_of(admin) == (52, 0)
+    expect stock_of(admin) == Stock { in_stock: 52, reserved: 0 }
     _ = adjust_stock(admin, "rice", 100)
     expect packages_of_rice(collect(admin, open_through(admin, day(59)), ["a", "b"])) == [48, 72]
   })
@@ -1499,7 +1554,8 @@ test "a late household gets the last of the rice, and the next keeps its days" {
     add_family(admin, "b", 2)
     set_priority(admin, "b", 2)
     expect add_parcel(admin, 1, "b").int_at("priority") == 2
-    expect amounts(hand_over(admin, 1, "b")) == [24_000, 12_000, 0, 12, 0]
+    expect line_of(hand_over(admin, 1, "b"), "rice")
+      == Line { ration: 24_000, due: 12_000, packages: 12, short: 12_000 }
     for id in ["b-0", "b-1"] { expect shortfalls(admin, id) == rice_short(6000) }
 
     add_family(admin, "c", 1)
@@ -1520,8 +1576,8 @@ test "someone who returns after the opening brings their carry to a late parcel"
     admin = set_up_rice(1000, 100)
     add_family(admin, "a", 4)
     add_family(admin, "b", 1, arrived: -10)
-    expect amounts(collect(admin, open_through(admin, day(-5)), ["b"])["b"])
-      == [2400, 2400, 0, 2, 400]
+    expect line_of(collect(admin, open_through(admin, day(-5)), ["b"])["b"], "rice")
+      == Line { ration: 2400, due: 2400, packages: 2, carried_on: 400 }
     depart(admin, "b-0", -5)
     _ = open_through(admin, day(29))
 
@@ -1529,7 +1585,8 @@ test "someone who returns after the opening brings their carry to a late parcel"
     expect add_parcel(admin, 2, "b").status() == 201
     given = hand_over(admin, 2, "b")
     expect given.json_at("covered.0.dates") == dates_of([(-1, 29)])
-    expect amounts(given) == [12_400, 12_400, 400, 13, -200]
+    expect line_of(given, "rice")
+      == Line { ration: 12_400, due: 12_400, carried_in: 400, packages: 13, carried_on: -200 }
   })
 }
 
@@ -1555,7 +1612,8 @@ test "a late parcel's refusals come in order and save nothing, and only a manage
     }
 
     expect conflict(add_parcel(admin, 1, "a")) == "already_has_parcel"
-    expect admin.get("/distributions/1/picking-list").body == list and stock_of(admin) == (100, 48)
+    expect admin.get("/distributions/1/picking-list").body == list
+    expect stock_of(admin) == Stock { in_stock: 100, reserved: 48 }
 
     _ = hand_over(admin, 1, "a")
     expect conflict(add_parcel(admin, 1, "a")) == "already_has_parcel"
@@ -1609,8 +1667,8 @@ test "carry that a waiting parcel took over from someone who left isn't counted 
   with_server(() => {
     admin = set_up_rice(1000, 100)
     add_family(admin, "a", 2, arrived: -10)
-    expect amounts(collect(admin, open_through(admin, day(-8)), ["a"])["a"])
-      == [2400, 2400, 0, 2, 400]
+    expect line_of(collect(admin, open_through(admin, day(-8)), ["a"])["a"], "rice")
+      == Line { ration: 2400, due: 2400, packages: 2, carried_on: 400 }
     depart(admin, "a-0", -8)
     opened = open_through(admin, day(29))
 
@@ -1618,8 +1676,10 @@ test "carry that a waiting parcel took over from someone who left isn't counted 
     if has_returned { come_back(admin, "a-0", "b", 0) } else { _ = move(admin, ["a-0"], "b") }
     expect add_parcel(admin, 2, "b").status() == 201
     _ = collect(admin, opened, order)
-    expect amounts(admin.get("/distributions/2/receipts/a")) == [14_800, 14_800, 400, 15, 200]
-    expect amounts(admin.get("/distributions/2/receipts/b")) == [12_000, 12_000, 0, 12, 0]
+    expect line_of(admin.get("/distributions/2/receipts/a"), "rice")
+      == Line { ration: 14_800, due: 14_800, carried_in: 400, packages: 15, carried_on: 200 }
+    expect line_of(admin.get("/distributions/2/receipts/b"), "rice")
+      == Line { ration: 12_000, due: 12_000, packages: 12 }
     expect admin.get("/people/a-0").text_at("covered_through") == day(-8)
   })
 }
@@ -1655,7 +1715,8 @@ test "a late household takes its group's cut though more food has come, and is t
     add_family(admin, "b", 2)
     expect add_parcel(admin, 1, "b").status() == 201
     given = collect(admin, admin.get("/distributions/1"), ["a", "b"])
-    expect amounts(given["b"]) == [24_000, 12_000, 0, 12, 0]
+    expect line_of(given["b"], "rice")
+      == Line { ration: 24_000, due: 12_000, packages: 12, short: 12_000 }
     expect short_of_rice(given) == [24_000, 12_000]
     expect packages_of_rice(collect(admin, top_up(admin, 1), ["a", "b"])) == [24, 12]
   })
@@ -1672,9 +1733,9 @@ test "a late household isn't cut deeper than its group, but a new substitute can
     expect add_parcel(admin, 1, "b").status() == 201
     expect admin.get("/distributions/1/picking-list").json_at("total_packages")
       == `{"maize":33,"rice":59}`
-    expect stock_of(admin) == (40, 33)
+    expect stock_of(admin) == Stock { in_stock: 40, reserved: 33 }
     close(admin, 1)
-    expect stock_of(admin) == (40, 0)
+    expect stock_of(admin) == Stock { in_stock: 40, reserved: 0 }
   })
 }
 
@@ -1684,14 +1745,14 @@ test "the first of a deferred group to be added sets the cut for the next" {
     for id in ["a", "b", "c"] { add_family(admin, id, 1) }
     for id in ["b", "c"] { set_priority(admin, id, 2) }
     opened = open_through(admin, day(29))
-    expect totals(opened) == [1, 2, 12]
+    expect totals(opened) == Totals { parcels: 1, deferred: 2, rice: 12 }
 
     for (id, packages) in [("b", 9), ("c", 100)] {
       _ = adjust_stock(admin, "rice", packages)
       expect add_parcel(admin, 1, id).status() == 201
     }
 
-    expect totals(admin.get("/distributions/1")) == [3, 2, 30]
+    expect totals(admin.get("/distributions/1")) == Totals { parcels: 3, deferred: 2, rice: 30 }
     expect short_of_rice(collect(admin, opened, ["a", "b", "c"])) == [0, 3000, 3000]
   })
 }
@@ -1706,7 +1767,8 @@ test "managers who add parcels at once give a household one, and promise no pack
     }))
 
     expect statuses.sorted() == [201, 409, 409]
-    expect totals(admin.get("/distributions/1")) == [2, 0, 84] and stock_of(admin) == (84, 84)
+    expect totals(admin.get("/distributions/1")) == Totals { parcels: 2, deferred: 0, rice: 84 }
+    expect stock_of(admin) == Stock { in_stock: 84, reserved: 84 }
   })
 }
 
@@ -1726,7 +1788,7 @@ test "a parcel that is added during a move, a removal and a hand-over feeds nobo
     )
 
     expect added == 201 and hand_over(admin, 1, "b").status() == 201
-    expect stock_of(admin) == if removed == 204 { (40, 0) } else { (28, 0) }
+    expect stock_of(admin) == Stock { in_stock: if removed == 204 { 40 } else { 28 }, reserved: 0 }
   })
 }
 
@@ -1739,7 +1801,8 @@ test "whatever fails, a retry of a late parcel reserves nothing twice" {
     _ = simulate(() => add_parcel(retrying, 1, "b"))
 
     expect add_parcel(retrying, 1, "b").status() == 201
-    expect totals(admin.get("/distributions/1")) == [2, 0, 84] and stock_of(admin) == (100, 84)
+    expect totals(admin.get("/distributions/1")) == Totals { parcels: 2, deferred: 0, rice: 84 }
+    expect stock_of(admin) == Stock { in_stock: 100, reserved: 84 }
   })
 }
 
@@ -1753,13 +1816,15 @@ test "priority 1 keeps the sack that rounding gives it, and priority 2 shares th
     }
 
     opened = open_through(admin, day(29))
-    expect totals(opened) == [3, 0, 2]
+    expect totals(opened) == Totals { parcels: 3, deferred: 0, rice: 2 }
     expect opened.int_at("plan.groups.1.supplies.0.supplied_grams") == 25_000
     given = collect(admin, opened, ["a", "b", "c"])
-    expect amounts(given["a"]) == [13_200, 13_200, 0, 1, -11_800]
-    expect amounts(given["b"]) == [24_000, 12_500, 0, 1, -12_500]
-    expect amounts(given["c"]) == [24_000, 12_500, 0, 0, 12_500]
-    expect short_of_rice(given) == [0, 11_500, 11_500]
+    expect line_of(given["a"], "rice")
+      == Line { ration: 13_200, due: 13_200, packages: 1, carried_on: -11_800 }
+    expect line_of(given["b"], "rice")
+      == Line { ration: 24_000, due: 12_500, packages: 1, carried_on: -12_500, short: 11_500 }
+    expect line_of(given["c"], "rice")
+      == Line { ration: 24_000, due: 12_500, packages: 0, carried_on: 12_500, short: 11_500 }
   })
 }
 
@@ -1769,7 +1834,8 @@ fn set_up_advances() -> TestClient {
   for i in 0..10 { add_family(admin, "a{i}", 1, arrived: -33) }
   given = collect(admin, open_through(admin, day(-1)))
   for i in 0..10 {
-    expect amounts(given["a{i}"]) == [13_200, 13_200, 0, 1, -11_800]
+    expect line_of(given["a{i}"], "rice")
+      == Line { ration: 13_200, due: 13_200, packages: 1, carried_on: -11_800 }
   }
 
   admin
@@ -1788,19 +1854,27 @@ test "neighbors' advances hide no shortage, so families are cut evenly and toppe
   with_server(() => {
     admin = set_up_shortage_after_advances()
     given = collect(admin, open_through(admin, day(9)))
-    expect amounts(given["b"]) == [40_000, 20_000, 0, 20, 0]
-    expect amounts(given["c"]) == [12_000, 6000, 0, 6, 0]
-    expect ["b", "c"].map(id => given[id].int_at("foods.0.short_grams")) == [20_000, 6000]
+    expect line_of(given["b"], "rice")
+      == Line { ration: 40_000, due: 20_000, packages: 20, short: 20_000 }
+    expect line_of(given["c"], "rice")
+      == Line { ration: 12_000, due: 6000, packages: 6, short: 6000 }
     for i in 0..10 {
-      expect amounts(given["a{i}"]) == [4000, 2000, -11_800, 0, -9800]
-      expect given["a{i}"].int_at("foods.0.short_grams") == 2000
+      expect line_of(given["a{i}"], "rice") == Line {
+        ration: 4000,
+        due: 2000,
+        carried_in: -11_800,
+        packages: 0,
+        carried_on: -9800,
+        short: 2000,
+      }
     }
 
     _ = adjust_stock(admin, "rice", 500)
     more = collect(admin, top_up(admin, 2))
     expect ["b", "c"].map(id => more[id].int_at("foods.0.packages")) == [20, 6]
     for i in 0..10 {
-      expect amounts(more["a{i}"]) == [2000, 2000, -9800, 0, -7800]
+      expect line_of(more["a{i}"], "rice")
+        == Line { ration: 2000, due: 2000, carried_in: -9800, packages: 0, carried_on: -7800 }
     }
   })
 }
@@ -1834,14 +1908,18 @@ test "after neighbors' advances, a substitute makes up just what is missing, or 
     opened = open_through(admin, day(9))
     expect opened.int_at("plan.groups.0.supplies.0.supplied_grams") == 46_000
     given = collect(admin, opened)["b"]
-    expect line_of(given, "rice") == [40_000, 20_000, 20, 0, short]
-    if maize > 0 { expect line_of(given, "maize") == [0, 20_000, 20, 0, 0] }
+    expect line_of(given, "rice") == Line { ration: 40_000, due: 20_000, packages: 20, short }
+    if maize > 0 {
+      expect line_of(given, "maize") == Line { ration: 0, due: 20_000, packages: 20 }
+    }
   })
 }
 
 test "neighbors' advances give priority 2 no sack that priority 1 needs" {
-  (sacks, people, through, expected, short) =
-    each((2, 9, 13, [50_400, 50_000, 0, 2, 0], 400), (1, 8, 6, [22_400, 22_400, 0, 1, -2600], 0))
+  (sacks, people, through, expected) = each(
+    (2, 9, 13, Line { ration: 50_400, due: 50_000, packages: 2, short: 400 }),
+    (1, 8, 6, Line { ration: 22_400, due: 22_400, packages: 1, carried_on: -2600 }),
+  )
 
   with_server(() => {
     admin = set_up_advances()
@@ -1852,8 +1930,8 @@ test "neighbors' advances give priority 2 no sack that priority 1 needs" {
 
     opened = open_through(admin, day(through))
     given = collect(admin, opened)
-    expect amounts(given["b"]) == expected and given["b"].int_at("foods.0.short_grams") == short
-    expect totals(opened) == [11, 1, sacks] and not given.has("c")
+    expect line_of(given["b"], "rice") == expected
+    expect totals(opened) == Totals { parcels: 11, deferred: 1, rice: sacks } and not given.has("c")
   })
 }
 
@@ -1865,7 +1943,9 @@ test "families that would each round up to the only sack get none, and the next 
     for id in ["b", "c", "d", "e"] { add_family(admin, id, 3) }
     set_priority(admin, "e", 2)
     given = collect(admin, open_through(admin, day(13)))
-    expect given.keys() == ["e"] and amounts(given["e"]) == [16_800, 16_800, 0, 1, -8200]
+    expect given.keys() == ["e"]
+    expect line_of(given["e"], "rice")
+      == Line { ration: 16_800, due: 16_800, packages: 1, carried_on: -8200 }
   })
 }
 
@@ -1873,15 +1953,6 @@ test "families that would each round up to the only sack get none, and the next 
 fn add_to_ration(client: TestClient, food: Str, daily: Int, package_grams: Int, packages: Int) {
   add_food(client, food, package_grams, packages)
   set_rations(client, [("rice", 400), (food, daily)])
-}
-
-// A receipt's ration, due, packages, carried forward and shortfall, for one of its foods.
-fn line_of(receipt: Reply, food: Str) -> List<Int> {
-  names = List.filled_by(receipt.int_at("foods.size"), i => receipt.text_at("foods.{i}.food"))
-  at = names.find(food) else panic("the receipt lists that food")
-  ["ration_grams", "due_grams", "packages", "carried_forward_grams", "short_grams"].map(
-    field => receipt.int_at("foods.{at}.{field}")
-  )
 }
 
 test "after months of oil in large cans, the last goes to priority 1, and priority 2 is topped up" {
@@ -1896,13 +1967,16 @@ test "after months of oil in large cans, the last goes to priority 1, and priori
     add_family(admin, "c", 6)
     set_priority(admin, "c", 2)
     given = collect(admin, open_through(admin, day(29)))
-    expect line_of(given["b"], "oil") == [4500, 4500, 1, -500, 0]
-    expect line_of(given["c"], "oil") == [5400, 0, 0, 0, 5400]
-    expect line_of(given["c"], "rice") == [72_000, 72_000, 72, 0, 0]
+    expect line_of(given["b"], "oil")
+      == Line { ration: 4500, due: 4500, packages: 1, carried_on: -500 }
+    expect line_of(given["c"], "oil") == Line { ration: 5400, due: 0, packages: 0, short: 5400 }
+    expect line_of(given["c"], "rice") == Line { ration: 72_000, due: 72_000, packages: 72 }
 
     _ = adjust_stock(admin, "oil", 50)
     more = collect(admin, top_up(admin, 4))
-    expect more.keys() == ["c"] and line_of(more["c"], "oil") == [5400, 5400, 1, 400, 0]
+    expect more.keys() == ["c"]
+    expect line_of(more["c"], "oil")
+      == Line { ration: 5400, due: 5400, packages: 1, carried_on: 400 }
   })
 }
 
@@ -1920,12 +1994,14 @@ test "a late family is fed though the salt has gone, and its share of that is ca
   with_server(() => {
     admin = set_up_rice(1000, 500)
     given = add_family_when_salt_is_short(admin)
-    expect line_of(given, "rice") == [36_000, 36_000, 36, 0, 0]
-    expect line_of(given, "salt") == [450, 375, 0, 375, 75]
+    expect line_of(given, "rice") == Line { ration: 36_000, due: 36_000, packages: 36 }
+    expect line_of(given, "salt")
+      == Line { ration: 450, due: 375, packages: 0, carried_on: 375, short: 75 }
 
     _ = adjust_stock(admin, "salt", 50)
     next = collect(admin, open_through(admin, day(59)))
-    expect line_of(next["b"], "salt") == [450, 450, 8, 25, 0]
+    expect line_of(next["b"], "salt")
+      == Line { ration: 450, due: 450, carried_in: 375, packages: 8, carried_on: 25 }
   })
 }
 
@@ -1936,9 +2012,10 @@ test "what a late family lacked takes no package from an earlier group" {
     set_priority(admin, "b", 2)
     _ = adjust_stock(admin, "salt", 6)
     next = collect(admin, open_through(admin, day(59)))
-    expect line_of(next["a"], "salt") == [600, 600, 6, 0, 0]
-    expect line_of(next["b"], "rice") == [36_000, 36_000, 36, 0, 0]
-    expect line_of(next["b"], "salt") == [450, 0, 0, 375, 450]
+    expect line_of(next["a"], "salt") == Line { ration: 600, due: 600, packages: 6 }
+    expect line_of(next["b"], "rice") == Line { ration: 36_000, due: 36_000, packages: 36 }
+    expect line_of(next["b"], "salt")
+      == Line { ration: 450, due: 0, carried_in: 375, packages: 0, carried_on: 375, short: 450 }
   })
 }
 
@@ -1953,14 +2030,17 @@ test "a late family is fed though its group is due oil from an advance alone" {
     add_family(admin, "b", 3)
     expect add_parcel(admin, 2, "b").status() == 201
     given = hand_over(admin, 2, "b")
-    expect line_of(given, "rice") == [36_000, 36_000, 36, 0, 0]
-    expect line_of(given, "oil") == [2700, 180, 0, 180, 2520]
+    expect line_of(given, "rice") == Line { ration: 36_000, due: 36_000, packages: 36 }
+    expect line_of(given, "oil")
+      == Line { ration: 2700, due: 180, packages: 0, carried_on: 180, short: 2520 }
   })
 }
 
 test "a late household may lack up to half of what it's due" {
-  (rice, people, arrived, expected) =
-    each((66, 3, 0, [36_000, 36_000, 18, 18_000, 0]), (60, 1, -1, [12_400, 12_400, 12, 400, 0]))
+  (rice, people, arrived, expected) = each(
+    (66, 3, 0, Line { ration: 36_000, due: 36_000, packages: 18, carried_on: 18_000 }),
+    (60, 1, -1, Line { ration: 12_400, due: 12_400, packages: 12, carried_on: 400 }),
+  )
 
   with_server(() => {
     admin = set_up_open(rice)
@@ -1994,7 +2074,7 @@ test "a late household that would lack over half is refused, and told of which f
     expect ["rice", "salt"].filter(food => refused.text_at("message").contains(food)).join(" ")
       == named
     expect_to_keep_days(admin, "b")
-    expect stock_of(admin) == (rice, 48)
+    expect stock_of(admin) == Stock { in_stock: rice, reserved: 48 }
   })
 }
 
@@ -2034,8 +2114,8 @@ test "whatever is left of its lesser foods, a late family gets its rice and lose
 
     given = collect(admin, opened)
     for (food, size) in [("oil", 900), ("rice", 1000), ("salt", 100)] {
-      [ration, _, packages, _, short] = line_of(given["b"], food) else panic("there are five")
-      expect short == (line_of(given["a"], food)[4] * people).ceil_div(4)
+      Line { ration, packages, short, .. } = line_of(given["b"], food)
+      expect short == (line_of(given["a"], food).short * people).ceil_div(4)
       carried = List.filled_by(people, i => carry_of(admin, "b-{i}", food)).sum()
       expect packages * size + carried == ration - short
       if food == "rice" { expect packages == 12 * people }
@@ -2159,14 +2239,15 @@ test "a parcel isn't handed over once everyone has left, and waits until that ch
     expect send_departure(admin, four, -2).status() == 200
     expect conflict(hand_over(admin, 1, "a")) == "all_left"
     expect admin.get("/distributions/1/picking-list").text_at("parcels.0.status") == "waiting"
-    expect stock_of(admin) == (500, 64)
+    expect stock_of(admin) == Stock { in_stock: 500, reserved: 64 }
       and not admin.get("/households/a").contains("covered_through")
 
     match sequel {
       :closing => {
         close(admin, 1)
         expect admin.get("/distributions/1/picking-list").text_at("parcels.0.status") == "lapsed"
-        expect conflict(hand_over(admin, 1, "a")) == "closed" and stock_of(admin) == (500, 0)
+        expect conflict(hand_over(admin, 1, "a")) == "closed"
+        expect stock_of(admin) == Stock { in_stock: 500, reserved: 0 }
         return
       }
       :correction => depart(admin, "a-0", 0)
@@ -2188,7 +2269,12 @@ test "a hand-over during a departure happens wholly before it, or is refused" {
     )
 
     if given.status() != 201 { expect conflict(given) == "all_left" }
-    expect stock_of(admin) == if given.status() == 201 { (436, 0) } else { (500, 64) }
+    expect stock_of(admin)
+      == if given.status() == 201 {
+        Stock { in_stock: 436, reserved: 0 }
+      } else {
+        Stock { in_stock: 500, reserved: 64 }
+      }
   })
 }
 
@@ -2280,7 +2366,8 @@ test "a late parcel can join a distribution that the previous build opened" {
     admin = log_in("next")
     add_family(admin, "b", 3, arrived: -52)
     expect add_parcel(admin, 1, "b").status() == 201
-    expect amounts(hand_over(admin, 1, "b")) == [36_000, 36_000, 0, 36, 0]
+    expect line_of(hand_over(admin, 1, "b"), "rice")
+      == Line { ration: 36_000, due: 36_000, packages: 36 }
 
     dates = `"days":30,"dates":[{"first":"2027-01-08","last":"2027-02-06"}]`
     expect admin.get("/distributions/1/receipts/a").body
