@@ -4,30 +4,24 @@ import json
 import tasks
 import server/access_test { Customer }
 import server/request_search
-import server/scenarios { Reply, TestClient, anonymous, as_user, kill, start, wait }
+import server/scenarios { anonymous, as_user, kill, Reply, start, TestClient, wait }
 import server/two_worlds
-import ./days
+import ./scenes/camps { set_up_camp, set_up_open, set_up_rice }
+import ./scenes/replies {
+  carry_of, conflict, dates_of, expect_to_keep_days, Line, line_of, packages_of_rice, rice_short,
+  short_of_rice, short_total, shortfalls, Stock, stock_of, Totals, totals,
+}
+import ./scenes/requests {
+  add_account, add_family, add_food, add_household, add_parcel, add_to_ration, adjust_stock, arrive,
+  band, close, collect, come_back, day, depart, hand_over, hire, let_maize_replace_rice, log_in,
+  move, open_through, put_rations, put_substitute, send_departure, set_priority, set_rations,
+  top_up,
+}
 
 with scenarios
 
 fn with_server(scene: fn()) {
   scenarios.run(main, settings: ["ADMIN_NAME=admin", "ADMIN_PASSWORD=admin password"], scene)
-}
-
-fn log_in(name: Str) -> TestClient {
-  as_user(name)
-    .with_login(anonymous().post("/login", "name={name}&password={name}+password", :form))
-}
-
-// Adds an account, and returns its id.
-fn add_account(admin: TestClient, name: Str, role: Str) -> Text {
-  body = json.object().put("name", name).put("password", "{name} password").put("role", role)
-  admin.post("/staff", body.finish()).text_at("id")
-}
-
-fn hire(admin: TestClient, name: Str, role: Str) -> TestClient {
-  _ = add_account(admin, name, role)
-  log_in(name)
 }
 
 test "an admin adds and removes staff, who can change their own passwords" {
@@ -169,20 +163,6 @@ test "a household is registered once, and survives a crash" {
   })
 }
 
-fn add_household(client: TestClient, id: Str, priority: Int) {
-  body = json.object().put("id", id).put("priority", priority).finish()
-  expect client.post("/households", body).status() == 201
-}
-
-data Newcomer is json.Json { id: Text, born: Text }
-
-// `people` has each one's id and date of birth.
-fn arrive(client: TestClient, household: Str, on: Str, people: [(Str, Str)]) -> Reply {
-  newcomers = people.map(((id, born)) => Newcomer { id, born })
-  body = json.object().put("household", household).put("on", on).put("people", newcomers)
-  client.post("/arrivals", body.finish())
-}
-
 test "a registrar records arrivals, births, moves, departures and returns" {
   with_server(() => {
     rita = hire(log_in("admin"), "rita", "registrar")
@@ -224,51 +204,6 @@ test "a record with one mistake saves nothing" {
   })
 }
 
-fn add_food(client: TestClient, id: Str, package_grams: Int, packages: Int) {
-  body = json.object().put("package_grams", package_grams).finish()
-  expect client.put("/foods/{id}", body).status() == 200
-  expect adjust_stock(client, id, packages).status() == 200
-}
-
-fn adjust_stock(client: TestClient, id: Str, packages: Int) -> Reply {
-  client.post("/foods/{id}/stock", json.object().put("packages", packages).finish())
-}
-
-// The `food` comes in packages of 1 kg.
-fn put_substitute(client: TestClient, food: Str, substitute: Str, grams_per_kg: Int) -> Reply {
-  substitutes: List<Substitute> = [Substitute { food: substitute, grams_per_kg }]
-  body = json.object().put("package_grams", 1000).put("substitutes", substitutes)
-  client.put("/foods/{food}", body.finish())
-}
-
-data Substitute is json.Json { food: Text, grams_per_kg: Int }
-data Band is json.Json { from_months: Int, grams: Map<Text, Int> }
-
-// `daily` has each food and its grams.
-fn band(from_months: Int, daily: [(Str, Int)]) -> Band {
-  Band { from_months, grams: Map.of(daily, ((food, grams)) => (copy food, grams)) }
-}
-
-fn put_rations(client: TestClient, from: Str, bands: List<Band>) -> Reply {
-  client.put("/rations/{from}", json.object().put("bands", bands).finish())
-}
-
-// Sets everyone's `daily` grams of each food, apart from children who have `under_five` instead.
-fn set_rations(
-  client: TestClient,
-  daily: [(Str, Int)],
-  under_five: [(Str, Int)] = [],
-  from: Int = -90,
-) {
-  bands: List<Band> = if under_five.is_empty() {
-    [band(0, daily)]
-  } else {
-    [band(0, under_five), band(60, daily)]
-  }
-
-  expect put_rations(client, day(from), bands).status() == 200
-}
-
 test "stock follows deliveries and losses, and keeps its package size" {
   with_server(() => {
     mo = hire(log_in("admin"), "mo", "manager")
@@ -303,19 +238,6 @@ test "a manager sets and removes rations, of known foods and for every age" {
     expect mo.delete("/rations/2027-04-01").status() == 404
     expect mo.get("/rations").int_at("rations.size") == 1
   })
-}
-
-// Rations start on 2027-03-01, with 200 g of rice a day below the age of five, and then 400 g. Rice
-// comes in packages of 1 kg. Ann and Bo are in h-1, and Cy is in h-2. Bo turns five on 2027-03-04.
-fn set_up_camp(rice_packages: Int) -> TestClient {
-  admin = log_in("admin")
-  add_food(admin, "rice", 1000, rice_packages)
-  set_rations(admin, [("rice", 400)], under_five: [("rice", 200)], from: 0)
-  for id in ["h-1", "h-2"] { add_household(admin, id, 1) }
-  expect arrive(admin, "h-1", "2026-01-01", [("ann", "1990-01-01"), ("bo", "2022-03-04")]).status()
-    == 201
-  expect arrive(admin, "h-2", "2027-03-02", [("cy", "1980-01-01")]).status() == 201
-  admin
 }
 
 test "a household's uncovered days are its members', and go with them when they move" {
@@ -354,10 +276,6 @@ test "a preview shows the shortage, and refuses a slip in the year" {
     expect admin.get("/distributions/preview?through=2028-03-05").text_at("error")
       == "too_far_ahead"
   })
-}
-
-fn open_through(client: TestClient, through: Str) -> Reply {
-  client.post("/distributions", json.object().put("through", through).finish())
 }
 
 test "a distribution sets its picking list's stock aside until it's closed" {
@@ -414,17 +332,6 @@ test "a loss of stock while a distribution is planned never leaves it short" {
       else => expect false
     }
   })
-}
-
-fn hand_over(client: TestClient, number: Int, household: Str) -> Reply {
-  client.post(
-    "/distributions/{number}/hand-overs",
-    json.object().put("household", household).finish(),
-  )
-}
-
-fn close(client: TestClient, number: Int) {
-  expect client.post("/distributions/{number}/close", "").status() == 200
 }
 
 test "someone who moves keeps their covered days, their uncovered days and their carry" {
@@ -557,60 +464,6 @@ test "a household that has left takes no stock, and is still owed its days if it
   })
 }
 
-// The date so many days from today.
-fn day(offset: Int) -> Text { "{days.date(days.today(Clock.now()) + offset)}" }
-
-// For the last 90 days, everyone's ration has been 400 g of rice a day.
-fn set_up_rice(package_grams: Int, packages: Int) -> TestClient {
-  admin = log_in("admin")
-  add_food(admin, "rice", package_grams, packages)
-  set_rations(admin, [("rice", 400)])
-  admin
-}
-
-// A household "a" of priority 1 gets the adults "a-0", "a-1" and so on.
-fn add_family(client: TestClient, id: Str, size: Int, arrived: Int = 0) {
-  add_household(client, id, 1)
-  adults = List.filled_by(size, i => Newcomer { id: "{id}-{i}", born: "1990-01-01" })
-  body = json.object().put("household", id).put("on", day(arrived)).put("people", adults)
-  expect client.post("/arrivals", body.finish()).status() == 201
-}
-
-// What a receipt shows of one food. All but `packages` are in grams.
-data Line {
-  ration: Int,
-  due: Int,
-  carried_in: Int = 0,
-  packages: Int,
-  carried_on: Int = 0,
-  short: Int = 0,
-}
-
-fn line_of(receipt: Reply, food: Str) -> Line {
-  foods = List.filled_by(receipt.int_at("foods.size"), i => receipt.text_at("foods.{i}.food"))
-  expect foods.is_sorted()
-  at = foods.find(food) else panic("the receipt lists that food")
-  Line {
-    ration: receipt.int_at("foods.{at}.ration_grams"),
-    due: receipt.int_at("foods.{at}.due_grams"),
-    carried_in: receipt.int_at("foods.{at}.carried_in_grams"),
-    packages: receipt.int_at("foods.{at}.packages"),
-    carried_on: receipt.int_at("foods.{at}.carried_forward_grams"),
-    short: receipt.int_at("foods.{at}.short_grams"),
-  }
-}
-
-// What a distribution's plan adds up to. `deferred` counts households, and `rice` packages.
-data Totals { parcels: Int, deferred: Int, rice: Int }
-
-fn totals(distribution: Reply) -> Totals {
-  Totals {
-    parcels: distribution.int_at("plan.parcels"),
-    deferred: distribution.int_at("plan.deferred_households"),
-    rice: distribution.int_at("plan.packages.rice"),
-  }
-}
-
 fn set_up_big_and_one(packages: Int) -> TestClient {
   admin = set_up_rice(5000, packages)
   add_family(admin, "big", 9)
@@ -676,11 +529,6 @@ test "a household that gives its only package back gets an empty parcel" {
   })
 }
 
-fn expect_to_keep_days(client: TestClient, household: Str) {
-  expect hand_over(client, 1, household).status() == 404
-  expect client.get("/households/{household}?through={day(29)}").int_at("uncovered.0.days") == 30
-}
-
 test "a group that gets no package keeps its days, though an earlier group gets some" {
   (packages, left) = each((22, 0), (23, 5000))
   with_server(() => {
@@ -718,27 +566,6 @@ test "a household with none of its foods in stock keeps its days, though its gro
       == Line { ration: 108_000, due: 20_000, packages: 4, short: 88_000 }
     expect_to_keep_days(admin, "one")
   })
-}
-
-fn send_departure(client: TestClient, people: List<Text>, last_day: Int) -> Reply {
-  body = json.object().put("people", people).put("last_day", day(last_day))
-  client.post("/departures", body.finish())
-}
-
-fn depart(client: TestClient, person: Text, last_day: Int) {
-  expect send_departure(client, [person], last_day).status() == 200
-}
-
-data MovedPerson is json.Json { id: Text, household: Text }
-data Moved is json.Json { people: List<MovedPerson> }
-
-// Returns the ids in the reply, all of whom have to be in `to`.
-fn move(client: TestClient, people: List<Text>, to: Str) -> List<Text> {
-  reply = client.post("/moves", json.object().put("people", people).put("to", to).finish())
-  expect reply.status() == 200
-  moved = json.decode<Moved>(reply.body) catch _ { panic("the reply lists people") }
-  expect moved.people.all(person => person.household == to)
-  moved.people.map(person => person.id)
 }
 
 test "a family that moves collects the days and the carry of a member who has left" {
@@ -1067,42 +894,6 @@ test "whatever fails, a receipt is kept and a retry hands nothing out twice" {
   })
 }
 
-// Hands over these households' parcels, or else every one on the picking list, and closes the
-// distribution. Returns the receipts by household, in the order of the hand-overs.
-fn collect(client: TestClient, opened: Reply, households: List<Text>? = none) -> Map<Text, Reply> {
-  number = opened.int_at("number")
-  var receipts = Map<Text, Reply>()
-  for id in (households else households_picked(client, number)) {
-    receipts[id] = hand_over(client, number, id)
-    expect receipts[id].status() == 201 and receipts[id].text_at("household") == id
-  }
-
-  close(client, number)
-  receipts
-}
-
-fn households_picked(client: TestClient, number: Int) -> List<Text> {
-  list = client.get("/distributions/{number}/picking-list")
-  List.filled_by(list.int_at("parcels.size"), i => list.text_at("parcels.{i}.household"))
-}
-
-fn shortfalls(client: TestClient, person: Str) -> Text {
-  client.get("/people/{person}").json_at("shortfalls")
-}
-
-// The shortfalls of someone who lacks only rice, from distribution 1.
-fn rice_short(grams: Int) -> Text {
-  `[{"distribution":1,"grams":{"rice":N}}]`.replace("N", "{grams}")
-}
-
-fn short_total(client: TestClient, number: Int) -> Text {
-  client.get("/distributions/{number}").json_at("short_grams")
-}
-
-fn top_up(client: TestClient, number: Int) -> Reply {
-  client.post("/distributions", json.object().put("top_up_of", number).finish())
-}
-
 test "salt covers a family's month, and the rice comes late" {
   with_server(() => {
     admin = set_up_rice(1000, 60)
@@ -1236,14 +1027,6 @@ fn set_up_half_rations() -> TestClient {
   admin
 }
 
-fn short_of_rice(receipts: Map<Text, Reply>) -> List<Int> {
-  receipts.map((_, receipt) => receipt.int_at("foods.0.short_grams"))
-}
-
-fn packages_of_rice(receipts: Map<Text, Reply>) -> List<Int> {
-  receipts.map((_, receipt) => receipt.int_at("foods.0.packages"))
-}
-
 test "two deliveries make up a cut between them, across a restart" {
   with_server(() => {
     admin = set_up_half_rations()
@@ -1319,11 +1102,6 @@ test "a top-up counts members who have left, and has empty parcels like any dist
 
     expect hand_over(admin, 2, "c").status() == 404 and shortfalls(admin, "c-0") == rice_short(6000)
   })
-}
-
-fn conflict(reply: Reply) -> Text {
-  expect reply.status() == 409
-  reply.text_at("error")
 }
 
 // Distribution 2 has to be a top-up.
@@ -1410,43 +1188,6 @@ test "whatever fails, a retry of a top-up makes up no gram twice" {
   })
 }
 
-fn add_parcel(client: TestClient, number: Int, household: Str) -> Reply {
-  client.post("/distributions/{number}/parcels", json.object().put("household", household).finish())
-}
-
-// Distribution 1 is open through day 29, with a parcel for the four people of "a".
-fn set_up_open(rice_packages: Int, arrived: Int = 0) -> TestClient {
-  admin = set_up_rice(1000, rice_packages)
-  add_family(admin, "a", 4, arrived)
-  picked = min(rice_packages, 4 * 400 * (30 - arrived) / 1000)
-  opened = open_through(admin, day(29))
-  expect opened.status() == 201
-  expect totals(opened) == Totals { parcels: 1, deferred: 0, rice: picked }
-  admin
-}
-
-// In packages.
-data Stock { in_stock: Int, reserved: Int }
-
-// That of the first food by id.
-fn stock_of(client: TestClient) -> Stock {
-  shown = client.get("/foods")
-  Stock { in_stock: shown.int_at("foods.0.in_stock"), reserved: shown.int_at("foods.0.reserved") }
-}
-
-// Runs of days, as a receipt shows them.
-fn dates_of(runs: [(Int, Int)]) -> Text {
-  shown = runs.map(
-    ((first, last)) => json.object().put("first", day(first)).put("last", day(last)).finish()
-  )
-  "[{shown.join(",")}]"
-}
-
-fn set_priority(client: TestClient, household: Str, priority: Int) {
-  body = json.object().put("priority", priority).finish()
-  expect client.patch("/households/{household}", body).status() == 200
-}
-
 test "a late family is added to the picking list, and collects like any other" {
   with_server(() => {
     admin = set_up_open(100)
@@ -1516,11 +1257,6 @@ test "a late parcel holds its people and its packages until it lapses" {
   })
 }
 
-fn let_maize_replace_rice(client: TestClient, packages: Int) {
-  add_food(client, "maize", 500, packages)
-  expect put_substitute(client, "rice", "maize", 1250).status() == 200
-}
-
 test "a late parcel has substitutes and shortfalls, and is topped up, but none joins a top-up" {
   with_server(() => {
     admin = set_up_rice(1000, 0)
@@ -1563,12 +1299,6 @@ test "a late household gets the last of the rice, and the next keeps its days" {
     expect conflict(add_parcel(admin, 1, "c")) == "nothing_to_distribute"
     expect_to_keep_days(admin, "c")
   })
-}
-
-fn come_back(client: TestClient, person: Text, household: Str, on: Int) {
-  people: List<Text> = [person]
-  body = json.object().put("people", people).put("household", household).put("on", day(on))
-  expect client.post("/returns", body.finish()).status() == 200
 }
 
 test "someone who returns after the opening brings their carry to a late parcel" {
@@ -1949,12 +1679,6 @@ test "families that would each round up to the only sack get none, and the next 
   })
 }
 
-// Everyone's ration has also had `daily` grams of a second food.
-fn add_to_ration(client: TestClient, food: Str, daily: Int, package_grams: Int, packages: Int) {
-  add_food(client, food, package_grams, packages)
-  set_rations(client, [("rice", 400), (food, daily)])
-}
-
 test "after months of oil in large cans, the last goes to priority 1, and priority 2 is topped up" {
   with_server(() => {
     admin = set_up_rice(1000, 5000)
@@ -2121,13 +1845,6 @@ test "whatever is left of its lesser foods, a late family gets its rice and lose
       if food == "rice" { expect packages == 12 * people }
     }
   })
-}
-
-data Carrier is json.Json { carry_grams: Map<Text, Int> }
-
-fn carry_of(client: TestClient, person: Str, food: Str) -> Int {
-  shown = json.decode<Carrier>(client.get("/people/{person}").body) catch _ { panic("they exist") }
-  shown.carry_grams.get(food) else 0
 }
 
 fn mixed_at(reply: Reply) -> Text {
