@@ -4,7 +4,7 @@ import json
 import tasks
 import server/access_test { Customer }
 import server/request_search
-import server/scenarios { anonymous, as_user, kill, Reply, start, TestClient, wait }
+import server/scenarios { anonymous, kill, Reply, start, TestClient, wait }
 import server/two_worlds
 import ./scenes/camps { set_up_camp, set_up_open, set_up_rice }
 import ./scenes/replies {
@@ -13,231 +13,14 @@ import ./scenes/replies {
 }
 import ./scenes/requests {
   add_account, add_family, add_food, add_household, add_parcel, add_to_ration, adjust_stock, arrive,
-  band, close, collect, come_back, day, depart, hand_over, hire, let_maize_replace_rice, log_in,
-  move, open_through, put_rations, put_substitute, send_departure, set_priority, set_rations,
-  top_up,
+  close, collect, come_back, day, depart, hand_over, hire, let_maize_replace_rice, log_in, move,
+  open_through, put_substitute, send_departure, set_priority, set_rations, top_up,
 }
 
 with scenarios
 
-fn with_server(scene: fn()) {
+pub fn with_server(scene: fn()) {
   scenarios.run(main, settings: ["ADMIN_NAME=admin", "ADMIN_PASSWORD=admin password"], scene)
-}
-
-test "an admin adds and removes staff, who can change their own passwords" {
-  with_server(() => {
-    admin = log_in("admin")
-    id = add_account(admin, "rita", "registrar")
-    first_session = log_in("rita")
-    expect admin.get("/staff").int_at("staff.size") == 2
-
-    change = `{"old_password":"rita password","new_password":"known only to rita"}`
-    rita = as_user("rita").with_login(first_session.post("/password", change))
-    expect first_session.post("/households", `{"id":"h-1","priority":1}`).status() == 401
-    expect rita.post("/households", `{"id":"h-1","priority":1}`).status() == 201
-
-    expect admin.delete("/staff/{id}").status() == 204
-    expect rita.post("/households", `{"id":"h-2","priority":1}`).status() == 401
-  })
-}
-
-fn can_log_in(name: Str) -> Bool {
-  anonymous().post("/login", "name={name}&password={name}+password", :form).status() == 200
-}
-
-data Account is json.Json { id: Text, name: Text }
-data Accounts is json.Json { staff: List<Account> }
-
-fn staff(admin: TestClient) -> List<Account> {
-  (json.decode<Accounts>(admin.get("/staff").body) catch _ {
-    panic("an admin may list the staff")
-  }).staff
-}
-
-test "an admin removes the one made at startup for good, but nobody removes themselves" {
-  with_server(() => {
-    first = log_in("admin")
-    (second, manager) = (hire(first, "second", "admin"), hire(first, "manager", "manager"))
-    ids = staff(first).map(account => account.id)
-    for id in ids[..2] { expect manager.delete("/staff/{id}").status() == 403 }
-    own = second.delete("/staff/{ids[1]}")
-    expect own.status() == 409 and own.text_at("error") == "own_account"
-    expect second.delete("/staff/{ids[0]}").status() == 204
-    expect second.delete("/staff/{ids[0]}").status() == 404
-    expect first.get("/staff").status() == 401 and not can_log_in("admin")
-
-    kill()
-    start([])
-    expect first.get("/staff").status() == 401 and not can_log_in("admin")
-    expect staff(second).map(account => account.name) == ["second", "manager"]
-  })
-}
-
-test "of the only two admins who remove each other at once, one is left" {
-  with_server(() => {
-    first = log_in("admin")
-    admins = [first, hire(first, "second", "admin")]
-    accounts = staff(first)
-    statuses = simulate(
-      only: [],
-      () => tasks.map_index(2, i => admins[i].delete("/staff/{accounts[1 - i].id}").status()),
-    )
-
-    expect statuses.count(status => status == 204) == 1
-    left = accounts[statuses.find(204) else panic("one succeeded")]
-    expect staff(log_in(left.name)) == [left]
-  })
-}
-
-type Colleague = Int where 0 <= it <= 3
-data Removal { by: Colleague, of: Colleague }
-
-// Colleague 0 is the admin made at startup, and the others have these roles.
-fn hire_colleagues(roles: [Role]) -> List<TestClient> {
-  first = log_in("admin")
-  [first] + List.filled_by(roles.size, i => hire(first, "colleague{i}", roles[i].name))
-}
-
-test "an admin can remove anyone else, who then has no way in" (
-  roles: [Role; 3],
-  removals: [Removal; 4],
-) {
-  set_time_limit(120s)
-  with_server(() => {
-    clients = hire_colleagues(roles)
-    accounts = staff(clients[0])
-    var removed = Set<Int>()
-    for removal in removals {
-      expected = if removed.has(removal.by) {
-        401
-      } else if removal.by > 0 and roles[removal.by - 1] != :admin {
-        403
-      } else if removal.by == removal.of {
-        409
-      } else if removed.has(removal.of) {
-        404
-      } else {
-        204
-      }
-
-      expect clients[removal.by].delete("/staff/{accounts[removal.of].id}").status() == expected
-      if expected == 204 { removed.add(removal.of) }
-    }
-
-    start([])
-    for i, account in accounts {
-      expect clients[i].get("/foods").status() == if removed.has(i) { 401 } else { 200 }
-      expect can_log_in(account.name) == not removed.has(i)
-    }
-  })
-}
-
-test "whoever removes whom at the same time, an admin can still sign in" (removals: [Removal; 4]) {
-  set_time_limit(120s)
-  with_server(() => {
-    admins = hire_colleagues([:admin, :admin, :admin])
-    accounts = staff(admins[0])
-    statuses = simulate(only: [], () => tasks.map_index(4, i => {
-      admins[removals[i].by].delete("/staff/{accounts[removals[i].of].id}").status()
-    }))
-
-    removed = [0, 1, 2, 3].filter(i => statuses[i] == 204).map(i => accounts[removals[i].of])
-    expect removed.is_empty() == removals.all(removal => removal.by == removal.of)
-    left = accounts.filter(account => not removed.has(account))
-    expect not left.is_empty()
-    for account in left { expect staff(log_in(account.name)) == left }
-  })
-}
-
-test "a household is registered once, and survives a crash" {
-  with_server(() => {
-    admin = log_in("admin")
-    household = `{"id":"h-1","priority":1}`
-    expect anonymous().post("/households", household).status() == 401
-    expect admin.post("/households", `{"id":"H 1","priority":1}`).status() == 400
-    expect admin.post("/households", household).status() == 201
-
-    kill()
-    start([])
-    expect admin.post("/households", household).text_at("error") == "id_taken"
-  })
-}
-
-test "a registrar records arrivals, births, moves, departures and returns" {
-  with_server(() => {
-    rita = hire(log_in("admin"), "rita", "registrar")
-    for id in ["h-1", "h-2"] { add_household(rita, id, 1) }
-    expect arrive(rita, "h-1", "2027-02-01", [("ann", "1990-01-01")]).status() == 201
-    expect rita.post("/births", `{"id":"bo","household":"h-1","born":"2027-02-10"}`).status() == 201
-    expect rita.post("/moves", `{"people":["ann","bo"],"to":"h-2"}`).status() == 200
-    expect rita.post("/departures", `{"people":["bo"],"last_day":"2027-02-15"}`).status() == 200
-    back = `{"people":["bo"],"household":"h-1","on":"2027-02-20"}`
-    expect rita.post("/returns", back.replace("02-20", "03-03")).text_at("error") == "in_the_future"
-    expect rita.post("/returns", back).status() == 200
-
-    bo = rita.get("/people/bo")
-    expect bo.text_at("household") == "h-1"
-    expect bo.json_at("stays")
-      == `[{"arrived":"2027-02-10","last_day":"2027-02-15"},{"arrived":"2027-02-20"}]`
-    expect bo.json_at("moves")
-      == `[{"on":"2027-03-01","from":"h-1"},{"on":"2027-03-01","from":"h-2"}]`
-  })
-}
-
-test "a record with one mistake saves nothing" {
-  with_server(() => {
-    admin = log_in("admin")
-    for id in ["h-1", "h-2"] { add_household(admin, id, 1) }
-    ann = ("ann", "1990-01-01")
-    bo = ("bo", "2027-02-02")
-    expect arrive(admin, "h-1", "2027-02-01", [ann, bo]).text_at("error") == "before_birth"
-    expect arrive(admin, "h-1", "2027-02-01", [ann, ann]).text_at("error") == "id_taken"
-    expect arrive(admin, "h-9", "2027-02-01", [ann]).text_at("error") == "no_such_household"
-    expect arrive(admin, "h-1", "2027-03-03", [ann]).text_at("error") == "in_the_future"
-    expect admin.get("/people/ann").status() == 404
-
-    expect arrive(admin, "h-1", "2027-03-02", [ann]).status() == 201
-    expect arrive(admin, "h-2", "2027-03-02", [ann]).text_at("error") == "id_taken"
-    refused = admin.post("/moves", `{"people":["ann","bo"],"to":"h-2"}`)
-    expect refused.text_at("error") == "no_such_person" and refused.text_at("field") == "people[1]"
-    expect admin.get("/people/ann").text_at("household") == "h-1"
-  })
-}
-
-test "stock follows deliveries and losses, and keeps its package size" {
-  with_server(() => {
-    mo = hire(log_in("admin"), "mo", "manager")
-    add_food(mo, "rice", 1000, 5)
-    for _ in 0..2 {
-      expect adjust_stock(mo.with_header("idempotency-key", "k"), "rice", 3).int_at("in_stock") == 8
-    }
-
-    expect adjust_stock(mo, "rice", -9).text_at("error") == "not_enough_stock"
-    expect adjust_stock(mo, "rice", 1_000_000_000).text_at("error") == "too_much_stock"
-    expect adjust_stock(mo, "oil", 1).status() == 404
-    expect mo.put("/foods/rice", `{"package_grams":500}`).text_at("error") == "still_in_stock"
-    expect adjust_stock(mo, "rice", -8).int_at("in_stock") == 0
-    expect mo.put("/foods/rice", `{"package_grams":500}`).status() == 200
-    expect mo.get("/foods").int_at("foods.0.package_grams") == 500
-  })
-}
-
-test "a manager sets and removes rations, of known foods and for every age" {
-  with_server(() => {
-    mo = hire(log_in("admin"), "mo", "manager")
-    rice = [("rice", 400)]
-    expect put_rations(mo, "2027-03-01", [band(0, rice)]).text_at("error") == "no_such_food"
-    add_food(mo, "rice", 1000, 0)
-    expect put_rations(mo, "2027-03-01", [band(6, rice)]).status() == 400
-    for from in ["2027-04-01", "2027-03-01"] {
-      expect put_rations(mo, from, [band(0, rice)]).status() == 200
-    }
-
-    expect mo.get("/rations").text_at("rations.0.from") == "2027-03-01"
-    expect mo.delete("/rations/2027-04-01").status() == 204
-    expect mo.delete("/rations/2027-04-01").status() == 404
-    expect mo.get("/rations").int_at("rations.size") == 1
-  })
 }
 
 test "a household's uncovered days are its members', and go with them when they move" {
@@ -254,15 +37,6 @@ test "a household's uncovered days are its members', and go with them when they 
     expect reunited.json_at("uncovered.0")
       == `{"person":"bo","days":5,"dates":[{"first":"2027-03-01","last":"2027-03-05"}]}`
     expect reunited.text_at("uncovered.1.dates.0.first") == "2027-03-02"
-  })
-}
-
-test "households are listed a page at a time, with their latest priority" {
-  with_server(() => {
-    admin = set_up_camp(0)
-    expect admin.patch("/households/h-2", `{"priority":3}`).status() == 200
-    next = admin.get("/households?limit=1").text_at("next")
-    expect admin.get("/households?from={next}").body == `{"households":[{"id":"h-2","priority":3}]}`
   })
 }
 
@@ -765,82 +539,6 @@ test "each picking list shows its own hand-overs, and receipts say who made them
     receipts = admin.get("/households/h-2/receipts")
     expect receipts.int_at("receipts.size") == 2 and receipts.int_at("receipts.0.distribution") == 2
     expect receipts.text_at("receipts.0.handed_over_by") == id
-  })
-}
-
-test "a manager's substitute goes into the parcels" {
-  with_server(() => {
-    admin = set_up_camp(0)
-    for unknown in ["maize", "rice"] {
-      expect put_substitute(admin, "rice", unknown, 1250).text_at("error") == "no_such_food"
-    }
-
-    let_maize_replace_rice(admin, 20)
-
-    expect open_through(admin, "2027-03-05").text_at("plan.groups.0.supplies.1.in_place_of")
-      == "rice"
-    expect admin.get("/distributions/1/picking-list").json_at("parcels.1.items")
-      == `[{"food":"maize","package_grams":500,"packages":4}]`
-  })
-}
-
-test "a corrected date of birth changes the ration" {
-  with_server(() => {
-    admin = set_up_camp(0)
-    expect admin.patch("/people/bo", `{"born":"2026-01-02"}`).text_at("error") == "before_birth"
-    expect admin.patch("/people/bo", `{"born":"2021-03-04"}`).status() == 200
-    expect admin.get("/households/h-1").int_at("ration_grams.rice") == 800
-  })
-}
-
-test "a corrected date of birth doesn't move a newborn's first day" {
-  with_server(() => {
-    admin = set_up_camp(0)
-    _ = admin.post("/births", `{"id":"di","household":"h-1","born":"2027-02-20"}`)
-    expect admin.patch("/people/di", `{"born":"2027-02-21"}`).text_at("error") == "before_birth"
-    earlier = admin.patch("/people/di", `{"born":"2027-02-10"}`)
-    expect earlier.text_at("stays.0.arrived") == "2027-02-20"
-  })
-}
-
-test "only someone who is in no parcel can be removed" {
-  with_server(() => {
-    admin = set_up_camp(20)
-    _ = open_through(admin, "2027-03-05")
-    _ = move(admin, ["cy"], "h-1")
-    expect admin.delete("/people/cy").text_at("error") == "in_a_parcel"
-    _ = hand_over(admin, 1, "h-1")
-    close(admin, 1)
-    expect admin.delete("/people/ann").text_at("error") == "in_a_parcel"
-    expect admin.delete("/people/cy").status() == 204
-    expect admin.get("/households/h-1").int_at("members.size") == 2
-  })
-}
-
-test "someone who is removed while a distribution is planned is in none of its parcels" {
-  with_server(() => {
-    admin = set_up_camp(20)
-    (opened, removed) = simulate(
-      only: [],
-      () => tasks.all(() => open_through(admin, "2027-03-05"), () => admin.delete("/people/bo")),
-    )
-
-    if opened.status() != 201 {
-      expect opened.text_at("error") == "try_again"
-      _ = open_through(admin, "2027-03-05")
-    }
-
-    expect hand_over(admin, 1, "h-1").int_at("covered.size")
-      == if removed.status() == 204 { 1 } else { 2 }
-  })
-}
-
-test "rations can't be backdated once food is being handed out" {
-  with_server(() => {
-    admin = set_up_camp(20)
-    _ = open_through(admin, "2027-03-05")
-    expect put_rations(admin, "2027-02-01", [band(0, [])]).status() == 409
-    expect admin.delete("/rations/2027-03-01").status() == 409
   })
 }
 
