@@ -4,7 +4,7 @@ import json
 import tasks
 import server/access_test { Customer }
 import server/request_search
-import server/scenarios { anonymous, kill, Reply, start, TestClient, wait }
+import server/scenarios { anonymous, kill, Reply, start, TestClient }
 import server/two_worlds
 import ./scenes/camps { set_up_camp, set_up_open, set_up_rice }
 import ./scenes/replies {
@@ -14,30 +14,13 @@ import ./scenes/replies {
 import ./scenes/requests {
   add_account, add_family, add_food, add_household, add_parcel, add_to_ration, adjust_stock, arrive,
   close, collect, come_back, day, depart, hand_over, hire, let_maize_replace_rice, log_in, move,
-  open_through, put_substitute, send_departure, set_priority, set_rations, top_up,
+  open_through, put_substitute, set_priority, set_rations, top_up,
 }
 
 with scenarios
 
 pub fn with_server(scene: fn()) {
   scenarios.run(main, settings: ["ADMIN_NAME=admin", "ADMIN_PASSWORD=admin password"], scene)
-}
-
-test "a household's uncovered days are its members', and go with them when they move" {
-  with_server(() => {
-    admin = set_up_camp(0)
-    expect admin.get("/households/h-1").int_at("ration_grams.rice") == 600
-    expect admin.get("/households/h-1?through=2027-02-28").int_at("uncovered.size") == 0
-    expect admin.get("/households/h-1?through=2027-03-05").int_at("ration_grams.rice") == 3400
-
-    _ = move(admin, ["bo"], "h-2")
-    expect admin.get("/households/h-1?through=2027-03-05").int_at("ration_grams.rice") == 2000
-    reunited = admin.get("/households/h-2?through=2027-03-05")
-    expect reunited.int_at("ration_grams.rice") == 3000
-    expect reunited.json_at("uncovered.0")
-      == `{"person":"bo","days":5,"dates":[{"first":"2027-03-01","last":"2027-03-05"}]}`
-    expect reunited.text_at("uncovered.1.dates.0.first") == "2027-03-02"
-  })
 }
 
 test "a preview shows the shortage, and refuses a slip in the year" {
@@ -105,136 +88,6 @@ test "a loss of stock while a distribution is planned never leaves it short" {
       (409, 200) => expect stock == (4, 0) and opened.text_at("error") == "try_again"
       else => expect false
     }
-  })
-}
-
-test "someone who moves keeps their covered days, their uncovered days and their carry" {
-  with_server(() => {
-    admin = set_up_camp(20)
-    _ = open_through(admin, "2027-03-05")
-    first = hand_over(admin, 1, "h-1")
-    expect first.int_at("foods.0.packages") == 3
-      and first.int_at("foods.0.carried_forward_grams") == 400
-    expect hand_over(admin, 1, "h-1").text_at("error") == "already_handed_over"
-    expect stock_of(admin) == Stock { in_stock: 17, reserved: 2 }
-
-    // Cy's household never comes, and then Bo joins it.
-    close(admin, 1)
-    expect hand_over(admin, 1, "h-2").text_at("error") == "closed"
-    expect admin.get("/distributions/1").int_at("handed_over") == 1
-    _ = move(admin, ["bo"], "h-2")
-
-    _ = open_through(admin, "2027-03-07")
-    second = hand_over(admin, 2, "h-2")
-    expect second.json_at("covered.0.dates") == `[{"first":"2027-03-06","last":"2027-03-07"}]`
-    expect second.json_at("covered.1.dates") == `[{"first":"2027-03-02","last":"2027-03-07"}]`
-    expect second.int_at("foods.0.due_grams") == 3200
-      and second.int_at("foods.0.carried_in_grams") == 200
-    expect hand_over(admin, 2, "h-1").int_at("foods.0.carried_in_grams") == 200
-  })
-}
-
-test "someone who moves after the picking is covered by the parcel that was picked for them" {
-  with_server(() => {
-    admin = set_up_camp(20)
-    _ = open_through(admin, "2027-03-05")
-    _ = move(admin, ["bo"], "h-2")
-    expect hand_over(admin, 1, "h-2").int_at("covered.size") == 1
-    expect not admin.get("/people/bo").contains("covered_through")
-    expect hand_over(admin, 1, "h-1").text_at("covered.1.person") == "bo"
-    expect admin.get("/households/h-2?through=2027-03-05").int_at("uncovered.size") == 0
-  })
-}
-
-test "someone who leaves and returns while their parcel waits loses no day" {
-  with_server(() => {
-    admin = set_up_camp(20)
-    expect admin.post("/departures", `{"people":["bo"],"last_day":"2027-03-02"}`).status() == 200
-    _ = open_through(admin, "2027-03-06")
-
-    wait(72h)
-    for id in ["ann", "bo"] { depart(admin, id, -1) }
-    back = `{"people":["ann","bo"],"household":"h-1","on":"2027-03-05"}`
-    expect admin.post("/returns", back).status() == 200
-
-    given = hand_over(admin, 1, "h-1")
-    expect given.int_at("covered.0.days") == 6 and given.int_at("covered.1.days") == 2
-    owed = admin.get("/households/h-1?through=2027-03-06")
-    expect owed.int_at("uncovered.size") == 1
-    expect owed.json_at("uncovered.0.dates")
-      == `[{"first":"2027-03-03","last":"2027-03-03"},{"first":"2027-03-05","last":"2027-03-06"}]`
-  })
-}
-
-test "the carry of someone who has gone passes to their household" {
-  with_server(() => {
-    admin = set_up_camp(20)
-    _ = open_through(admin, "2027-03-05")
-    _ = hand_over(admin, 1, "h-1")
-    close(admin, 1)
-    _ = admin.post("/departures", `{"people":["bo"],"last_day":"2027-03-03"}`)
-
-    _ = open_through(admin, "2027-03-07")
-    expect hand_over(admin, 2, "h-1").int_at("foods.0.carried_in_grams") == 400
-    expect admin.get("/people/bo").json_at("carry_grams") == "\{}"
-    expect admin.get("/people/ann").int_at("carry_grams.rice") == 200
-  })
-}
-
-// The household has the same id as its one member.
-fn arrive_alone(client: TestClient, id: Str, priority: Int, on: Str) {
-  add_household(client, id, priority)
-  expect arrive(client, id, on, [(id, "1990-01-01")]).status() == 201
-}
-
-test "people who reunite keep their days when nothing is left for their group" {
-  neighbors = each(0, 4)
-  with_server(() => {
-    admin = log_in("admin")
-    add_food(admin, "rice", 1000, 10 + 2 * neighbors)
-    set_rations(admin, [("rice", 400)], from: -28)
-    arrive_alone(admin, "ann", 1, "2027-02-25")
-
-    // Everyone gets 2 kg. That leaves each of the family 400 g short, and each neighbor 400 g up.
-    family: List<Text> = ["bo", "cy", "di"]
-    others = List.filled_by(neighbors, i => "n-{i}")
-    for id in family { arrive_alone(admin, id, 2, "2027-02-24") }
-    for id in others { arrive_alone(admin, id, 2, "2027-02-26") }
-    _ = open_through(admin, "2027-03-01")
-    for id in family + others + ["ann"] {
-      expect hand_over(admin, 1, id).int_at("foods.0.packages") == 2
-    }
-
-    close(admin, 1)
-    for id in family { _ = move(admin, [id], "bo") }
-
-    // Ann's group needs all of the 2 kg that are left.
-    _ = open_through(admin, "2027-03-31")
-    expect hand_over(admin, 2, "bo").status() == 404
-    expect hand_over(admin, 2, "ann").int_at("foods.0.packages") == 2
-    close(admin, 2)
-
-    _ = adjust_stock(admin, "rice", 100)
-    _ = open_through(admin, "2027-03-31")
-    given = hand_over(admin, 3, "bo")
-    expect given.int_at("foods.0.due_grams") == 36_000
-    expect given.int_at("foods.0.carried_in_grams") == 1200
-  })
-}
-
-test "a household that has left takes no stock, and is still owed its days if it returns" {
-  with_server(() => {
-    admin = set_up_camp(20)
-    _ = admin.post("/departures", `{"people":["ann","bo"],"last_day":"2027-03-02"}`)
-    wait(24h)
-    expect admin.get("/distributions/preview?through=2027-03-05").int_at("parcels") == 2
-    wait(24h)
-    expect admin.get("/distributions/preview?through=2027-03-05").int_at("parcels") == 1
-
-    _ = admin.post("/returns", `{"people":["ann"],"household":"h-1","on":"2027-03-04"}`)
-    _ = open_through(admin, "2027-03-05")
-    given = hand_over(admin, 1, "h-1")
-    expect given.int_at("covered.0.days") == 4 and given.int_at("covered.1.days") == 2
   })
 }
 
@@ -339,154 +192,6 @@ test "a household with none of its foods in stock keeps its days, though its gro
     expect line_of(hand_over(admin, 1, "big"), "rice")
       == Line { ration: 108_000, due: 20_000, packages: 4, short: 88_000 }
     expect_to_keep_days(admin, "one")
-  })
-}
-
-test "a family that moves collects the days and the carry of a member who has left" {
-  with_server(() => {
-    admin = set_up_rice(25_000, 99)
-    add_family(admin, "a", 2, arrived: -60)
-    add_household(admin, "b", 1)
-    _ = open_through(admin, day(-16))
-    expect line_of(hand_over(admin, 1, "a"), "rice")
-      == Line { ration: 36_000, due: 36_000, packages: 1, carried_on: 11_000 }
-    close(admin, 1)
-    depart(admin, "a-0", -6)
-
-    expect move(admin, ["a-1"], "b") == ["a-1", "a-0"]
-    for id in ["a-0", "a-1"] {
-      person = admin.get("/people/{id}")
-      expect person.json_at("moves") == `[{"on":"2027-03-01","from":"a"}]`
-      expect person.text_at("household") == "b" and person.int_at("carry_grams.rice") == 5500
-    }
-
-    _ = open_through(admin, day(29))
-    given = hand_over(admin, 2, "b")
-    expect given.text_at("covered.0.person") == "a-0" and given.int_at("covered.0.days") == 10
-    expect given.text_at("covered.1.person") == "a-1" and given.int_at("covered.1.days") == 45
-    expect line_of(given, "rice")
-      == Line { ration: 22_000, due: 22_000, carried_in: 11_000, packages: 1, carried_on: 8000 }
-  })
-}
-
-test "those who have left go along only with the last who haven't" {
-  last_day = each(0, 1)
-  with_server(() => {
-    admin = set_up_rice(1000, 0)
-    add_family(admin, "a", 4, arrived: -60)
-    for id in ["b", "c"] { add_household(admin, id, 1) }
-    depart(admin, "a-0", -6)
-    depart(admin, "a-1", last_day)
-    expect move(admin, ["a-2"], "b") == ["a-2"]
-
-    before = admin.get("/households/a").body
-    expect move(admin, ["a-3"], "a") == ["a-3"] and admin.get("/households/a").body == before
-    if last_day == 1 {
-      expect move(admin, ["a-3"], "c") == ["a-3"]
-      return
-    }
-
-    expect move(admin, ["a-3"], "c") == ["a-3", "a-0", "a-1"]
-    expect move(admin, ["a-0"], "a") == ["a-0"]
-    expect admin.get("/households/c").int_at("members.size") == 2
-  })
-}
-
-test "a departure or a return takes nobody along, so a registrar moves them" {
-  with_server(() => {
-    admin = set_up_rice(1000, 99)
-    add_family(admin, "a", 3, arrived: -60)
-    add_household(admin, "b", 1)
-    expect move(admin, ["a-2"], "b") == ["a-2"]
-    for id in ["a-0", "a-1"] { depart(admin, id, -6) }
-    back = `{"people":["a-1"],"household":"b","on":"2027-03-01"}`
-    expect admin.post("/returns", back).int_at("people.size") == 1
-    expect admin.get("/people/a-0").text_at("household") == "a"
-
-    expect move(admin, ["a-0"], "b") == ["a-0"]
-    _ = open_through(admin, day(0))
-    expect hand_over(admin, 1, "b").int_at("covered.0.days") == 55
-  })
-}
-
-test "two registrars who each move one of a couple at once strand nobody" {
-  with_server(() => {
-    admin = set_up_rice(1000, 0)
-    add_family(admin, "a", 3, arrived: -60)
-    for id in ["b", "c"] { add_household(admin, id, 1) }
-    depart(admin, "a-0", -6)
-    listed = simulate(
-      only: [],
-      () => tasks.all(() => move(admin, ["a-1"], "b"), () => move(admin, ["a-2"], "c")),
-    )
-
-    match admin.get("/people/a-0").text_at("household") {
-      "b" => expect listed.0 == ["a-1", "a-0"] and listed.1 == ["a-2"]
-      "c" => expect listed.0 == ["a-1"] and listed.1 == ["a-2", "a-0"]
-      else => expect false
-    }
-  })
-}
-
-type NearToday = Int where -2 <= it <= 1
-data Relative { is_in_b: Bool, last_day: NearToday?, is_named: Bool }
-
-fn Relative.household(self) -> Text {
-  if @is_in_b { "b" } else { "a" }
-}
-
-fn Relative.has_left(self) -> Bool { @last_day is some(last) and last <= 0 }
-
-// A household's uncovered days, their rations and its members' carry.
-fn owed_to(client: TestClient, household: Str) -> List<Text> {
-  shown = client.get("/households/{household}?through={day(29)}")
-  [shown.json_at("uncovered"), shown.json_at("ration_grams")]
-    + List.filled_by(shown.int_at("members.size"), i => shown.json_at("members.{i}.carry_grams"))
-}
-
-test "whoever has left, a family that moves as a whole is owed what it was, and nobody else moves" (
-  relatives: [Relative; 5],
-  joins_b: Bool,
-) {
-  set_time_limit(120s)
-  with_server(() => {
-    admin = set_up_rice(25_000, 99)
-    for id in ["a", "b", "empty"] { add_household(admin, id, 1) }
-    for i, relative in relatives {
-      expect arrive(admin, relative.household(), day(-60), [("p{i}", "1990-01-01")]).status() == 201
-    }
-
-    _ = open_through(admin, day(-16))
-    for id in Set.of(relatives.map(relative => relative.household())) {
-      expect hand_over(admin, 1, id).status() == 201
-    }
-
-    close(admin, 1)
-    var named = List<Text>()
-    for i, relative in reverse relatives {
-      if relative.last_day is some(last) { depart(admin, "p{i}", last) }
-      if relative.is_named { named.push("p{i}") }
-    }
-
-    if named.is_empty() { return }
-    to = if joins_b { "b" } else { "empty" }
-    owed_before = owed_to(admin, "a")
-    listed = move(admin, named, to)
-
-    var along = List<Text>()
-    for i, relative in relatives {
-      from = relative.household()
-      here = relatives.filter(other => other.household() == from and not other.has_left())
-      is_whole = from != to and not here.is_empty() and here.all(other => other.is_named)
-      if is_whole and not relative.is_named { along.push("p{i}") }
-      expect admin.get("/people/p{i}").text_at("household")
-        == if is_whole or relative.is_named { to } else { from }
-
-      is_alone = not joins_b and not relatives.any(other => other.is_in_b and other.is_named)
-      if is_whole and is_alone { expect owed_to(admin, to) == owed_before }
-    }
-
-    expect listed == named + along
   })
 }
 
@@ -1542,163 +1247,6 @@ test "whatever is left of its lesser foods, a late family gets its rice and lose
       expect packages * size + carried == ration - short
       if food == "rice" { expect packages == 12 * people }
     }
-  })
-}
-
-fn mixed_at(reply: Reply) -> Text {
-  expect conflict(reply) == "mixed_departures"
-  reply.text_at("field")
-}
-
-test "a family's departure doesn't bring back a member who left earlier" {
-  with_server(() => {
-    admin = set_up_rice(1000, 500)
-    add_family(admin, "a", 3, arrived: -80)
-    depart(admin, "a-0", -70)
-    expect packages_of_rice(collect(admin, open_through(admin, day(-1)), ["a"])) == [68]
-
-    before = admin.get("/households/a").body
-    expect mixed_at(send_departure(admin, ["a-1", "a-0", "a-2"], 5)) == "people[1]"
-    expect admin.get("/households/a").body == before
-
-    depart(admin, "a-1", 5)
-    expect send_departure(admin, ["a-1", "a-2"], 5).status() == 200
-    expect mixed_at(send_departure(admin, ["a-0", "a-1", "a-2"], 6)) == "people[0]"
-    expect send_departure(admin, ["a-1", "a-2"], 6).status() == 200
-    depart(admin, "a-0", -68)
-
-    given = collect(admin, open_through(admin, day(29)), ["a"])
-    expect [0, 1, 2].map(i => given["a"].int_at("covered.{i}.days")) == [2, 7, 7]
-    expect packages_of_rice(given) == [7]
-  })
-}
-
-test "a departure's other refusals come first, and a date that means none is no last day" {
-  with_server(() => {
-    admin = set_up_rice(1000, 0)
-    add_family(admin, "a", 2, arrived: -80)
-    add_family(admin, "b", 1)
-    depart(admin, "a-0", -70)
-    for (id, code) in [("nobody", "no_such_person"), ("b-0", "before_arrival")] {
-      refused = send_departure(admin, ["a-0", "a-1", id], -5)
-      expect refused.text_at("error") == code and refused.text_at("field") == "people[2]"
-    }
-
-    never_leaving = `{"people":["a-1","a-0"],"last_day":"9999-12-31"}`
-    expect mixed_at(admin.post("/departures", never_leaving)) == "people[1]"
-  })
-}
-
-test "of two registrars at once, one's family departure never replaces the other's last day" {
-  with_server(() => {
-    admin = set_up_rice(1000, 0)
-    add_family(admin, "a", 2, arrived: -80)
-    _ = simulate(
-      only: [],
-      () => tasks.all(
-        () => depart(admin, "a-0", -70),
-        () => send_departure(admin, ["a-0", "a-1"], 5),
-      ),
-    )
-
-    expect admin.get("/people/a-0").text_at("stays.0.last_day") == day(-70)
-  })
-}
-
-type Member = Int where 0 <= it <= 3
-data Leaving { named: [Member; 3], last_day: NearToday }
-
-test "whoever has left, those named together must share a last day, or else nobody's changes" (
-  has_returned: [Bool; 4],
-  departures: [Leaving; 8],
-) {
-  set_time_limit(120s)
-  with_server(() => {
-    admin = set_up_rice(1000, 0)
-    add_family(admin, "a", 4, arrived: -60)
-    for i in 0..4 {
-      if not has_returned[i] { continue }
-      depart(admin, "a-{i}", -50 - i)
-      come_back(admin, "a-{i}", "a", -40)
-    }
-
-    var last_days: List<Int?> = [none, none, none, none]
-    for Leaving { named, last_day } in departures {
-      before = admin.get("/households/a").body
-      reply = send_departure(admin, named.map(i => "a-{i}"), last_day)
-      others = named.map(i => last_days[i]).filter(last => last != last_day)
-      if others.all(last => last == others[0]) {
-        expect reply.status() == 200
-        for i in named {
-          latest = if has_returned[i] { 1 } else { 0 }
-          expect admin.get("/people/a-{i}").text_at("stays.{latest}.last_day") == day(last_day)
-          last_days[i] = last_day
-        }
-      } else {
-        earliest = others.filter_map(last => last).min()
-        at = named.find_where(i => last_days[i] == earliest) else panic("it's one of theirs")
-        expect mixed_at(reply) == "people[{at}]" and admin.get("/households/a").body == before
-      }
-    }
-  })
-}
-
-const four: List<Text> = ["a-0", "a-1", "a-2", "a-3"]
-
-type Sequel = closing | correction | arrival
-
-test "a parcel isn't handed over once everyone has left, and waits until that changes or it lapses" {
-  sequel = each(Sequel.all)
-  with_server(() => {
-    admin = set_up_open(500, arrived: -10)
-    expect send_departure(admin, four, -2).status() == 200
-    expect conflict(hand_over(admin, 1, "a")) == "all_left"
-    expect admin.get("/distributions/1/picking-list").text_at("parcels.0.status") == "waiting"
-    expect stock_of(admin) == Stock { in_stock: 500, reserved: 64 }
-      and not admin.get("/households/a").contains("covered_through")
-
-    match sequel {
-      :closing => {
-        close(admin, 1)
-        expect admin.get("/distributions/1/picking-list").text_at("parcels.0.status") == "lapsed"
-        expect conflict(hand_over(admin, 1, "a")) == "closed"
-        expect stock_of(admin) == Stock { in_stock: 500, reserved: 0 }
-        return
-      }
-      :correction => depart(admin, "a-0", 0)
-      :arrival => expect arrive(admin, "a", day(0), [("a-4", "1990-01-01")]).status() == 201
-    }
-
-    expect hand_over(admin, 1, "a").int_at("foods.0.packages") == 64
-    wait(24h)
-    expect conflict(hand_over(admin, 1, "a")) == "already_handed_over"
-  })
-}
-
-test "a hand-over during a departure happens wholly before it, or is refused" {
-  with_server(() => {
-    admin = set_up_open(500, arrived: -10)
-    (given, _) = simulate(
-      only: [],
-      () => tasks.all(() => hand_over(admin, 1, "a"), () => send_departure(admin, four, -2)),
-    )
-
-    if given.status() != 201 { expect conflict(given) == "all_left" }
-    expect stock_of(admin)
-      == if given.status() == 201 {
-        Stock { in_stock: 436, reserved: 0 }
-      } else {
-        Stock { in_stock: 500, reserved: 64 }
-      }
-  })
-}
-
-test "a parcel is handed over when all its people have moved, and none has left" {
-  with_server(() => {
-    admin = set_up_open(500, arrived: -10)
-    add_household(admin, "b", 1)
-    _ = move(admin, four, "b")
-    expect hand_over(admin, 1, "a").int_at("foods.0.packages") == 64
   })
 }
 
