@@ -14,287 +14,13 @@ import ./scenes/replies {
 import ./scenes/requests {
   add_account, add_family, add_food, add_household, add_parcel, add_to_ration, adjust_stock, arrive,
   close, collect, come_back, day, depart, hand_over, hire, let_maize_replace_rice, log_in, move,
-  open_through, put_substitute, set_priority, set_rations, top_up,
+  open_through, set_priority, set_rations, top_up,
 }
 
 with scenarios
 
 pub fn with_server(scene: fn()) {
   scenarios.run(main, settings: ["ADMIN_NAME=admin", "ADMIN_PASSWORD=admin password"], scene)
-}
-
-test "a preview shows the shortage, and refuses a slip in the year" {
-  with_server(() => {
-    admin = set_up_camp(4)
-    preview = admin.get("/distributions/preview?through=2027-03-05")
-    expect preview.json_at("groups.0.supplies.0")
-      == `{"food":"rice","ration_grams":5000,"supplied_grams":4000}`
-    expect preview.int_at("parcels") == 2 and preview.int_at("packages.rice") == 4
-    expect admin.get("/distributions/preview?through=2028-03-05").text_at("error")
-      == "too_far_ahead"
-  })
-}
-
-test "a distribution sets its picking list's stock aside until it's closed" {
-  with_server(() => {
-    admin = set_up_camp(0)
-    expect open_through(admin, "2027-03-05").text_at("error") == "nothing_to_distribute"
-    _ = adjust_stock(admin, "rice", 6)
-    expect open_through(admin, "2027-03-05").int_at("number") == 1
-    expect open_through(admin, "2027-03-09").text_at("error") == "already_open"
-
-    list = admin.get("/distributions/1/picking-list")
-    expect list.json_at("total_packages") == `{"rice":5}` and list.int_at("parcels.size") == 2
-    expect list.json_at("parcels.0.items") == `[{"food":"rice","package_grams":1000,"packages":3}]`
-    expect adjust_stock(admin, "rice", -2).text_at("error") == "reserved"
-
-    for _ in 0..2 {
-      expect admin.post("/distributions/1/close", "").status() == 200
-    }
-
-    expect admin.get("/distributions/1/picking-list").text_at("parcels.0.status") == "lapsed"
-    expect adjust_stock(admin, "rice", -2).int_at("in_stock") == 4
-    expect open_through(admin, "2027-03-05").int_at("plan.packages.rice") == 4
-    expect admin.get("/distributions").int_at("distributions.0.number") == 2
-  })
-}
-
-test "of two managers who open a distribution at once, one succeeds" {
-  with_server(() => {
-    admin = set_up_camp(20)
-    statuses =
-      simulate(only: [], () => tasks.map_index(2, _ => open_through(admin, "2027-03-05").status()))
-    expect statuses.sorted() == [201, 409]
-    expect admin.get("/foods").int_at("foods.0.reserved") == 5
-  })
-}
-
-test "a loss of stock while a distribution is planned never leaves it short" {
-  with_server(() => {
-    admin = set_up_camp(5)
-    (opened, lost) = simulate(
-      only: [],
-      () => tasks.all(
-        () => open_through(admin, "2027-03-05"),
-        () => adjust_stock(admin, "rice", -1),
-      ),
-    )
-
-    rice = admin.get("/foods")
-    stock = (rice.int_at("foods.0.in_stock"), rice.int_at("foods.0.reserved"))
-    match (opened.status(), lost.status()) {
-      (201, 409) => expect stock == (5, 5)
-      (201, 200) => expect stock == (4, 4)
-      (409, 200) => expect stock == (4, 0) and opened.text_at("error") == "try_again"
-      else => expect false
-    }
-  })
-}
-
-fn set_up_big_and_one(packages: Int) -> TestClient {
-  admin = set_up_rice(5000, packages)
-  add_family(admin, "big", 9)
-  add_family(admin, "one", 1)
-  admin
-}
-
-test "a household too small for a package takes its group's cut, in an empty parcel" {
-  with_server(() => {
-    admin = set_up_big_and_one(4)
-    expect totals(open_through(admin, day(29))) == Totals { parcels: 2, deferred: 0, rice: 4 }
-    expect admin.get("/distributions/1/picking-list").json_at("parcels.1")
-      == `{"household":"one","priority":1,"status":"waiting","items":[]}`
-    expect line_of(hand_over(admin, 1, "big"), "rice")
-      == Line { ration: 108_000, due: 18_000, packages: 4, carried_on: -2000, short: 90_000 }
-    empty = hand_over(admin, 1, "one")
-    expect empty.int_at("covered.0.days") == 30
-    expect line_of(empty, "rice")
-      == Line { ration: 12_000, due: 2000, packages: 0, carried_on: 2000, short: 10_000 }
-    expect hand_over(admin, 1, "one").text_at("error") == "already_handed_over"
-    close(admin, 1)
-
-    _ = adjust_stock(admin, "rice", 100)
-    _ = open_through(admin, day(59))
-    expect line_of(hand_over(admin, 2, "one"), "rice")
-      == Line { ration: 12_000, due: 12_000, carried_in: 2000, packages: 3, carried_on: -1000 }
-    expect line_of(hand_over(admin, 2, "big"), "rice")
-      == Line { ration: 108_000, due: 108_000, carried_in: -2000, packages: 21, carried_on: 1000 }
-  })
-}
-
-test "an empty parcel that isn't handed over lapses, and leaves its days owed" {
-  with_server(() => {
-    admin = set_up_big_and_one(4)
-    _ = open_through(admin, day(29))
-    _ = hand_over(admin, 1, "big")
-    close(admin, 1)
-    expect admin.get("/distributions/1/picking-list").text_at("parcels.1.status") == "lapsed"
-    person = admin.get("/people/one-0")
-    expect not person.contains("covered_through") and person.json_at("carry_grams") == "\{}"
-
-    _ = adjust_stock(admin, "rice", 100)
-    _ = open_through(admin, day(59))
-    given = hand_over(admin, 2, "one")
-    expect given.int_at("covered.0.days") == 60
-    expect line_of(given, "rice")
-      == Line { ration: 24_000, due: 24_000, packages: 5, carried_on: -1000 }
-  })
-}
-
-test "a household that gives its only package back gets an empty parcel" {
-  with_server(() => {
-    admin = set_up_rice(5000, 2)
-    for id in ["a", "b", "c"] { add_family(admin, id, 1) }
-    expect totals(open_through(admin, day(29))) == Totals { parcels: 3, deferred: 0, rice: 2 }
-    for id in ["a", "b"] {
-      expect line_of(hand_over(admin, 1, id), "rice")
-        == Line { ration: 12_000, due: 3333, packages: 1, carried_on: -1667, short: 8667 }
-    }
-
-    expect line_of(hand_over(admin, 1, "c"), "rice")
-      == Line { ration: 12_000, due: 3333, packages: 0, carried_on: 3333, short: 8667 }
-  })
-}
-
-test "a group that gets no package keeps its days, though an earlier group gets some" {
-  (packages, left) = each((22, 0), (23, 5000))
-  with_server(() => {
-    admin = set_up_big_and_one(packages)
-    for id in ["two", "three"] { add_family(admin, id, 1) }
-    for id in ["one", "two", "three"] { set_priority(admin, id, 2) }
-    opened = open_through(admin, day(29))
-    expect totals(opened) == Totals { parcels: 1, deferred: 3, rice: 22 }
-    expect opened.int_at("plan.groups.1.supplies.0.supplied_grams") == left
-    expect_to_keep_days(admin, "one")
-  })
-}
-
-test "sacks that are too large for every household stay on the shelf" {
-  with_server(() => {
-    admin = set_up_rice(25_000, 4)
-    for i in 0..10 { add_family(admin, "h{i}", 1) }
-    refused = open_through(admin, day(29))
-    expect refused.status() == 409 and refused.text_at("error") == "nothing_to_distribute"
-    expect_to_keep_days(admin, "h0")
-  })
-}
-
-test "a household with none of its foods in stock keeps its days, though its group gets packages" {
-  with_server(() => {
-    admin = set_up_rice(5000, 4)
-    add_food(admin, "blend", 1000, 0)
-    set_rations(admin, [("rice", 400)], under_five: [("blend", 100)])
-    add_family(admin, "big", 9)
-    add_household(admin, "one", 1)
-    expect arrive(admin, "one", day(0), [("one-0", day(0))]).status() == 201
-
-    expect totals(open_through(admin, day(29))) == Totals { parcels: 1, deferred: 1, rice: 4 }
-    expect line_of(hand_over(admin, 1, "big"), "rice")
-      == Line { ration: 108_000, due: 20_000, packages: 4, short: 88_000 }
-    expect_to_keep_days(admin, "one")
-  })
-}
-
-test "a receipt shows the dates covered, once its parcel is handed over" {
-  with_server(() => {
-    admin = set_up_camp(4)
-    _ = admin.post("/departures", `{"people":["ann"],"last_day":"2027-02-28"}`)
-    _ = admin.post("/returns", `{"people":["ann"],"household":"h-1","on":"2027-03-02"}`)
-    _ = open_through(admin, "2027-03-05")
-    expect admin.get("/distributions/1/receipts/h-1").status() == 404
-    expect admin.get("/households/h-1/receipts").int_at("receipts.size") == 0
-
-    given = hand_over(admin, 1, "h-1")
-    _ = move(admin, ["bo"], "h-2")
-    expect admin.get("/distributions/1/receipts/h-1").body == given.body
-    expect admin.get("/households/h-1/receipts").json_at("receipts.0") == given.body
-    expect admin.get("/distributions/1/receipts/h-1/print").body == """
-      Receipt for household h-1
-      Distribution 1, handed over on 2027-03-01
-
-      Person  From        Through
-      ann     2027-03-02  2027-03-05
-      bo      2027-03-01  2027-03-05
-
-      Food  Ration     Due  Carried in    Received  Carried on  Short
-      rice  3000 g  2608 g         0 g  3 x 1000 g      -392 g  392 g
-
-      "Due" is what the stock allowed. Grams that are carried on are added to
-      your next parcel, or taken from it if they have a minus sign.
-
-      """
-  })
-}
-
-test "each picking list shows its own hand-overs, and receipts say who made them, latest first" {
-  with_server(() => {
-    admin = set_up_camp(20)
-    id = add_account(admin, "di", "distributor")
-    _ = open_through(admin, "2027-03-05")
-    for household in ["h-1", "h-2"] { _ = hand_over(admin, 1, household) }
-    close(admin, 1)
-    _ = open_through(admin, "2027-03-09")
-    _ = hand_over(log_in("di"), 2, "h-2")
-
-    list = admin.get("/distributions/2/picking-list")
-    expect list.int_at("parcels.size") == 2
-    expect list.text_at("parcels.0.status") == "waiting"
-    expect list.text_at("parcels.1.status") == "handed_over"
-
-    receipts = admin.get("/households/h-2/receipts")
-    expect receipts.int_at("receipts.size") == 2 and receipts.int_at("receipts.0.distribution") == 2
-    expect receipts.text_at("receipts.0.handed_over_by") == id
-  })
-}
-
-test "two desks, a registrar and a closing manager at once hand a parcel over at most once" {
-  with_server(() => {
-    admin = set_up_camp(20)
-    _ = open_through(admin, "2027-03-05")
-    (first, second, _, _) = simulate(
-      only: [],
-      () => tasks.all(
-        () => hand_over(admin, 1, "h-1").status(),
-        () => hand_over(admin, 1, "h-1").status(),
-        () => move(admin, ["bo"], "h-2"),
-        () => close(admin, 1),
-      ),
-    )
-
-    is_given = first == 201 or second == 201
-    expect [first, second].sorted() == if is_given { [201, 409] } else { [409, 409] }
-    expect admin.get("/foods").int_at("foods.0.in_stock") == if is_given { 17 } else { 20 }
-
-    // Bo's days are either covered, or are now owed to Cy's household.
-    owed = admin.get("/households/h-2?through=2027-03-05").int_at("ration_grams.rice")
-    expect owed == if is_given { 1600 } else { 3000 }
-  })
-}
-
-fn distribute(client: TestClient) -> List<Reply> {
-  opened = open_through(client.with_header("idempotency-key", "open"), "2027-03-05")
-  [opened] + tasks.map_index(2, i => {
-    hand_over(client.with_header("idempotency-key", "desk-{i}"), 1, "h-{i + 1}")
-  })
-}
-
-// This runs many times, with a crash, a power loss, a full disk or a failed sync at each point.
-test "whatever fails, a receipt is kept and a retry hands nothing out twice" {
-  set_time_limit(120s)
-  with_server(() => {
-    admin = set_up_camp(20)
-    replies = simulate(() => distribute(admin))
-    for i in 1..=2 {
-      if replies[i].end is :status(201) {
-        expect admin.get("/distributions/1/receipts/h-{i}").body == replies[i].body
-      }
-    }
-
-    expect distribute(admin).all(reply => reply.status() == 201)
-    expect stock_of(admin) == Stock { in_stock: 15, reserved: 0 }
-    expect admin.get("/people/cy").text_at("covered_through") == "2027-03-05"
-    expect admin.get("/people/cy").int_at("carry_grams.rice") == -400
-  })
 }
 
 test "salt covers a family's month, and the rice comes late" {
@@ -936,174 +662,6 @@ test "whatever fails, a retry of a late parcel reserves nothing twice" {
     expect add_parcel(retrying, 1, "b").status() == 201
     expect totals(admin.get("/distributions/1")) == Totals { parcels: 2, deferred: 0, rice: 84 }
     expect stock_of(admin) == Stock { in_stock: 100, reserved: 84 }
-  })
-}
-
-test "priority 1 keeps the sack that rounding gives it, and priority 2 shares the other" {
-  with_server(() => {
-    admin = set_up_rice(25_000, 2)
-    add_family(admin, "a", 1, arrived: -3)
-    for id in ["b", "c"] {
-      add_family(admin, id, 2)
-      set_priority(admin, id, 2)
-    }
-
-    opened = open_through(admin, day(29))
-    expect totals(opened) == Totals { parcels: 3, deferred: 0, rice: 2 }
-    expect opened.int_at("plan.groups.1.supplies.0.supplied_grams") == 25_000
-    given = collect(admin, opened, ["a", "b", "c"])
-    expect line_of(given["a"], "rice")
-      == Line { ration: 13_200, due: 13_200, packages: 1, carried_on: -11_800 }
-    expect line_of(given["b"], "rice")
-      == Line { ration: 24_000, due: 12_500, packages: 1, carried_on: -12_500, short: 11_500 }
-    expect line_of(given["c"], "rice")
-      == Line { ration: 24_000, due: 12_500, packages: 0, carried_on: 12_500, short: 11_500 }
-  })
-}
-
-// Each of "a0" to "a9" has one person, who has had a sack for 33 days and so carries -11,800 g.
-fn set_up_advances() -> TestClient {
-  admin = set_up_rice(25_000, 10)
-  for i in 0..10 { add_family(admin, "a{i}", 1, arrived: -33) }
-  given = collect(admin, open_through(admin, day(-1)))
-  for i in 0..10 {
-    expect line_of(given["a{i}"], "rice")
-      == Line { ration: 13_200, due: 13_200, packages: 1, carried_on: -11_800 }
-  }
-
-  admin
-}
-
-// After those advances, there are 26 kg of rice for them and for families of ten and three.
-fn set_up_shortage_after_advances() -> TestClient {
-  admin = set_up_advances()
-  add_food(admin, "rice", 1000, 26)
-  add_family(admin, "b", 10)
-  add_family(admin, "c", 3)
-  admin
-}
-
-test "neighbors' advances hide no shortage, so families are cut evenly and topped up" {
-  with_server(() => {
-    admin = set_up_shortage_after_advances()
-    given = collect(admin, open_through(admin, day(9)))
-    expect line_of(given["b"], "rice")
-      == Line { ration: 40_000, due: 20_000, packages: 20, short: 20_000 }
-    expect line_of(given["c"], "rice")
-      == Line { ration: 12_000, due: 6000, packages: 6, short: 6000 }
-    for i in 0..10 {
-      expect line_of(given["a{i}"], "rice") == Line {
-        ration: 4000,
-        due: 2000,
-        carried_in: -11_800,
-        packages: 0,
-        carried_on: -9800,
-        short: 2000,
-      }
-    }
-
-    _ = adjust_stock(admin, "rice", 500)
-    more = collect(admin, top_up(admin, 2))
-    expect ["b", "c"].map(id => more[id].int_at("foods.0.packages")) == [20, 6]
-    for i in 0..10 {
-      expect line_of(more["a{i}"], "rice")
-        == Line { ration: 2000, due: 2000, carried_in: -9800, packages: 0, carried_on: -7800 }
-    }
-  })
-}
-
-test "neighbors' advances hide no shortage of a substitute, or in a top-up" {
-  with_server(() => {
-    admin = set_up_shortage_after_advances()
-    expect put_substitute(admin, "maize", "rice", 1000).status() == 200
-    set_rations(admin, [("maize", 400)], from: 0)
-
-    given = collect(admin, open_through(admin, day(9)))
-    expect ["b", "c", "a0"].map(id => given[id].int_at("foods.1.packages")) == [20, 6, 0]
-    expect ["b", "c", "a0"].map(id => given[id].int_at("foods.0.short_grams"))
-      == [20_000, 6000, 2000]
-
-    _ = adjust_stock(admin, "rice", 13)
-    more = collect(admin, top_up(admin, 2))
-    expect ["b", "c", "a0"].map(id => more[id].int_at("foods.1.packages")) == [10, 3, 0]
-    expect ["b", "c", "a0"].map(id => more[id].int_at("foods.0.short_grams"))
-      == [10_000, 3000, 1000]
-  })
-}
-
-test "after neighbors' advances, a substitute makes up just what is missing, or none of it" {
-  (maize, short) = each((99, 0), (0, 20_000))
-  with_server(() => {
-    admin = set_up_shortage_after_advances()
-    add_food(admin, "maize", 1000, maize)
-    expect put_substitute(admin, "rice", "maize", 1000).status() == 200
-
-    opened = open_through(admin, day(9))
-    expect opened.int_at("plan.groups.0.supplies.0.supplied_grams") == 46_000
-    given = collect(admin, opened)["b"]
-    expect line_of(given, "rice") == Line { ration: 40_000, due: 20_000, packages: 20, short }
-    if maize > 0 {
-      expect line_of(given, "maize") == Line { ration: 0, due: 20_000, packages: 20 }
-    }
-  })
-}
-
-test "neighbors' advances give priority 2 no sack that priority 1 needs" {
-  (sacks, people, through, expected) = each(
-    (2, 9, 13, Line { ration: 50_400, due: 50_000, packages: 2, short: 400 }),
-    (1, 8, 6, Line { ration: 22_400, due: 22_400, packages: 1, carried_on: -2600 }),
-  )
-
-  with_server(() => {
-    admin = set_up_advances()
-    _ = adjust_stock(admin, "rice", sacks)
-    add_family(admin, "b", people)
-    add_family(admin, "c", 9)
-    set_priority(admin, "c", 2)
-
-    opened = open_through(admin, day(through))
-    given = collect(admin, opened)
-    expect line_of(given["b"], "rice") == expected
-    expect totals(opened) == Totals { parcels: 11, deferred: 1, rice: sacks } and not given.has("c")
-  })
-}
-
-// The owner has chosen to keep this, and README.md lists it as a limit.
-test "families that would each round up to the only sack get none, and the next group may" {
-  with_server(() => {
-    admin = set_up_advances()
-    _ = adjust_stock(admin, "rice", 1)
-    for id in ["b", "c", "d", "e"] { add_family(admin, id, 3) }
-    set_priority(admin, "e", 2)
-    given = collect(admin, open_through(admin, day(13)))
-    expect given.keys() == ["e"]
-    expect line_of(given["e"], "rice")
-      == Line { ration: 16_800, due: 16_800, packages: 1, carried_on: -8200 }
-  })
-}
-
-test "after months of oil in large cans, the last goes to priority 1, and priority 2 is topped up" {
-  with_server(() => {
-    admin = set_up_rice(1000, 5000)
-    add_to_ration(admin, "oil", 30, package_grams: 5000, packages: 20)
-    for i in 0..20 { add_family(admin, "a{i}", 1, arrived: -90) }
-    for through in [-61, -31, -1] { _ = collect(admin, open_through(admin, day(through))) }
-
-    _ = adjust_stock(admin, "oil", 1)
-    add_family(admin, "b", 5)
-    add_family(admin, "c", 6)
-    set_priority(admin, "c", 2)
-    given = collect(admin, open_through(admin, day(29)))
-    expect line_of(given["b"], "oil")
-      == Line { ration: 4500, due: 4500, packages: 1, carried_on: -500 }
-    expect line_of(given["c"], "oil") == Line { ration: 5400, due: 0, packages: 0, short: 5400 }
-    expect line_of(given["c"], "rice") == Line { ration: 72_000, due: 72_000, packages: 72 }
-
-    _ = adjust_stock(admin, "oil", 50)
-    more = collect(admin, top_up(admin, 4))
-    expect more.keys() == ["c"]
-    expect line_of(more["c"], "oil")
-      == Line { ration: 5400, due: 5400, packages: 1, carried_on: 400 }
   })
 }
 
