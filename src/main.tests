@@ -1,15 +1,14 @@
-// These tests run the real server on a simulated network, disk and clock, which starts on
-// 2027-03-01.
+// A scene runs the real server on a simulated network, disk and clock, which starts on 2027-03-01.
+// This file starts it, and has the scenes that try every route. The others are in scenes/, by
+// subject.
 import json
 import server/access_test { Customer }
 import server/request_search
 import server/scenarios { anonymous, TestClient }
 import server/two_worlds
 import ./scenes/camps { set_up_camp }
-import ./scenes/replies { conflict, Line, line_of, shortfalls }
 import ./scenes/requests {
-  add_account, add_family, add_household, add_parcel, adjust_stock, arrive, close, collect,
-  hand_over, hire, log_in, open_through, top_up,
+  add_account, add_household, arrive, hand_over, hire, log_in, open_through,
 }
 
 with scenarios
@@ -19,7 +18,7 @@ pub fn with_server(scene: fn()) {
 }
 
 // Tests use a faster password hash, so the saved admin can't log in. The admin "next" can.
-fn with_saved_data(saved: [(Str, [u8])], scene: fn()) {
+pub fn with_saved_data(saved: [(Str, [u8])], scene: fn()) {
   paths = saved.map(((name, _)) => "data/{name}")
   files = List.filled_by(paths.size, i => (paths[i][..], saved[i].1))
   scenarios.run(
@@ -28,89 +27,6 @@ fn with_saved_data(saved: [(Str, [u8])], scene: fn()) {
     files: files,
     scene,
   )
-}
-
-// The last build without shortfalls saved this. It opened the distribution of `set_up_half_rations`
-// on 2027-01-08, and handed over only to "a".
-const earlier_data = embed "../test/before-shortfalls/"
-
-test "parcels that were picked before shortfalls were kept leave none, and keep their receipts" {
-  with_saved_data(earlier_data, () => {
-    admin = log_in("next")
-    dates = `"days":30,"dates":[{"first":"2027-01-08","last":"2027-02-06"}]`
-    expect admin.get("/distributions/1/receipts/a").body
-      == [
-        `{"distribution":1,"household":"a","handed_over_at":"2027-01-08T07:18:52.302Z",`,
-        `"handed_over_by":"m066489c49e45e030002ac1b2f2fafceb",`,
-        `"covered":[{"person":"a-0",DATES},{"person":"a-1",DATES},{"person":"a-2",DATES}],`,
-        `"foods":[{"food":"rice","ration_grams":36000,"due_grams":18000,"carried_in_grams":0,`,
-        `"packages":18,"package_grams":1000,"carried_forward_grams":0}]}`,
-      ].join("").replace("DATES", dates)
-    expect admin.get("/distributions/1/receipts/a/print").body == """
-      Receipt for household a
-      Distribution 1, handed over on 2027-01-08
-
-      Person  From        Through
-      a-0     2027-01-08  2027-02-06
-      a-1     2027-01-08  2027-02-06
-      a-2     2027-01-08  2027-02-06
-
-      Food   Ration      Due  Carried in     Received  Carried on
-      rice  36000 g  18000 g         0 g  18 x 1000 g         0 g
-
-      "Due" is what the stock allowed. Grams that are carried on are added to
-      your next parcel, or taken from it if they have a minus sign.
-
-      """
-
-    given = hand_over(admin, 1, "b")
-    expect given.int_at("foods.0.packages") == 6 and not given.contains("short_grams")
-    people = ["a-0", "a-1", "a-2", "b-0"]
-    for id in people { expect shortfalls(admin, id) == "[]" }
-    close(admin, 1)
-
-    _ = adjust_stock(admin, "rice", 24)
-    expect conflict(top_up(admin, 1)) == "nothing_to_distribute"
-    _ = collect(admin, open_through(admin, "2027-03-08"), ["a", "b"])
-    for id in people {
-      expect shortfalls(admin, id) == `[{"distribution":2,"grams":{"rice":6000}}]`
-    }
-  })
-}
-
-test "a distribution from before top-ups takes no late parcel, since its rations weren't kept" {
-  with_saved_data(earlier_data, () => {
-    admin = log_in("next")
-    add_family(admin, "c", 1, arrived: -52)
-    _ = adjust_stock(admin, "rice", 100)
-    expect conflict(add_parcel(admin, 1, "b")) == "already_has_parcel"
-    expect conflict(add_parcel(admin, 1, "c")) == "rations_not_kept"
-  })
-}
-
-// The last build without late parcels saved this. It opened the distribution of `set_up_open(100)`
-// on 2027-01-08, which is day -52 here, and handed over to "a".
-const data_before_late_parcels = embed "../test/before-late-parcels/"
-
-test "a late parcel can join a distribution that the previous build opened" {
-  with_saved_data(data_before_late_parcels, () => {
-    admin = log_in("next")
-    add_family(admin, "b", 3, arrived: -52)
-    expect add_parcel(admin, 1, "b").status() == 201
-    expect line_of(hand_over(admin, 1, "b"), "rice")
-      == Line { ration: 36_000, due: 36_000, packages: 36 }
-
-    dates = `"days":30,"dates":[{"first":"2027-01-08","last":"2027-02-06"}]`
-    expect admin.get("/distributions/1/receipts/a").body
-      == [
-        `{"distribution":1,"household":"a","handed_over_at":"2027-01-08T10:03:18.748Z",`,
-        `"handed_over_by":"m06648c109485c03fdbb799c984e73529",`,
-        `"covered":[{"person":"a-0",DATES},{"person":"a-1",DATES},{"person":"a-2",DATES},`,
-        `{"person":"a-3",DATES}],`,
-        `"foods":[{"food":"rice","ration_grams":48000,"due_grams":48000,"carried_in_grams":0,`,
-        `"packages":48,"package_grams":1000,"carried_forward_grams":0,"short_grams":0}]}`,
-      ].join("").replace("DATES", dates)
-  })
 }
 
 // The client still has the token that it was given.
