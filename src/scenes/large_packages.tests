@@ -2,7 +2,7 @@
 import server/scenarios { TestClient }
 import ../main { with_server }
 import ./camps { set_up_rice }
-import ./replies { expect_to_keep_days, Line, line_of, Totals, totals }
+import ./replies { carry_of, conflict, expect_to_keep_days, Line, line_of, Totals, totals }
 import ./requests {
   add_family, add_food, add_household, add_to_ration, adjust_stock, arrive, close, collect, day,
   hand_over, open_through, put_substitute, set_priority, set_rations, top_up,
@@ -95,6 +95,43 @@ test "sacks that are too large for every household stay on the shelf" {
     refused = open_through(admin, day(29))
     expect refused.status() == 409 and refused.text_at("error") == "nothing_to_distribute"
     expect_to_keep_days(admin, "h0")
+  })
+}
+
+test "a group that gets no sack keeps them from the next" {
+  with_server(() => {
+    admin = set_up_rice(25_000, 4)
+    for i in 0..9 { add_family(admin, "a{i}", 1) }
+    add_family(admin, "b", 8)
+    set_priority(admin, "b", 2)
+    expect conflict(open_through(admin, day(29))) == "nothing_to_distribute"
+
+    _ = adjust_stock(admin, "rice", 2)
+    expect totals(open_through(admin, day(29))) == Totals { parcels: 1, deferred: 9, rice: 2 }
+    expect line_of(hand_over(admin, 1, "b"), "rice")
+      == Line { ration: 96_000, due: 42_000, packages: 2, carried_on: -8000, short: 54_000 }
+  })
+}
+
+test "carry that is too small to pack keeps sacks on the shelf" {
+  with_server(() => {
+    admin = set_up_rice(25_000, 10)
+    for i in 0..10 { add_family(admin, "a{i}", 1, arrived: -30) }
+    add_family(admin, "b", 10, arrived: -30)
+    first = collect(admin, open_through(admin, day(-1)))
+    expect line_of(first["b"], "rice").packages == 5
+    for i in 0..10 { expect carry_of(admin, "a{i}-0", "rice") == 12_000 }
+
+    expect adjust_stock(admin, "rice", -1).int_at("in_stock") == 4
+    expect conflict(open_through(admin, day(29))) == "nothing_to_distribute"
+
+    _ = adjust_stock(admin, "rice", 1)
+    second = collect(admin, open_through(admin, day(29)))
+    for i in 0..10 {
+      expect line_of(second["a{i}"], "rice").packages == if i < 5 { 1 } else { 0 }
+    }
+
+    expect line_of(second["b"], "rice").packages == 0
   })
 }
 

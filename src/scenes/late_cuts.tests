@@ -7,8 +7,8 @@ import ./replies {
   short_of_rice, shortfalls, Stock, stock_of, Totals, totals,
 }
 import ./requests {
-  add_family, add_food, add_parcel, add_to_ration, adjust_stock, close, collect, day, hand_over,
-  let_maize_replace_rice, open_through, set_priority, set_rations, top_up,
+  add_family, add_food, add_household, add_parcel, add_to_ration, adjust_stock, close, collect, day,
+  hand_over, let_maize_replace_rice, open_through, record_birth, set_priority, set_rations, top_up,
 }
 
 with scenarios
@@ -41,6 +41,43 @@ test "a late household takes its group's cut though more food has come, and is t
       == Line { ration: 24_000, due: 12_000, packages: 12, short: 12_000 }
     expect short_of_rice(given) == [24_000, 12_000]
     expect packages_of_rice(collect(admin, top_up(admin, 1), ["a", "b"])) == [24, 12]
+  })
+}
+
+test "a late household of a lower priority can get more than one that takes its group's cut" {
+  with_server(() => {
+    admin = set_up_open(24)
+    _ = adjust_stock(admin, "rice", 500)
+    for id in ["b", "c"] { add_family(admin, id, 3) }
+    set_priority(admin, "c", 99)
+    for id in ["b", "c"] { expect add_parcel(admin, 1, id).status() == 201 }
+
+    expect line_of(hand_over(admin, 1, "b"), "rice")
+      == Line { ration: 36_000, due: 18_000, packages: 18, short: 18_000 }
+    expect line_of(hand_over(admin, 1, "c"), "rice")
+      == Line { ration: 36_000, due: 36_000, packages: 36, short: 0 }
+  })
+}
+
+test "a deferred baby can't be added when its food comes, and gets it in the next distribution" {
+  with_server(() => {
+    admin = set_up_rice(1000, 500)
+    add_food(admin, "blend", 1000, 0)
+    set_rations(admin, [("rice", 400)], under_five: [("blend", 100)])
+    add_family(admin, "a", 4)
+    add_household(admin, "b", 1)
+    record_birth(admin, "a-4", "a")
+    record_birth(admin, "b-0", "b")
+    opened = open_through(admin, day(29))
+    expect totals(opened) == Totals { parcels: 1, deferred: 1, rice: 48 }
+
+    _ = adjust_stock(admin, "blend", 500)
+    expect conflict(add_parcel(admin, 1, "b")) == "nothing_to_distribute"
+    expect line_of(collect(admin, opened, ["a"])["a"], "rice").packages == 48
+
+    next = collect(admin, open_through(admin, day(29)))
+    expect next.keys() == ["b"]
+    expect line_of(next["b"], "blend") == Line { ration: 3000, due: 3000, packages: 3 }
   })
 }
 

@@ -10,7 +10,8 @@ import ./replies {
 }
 import ./requests {
   add_family, add_food, add_household, add_parcel, adjust_stock, close, collect, come_back, day,
-  depart, hand_over, hire, let_maize_replace_rice, move, open_through, set_rations, top_up,
+  depart, hand_over, hire, let_maize_replace_rice, move, open_through, record_birth, set_rations,
+  top_up,
 }
 
 with scenarios
@@ -64,6 +65,22 @@ test "late parcels go by the rations that their distribution opened with" {
       == Line { ration: 11_600, due: 11_600, packages: 12, carried_on: -400 }
     expect admin.get("/distributions/1/picking-list").int_at("total_packages.rice") == 72
     expect admin.get("/distributions/1/receipts/a").body == first.body
+  })
+}
+
+test "a late parcel has today's package size, so a picking list's total can mix two" {
+  with_server(() => {
+    admin = set_up_open(48)
+    expect line_of(hand_over(admin, 1, "a"), "rice").packages == 48
+    add_food(admin, "rice", 5000, 20)
+    add_family(admin, "b", 3)
+    expect add_parcel(admin, 1, "b").status() == 201
+
+    list = admin.get("/distributions/1/picking-list")
+    expect [0, 1].map(i => list.int_at("parcels.{i}.items.0.package_grams")) == [1000, 5000]
+    expect list.json_at("total_packages") == `{"rice":55}`
+    expect line_of(hand_over(admin, 1, "b"), "rice")
+      == Line { ration: 36_000, due: 36_000, packages: 7, carried_on: 1000 }
   })
 }
 
@@ -141,6 +158,22 @@ test "a late parcel's refusals come in order and save nothing, and only a manage
     close(admin, 1)
     for id in ["a", "b"] { expect conflict(add_parcel(admin, 1, id)) == "closed" }
     expect add_parcel(admin, 1, "nobody").body == unknown.body
+  })
+}
+
+test "a baby who is born after its household was picked waits for the next distribution" {
+  with_server(() => {
+    admin = set_up_rice(1000, 500)
+    add_family(admin, "a", 4, arrived: -1)
+    opened = open_through(admin, day(28))
+    record_birth(admin, "a-4", "a")
+    expect conflict(add_parcel(admin, 1, "a")) == "already_has_parcel"
+    expect packages_of_rice(collect(admin, opened, ["a"])) == [48]
+
+    given = collect(admin, open_through(admin, day(58)), ["a"])["a"]
+    expect List.filled_by(5, i => given.int_at("covered.{i}.days")) == [30, 30, 30, 30, 59]
+    expect line_of(given, "rice")
+      == Line { ration: 71_600, due: 71_600, packages: 72, carried_on: -400 }
   })
 }
 

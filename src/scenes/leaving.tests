@@ -3,10 +3,12 @@ import tasks
 import server/scenarios { Reply, wait }
 import ../main { with_server }
 import ./camps { set_up_camp, set_up_open, set_up_rice }
-import ./replies { conflict, packages_of_rice, Stock, stock_of }
+import ./replies {
+  conflict, Line, line_of, packages_of_rice, short_of_rice, short_total, Stock, stock_of,
+}
 import ./requests {
-  add_family, add_household, arrive, close, collect, come_back, day, depart, hand_over, move,
-  open_through, send_departure,
+  add_family, add_household, adjust_stock, arrive, close, collect, come_back, day, depart,
+  hand_over, move, open_through, send_departure, top_up,
 }
 
 with scenarios
@@ -190,6 +192,45 @@ test "a parcel isn't handed over once everyone has left, and waits until that ch
     expect hand_over(admin, 1, "a").int_at("foods.0.packages") == 64
     wait(24h)
     expect conflict(hand_over(admin, 1, "a")) == "already_handed_over"
+  })
+}
+
+test "a parcel is handed over once someone whose carry it took over comes back elsewhere" {
+  with_server(() => {
+    admin = set_up_rice(1000, 100)
+    add_family(admin, "a", 2, arrived: -10)
+    add_household(admin, "b", 1)
+    expect packages_of_rice(collect(admin, open_through(admin, day(-8)))) == [2]
+    depart(admin, "a-0", -8)
+    expect open_through(admin, day(29)).int_at("number") == 2
+    depart(admin, "a-1", -1)
+    expect conflict(hand_over(admin, 2, "a")) == "all_left"
+
+    come_back(admin, "a-0", "b", 0)
+    given = hand_over(admin, 2, "a")
+    expect given.status() == 201
+    expect given.int_at("covered.size") == 1 and given.text_at("covered.0.person") == "a-1"
+    expect line_of(given, "rice")
+      == Line { ration: 14_800, due: 14_800, carried_in: 400, packages: 15, carried_on: 200 }
+  })
+}
+
+test "a top-up isn't handed over once everyone on it has left, and their shortfall stays" {
+  with_server(() => {
+    admin = set_up_rice(1000, 6)
+    add_family(admin, "a", 1, arrived: -10)
+    expect short_of_rice(collect(admin, open_through(admin, day(19)))) == [6000]
+    _ = adjust_stock(admin, "rice", 100)
+    expect top_up(admin, 1).status() == 201
+    depart(admin, "a-0", -1)
+    expect conflict(hand_over(admin, 2, "a")) == "all_left"
+    expect short_total(admin, 1) == `{"rice":6000}`
+
+    depart(admin, "a-0", 0)
+    given = hand_over(admin, 2, "a")
+    expect given.status() == 201
+    expect line_of(given, "rice") == Line { ration: 6000, due: 6000, packages: 6 }
+    expect short_total(admin, 1) == `{}`
   })
 }
 

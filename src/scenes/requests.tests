@@ -54,6 +54,12 @@ pub fn add_family(client: TestClient, id: Str, size: Int, arrived: Int = 0) {
   expect client.post("/arrivals", body.finish()).status() == 201
 }
 
+// The baby is born today.
+pub fn record_birth(client: TestClient, id: Str, household: Str) {
+  body = json.object().put("id", id).put("household", household).put("born", day(0))
+  expect client.post("/births", body.finish()).status() == 201
+}
+
 data MovedPerson is json.Json { id: Text, household: Text }
 data Moved is json.Json { people: List<MovedPerson> }
 
