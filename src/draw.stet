@@ -36,17 +36,17 @@ pub fn Draw.plus(self, rations: [Int], supplied: Size) -> Draw {
 }
 
 // The most of the `wanted` grams that can be shared by these `rations` without overdrawing the
-// `stock`, or 0 if any would.
-pub fn Draw.room(self, rations: [Int], wanted: Size, stock: Int) -> Int {
+// `stock_grams`, or 0 if any would.
+pub fn Draw.room(self, rations: [Int], wanted: Size, stock_grams: Int) -> Int {
   require rations.all(ration => ration >= 0)
-  claim @is_room(rations, wanted, stock, result)
+  claim @is_room(rations, wanted, stock_grams, result)
 
   // Unless some advances are left over, the whole of this fits.
-  most = min(wanted, stock - @total)
+  most = min(wanted, stock_grams - @total)
   if most <= 0 { return 0 }
-  if @plus(rations, most).grams() <= stock {
-    prove every less in 1..=most { @fits(rations, less, stock) } by {
-      less_fits_too(self, rations, less, most, stock)
+  if @plus(rations, most).grams() <= stock_grams {
+    prove every less in 1..=most { @fits(rations, less, stock_grams) } by {
+      less_fits_too(self, rations, less, most, stock_grams)
     }
 
     return most
@@ -54,25 +54,26 @@ pub fn Draw.room(self, rations: [Int], wanted: Size, stock: Int) -> Int {
 
   var low = 0, too_much = most
   while too_much - low > 1 {
-    invariant (low == 0 or @fits(rations, low, stock)) and not @fits(rations, too_much, stock)
+    invariant (low == 0 or @fits(rations, low, stock_grams))
+      and not @fits(rations, too_much, stock_grams)
 
     middle = low + (too_much - low) / 2
-    if @plus(rations, middle).grams() <= stock { low = middle } else { too_much = middle }
+    if @plus(rations, middle).grams() <= stock_grams { low = middle } else { too_much = middle }
   }
 
   // The last few grams may fit only because they round down to nothing for everyone. If they
   // counted as supplied, they would be missing from the substitutes and the shortfalls.
   least = shortage.least_for_same_parts(rations, low)
-  prove every less in 1..=least { @fits(rations, less, stock) } by {
-    less_fits_too(self, rations, less, low, stock)
+  prove every less in 1..=least { @fits(rations, less, stock_grams) } by {
+    less_fits_too(self, rations, less, low, stock_grams)
   }
 
   prove with_parts(@owed, rations, least) == with_parts(@owed, rations, low)
   prove every more in least..=wanted {
-    not @fits(rations, more, stock)
+    not @fits(rations, more, stock_grams)
       or with_parts(@owed, rations, more) == with_parts(@owed, rations, least)
   } by {
-    less_fits_too(self, rations, too_much, more, stock)
+    less_fits_too(self, rations, too_much, more, stock_grams)
     less_gives_no_more(@owed, rations, least, more)
     less_gives_no_more(@owed, rations, more, low)
   }

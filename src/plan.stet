@@ -224,8 +224,8 @@ pub fn late_parcel(
   if alone[0].has_nothing_left { return none }
 
   scale.add(edit alone[0].due, lacking)
-  var shelf = packages_in_stock(free)
-  add_all_lines(edit alone, free, edit shelf)
+  var stock_packages = packages_in_stock(free)
+  round_all_foods(edit alone, free, edit stock_packages)
   (_, parcel) = try pack(alone).pop()
   LateParcel { parcel, lacking }
 }
@@ -267,9 +267,9 @@ fn Recipient.serve_after_cuts(edit self, cuts: Cuts, foods: Map<Text, Food>) -> 
     wanted[id] = ration - @short[id]
   }
 
-  var stock = grams_in_stock(foods)
+  var stock_grams = grams_in_stock(foods)
   need = Need { rations: wanted, carry: @owed.carry }
-  Served { supplies, unmet } = shortage.supply_group(foods, [need], edit stock)
+  Served { supplies, unmet } = shortage.supply_group(foods, [need], edit stock_grams)
   for at, supply in supplies {
     invariant every each: Text {
       scale.grams_of(@due, each) == shortage.used_grams(supplies[..at], each)
@@ -324,13 +324,13 @@ fn allocate(take recipients: List<Recipient>, foods: Map<Text, Food>) -> Allocat
   // The group to serve next is at the end, where taking it off moves no other.
   recipients.sort_by_int(recipient => -recipient.priority)
   households = recipients.size
-  var stock = grams_in_stock(foods), shelf = packages_in_stock(foods)
+  var stock_grams = grams_in_stock(foods), stock_packages = packages_in_stock(foods)
   var groups = List<Group>(), parcels = List<(Text, Parcel)>()
   spec everyone = recipients
   while not recipients.is_empty() {
     invariant recipients.size <= everyone.size
       and every i in 0..recipients.size { identical(recipients[i], everyone[i]) }
-    invariant is_on_shelf(stock, shelf, foods)
+    invariant grams_fit_packages(stock_grams, stock_packages, foods)
     invariant every j in 0..recipients.size {
       every i in 0..j { recipients[i].priority >= recipients[j].priority }
     }
@@ -339,15 +339,16 @@ fn allocate(take recipients: List<Recipient>, foods: Map<Text, Food>) -> Allocat
     invariant is_cut_by_group(parcels, groups)
     invariant every (_, parcel) in parcels { group_gets_a_package(parcels, parcel.priority) }
     invariant every id: Text {
-      total_packages(parcels, id) == (foods.get(id)?.in_stock else 0) - (shelf.get(id) else 0)
-        and 0 <= (shelf.get(id) else 0) <= (foods.get(id)?.in_stock else 0)
+      total_packages(parcels, id)
+          == (foods.get(id)?.in_stock else 0) - (stock_packages.get(id) else 0)
+        and 0 <= (stock_packages.get(id) else 0) <= (foods.get(id)?.in_stock else 0)
     }
 
     priority = recipients[recipients.size - 1].priority
     group = recipients.split_off(recipients.partition_point(each => each.priority > priority))
     prove group.all(each => each.priority == priority)
     size = group.size
-    (supplies, picked) = allocate_group(group, foods, edit stock, edit shelf)
+    (supplies, picked) = allocate_group(group, foods, edit stock_grams, edit stock_packages)
     groups.push(Group { priority, households: size, supplies })
     parcels.append(picked)
   }
@@ -358,7 +359,7 @@ fn allocate(take recipients: List<Recipient>, foods: Map<Text, Food>) -> Allocat
       (packages.get(each) else 0) == if _rest.has(each) { 0 } else { total_packages(parcels, each) }
     }
 
-    if shelf[id] < food.in_stock { packages[id] = food.in_stock - shelf[id] }
+    if stock_packages[id] < food.in_stock { packages[id] = food.in_stock - stock_packages[id] }
   }
 
   deferred_households = households - parcels.size
@@ -368,22 +369,23 @@ fn allocate(take recipients: List<Recipient>, foods: Map<Text, Food>) -> Allocat
   }
 }
 
-// Cuts and rounds one priority group. It leaves in `stock` the grams that the later groups may
-// have, and on the `shelf`, the packages.
+// Cuts and rounds one priority group. It leaves what the later groups may have in `stock_grams`
+// and `stock_packages`. The grams can be less than the packages weigh, since what is carried
+// forward is drawn without being packed.
 fn allocate_group(
   take group: List<Recipient>,
   foods: Map<Text, Food>,
-  edit stock: Amounts,
-  edit shelf: Map<Text, Int>,
+  edit stock_grams: Amounts,
+  edit stock_packages: Map<Text, Int>,
 ) -> (List<Supply>, List<(Text, Parcel)>) {
   proved require group.all(each => each.due.is_empty() and each.lines.is_empty())
-  proved require is_on_shelf(stock, shelf, foods)
-  claim is_on_shelf(stock, shelf, foods)
+  proved require grams_fit_packages(stock_grams, stock_packages, foods)
+  claim grams_fit_packages(stock_grams, stock_packages, foods)
 
   // It gives back only packages that rounding added, unless its carry alone overdraws its stock.
   claim every (_, parcel) in result.1 {
     every line in parcel.lines {
-      keeps_whole_packages(line, old group, scale.grams_of(old stock, line.food))
+      keeps_whole_packages(line, old group, scale.grams_of(old stock_grams, line.food))
     }
   }
 
@@ -398,16 +400,17 @@ fn allocate_group(
     or any (_, parcel) in result.1 { parcel.lines.any(line => line.packages > 0) }
 
   claim every id: Text {
-    total_packages(result.1, id) == ((old shelf).get(id) else 0) - (shelf.get(id) else 0)
-      and 0 <= (shelf.get(id) else 0) <= ((old shelf).get(id) else 0)
+    total_packages(result.1, id)
+        == ((old stock_packages).get(id) else 0) - (stock_packages.get(id) else 0)
+      and 0 <= (stock_packages.get(id) else 0) <= ((old stock_packages).get(id) else 0)
   }
 
-  left = copy stock
-  supplies = serve_group(edit group, foods, edit stock)
+  grams_before = copy stock_grams
+  supplies = serve_group(edit group, foods, edit stock_grams)
 
   // A parcel of carry alone would use up a household's days.
   spec unmarked = group
-  mark_those_with_nothing_left(edit group, left)
+  mark_those_with_nothing_left(edit group, grams_before)
   prove every id, food in foods {
     to_pack(group, id, food.package_grams) == to_pack(unmarked, id, food.package_grams)
   }
@@ -418,7 +421,7 @@ fn allocate_group(
   }
 
   spec served = group
-  add_all_lines(edit group, foods, edit shelf)
+  round_all_foods(edit group, foods, edit stock_packages)
   prove every i, each in group {
     is_cut_as(each.lines, supplies) and gives_something_for_its_days(each.lines)
   } by {
@@ -429,18 +432,20 @@ fn allocate_group(
   // Rounding up takes more than was drawn.
   for id, food in foods {
     invariant every each, its in foods {
-      _rest.has(each) or scale.grams_of(stock, each) <= (shelf.get(each) else 0) * its.package_grams
+      _rest.has(each)
+        or scale.grams_of(stock_grams, each)
+          <= (stock_packages.get(each) else 0) * its.package_grams
     }
 
-    stock[id] = min(stock[id], shelf[id] * food.package_grams)
+    stock_grams[id] = min(stock_grams[id], stock_packages[id] * food.package_grams)
   }
 
   (supplies, pack(group))
 }
 
-// `left` is the stock that the group was served from. Being due a food isn't enough, since the
-// group's advances can make a little due of one that has run out.
-fn mark_those_with_nothing_left(edit group: [Recipient], left: Amounts) {
+// `grams_before` is the stock that the group was served from. Being due a food isn't enough, since
+// the group's advances can make a little due of one that has run out.
+fn mark_those_with_nothing_left(edit group: [Recipient], grams_before: Amounts) {
   claim every i in 0..group.size {
     identical(group[i], Recipient { ..(old group)[i], has_nothing_left: group[i].has_nothing_left })
   }
@@ -448,17 +453,23 @@ fn mark_those_with_nothing_left(edit group: [Recipient], left: Amounts) {
   claim every each in group {
     each.has_nothing_left
       or each.owed.rations.is_empty()
-      or each.due.any((id, grams) => grams > 0 and left.has(id))
+      or each.due.any((id, grams) => grams > 0 and grams_before.has(id))
   }
 
   for edit recipient in group {
-    is_supplied = recipient.due.any((id, grams) => grams > 0 and scale.grams_of(left, id) > 0)
+    is_supplied =
+      recipient.due.any((id, grams) => grams > 0 and scale.grams_of(grams_before, id) > 0)
     recipient.has_nothing_left = not is_supplied and not recipient.owed.rations.is_empty()
   }
 }
 
-// Takes their packages off the `shelf`.
-fn add_all_lines(edit recipients: [Recipient], foods: Map<Text, Food>, edit shelf: Map<Text, Int>) {
+// Rounds what each is owed of each food to whole packages, and gives them a line for it. It takes
+// those out of `stock_packages`.
+fn round_all_foods(
+  edit recipients: [Recipient],
+  foods: Map<Text, Food>,
+  edit stock_packages: Map<Text, Int>,
+) {
   proved require recipients.all(each => each.lines.is_empty())
   claim every i in 0..recipients.size {
     identical(recipients[i], Recipient { ..(old recipients)[i], lines: recipients[i].lines })
@@ -473,7 +484,7 @@ fn add_all_lines(edit recipients: [Recipient], foods: Map<Text, Food>, edit shel
 
   claim every id: Text {
     recipients.sum(each => packages_in(each.lines, id))
-      == ((old shelf).get(id) else 0) - (shelf.get(id) else 0)
+      == ((old stock_packages).get(id) else 0) - (stock_packages.get(id) else 0)
   }
 
   claim every i in 0..recipients.size {
@@ -482,13 +493,15 @@ fn add_all_lines(edit recipients: [Recipient], foods: Map<Text, Food>, edit shel
         and keeps_whole_packages(
           line,
           old recipients,
-          ((old shelf).get(line.food) else 0) * line.package_grams,
+          ((old stock_packages).get(line.food) else 0) * line.package_grams,
         )
     }
   }
 
-  claim every id: Text { shelf.has(id) == (old shelf).has(id) }
-  claim every id, _ in foods { 0 <= (shelf.get(id) else 0) <= ((old shelf).get(id) else 0) }
+  claim every id: Text { stock_packages.has(id) == (old stock_packages).has(id) }
+  claim every id, _ in foods {
+    0 <= (stock_packages.get(id) else 0) <= ((old stock_packages).get(id) else 0)
+  }
 
   for id, food in foods {
     invariant every i in 0..recipients.size {
@@ -517,11 +530,11 @@ fn add_all_lines(edit recipients: [Recipient], foods: Map<Text, Food>, edit shel
 
     invariant every done: Text {
       recipients.sum(each => packages_in(each.lines, done))
-        == ((old shelf).get(done) else 0) - (shelf.get(done) else 0)
+        == ((old stock_packages).get(done) else 0) - (stock_packages.get(done) else 0)
     }
 
     invariant every each: Text {
-      if _rest.has(each) { shelf.get(each) == (old shelf).get(each) }
+      if _rest.has(each) { stock_packages.get(each) == (old stock_packages).get(each) }
     }
 
     invariant every i in 0..recipients.size {
@@ -530,15 +543,15 @@ fn add_all_lines(edit recipients: [Recipient], foods: Map<Text, Food>, edit shel
           and keeps_whole_packages(
             line,
             old recipients,
-            ((old shelf).get(line.food) else 0) * line.package_grams,
+            ((old stock_packages).get(line.food) else 0) * line.package_grams,
           )
       }
     }
 
     prove to_pack(recipients, id, food.package_grams)
       == to_pack(old recipients, id, food.package_grams)
-    packages = add_lines(edit recipients, id, food.package_grams, shelf[id])
-    shelf[id] -= packages
+    packages = round_food(edit recipients, id, food.package_grams, stock_packages[id])
+    stock_packages[id] -= packages
   }
 }
 
@@ -597,18 +610,18 @@ fn pack(take group: List<Recipient>) -> List<(Text, Parcel)> {
 fn serve_group(
   edit group: [Recipient],
   foods: Map<Text, Food>,
-  edit stock: Amounts,
+  edit stock_grams: Amounts,
 ) -> List<Supply> {
   proved require group.all(each => each.due.is_empty())
   claim every i in 0..group.size {
     identical(group[i], Recipient { ..(old group)[i], due: group[i].due, short: group[i].short })
   }
 
-  claim every id: Text { stock.has(id) == (old stock).has(id) }
+  claim every id: Text { stock_grams.has(id) == (old stock_grams).has(id) }
   claim result.all(supply => supply.supplied_grams >= 0)
   claim every supply in result {
     foods.has(supply.ration_food())
-      and stock.has(supply.food)
+      and stock_grams.has(supply.food)
       and supply.ration_grams
         == (old group).sum(each => scale.grams_of(each.owed.rations, supply.ration_food()))
   }
@@ -624,14 +637,14 @@ fn serve_group(
   // What is to be packed fits the stock, unless it's all carry.
   claim every id, food in foods {
     to_pack(group, id, food.package_grams)
-      <= max(scale.grams_of(old stock, id), to_pack(old group, id, food.package_grams))
+      <= max(scale.grams_of(old stock_grams, id), to_pack(old group, id, food.package_grams))
   }
 
   needs = group.map(each => Need { rations: each.owed.rations, carry: each.owed.carry })
   spec unserved = group
-  spec left = stock
+  spec grams_before = stock_grams
   spec wanted = needs
-  Served { supplies, unmet } = shortage.supply_group(foods, needs, edit stock)
+  Served { supplies, unmet } = shortage.supply_group(foods, needs, edit stock_grams)
   for at, supply in supplies {
     invariant every i in 0..group.size {
       identical(group[i], Recipient { ..(old group)[i], due: group[i].due })
@@ -652,7 +665,7 @@ fn serve_group(
   set_shortfalls(edit group, unmet, rations)
   prove every id, food in foods {
     to_pack(group, id, food.package_grams)
-      <= max(scale.grams_of(left, id), to_pack(unserved, id, food.package_grams))
+      <= max(scale.grams_of(grams_before, id), to_pack(unserved, id, food.package_grams))
   } by {
     shortage.unsupplied_is_just_carry(wanted, supplies, id)
     to_pack_is_packed(unserved, shortage.each_owed(wanted, [], id), id, food.package_grams)
@@ -694,14 +707,14 @@ fn share_out(edit group: [Recipient], supply: Supply) {
   }
 }
 
-// Rounds one food for one group. Returns the number of packages.
-fn add_lines(
+// Rounds one food for one group, and adds it to their lines. Returns the number of packages.
+fn round_food(
   edit recipients: [Recipient],
   id: Str,
   package_grams: PackageGrams,
-  in_stock: Size,
+  stock_packages: Size,
 ) -> Int {
-  claim 0 <= result <= in_stock
+  claim 0 <= result <= stock_packages
   claim every i in 0..recipients.size { has_line_added((old recipients)[i], recipients[i], id) }
   claim recipients.sum(each => packages_in(each.lines, id))
     == (old recipients).sum(each => packages_in(each.lines, id)) + result
@@ -711,12 +724,12 @@ fn add_lines(
       (old recipients)[i].lines.has(line)
         or (line.food == id
           and line.package_grams == package_grams
-          and keeps_whole_packages(line, old recipients, in_stock * package_grams))
+          and keeps_whole_packages(line, old recipients, stock_packages * package_grams))
     }
   }
 
   owed = recipients.map(each => scale.grams_of(each.due, id) + scale.grams_of(each.owed.carry, id))
-  packages = rounding.to_packages(owed, package_grams, in_stock)
+  packages = rounding.to_packages(owed, package_grams, stock_packages)
   prove rounding.packed_in(owed, package_grams) == to_pack(recipients, id, package_grams)
   for at, edit recipient in recipients {
     invariant every i in 0..at {
@@ -724,7 +737,7 @@ fn add_lines(
         (old recipients)[i].lines.has(line)
           or (line.food == id
             and line.package_grams == package_grams
-            and keeps_whole_packages(line, old recipients, in_stock * package_grams))
+            and keeps_whole_packages(line, old recipients, stock_packages * package_grams))
       }
     }
 

@@ -9,8 +9,8 @@ fn needing_rice(household: Str, priority: Int, grams: Int, carry: Int = 0) -> Re
   Recipient { household, priority, owed }
 }
 
-fn rice_in_kilos(in_stock: Int) -> Map<Text, Food> {
-  Map.of_pairs([("rice", Food { package_grams: 1000, in_stock })])
+fn rice_in_kilos(packages: Int) -> Map<Text, Food> {
+  Map.of_pairs([("rice", Food { package_grams: 1000, in_stock: packages })])
 }
 
 // Each line of each parcel, as "household food due packages carried-out".

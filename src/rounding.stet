@@ -24,9 +24,9 @@ pub spec fn packed_in(owed: [Int], package_grams: PackageGrams) -> Int {
 // Returns how many packages each household gets, for the grams of one food that it's owed. That is
 // the nearest number, unless those add up to more than the stock. Then households give back one
 // each, starting with those that rounding favored most, and on a tie with the last.
-pub fn to_packages(owed: [Int], package_grams: PackageGrams, in_stock: Size) -> List<Int> {
+pub fn to_packages(owed: [Int], package_grams: PackageGrams, stock_packages: Size) -> List<Int> {
   claim result.size == owed.size
-  claim result.sum() <= in_stock
+  claim result.sum() <= stock_packages
   claim every i in 0..owed.size { result[i] >= 0 }
 
   // Nobody gets over half a package more than they are owed.
@@ -35,11 +35,11 @@ pub fn to_packages(owed: [Int], package_grams: PackageGrams, in_stock: Size) -> 
   }
 
   // Nobody is left half a package short while there is one on the shelf.
-  claim result.sum() == in_stock
+  claim result.sum() == stock_packages
     or every i in 0..owed.size { 2 * (owed[i] - result[i] * package_grams) < package_grams }
 
   // If the stock holds what is to be packed, only packages that rounding added are given back.
-  claim if packed_in(owed, package_grams) <= in_stock * package_grams {
+  claim if packed_in(owed, package_grams) <= stock_packages * package_grams {
     every i in 0..owed.size { owed[i] - result[i] * package_grams < package_grams }
   }
 
@@ -63,11 +63,11 @@ pub fn to_packages(owed: [Int], package_grams: PackageGrams, in_stock: Size) -> 
   }
 
   nearest = owed.map(grams => nearest_packages(grams, package_grams))
-  if nearest.sum() <= in_stock { return nearest }
+  if nearest.sum() <= stock_packages { return nearest }
 
   var order = List.filled_by(owed.size, i => i)
   order.sort_by(i => (owed[i] - nearest[i] * package_grams, -i))
-  kept = take_back(nearest, order, nearest.sum() - in_stock)
+  kept = take_back(nearest, order, nearest.sum() - stock_packages)
   prove every a, i in order {
     every b, j in order {
       if kept[i] > 0 {
@@ -82,7 +82,7 @@ pub fn to_packages(owed: [Int], package_grams: PackageGrams, in_stock: Size) -> 
   // If anyone were a whole package short, nobody would have more than they are owed.
   prove every j in 0..owed.size {
     if owed[j] - kept[j] * package_grams >= package_grams {
-      packed_in(owed, package_grams) > in_stock * package_grams
+      packed_in(owed, package_grams) > stock_packages * package_grams
     }
   } by {
     packed_is_more(owed, kept, package_grams, j)

@@ -52,13 +52,19 @@ pub data Served {
   unmet: Amounts,  // the grams of each ration that neither its food nor a substitute made up
 }
 
-// Serves one priority group, and leaves in `stock` what remains after its draw.
-pub fn supply_group(foods: Map<Text, Food>, group: [Need], edit stock: Amounts) -> Served {
+// Serves one priority group, and leaves in `stock_grams` what remains after its draw.
+pub fn supply_group(foods: Map<Text, Food>, group: [Need], edit stock_grams: Amounts) -> Served {
   claim are_for_rations(result.supplies, foods, group)
 
   // A food's own ration gets the largest share whose draw fits the stock.
   claim every id, food in foods {
-    is_largest_share(group, id, food, own_grams(result.supplies, id), scale.grams_of(old stock, id))
+    is_largest_share(
+      group,
+      id,
+      food,
+      own_grams(result.supplies, id),
+      scale.grams_of(old stock_grams, id),
+    )
   }
 
   // What a food supplies itself is never counted as unmet.
@@ -75,10 +81,10 @@ pub fn supply_group(foods: Map<Text, Food>, group: [Need], edit stock: Amounts) 
   }
 
   // No gram is promised that isn't there, and all that isn't drawn goes on to the next group.
-  claim every id: Text { stock.has(id) == (old stock).has(id) }
+  claim every id: Text { stock_grams.has(id) == (old stock_grams).has(id) }
   claim every id, food in foods {
-    left = scale.grams_of(old stock, id) - drawn_by(group, result.supplies, id, food)
-    (left >= 0 or used_grams(result.supplies, id) == 0) and stock.get(id) == max(left, 0)
+    left = scale.grams_of(old stock_grams, id) - drawn_by(group, result.supplies, id, food)
+    (left >= 0 or used_grams(result.supplies, id) == 0) and stock_grams.get(id) == max(left, 0)
   }
 
   // The group's carry is drawn first, so rounding alone never causes a cut.
@@ -94,9 +100,9 @@ pub fn supply_group(foods: Map<Text, Food>, group: [Need], edit stock: Amounts) 
 
     invariant every each, its in foods {
       if draws.get(each) is some(drawn) {
-        in_stock = scale.grams_of(stock, each)
-        is_draw(drawn, group, supplies, each, its, in_stock)
-          and is_largest_share(group, each, its, own_grams(supplies, each), in_stock)
+        grams = scale.grams_of(stock_grams, each)
+        is_draw(drawn, group, supplies, each, its, grams)
+          and is_largest_share(group, each, its, own_grams(supplies, each), grams)
       }
     }
 
@@ -111,16 +117,22 @@ pub fn supply_group(foods: Map<Text, Food>, group: [Need], edit stock: Amounts) 
     rations = rations_of(group, id)
     ration_grams = rations.sum()
     if ration_grams > 0 {
-      supplied_grams = drawn.room(rations, ration_grams, stock[id])
+      supplied_grams = drawn.room(rations, ration_grams, stock_grams[id])
       drawn = drawn.plus(rations, supplied_grams)
-      prove is_largest_share(group, id, food, supplied_grams, scale.grams_of(stock, id))
+      prove is_largest_share(group, id, food, supplied_grams, scale.grams_of(stock_grams, id))
       supply = Supply { food: id, ration_grams, supplied_grams }
       proof supply_is_shared(group, supplies, supply)
       supplies.push(supply)
     }
 
-    prove is_draw(drawn, group, supplies, id, food, scale.grams_of(stock, id))
-    prove is_largest_share(group, id, food, own_grams(supplies, id), scale.grams_of(stock, id))
+    prove is_draw(drawn, group, supplies, id, food, scale.grams_of(stock_grams, id))
+    prove is_largest_share(
+      group,
+      id,
+      food,
+      own_grams(supplies, id),
+      scale.grams_of(stock_grams, id),
+    )
 
     draws[id] = drawn
   }
@@ -138,7 +150,7 @@ pub fn supply_group(foods: Map<Text, Food>, group: [Need], edit stock: Amounts) 
     }
 
     invariant are_for_rations(supplies, foods, group)
-    invariant are_draws(draws, group, supplies, foods, stock)
+    invariant are_draws(draws, group, supplies, foods, stock_grams)
     invariant every each: Text { own_grams(supplies, each) == own_grams(own_supplies, each) }
     invariant every each, grams in unmet {
       0 < grams <= each_ration(group, each).sum() - own_grams(own_supplies, each)
@@ -146,28 +158,29 @@ pub fn supply_group(foods: Map<Text, Food>, group: [Need], edit stock: Amounts) 
 
     prove own.ration_food() == own.food and own.ration_grams == each_ration(group, own.food).sum()
     prove own.supplied_grams == own_grams(own_supplies, own.food)
-    missing = substitute_for(own, foods, group, stock, edit draws, edit supplies)
+    missing = substitute_for(own, foods, group, stock_grams, edit draws, edit supplies)
     if missing > 0 { unmet[own.food] = missing }
   }
 
   for id, drawn in draws {
     invariant every each: Text {
-      stock.get(each)
+      stock_grams.get(each)
         == if draws.get(each) is some(done) and not _rest.has(each) {
           some(
             max(
-              scale.grams_of(old stock, each) - draw_of(done.owed, done.total, done.package_grams),
+              scale.grams_of(old stock_grams, each)
+                - draw_of(done.owed, done.total, done.package_grams),
               0,
             )
           )
         } else {
-          (old stock).get(each)
+          (old stock_grams).get(each)
         }
     }
 
-    invariant every each: Text { stock.has(each) == (old stock).has(each) }
+    invariant every each: Text { stock_grams.has(each) == (old stock_grams).has(each) }
 
-    stock[id] = max(stock[id] - drawn.grams(), 0)
+    stock_grams[id] = max(stock_grams[id] - drawn.grams(), 0)
   }
 
   Served { supplies, unmet }
@@ -178,14 +191,15 @@ fn substitute_for(
   own: Supply,
   foods: Map<Text, Food>,
   group: [Need],
-  stock: Amounts,
+  stock_grams: Amounts,
   edit draws: Map<Text, Draw>,
   edit supplies: List<Supply>,
 ) -> Int {
   proved require foods.has(own.food) and own.ration_grams == each_ration(group, own.food).sum()
   proved require are_for_rations(supplies, foods, group)
-  proved require are_draws(draws, group, supplies, foods, stock)
-  claim are_for_rations(supplies, foods, group) and are_draws(draws, group, supplies, foods, stock)
+  proved require are_draws(draws, group, supplies, foods, stock_grams)
+  claim are_for_rations(supplies, foods, group)
+    and are_draws(draws, group, supplies, foods, stock_grams)
   claim every id: Text { own_grams(supplies, id) == own_grams(old supplies, id) }
   claim result <= own.ration_grams - own.supplied_grams
   claim if foods.get(own.food)?.substitutes.is_empty() == true {
@@ -198,14 +212,14 @@ fn substitute_for(
   rations = rations_of(group, own.food)
   for substitute in foods[own.food].substitutes {
     invariant are_for_rations(supplies, foods, group)
-    invariant are_draws(draws, group, supplies, foods, stock)
+    invariant are_draws(draws, group, supplies, foods, stock_grams)
     invariant every id: Text { own_grams(supplies, id) == own_grams(old supplies, id) }
     invariant missing <= own.ration_grams - own.supplied_grams
 
     edit drawn = draws[substitute.food]
     wanted = missing.mul_div(substitute.grams_per_kg, 1000, :ceiling)
       else panic("a substitute weighs at most 100 times what is missing")
-    room = drawn.room(rations, wanted, stock[substitute.food])
+    room = drawn.room(rations, wanted, stock_grams[substitute.food])
     (replaced, grams) = make_up(missing, substitute.grams_per_kg, room)
     if grams == 0 { continue }
     missing -= replaced

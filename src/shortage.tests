@@ -1,8 +1,8 @@
 fn rice(grams: Int) -> Amounts { Map.of_pairs([("rice", grams)]) }
 
 // Returns what a group gets of its rice, and what is left for the next.
-fn supply_rice(ration: Int, carry: Int, in_stock: Int) -> (Int, Int) {
-  var stock = rice(in_stock)
+fn supply_rice(ration: Int, carry: Int, stock_grams: Int) -> (Int, Int) {
+  var stock = rice(stock_grams)
   foods: Map<Text, Food> = Map.of_pairs([("rice", Food { package_grams: 1 })])
   (rations, carried) = (rice(ration), rice(carry))
   supplies = supply_group(foods, [Need { rations, carry: carried }], edit stock).supplies
@@ -10,19 +10,19 @@ fn supply_rice(ration: Int, carry: Int, in_stock: Int) -> (Int, Int) {
 }
 
 test "a group gets its rations, or all that there is" {
-  expect supply_rice(ration: 600, carry: 0, in_stock: 1000) == (600, 400)
-  expect supply_rice(ration: 1600, carry: 0, in_stock: 1000) == (1000, 0)
+  expect supply_rice(ration: 600, carry: 0, stock_grams: 1000) == (600, 400)
+  expect supply_rice(ration: 1600, carry: 0, stock_grams: 1000) == (1000, 0)
 }
 
 test "grams that rounding owes aren't shared out a second time" {
-  expect supply_rice(ration: 600, carry: 300, in_stock: 1000) == (600, 100)
-  expect supply_rice(ration: 900, carry: 300, in_stock: 1000) == (700, 0)
-  expect supply_rice(ration: 900, carry: 300, in_stock: 0) == (0, 0)
+  expect supply_rice(ration: 600, carry: 300, stock_grams: 1000) == (600, 100)
+  expect supply_rice(ration: 900, carry: 300, stock_grams: 1000) == (700, 0)
+  expect supply_rice(ration: 900, carry: 300, stock_grams: 0) == (0, 0)
 }
 
 test "an advance counts toward a group's own rations, and nobody else's" {
-  expect supply_rice(ration: 1500, carry: -500, in_stock: 1000) == (1500, 0)
-  expect supply_rice(ration: 100, carry: -500, in_stock: 1000) == (100, 1000)
+  expect supply_rice(ration: 1500, carry: -500, stock_grams: 1000) == (1500, 0)
+  expect supply_rice(ration: 100, carry: -500, stock_grams: 1000) == (100, 1000)
 }
 
 test "a substitute meets the grams that it replaces, however much of it that takes" {

@@ -12,16 +12,16 @@ pub spec fn with_parts(owed: [Int], rations: [Int], supplied: Int) -> [Int] {
     .map(i => owed[i] + part_of(rations.get(i) else 0, supplied, rations.sum()))
 }
 
-pub spec fn Draw.fits(self, rations: [Int], supplied: Int, stock: Int) -> Bool {
-  draw_of(with_parts(@owed, rations, supplied), @total + supplied, @package_grams) <= stock
+pub spec fn Draw.fits(self, rations: [Int], supplied: Int, stock_grams: Int) -> Bool {
+  draw_of(with_parts(@owed, rations, supplied), @total + supplied, @package_grams) <= stock_grams
 }
 
 // No larger share of the `wanted` grams both fits the stock and gives anyone more.
-pub spec fn Draw.is_room(self, rations: [Int], wanted: Int, stock: Int, room: Int) -> Bool {
+pub spec fn Draw.is_room(self, rations: [Int], wanted: Int, stock_grams: Int, room: Int) -> Bool {
   0 <= room <= wanted
-    and (every less in 1..=room { @fits(rations, less, stock) })
+    and (every less in 1..=room { @fits(rations, less, stock_grams) })
     and every more in room..=wanted {
-      not @fits(rations, more, stock)
+      not @fits(rations, more, stock_grams)
         or with_parts(@owed, rations, more) == with_parts(@owed, rations, room)
     }
 }
@@ -36,9 +36,11 @@ proof fn less_gives_no_more(owed: [Int], rations: [Int], less: Int, more: Int) {
 }
 
 // A smaller share never draws more, which is why the largest that fits can be found by bisection.
-proof fn less_fits_too(draw: Draw, rations: [Int], less: Int, more: Int, stock: Int) {
+proof fn less_fits_too(draw: Draw, rations: [Int], less: Int, more: Int, stock_grams: Int) {
   require rations.all(ration => ration >= 0)
-  claim if less <= more and draw.fits(rations, more, stock) { draw.fits(rations, less, stock) }
+  claim if less <= more and draw.fits(rations, more, stock_grams) {
+    draw.fits(rations, less, stock_grams)
+  }
 
   if less <= more { less_gives_no_more(draw.owed, rations, less, more) }
 }

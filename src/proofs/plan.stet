@@ -68,12 +68,16 @@ spec fn keeps_whole_packages(line: Line, group: [Recipient], grams: Int) -> Bool
     or to_pack(group, line.food, line.package_grams) > grams
 }
 
-spec fn is_on_shelf(stock: Amounts, shelf: Map<Text, Int>, foods: Map<Text, Food>) -> Bool {
+spec fn grams_fit_packages(
+  stock_grams: Amounts,
+  stock_packages: Map<Text, Int>,
+  foods: Map<Text, Food>,
+) -> Bool {
   (every id: Text {
-    stock.has(id) == foods.has(id) and shelf.has(id) == foods.has(id)
+    stock_grams.has(id) == foods.has(id) and stock_packages.has(id) == foods.has(id)
   })
     and every id, food in foods {
-      scale.grams_of(stock, id) <= (shelf.get(id) else 0) * food.package_grams
+      scale.grams_of(stock_grams, id) <= (stock_packages.get(id) else 0) * food.package_grams
     }
 }
 

@@ -44,9 +44,15 @@ spec fn drawn_by(group: [Need], supplies: [Supply], id: Str, food: Food) -> Int 
 }
 
 // Whether the group's carry and `supplied` grams for the food's own ration fit the stock.
-spec fn own_share_fits(group: [Need], id: Str, food: Food, supplied: Int, stock: Int) -> Bool {
+spec fn own_share_fits(
+  group: [Need],
+  id: Str,
+  food: Food,
+  supplied: Int,
+  stock_grams: Int,
+) -> Bool {
   draw_of(own_share(group, id, supplied), total_carry(group, id) + supplied, food.package_grams)
-    <= stock
+    <= stock_grams
 }
 
 spec fn own_share(group: [Need], id: Str, supplied: Int) -> [Int] {
@@ -54,10 +60,16 @@ spec fn own_share(group: [Need], id: Str, supplied: Int) -> [Int] {
 }
 
 // No larger share both fits the stock and gives anyone more.
-spec fn is_largest_share(group: [Need], id: Str, food: Food, supplied: Int, stock: Int) -> Bool {
+spec fn is_largest_share(
+  group: [Need],
+  id: Str,
+  food: Food,
+  supplied: Int,
+  stock_grams: Int,
+) -> Bool {
   ration = each_ration(group, id).sum()
   0 <= supplied <= max(ration, 0) and every more in supplied..=ration {
-    not own_share_fits(group, id, food, more, stock)
+    not own_share_fits(group, id, food, more, stock_grams)
       or own_share(group, id, more) == own_share(group, id, supplied)
   }
 }
@@ -78,12 +90,12 @@ spec fn is_draw(
   supplies: [Supply],
   id: Str,
   food: Food,
-  stock: Int,
+  stock_grams: Int,
 ) -> Bool {
   drawn.package_grams == food.package_grams
     and drawn.owed == each_owed(group, supplies, id)
     and drawn.total == total_carry(group, id) + used_grams(supplies, id)
-    and (used_grams(supplies, id) == 0 or drawn_by(group, supplies, id, food) <= stock)
+    and (used_grams(supplies, id) == 0 or drawn_by(group, supplies, id, food) <= stock_grams)
 }
 
 spec fn are_draws(
@@ -91,11 +103,11 @@ spec fn are_draws(
   group: [Need],
   supplies: [Supply],
   foods: Map<Text, Food>,
-  stock: Amounts,
+  stock_grams: Amounts,
 ) -> Bool {
   (every id: Text { draws.has(id) == foods.has(id) }) and every id, food in foods {
     draws.get(id) is some(drawn)
-      and is_draw(drawn, group, supplies, id, food, scale.grams_of(stock, id))
+      and is_draw(drawn, group, supplies, id, food, scale.grams_of(stock_grams, id))
   }
 }
 
