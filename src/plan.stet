@@ -7,8 +7,10 @@ import ./days { Day }
 import ./entitlement { Entitlement }
 import ./food { Food, PackageGrams }
 import ./parcel { due_in, Line, packages_in, Parcel, ration_in }
+import ./recipient { Recipient, to_pack }
 import ./rounding
 import ./scale { Amounts, Scale }
+import ./serving
 import ./shortage { due_from, Need, Served, Supply }
 import ./state { Priority, State }
 
@@ -138,17 +140,6 @@ pub fn Plan.is_current(self, state: State) -> Bool { @basis == basis_of(state) }
 
 data Allocation { summary: Summary, parcels: List<(Text, Parcel)> }
 
-// A household that has uncovered days, or in a top-up, shortfalls.
-data Recipient {
-  household: Text,
-  priority: Priority,
-  owed: Entitlement,
-  due: Amounts = Amounts(),
-  short: Amounts = Amounts(),
-  has_nothing_left: Bool = false,  // it has a ration, and the stock has nothing toward it
-  lines: List<Line> = [],
-}
-
 // For a top-up, `through` is that of the original.
 pub fn make(state: State, through: Day, today: Day, top_up_of: Int? = none) -> Plan {
   claim every (id, parcel) in result.parcels {
@@ -219,8 +210,8 @@ pub fn late_parcel(
 
   free = Map.of(state.foods.all().to_list(), ((id, food)) => (id, food.unreserved()))
   var alone: List<Recipient> = [Recipient { household, priority, owed }]
-  lacking = alone[0].serve_after_cuts(cuts, free)
-  mark_those_with_nothing_left(edit alone, grams_in_stock(free))
+  lacking = serve_after_cuts(edit alone[0], cuts, free)
+  serving.mark_those_with_nothing_left(edit alone, grams_in_stock(free))
   if alone[0].has_nothing_left { return none }
 
   scale.add(edit alone[0].due, lacking)
@@ -237,59 +228,59 @@ pub spec fn free_packages(state: State, id: Text) -> Int {
 
 // Sets what it's due from the stock and what it's left short of. Returns what the stock lacks of
 // the share that `cuts` leave it.
-fn Recipient.serve_after_cuts(edit self, cuts: Cuts, foods: Map<Text, Food>) -> Amounts {
-  proved require @short.is_empty() and @due.is_empty()
-  claim identical(self, Recipient { ..old self, due: @due, short: @short })
+fn serve_after_cuts(edit late: Recipient, cuts: Cuts, foods: Map<Text, Food>) -> Amounts {
+  proved require late.short.is_empty() and late.due.is_empty()
+  claim identical(late, Recipient { ..old late, due: late.due, short: late.short })
   claim every id, cut in cuts {
-    scale.grams_of(@short, id) == cut.part_of(scale.grams_of(@owed.rations, id))
+    scale.grams_of(late.short, id) == cut.part_of(scale.grams_of(late.owed.rations, id))
   }
 
   claim every id, food in foods {
     if cuts.has(id) and food.substitutes.is_empty() {
-      scale.grams_of(@due, id) + scale.grams_of(result, id) + scale.grams_of(@short, id)
-        >= scale.grams_of(@owed.rations, id)
+      scale.grams_of(late.due, id) + scale.grams_of(result, id) + scale.grams_of(late.short, id)
+        >= scale.grams_of(late.owed.rations, id)
     }
   }
 
   var wanted = Amounts()
-  for id, ration in @owed.rations {
+  for id, ration in late.owed.rations {
     invariant every each: Text {
-      scale.grams_of(wanted, each) + scale.grams_of(@short, each)
-        == if _rest.has(each) { 0 } else { scale.grams_of(@owed.rations, each) }
+      scale.grams_of(wanted, each) + scale.grams_of(late.short, each)
+        == if _rest.has(each) { 0 } else { scale.grams_of(late.owed.rations, each) }
     }
 
     invariant every each, cut in cuts {
-      scale.grams_of(@short, each)
-        == if _rest.has(each) { 0 } else { cut.part_of(scale.grams_of(@owed.rations, each)) }
+      scale.grams_of(late.short, each)
+        == if _rest.has(each) { 0 } else { cut.part_of(scale.grams_of(late.owed.rations, each)) }
     }
 
-    @short[id] = if cuts.get(id) is some(cut) { cut.short_of(ration) } else { 0 }
-    wanted[id] = ration - @short[id]
+    late.short[id] = if cuts.get(id) is some(cut) { cut.short_of(ration) } else { 0 }
+    wanted[id] = ration - late.short[id]
   }
 
   var stock_grams = grams_in_stock(foods)
-  need = Need { rations: wanted, carry: @owed.carry }
+  need = Need { rations: wanted, carry: late.owed.carry }
   Served { supplies, unmet } = shortage.supply_group(foods, [need], edit stock_grams)
   for at, supply in supplies {
     invariant every each: Text {
-      scale.grams_of(@due, each) == shortage.used_grams(supplies[..at], each)
+      scale.grams_of(late.due, each) == shortage.used_grams(supplies[..at], each)
     }
 
-    @due.get_or_insert(supply.food, 0) += supply.supplied_grams
+    late.due.get_or_insert(supply.food, 0) += supply.supplied_grams
   }
 
   // With no cut to match, it gets what there is and is short of the rest.
   var lacking = Amounts()
   for id, grams in unmet {
     invariant every each, cut in cuts {
-      scale.grams_of(@short, each) == cut.part_of(scale.grams_of(@owed.rations, each))
+      scale.grams_of(late.short, each) == cut.part_of(scale.grams_of(late.owed.rations, each))
     }
 
     invariant every each, _ in cuts {
       scale.grams_of(lacking, each) == if _rest.has(each) { 0 } else { scale.grams_of(unmet, each) }
     }
 
-    if cuts.has(id) { lacking[id] = grams } else { @short[id] = grams }
+    if cuts.has(id) { lacking[id] = grams } else { late.short[id] = grams }
   }
 
   lacking
@@ -406,11 +397,11 @@ fn allocate_group(
   }
 
   grams_before = copy stock_grams
-  supplies = serve_group(edit group, foods, edit stock_grams)
+  supplies = serving.serve_group(edit group, foods, edit stock_grams)
 
   // A parcel of carry alone would use up a household's days.
   spec unmarked = group
-  mark_those_with_nothing_left(edit group, grams_before)
+  serving.mark_those_with_nothing_left(edit group, grams_before)
   prove every id, food in foods {
     to_pack(group, id, food.package_grams) == to_pack(unmarked, id, food.package_grams)
   }
@@ -441,26 +432,6 @@ fn allocate_group(
   }
 
   (supplies, pack(group))
-}
-
-// `grams_before` is the stock that the group was served from. Being due a food isn't enough, since
-// the group's advances can make a little due of one that has run out.
-fn mark_those_with_nothing_left(edit group: [Recipient], grams_before: Amounts) {
-  claim every i in 0..group.size {
-    identical(group[i], Recipient { ..(old group)[i], has_nothing_left: group[i].has_nothing_left })
-  }
-
-  claim every each in group {
-    each.has_nothing_left
-      or each.owed.rations.is_empty()
-      or each.due.any((id, grams) => grams > 0 and grams_before.has(id))
-  }
-
-  for edit recipient in group {
-    is_supplied =
-      recipient.due.any((id, grams) => grams > 0 and scale.grams_of(grams_before, id) > 0)
-    recipient.has_nothing_left = not is_supplied and not recipient.owed.rations.is_empty()
-  }
 }
 
 // Rounds what each is owed of each food to whole packages, and gives them a line for it. It takes
@@ -604,107 +575,6 @@ fn pack(take group: List<Recipient>) -> List<(Text, Parcel)> {
   }
 
   parcels
-}
-
-// Sets what each household of one priority group is due, and what it's left short of.
-fn serve_group(
-  edit group: [Recipient],
-  foods: Map<Text, Food>,
-  edit stock_grams: Amounts,
-) -> List<Supply> {
-  proved require group.all(each => each.due.is_empty())
-  claim every i in 0..group.size {
-    identical(group[i], Recipient { ..(old group)[i], due: group[i].due, short: group[i].short })
-  }
-
-  claim every id: Text { stock_grams.has(id) == (old stock_grams).has(id) }
-  claim result.all(supply => supply.supplied_grams >= 0)
-  claim every supply in result {
-    foods.has(supply.ration_food())
-      and stock_grams.has(supply.food)
-      and supply.ration_grams
-        == (old group).sum(each => scale.grams_of(each.owed.rations, supply.ration_food()))
-  }
-
-  claim every i in 0..group.size {
-    every id: Text {
-      scale.grams_of(group[i].due, id)
-        == scale.grams_of((old group)[i].due, id)
-          + due_from(result, (old group)[i].owed.rations, id)
-    }
-  }
-
-  // What is to be packed fits the stock, unless it's all carry.
-  claim every id, food in foods {
-    to_pack(group, id, food.package_grams)
-      <= max(scale.grams_of(old stock_grams, id), to_pack(old group, id, food.package_grams))
-  }
-
-  needs = group.map(each => Need { rations: each.owed.rations, carry: each.owed.carry })
-  spec unserved = group
-  spec grams_before = stock_grams
-  spec wanted = needs
-  Served { supplies, unmet } = shortage.supply_group(foods, needs, edit stock_grams)
-  for at, supply in supplies {
-    invariant every i in 0..group.size {
-      identical(group[i], Recipient { ..(old group)[i], due: group[i].due })
-    }
-
-    invariant every i in 0..group.size {
-      every id: Text {
-        scale.grams_of(group[i].due, id)
-          == scale.grams_of((old group)[i].due, id)
-            + due_from(supplies[..at], (old group)[i].owed.rations, id)
-      }
-    }
-
-    share_out(edit group, supply)
-  }
-
-  rations = Map.of(supplies, supply => (supply.in_place_of else supply.food, supply.ration_grams))
-  set_shortfalls(edit group, unmet, rations)
-  prove every id, food in foods {
-    to_pack(group, id, food.package_grams)
-      <= max(scale.grams_of(grams_before, id), to_pack(unserved, id, food.package_grams))
-  } by {
-    shortage.unsupplied_is_just_carry(wanted, supplies, id)
-    to_pack_is_packed(unserved, shortage.each_owed(wanted, [], id), id, food.package_grams)
-    to_pack_is_packed(group, shortage.each_owed(wanted, supplies, id), id, food.package_grams)
-  }
-
-  supplies
-}
-
-fn set_shortfalls(edit group: [Recipient], unmet: Amounts, group_rations: Amounts) {
-  claim every i in 0..group.size {
-    identical(group[i], Recipient { ..(old group)[i], short: group[i].short })
-  }
-
-  for edit recipient in group {
-    for id, grams in unmet {
-      ration = recipient.owed.rations.get(id) else continue
-      recipient.short[id] = shortage.short_grams(ration, grams, group_rations[id])
-    }
-  }
-}
-
-fn share_out(edit group: [Recipient], supply: Supply) {
-  proved require supply.ration_grams
-    == group.sum(each => scale.grams_of(each.owed.rations, supply.ration_food()))
-  claim supply.supplied_grams >= 0
-  claim every i in 0..group.size { has_part_added((old group)[i], group[i], supply) }
-
-  ration_food = supply.in_place_of else supply.food
-  each_ration = group.map(recipient => scale.grams_of(recipient.owed.rations, ration_food))
-  parts = shortage.in_proportion(each_ration, supply.supplied_grams)
-  prove each_ration.sum() == supply.ration_grams
-  prove every i in 0..group.size { parts[i] == supply.part_for(each_ration[i]) }
-  for at, grams in parts {
-    invariant every i in 0..at { has_part_added((old group)[i], group[i], supply) }
-    invariant every i in at..group.size { identical((old group)[i], group[i]) }
-
-    group[at].due.get_or_insert(supply.food, 0) += grams
-  }
 }
 
 // Rounds one food for one group, and adds it to their lines. Returns the number of packages.
