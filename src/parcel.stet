@@ -55,6 +55,10 @@ pub data Parcel {
   hand_over: HandOver? = none,
 }
 
+pub spec fn total_packages(parcels: [(Text, Parcel)], food: Str) -> Int {
+  parcels.sum(each => packages_in(each.1.lines, food))
+}
+
 pub fn Parcel.people(self) -> List<Text> { @shares.map(share => share.person) + @leavers }
 
 pub spec fn Parcel.lists(self, id: Text) -> Bool {
