@@ -2,11 +2,9 @@
 // parcel that isn't collected needs no undoing. One is open at a time, which keeps two parcels from
 // counting the same day, or the same shortfall.
 import error
-import ./cut
 import ./days { Day }
-import ./entitlement
-import ./parcel { HandOver, packages_in, Parcel }
-import ./plan { LateParcel, Plan, Summary }
+import ./parcel { HandOver, Parcel }
+import ./plan { Plan, Summary }
 import ./shortfall
 import ./state { PickedScales, State }
 
@@ -70,83 +68,7 @@ spec fn only_picks(before: State, after: State, number: Int) -> Bool {
   }
 }
 
-// Picks a parcel for a household that has none in the open distribution.
-pub fn add_parcel(edit state: State, number: Int, household: Str, today: Day) -> Parcel {
-  claim if succeeds {
-    (old state).parcels.row((number, household)) is none
-      and identical(state.parcels.row((number, household)), some(result))
-  }
-
-  claim state.parcels.differs_only_at((old state).parcels, (number, household))
-
-  // It takes no package that another parcel was promised.
-  claim if succeeds {
-    every id: Text {
-      packages_in(result.lines, id) <= plan.free_packages(old state, id)
-    }
-  }
-
-  // It counts nobody whom a waiting parcel already does.
-  claim if succeeds {
-    (every share in result.shares { not (old state).is_waiting(number, share.person) })
-      and every id in result.leavers { not (old state).is_waiting(number, id) }
-  }
-
-  var distribution = error.found(state.distributions.get(number))
-  priority = state.households.get(household)?.priority
-    else fail error.bad_request("no household has that id", code: "no_such_household")
-
-  require_open(state, number)
-  if distribution.top_up_of is not none {
-    fail error.conflict("a parcel can't be added to a top-up", code: "is_top_up")
-  }
-
-  if state.parcels.has((number, household)) {
-    fail error.conflict("that household already has a parcel in it", code: "already_has_parcel")
-  }
-
-  picked = state.picked_scales.get(number)
-    else fail error.conflict("its rations weren't kept, so open another", code: "rations_not_kept")
-
-  if not state.has_anyone_here(household, today) { fail no_package() }
-
-  // A waiting parcel already has its people's carry and their earliest days. It may yet lapse, and
-  // days are covered in order, so any later ones have to wait for it.
-  left_out = state.waiting_elsewhere(number, household)
-  owed = entitlement.of_household(state, picked.schedule, household, distribution.through, left_out)
-  cuts = cut.of_group(state, number, priority)
-  LateParcel { parcel, lacking } =
-    plan.late_parcel(state, household, priority, owed, cuts) else fail no_package()
-
-  if 2 * lacking.values().sum() > parcel.lines.sum(line => line.due_grams) {
-    fail too_little_of(lacking.keys())
-  }
-
-  distribution.summary.count_late_parcel(parcel)
-  state.distributions.put(number, distribution)
-  state.parcels.insert((number, household), parcel)
-  for line in parcel.lines {
-    state.change_food(line.food, food => { food.reserved += line.packages })
-  }
-
-  parcel
-}
-
-fn no_package() -> error.Error {
-  error.conflict("that household would get no package", code: "nothing_to_distribute")
-}
-
-// A food's id has only letters, digits and hyphens, so it's safe in a reply and in the log.
-fn too_little_of(foods: [Text]) -> error.Error {
-  var message: LogLine = "over half of its share is lacking, with too little free of"
-  for at, food in foods {
-    message.add(if at == 0 { " {food}" } else { ", {food}" })
-  }
-
-  error.conflict(error.any_text(message), code: "uneven_cut")
-}
-
-fn require_open(state: State, number: Int) {
+pub fn require_open(state: State, number: Int) {
   if state.open_distribution() != number {
     fail error.conflict("that distribution is closed", code: "closed")
   }

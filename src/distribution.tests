@@ -4,6 +4,7 @@ import time { Date }
 import server/saved_state
 import ./days
 import ./food { Food, Substitute }
+import ./late_parcel
 import ./moves
 import ./parcel { Line }
 import ./person { Person }
@@ -533,7 +534,10 @@ fn World.add_late(edit self, household: Str, today: Int) {
     return @expect_refused(household, today, refusal.name)
   }
 
-  @saving(world => { _ = add_parcel(edit world.state, number, household, today) })
+  @saving(world => {
+    _ = late_parcel.add(edit world.state, number, household, today)
+  })
+
   added = @state.parcels.get((number, household)) else panic("it was added")
   expect added.lines == lines and days_in(added) == seen.listed_days(household, planned)
   check_even_cuts(others + [added])
@@ -541,7 +545,7 @@ fn World.add_late(edit self, household: Str, today: Int) {
 }
 
 fn World.expect_refused(edit self, household: Str, today: Int, code: Str) {
-  _ = add_parcel(edit @state, @state.distributions.size(), household, today) catch e {
+  _ = late_parcel.add(edit @state, @state.distributions.size(), household, today) catch e {
     expect e.code == code
     return
   }

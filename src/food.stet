@@ -1,5 +1,6 @@
 // A food, and how much of it the warehouse has.
 import json { Json }
+import ./scale { Amounts }
 
 // These limits are far above any real need, and keep sums of grams from overflowing.
 pub type PackageGrams = Int where 1 <= it <= 1_000_000
@@ -19,4 +20,12 @@ pub data Food {
 
 pub fn Food.unreserved(self) -> Food {
   Food { ..self, in_stock: @in_stock - @reserved, reserved: 0 }
+}
+
+pub fn grams_in_stock(foods: Map<Text, Food>) -> Amounts {
+  Map.of_pairs(foods.map((id, food) => (id, food.in_stock * food.package_grams)))
+}
+
+pub fn packages_in_stock(foods: Map<Text, Food>) -> Map<Text, Int> {
+  Map.of_pairs(foods.map((id, food) => (id, Int(food.in_stock))))
 }

@@ -7,6 +7,7 @@ import ./access { Distributor, Manager }
 import ./days
 import ./distribution { Distribution }
 import ./ids { HouseholdId }
+import ./late_parcel
 import ./paging { Paging }
 import ./parcel { HandOver, Parcel }
 import ./receipt { Receipt }
@@ -70,7 +71,7 @@ data NewParcel is Json { household: HouseholdId }
 
 fn add_parcel(by: Manager, request: Request, number: Int, new: NewParcel) -> Response {
   database.write(request, by.caller, (state, tx) => {
-    parcel = distribution.add_parcel(edit state, number, new.household, days.today(tx.now))
+    parcel = late_parcel.add(edit state, number, new.household, days.today(tx.now))
     added_to = state.distributions.get(number) else panic("it just got a parcel")
     Created(pick(added_to, new.household, parcel)).respond()
   })

@@ -1,18 +1,17 @@
-// Works out a distribution: who is owed what, how short stock is shared, and the packages to pick.
+// Works out a distribution: who is owed what, and in which order the priority groups get the stock.
+// serving.stet cuts each group, and packing.stet rounds it to parcels.
 part proofs/plan
 
 import json { Json }
-import ./cut { Cuts }
 import ./days { Day }
 import ./entitlement { Entitlement }
-import ./food { Food, PackageGrams }
+import ./food { Food, grams_in_stock, packages_in_stock }
 import ./packing { keeps_whole_packages }
 import ./parcel { due_in, Line, packages_in, Parcel, ration_in, total_packages }
 import ./recipient { Recipient, to_pack }
-import ./rounding
 import ./scale { Amounts, Scale }
 import ./serving
-import ./shortage { due_from, Need, Served, Supply }
+import ./shortage { Supply }
 import ./state { Priority, State }
 
 pub data Group is Json { priority: Int, households: Int, supplies: List<Supply> }
@@ -24,16 +23,6 @@ pub data Summary is Json {
   // stock, or their whole group gets no package.
   deferred_households: Int,
   packages: Map<Text, Int>,
-}
-
-pub fn Summary.count_late_parcel(edit self, parcel: Parcel) {
-  @parcels += 1
-  for line in parcel.lines {
-    if line.packages > 0 { @packages.get_or_insert(line.food, 0) += line.packages }
-  }
-
-  // It may have a food that no other parcel does, and totals are shown in order of id.
-  @packages = Map.of(@packages.keys().sorted(), id => (id, @packages[id]))
 }
 
 // What must not change between making a plan and saving it. Registrars can keep working meanwhile,
@@ -165,130 +154,6 @@ pub fn make(state: State, through: Day, today: Day, top_up_of: Int? = none) -> P
 
   Allocation { summary, parcels } = allocate(recipients, Map.of_pairs(basis.foods))
   Plan { through, top_up_of, summary, parcels, basis }
-}
-
-pub data LateParcel {
-  parcel: Parcel,
-  lacking: Amounts,  // the grams that it's due and the stock can't supply, which it carries forward
-}
-
-// A parcel for one household, from the stock that isn't reserved. It takes its group's `cuts`, and
-// is none if it has no package.
-pub fn late_parcel(
-  state: State,
-  household: Str,
-  priority: Priority,
-  take owed: Entitlement,
-  cuts: Cuts,
-) -> LateParcel? {
-  claim if result?.parcel is some(parcel) {
-    parcel.hand_over is none
-      and parcel.shares == (old owed).shares
-      and parcel.leavers == (old owed).leavers
-      and parcel.lines.any(line => line.packages > 0)
-  }
-
-  claim if result?.parcel is some(parcel) {
-    every id: Text { packages_in(parcel.lines, id) <= free_packages(state, id) }
-  }
-
-  claim if result?.parcel is some(parcel) { parcel.lines.all(line => cut.fits(cuts, line)) }
-
-  // Of a food with a cut and no substitute, all the rest of its ration is due.
-  claim if result?.parcel is some(parcel) {
-    every line in parcel.lines {
-      if cuts.has(line.food) and state.foods.row(line.food)?.substitutes.is_empty() == true {
-        line.due_grams + (line.short_grams else 0) >= line.ration_grams
-      }
-    }
-  }
-
-  if owed.shares.is_empty() { return none }
-
-  free = Map.of(state.foods.all().to_list(), ((id, food)) => (id, food.unreserved()))
-  var alone: List<Recipient> = [Recipient { household, priority, owed }]
-  lacking = serve_after_cuts(edit alone[0], cuts, free)
-  serving.mark_those_with_nothing_left(edit alone, grams_in_stock(free))
-  if alone[0].has_nothing_left { return none }
-
-  scale.add(edit alone[0].due, lacking)
-  var stock_packages = packages_in_stock(free)
-  packing.round_all_foods(edit alone, free, edit stock_packages)
-  (_, parcel) = try packing.pack(alone).pop()
-  LateParcel { parcel, lacking }
-}
-
-pub spec fn free_packages(state: State, id: Text) -> Int {
-  food = state.foods.row(id) else return 0
-  food.in_stock - food.reserved
-}
-
-// Sets what it's due from the stock and what it's left short of. Returns what the stock lacks of
-// the share that `cuts` leave it.
-fn serve_after_cuts(edit late: Recipient, cuts: Cuts, foods: Map<Text, Food>) -> Amounts {
-  proved require late.short.is_empty() and late.due.is_empty()
-  claim identical(late, Recipient { ..old late, due: late.due, short: late.short })
-  claim every id, cut in cuts {
-    scale.grams_of(late.short, id) == cut.part_of(scale.grams_of(late.owed.rations, id))
-  }
-
-  claim every id, food in foods {
-    if cuts.has(id) and food.substitutes.is_empty() {
-      scale.grams_of(late.due, id) + scale.grams_of(result, id) + scale.grams_of(late.short, id)
-        >= scale.grams_of(late.owed.rations, id)
-    }
-  }
-
-  var wanted = Amounts()
-  for id, ration in late.owed.rations {
-    invariant every each: Text {
-      scale.grams_of(wanted, each) + scale.grams_of(late.short, each)
-        == if _rest.has(each) { 0 } else { scale.grams_of(late.owed.rations, each) }
-    }
-
-    invariant every each, cut in cuts {
-      scale.grams_of(late.short, each)
-        == if _rest.has(each) { 0 } else { cut.part_of(scale.grams_of(late.owed.rations, each)) }
-    }
-
-    late.short[id] = if cuts.get(id) is some(cut) { cut.short_of(ration) } else { 0 }
-    wanted[id] = ration - late.short[id]
-  }
-
-  var stock_grams = grams_in_stock(foods)
-  need = Need { rations: wanted, carry: late.owed.carry }
-  Served { supplies, unmet } = shortage.supply_group(foods, [need], edit stock_grams)
-  for at, supply in supplies {
-    invariant every each: Text {
-      scale.grams_of(late.due, each) == shortage.used_grams(supplies[..at], each)
-    }
-
-    late.due.get_or_insert(supply.food, 0) += supply.supplied_grams
-  }
-
-  // With no cut to match, it gets what there is and is short of the rest.
-  var lacking = Amounts()
-  for id, grams in unmet {
-    invariant every each, cut in cuts {
-      scale.grams_of(late.short, each) == cut.part_of(scale.grams_of(late.owed.rations, each))
-    }
-
-    invariant every each, _ in cuts {
-      scale.grams_of(lacking, each) == if _rest.has(each) { 0 } else { scale.grams_of(unmet, each) }
-    }
-
-    if cuts.has(id) { lacking[id] = grams } else { late.short[id] = grams }
-  }
-
-  lacking
-}
-
-fn grams_in_stock(foods: Map<Text, Food>) -> Amounts {
-  Map.of_pairs(foods.map((id, food) => (id, food.in_stock * food.package_grams)))
-}
-
-fn packages_in_stock(foods: Map<Text, Food>) -> Map<Text, Int> {
-  Map.of_pairs(foods.map((id, food) => (id, Int(food.in_stock))))
 }
 
 fn allocate(take recipients: List<Recipient>, foods: Map<Text, Food>) -> Allocation {

@@ -3,6 +3,7 @@
 import ./days { Period }
 import ./distribution
 import ./food { Food }
+import ./late_parcel
 import ./parcel { HandOver, Line }
 import ./plan
 import ./scale { Amounts, Band, Scale }
@@ -118,7 +119,7 @@ fn broken_by_adding(spoil: fn(edit Distribution)) -> Text {
   broken_by(camp(), state => {
     state.households.put("g", Household { priority: 1 })
     state.people.put("cy", Person("g", born: 0, arrived: 0) catch _ { panic("that's in order") })
-    _ = distribution.add_parcel(edit state, 1, "g", today: 1) catch _ { panic("there is rice") }
+    _ = late_parcel.add(edit state, 1, "g", today: 1) catch _ { panic("there is rice") }
     expect state.distributions.update(1, opened => spoil(edit opened))
   })
 }
@@ -394,7 +395,7 @@ fn short_twice() -> State {
   state.people.put("ann", ann)
   state.households.put("g", Household { priority: 1 })
   state.change_food("rice", rice => { rice.in_stock = 1 })
-  _ = distribution.add_parcel(edit state, 1, "g", today: 6)
+  _ = late_parcel.add(edit state, 1, "g", today: 6)
   state
 }
 
