@@ -56,6 +56,85 @@ pub fn keeps_days_covered(before: State, after: State) -> Bool {
   })
 }
 
+// Checks the rules that aren't proved, each by its own function below. `State.rules` has those
+// above, which are proved. If a change breaks several, the first is the one that's reported.
+pub fn check_change(before: State, after: State, edit tx: Tx) {
+  // A new table won't compile until it's listed here.
+  State {
+    households: _,
+    people: _,
+    foods: _,
+    scales: _,
+    distributions: _,
+    parcels: _,
+    picked_scales: _,
+    shortfalls: _,
+    short_totals: _,
+    people_removed: _,
+  } = after
+
+  tx.guard_rule(
+    "a household has room",
+    has_room(before, after),
+    message: "A household can't have over 10,000 members.",
+  )
+
+  tx.guard_rule("a new departure replaces no last day", keeps_last_days(before, after))
+
+  parcels = parcel_changes(before, after)
+  tx.guard_rule(
+    "a hand-over covers its days, which weren't covered before",
+    covers_its_days(parcels, before, after),
+  )
+
+  tx.guard_rule("a hand-over skips no owed day", skips_no_owed_day(parcels, before, after))
+  tx.guard_rule("a top-up covers no days", top_up_covers_no_days(parcels, before, after))
+  tx.guard_rule(
+    "what is due either leaves the warehouse or is carried forward",
+    gives_or_carries_what_is_due(parcels, before, after),
+  )
+
+  tx.guard_rule(
+    "the stock that is set aside is what the waiting parcels hold",
+    reserves_what_is_waiting(parcels, before, after),
+  )
+
+  tx.guard_rule(
+    "a picking list's totals are those of its parcels",
+    counts_what_is_picked(parcels, before, after),
+  )
+
+  tx.guard_rule(
+    "only a hand-over changes covered days or carry",
+    keeps_other_balances(parcels, before, after),
+  )
+
+  tx.guard_rule(
+    "a distribution keeps the rations that it was picked by",
+    keeps_picked_scales(before, after),
+  )
+
+  tx.guard_rule(
+    "a receipt shows the shortfalls that its people had before and have after",
+    shows_its_shortfalls(parcels, before, after),
+  )
+
+  tx.guard_rule(
+    "only a hand-over changes a shortfall, which never grows for the same days",
+    changes_shortfalls_by_hand_over(parcels, before, after),
+  )
+
+  tx.guard_rule(
+    "a distribution's total shortfall is its people's",
+    totals_shortfalls(before, after),
+  )
+  tx.guard_rule(
+    "rations keep their first day",
+    keeps_first_ration_day(before, after),
+    message: "The day on which rations began can't change once food is being handed out.",
+  )
+}
+
 // A number for each food. It keeps no zeros, so two are equal if they agree on every food.
 type Tally { by_food: Map<Text, Int> = Map() }
 
@@ -65,99 +144,44 @@ fn Tally.add(edit self, food: Str, amount: Int) {
   if total == 0 { _ = @by_food.swap_remove(food) }
 }
 
-// Checks the rules that aren't proved. `State.rules` also checks those above.
-pub fn check_change(before: State, after: State, edit tx: Tx) {
-  // A new table won't compile until it's listed here.
-  State {
-    households: _,
-    people,
-    foods: _,
-    scales: _,
-    distributions: _,
-    parcels,
-    picked_scales: _,
-    shortfalls: _,
-    short_totals: _,
-    people_removed: _,
-  } = after
+// What one change did to parcels, which most of the rules compare with what it did elsewhere.
+data ParcelChanges {
+  picked: Int = 0,
+  packages_picked: Tally = Tally {},
+  handed_over: List<Parcel> = [],
+  served: Set<Text> = Set(),  // the people on those that were handed over
+  is_top_up: Bool,            // whether the distribution that was open is one
+}
 
-  has_room = people.all_new_values(
-    before.people,
-    row => row.household,
-    id => { people.count_by(it => it.household, id) <= max_members },
-  )
-
-  tx.guard_rule(
-    "a household has room",
-    has_room,
-    message: "A household can't have over 10,000 members.",
-  )
-
-  tx.guard_rule("a new departure replaces no last day", keeps_last_days(before, after))
-
-  var handed_over = List<Parcel>(), packages_picked = Tally {}, parcels_picked = 0
-  _ = parcels.all_changes(before.parcels, (_, _, now) => {
+fn parcel_changes(before: State, after: State) -> ParcelChanges {
+  // Only the open distribution's parcels can be handed over.
+  is_top_up = before.open_distribution() is some(number) and before.top_up_of(number) is not none
+  var changes = ParcelChanges { is_top_up }
+  _ = after.parcels.all_changes(before.parcels, (_, _, now) => {
     parcel = now else return true
     if parcel.hand_over is none {
-      parcels_picked += 1
-      for line in parcel.lines { packages_picked.add(line.food, line.packages) }
+      changes.picked += 1
+      for line in parcel.lines { changes.packages_picked.add(line.food, line.packages) }
     } else {
-      handed_over.push(parcel)
+      changes.served.extend(parcel.people())
+      changes.handed_over.push(parcel)
     }
 
     true
   })
 
-  shares = handed_over.flat_map(parcel => parcel.shares)
-  listed = handed_over.flat_map(parcel => parcel.people())
-  served = Set.of(listed)
+  changes
+}
 
-  // Only the open distribution's parcels can be handed over.
-  is_top_up = before.open_distribution() is some(number) and before.top_up_of(number) is not none
-  covers_its_days = served.size == listed.size
-    and (is_top_up or shares.all(share => covers_new_days(share, before, after)))
-  tx.guard_rule("a hand-over covers its days, which weren't covered before", covers_its_days)
-  tx.guard_rule(
-    "a hand-over skips no owed day",
-    is_top_up or shares.all(share => skips_no_day(share, before, after)),
-  )
+fn ParcelChanges.all_shares(self, holds: fn(Share) -> Bool) -> Bool {
+  @handed_over.all(parcel => parcel.shares.all(share => holds(share)))
+}
 
-  tx.guard_rule(
-    "a top-up covers no days",
-    not is_top_up
-      or people.all_changes(
-        before.people,
-        (_, was, now) => was?.covered_through == now?.covered_through,
-      ),
-  )
-
-  adds_up = handed_over.all(parcel => carries_what_it_shows(parcel, before, after))
-    and (handed_over.is_empty() or takes_out_what_is_given(handed_over, before, after))
-  tx.guard_rule("what is due either leaves the warehouse or is carried forward", adds_up)
-
-  tx.guard_rule(
-    "the stock that is set aside is what the waiting parcels hold",
-    reserves_what_is_waiting(packages_picked, handed_over, before, after),
-  )
-
-  has_true_totals = counts_what_is_picked(parcels_picked, packages_picked, before, after)
-  tx.guard_rule("a picking list's totals are those of its parcels", has_true_totals)
-
-  only_by_parcel = people.all_changes(before.people, (id, was, now) => {
-    served.has(id) or has_same_balance(was, now)
-  })
-
-  tx.guard_rule("only a hand-over changes covered days or carry", only_by_parcel)
-  check_shortfalls(handed_over, before, after, edit tx)
-
-  // A person's `covered_through` stands for every day since rations began. An earlier start would
-  // add days that count as covered, and a later one would drop days that are owed.
-  keeps_start =
-    after.first_ration_day() == before.first_ration_day() or not before.has_issued_days()
-  tx.guard_rule(
-    "rations keep their first day",
-    keeps_start,
-    message: "The day on which rations began can't change once food is being handed out.",
+fn has_room(before: State, after: State) -> Bool {
+  after.people.all_new_values(
+    before.people,
+    row => row.household,
+    id => { after.people.count_by(it => it.household, id) <= max_members },
   )
 }
 
@@ -174,85 +198,11 @@ fn keeps_last_days(before: State, after: State) -> Bool {
   })
 }
 
-fn check_shortfalls(handed_over: [Parcel], before: State, after: State, edit tx: Tx) {
-  keeps_scales = after.picked_scales.all_changes(before.picked_scales, (_, was, now) => {
-    was is none and now?.schedule == after.schedule()
-  })
-
-  tx.guard_rule("a distribution keeps the rations that it was picked by", keeps_scales)
-
-  var listed = Set<(Text, Int)>()
-  number = after.distributions.size()  // Only the latest can be open.
-  for parcel in handed_over {
-    original = after.top_up_of(number) else number
-    keys = parcel.shares.map(share => (share.person, original))
-    listed.extend(keys)
-
-    // An ordinary parcel adds to what its people were short of, and a top-up replaces it.
-    had = total_short(before, keys)
-    var ration = Tally {}, left_short = if original == number { copy had } else { Tally {} }
-    for line in parcel.lines {
-      ration.add(line.food, line.ration_grams)
-      if line.short_grams is some(grams) { left_short.add(line.food, grams) }
-    }
-
-    tx.guard_rule(
-      "a receipt shows the shortfalls that its people had before and have after",
-      (original == number or had == ration) and total_short(after, keys) == left_short,
-    )
-  }
-
-  var unmatched = Map<(Int, Text), Int>()
-  only_by_parcel = after.shortfalls.all_changes(before.shortfalls, (key, was, now) => {
-    for food, grams in (was?.grams else Map()) {
-      unmatched.get_or_insert((key.1, food), 0) -= grams
-    }
-
-    for food, grams in (now?.grams else Map()) {
-      unmatched.get_or_insert((key.1, food), 0) += grams
-    }
-
-    listed.has(key)
-      and if key.1 == number { only_adds_days(was, now) } else { never_grows(was, now) }
-  })
-
-  tx.guard_rule(
-    "only a hand-over changes a shortfall, which never grows for the same days",
-    only_by_parcel,
-  )
-
-  _ = after.short_totals.all_changes(before.short_totals, (key, was, now) => {
-    unmatched.get_or_insert(key, 0) -= (now else 0) - (was else 0)
-    true
-  })
-
-  tx.guard_rule(
-    "a distribution's total shortfall is its people's",
-    unmatched.all((_, grams) => grams == 0),
-  )
-}
-
-fn total_short(state: State, keys: [(Text, Int)]) -> Tally {
-  var total = Tally {}
-  for (_, shortfall) in state.shortfalls.get_all(keys) {
-    for food, grams in shortfall.grams { total.add(food, grams) }
-  }
-
-  total
-}
-
-fn never_grows(was: Shortfall?, now: Shortfall?) -> Bool {
-  (some(earlier), some(later)) = (was, now) else return true
-  later.periods == earlier.periods
-    and later.grams.all((food, grams) => grams <= (earlier.grams.get(food) else 0))
-}
-
-fn only_adds_days(was: Shortfall?, now: Shortfall?) -> Bool {
-  earlier = was else return true
-  later = now else return false
-  later.periods.size > earlier.periods.size
-    and later.periods.first_items(earlier.periods.size) == earlier.periods
-    and earlier.grams.all((food, grams) => grams <= (later.grams.get(food) else 0))
+fn covers_its_days(parcels: ParcelChanges, before: State, after: State) -> Bool {
+  listed = parcels.handed_over.sum(parcel => parcel.shares.size + parcel.leavers.size)
+  lists_nobody_twice = parcels.served.size == listed
+  lists_nobody_twice
+    and (parcels.is_top_up or parcels.all_shares(share => covers_new_days(share, before, after)))
 }
 
 fn covers_new_days(share: Share, before: State, after: State) -> Bool {
@@ -263,6 +213,10 @@ fn covers_new_days(share: Share, before: State, after: State) -> Bool {
   }
 
   not share.periods.is_empty() and after.people.get(share.person)?.covered_through == through
+}
+
+fn skips_no_owed_day(parcels: ParcelChanges, before: State, after: State) -> Bool {
+  parcels.is_top_up or parcels.all_shares(share => skips_no_day(share, before, after))
 }
 
 // Every day up to a person's `covered_through` counts as covered. So each day here that it moved
@@ -281,6 +235,20 @@ fn skips_no_day(share: Share, before: State, after: State) -> Bool {
 
     unfed > min(stay.last, through)
   })
+}
+
+fn top_up_covers_no_days(parcels: ParcelChanges, before: State, after: State) -> Bool {
+  not parcels.is_top_up
+    or after.people.all_changes(
+      before.people,
+      (_, was, now) => was?.covered_through == now?.covered_through,
+    )
+}
+
+fn gives_or_carries_what_is_due(parcels: ParcelChanges, before: State, after: State) -> Bool {
+  parcels.handed_over.is_empty()
+    or (parcels.handed_over.all(parcel => carries_what_it_shows(parcel, before, after))
+      and takes_out_what_is_given(parcels.handed_over, before, after))
 }
 
 // A hand-over replaces each person's whole carry, so this also covers the foods that have no line.
@@ -318,35 +286,17 @@ fn takes_out_what_is_given(parcels: [Parcel], before: State, after: State) -> Bo
 
 // A food can't have more set aside than it has in stock, so this keeps every waiting parcel filled.
 // It compares how far each side moved, so that a hand-over needn't read the other parcels.
-fn reserves_what_is_waiting(
-  picked: Tally,
-  handed_over: [Parcel],
-  before: State,
-  after: State,
-) -> Bool {
+fn reserves_what_is_waiting(parcels: ParcelChanges, before: State, after: State) -> Bool {
   if before.open_distribution() is not none and after.open_distribution() is none {
     return after.foods.all().values().all(food => food.reserved == 0)
   }
 
-  var change = copy picked
-  for parcel in handed_over {
+  var change = copy parcels.packages_picked
+  for parcel in parcels.handed_over {
     for line in parcel.lines { change.add(line.food, -line.packages) }
   }
 
   change_in_foods(before, after, food => food.reserved) == change
-}
-
-// Only the open distribution can get parcels, or have its totals changed.
-fn counts_what_is_picked(parcels: Int, packages: Tally, before: State, after: State) -> Bool {
-  var counted = 0
-  has_packages = after.distributions.all_changes(before.distributions, (_, was, now) => {
-    counted += (now?.summary.parcels else 0) - (was?.summary.parcels else 0)
-    var total = copy packages
-    for food, earlier in (was?.summary.packages else Map()) { total.add(food, earlier) }
-    now?.summary.packages == total.by_food
-  })
-
-  has_packages and counted == parcels
 }
 
 fn change_in_foods(before: State, after: State, amount: fn(Food) -> Int) -> Tally {
@@ -360,6 +310,26 @@ fn change_in_foods(before: State, after: State, amount: fn(Food) -> Int) -> Tall
   change
 }
 
+// Only the open distribution can get parcels, or have its totals changed.
+fn counts_what_is_picked(parcels: ParcelChanges, before: State, after: State) -> Bool {
+  var counted = 0
+  has_packages = after.distributions.all_changes(before.distributions, (_, was, now) => {
+    counted += (now?.summary.parcels else 0) - (was?.summary.parcels else 0)
+    var total = copy parcels.packages_picked
+    for food, earlier in (was?.summary.packages else Map()) { total.add(food, earlier) }
+    now?.summary.packages == total.by_food
+  })
+
+  has_packages and counted == parcels.picked
+}
+
+// A person's balance is their covered days and their carry.
+fn keeps_other_balances(parcels: ParcelChanges, before: State, after: State) -> Bool {
+  after.people.all_changes(before.people, (id, was, now) => {
+    parcels.served.has(id) or has_same_balance(was, now)
+  })
+}
+
 // Someone who is added or removed has to have no covered days and no carry.
 fn has_same_balance(was: Person?, now: Person?) -> Bool {
   match (was, now) {
@@ -368,4 +338,93 @@ fn has_same_balance(was: Person?, now: Person?) -> Bool {
       only.covered_through is none and only.carry.is_empty()
     (none, none) => true
   }
+}
+
+fn keeps_picked_scales(before: State, after: State) -> Bool {
+  after.picked_scales.all_changes(before.picked_scales, (_, was, now) => {
+    was is none and now?.schedule == after.schedule()
+  })
+}
+
+// An ordinary parcel adds to what its people were short of, and a top-up replaces it.
+fn shows_its_shortfalls(parcels: ParcelChanges, before: State, after: State) -> Bool {
+  parcels.handed_over.all(parcel => {
+    keys = shortfall_keys(parcel, after)
+    had = total_short(before, keys)
+    var ration = Tally {}, left_short = if parcels.is_top_up { Tally {} } else { copy had }
+    for line in parcel.lines {
+      ration.add(line.food, line.ration_grams)
+      if line.short_grams is some(grams) { left_short.add(line.food, grams) }
+    }
+
+    (not parcels.is_top_up or had == ration) and total_short(after, keys) == left_short
+  })
+}
+
+// The shortfalls that handing this parcel over may change, by person and distribution.
+fn shortfall_keys(parcel: Parcel, state: State) -> List<(Text, Int)> {
+  latest = state.distributions.size()  // Only the latest can be open.
+  original = state.top_up_of(latest) else latest
+  parcel.shares.map(share => (share.person, original))
+}
+
+fn total_short(state: State, keys: [(Text, Int)]) -> Tally {
+  var total = Tally {}
+  for (_, shortfall) in state.shortfalls.get_all(keys) {
+    for food, grams in shortfall.grams { total.add(food, grams) }
+  }
+
+  total
+}
+
+fn changes_shortfalls_by_hand_over(parcels: ParcelChanges, before: State, after: State) -> Bool {
+  listed = Set.of(parcels.handed_over.flat_map(parcel => shortfall_keys(parcel, after)))
+  latest = after.distributions.size()
+  after.shortfalls.all_changes(before.shortfalls, (key, was, now) => {
+    listed.has(key)
+      and if key.1 == latest { only_adds_days(was, now) } else { never_grows(was, now) }
+  })
+}
+
+fn only_adds_days(was: Shortfall?, now: Shortfall?) -> Bool {
+  earlier = was else return true
+  later = now else return false
+  later.periods.size > earlier.periods.size
+    and later.periods.first_items(earlier.periods.size) == earlier.periods
+    and earlier.grams.all((food, grams) => grams <= (later.grams.get(food) else 0))
+}
+
+fn never_grows(was: Shortfall?, now: Shortfall?) -> Bool {
+  (some(earlier), some(later)) = (was, now) else return true
+  later.periods == earlier.periods
+    and later.grams.all((food, grams) => grams <= (earlier.grams.get(food) else 0))
+}
+
+// Each distribution's total of each food moves by as much as its people's shortfalls do.
+fn totals_shortfalls(before: State, after: State) -> Bool {
+  var unmatched = Map<(Int, Text), Int>()
+  _ = after.shortfalls.all_changes(before.shortfalls, (key, was, now) => {
+    for food, grams in (was?.grams else Map()) {
+      unmatched.get_or_insert((key.1, food), 0) -= grams
+    }
+
+    for food, grams in (now?.grams else Map()) {
+      unmatched.get_or_insert((key.1, food), 0) += grams
+    }
+
+    true
+  })
+
+  _ = after.short_totals.all_changes(before.short_totals, (key, was, now) => {
+    unmatched.get_or_insert(key, 0) -= (now else 0) - (was else 0)
+    true
+  })
+
+  unmatched.all((_, grams) => grams == 0)
+}
+
+// A person's `covered_through` stands for every day since rations began. An earlier start would
+// add days that count as covered, and a later one would drop days that are owed.
+fn keeps_first_ration_day(before: State, after: State) -> Bool {
+  after.first_ration_day() == before.first_ration_day() or not before.has_issued_days()
 }
