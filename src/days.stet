@@ -3,8 +3,8 @@ import time { Date }
 
 pub type Day = time.DayNumber
 
-// The end of a period that has no end yet. It's 9999-12-31.
-pub const last_day: Day = 2_932_896
+// What a period has for `last` while it has no end. It's 9999-12-31.
+pub const no_end: Day = 2_932_896
 
 pub fn date(day: Day) -> Date { Date.from_day_number(day) }
 
@@ -15,6 +15,11 @@ pub fn today(now: Moment) -> Day { time.date(now).day_number() }
 pub data Period { first: Day, last: Day } where first <= last
 
 pub spec fn Period.has(self, day: Int) -> Bool { @first <= day <= @last }
+
+// Its last day, if it has one yet.
+pub fn Period.end(self) -> Day? {
+  if @last == no_end { none } else { @last }
+}
 
 pub fn Period.day_count(self) -> Int { @last - @first + 1 }
 
@@ -28,4 +33,4 @@ pub fn Period.within(self, first: Int, last: Int) -> Period? {
   if from <= to { Period { first: from, last: to } } else { none }
 }
 
-expect "{date(last_day)}" == "9999-12-31"
+expect "{date(no_end)}" == "9999-12-31"

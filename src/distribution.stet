@@ -84,7 +84,7 @@ pub fn hand_over(edit state: State, number: Int, household: Str, record: HandOve
 
   claim if succeeds {
     (old state).parcels.row((number, household)) is some(picked)
-      and someone_is_here(old state, household, picked, days.today(record.at))
+      and has_someone_to_collect(old state, household, picked, days.today(record.at))
   }
 
   var parcel = error.found(state.parcels.get((number, household)))
@@ -124,7 +124,7 @@ pub fn hand_over(edit state: State, number: Int, household: Str, record: HandOve
 }
 
 // Someone who is on the parcel or in its household has a last day of today or later, or none.
-spec fn someone_is_here(state: State, household: Str, parcel: Parcel, today: Day) -> Bool {
+spec fn has_someone_to_collect(state: State, household: Str, parcel: Parcel, today: Day) -> Bool {
   any id: Text {
     state.people.row(id) is some(person)
       and person.last_day_here() >= today
@@ -133,11 +133,10 @@ spec fn someone_is_here(state: State, household: Str, parcel: Parcel, today: Day
 }
 
 fn can_be_collected(state: State, household: Str, parcel: Parcel, today: Day) -> Bool {
-  claim result == someone_is_here(state, household, parcel, today)
+  claim result == has_someone_to_collect(state, household, parcel, today)
 
-  state.has_anyone_here(household, today)
-    or parcel.people()
-      .any(id => state.people.get(id) is some(each) and each.last_day_here() >= today)
+  state.has_anyone_to_collect(household, today)
+    or parcel.people().any(id => state.people.get(id) is some(each) and not each.left_before(today))
 }
 
 spec fn covers_the_same_days(before: State, after: State) -> Bool {

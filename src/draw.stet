@@ -3,8 +3,8 @@
 part proofs/draw
 
 import ./food { PackageGrams }
+import ./proportion { part_of }
 import ./rounding { packed_in }
-import ./shortage { part_of }
 
 pub type Draw {
   pub readonly package_grams: PackageGrams,
@@ -30,7 +30,7 @@ pub fn Draw.plus(self, rations: [Int], supplied: Size) -> Draw {
   claim result.owed == with_parts(@owed, rations, supplied)
   claim result.total == @total + supplied and result.package_grams == @package_grams
 
-  parts = shortage.in_proportion(rations, supplied)
+  parts = proportion.in_proportion(rations, supplied)
   owed = List.filled_by(@owed.size, i => @owed[i] + parts[i])
   Draw { package_grams: @package_grams, owed, total: @total + supplied }
 }
@@ -63,7 +63,7 @@ pub fn Draw.room(self, rations: [Int], wanted: Size, stock_grams: Int) -> Int {
 
   // The last few grams may fit only because they round down to nothing for everyone. If they
   // counted as supplied, they would be missing from the substitutes and the shortfalls.
-  least = shortage.least_for_same_parts(rations, low)
+  least = proportion.least_for_same_parts(rations, low)
   prove every less in 1..=least { @fits(rations, less, stock_grams) } by {
     less_fits_too(self, rations, less, low, stock_grams)
   }

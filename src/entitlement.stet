@@ -23,7 +23,8 @@ pub fn Share.rations(self, schedule: Schedule) -> Amounts {
 
 pub data Entitlement {
   shares: List<Share> = [],
-  // Members who have gone for good. Their carry passes to those who stay, so it isn't stranded.
+  // Members who are covered to their departure. Their carry passes to the others, so that it isn't
+  // stranded.
   leavers: List<Text> = [],
   rations: Amounts = Amounts(),
   carry: Amounts = Amounts(),  // that of everyone in `shares` and `leavers`
@@ -96,7 +97,7 @@ pub fn of_household(
       owed.shares.push(Share { person: id, periods, born: person.born })
       scale.add(edit owed.carry, person.carry)
     } else {
-      owed.take_carry_if_gone(id, person)
+      owed.take_carry_if_leaver(id, person)
     }
   }
 
@@ -142,7 +143,7 @@ pub fn of_shortfalls(state: State, household: Str, original: Int) -> Entitlement
       scale.add(edit owed.rations, shortfall.grams)
       scale.add(edit owed.carry, person.carry)
     } else {
-      owed.take_carry_if_gone(id, person)
+      owed.take_carry_if_leaver(id, person)
     }
   }
 
@@ -154,8 +155,8 @@ spec fn still_short(state: State, id: Text, original: Int, food: Str) -> Int {
   scale.grams_of(shortfall.grams, food)
 }
 
-fn Entitlement.take_carry_if_gone(edit self, id: Str, person: Person) {
-  if person.is_gone() and not person.carry.is_empty() {
+fn Entitlement.take_carry_if_leaver(edit self, id: Str, person: Person) {
+  if person.is_covered_to_departure() and not person.carry.is_empty() {
     @leavers.push(id)
     scale.add(edit @carry, person.carry)
   }

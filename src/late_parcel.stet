@@ -11,6 +11,7 @@ import ./food { Food, grams_in_stock, packages_in_stock }
 import ./packing
 import ./parcel { Line, packages_in, Parcel }
 import ./plan { Summary }
+import ./proportion
 import ./recipient { Recipient }
 import ./scale { Amounts }
 import ./serving
@@ -55,7 +56,7 @@ pub fn add(edit state: State, number: Int, household: Str, today: Day) -> Parcel
   picked = state.picked_scales.get(number)
     else fail error.conflict("its rations weren't kept, so open another", code: "rations_not_kept")
 
-  if not state.has_anyone_here(household, today) { fail no_package() }
+  if not state.has_anyone_to_collect(household, today) { fail no_package() }
 
   // A waiting parcel already has its people's carry and their earliest days. It may yet lapse, and
   // days are covered in order, so any later ones have to wait for it.
@@ -228,7 +229,7 @@ spec fn Cut.part_of(self, ration: Int) -> Int { (ration * @short).ceil_div(@rati
 fn Cut.short_of(self, ration: Int) -> Int {
   claim result == @part_of(ration)
 
-  if @short == 0 { 0 } else { shortage.short_grams(ration, @short, @ration) }
+  if @short == 0 { 0 } else { proportion.short_grams(ration, @short, @ration) }
 }
 
 fn Cut.is_at_most(self, other: Cut) -> Bool {

@@ -1,21 +1,22 @@
-// Who goes along with a move. A household with nobody here gets no parcel, so the days and carry of
-// those who have left would be stranded if their family moved on without them.
+// Who goes along with a move. A household whose people have all left gets no parcel, so their days
+// and carry would be stranded if the rest of the family moved on without them. Here someone has
+// left from their last day on, and everyone else is staying.
 import error
 import ./days { Day }
 import ./state { max_members, State }
 
-spec fn takes_someone_here(state: State, named: [Text], household: Str, today: Day) -> Bool {
+spec fn takes_someone_staying(state: State, named: [Text], household: Str, today: Day) -> Bool {
   any id in named {
     state.people.row(id) is some(person)
       and person.household == household
-      and not person.has_left(today)
+      and not person.leaves_by(today)
   }
 }
 
-spec fn takes_everyone_here(state: State, named: [Text], household: Str, today: Day) -> Bool {
+spec fn takes_everyone_staying(state: State, named: [Text], household: Str, today: Day) -> Bool {
   every id: Text {
     if state.people.row(id) is some(person) and person.household == household {
-      named.has(id) or person.has_left(today)
+      named.has(id) or person.leaves_by(today)
     }
   }
 }
@@ -23,33 +24,34 @@ spec fn takes_everyone_here(state: State, named: [Text], household: Str, today: 
 // The others who go to `to` when those who are `named` do, in order of id.
 pub fn taken_along(state: State, named: [Text], to: Str, today: Day) -> List<Text> {
   // They are all the other members of each household that loses the last of its people who are
-  // here.
+  // staying.
   claim if succeeds {
     every id: Text {
       result.has(id)
         == (state.people.row(id) is some(person)
           and not named.has(id)
           and person.household != to
-          and takes_someone_here(state, named, person.household, today)
-          and takes_everyone_here(state, named, person.household, today))
+          and takes_someone_staying(state, named, person.household, today)
+          and takes_everyone_staying(state, named, person.household, today))
     }
   }
 
-  // Nobody who is still here is moved without being named.
+  // Nobody who is staying is moved without being named.
   claim if succeeds {
     every id in result {
-      state.people.row(id) is some(person) and person.has_left(today)
+      state.people.row(id) is some(person) and person.leaves_by(today)
     }
   }
 
   var households = Set<Text>()
   for at, id in named {
     invariant every each: Text {
-      households.has(each) == (each != to and takes_someone_here(state, named[..at], each, today))
+      households.has(each)
+        == (each != to and takes_someone_staying(state, named[..at], each, today))
     }
 
     person = state.people.get(id) else continue
-    if person.household != to and not person.has_left(today) { households.add(person.household) }
+    if person.household != to and not person.leaves_by(today) { households.add(person.household) }
   }
 
   moving = Set.of(named)
@@ -61,7 +63,7 @@ pub fn taken_along(state: State, named: [Text], to: Str, today: Day) -> List<Tex
           and not named.has(id)
           and households.has(person.household)
           and not _rest.has(person.household)
-          and takes_everyone_here(state, named, person.household, today))
+          and takes_everyone_staying(state, named, person.household, today))
     }
 
     along.append(left_alone_in(state, household, moving, today))
@@ -81,7 +83,7 @@ fn left_alone_in(state: State, household: Str, moving: Set<Text>, today: Day) ->
     result.has(id)
       == (state.people.row(id)?.household == household
         and not moving.has(id)
-        and takes_everyone_here(state, moving.keys(), household, today))
+        and takes_everyone_staying(state, moving.keys(), household, today))
   }
 
   var alone = List<Text>()
@@ -94,11 +96,11 @@ fn left_alone_in(state: State, household: Str, moving: Set<Text>, today: Day) ->
     }
 
     invariant every id in alone {
-      state.people.row(id) is some(person) and person.has_left(today)
+      state.people.row(id) is some(person) and person.leaves_by(today)
     }
 
     if moving.has(row.key()) { continue }
-    if not row.value().has_left(today) { return [] }
+    if not row.value().leaves_by(today) { return [] }
     alone.push(row.key())
   }
 

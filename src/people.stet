@@ -47,7 +47,7 @@ pub fn view(id: Str, person: Person) -> PersonView {
     born: days.date(person.born),
     stays: person.stays.map(stay => StayView {
       arrived: days.date(stay.first),
-      last_day: if stay.last == days.last_day { none } else { days.date(stay.last) },
+      last_day: stay.end().map(day => days.date(day)),
     }),
     moves: person.moves.map(move => MoveView { on: days.date(move.on), from: move.from }),
     covered_through: person.covered_through.map(day => days.date(day)),
@@ -188,7 +188,7 @@ fn earliest_if_mixed(on_record: [Day?], last: Day) -> Int? {
   }
 
   others = List.filled_by(on_record.size, i => i).filter(i => on_record[i] != last)
-  earliest = try others.min_by(i => on_record[i] else days.last_day)
+  earliest = try others.min_by(i => on_record[i] else days.no_end)
   if others.all(i => on_record[i] == on_record[earliest]) { none } else { earliest }
 }
 

@@ -1,7 +1,7 @@
 // One person's record. Covered days and carried grams are kept here and not with a household,
 // which is why no move can repeat or lose any.
 import server/store
-import ./days { Day, Period, last_day }
+import ./days { Day, Period, no_end }
 import ./scale { Amounts }
 
 // On this day, a registrar moved the person out of this household.
@@ -11,7 +11,7 @@ pub type Person {
   pub readonly born: Day,
   pub readonly household: Text,
   pub readonly moves: List<Move> = [],
-  // When they were here. The last stay ends on `last_day` unless they have left.
+  // When they were here. The latest stay runs to `no_end` unless a departure is on record.
   pub readonly stays: List<Period>,
   // The last day that a parcel has covered. Days are covered in order, so this stands for them all.
   pub readonly covered_through: Day? = none,
@@ -65,7 +65,7 @@ pub fn Person.new(household: Str, born: Day, arrived: Day) -> Person {
   }
 
   if arrived < born { fail Refusal.before_birth }
-  Person { born, household, stays: [Period { first: arrived, last: last_day }] }
+  Person { born, household, stays: [Period { first: arrived, last: no_end }] }
 }
 
 pub fn Person.correct_birth(edit self, born: Day) {
@@ -131,7 +131,7 @@ pub fn Person.come_back(edit self, arrived: Day) {
   }
 
   if arrived <= @last_day_here() { fail Refusal.still_here }
-  @stays.push(Period { first: arrived, last: last_day })
+  @stays.push(Period { first: arrived, last: no_end })
 }
 
 // The days of `window` on which they were here, and which no parcel has covered.
@@ -180,22 +180,30 @@ pub fn Person.receive(edit self, periods: [Period], take carry: Amounts) {
   @carry = carry
 }
 
+// This is `no_end` if no departure is on record, which is later than any other day.
 pub fn Person.last_day_here(self) -> Day { @stays[@stays.size - 1].last }
 
 // The last day of their latest stay, if one is on record.
-pub fn Person.departure(self) -> Day? {
-  if @last_day_here() == last_day { none } else { @last_day_here() }
+pub fn Person.departure(self) -> Day? { @stays[@stays.size - 1].end() }
+
+// Whether their last day is past. On the day itself they can still collect a parcel.
+pub fn Person.left_before(self, today: Day) -> Bool {
+  claim result == @stays.all(stay => stay.last < today)
+
+  @last_day_here() < today
 }
 
-// For a move, someone has left from their last day on, though that day still earns a ration.
-pub fn Person.has_left(self, today: Day) -> Bool {
+// Whether their last day is today or past. A move goes by this, since a family that moves on
+// someone's last day would otherwise leave their share behind.
+pub fn Person.leaves_by(self, today: Day) -> Bool {
   claim result == @stays.all(stay => stay.last <= today)
 
   @last_day_here() <= today
 }
 
-// Whether they have left, and have had the ration for their last day.
-pub fn Person.is_gone(self) -> Bool {
+// Whether they have had the ration for their last day, whatever today is. No parcel will list them
+// again unless they return, so their carry passes to their household.
+pub fn Person.is_covered_to_departure(self) -> Bool {
   @covered_through is some(through) and @last_day_here() <= through
 }
 

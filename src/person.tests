@@ -28,6 +28,18 @@ test "a later departure adds no day before the arrival, or in an absence" {
   expect person.uncovered(days(0, 20)) == [days(2, 4), days(8, 12)]
 }
 
+test "on their last day someone can still collect, but counts as having left for a move" {
+  var person = Person("a", born: 0, arrived: 0)
+  person.leave(5)
+  expect [4, 5, 6].map(today => person.left_before(today)) == [false, false, true]
+  expect [4, 5, 6].map(today => person.leaves_by(today)) == [false, true, true]
+
+  person.receive([days(0, 4)], Amounts())
+  expect not person.is_covered_to_departure()
+  person.receive([days(5, 5)], Amounts())
+  expect person.is_covered_to_departure()
+}
+
 test "dates that are out of order are refused" {
   expect Person("a", born: 11, arrived: 10) fails :before_birth
 

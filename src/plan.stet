@@ -4,15 +4,15 @@ part proofs/plan
 
 import json { Json }
 import ./days { Day }
-import ./entitlement { Entitlement }
+import ./entitlement
 import ./food { Food, grams_in_stock, packages_in_stock }
 import ./packing { keeps_whole_packages }
-import ./parcel { due_in, Line, packages_in, Parcel, ration_in, total_packages }
+import ./parcel { due_in, Line, Parcel, ration_in, total_packages }
 import ./recipient { Recipient, to_pack }
 import ./scale { Amounts, Scale }
 import ./serving
 import ./shortage { Supply }
-import ./state { Priority, State }
+import ./state { State }
 
 pub data Group is Json { priority: Int, households: Int, supplies: List<Supply> }
 
@@ -141,7 +141,7 @@ pub fn make(state: State, through: Day, today: Day, top_up_of: Int? = none) -> P
   var recipients = List<Recipient>()
   for (id, household) in state.households.all().to_list() {
     // A parcel that nobody can collect would take stock from the others, at every distribution.
-    if not state.has_anyone_here(id, today) { continue }
+    if not state.has_anyone_to_collect(id, today) { continue }
 
     owed = match top_up_of {
       none => entitlement.of_household(state, basis.schedule, id, through)

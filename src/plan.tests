@@ -1,3 +1,4 @@
+import ./entitlement { Entitlement }
 import ./food { Substitute }
 
 fn needing_rice(household: Str, priority: Int, grams: Int, carry: Int = 0) -> Recipient {

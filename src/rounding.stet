@@ -1,6 +1,6 @@
 // Rounding to whole packages, and sharing out what that leaves over.
 import ./food { PackageGrams }
-import ./shortage
+import ./proportion
 
 // Half a package rounds up. Nobody is asked to bring a package back.
 fn nearest_packages(grams: Int, package_grams: PackageGrams) -> Int {
@@ -205,7 +205,7 @@ pub fn split_by_ration(grams: Size, rations: [Int]) -> List<Int> {
   // Nobody is short of more than their own ration.
   claim every i in 0..rations.size { 0 <= result[i] <= rations[i] }
 
-  var parts = shortage.in_proportion(rations, grams)
+  var parts = proportion.in_proportion(rations, grams)
   var spare = grams - parts.sum()
   spec rounded = parts
   proof spare_grams_have_takers(rations, parts, grams, rations.sum())

@@ -191,7 +191,7 @@ fn keeps_last_days(before: State, after: State) -> Bool {
   after.people.all_changes(before.people, (_, was, now) => {
     (some(a), some(b)) = (was, now) else return true
     if a.stays.size == b.stays.size and a.last_day_here() != b.last_day_here() {
-      if a.last_day_here() == days.last_day { has_new = true } else { has_replaced = true }
+      if a.last_day_here() == days.no_end { has_new = true } else { has_replaced = true }
     }
 
     not (has_new and has_replaced)

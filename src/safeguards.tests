@@ -294,7 +294,12 @@ test "only a hand-over changes covered days or carry" {
   give(edit given)
   expect broken_by(given, state => state.change_person("ann", ann => ann.clear_carry()))
     .contains("only a hand-over")
-  expect broken_by(given, state => state.people.remove("ann")).contains("only a hand-over")
+
+  // This also uncovers her days, which `State.rules` would report first.
+  var removed = copy given, tx = saved_state.fake_tx("di", Moment.epoch())
+  removed.people.remove("ann")
+  check_change(given, removed, edit tx)
+  expect tx.broken_rule is some(rule) and "{rule}".contains("only a hand-over")
 }
 
 test "a covered day stays covered" {
@@ -303,7 +308,10 @@ test "a covered day stays covered" {
   receive(edit more, 1, 4)
   removed.people.remove("ann")
   expect keeps_days_covered(camp(), less) and keeps_days_covered(less, more)
-  for after in [camp(), less, removed] { expect not keeps_days_covered(more, after) }
+  for after in [camp(), less, removed] {
+    expect not keeps_days_covered(more, after)
+    expect broken_by(more, state => { state = copy after }).contains("stays covered")
+  }
 }
 
 test "a parcel isn't handed over once its distribution is closed" {

@@ -1,6 +1,6 @@
 // Daily rations by age, and what they add up to over a period.
 import json { Json }
-import ./days { Day, Period, last_day }
+import ./days { Day, Period, no_end }
 
 // Grams of each food.
 pub type Amounts = Map<Text, Int>
@@ -37,7 +37,7 @@ pub type Schedule = [(Day, Scale)]
 // days with one scale and one band at a time, so a long backlog costs no more than a day.
 pub fn add_rations(edit total: Amounts, schedule: Schedule, born: Day, period: Period) {
   for at, (first, scale) in schedule {
-    last = if schedule.get(at + 1) is some((next, _)) { next - 1 } else { last_day }
+    last = if schedule.get(at + 1) is some((next, _)) { next - 1 } else { no_end }
     under_scale = period.within(first, last) else continue
 
     var band_first: Int = born
@@ -45,7 +45,7 @@ pub fn add_rations(edit total: Amounts, schedule: Schedule, born: Day, period: P
       next_first = if scale.bands.get(index + 1) is some(next) {
         day_of_age(born, next.from_months)
       } else {
-        last_day + 1
+        no_end + 1
       }
 
       if under_scale.within(band_first, next_first - 1) is some(run) {

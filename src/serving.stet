@@ -1,6 +1,7 @@
 // Serves a priority group: what each of its households is due from the stock, and what it's left
 // short of. All of this is in grams, before any rounding.
 import ./food { Food }
+import ./proportion
 import ./recipient { Recipient, to_pack, to_pack_is_packed }
 import ./scale { Amounts }
 import ./shortage { due_from, Need, Served, Supply }
@@ -82,7 +83,7 @@ fn share_out(edit group: [Recipient], supply: Supply) {
 
   ration_food = supply.in_place_of else supply.food
   each_ration = group.map(recipient => scale.grams_of(recipient.owed.rations, ration_food))
-  parts = shortage.in_proportion(each_ration, supply.supplied_grams)
+  parts = proportion.in_proportion(each_ration, supply.supplied_grams)
   prove each_ration.sum() == supply.ration_grams
   prove every i in 0..group.size { parts[i] == supply.part_for(each_ration[i]) }
   for at, grams in parts {
@@ -109,7 +110,7 @@ fn set_shortfalls(edit group: [Recipient], unmet: Amounts, group_rations: Amount
   for edit recipient in group {
     for id, grams in unmet {
       ration = recipient.owed.rations.get(id) else continue
-      recipient.short[id] = shortage.short_grams(ration, grams, group_rations[id])
+      recipient.short[id] = proportion.short_grams(ration, grams, group_rations[id])
     }
   }
 }

@@ -4,6 +4,7 @@ part proofs/shortage
 import json { Json }
 import ./draw { Draw, draw_of, with_parts }
 import ./food { Food, GramsPerKilo }
+import ./proportion { part_of }
 import ./scale { Amounts }
 
 // What a priority group gets of `food`, toward a ration that adds up to `ration_grams`. The ratio
@@ -21,10 +22,6 @@ pub spec fn Supply.ration_food(self) -> Text { @in_place_of else @food }
 // The part of this that goes to a household whose ration is `grams`.
 pub spec fn Supply.part_for(self, grams: Int) -> Int {
   part_of(grams, @supplied_grams, @ration_grams)
-}
-
-pub spec fn part_of(grams: Int, supplied: Int, group_grams: Int) -> Int {
-  if group_grams > 0 { (grams * supplied).floor_div(group_grams) } else { 0 }
 }
 
 // Two households' parts are the same fraction of their rations, to the gram.
@@ -238,17 +235,6 @@ fn substitute_for(
   missing
 }
 
-// A household's shortfall, when `unmet` grams of its group's ration are missing.
-pub fn short_grams(ration: Int, unmet: Int, group_ration: Int) -> Int {
-  require ration >= 0 and 0 < unmet <= group_ration
-  claim (result - 1) * group_ration < ration * unmet <= result * group_ration
-
-  // With its part of what was met, it's the whole ration.
-  claim (ration * (group_ration - unmet)).floor_div(group_ration) + result == ration
-
-  ration.mul_div(unmet, group_ration, :ceiling) else panic("a shortfall is at most the ration")
-}
-
 // Returns how many of the `missing` grams a substitute replaces, and how many grams of it that
 // takes.
 fn make_up(missing: Size, grams_per_kg: GramsPerKilo, available: Size) -> (Int, Int) {
@@ -260,57 +246,4 @@ fn make_up(missing: Size, grams_per_kg: GramsPerKilo, available: Size) -> (Int, 
 
   replaced = min(missing, available * 1000 / grams_per_kg)
   (replaced, (replaced * grams_per_kg).ceil_div(1000))
-}
-
-// Shares `supplied` grams among the households of one group, in proportion to their `rations`.
-pub fn in_proportion(rations: [Int], supplied: Size) -> List<Int> {
-  require rations.all(ration => ration >= 0) and rations.sum() >= 1
-  claim result.size == rations.size
-
-  // Each gets the same fraction of its ration, which is supplied / rations.sum(), to the gram.
-  claim every i in 0..rations.size {
-    result[i] * rations.sum() <= rations[i] * supplied < (result[i] + 1) * rations.sum()
-  }
-
-  // No food is made up, and under a gram for each household goes unshared.
-  claim supplied - rations.size < result.sum() <= supplied
-
-  total = rations.sum()
-  var shares = List<Int>()
-  for at, ration in rations {
-    invariant shares.size == at
-    invariant every i in 0..at {
-      shares[i] * total <= rations[i] * supplied < (shares[i] + 1) * total
-    }
-
-    invariant shares.sum() * total
-      <= rations[..at].sum() * supplied
-      <= shares.sum() * total + at * (total - 1)
-
-    shares.push(ration.mul_div(supplied, total, :floor) else panic("a share is at most the supply"))
-  }
-
-  shares
-}
-
-// The fewest grams that give each household the same part as `supplied` does.
-pub fn least_for_same_parts(rations: [Int], supplied: Size) -> Int {
-  require rations.all(ration => ration >= 0) and rations.sum() >= 1
-  claim 0 <= result <= supplied
-  claim every ration in rations {
-    part_of(ration, result, rations.sum()) == part_of(ration, supplied, rations.sum())
-  }
-
-  (total, parts) = (rations.sum(), in_proportion(rations, supplied))
-  var least = 0
-  for at, part in parts {
-    invariant 0 <= least <= supplied
-    invariant every i in 0..at { parts[i] * total <= rations[i] * least }
-
-    if part == 0 { continue }
-    enough = part.mul_div(total, rations[at], :ceiling) else panic("that is at most the supply")
-    least = max(least, enough)
-  }
-
-  least
 }

@@ -74,7 +74,8 @@ pub fn State.members(self, household: Str) -> List<(Text, Person)> {
   @people.all_with_key(it => it.household, household).to_list()
 }
 
-pub fn State.has_anyone_here(self, household: Str, today: Day) -> Bool {
+// Whether it has a member who didn't leave before today.
+pub fn State.has_anyone_to_collect(self, household: Str, today: Day) -> Bool {
   claim result == any id: Text {
     @people.row(id) is some(person)
       and person.household == household
@@ -88,7 +89,7 @@ pub fn State.has_anyone_here(self, household: Str, today: Day) -> Bool {
       }
     }
 
-    if row.value().last_day_here() >= today { return true }
+    if not row.value().left_before(today) { return true }
   }
 
   false
@@ -180,6 +181,7 @@ pub fn State.change_food(edit self, id: Str, change: fn(edit Food)) {
 pub State is saved_state.Stored {
   keeps_members = true
 
+  // The rules that are proved for every route come first, and then those that are only checked.
   fn rules(before: State, after: State, edit tx: saved_state.Tx) {
     is_housed = tx.keeps_rule(
       "everyone is in a household that exists",
@@ -199,10 +201,10 @@ pub State is saved_state.Stored {
     )
     proved require is_given_once
 
-    safeguards.check_change(before, after, edit tx)
-
     stays_covered =
       tx.keeps_rule("a covered day stays covered", safeguards.keeps_days_covered(before, after))
     proved require stays_covered
+
+    safeguards.check_change(before, after, edit tx)
   }
 }
