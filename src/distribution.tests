@@ -16,8 +16,12 @@ const first_day = 20_850
 const final_day = 20_909
 
 const households: List<Text> = ["a", "b", "c", "d", "e"]
-const foods: List<Text> = ["maize", "oil", "rice", "wheat"]
-const package_sizes = [2500, 1, 1000, 400]
+
+// In order of id, which is the order in which a group is served its foods.
+const package_grams: Map<Text, Int> =
+  Map.of_pairs([("maize", 2500), ("oil", 1), ("rice", 1000), ("wheat", 400)])
+
+const foods: List<Text> = package_grams.keys()
 
 // Each food, a substitute for it and that one's grams per kilogram, in the order that they're used.
 const substitutes: List<(Text, Text, Int)> = [
@@ -157,7 +161,7 @@ fn Need.owed(self, food: Str) -> Int { @due[food] + @carry[food] }
 // What a group draws on a food, once `supplied` grams of it have been shared out. Those that didn't
 // divide evenly count with the amounts that are under half a package.
 fn draw(group: [Need], food: Str, supplied: Int) -> Int {
-  size = package_sizes[foods.find(food) else panic("it's a food")]
+  size = package_grams[food]
   owed = group.map(need => need.owed(food))
   unshared = supplied - group.sum(need => need.due[food])
   owed.filter(each => 2 * each >= size).sum()
@@ -207,8 +211,7 @@ fn serve(edit group: [Need], edit left: Map<Text, Int>) {
 
 // Rounds one group from the packages on the `shelf`, and gives them back one at a time.
 fn round_group(edit group: [Need], edit shelf: Map<Text, Int>) {
-  for at, food in foods {
-    size = package_sizes[at]
+  for food, size in package_grams {
     for edit need in group {
       if need.is_supplied {
         need.packages[food] = max(need.owed(food) + size / 2, 0) / size
@@ -233,8 +236,8 @@ fn Ledger.needs(self, planned: Plan, today: Int) -> List<Need> {
   owing = households.filter(id => @has_anyone_here(id, today) and @listed_days(id, planned) != [])
   var needs = List<Need>(), left = by_food(_ => Int.max_value()), shelf = copy @stock
   for priority in 1..=2 {
-    for at, food in foods {
-      left[food] = min(left[food], shelf[food] * package_sizes[at])
+    for food in foods {
+      left[food] = min(left[food], shelf[food] * package_grams[food])
     }
 
     var group = owing.filter(id => @priorities[id] == priority).map(id => @need(id, planned))
@@ -310,8 +313,8 @@ fn Ledger.check_plan(self, planned: Plan, today: Int) {
 
     // One has no package only if each food rounds to nothing, or has run out.
     if with_packages.any(((household, _)) => household == need.household) { continue }
-    for at, food in foods {
-      expect 2 * (need.due[food] + need.carry[food]) < package_sizes[at]
+    for food in foods {
+      expect 2 * (need.due[food] + need.carry[food]) < package_grams[food]
         or (planned.summary.packages.get(food) else 0) == @stock[food]
     }
   }
@@ -358,12 +361,12 @@ fn Ledger.late_lines(self, need: Need, others: [Parcel]) -> List<Line> {
 
   var alone = [Need { ..need, ration: by_food(food => need.ration[food] - withheld[food]) }]
   var left = Map<Text, Int>(), lines = List<Line>()
-  for at, food in foods { left[food] = free[food] * package_sizes[at] }
+  for food in foods { left[food] = free[food] * package_grams[food] }
   serve(edit alone, edit left)
   is_rationed = Set.of(rationed.map(line => line.food))
   lacking = by_food(food => if is_rationed.has(food) { alone[0].short[food] } else { 0 })
-  for at, food in foods {
-    (due, size) = (alone[0].due[food] + lacking[food], package_sizes[at])
+  for food in foods {
+    (due, size) = (alone[0].due[food] + lacking[food], package_grams[food])
     lines.push(Line {
       food,
       ration_grams: need.ration[food],
@@ -444,25 +447,30 @@ fn World.register(edit self) {
   }
 }
 
+type Event = departure | comeback | move
+
 fn World.change_someone(edit self) {
   (id, to, day) = (@pick(@ledger.residents.keys()), @pick(households), @any_day())
-  @change(id, to, day, kind: @rng.below(4))
+  events: [Event; 4] = [:departure, :comeback, :move, :move]
+  @record(events[@rng.below(4)], id, to, day)
 }
 
-// Moves someone, or if they can, records that they left (kind 0) or came back (kind 1).
-fn World.change(edit self, id: Text, to: Str, day: Int, kind: Int) {
+// A departure or a comeback that can't be on that day becomes a move.
+fn World.record(edit self, event: Event, id: Text, to: Str, day: Int) {
   var person = @state.people.get(id) else panic("they were registered")
   edit resident = @ledger.residents[id]
-  if kind == 0 and day >= resident.latest_arrival {
-    person.leave(day)
-    resident.days_here.retain(here => here < resident.latest_arrival)
-    for here in resident.latest_arrival..=day { resident.days_here.add(here) }
-  } else if kind == 1 and resident.days_here.all(here => here < day) {
-    person.come_back(day)
-    resident.latest_arrival = day
-    for here in day..=final_day { resident.days_here.add(here) }
-  } else {
-    return @move(id, to, today: day)
+  match event {
+    :departure if day >= resident.latest_arrival => {
+      person.leave(day)
+      resident.days_here.retain(here => here < resident.latest_arrival)
+      for here in resident.latest_arrival..=day { resident.days_here.add(here) }
+    }
+    :comeback if resident.days_here.all(here => here < day) => {
+      person.come_back(day)
+      resident.latest_arrival = day
+      for here in day..=final_day { resident.days_here.add(here) }
+    }
+    :departure | :comeback | :move => return @move(id, to, today: day)
   }
 
   @saving(world => world.state.people.put(id, person))
@@ -505,7 +513,7 @@ fn World.top_up(edit self, number: Int, today: Int) {
 // two parcels of one distribution, which the other steps hardly ever bring about.
 fn World.join_late(edit self, today: Int) {
   (id, to) = (@pick(@ledger.residents.keys()), @pick(households))
-  @change(id, to, today, kind: @rng.below(2))
+  @record(if @rng.below(2) == 0 { :departure } else { :comeback }, id, to, today)
   @move(id, to, today)
   @deliver("oil", @rng.below(900))
   @add_late(to, today)
@@ -647,8 +655,8 @@ fn new_world(seed: u32) -> World {
     world.ledger.priorities[id] = priority
   }
 
-  for at, id in foods {
-    world.state.foods.put(id, Food { package_grams: package_sizes[at] })
+  for id, size in package_grams {
+    world.state.foods.put(id, Food { package_grams: size })
     world.ledger.stock[id] = 0
     world.ledger.due_less_given[id] = 0
   }
