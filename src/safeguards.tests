@@ -11,7 +11,8 @@ import ./state { Household }
 
 const at_the_desk = HandOver { at: Moment.epoch(), by: "di" }
 
-fn new_camp() -> State {
+// Ann is alone in "h", and there are 9 kg of rice. No distribution has been opened yet.
+fn unopened_camp() -> State {
   var state = State {}
   state.households.put("h", Household { priority: 1 })
   state.people.put("ann", Person("h", born: 0, arrived: 0) catch _ { panic("that's in order") })
@@ -24,19 +25,40 @@ fn new_camp() -> State {
 }
 
 // Ann's parcel is waiting. It has 2 kg of rice for days 1 to 4, when she is due 1,600 g.
-fn camp() -> State {
-  var state = new_camp()
+fn waiting_camp() -> State {
+  var state = unopened_camp()
   open(edit state)
   state
 }
 
-fn open(edit state: State) {
-  planned = plan.make(state, through: 4, today: 1)
+// Ann and Bo's parcel is waiting. It has 1 kg of rice, and leaves each of them 1,100 g short.
+fn short_camp() -> State {
+  var state = unopened_camp()
+  state.people.put("bo", state.people.get("ann") else panic("she's there"))
+  state.change_food("rice", rice => { rice.in_stock = 1 })
+  open(edit state)
+  state
+}
+
+// Their top-up is waiting. It has another 1 kg, and leaves each of them 600 g short.
+fn topping_up() -> State {
+  var state = short_camp()
+  give(edit state)
+  close(edit state)
+  state.change_food("rice", rice => { rice.in_stock = 1 })
+  open(edit state, top_up_of: 1)
+  state
+}
+
+fn open(edit state: State, top_up_of: Int? = none) {
+  planned = plan.make(state, through: 4, today: 1, top_up_of)
   _ = distribution.open(edit state, planned, Moment.epoch()) catch _ { panic("none is open") }
 }
 
+// Hands over the parcel of "h" in the latest distribution.
 fn give(edit state: State) {
-  _ = distribution.hand_over(edit state, 1, "h", at_the_desk) catch _ { panic("it's waiting") }
+  number = state.distributions.size()
+  _ = distribution.hand_over(edit state, number, "h", at_the_desk) catch _ { panic("it's waiting") }
 }
 
 fn close(edit state: State) {
@@ -55,11 +77,11 @@ fn broken_by(before: State, make_edit: fn(edit State)) -> Text {
   if tx.broken_rule is some(rule) { "{rule}" } else { "" }
 }
 
-test "a true hand-over breaks no rule" { expect broken_by(camp(), give) == "" }
+test "a true hand-over breaks no rule" { expect broken_by(waiting_camp(), give) == "" }
 
 test "everyone is in a household that exists" {
-  expect broken_by(camp(), state => state.households.remove("h")).contains("household")
-  expect broken_by(camp(), state => state.change_person("ann", ann => ann.move_to("x", 1)))
+  expect broken_by(waiting_camp(), state => state.households.remove("h")).contains("household")
+  expect broken_by(waiting_camp(), state => state.change_person("ann", ann => ann.move_to("x", 1)))
     .contains("household")
 }
 
@@ -73,7 +95,7 @@ fn broken_by_leaving(before: State, ids: [Str], last: Int) -> Text {
 }
 
 test "a new departure replaces no last day that is on record" {
-  var state = new_camp(), bo = Person("h", born: 0, arrived: 0)
+  var state = unopened_camp(), bo = Person("h", born: 0, arrived: 0)
   bo.leave(3)
   state.people.put("bo", bo)
   expect broken_by_leaving(state, ["ann", "bo"], 5).contains("replaces no last day")
@@ -82,24 +104,25 @@ test "a new departure replaces no last day that is on record" {
 }
 
 test "one distribution is open at a time" {
-  first = camp().distributions.get(1) else panic("it was opened")
-  expect broken_by(camp(), state => state.distributions.put(2, first)).contains("at a time")
+  first = waiting_camp().distributions.get(1) else panic("it was opened")
+  expect broken_by(waiting_camp(), state => state.distributions.put(2, first)).contains("at a time")
 }
 
 test "a distribution is only ever closed, and not altered, removed or opened again" {
-  first = camp().distributions.get(1) else panic("it was opened")
+  first = waiting_camp().distributions.get(1) else panic("it was opened")
   altered = Distribution { ..first, through: 9, is_open: each(true, false) }
-  expect broken_by(camp(), state => state.distributions.put(1, altered)).contains("at a time")
-  expect broken_by(camp(), state => state.distributions.remove(1)).contains("at a time")
+  expect broken_by(waiting_camp(), state => state.distributions.put(1, altered))
+    .contains("at a time")
+  expect broken_by(waiting_camp(), state => state.distributions.remove(1)).contains("at a time")
 
-  var lapsed = camp()
+  var lapsed = waiting_camp()
   close(edit lapsed)
   expect broken_by(lapsed, state => state.distributions.put(1, first)).contains("at a time")
 }
 
 // Gives the latest distribution another parcel, and leaves its totals alone.
 fn slip_in_parcel(edit state: State) {
-  picked = camp().parcels.get((1, "h")) else panic("it was picked")
+  picked = waiting_camp().parcels.get((1, "h")) else panic("it was picked")
   state.parcels.put((state.distributions.size(), "g"), picked)
   state.change_food("rice", rice => {
     rice.in_stock += 2
@@ -108,15 +131,15 @@ fn slip_in_parcel(edit state: State) {
 }
 
 test "no parcel is added to a closed distribution or a top-up, or without being counted" {
-  var lapsed = camp()
+  var lapsed = waiting_camp()
   close(edit lapsed)
   expect broken_by(each(lapsed, topping_up()), slip_in_parcel).contains("never changes")
-  expect broken_by(camp(), slip_in_parcel).contains("totals")
+  expect broken_by(waiting_camp(), slip_in_parcel).contains("totals")
 }
 
 // Adds a parcel for Cy, who has just arrived, and then alters the distribution.
 fn broken_by_adding(spoil: fn(edit Distribution)) -> Text {
-  broken_by(camp(), state => {
+  broken_by(waiting_camp(), state => {
     state.households.put("g", Household { priority: 1 })
     state.people.put("cy", Person("g", born: 0, arrived: 0) catch _ { panic("that's in order") })
     _ = late_parcel.add(edit state, 1, "g", today: 1) catch _ { panic("there is rice") }
@@ -130,7 +153,7 @@ test "a late parcel moves its distribution's totals by what it holds, and nothin
   expect broken_by_adding(opened => { opened.summary.packages["rice"] -= 1 }).contains("totals")
   expect broken_by_adding(opened => opened.summary.groups.clear()).contains("at a time")
   expect broken_by_adding(opened => { opened.is_open = false }).contains("at a time")
-  expect broken_by(camp(), state => {
+  expect broken_by(waiting_camp(), state => {
     _ = state.distributions.update(1, opened => { opened.summary.packages["rice"] += 1 })
   }).contains("totals")
 }
@@ -139,7 +162,7 @@ type Step = opening | giving | closing
 
 test "opening, handing over and closing each leave just the waiting packages set aside" {
   (step, slip) = (each(Step.all), each(0, 1))
-  broken = broken_by(if step is :opening { new_camp() } else { camp() }, state => {
+  broken = broken_by(if step is :opening { unopened_camp() } else { waiting_camp() }, state => {
     match step {
       :opening => open(edit state)
       :giving => give(edit state)
@@ -153,24 +176,26 @@ test "opening, handing over and closing each leave just the waiting packages set
 }
 
 test "a waiting parcel's packages can't be freed, or left out of what is set aside" {
-  expect broken_by(camp(), state => state.change_food("rice", rice => { rice.reserved -= 1 }))
-    .contains("set aside")
-  expect broken_by(camp(), state => state.foods.remove("rice")).contains("set aside")
-  expect broken_by(new_camp(), state => {
+  expect broken_by(waiting_camp(), state => state.change_food("rice", rice => {
+    rice.reserved -= 1
+  })).contains("set aside")
+
+  expect broken_by(waiting_camp(), state => state.foods.remove("rice")).contains("set aside")
+  expect broken_by(unopened_camp(), state => {
     open(edit state)
     _ = state.parcels.update((1, "h"), parcel => { parcel.lines[0].packages = 10 })
   }).contains("set aside")
 }
 
 test "a picking list's totals are those of its parcels" {
-  expect broken_by(new_camp(), state => {
+  expect broken_by(unopened_camp(), state => {
     open(edit state)
     _ = state.distributions.update(1, opened => { opened.summary.packages["rice"] = 10 })
   }).contains("totals")
 }
 
 test "a receipt is never changed or removed" {
-  var given = camp()
+  var given = waiting_camp()
   give(edit given)
   expect broken_by(given, state => state.parcels.remove((1, "h"))).contains("never changes")
   expect broken_by(given, state => {
@@ -181,12 +206,12 @@ test "a receipt is never changed or removed" {
 }
 
 test "a hand-over covers no day twice, and no extra day" {
-  expect broken_by(camp(), state => {
+  expect broken_by(waiting_camp(), state => {
     give(edit state)
     receive(edit state, 5, 5)
   }).contains("covers its days")
 
-  var covered = camp(), given = camp()
+  var covered = waiting_camp(), given = waiting_camp()
   receive(edit covered, 1, 1)
   give(edit given)
   expect broken_by(covered, state => {
@@ -208,24 +233,25 @@ fn broken_by_days(state: State, runs: [(Int, Int)]) -> Text {
 }
 
 test "a parcel lists no day twice, and nobody twice" {
-  expect broken_by_days(camp(), [(1, 2), (2, 4)]).contains("covers its days")
-  expect broken_by_days(camp(), [(3, 4), (1, 2)]).contains("covers its days")
-  expect broken_by_giving(camp(), parcel => parcel.leavers.push("ann")).contains("covers its days")
+  expect broken_by_days(waiting_camp(), [(1, 2), (2, 4)]).contains("covers its days")
+  expect broken_by_days(waiting_camp(), [(3, 4), (1, 2)]).contains("covers its days")
+  expect broken_by_giving(waiting_camp(), parcel => parcel.leavers.push("ann"))
+    .contains("covers its days")
 }
 
 test "a hand-over skips no day that is owed" {
-  expect broken_by_days(camp(), [(2, 4)]).contains("skips")
-  expect broken_by_days(camp(), [(1, 1), (3, 4)]).contains("skips")
-  expect broken_by_days(camp(), [(1, 2), (3, 4)]) == ""
+  expect broken_by_days(waiting_camp(), [(2, 4)]).contains("skips")
+  expect broken_by_days(waiting_camp(), [(1, 1), (3, 4)]).contains("skips")
+  expect broken_by_days(waiting_camp(), [(1, 2), (3, 4)]) == ""
 
-  var covered = camp()
+  var covered = waiting_camp()
   receive(edit covered, 1, 1)
   expect broken_by_days(covered, [(2, 4)]) == ""
   expect broken_by_days(covered, [(3, 4)]).contains("skips")
 }
 
 test "a hand-over may skip an absence, and no day on either side of it" {
-  var absent = camp(), ann = Person("h", born: 0, arrived: 0)
+  var absent = waiting_camp(), ann = Person("h", born: 0, arrived: 0)
   ann.leave(2)
   ann.come_back(4)
   absent.people.put("ann", ann)
@@ -237,7 +263,7 @@ test "a hand-over may skip an absence, and no day on either side of it" {
 
 test "a hand-over loses no gram" {
   loses_carry = each(true, false)
-  expect broken_by(camp(), state => {
+  expect broken_by(waiting_camp(), state => {
     give(edit state)
     if loses_carry {
       state.change_person("ann", ann => ann.clear_carry())
@@ -249,7 +275,7 @@ test "a hand-over loses no gram" {
 
 test "a hand-over loses no gram of a food that isn't in the parcel" {
   oil: Amounts = Map.of_pairs([("oil", 30)])
-  var state = camp()
+  var state = waiting_camp()
   state.foods.put("oil", Food { package_grams: 500, in_stock: 9 })
   expect broken_by(state, give) == ""
   expect broken_by(state, after => {
@@ -266,7 +292,7 @@ test "a hand-over makes up no carry" {
   oil_grams = each(0, 30)
   var ann = Person("h", born: 0, arrived: 0)
   ann.receive([Period { first: 1, last: 4 }], Map.of_pairs([("oil", oil_grams), ("rice", -400)]))
-  broken = broken_by(camp(), state => {
+  broken = broken_by(waiting_camp(), state => {
     give(edit state)
     state.people.put("ann", ann)
   })
@@ -275,22 +301,22 @@ test "a hand-over makes up no carry" {
 }
 
 test "a receipt shows the real carry, the real package size, and each food once" {
-  expect broken_by_giving(camp(), parcel => {
+  expect broken_by_giving(waiting_camp(), parcel => {
     parcel.lines[0].carried_in += 100
     parcel.lines[0].due_grams -= 100
   }).contains("carried forward")
 
-  expect broken_by_giving(camp(), parcel => { parcel.lines[0].package_grams = 900 })
+  expect broken_by_giving(waiting_camp(), parcel => { parcel.lines[0].package_grams = 900 })
     .contains("carried forward")
-  expect broken_by_giving(camp(), parcel => {
+  expect broken_by_giving(waiting_camp(), parcel => {
     parcel.lines.push(Line { ..parcel.lines[0], due_grams: 0, packages: 0 })
   }).contains("carried forward")
 }
 
 test "only a hand-over changes covered days or carry" {
-  expect broken_by(camp(), state => receive(edit state, 1, 4)).contains("only a hand-over")
+  expect broken_by(waiting_camp(), state => receive(edit state, 1, 4)).contains("only a hand-over")
 
-  var given = camp()
+  var given = waiting_camp()
   give(edit given)
   expect broken_by(given, state => state.change_person("ann", ann => ann.clear_carry()))
     .contains("only a hand-over")
@@ -303,19 +329,19 @@ test "only a hand-over changes covered days or carry" {
 }
 
 test "a covered day stays covered" {
-  var less = camp(), more = camp(), removed = camp()
+  var less = waiting_camp(), more = waiting_camp(), removed = waiting_camp()
   receive(edit less, 1, 3)
   receive(edit more, 1, 4)
   removed.people.remove("ann")
-  expect keeps_days_covered(camp(), less) and keeps_days_covered(less, more)
-  for after in [camp(), less, removed] {
+  expect keeps_days_covered(waiting_camp(), less) and keeps_days_covered(less, more)
+  for after in [waiting_camp(), less, removed] {
     expect not keeps_days_covered(more, after)
     expect broken_by(more, state => { state = copy after }).contains("stays covered")
   }
 }
 
 test "a parcel isn't handed over once its distribution is closed" {
-  var lapsed = camp()
+  var lapsed = waiting_camp()
   close(edit lapsed)
   expect broken_by(lapsed, state => {
     _ = state.parcels.update((1, "h"), parcel => { parcel.hand_over = at_the_desk })
@@ -323,42 +349,17 @@ test "a parcel isn't handed over once its distribution is closed" {
 }
 
 test "the first day of rations can be corrected until food is being handed out" {
-  var lapsed = camp(), given = camp()
+  var lapsed = waiting_camp(), given = waiting_camp()
   close(edit lapsed)
   give(edit given)
   close(edit given)
   expect broken_by(lapsed, state => state.scales.remove(1)) == ""
-  for before in [camp(), given] {
+  for before in [waiting_camp(), given] {
     scale = before.scales.get(1) else panic("it was set")
     expect broken_by(before, state => state.scales.remove(1)).contains("began")
     expect broken_by(before, state => state.scales.put(0, scale)).contains("began")
     expect broken_by(before, state => state.scales.put(2, scale)) == ""
   }
-}
-
-// Ann and Bo's parcel is waiting. It has 1 kg of rice, and leaves each of them 1,100 g short.
-fn short_camp() -> State {
-  var state = new_camp()
-  state.people.put("bo", state.people.get("ann") else panic("she's there"))
-  state.change_food("rice", rice => { rice.in_stock = 1 })
-  open(edit state)
-  state
-}
-
-// Their top-up is waiting. It has another 1 kg, and leaves each of them 600 g short.
-fn topping_up() -> State {
-  var state = short_camp()
-  give(edit state)
-  close(edit state)
-  state.change_food("rice", rice => { rice.in_stock = 1 })
-  planned = plan.make(state, through: 4, today: 1, top_up_of: 1)
-  _ = distribution.open(edit state, planned, Moment.epoch()) catch _ { panic("none is open") }
-  state
-}
-
-fn give_latest(edit state: State) {
-  number = state.distributions.size()
-  _ = distribution.hand_over(edit state, number, "h", at_the_desk) catch _ { panic("it's waiting") }
 }
 
 // Keeps the distribution's total in step.
@@ -370,7 +371,7 @@ fn add_shortfall(edit state: State, id: Str, grams: Int) {
 test "a hand-over leaves just the shortfall that its receipt shows" {
   slip = each(-1, 0, 1)
   broken = broken_by(each(short_camp(), topping_up()), state => {
-    give_latest(edit state)
+    give(edit state)
     add_shortfall(edit state, "ann", slip)
   })
 
@@ -380,9 +381,9 @@ test "a hand-over leaves just the shortfall that its receipt shows" {
 test "a top-up counts just what its people were short of, and leaves none of them shorter" {
   var stale = topping_up()
   add_shortfall(edit stale, "ann", each(-1, 1))
-  expect broken_by(stale, give_latest).contains("shows the shortfalls")
+  expect broken_by(stale, give).contains("shows the shortfalls")
   expect broken_by(topping_up(), state => {
-    give_latest(edit state)
+    give(edit state)
     add_shortfall(edit state, "ann", 501)
     add_shortfall(edit state, "bo", -501)
   }).contains("never grows")
@@ -390,7 +391,7 @@ test "a top-up counts just what its people were short of, and leaves none of the
 
 // Ann is 600 g short for days 1 to 4. Her late parcel leaves her as short again, for days 6 to 9.
 fn short_twice() -> State {
-  var state = new_camp(), ann = Person("h", born: 0, arrived: 0)
+  var state = unopened_camp(), ann = Person("h", born: 0, arrived: 0)
   ann.leave(4)
   state.people.put("ann", ann)
   state.change_food("rice", rice => { rice.in_stock = 1 })
@@ -423,7 +424,7 @@ test "a second parcel in one distribution keeps the grams and the days of the fi
 
 test "a top-up covers no days" {
   expect broken_by(topping_up(), state => {
-    give_latest(edit state)
+    give(edit state)
     receive(edit state, 5, 5)
   }).contains("covers no days")
 }
